@@ -49,3 +49,16 @@ Accounts is tables.OfMember {
 pub fn accounts_for_admin(admin: Staff<Text>) -> sql.Writable<Accounts, sql.Everyone> {
   Accounts.whole().for_staff(admin)
 }
+
+pub type Products {}
+
+Products is tables.Shared {
+  name = "product"
+  fixed = ["measure", "size", "is_weighed"]
+}
+
+pub fn products() -> sql.Rows<Products> { Products.rows().read_only() }
+
+pub fn products_for_admin(_: Staff<Text>) -> sql.Writable<Products, sql.Everyone> {
+  Products.rows()
+}

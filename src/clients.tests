@@ -15,3 +15,26 @@ pub fn join(name: Str, role: Str) -> TestClient {
   id = admin().post("/accounts", body).int_at("id")
   with_token(name, admin().post("/accounts/{id}/token", "").text_at("token"))
 }
+
+// ## The catalog
+
+// `stock_shelves` adds these in order, so they're the products' ids.
+pub const milk = 1        // 1 l for 1.50
+pub const small_milk = 2  // 500 ml for 0.70
+pub const fancy_milk = 3  // 1 l for 2.00, from Élan
+pub const nut_milk = 4    // 1 l for 1.40, with tree nuts
+pub const tomatoes = 5    // 2.99 a kilo
+pub const eggs = 6        // 6 for 2.40
+
+pub fn stock_shelves() {
+  for product in [
+    `{"name":"Milk","measure":"milliliters","size":1000,"price_cents":150,"contains":["milk"]}`,
+    `{"name":"Small","measure":"milliliters","size":500,"price_cents":70,"contains":["milk"]}`,
+    `{"name":"Fancy","brand":"Élan","measure":"milliliters","size":1000,"price_cents":200,"contains":["milk"]}`,
+    `{"name":"Almond","measure":"milliliters","size":1000,"price_cents":140,"contains":["tree_nut"]}`,
+    `{"name":"Tomatoes","measure":"grams","size":1000,"is_weighed":true,"price_cents":299,"contains":[]}`,
+    `{"name":"Eggs","measure":"pieces","size":6,"price_cents":240,"contains":["egg"]}`,
+  ] {
+    expect admin().post("/products", product).status() == 201
+  }
+}

@@ -21,5 +21,20 @@ pub Migrations is db.Schema {
         insert into account (name, role) values ('admin', 'admin')
         """,
     ),
+    db.step(
+      "create_product",
+      """
+        create table product (
+          id bigserial primary key,
+          name text not null,
+          brand text,
+          measure text not null,
+          size bigint not null check (size > 0),
+          is_weighed boolean not null,
+          price_cents bigint not null check (price_cents >= 0),
+          contains text[] not null,
+          is_in_stock boolean not null)
+        """,
+    ),
   ]
 }
