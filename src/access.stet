@@ -1,12 +1,14 @@
 // Who is calling, and which rows they may reach. A statement takes each table from one of these
-// functions, and the library adds the owner's condition, so a handler can't forget it.
+// functions, which adds the caller's condition, so a handler can't forget it.
 
+import error
 import json { Json }
 import keys
 import sql { Row }
 import server/auth
-import server/http { Staff }
+import server/http { SignedIn, Staff }
 import server/tables
+import server/verbs { NoDatabase }
 
 // ## Callers
 
@@ -37,17 +39,40 @@ pub fn sign_in(request: http.SignInRequest, admin_token: keys.Key) -> auth.SignI
   })
 }
 
+pub data User { id: Int, role: Role }
+
+fn user_in(allowed: [Role], by: SignedIn<Text>) -> User {
+  role = Role.all[by.role]
+  if not allowed.has(role) { fail error.forbidden() }
+  User { id: by.id.to_int() else panic("sign_in gives an account's id"), role }
+}
+
+fn all_but(allowed: [Role]) -> List<Str> {
+  Role.all.filter(role => not allowed.has(role)).map(role => role.name)
+}
+
+// A handler that takes one of these runs only for that role.
+pub check Customer { pub id: Int }
+
+pub Customer is verbs.Caller<Text> {
+  checks = all_but([:customer])
+  fn admit(take by: SignedIn<Text>, _: (), edit _tx: NoDatabase) -> Customer {
+    Customer { id: user_in([:customer], by).id }
+  }
+}
+
 // ## Tables
 
 pub type Accounts {}
 
-Accounts is tables.OfMember {
-  name = "account"
-  member_column = "id"
+Accounts is tables.Shared { name = "account" }
+
+pub fn accounts_for_admin(_: Staff<Text>) -> sql.Writable<Accounts, sql.Everyone> {
+  Accounts.rows()
 }
 
-pub fn accounts_for_admin(admin: Staff<Text>) -> sql.Writable<Accounts, sql.Everyone> {
-  Accounts.whole().for_staff(admin)
+pub fn own_account(customer: Customer) -> sql.Writable<Accounts, sql.Everyone> {
+  Accounts.rows().where("id = {customer.id}")
 }
 
 pub type Products {}

@@ -38,3 +38,10 @@ pub fn stock_shelves() {
     expect admin().post("/products", product).status() == 201
   }
 }
+
+// ## Customers
+
+pub fn set_preferences(customer: TestClient, substitution: Str, exclusions: Str = "\{}") {
+  body = "\{\"substitution\":\"{substitution}\",\"exclusions\":{exclusions}}"
+  expect customer.put("/preferences", body).status() == 204
+}

@@ -36,5 +36,15 @@ pub Migrations is db.Schema {
           is_in_stock boolean not null)
         """,
     ),
+    db.step(
+      "add_preferences",
+      """
+        alter table account
+          add substitution text not null default 'ask',
+          add excluded_ingredients text[] not null default '\{}',
+          add excluded_brands text[] not null default '\{}',
+          add excluded_product_ids bigint[] not null default '\{}'
+        """,
+    ),
   ]
 }

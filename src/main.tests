@@ -3,7 +3,7 @@ import keys { FakeKeys }
 import server/db { Schema }
 import server/scenarios { anonymous }
 import server/test_db
-import ./clients { admin, admin_token, join, milk, stock_shelves }
+import ./clients { admin, admin_token, join, milk, set_preferences, stock_shelves }
 
 with scenarios
 
@@ -54,6 +54,33 @@ test "a product has to say what it contains, and is only weighed in grams" {
       `{"name":"a","measure":"pieces","size":1,"is_weighed":true,"price_cents":1,"contains":[]}`,
     ] {
       expect admin().post("/products", product).status() == 400
+    }
+  })
+}
+
+// ## Preferences
+
+test "each customer has their own preferences, and is asked about substitutes by default" {
+  with_server(() => {
+    (ann, bo) = (join("ann", "customer"), join("bo", "customer"))
+    exclusions = `{"ingredients":["peanut"],"brands":["Élan, \"A\""],"product_ids":[2]}`
+    set_preferences(ann, "allow", exclusions)
+    expect ann.get("/preferences").json_at("exclusions") == exclusions
+    expect ann.get("/preferences").text_at("substitution") == "allow"
+    expect bo.get("/preferences").text_at("substitution") == "ask"
+    expect join("pat", "picker").get("/preferences").status() == 403
+  })
+}
+
+test "a misspelled exclusion is refused" {
+  with_server(() => {
+    ann = join("ann", "customer")
+    for body in [
+      `{"substitution":"allow","exclusions":{"ingredients":["peanuts"]}}`,
+      `{"substitution":"allow","exclusions":{"ingredient":["peanut"]}}`,
+      `{"substitution":"allow"}`,
+    ] {
+      expect ann.put("/preferences", body).status() == 400
     }
   })
 }

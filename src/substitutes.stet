@@ -1,0 +1,41 @@
+// What a customer will accept in place of what they ordered.
+import json { Json }
+import sql { Row }
+import unicode
+import ./goods { Ingredient, Name, Product }
+
+// With `allow`, the customer is still asked about a substitute that costs more.
+pub type Policy = allow | ask | refuse
+pub Policy is Json
+pub Policy is Row
+
+pub data Exclusions {
+  ingredients: List<Ingredient> = [],
+  brands: List<Name> = [],
+  product_ids: List<Int> = [],
+} where ingredients.size <= 100 and brands.size <= 100 and product_ids.size <= 1000
+
+pub Exclusions is Json
+
+pub Exclusions is Row {
+  ingredients as "excluded_ingredients"
+  brands as "excluded_brands"
+  product_ids as "excluded_product_ids"
+}
+
+pub fn Exclusions.rule_out(self, product: Product) -> Bool {
+  claim result == breaks(product, self)
+
+  if @product_ids.has(product.id) { return true }
+  if product.contains.any(ingredient => @ingredients.has(ingredient)) { return true }
+  brand = product.brand else return false
+  @brands.any(excluded => unicode.name_key(excluded) == unicode.name_key(brand))
+}
+
+pub spec fn breaks(product: Product, exclusions: Exclusions) -> Bool {
+  (any id in exclusions.product_ids { id == product.id })
+    or (any ingredient in exclusions.ingredients { product.contains.has(ingredient) })
+    or (product.brand is some(brand) and any excluded in exclusions.brands {
+      unicode.name_key(excluded) == unicode.name_key(brand)
+    })
+}
