@@ -6,7 +6,9 @@ import json { Json }
 import keys
 import sql { Row }
 import server/auth
+import server/db { Tx }
 import server/http { SignedIn, Staff }
+import server/row
 import server/tables
 import server/verbs { NoDatabase }
 
@@ -39,7 +41,8 @@ pub fn sign_in(request: http.SignInRequest, admin_token: keys.Key) -> auth.SignI
   })
 }
 
-pub data User { id: Int, role: Role }
+// Anyone who has a part in orders, which an admin doesn't.
+pub check User { pub id: Int, pub role: Role }
 
 fn user_in(allowed: [Role], by: SignedIn<Text>) -> User {
   role = Role.all[by.role]
@@ -51,13 +54,20 @@ fn all_but(allowed: [Role]) -> List<Str> {
   Role.all.filter(role => not allowed.has(role)).map(role => role.name)
 }
 
+pub User is verbs.Caller<Text> {
+  checks = all_but([:customer, :picker, :rider, :agent])
+  fn admit(take by: SignedIn<Text>, _: (), edit _tx: NoDatabase) -> User {
+    user_in([:customer, :picker, :rider, :agent], by)
+  }
+}
+
 // A handler that takes one of these runs only for that role.
-pub check Customer { pub id: Int }
+pub check Customer { pub user: User }
 
 pub Customer is verbs.Caller<Text> {
   checks = all_but([:customer])
   fn admit(take by: SignedIn<Text>, _: (), edit _tx: NoDatabase) -> Customer {
-    Customer { id: user_in([:customer], by).id }
+    Customer { user: user_in([:customer], by) }
   }
 }
 
@@ -72,7 +82,7 @@ pub fn accounts_for_admin(_: Staff<Text>) -> sql.Writable<Accounts, sql.Everyone
 }
 
 pub fn own_account(customer: Customer) -> sql.Writable<Accounts, sql.Everyone> {
-  Accounts.rows().where("id = {customer.id}")
+  Accounts.rows().where("id = {customer.user.id}")
 }
 
 pub type Products {}
@@ -86,4 +96,61 @@ pub fn products() -> sql.Rows<Products> { Products.rows().read_only() }
 
 pub fn products_for_admin(_: Staff<Text>) -> sql.Writable<Products, sql.Everyone> {
   Products.rows()
+}
+
+// ## Orders
+
+pub type Status = placed | picking | packed | collected | settled
+pub Status is Json
+pub Status is Row
+
+pub data Order is Json, Row {
+  id: Int,
+  customer_id: Int,
+  status: Status,
+  picker_id: Int?,
+  rider_id: Int?,
+  placed_at: Moment,
+}
+
+Order is tables.Shared {
+  name = "orders"
+  fixed = ["customer_id"]
+}
+
+// Pickers and riders see the orders that are waiting for one of them, and those that they took.
+fn orders_of(user: User) -> sql.Writable<Order, sql.Everyone> {
+  match user.role {
+    :customer => Order.rows().where("customer_id = {user.id}")
+    :picker => Order.rows().where_any(["status = 'placed'", "picker_id = {user.id}"])
+    :rider => Order.rows().where_any(["status = 'packed'", "rider_id = {user.id}"])
+    :agent => Order.rows()
+    :admin => Order.rows().where("false")
+  }
+}
+
+pub fn visible_orders(user: User) -> sql.Rows<Order> { orders_of(user).read_only() }
+
+// An order that the caller may see. Its lines and other records can only be reached from here.
+pub check Opened { pub readonly order: Order }
+
+pub fn read_order(edit tx: Tx, user: User, id: Int) -> Opened {
+  Opened { order: error.found(tx.find<Order>(orders_of(user), id)) }
+}
+
+pub fn new_order(edit tx: Tx, customer: Customer) -> Opened {
+  Opened {
+    order: row.required(
+      tx.execute_one<Order>(
+        "insert into {Order.rows()} (customer_id) values ({customer.user.id}) returning *"
+      )
+    ),
+  }
+}
+
+pub type Lines {}
+Lines is tables.Shared { name = "line" }
+
+pub fn Opened.lines(self) -> sql.Writable<Lines, sql.Everyone> {
+  Lines.rows().restrict_to("order_id = {@order.id}")
 }

@@ -1,6 +1,6 @@
 // The people who call the server in main.tests, and the requests that they send.
-import json
-import server/scenarios { TestClient, as_user }
+import json { Json }
+import server/scenarios { Reply, TestClient, as_user }
 
 pub const admin_token: Str = "the admin's token for tests"
 
@@ -44,4 +44,17 @@ pub fn stock_shelves() {
 pub fn set_preferences(customer: TestClient, substitution: Str, exclusions: Str = "\{}") {
   body = "\{\"substitution\":\"{substitution}\",\"exclusions\":{exclusions}}"
   expect customer.put("/preferences", body).status() == 204
+}
+
+data Wanted is Json { product_id: Int, quantity: Int }
+
+// Takes each line's product and quantity.
+pub fn try_order(customer: TestClient, lines: [(Int, Int)]) -> Reply {
+  wanted = lines.map(((product_id, quantity)) => Wanted { product_id, quantity })
+  customer.post("/orders", json.object().put("lines", wanted).finish())
+}
+
+// Returns the order's path.
+pub fn order(customer: TestClient, lines: [(Int, Int)]) -> Text {
+  "/orders/{try_order(customer, lines).int_at("id")}"
 }

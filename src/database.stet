@@ -46,5 +46,33 @@ pub Migrations is db.Schema {
           add excluded_product_ids bigint[] not null default '\{}'
         """,
     ),
+    db.step(
+      "create_orders",
+      """
+        create table orders (
+          id bigserial primary key,
+          customer_id bigint not null references account,
+          status text not null default 'placed',
+          picker_id bigint references account,
+          rider_id bigint references account,
+          placed_at timestamptz not null default now());
+        create index on orders (customer_id, id);
+        create index on orders (picker_id, id);
+        create index on orders (rider_id, id);
+        create index on orders (status, id);
+        create table line (
+          order_id bigint not null references orders,
+          number bigint not null,
+          product_id bigint not null references product,
+          measure text not null,
+          quantity bigint not null check (quantity > 0),
+          amount bigint not null check (amount > 0),
+          billable_amount bigint not null check (billable_amount >= amount),
+          rate_cents bigint not null check (rate_cents >= 0),
+          rate_amount bigint not null check (rate_amount > 0),
+          substitution text not null,
+          primary key (order_id, number))
+        """,
+    ),
   ]
 }

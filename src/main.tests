@@ -3,7 +3,9 @@ import keys { FakeKeys }
 import server/db { Schema }
 import server/scenarios { anonymous }
 import server/test_db
-import ./clients { admin, admin_token, join, milk, set_preferences, stock_shelves }
+import ./clients {
+  admin, admin_token, eggs, join, milk, order, set_preferences, stock_shelves, tomatoes, try_order,
+}
 
 with scenarios
 
@@ -82,5 +84,64 @@ test "a misspelled exclusion is refused" {
     ] {
       expect ann.put("/preferences", body).status() == 400
     }
+  })
+}
+
+// ## Orders
+
+test "an order keeps the prices and the policy of when it was placed" {
+  with_server(() => {
+    ann = join("ann", "customer")
+    set_preferences(ann, "allow")
+    placed = ann.post(
+      "/orders",
+      """
+        \{"lines":[\{"product_id":{milk},"quantity":2},
+          \{"product_id":{tomatoes},"quantity":500,"substitution":"refuse"}]}
+        """,
+    )
+    expect placed.status() == 201 and placed.text_at("status") == "placed"
+
+    set_preferences(ann, "ask")
+    _ = admin().patch("/products/{milk}", `{"price_cents":999}`)
+    shown = ann.get("/orders/{placed.int_at("id")}")
+    expect shown.int_at("lines.0.amount") == 2000 and shown.int_at("lines.0.price_cents") == 300
+    expect shown.int_at("lines.1.amount") == 500 and shown.int_at("lines.1.price_cents") == 149
+    expect shown.text_at("lines.0.substitution") == "allow"
+    expect shown.text_at("lines.1.substitution") == "refuse"
+  })
+}
+
+test "an order has to be for products that are in stock, each on one line" {
+  with_server(() => {
+    ann = join("ann", "customer")
+    _ = admin().patch("/products/{eggs}", `{"is_in_stock":false}`)
+    expect try_order(ann, [(eggs, 1)]).text_at("code") == "out_of_stock"
+    expect try_order(ann, [(99, 1)]).text_at("code") == "unknown_product"
+    expect try_order(ann, [(milk, 1), (milk, 2)]).text_at("code") == "repeated_product"
+    expect try_order(ann, [(milk, 0)]).status() == 400 and try_order(ann, []).status() == 400
+    expect ann.get("/orders").int_at("items.size") == 0
+  })
+}
+
+test "a customer can have 100 orders open" {
+  set_time_limit(120s)
+  with_server(() => {
+    ann = join("ann", "customer")
+    for _ in 0..100 { _ = order(ann, [(milk, 1)]) }
+    expect try_order(ann, [(milk, 1)]).text_at("code") == "too_many_orders"
+  })
+}
+
+test "a new order is seen by its customer, pickers and agents" {
+  with_server(() => {
+    path = order(join("ann", "customer"), [(milk, 1)])
+    for (role, count) in [("customer", 0), ("picker", 1), ("rider", 0), ("agent", 1)] {
+      other = join(role, role)
+      expect other.get("/orders?status=placed").int_at("items.size") == count
+      expect other.get(path).status() == if count == 1 { 200 } else { 404 }
+    }
+
+    expect admin().get(path).status() == 403
   })
 }

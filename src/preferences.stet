@@ -27,6 +27,6 @@ fn replace_preferences(customer: Customer, edit tx: Tx, new: Preferences) {
       excluded_ingredients = {new.exclusions.ingredients}::text[],
       excluded_brands = {new.exclusions.brands}::text[],
       excluded_product_ids = {new.exclusions.product_ids}::bigint[]
-    where id = {customer.id}
+    where id = {customer.user.id}
     """)
 }

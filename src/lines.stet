@@ -1,0 +1,52 @@
+// One line of an order: what was asked for, and at what price.
+import sql { Row }
+import ./goods { Cents, Measure, Positive, Product, Quantity, share }
+import ./substitutes { Policy }
+
+// Nobody can weigh out an exact amount, so this much over the order is still charged for.
+const leeway_percent = 10
+
+pub data Line {
+  number: Int,
+  product_id: Int,
+  measure: Measure,
+  quantity: Positive,
+  amount: Positive,
+  billable_amount: Positive,  // `amount`, and the leeway if it's weighed
+  // The price when it was ordered was `rate_cents` for each `rate_amount`.
+  rate_cents: Cents,
+  rate_amount: Positive,
+  substitution: Policy,
+} where amount <= billable_amount
+
+pub Line is Row { keyed_by = ["number"] }
+
+pub fn Line.new(number: Int, product: Product, quantity: Quantity, substitution: Policy) -> Line {
+  claim result.amount == if product.is_weighed { quantity } else { quantity * product.size }
+  claim result.rate_cents == product.price_cents and result.rate_amount == product.size
+  claim result.billable_amount * 10 <= result.amount * 11
+  claim product.is_weighed or result.billable_amount == result.amount
+
+  amount = product.amount_of(quantity)
+  leeway = if product.is_weighed { amount * leeway_percent / 100 } else { 0 }
+  Line {
+    number,
+    product_id: product.id,
+    measure: product.measure,
+    quantity,
+    amount,
+    billable_amount: amount + leeway,
+    rate_cents: product.price_cents,
+    rate_amount: product.size,
+    substitution,
+  }
+}
+
+// What this amount costs at the price that the customer agreed to.
+pub fn Line.value_of(self, amount: Int) -> Cents {
+  require amount >= 0
+
+  share(@rate_cents, amount, @rate_amount)
+}
+
+pub fn Line.price(self) -> Cents { @value_of(@amount) }

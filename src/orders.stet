@@ -1,0 +1,91 @@
+// A customer places an order, and those who handle it can look it up.
+import error
+import format { Flat }
+import json { Json }
+import server/db { Page, Tx }
+import server/http { Created }
+import server/owned
+import server/verbs { Verbs }
+import ./access { Customer, Opened, Order, Status, User }
+import ./goods { Measure, Product, Quantity }
+import ./lines { Line }
+import ./preferences
+import ./records
+import ./substitutes { Policy }
+
+pub fn add_routes(edit router: http.Router<Text>) {
+  router.change("POST /orders", place_order)
+  router.read("GET /orders", list_orders)
+  router.query("GET /orders/:id", show_order)
+}
+
+const max_open_orders = 100  // for each customer
+
+data NewLine { product_id: Int, quantity: Quantity, substitution: Policy? = none }
+type NewLines = List<NewLine> where 1 <= it.size <= 200
+data NewOrder is Json { lines: NewLines }
+
+fn place_order(customer: Customer, edit tx: Tx, new: NewOrder) -> Created<OrderView> {
+  ids = new.lines.map(line => line.product_id)
+  error.check(Set.of(ids).size == ids.size, "A product is on two lines.", code: "repeated_product")
+  if records.count_open_orders(edit tx, customer) >= max_open_orders {
+    fail error.conflict("You have {max_open_orders} orders open already.", code: "too_many_orders")
+  }
+
+  usual_policy = preferences.of_customer(customer, edit tx).substitution
+  products = records.products(edit tx, ids)
+  var ordered = List<Line>()
+  for index, line in new.lines {
+    product = records.named(products, line.product_id)
+    if not product.is_in_stock {
+      fail error.conflict("Product {product.id} is out of stock.", code: "out_of_stock")
+    }
+
+    ordered.push(Line(index + 1, product, line.quantity, line.substitution else usual_policy))
+  }
+
+  opened = access.new_order(edit tx, customer)
+  records.add_lines(edit tx, opened, ordered)
+  Created(view(edit tx, opened))
+}
+
+data Filter is http.Query { status: Status? = none, customer_id: Int? = none }
+
+fn list_orders(user: User, filter: Filter, paging: owned.Wanted<100>) -> Page<Order> {
+  var rows = access.visible_orders(user)
+  if filter.status is some(status) { rows = rows.where("status = {status}") }
+  if filter.customer_id is some(id) { rows = rows.where("customer_id = {id}") }
+  db.page<Order>(rows, "id", paging.page())
+}
+
+fn show_order(user: User, edit tx: Tx, id: Int) -> OrderView {
+  view(edit tx, access.read_order(edit tx, user, id))
+}
+
+pub data OrderView is Json { order: Flat<Order>, lines: List<LineView> }
+
+pub data LineView is Json {
+  number: Int,
+  product_id: Int,
+  quantity: Int,
+  amount: Int,
+  measure: Measure,
+  price_cents: Int,
+  substitution: Policy,
+}
+
+pub fn view(edit tx: Tx, opened: Opened) -> OrderView {
+  OrderView { order: Flat(opened.order), lines: records.lines(edit tx, opened).map(line_view) }
+}
+
+pub fn line_view(line: Line) -> LineView {
+  LineView {
+    number: line.number,
+    product_id: line.product_id,
+    quantity: line.quantity,
+    amount: line.amount,
+    measure: line.measure,
+    price_cents: line.price(),
+    substitution: line.substitution,
+  }
+}
