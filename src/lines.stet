@@ -45,8 +45,11 @@ pub fn Line.new(number: Int, product: Product, quantity: Quantity, substitution:
 // What this amount costs at the price that the customer agreed to.
 pub fn Line.value_of(self, amount: Int) -> Cents {
   require amount >= 0
+  claim result == worth(self, amount)
 
   share(@rate_cents, amount, @rate_amount)
 }
+
+pub spec fn worth(line: Line, amount: Int) -> Int { line.rate_cents * amount / line.rate_amount }
 
 pub fn Line.price(self) -> Cents { @value_of(@amount) }

@@ -14,3 +14,7 @@ pub fn bottle(id: Int, size: PackageSize, price_cents: Price) -> Product {
     is_in_stock: true,
   }
 }
+
+pub fn loose(id: Int, cents_a_kilo: Price) -> Product {
+  Product { ..bottle(id, 1000, cents_a_kilo), name: "Tomatoes", measure: :grams, is_weighed: true }
+}

@@ -1,0 +1,116 @@
+// Matches what a picker took off the shelf against a line, and works out what each pick costs.
+import sql { Row }
+import ./goods { Cents, Positive, Product, Quantity, share }
+import ./lines { Line, worth }
+import ./substitutes { Exclusions, breaks }
+
+pub type BagNumber = Int where 1 <= it <= 100
+
+// With `match_price`, the shop bears whatever a substitute costs over the ordered price.
+pub data Offer { bag: BagNumber, product: Product, quantity: Quantity, match_price: Bool = false }
+
+// Some of one product, in one bag.
+pub data Pick {
+  line: Int,
+  number: Int,  // within the line
+  bag: BagNumber,
+  product: Product,
+  quantity: Quantity,
+  amount: Positive,
+  charge_cents: Cents,
+}
+
+pub Pick is Row
+
+pub type Refusal = substitutes_refused | excluded | other_measure | more_than_ordered
+
+pub fn is_substitute(line: Line, product: Product) -> Bool { product.id != line.product_id }
+
+// Why this product can't go on the line, whatever it costs.
+pub fn refusal(line: Line, exclusions: Exclusions, product: Product) -> Refusal? {
+  claim (result is none) == is_acceptable(line, exclusions, product)
+
+  if not is_substitute(line, product) { return none }
+  if line.substitution is :refuse { return :substitutes_refused }
+  if exclusions.rule_out(product) { return :excluded }
+  if product.measure != line.measure { return :other_measure }
+  none
+}
+
+pub spec fn is_acceptable(line: Line, exclusions: Exclusions, product: Product) -> Bool {
+  product.id == line.product_id
+    or (line.substitution != :refuse
+      and not breaks(product, exclusions)
+      and product.measure == line.measure)
+}
+
+// Prices all of a line's picks. Each covers a stretch of the ordered amount, and that stretch's
+// value is its fair price. Valuing the running total, and not each pick, means that splitting goods
+// between bags never changes what they cost.
+pub fn price(line: Line, exclusions: Exclusions, offers: [Offer]) -> List<Pick> {
+  claim if succeeds {
+    result.size == offers.size
+      and every pick in result { is_acceptable(line, exclusions, pick.product) }
+  }
+
+  // The ordered product costs what it actually weighs or counts, up to the line's limit.
+  claim if succeeds and every offer in offers { offer.product.id == line.product_id } {
+    charged(result) == worth(line, min(picked(result), line.billable_amount))
+  }
+
+  // Matched substitutes cost no more than the same amount of what was ordered.
+  claim if succeeds
+      and are_matched(line, offers)
+      and any offer in offers { offer.product.id != line.product_id } {
+    charged(result) <= worth(line, min(picked(result), line.amount))
+  }
+
+  has_substitute = offers.any(offer => is_substitute(line, offer.product))
+  limit = if has_substitute { line.amount } else { line.billable_amount }
+
+  // The ordered product goes first, so that only a substitute is left to overshoot the line.
+  sorted = offers.sorted_by(offer => is_substitute(line, offer.product))
+  var picks = List<Pick>(), covered = 0
+  for index, offer in sorted {
+    invariant covered == min(picked(picks), limit)
+    invariant if not has_substitute { charged(picks) == worth(line, covered) }
+    invariant if are_matched(line, offers) { charged(picks) <= worth(line, covered) }
+
+    product = offer.product
+    if refusal(line, exclusions, product) is some(reason) { fail reason }
+
+    // The last package may overshoot, but a whole spare one is a mistake. A weight is what it is.
+    amount = product.amount_of(offer.quantity)
+    without_last = if product.is_weighed { 0 } else { amount - product.size }
+    if covered + without_last >= limit { fail Refusal.more_than_ordered }
+
+    covered_after = min(covered + amount, limit)
+    fair_cents = line.value_of(covered_after) - line.value_of(covered)
+    covered = covered_after
+    picks.push(Pick {
+      line: line.number,
+      number: index + 1,
+      bag: offer.bag,
+      product,
+      quantity: offer.quantity,
+      amount,
+      charge_cents: charge_for(line, offer, fair_cents),
+    })
+  }
+
+  picks
+}
+
+fn charge_for(line: Line, offer: Offer, fair_cents: Cents) -> Cents {
+  product = offer.product
+  if not is_substitute(line, product) { return fair_cents }
+  shelf_cents = share(product.price_cents, product.amount_of(offer.quantity), product.size)
+  if offer.match_price { min(shelf_cents, fair_cents) } else { shelf_cents }
+}
+
+pub spec fn charged(picks: [Pick]) -> Int { picks.sum(pick => pick.charge_cents) }
+pub spec fn picked(picks: [Pick]) -> Int { picks.sum(pick => pick.amount) }
+
+spec fn are_matched(line: Line, offers: [Offer]) -> Bool {
+  every offer in offers { offer.product.id == line.product_id or offer.match_price }
+}

@@ -1,0 +1,66 @@
+import ./samples { bottle, loose }
+
+fn milk() -> Product { bottle(1, 1000, 150) }
+fn two_liters() -> Line { Line(1, milk(), 2, :allow) }
+
+fn offer(product: Product, quantity: Quantity, match_price: Bool = false) -> Offer {
+  Offer { bag: 1, product, quantity, match_price }
+}
+
+fn charges(line: Line, offers: [Offer]) -> List<Int> {
+  price(line, Exclusions {}, offers).map(pick => pick.charge_cents)
+}
+
+test "the ordered product keeps its ordered price, and a short pick costs less" {
+  expect charges(two_liters(), [offer(bottle(1, 1000, 999), 2)]) == [300]
+  expect charges(two_liters(), [offer(milk(), 1)]) == [150]
+  expect charges(two_liters(), []) == []
+}
+
+test "a substitute costs its shelf price, unless the picker matches the ordered one" {
+  expect charges(two_liters(), [offer(bottle(2, 500, 70), 4)]) == [280]
+  expect charges(two_liters(), [offer(bottle(2, 500, 70), 4, true)]) == [280]
+  expect charges(two_liters(), [offer(bottle(2, 500, 90), 4)]) == [360]
+  expect charges(two_liters(), [offer(bottle(2, 500, 90), 4, true)]) == [300]
+  expect charges(two_liters(), [offer(bottle(2, 500, 90), 3, true)]) == [225]
+}
+
+test "a larger package is matched only for what the ordered product left over" {
+  large = offer(bottle(2, 1500, 210), 1, true)
+  expect charges(two_liters(), [large, offer(milk(), 1)]) == [150, 150]
+}
+
+test "the last package may overshoot, but a spare one is refused" {
+  expect charges(two_liters(), [offer(bottle(2, 750, 100), 3)]) == [300]
+  expect charges(two_liters(), [offer(bottle(2, 750, 100), 4)]) fails :more_than_ordered
+  expect charges(two_liters(), [offer(milk(), 3)]) fails :more_than_ordered
+  expect charges(two_liters(), [
+    offer(milk(), 2),
+    offer(bottle(2, 1, 1), 1),
+  ]) fails :more_than_ordered
+}
+
+test "weighed goods cost what they weigh, up to a tenth over the order" {
+  (tomatoes, line) = (loose(5, 299), Line(1, loose(5, 299), 500, :allow))
+  expect charges(line, [offer(tomatoes, 480)]) == [143]
+  expect charges(line, [offer(tomatoes, 240), offer(tomatoes, 240)]) == [71, 72]
+  expect charges(line, [offer(tomatoes, 550)]) == [164]
+  expect charges(line, [offer(tomatoes, 900)]) == [164]
+}
+
+test "weighed goods and packages stand in for each other" {
+  punnet = Product { ..bottle(6, 250, 80), measure: :grams }
+  expect charges(Line(1, loose(5, 299), 500, :allow), [offer(punnet, 2, true)]) == [149]
+  expect charges(Line(1, punnet, 2, :allow), [offer(loose(5, 299), 520)]) == [155]
+}
+
+test "a substitute has to be wanted, not excluded, and in the same measure" {
+  other = offer(bottle(2, 1000, 150), 1)
+  no_soy = Exclusions { ingredients: [:soy] }
+  expect charges(Line(1, milk(), 2, :refuse), [other]) fails :substitutes_refused
+  expect price(two_liters(), no_soy, [other]) fails :excluded
+  expect charges(two_liters(), [offer(loose(5, 1), 1)]) fails :other_measure
+
+  // The customer chose this one themselves.
+  expect price(two_liters(), no_soy, [offer(milk(), 1)]).size == 1
+}
