@@ -11,6 +11,7 @@ import server/http { SignedIn, Staff }
 import server/row
 import server/tables
 import server/verbs { NoDatabase }
+import ./substitutes { Exclusions }
 
 // ## Callers
 
@@ -63,11 +64,19 @@ pub User is verbs.Caller<Text> {
 
 // A handler that takes one of these runs only for that role.
 pub check Customer { pub user: User }
+pub check Picker { pub user: User }
 
 pub Customer is verbs.Caller<Text> {
   checks = all_but([:customer])
   fn admit(take by: SignedIn<Text>, _: (), edit _tx: NoDatabase) -> Customer {
     Customer { user: user_in([:customer], by) }
+  }
+}
+
+pub Picker is verbs.Caller<Text> {
+  checks = all_but([:picker])
+  fn admit(take by: SignedIn<Text>, _: (), edit _tx: NoDatabase) -> Picker {
+    Picker { user: user_in([:picker], by) }
   }
 }
 
@@ -118,6 +127,12 @@ Order is tables.Shared {
   fixed = ["customer_id"]
 }
 
+pub fn Order.check_status(self, needed: Status) {
+  if @status != needed {
+    fail error.conflict("The order is {@status}, and has to be {needed}.", code: "wrong_status")
+  }
+}
+
 // Pickers and riders see the orders that are waiting for one of them, and those that they took.
 fn orders_of(user: User) -> sql.Writable<Order, sql.Everyone> {
   match user.role {
@@ -138,6 +153,14 @@ pub fn read_order(edit tx: Tx, user: User, id: Int) -> Opened {
   Opened { order: error.found(tx.find<Order>(orders_of(user), id)) }
 }
 
+// Every write to an order's records begins here, so they take turns. A picker or a rider can only
+// see an order that's under way if it's theirs, so the status is all that's left to test.
+pub fn lock_order(edit tx: Tx, user: User, id: Int, needed: Status) -> Opened {
+  order = error.found(tx.find_for_update<Order>(orders_of(user), id))
+  order.check_status(needed)
+  Opened { order }
+}
+
 pub fn new_order(edit tx: Tx, customer: Customer) -> Opened {
   Opened {
     order: row.required(
@@ -148,9 +171,28 @@ pub fn new_order(edit tx: Tx, customer: Customer) -> Opened {
   }
 }
 
+pub fn Opened.save(self, edit tx: Tx, changed: Order) -> Opened {
+  tx.save(Order.rows(), @order, changed)
+  Opened { order: changed }
+}
+
+// The customer's exclusions as they are now, which may be newer than the order.
+pub fn Opened.exclusions(self, edit tx: Tx) -> Exclusions {
+  row.required(
+    tx.one<Exclusions>("select * from {Accounts.rows()} where id = {@order.customer_id}")
+  )
+}
+
 pub type Lines {}
 Lines is tables.Shared { name = "line" }
 
 pub fn Opened.lines(self) -> sql.Writable<Lines, sql.Everyone> {
   Lines.rows().restrict_to("order_id = {@order.id}")
+}
+
+pub type Picks {}
+Picks is tables.Shared { name = "pick" }
+
+pub fn Opened.picks(self) -> sql.Writable<Picks, sql.Everyone> {
+  Picks.rows().restrict_to("order_id = {@order.id}")
 }

@@ -58,3 +58,43 @@ pub fn try_order(customer: TestClient, lines: [(Int, Int)]) -> Reply {
 pub fn order(customer: TestClient, lines: [(Int, Int)]) -> Text {
   "/orders/{try_order(customer, lines).int_at("id")}"
 }
+
+// ## Pickers
+
+data Taken is Json { bag: Int, product_id: Int, quantity: Int, match_price: Bool }
+
+// Takes each pick's bag, product and quantity.
+pub fn pick(
+  picker: TestClient,
+  path: Str,
+  line: Int,
+  picks: [(Int, Int, Int)],
+  match_price: Bool = false,
+) -> Reply {
+  taken =
+    picks.map(((bag, product_id, quantity)) => Taken { bag, product_id, quantity, match_price })
+  picker.put("{path}/lines/{line}/picks", json.object().put("picks", taken).finish())
+}
+
+// One order, and everyone who has a part in it.
+pub data Job {
+  path: Text,
+  customer: TestClient,
+  picker: TestClient,
+  rider: TestClient,
+  agent: TestClient,
+}
+
+// Places an order for a new customer who allows substitutes, and starts picking it.
+pub fn Job.new(lines: [(Int, Int)], name: Str = "ann") -> Job {
+  (customer, picker) = (join(name, "customer"), join("{name}'s picker", "picker"))
+  (rider, agent) = (join("{name}'s rider", "rider"), join("{name}'s agent", "agent"))
+  set_preferences(customer, "allow")
+  path = order(customer, lines)
+  expect picker.post("{path}/start", "").status() == 200
+  Job { path, customer, picker, rider, agent }
+}
+
+pub fn Job.pick(self, line: Int, picks: [(Int, Int, Int)], match_price: Bool = false) -> Reply {
+  pick(@picker, @path, line, picks, match_price)
+}

@@ -74,5 +74,21 @@ pub Migrations is db.Schema {
           primary key (order_id, number))
         """,
     ),
+    db.step(
+      "create_pick",
+      """
+        create table pick (
+          order_id bigint not null,
+          line bigint not null,
+          number bigint not null,
+          bag bigint not null,
+          product_id bigint not null references product,
+          quantity bigint not null check (quantity > 0),
+          amount bigint not null check (amount > 0),
+          charge_cents bigint not null check (charge_cents >= 0),
+          primary key (order_id, line, number),
+          foreign key (order_id, line) references line)
+        """,
+    ),
   ]
 }

@@ -12,6 +12,7 @@ import server/http
 import ./access { Role }
 import ./accounts
 import ./database
+import ./picking
 import ./orders
 import ./preferences
 import ./catalog
@@ -21,6 +22,7 @@ fn add_routes(edit router: http.Router<Text>) {
   catalog.add_routes(edit router)
   preferences.add_routes(edit router)
   orders.add_routes(edit router)
+  picking.add_routes(edit router)
   router.health("/healthz", () => true)
 }
 

@@ -1,10 +1,12 @@
 // These tests run the real server beside an empty database, on a simulated network and clock.
 import keys { FakeKeys }
+import tasks
 import server/db { Schema }
 import server/scenarios { anonymous }
 import server/test_db
 import ./clients {
-  admin, admin_token, eggs, join, milk, order, set_preferences, stock_shelves, tomatoes, try_order,
+  Job, admin, admin_token, eggs, fancy_milk, join, milk, nut_milk, order, pick, set_preferences,
+  small_milk, stock_shelves, tomatoes, try_order,
 }
 
 with scenarios
@@ -143,5 +145,52 @@ test "a new order is seen by its customer, pickers and agents" {
     }
 
     expect admin().get(path).status() == 403
+  })
+}
+
+// ## Picking
+
+test "when two pickers start an order at once, only one gets it" {
+  with_server(() => {
+    path = order(join("ann", "customer"), [(milk, 1)])
+    pickers = [join("pat", "picker"), join("pia", "picker")]
+    expect pick(pickers[0], path, 1, []).text_at("code") == "wrong_status"
+
+    started = tasks.map_index(2, i => pickers[i].post("{path}/start", "").status())
+    expect started.sorted() == [200, 404]
+    expect pickers[..].map(picker => pick(picker, path, 1, []).status()) == started
+  })
+}
+
+test "a picker records substitutes and weights by bag, and can correct them" {
+  with_server(() => {
+    job = Job([(milk, 2), (tomatoes, 500)])
+    expect job.pick(1, [(1, milk, 2)]).int_at("charge_cents") == 300
+    expect job.pick(1, [(1, milk, 1), (2, small_milk, 2)]).int_at("charge_cents") == 290
+    expect job.pick(2, [(2, tomatoes, 480)]).int_at("charge_cents") == 143
+    expect job.pick(3, []).status() == 404
+    expect job.pick(1, [(1, 99, 1)]).text_at("code") == "unknown_product"
+
+    shown = job.customer.get(job.path)
+    expect shown.int_at("lines.0.picks.size") == 2 and shown.int_at("lines.1.picks.0.amount") == 480
+    expect shown.json_at("lines.0.picks.1")
+      == `{"bag":2,"product_id":2,"is_substitute":true,"quantity":2,"amount":1000,"charge_cents":140}`
+  })
+}
+
+test "an excluded substitute is refused, even if it was excluded after the order was placed" {
+  with_server(() => {
+    job = Job([(milk, 1)])
+    set_preferences(
+      job.customer,
+      "allow",
+      `{"ingredients":["tree_nut"],"brands":["éLAN"],"product_ids":[2]}`,
+    )
+    expect job.picker.get("{job.path}/exclusions").text_at("ingredients.0") == "tree_nut"
+    for product in [nut_milk, fancy_milk, small_milk] {
+      expect job.pick(1, [(1, product, 1)]).text_at("code") == "excluded"
+    }
+
+    expect job.customer.get(job.path).int_at("lines.0.picks.size") == 0
   })
 }

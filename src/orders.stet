@@ -9,7 +9,9 @@ import server/verbs { Verbs }
 import ./access { Customer, Opened, Order, Status, User }
 import ./goods { Measure, Product, Quantity }
 import ./lines { Line }
+import ./picked_lines { PickedLine }
 import ./preferences
+import ./pricing
 import ./records
 import ./substitutes { Policy }
 
@@ -72,13 +74,28 @@ pub data LineView is Json {
   measure: Measure,
   price_cents: Int,
   substitution: Policy,
+  picks: List<PickView>,
+  charge_cents: Int,
+}
+
+pub data PickView {
+  bag: Int,
+  product_id: Int,
+  is_substitute: Bool,
+  quantity: Int,
+  amount: Int,
+  charge_cents: Int,
 }
 
 pub fn view(edit tx: Tx, opened: Opened) -> OrderView {
-  OrderView { order: Flat(opened.order), lines: records.lines(edit tx, opened).map(line_view) }
+  OrderView {
+    order: Flat(opened.order),
+    lines: records.picked_lines(edit tx, opened).map(line_view),
+  }
 }
 
-pub fn line_view(line: Line) -> LineView {
+pub fn line_view(picked: PickedLine) -> LineView {
+  line = picked.line
   LineView {
     number: line.number,
     product_id: line.product_id,
@@ -87,5 +104,14 @@ pub fn line_view(line: Line) -> LineView {
     measure: line.measure,
     price_cents: line.price(),
     substitution: line.substitution,
+    picks: picked.picks.map(pick => PickView {
+      bag: pick.bag,
+      product_id: pick.product.id,
+      is_substitute: pricing.is_substitute(line, pick.product),
+      quantity: pick.quantity,
+      amount: pick.amount,
+      charge_cents: pick.charge_cents,
+    }),
+    charge_cents: picked.charge(),
   }
 }

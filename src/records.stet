@@ -6,6 +6,8 @@ import server/row
 import ./access { Customer, Opened }
 import ./goods { Product }
 import ./lines { Line }
+import ./picked_lines { PickedLine }
+import ./pricing { Pick }
 
 pub fn products(edit tx: Tx, ids: [Int]) -> Map<Int, Product> {
   found = tx.all<Product>("select * from {access.products()} where id = any({ids})")
@@ -29,13 +31,59 @@ pub fn count_open_orders(edit tx: Tx, customer: Customer) -> Int {
 data OfOrder<T> { order_id: Int, record: T }
 OfOrder<T: Row> is Row
 
-pub fn lines(edit tx: Tx, opened: Opened) -> List<Line> {
-  tx.all<Line>("select * from {opened.lines()} order by number")
-}
-
 pub fn add_lines(edit tx: Tx, opened: Opened, new: [Line]) {
   _ = tx.insert_all(
     opened.lines(),
     new.map(record => OfOrder { order_id: opened.order.id, record }),
+  )
+}
+
+// Each pick has its product as the catalog now describes it.
+fn picks(opened: Opened) -> sql.Rows<Pick> {
+  """
+    select pick.line, pick.number, pick.bag, pick.quantity, pick.amount, pick.charge_cents, product.*
+    from {opened.picks()} join {access.products()} on product.id = pick.product_id
+    """
+}
+
+pub fn picked_lines(edit tx: Tx, opened: Opened) -> List<PickedLine> {
+  by_line =
+    tx.all<Pick>("select * from {picks(opened)} order by line, number").group_by(pick => pick.line)
+  tx.all<Line>("select * from {opened.lines()} order by number")
+    .map(line => PickedLine { line, picks: by_line.get(line.number) else [] })
+}
+
+pub fn picked_line(edit tx: Tx, opened: Opened, number: Int) -> PickedLine {
+  PickedLine {
+    line: error.found(tx.find<Line>(opened.lines(), number)),
+    picks: tx.all<Pick>("select * from {picks(opened)} where line = {number} order by number"),
+  }
+}
+
+data PickRow is Row {
+  order_id: Int,
+  line: Int,
+  number: Int,
+  bag: Int,
+  product_id: Int,
+  quantity: Int,
+  amount: Int,
+  charge_cents: Int,
+}
+
+pub fn replace_picks(edit tx: Tx, opened: Opened, picked: PickedLine) {
+  tx.execute("delete from {opened.picks()} where line = {picked.line.number}")
+  _ = tx.insert_all(
+    opened.picks(),
+    picked.picks.map(pick => PickRow {
+      order_id: opened.order.id,
+      line: pick.line,
+      number: pick.number,
+      bag: pick.bag,
+      product_id: pick.product.id,
+      quantity: pick.quantity,
+      amount: pick.amount,
+      charge_cents: pick.charge_cents,
+    }),
   )
 }

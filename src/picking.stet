@@ -1,0 +1,70 @@
+// A picker takes an order, and records what goes into each bag.
+import error
+import json { Json }
+import server/db { Tx }
+import server/http
+import server/verbs { Verbs }
+import ./access { Order, Picker }
+import ./goods { Quantity }
+import ./orders { LineView, OrderView }
+import ./picked_lines { PickedLine }
+import ./pricing { BagNumber, Offer, Refusal }
+import ./records
+import ./substitutes { Exclusions }
+
+pub fn add_routes(edit router: http.Router<Text>) {
+  router.change("POST /orders/:id/start", start)
+  router.query("GET /orders/:id/exclusions", show_exclusions)
+  router.change("PUT /orders/:id/lines/:number/picks", replace_picks)
+}
+
+fn start(picker: Picker, edit tx: Tx, id: Int) -> OrderView {
+  opened = access.lock_order(edit tx, picker.user, id, :placed)
+  started = Order { ..opened.order, status: :picking, picker_id: picker.user.id }
+  orders.view(edit tx, opened.save(edit tx, started))
+}
+
+// These may be allergies, so a picker only sees them while they need to.
+fn show_exclusions(picker: Picker, edit tx: Tx, id: Int) -> Exclusions {
+  opened = access.read_order(edit tx, picker.user, id)
+  opened.order.check_status(:picking)
+  opened.exclusions(edit tx)
+}
+
+data NewPick { bag: BagNumber, product_id: Int, quantity: Quantity, match_price: Bool = false }
+type PickList = List<NewPick> where it.size <= 20
+data NewPicks is Json { picks: PickList }
+
+// A line is priced as a whole, so the picker sends all of its picks each time.
+fn replace_picks(picker: Picker, edit tx: Tx, id: Int, number: Int, new: NewPicks) -> LineView {
+  opened = access.lock_order(edit tx, picker.user, id, :picking)
+  before = records.picked_line(edit tx, opened, number)
+  products = records.products(edit tx, new.picks.map(pick => pick.product_id))
+  var offers = List<Offer>()
+  for pick in new.picks {
+    product = records.named(products, pick.product_id)
+    offers.push(Offer {
+      bag: pick.bag,
+      product,
+      quantity: pick.quantity,
+      match_price: pick.match_price,
+    })
+  }
+
+  exclusions = opened.exclusions(edit tx)
+  picks = pricing.price(before.line, exclusions, offers) catch reason { fail refused(reason) }
+  after = PickedLine { line: before.line, picks }
+  records.replace_picks(edit tx, opened, after)
+  orders.line_view(after)
+}
+
+fn refused(reason: Refusal) -> error.Error {
+  message: error.Sentence = match reason {
+    :substitutes_refused => "The customer wants no substitute on this line."
+    :excluded => "The customer has excluded that substitute."
+    :other_measure => "That substitute's size can't be converted to the ordered product's."
+    :more_than_ordered => "The line is full without one of those."
+  }
+
+  error.conflict(message, code: "{reason}")
+}
