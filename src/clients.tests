@@ -98,3 +98,8 @@ pub fn Job.new(lines: [(Int, Int)], name: Str = "ann") -> Job {
 pub fn Job.pick(self, line: Int, picks: [(Int, Int, Int)], match_price: Bool = false) -> Reply {
   pick(@picker, @path, line, picks, match_price)
 }
+
+pub fn Job.answer(self, line: Int, revision: Int, answer: Str) -> Reply {
+  body = json.object().put("revision", revision).put("answer", answer).finish()
+  @customer.post("{@path}/lines/{line}/answer", body)
+}

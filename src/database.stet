@@ -90,5 +90,11 @@ pub Migrations is db.Schema {
           foreign key (order_id, line) references line)
         """,
     ),
+    db.step(
+      "add_answers",
+      """
+        alter table line add revision bigint not null default 0, add answer text
+        """,
+    ),
   ]
 }

@@ -19,7 +19,7 @@ pub data Line {
   substitution: Policy,
 } where amount <= billable_amount
 
-pub Line is Row { keyed_by = ["number"] }
+pub Line is Row
 
 pub fn Line.new(number: Int, product: Product, quantity: Quantity, substitution: Policy) -> Line {
   claim result.amount == if product.is_weighed { quantity } else { quantity * product.size }

@@ -12,6 +12,7 @@ import server/http
 import ./access { Role }
 import ./accounts
 import ./database
+import ./approvals
 import ./picking
 import ./orders
 import ./preferences
@@ -23,6 +24,7 @@ fn add_routes(edit router: http.Router<Text>) {
   preferences.add_routes(edit router)
   orders.add_routes(edit router)
   picking.add_routes(edit router)
+  approvals.add_routes(edit router)
   router.health("/healthz", () => true)
 }
 

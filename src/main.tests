@@ -194,3 +194,37 @@ test "an excluded substitute is refused, even if it was excluded after the order
     expect job.customer.get(job.path).int_at("lines.0.picks.size") == 0
   })
 }
+
+// ## Approval
+
+test "an approval is for the picks that the customer saw" {
+  with_server(() => {
+    job = Job([(milk, 2)])
+    expect job.answer(1, 0, "approved").text_at("code") == "no_substitute"
+    expect job.pick(1, [(1, fancy_milk, 1)]).text_at("approval") == "pending"
+    expect job.answer(1, 1, "approved").text_at("approval") == "approved"
+
+    // Sending the same picks again changes nothing.
+    expect job.pick(1, [(1, fancy_milk, 1)]).text_at("approval") == "approved"
+    expect job.pick(1, [(1, fancy_milk, 2)]).text_at("approval") == "pending"
+    expect job.answer(1, 1, "approved").text_at("code") == "picks_changed"
+    expect job.answer(1, 2, "declined").text_at("approval") == "declined"
+
+    matched = job.pick(1, [(1, fancy_milk, 2)], match_price: true)
+    expect matched.text_at("approval") == "not_needed" and matched.int_at("charge_cents") == 300
+  })
+}
+
+test "an approval that races with new picks never covers them" {
+  with_server(() => {
+    job = Job([(milk, 2)])
+    _ = job.pick(1, [(1, fancy_milk, 1)])
+    _ = simulate(only: [], () => tasks.map_index(2, i => {
+      if i == 0 { job.answer(1, 1, "approved") } else { job.pick(1, [(1, fancy_milk, 2)]) }
+    }))
+
+    line = job.customer.get(job.path)
+    expect line.int_at("lines.0.charge_cents") == 400
+      and line.text_at("lines.0.approval") == "pending"
+  })
+}

@@ -9,7 +9,7 @@ import server/verbs { Verbs }
 import ./access { Customer, Opened, Order, Status, User }
 import ./goods { Measure, Product, Quantity }
 import ./lines { Line }
-import ./picked_lines { PickedLine }
+import ./picked_lines { Approval, PickedLine }
 import ./preferences
 import ./pricing
 import ./records
@@ -76,6 +76,8 @@ pub data LineView is Json {
   substitution: Policy,
   picks: List<PickView>,
   charge_cents: Int,
+  approval: Approval,
+  revision: Int,
 }
 
 pub data PickView {
@@ -113,5 +115,7 @@ pub fn line_view(picked: PickedLine) -> LineView {
       charge_cents: pick.charge_cents,
     }),
     charge_cents: picked.charge(),
+    approval: picked.approval(),
+    revision: picked.revision,
   }
 }

@@ -7,7 +7,6 @@ import server/verbs { Verbs }
 import ./access { Order, Picker }
 import ./goods { Quantity }
 import ./orders { LineView, OrderView }
-import ./picked_lines { PickedLine }
 import ./pricing { BagNumber, Offer, Refusal }
 import ./records
 import ./substitutes { Exclusions }
@@ -38,7 +37,7 @@ data NewPicks is Json { picks: PickList }
 // A line is priced as a whole, so the picker sends all of its picks each time.
 fn replace_picks(picker: Picker, edit tx: Tx, id: Int, number: Int, new: NewPicks) -> LineView {
   opened = access.lock_order(edit tx, picker.user, id, :picking)
-  before = records.picked_line(edit tx, opened, number)
+  var picked = records.picked_line(edit tx, opened, number)
   products = records.products(edit tx, new.picks.map(pick => pick.product_id))
   var offers = List<Offer>()
   for pick in new.picks {
@@ -52,10 +51,10 @@ fn replace_picks(picker: Picker, edit tx: Tx, id: Int, number: Int, new: NewPick
   }
 
   exclusions = opened.exclusions(edit tx)
-  picks = pricing.price(before.line, exclusions, offers) catch reason { fail refused(reason) }
-  after = PickedLine { line: before.line, picks }
-  records.replace_picks(edit tx, opened, after)
-  orders.line_view(after)
+  picks = pricing.price(picked.line, exclusions, offers) catch reason { fail refused(reason) }
+  picked.replace_picks(picks)
+  records.save_picks(edit tx, opened, picked)
+  orders.line_view(picked)
 }
 
 fn refused(reason: Refusal) -> error.Error {

@@ -6,7 +6,7 @@ import server/row
 import ./access { Customer, Opened }
 import ./goods { Product }
 import ./lines { Line }
-import ./picked_lines { PickedLine }
+import ./picked_lines { Answer, PickedLine }
 import ./pricing { Pick }
 
 pub fn products(edit tx: Tx, ids: [Int]) -> Map<Int, Product> {
@@ -46,18 +46,29 @@ fn picks(opened: Opened) -> sql.Rows<Pick> {
     """
 }
 
+data LineRow is Row { line: Line, revision: Int, answer: Answer? }
+
+fn LineRow.beside(self, picked: [Pick]) -> PickedLine {
+  PickedLine { line: @line, picks: picked, revision: @revision, answer: @answer }
+}
+
 pub fn picked_lines(edit tx: Tx, opened: Opened) -> List<PickedLine> {
   by_line =
     tx.all<Pick>("select * from {picks(opened)} order by line, number").group_by(pick => pick.line)
-  tx.all<Line>("select * from {opened.lines()} order by number")
-    .map(line => PickedLine { line, picks: by_line.get(line.number) else [] })
+  tx.all<LineRow>("select * from {opened.lines()} order by number")
+    .map(stored => stored.beside(by_line.get(stored.line.number) else []))
 }
 
 pub fn picked_line(edit tx: Tx, opened: Opened, number: Int) -> PickedLine {
-  PickedLine {
-    line: error.found(tx.find<Line>(opened.lines(), number)),
-    picks: tx.all<Pick>("select * from {picks(opened)} where line = {number} order by number"),
-  }
+  error.found(tx.one<LineRow>("select * from {opened.lines()} where number = {number}"))
+    .beside(tx.all<Pick>("select * from {picks(opened)} where line = {number} order by number"))
+}
+
+pub fn save_answer(edit tx: Tx, opened: Opened, picked: PickedLine) {
+  tx.must_change("""
+    update {opened.lines()} set revision = {picked.revision}, answer = {picked.answer}
+    where number = {picked.line.number}
+    """)
 }
 
 data PickRow is Row {
@@ -71,7 +82,8 @@ data PickRow is Row {
   charge_cents: Int,
 }
 
-pub fn replace_picks(edit tx: Tx, opened: Opened, picked: PickedLine) {
+pub fn save_picks(edit tx: Tx, opened: Opened, picked: PickedLine) {
+  save_answer(edit tx, opened, picked)
   tx.execute("delete from {opened.picks()} where line = {picked.line.number}")
   _ = tx.insert_all(
     opened.picks(),
