@@ -196,3 +196,10 @@ Picks is tables.Shared { name = "pick" }
 pub fn Opened.picks(self) -> sql.Writable<Picks, sql.Everyone> {
   Picks.rows().restrict_to("order_id = {@order.id}")
 }
+
+pub type Bags {}
+Bags is tables.Shared { name = "bag" }
+
+pub fn Opened.bags(self) -> sql.Writable<Bags, sql.Everyone> {
+  Bags.rows().restrict_to("order_id = {@order.id}")
+}

@@ -103,3 +103,5 @@ pub fn Job.answer(self, line: Int, revision: Int, answer: Str) -> Reply {
   body = json.object().put("revision", revision).put("answer", answer).finish()
   @customer.post("{@path}/lines/{line}/answer", body)
 }
+
+pub fn Job.pack(self) -> Reply { @picker.post("{@path}/pack", "") }

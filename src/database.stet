@@ -1,5 +1,6 @@
 // The tables, and the rules that the database itself enforces.
 import server/db
+import server/db_rules
 import server/idempotency_sql
 
 pub type Migrations {}
@@ -94,6 +95,28 @@ pub Migrations is db.Schema {
       "add_answers",
       """
         alter table line add revision bigint not null default 0, add answer text
+        """,
+    ),
+    db.step(
+      "create_bag",
+      """
+        create table bag (
+          order_id bigint not null references orders,
+          number bigint not null,
+          primary key (order_id, number))
+        """,
+    ),
+    db_rules.always(
+      "dearer_substitute_is_approved",
+      "line",
+      """
+        answer is not distinct from 'approved'
+        or exists (select 1 from orders where id = line.order_id and status in ('placed', 'picking'))
+        or not exists (
+          select 1 from pick
+          where order_id = line.order_id and pick.line = line.number and product_id <> line.product_id)
+        or rate_cents::numeric * amount >= rate_amount * (
+          select sum(charge_cents) from pick where order_id = line.order_id and pick.line = line.number)
         """,
     ),
   ]

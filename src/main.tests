@@ -1,5 +1,6 @@
 // These tests run the real server beside an empty database, on a simulated network and clock.
 import keys { FakeKeys }
+import sql
 import tasks
 import server/db { Schema }
 import server/scenarios { anonymous }
@@ -226,5 +227,64 @@ test "an approval that races with new picks never covers them" {
     line = job.customer.get(job.path)
     expect line.int_at("lines.0.charge_cents") == 400
       and line.text_at("lines.0.approval") == "pending"
+  })
+}
+
+// ## Packing
+
+test "a dearer substitute can't be packed until it's approved, and is final once it's packed" {
+  with_server(() => {
+    job = Job([(eggs, 1), (milk, 1)])
+    _ = job.pick(2, [(1, fancy_milk, 1)])
+    expect job.pack().text_at("error") == "Line 2 is waiting for the customer's approval."
+    _ = job.answer(2, 1, "declined")
+    expect job.pack().text_at("code") == "declined"
+    _ = job.answer(2, 1, "approved")
+    expect job.pack().text_at("status") == "packed"
+
+    for reply in [job.pack(), job.pick(2, []), job.answer(2, 1, "declined")] {
+      expect reply.text_at("code") == "wrong_status"
+    }
+
+    expect job.picker.get("{job.path}/exclusions").status() == 409
+  })
+}
+
+test "an exclusion or an ingredient that's added after the pick stops even an approved substitute" {
+  with_server(() => {
+    job = Job([(milk, 1)])
+    _ = job.pick(1, [(1, fancy_milk, 1)])
+    _ = job.answer(1, 1, "approved")
+    set_preferences(job.customer, "allow", `{"brands":["Élan"]}`)
+    expect job.pack().text_at("code") == "excluded"
+
+    set_preferences(job.customer, "allow", `{"ingredients":["soy"]}`)
+    _ = admin().patch("/products/{fancy_milk}", `{"contains":["milk","soy"]}`)
+    expect job.pack().text_at("code") == "excluded"
+
+    _ = job.pick(1, [])
+    expect job.pack().text_at("status") == "settled"
+  })
+}
+
+// Whether the database commits a write that no route would send.
+fn database_accepts(statement: sql.Statement) -> Bool {
+  with db.Pool = db.new_pool(), db.Db = test_db.of_scene() {
+    db.transaction(tx => tx.execute(statement)) catch e {
+      expect e.cause is :constraint(_) | :duplicate(_) | :rejected
+      return false
+    }
+  }
+
+  true
+}
+
+test "the database refuses to pack a dearer substitute that isn't approved" {
+  with_server(() => {
+    job = Job([(milk, 1)])
+    _ = job.pick(1, [(1, fancy_milk, 1)])
+    expect not database_accepts("update orders set status = 'packed'")
+    _ = job.answer(1, 1, "approved")
+    expect database_accepts("update orders set status = 'packed'")
   })
 }

@@ -1,12 +1,13 @@
-// A picker takes an order, and records what goes into each bag.
+// A picker takes an order, records what goes into each bag, and seals the bags.
 import error
 import json { Json }
 import server/db { Tx }
 import server/http
 import server/verbs { Verbs }
-import ./access { Order, Picker }
+import ./access { Order, Picker, Status }
 import ./goods { Quantity }
 import ./orders { LineView, OrderView }
+import ./packing { Hold }
 import ./pricing { BagNumber, Offer, Refusal }
 import ./records
 import ./substitutes { Exclusions }
@@ -15,6 +16,7 @@ pub fn add_routes(edit router: http.Router<Text>) {
   router.change("POST /orders/:id/start", start)
   router.query("GET /orders/:id/exclusions", show_exclusions)
   router.change("PUT /orders/:id/lines/:number/picks", replace_picks)
+  router.change("POST /orders/:id/pack", pack)
 }
 
 fn start(picker: Picker, edit tx: Tx, id: Int) -> OrderView {
@@ -66,4 +68,26 @@ fn refused(reason: Refusal) -> error.Error {
   }
 
   error.conflict(message, code: "{reason}")
+}
+
+fn pack(picker: Picker, edit tx: Tx, id: Int) -> OrderView {
+  opened = access.lock_order(edit tx, picker.user, id, :picking)
+  picked = records.picked_lines(edit tx, opened)
+  exclusions = opened.exclusions(edit tx)
+  numbers = packing.pack(picked, exclusions) catch hold { fail held(hold) }
+  records.add_bags(edit tx, opened, numbers)
+
+  // With no bags, there's nothing for a rider to do.
+  status: Status = if numbers.is_empty() { :settled } else { :packed }
+  orders.view(edit tx, opened.save(edit tx, Order { ..opened.order, status }))
+}
+
+fn held(hold: Hold) -> error.Error {
+  message: error.Sentence = match hold.reason {
+    :excluded => "Line {hold.line} has a substitute that the customer has excluded."
+    :awaiting_approval => "Line {hold.line} is waiting for the customer's approval."
+    :declined => "Line {hold.line} has a substitute that the customer has declined."
+  }
+
+  error.conflict(message, code: "{hold.reason}")
 }

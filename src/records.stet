@@ -7,7 +7,7 @@ import ./access { Customer, Opened }
 import ./goods { Product }
 import ./lines { Line }
 import ./picked_lines { Answer, PickedLine }
-import ./pricing { Pick }
+import ./pricing { BagNumber, Pick }
 
 pub fn products(edit tx: Tx, ids: [Int]) -> Map<Int, Product> {
   found = tx.all<Product>("select * from {access.products()} where id = any({ids})")
@@ -97,5 +97,14 @@ pub fn save_picks(edit tx: Tx, opened: Opened, picked: PickedLine) {
       amount: pick.amount,
       charge_cents: pick.charge_cents,
     }),
+  )
+}
+
+data NewBag is Row { order_id: Int, number: Int }
+
+pub fn add_bags(edit tx: Tx, opened: Opened, numbers: [BagNumber]) {
+  _ = tx.insert_all(
+    opened.bags(),
+    numbers.map(number => NewBag { order_id: opened.order.id, number }),
   )
 }

@@ -1,0 +1,56 @@
+// The last check before the bags are sealed. Nothing that was picked can change after it.
+import ./lines { worth }
+import ./picked_lines { PickedLine, is_substituted }
+import ./pricing { BagNumber, charged }
+import ./substitutes { Exclusions, breaks }
+
+pub type Reason = excluded | awaiting_approval | declined
+pub data Hold { line: Int, reason: Reason }
+
+// Exclusions are tested again, since they or the catalog may have changed since the pick.
+fn reason_to_hold(picked: PickedLine, exclusions: Exclusions) -> Reason? {
+  claim if result is none { is_safe(picked, exclusions) and is_fair(picked) }
+  claim (result is none)
+    == (is_safe(picked, exclusions) and picked.approval() is :not_needed | :approved)
+
+  if picked.picks.any(pick => {
+    pricing.is_substitute(picked.line, pick.product) and exclusions.rule_out(pick.product)
+  }) {
+    return :excluded
+  }
+
+  match picked.approval() {
+    :pending => :awaiting_approval
+    :declined => :declined
+    :not_needed | :approved => none
+  }
+}
+
+// Returns the bags that are to be sealed, or fails with the first line that can't go.
+pub fn pack(all: [PickedLine], exclusions: Exclusions) -> List<BagNumber> {
+  claim if succeeds {
+    every picked in all { is_safe(picked, exclusions) and is_fair(picked) }
+  }
+
+  for picked in all {
+    if reason_to_hold(picked, exclusions) is some(reason) {
+      fail Hold { line: picked.line.number, reason }
+    }
+  }
+
+  Set.of(all.flat_map(picked => picked.picks.map(pick => pick.bag))).keys().sorted()
+}
+
+// No substitute is one that the customer has excluded.
+spec fn is_safe(picked: PickedLine, exclusions: Exclusions) -> Bool {
+  every pick in picked.picks {
+    pick.product.id == picked.line.product_id or not breaks(pick.product, exclusions)
+  }
+}
+
+// A line with a substitute costs no more than it did when it was ordered, unless that's approved.
+spec fn is_fair(picked: PickedLine) -> Bool {
+  not is_substituted(picked)
+    or picked.answer == :approved
+    or charged(picked.picks) <= worth(picked.line, picked.line.amount)
+}
