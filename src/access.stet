@@ -65,6 +65,7 @@ pub User is verbs.Caller<Text> {
 // A handler that takes one of these runs only for that role.
 pub check Customer { pub user: User }
 pub check Picker { pub user: User }
+pub check Rider { pub user: User }
 
 pub Customer is verbs.Caller<Text> {
   checks = all_but([:customer])
@@ -77,6 +78,13 @@ pub Picker is verbs.Caller<Text> {
   checks = all_but([:picker])
   fn admit(take by: SignedIn<Text>, _: (), edit _tx: NoDatabase) -> Picker {
     Picker { user: user_in([:picker], by) }
+  }
+}
+
+pub Rider is verbs.Caller<Text> {
+  checks = all_but([:rider])
+  fn admit(take by: SignedIn<Text>, _: (), edit _tx: NoDatabase) -> Rider {
+    Rider { user: user_in([:rider], by) }
   }
 }
 

@@ -105,3 +105,21 @@ pub fn Job.answer(self, line: Int, revision: Int, answer: Str) -> Reply {
 }
 
 pub fn Job.pack(self) -> Reply { @picker.post("{@path}/pack", "") }
+
+// ## Riders
+
+data SeenBag is Json { number: Int, seal: Text }
+
+pub fn seen(sealed: [Int], opened: [Int] = []) -> Text {
+  bags = sealed.map(number => SeenBag { number, seal: "sealed" })
+    + opened.map(number => SeenBag { number, seal: "opened" })
+  json.object().put("bags", bags).finish()
+}
+
+pub fn Job.collect(self, sealed: [Int], opened: [Int] = []) -> Reply {
+  @rider.post("{@path}/collect", seen(sealed, opened))
+}
+
+pub fn Job.hand_over(self, sealed: [Int], opened: [Int] = []) -> Reply {
+  @rider.post("{@path}/hand-over", seen(sealed, opened))
+}

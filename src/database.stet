@@ -119,5 +119,14 @@ pub Migrations is db.Schema {
           select sum(charge_cents) from pick where order_id = line.order_id and pick.line = line.number)
         """,
     ),
+    db.step(
+      "add_seals",
+      """
+        alter table bag
+          add collected text,
+          add delivered text,
+          add constraint delivered_after_collected check (delivered is null or collected is not null)
+        """,
+    ),
   ]
 }

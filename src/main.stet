@@ -12,6 +12,7 @@ import server/http
 import ./access { Role }
 import ./accounts
 import ./database
+import ./delivery
 import ./approvals
 import ./picking
 import ./orders
@@ -25,6 +26,7 @@ fn add_routes(edit router: http.Router<Text>) {
   orders.add_routes(edit router)
   picking.add_routes(edit router)
   approvals.add_routes(edit router)
+  delivery.add_routes(edit router)
   router.health("/healthz", () => true)
 }
 

@@ -6,8 +6,8 @@ import server/db { Schema }
 import server/scenarios { anonymous }
 import server/test_db
 import ./clients {
-  Job, admin, admin_token, eggs, fancy_milk, join, milk, nut_milk, order, pick, set_preferences,
-  small_milk, stock_shelves, tomatoes, try_order,
+  Job, admin, admin_token, eggs, fancy_milk, join, milk, nut_milk, order, pick, seen,
+  set_preferences, small_milk, stock_shelves, tomatoes, try_order,
 }
 
 with scenarios
@@ -286,5 +286,42 @@ test "the database refuses to pack a dearer substitute that isn't approved" {
     expect not database_accepts("update orders set status = 'packed'")
     _ = job.answer(1, 1, "approved")
     expect database_accepts("update orders set status = 'packed'")
+  })
+}
+
+// ## Delivery
+
+test "a rider can only collect bags that were packed, and hand over those that they collected" {
+  with_server(() => {
+    job = Job([(milk, 3)])
+    _ = job.pick(1, [(1, milk, 1), (2, milk, 1), (4, milk, 1)])
+    expect job.collect([1]).status() == 404
+    _ = job.pack()
+
+    expect job.hand_over([]).text_at("code") == "wrong_status"
+    expect job.collect([1, 3]).text_at("code") == "unexpected_bag"
+    expect job.collect([1], opened: [1]).text_at("code") == "repeated_bag"
+    expect job.collect([1, 2]).text_at("status") == "collected"
+    expect job.hand_over([1, 4]).text_at("code") == "unexpected_bag"
+
+    settled = job.hand_over([1], opened: [2])
+    expect settled.text_at("status") == "settled"
+    expect settled.json_at("bags.1") == `{"number":2,"collected":"sealed","delivered":"opened"}`
+    expect settled.json_at("bags.2") == `{"number":4,"collected":null,"delivered":null}`
+    expect job.hand_over([], opened: [1]).text_at("code") == "wrong_status"
+  })
+}
+
+test "when two riders collect an order at once, only one gets it" {
+  with_server(() => {
+    job = Job([(milk, 1)])
+    _ = job.pick(1, [(1, milk, 1)])
+    _ = job.pack()
+
+    riders = [job.rider, join("ray", "rider")]
+    collected = tasks.map_index(2, i => riders[i].post("{job.path}/collect", seen([1])).status())
+    expect collected.sorted() == [200, 404]
+    expect riders[..].map(rider => rider.post("{job.path}/hand-over", seen([1])).status())
+      == collected
   })
 }

@@ -7,6 +7,7 @@ import server/http { Created }
 import server/owned
 import server/verbs { Verbs }
 import ./access { Customer, Opened, Order, Status, User }
+import ./bags { Bag }
 import ./goods { Measure, Product, Quantity }
 import ./lines { Line }
 import ./picked_lines { Approval, PickedLine }
@@ -64,7 +65,7 @@ fn show_order(user: User, edit tx: Tx, id: Int) -> OrderView {
   view(edit tx, access.read_order(edit tx, user, id))
 }
 
-pub data OrderView is Json { order: Flat<Order>, lines: List<LineView> }
+pub data OrderView is Json { order: Flat<Order>, lines: List<LineView>, bags: List<Bag> }
 
 pub data LineView is Json {
   number: Int,
@@ -93,6 +94,7 @@ pub fn view(edit tx: Tx, opened: Opened) -> OrderView {
   OrderView {
     order: Flat(opened.order),
     lines: records.picked_lines(edit tx, opened).map(line_view),
+    bags: records.bags(edit tx, opened),
   }
 }
 

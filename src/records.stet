@@ -4,6 +4,7 @@ import sql { Row }
 import server/db { Tx }
 import server/row
 import ./access { Customer, Opened }
+import ./bags { Bag }
 import ./goods { Product }
 import ./lines { Line }
 import ./picked_lines { Answer, PickedLine }
@@ -107,4 +108,8 @@ pub fn add_bags(edit tx: Tx, opened: Opened, numbers: [BagNumber]) {
     opened.bags(),
     numbers.map(number => NewBag { order_id: opened.order.id, number }),
   )
+}
+
+pub fn bags(edit tx: Tx, opened: Opened) -> List<Bag> {
+  tx.all<Bag>("select * from {opened.bags()} order by number")
 }

@@ -1,0 +1,43 @@
+// What the rider saw of each bag, and what that says about anything that's missing from it.
+import json { Json }
+import sql { Row }
+
+pub type Seal = sealed | opened
+pub Seal is Json
+pub Seal is Row
+
+// Every bag is sealed when it's packed. A field is none if the bag didn't get that far.
+pub data Bag { number: Int, collected: Seal?, delivered: Seal? }
+pub Bag is Json { writes_null = true }
+pub Bag is Row
+
+pub type Party = picker | shop | rider
+pub Party is Json
+
+// Where goods dropped out, in the order that they pass through, and who had them there.
+pub table Step | party: Party {
+  picking      | :shop    // They weren't on the shelf.
+  packing      | :picker  // They were recorded, but weren't in the bag when it was sealed.
+  collection   | :shop    // The bag was opened or left behind before the rider had it.
+  transit      | :rider   // The bag was opened or lost on the way.
+}
+
+pub Step is Json
+pub Step is Row
+
+// The step at which anything that's missing from this bag dropped out.
+pub fn Bag.step_of_loss(self) -> Step {
+  // A rider is never blamed for a bag that they delivered sealed, or that they didn't get sealed.
+  claim (result.party is :rider) == (@collected == :sealed and @delivered != :sealed)
+
+  // A picker is blamed only if nobody else can have opened the bag.
+  claim (result.party is :picker) == (@collected == :sealed and @delivered == :sealed)
+
+  step_of(@collected, @delivered)
+}
+
+table step_of(collected: Seal?, delivered: Seal?) -> Step {
+  some(:sealed) | some(:sealed) => :packing
+  some(:sealed) | _             => :transit
+  _             | _             => :collection
+}

@@ -1,0 +1,59 @@
+// A rider confirms the bags that they collect, and then those that they hand over. A bag that isn't
+// listed didn't get that far.
+import error
+import json { Json }
+import server/db { Tx }
+import server/http
+import server/verbs { Verbs }
+import ./access { Order, Rider }
+import ./bags { Bag, Seal }
+import ./orders { OrderView }
+import ./pricing { BagNumber }
+import ./records
+
+pub fn add_routes(edit router: http.Router<Text>) {
+  router.change("POST /orders/:id/collect", collect)
+  router.change("POST /orders/:id/hand-over", hand_over)
+}
+
+data SeenBag { number: BagNumber, seal: Seal }
+data Seen is Json { bags: List<SeenBag> }
+
+// Each bag has to be one of `expected`, and be listed once.
+fn Seen.seals(self, expected: [Bag]) -> Map<Int, Seal> {
+  var seals = Map<Int, Seal>()
+  for seen in @bags {
+    error.check(
+      not seals.has(seen.number),
+      "Bag {seen.number} is listed twice.",
+      code: "repeated_bag",
+    )
+    if not expected.any(bag => bag.number == seen.number) {
+      fail error.conflict("Bag {seen.number} didn't get this far.", code: "unexpected_bag")
+    }
+
+    seals[seen.number] = seen.seal
+  }
+
+  seals
+}
+
+fn collect(rider: Rider, edit tx: Tx, id: Int, seen: Seen) -> OrderView {
+  opened = access.lock_order(edit tx, rider.user, id, :packed)
+  for number, seal in seen.seals(records.bags(edit tx, opened)) {
+    tx.must_change("update {opened.bags()} set collected = {seal} where number = {number}")
+  }
+
+  collected = Order { ..opened.order, status: :collected, rider_id: rider.user.id }
+  orders.view(edit tx, opened.save(edit tx, collected))
+}
+
+fn hand_over(rider: Rider, edit tx: Tx, id: Int, seen: Seen) -> OrderView {
+  opened = access.lock_order(edit tx, rider.user, id, :collected)
+  carried = records.bags(edit tx, opened).filter(bag => bag.collected is not none)
+  for number, seal in seen.seals(carried) {
+    tx.must_change("update {opened.bags()} set delivered = {seal} where number = {number}")
+  }
+
+  orders.view(edit tx, opened.save(edit tx, Order { ..opened.order, status: :settled }))
+}
