@@ -62,10 +62,11 @@ pub User is verbs.Caller<Text> {
   }
 }
 
-// A handler that takes one of these runs only for that role.
+// A handler that takes one of these runs only for the roles in its name.
 pub check Customer { pub user: User }
 pub check Picker { pub user: User }
 pub check Rider { pub user: User }
+pub check CustomerOrAgent { pub user: User }
 
 pub Customer is verbs.Caller<Text> {
   checks = all_but([:customer])
@@ -85,6 +86,13 @@ pub Rider is verbs.Caller<Text> {
   checks = all_but([:rider])
   fn admit(take by: SignedIn<Text>, _: (), edit _tx: NoDatabase) -> Rider {
     Rider { user: user_in([:rider], by) }
+  }
+}
+
+pub CustomerOrAgent is verbs.Caller<Text> {
+  checks = all_but([:customer, :agent])
+  fn admit(take by: SignedIn<Text>, _: (), edit _tx: NoDatabase) -> CustomerOrAgent {
+    CustomerOrAgent { user: user_in([:customer, :agent], by) }
   }
 }
 
@@ -210,4 +218,11 @@ Bags is tables.Shared { name = "bag" }
 
 pub fn Opened.bags(self) -> sql.Writable<Bags, sql.Everyone> {
   Bags.rows().restrict_to("order_id = {@order.id}")
+}
+
+pub type Losses {}
+Losses is tables.Shared { name = "loss" }
+
+pub fn Opened.losses(self) -> sql.Writable<Losses, sql.Everyone> {
+  Losses.rows().restrict_to("order_id = {@order.id}")
 }

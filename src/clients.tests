@@ -123,3 +123,5 @@ pub fn Job.collect(self, sealed: [Int], opened: [Int] = []) -> Reply {
 pub fn Job.hand_over(self, sealed: [Int], opened: [Int] = []) -> Reply {
   @rider.post("{@path}/hand-over", seen(sealed, opened))
 }
+
+pub fn Job.bill(self) -> Reply { @customer.get("{@path}/bill") }

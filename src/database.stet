@@ -128,5 +128,38 @@ pub Migrations is db.Schema {
           add constraint delivered_after_collected check (delivered is null or collected is not null)
         """,
     ),
+    db.step(
+      "create_loss",
+      """
+        create table loss (
+          order_id bigint not null,
+          line bigint not null,
+          pick bigint not null,
+          units_before bigint not null check (units_before >= 0),
+          units bigint not null check (units > 0),
+          cents bigint not null check (cents >= 0),
+          step text not null,
+          primary key (order_id, line, pick, units_before),
+          foreign key (order_id, line, pick) references pick)
+        """,
+    ),
+    db_rules.always(
+      "no_more_made_good_than_picked",
+      "pick",
+      """
+        (select coalesce(sum(units), 0) <= pick.quantity and coalesce(sum(cents), 0) <= pick.charge_cents
+          from loss where order_id = pick.order_id and line = pick.line and loss.pick = pick.number)
+        """,
+    ),
+    db_rules.always(
+      "sealed_bag_clears_rider",
+      "loss",
+      """
+        step <> 'transit' or not exists (
+          select 1 from pick join bag on bag.order_id = pick.order_id and bag.number = pick.bag
+          where pick.order_id = loss.order_id and pick.line = loss.line and pick.number = loss.pick
+            and bag.delivered = 'sealed')
+        """,
+    ),
   ]
 }

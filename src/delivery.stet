@@ -10,6 +10,7 @@ import ./bags { Bag, Seal }
 import ./orders { OrderView }
 import ./pricing { BagNumber }
 import ./records
+import ./settlement
 
 pub fn add_routes(edit router: http.Router<Text>) {
   router.change("POST /orders/:id/collect", collect)
@@ -55,5 +56,5 @@ fn hand_over(rider: Rider, edit tx: Tx, id: Int, seen: Seen) -> OrderView {
     tx.must_change("update {opened.bags()} set delivered = {seal} where number = {number}")
   }
 
-  orders.view(edit tx, opened.save(edit tx, Order { ..opened.order, status: :settled }))
+  orders.view(edit tx, settlement.settle(edit tx, opened))
 }

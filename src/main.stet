@@ -12,6 +12,7 @@ import server/http
 import ./access { Role }
 import ./accounts
 import ./database
+import ./settlement
 import ./delivery
 import ./approvals
 import ./picking
@@ -27,6 +28,7 @@ fn add_routes(edit router: http.Router<Text>) {
   picking.add_routes(edit router)
   approvals.add_routes(edit router)
   delivery.add_routes(edit router)
+  settlement.add_routes(edit router)
   router.health("/healthz", () => true)
 }
 

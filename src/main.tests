@@ -325,3 +325,42 @@ test "when two riders collect an order at once, only one gets it" {
       == collected
   })
 }
+
+// ## The bill
+
+test "the bill is for what was picked, less the bags that didn't arrive" {
+  with_server(() => {
+    job = Job([(milk, 3), (tomatoes, 500), (eggs, 2)])
+    _ = job.pick(1, [(1, milk, 1), (2, small_milk, 2)])
+    _ = job.pick(2, [(1, tomatoes, 520)])
+    _ = job.pick(3, [(1, eggs, 1), (3, eggs, 1)])
+    _ = job.pack()
+    _ = job.collect([1, 2])
+    expect job.bill().text_at("code") == "wrong_status"
+
+    _ = job.hand_over([1])
+    bill = job.bill()
+    expect bill.json_at("lines.0")
+      == `{"number":1,"product_id":1,"ordered_cents":450,"picked_cents":290,"refunded_cents":140}`
+    expect bill.int_at("ordered_cents") == 450 + 149 + 480
+    expect bill.int_at("refunded_cents") == 140 + 240
+    expect bill.int_at("total_cents") == 150 + 155 + 240
+    expect job.agent.get("{job.path}/bill").body == bill.body
+    expect job.rider.get("{job.path}/bill").status() == 403
+  })
+}
+
+test "the database refuses to make good more than was picked, or to blame a rider for a sealed bag" {
+  with_server(() => {
+    job = Job([(milk, 2)])
+    _ = job.pick(1, [(1, milk, 2)])
+    _ = (job.pack(), job.collect([1]), job.hand_over([1]))
+
+    // The columns are the order, line, pick, units before, units, cents and step.
+    expect not database_accepts("insert into loss values (1, 1, 1, 0, 1, 150, 'transit')")
+    expect database_accepts("insert into loss values (1, 1, 1, 0, 1, 150, 'packing')")
+    expect not database_accepts("insert into loss values (1, 1, 1, 0, 1, 150, 'packing')")
+    expect not database_accepts("insert into loss values (1, 1, 1, 1, 2, 150, 'packing')")
+    expect not database_accepts("insert into loss values (1, 1, 1, 1, 1, 151, 'packing')")
+  })
+}

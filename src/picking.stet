@@ -4,12 +4,13 @@ import json { Json }
 import server/db { Tx }
 import server/http
 import server/verbs { Verbs }
-import ./access { Order, Picker, Status }
+import ./access { Order, Picker }
 import ./goods { Quantity }
 import ./orders { LineView, OrderView }
 import ./packing { Hold }
 import ./pricing { BagNumber, Offer, Refusal }
 import ./records
+import ./settlement
 import ./substitutes { Exclusions }
 
 pub fn add_routes(edit router: http.Router<Text>) {
@@ -78,8 +79,11 @@ fn pack(picker: Picker, edit tx: Tx, id: Int) -> OrderView {
   records.add_bags(edit tx, opened, numbers)
 
   // With no bags, there's nothing for a rider to do.
-  status: Status = if numbers.is_empty() { :settled } else { :packed }
-  orders.view(edit tx, opened.save(edit tx, Order { ..opened.order, status }))
+  if numbers.is_empty() {
+    return orders.view(edit tx, settlement.settle(edit tx, opened))
+  }
+
+  orders.view(edit tx, opened.save(edit tx, Order { ..opened.order, status: :packed }))
 }
 
 fn held(hold: Hold) -> error.Error {

@@ -7,6 +7,7 @@ import ./access { Customer, Opened }
 import ./bags { Bag }
 import ./goods { Product }
 import ./lines { Line }
+import ./losses { Loss, Packed }
 import ./picked_lines { Answer, PickedLine }
 import ./pricing { BagNumber, Pick }
 
@@ -53,9 +54,12 @@ fn LineRow.beside(self, picked: [Pick]) -> PickedLine {
   PickedLine { line: @line, picks: picked, revision: @revision, answer: @answer }
 }
 
+fn all_picks(edit tx: Tx, opened: Opened) -> List<Pick> {
+  tx.all<Pick>("select * from {picks(opened)} order by line, number")
+}
+
 pub fn picked_lines(edit tx: Tx, opened: Opened) -> List<PickedLine> {
-  by_line =
-    tx.all<Pick>("select * from {picks(opened)} order by line, number").group_by(pick => pick.line)
+  by_line = all_picks(edit tx, opened).group_by(pick => pick.line)
   tx.all<LineRow>("select * from {opened.lines()} order by number")
     .map(stored => stored.beside(by_line.get(stored.line.number) else []))
 }
@@ -112,4 +116,30 @@ pub fn add_bags(edit tx: Tx, opened: Opened, numbers: [BagNumber]) {
 
 pub fn bags(edit tx: Tx, opened: Opened) -> List<Bag> {
   tx.all<Bag>("select * from {opened.bags()} order by number")
+}
+
+pub fn losses(edit tx: Tx, opened: Opened) -> List<Loss> {
+  tx.all<Loss>("select * from {opened.losses()} order by line, pick, units_before")
+}
+
+pub fn add_losses(edit tx: Tx, opened: Opened, new: [Loss]) {
+  _ = tx.insert_all(
+    opened.losses(),
+    new.map(record => OfOrder { order_id: opened.order.id, record }),
+  )
+}
+
+// The picks of an order that has been packed.
+pub fn packed(edit tx: Tx, opened: Opened) -> List<Packed> {
+  by_number = Map.of(bags(edit tx, opened), bag => (bag.number, bag))
+  var made_good = Map<(Int, Int), Int>()
+  for loss in losses(edit tx, opened) {
+    made_good.get_or_insert((loss.line, loss.pick), 0) += loss.units
+  }
+
+  all_picks(edit tx, opened).map(pick => Packed {
+    pick,
+    bag: by_number.get(pick.bag) else panic("packing adds each pick's bag"),
+    made_good: made_good.get((pick.line, pick.number)) else 0,
+  })
 }

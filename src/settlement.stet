@@ -1,0 +1,24 @@
+// Settles an order on its records as they stand, and shows its bill.
+import server/db { Tx }
+import server/http
+import server/verbs { Verbs }
+import ./access { CustomerOrAgent, Opened, Order }
+import ./bills { Bill }
+import ./losses
+import ./records
+
+pub fn add_routes(edit router: http.Router<Text>) {
+  router.query("GET /orders/:id/bill", show_bill)
+}
+
+// What wasn't picked was never charged for, and what wasn't handed over is refunded here.
+pub fn settle(edit tx: Tx, opened: Opened) -> Opened {
+  records.add_losses(edit tx, opened, losses.undelivered(records.packed(edit tx, opened)))
+  opened.save(edit tx, Order { ..opened.order, status: :settled })
+}
+
+fn show_bill(caller: CustomerOrAgent, edit tx: Tx, id: Int) -> Bill {
+  opened = access.read_order(edit tx, caller.user, id)
+  opened.order.check_status(:settled)
+  Bill(records.picked_lines(edit tx, opened), records.losses(edit tx, opened))
+}
