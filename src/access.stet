@@ -66,6 +66,7 @@ pub User is verbs.Caller<Text> {
 pub check Customer { pub user: User }
 pub check Picker { pub user: User }
 pub check Rider { pub user: User }
+pub check Agent { pub user: User }
 pub check CustomerOrAgent { pub user: User }
 
 pub Customer is verbs.Caller<Text> {
@@ -86,6 +87,13 @@ pub Rider is verbs.Caller<Text> {
   checks = all_but([:rider])
   fn admit(take by: SignedIn<Text>, _: (), edit _tx: NoDatabase) -> Rider {
     Rider { user: user_in([:rider], by) }
+  }
+}
+
+pub Agent is verbs.Caller<Text> {
+  checks = all_but([:agent])
+  fn admit(take by: SignedIn<Text>, _: (), edit _tx: NoDatabase) -> Agent {
+    Agent { user: user_in([:agent], by) }
   }
 }
 

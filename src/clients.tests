@@ -125,3 +125,17 @@ pub fn Job.hand_over(self, sealed: [Int], opened: [Int] = []) -> Reply {
 }
 
 pub fn Job.bill(self) -> Reply { @customer.get("{@path}/bill") }
+
+// ## Agents
+
+pub fn Job.trace(self) -> Reply { @agent.get("{@path}/trace") }
+
+// Each of a reply's shortfalls, as in "500 of 2: transit, rider, refund 70".
+pub fn shortfalls(reply: Reply) -> List<Text> {
+  List.filled_by(Size(reply.int_at("shortfalls.size")), index => {
+    at = "shortfalls.{index}"
+    what = "{reply.int_at("{at}.amount")} of {reply.int_at("{at}.product_id")}"
+    place = "{reply.text_at("{at}.step")}, {reply.text_at("{at}.blamed")}"
+    "{what}: {place}, {reply.text_at("{at}.remedy")} {reply.int_at("{at}.cents")}"
+  })
+}

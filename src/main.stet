@@ -12,6 +12,7 @@ import server/http
 import ./access { Role }
 import ./accounts
 import ./database
+import ./support
 import ./settlement
 import ./delivery
 import ./approvals
@@ -29,6 +30,7 @@ fn add_routes(edit router: http.Router<Text>) {
   approvals.add_routes(edit router)
   delivery.add_routes(edit router)
   settlement.add_routes(edit router)
+  support.add_routes(edit router)
   router.health("/healthz", () => true)
 }
 

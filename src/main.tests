@@ -7,7 +7,7 @@ import server/scenarios { anonymous }
 import server/test_db
 import ./clients {
   Job, admin, admin_token, eggs, fancy_milk, join, milk, nut_milk, order, pick, seen,
-  set_preferences, small_milk, stock_shelves, tomatoes, try_order,
+  set_preferences, shortfalls, small_milk, stock_shelves, tomatoes, try_order,
 }
 
 with scenarios
@@ -362,5 +362,28 @@ test "the database refuses to make good more than was picked, or to blame a ride
     expect not database_accepts("insert into loss values (1, 1, 1, 0, 1, 150, 'packing')")
     expect not database_accepts("insert into loss values (1, 1, 1, 1, 2, 150, 'packing')")
     expect not database_accepts("insert into loss values (1, 1, 1, 1, 1, 151, 'packing')")
+  })
+}
+
+// ## Tracing
+
+test "a trace matches the three records, and says where each shortfall happened" {
+  with_server(() => {
+    job = Job([(milk, 4), (tomatoes, 500), (eggs, 1)])
+    _ = job.pick(1, [(1, milk, 1), (2, small_milk, 2), (3, small_milk, 1)])
+    _ = job.pick(2, [(1, tomatoes, 520)])
+    _ = (job.pack(), job.collect([1, 2]), job.hand_over([1]))
+
+    traced = job.trace()
+    expect traced.json_at("lines.0")
+      == `{"number":1,"product_id":1,"measure":"milliliters","ordered":4000,"picked":2500,"collected":2000,"delivered":1000}`
+    expect shortfalls(traced) == [
+      "1500 of {milk}: picking, shop, substituted 0",
+      "1500 of {milk}: picking, shop, not_charged 0",
+      "1000 of {small_milk}: transit, rider, refund 140",
+      "500 of {small_milk}: collection, shop, refund 70",
+      "6 of {eggs}: picking, shop, not_charged 0",
+    ]
+    expect job.customer.get("{job.path}/trace").status() == 403
   })
 }

@@ -23,6 +23,10 @@ pub data PickedLine {
 pub fn PickedLine.picked_amount(self) -> Int { @picks.sum(pick => pick.amount) }
 pub fn PickedLine.charge(self) -> Int { @picks.sum(pick => pick.charge_cents) }
 
+pub fn PickedLine.amount_in(self, bags: Set<Int>) -> Int {
+  @picks.filter(pick => bags.has(pick.bag)).sum(pick => pick.amount)
+}
+
 pub fn PickedLine.has_substitute(self) -> Bool {
   @picks.any(pick => pricing.is_substitute(@line, pick.product))
 }

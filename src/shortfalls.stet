@@ -1,0 +1,63 @@
+// Explains every difference between what was ordered and what the customer has.
+import json { Json }
+import ./bags { Party, Step }
+import ./goods { Measure }
+import ./losses { Loss }
+import ./picked_lines { PickedLine }
+import ./pricing
+
+pub type Remedy = substituted | not_charged | refund
+
+pub data Shortfall is Json {
+  line: Int,
+  product_id: Int,
+  amount: Int,
+  measure: Measure,
+  bag: Int? = none,
+  step: Step,
+  blamed: Party,
+  remedy: Remedy,
+  cents: Int = 0,
+}
+
+pub fn of_order(all: [PickedLine], lost: [Loss]) -> List<Shortfall> {
+  by_line = lost.group_by(loss => loss.line)
+  all.flat_map(picked => {
+    at_the_shelf(picked)
+      + (by_line.get(picked.line.number) else []).map(loss => after_picking(picked, loss))
+  })
+}
+
+// The part of a line that the ordered product didn't fill: what was substituted, and then the rest.
+fn at_the_shelf(picked: PickedLine) -> List<Shortfall> {
+  line = picked.line
+  as_ordered = picked.picks
+    .filter(pick => not pricing.is_substitute(line, pick.product))
+    .sum(pick => pick.amount)
+  filled = min(picked.picked_amount(), line.amount)
+  parts = [(Remedy.substituted, filled - as_ordered), (Remedy.not_charged, line.amount - filled)]
+  parts.filter(((_, amount)) => amount > 0).map(((remedy, amount)) => Shortfall {
+    line: line.number,
+    product_id: line.product_id,
+    amount,
+    measure: line.measure,
+    step: :picking,
+    blamed: Step.picking.party,
+    remedy,
+  })
+}
+
+fn after_picking(picked: PickedLine, loss: Loss) -> Shortfall {
+  pick = picked.picks.first_where(each => each.number == loss.pick) else panic("a loss has a pick")
+  Shortfall {
+    line: loss.line,
+    product_id: pick.product.id,
+    amount: pick.product.amount_of(loss.units),
+    measure: pick.product.measure,
+    bag: pick.bag,
+    step: loss.step,
+    blamed: loss.step.party,
+    remedy: :refund,
+    cents: loss.cents,
+  }
+}
