@@ -11,7 +11,7 @@ pub data Bag { number: Int, collected: Seal?, delivered: Seal? }
 pub Bag is Json { writes_null = true }
 pub Bag is Row
 
-pub type Party = picker | shop | rider
+pub type Party = picker | shop | rider | unknown
 pub Party is Json
 
 // Where goods dropped out, in the order that they pass through, and who had them there.

@@ -161,5 +161,11 @@ pub Migrations is db.Schema {
             and bag.delivered = 'sealed')
         """,
     ),
+    db.step(
+      "add_certainty",
+      """
+        alter table loss add is_certain boolean not null default true
+        """,
+    ),
   ]
 }

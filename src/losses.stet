@@ -10,14 +10,23 @@ import ./pricing { Pick }
 // A pick, its bag, and how many of its units have been refunded or redelivered.
 pub data Packed { pick: Pick, bag: Bag, made_good: Int } where 0 <= made_good <= pick.quantity
 
-pub data Loss { line: Int, pick: Int, units_before: Int, units: Positive, cents: Cents, step: Step }
+pub data Loss {
+  line: Int,
+  pick: Int,
+  units_before: Int,
+  units: Positive,
+  cents: Cents,
+  step: Step,
+  is_certain: Bool,  // It's false if these units may have been in a bag with another history.
+}
+
 pub Loss is Row
 
 // The units that the customer is still paying for.
 pub fn Packed.standing(self) -> Int { @pick.quantity - @made_good }
 
 // Valuing the running count, and not each loss, means that no cent is lost to rounding.
-fn Packed.lose(self, units: Positive) -> Loss {
+fn Packed.lose(self, units: Positive, is_certain: Bool) -> Loss {
   require units <= @standing()
   claim is_from(result, self) and result.units == units
   claim result.cents <= @pick.charge_cents - worth_of_first(@pick, @made_good)
@@ -32,6 +41,7 @@ fn Packed.lose(self, units: Positive) -> Loss {
     units,
     cents: after - before,
     step: @bag.step_of_loss(),
+    is_certain,
   }
 }
 
@@ -62,8 +72,75 @@ pub fn undelivered(all: [Packed]) -> List<Loss> {
 
   var losses = List<Loss>()
   for packed in all {
-    if packed.bag.delivered is none { losses.push(packed.lose(packed.pick.quantity)) }
+    if packed.bag.delivered is none {
+      losses.push(packed.lose(packed.pick.quantity, is_certain: true))
+    }
   }
 
   losses
+}
+
+// Takes the picks of one product, and how many units of it the customer says that they received.
+// Returns the units that are missing and haven't been made good already.
+//
+// A customer can't say which bag a missing unit should have been in. So it's taken from the sealed
+// bags first, and from the bags that were opened on the way only when no other could have held it.
+pub fn find_missing(all: [Packed], received: Size) -> List<Loss> {
+  claim every loss in result {
+    any packed in all { is_from(loss, packed) }
+  }
+
+  // Afterward the customer pays for just what they have, so the same count again finds nothing.
+  claim units_of(result) == max(all.sum(packed => units_left(packed)) - received, 0)
+
+  // The rider answers only for as many as the bags that they opened were short of.
+  claim result.sum(loss => if loss.step == :transit { loss.units } else { 0 })
+    == max(left_at(all, :transit) - received, 0)
+
+  in_transit = standing_at(all, :transit)
+  after_packing = standing_at(all, :collection) + in_transit
+  spec total = all.sum(packed => units_left(packed))
+  prove total == left_at(all, :packing) + left_at(all, :collection) + left_at(all, :transit)
+
+  missing_at(all, :packing, received, after_packing)
+    + missing_at(all, :collection, received, in_transit)
+    + missing_at(all, :transit, received, 0)
+}
+
+// The losses at one step, once `received` has been counted against the `later` steps' units.
+fn missing_at(all: [Packed], step: Step, received: Size, later: Int) -> List<Loss> {
+  require later >= 0
+  claim every loss in result {
+    loss.step == step and any packed in all { is_from(loss, packed) }
+  }
+
+  claim units_of(result) == max(left_at(all, step) - max(received - later, 0), 0)
+
+  missing = max(standing_at(all, step) - max(received - later, 0), 0)
+  var losses = List<Loss>(), unplaced = missing
+  for index, packed in all {
+    invariant unplaced == max(missing - left_at(all[..index], step), 0)
+    invariant units_of(losses) + unplaced == missing
+
+    units = min(unplaced, packed.standing())
+    if packed.bag.step_of_loss() == step and units > 0 {
+      losses.push(packed.lose(units, is_certain: received == 0 or later == 0))
+      unplaced -= units
+    }
+  }
+
+  losses
+}
+
+fn standing_at(all: [Packed], step: Step) -> Int {
+  claim result == left_at(all, step) and result >= 0
+
+  all.sum(packed => if packed.bag.step_of_loss() == step { packed.standing() } else { 0 })
+}
+
+spec fn units_left(packed: Packed) -> Int { packed.pick.quantity - packed.made_good }
+spec fn units_of(losses: [Loss]) -> Int { losses.sum(loss => loss.units) }
+
+spec fn left_at(all: [Packed], step: Step) -> Int {
+  all.sum(packed => if packed.bag.step_of_loss() == step { units_left(packed) } else { 0 })
 }

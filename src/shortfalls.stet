@@ -56,7 +56,7 @@ fn after_picking(picked: PickedLine, loss: Loss) -> Shortfall {
     measure: pick.product.measure,
     bag: pick.bag,
     step: loss.step,
-    blamed: loss.step.party,
+    blamed: if loss.is_certain { loss.step.party } else { :unknown },
     remedy: :refund,
     cents: loss.cents,
   }

@@ -1,0 +1,77 @@
+import ./bags { Seal }
+import ./goods { Quantity }
+import ./samples { bottle }
+
+fn in_bag(
+  number: Int,
+  quantity: Quantity,
+  cents: Cents,
+  collected: Seal,
+  delivered: Seal,
+) -> Packed {
+  product = bottle(1, 1, 1)
+  Packed {
+    pick: Pick {
+      line: 1,
+      number,
+      bag: 1,
+      product,
+      quantity,
+      amount: quantity,
+      charge_cents: cents,
+    },
+    bag: Bag { number, collected, delivered },
+    made_good: 0,
+  }
+}
+
+fn found(all: [Packed], received: Size) -> List<Text> {
+  find_missing(all, received).map(loss => {
+    "{loss.units} in {loss.step}{if loss.is_certain { "" } else { ", perhaps" }}"
+  })
+}
+
+test "a missing unit is traced by the seals of its bag" {
+  expect found([in_bag(1, 3, 300, :sealed, :sealed)], 2) == ["1 in packing"]
+  expect found([in_bag(1, 3, 300, :sealed, :opened)], 2) == ["1 in transit"]
+  expect found([in_bag(1, 3, 300, :opened, :opened)], 2) == ["1 in collection"]
+  expect found([in_bag(1, 3, 300, :opened, :sealed)], 2) == ["1 in collection"]
+  expect found([in_bag(1, 3, 300, :sealed, :sealed)], 4) == [] and found([], 0) == []
+}
+
+test "a rider is blamed only for what can't have been in a sealed bag" {
+  all = [in_bag(1, 2, 200, :sealed, :opened), in_bag(2, 2, 200, :sealed, :sealed)]
+  expect found(all, 3) == ["1 in packing, perhaps"]
+  expect found(all, 1) == ["2 in packing, perhaps", "1 in transit"]
+  expect found(all, 0) == ["2 in packing", "2 in transit"]
+}
+
+type Few = Int where 1 <= it <= 6
+type Count = Int where 0 <= it <= 12
+
+test "however the counts come in, each unit is made good once, and each cent" (
+  picks: [(Few, u16, Seal, Seal)],
+  counts: [Count],
+) {
+  var all = List<Packed>()
+  for index, (quantity, cents, collected, delivered) in picks {
+    all.push(in_bag(index, quantity, cents, collected, delivered))
+  }
+
+  var units = Set<(Int, Int)>(), refunded = 0
+  for received in counts + [0] {
+    for loss in find_missing(all, received) {
+      for unit in loss.units_before..loss.units_before + loss.units {
+        expect units.add((loss.pick, unit))
+      }
+
+      all[loss.pick].made_good += loss.units
+      refunded += loss.cents
+    }
+
+    expect find_missing(all, received).is_empty()
+  }
+
+  expect units.size == all.sum(packed => Int(packed.pick.quantity))
+  expect refunded == all.sum(packed => packed.pick.charge_cents)
+}
