@@ -234,3 +234,10 @@ Losses is tables.Shared { name = "loss" }
 pub fn Opened.losses(self) -> sql.Writable<Losses, sql.Everyone> {
   Losses.rows().restrict_to("order_id = {@order.id}")
 }
+
+pub type Complaints {}
+Complaints is tables.Shared { name = "complaint" }
+
+pub fn Opened.complaints(self) -> sql.Writable<Complaints, sql.Everyone> {
+  Complaints.rows().restrict_to("order_id = {@order.id}")
+}

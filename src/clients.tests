@@ -139,3 +139,23 @@ pub fn shortfalls(reply: Reply) -> List<Text> {
     "{what}: {place}, {reply.text_at("{at}.remedy")} {reply.int_at("{at}.cents")}"
   })
 }
+
+// ## Complaints
+
+data Count is Json { product_id: Int, received: Int }
+
+// Takes each product, and how much of it was received.
+pub fn complain(caller: TestClient, path: Str, counts: [(Int, Int)]) -> Reply {
+  items = counts.map(((product_id, received)) => Count { product_id, received })
+  caller.post("{path}/complaints", json.object().put("items", items).finish())
+}
+
+pub fn Job.complain(self, counts: [(Int, Int)]) -> Reply { complain(@customer, @path, counts) }
+
+// Three bottles of milk, in one bag that was delivered sealed.
+pub fn delivered_milk(name: Str = "ann") -> Job {
+  job = Job([(milk, 3)], name)
+  _ = job.pick(1, [(1, milk, 3)])
+  _ = (job.pack(), job.collect([1]), job.hand_over([1]))
+  job
+}

@@ -167,5 +167,20 @@ pub Migrations is db.Schema {
         alter table loss add is_certain boolean not null default true
         """,
     ),
+    db.step(
+      "create_complaint",
+      """
+        create table complaint (
+          order_id bigint not null references orders,
+          number bigint not null,
+          filed_by bigint not null references account,
+          filed_at timestamptz not null default now(),
+          items jsonb not null,
+          primary key (order_id, number));
+        alter table loss
+          add complaint bigint,
+          add foreign key (order_id, complaint) references complaint
+        """,
+    ),
   ]
 }

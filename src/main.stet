@@ -12,6 +12,7 @@ import server/http
 import ./access { Role }
 import ./accounts
 import ./database
+import ./complaints
 import ./support
 import ./settlement
 import ./delivery
@@ -31,6 +32,7 @@ fn add_routes(edit router: http.Router<Text>) {
   delivery.add_routes(edit router)
   settlement.add_routes(edit router)
   support.add_routes(edit router)
+  complaints.add_routes(edit router)
   router.health("/healthz", () => true)
 }
 

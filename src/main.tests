@@ -6,8 +6,8 @@ import server/db { Schema }
 import server/scenarios { anonymous }
 import server/test_db
 import ./clients {
-  Job, admin, admin_token, eggs, fancy_milk, join, milk, nut_milk, order, pick, seen,
-  set_preferences, shortfalls, small_milk, stock_shelves, tomatoes, try_order,
+  Job, admin, admin_token, complain, delivered_milk, eggs, fancy_milk, join, milk, nut_milk, order,
+  pick, seen, set_preferences, shortfalls, small_milk, stock_shelves, tomatoes, try_order,
 }
 
 with scenarios
@@ -385,5 +385,89 @@ test "a trace matches the three records, and says where each shortfall happened"
       "6 of {eggs}: picking, shop, not_charged 0",
     ]
     expect job.customer.get("{job.path}/trace").status() == 403
+  })
+}
+
+// ## Complaints
+
+test "a complaint is refunded, and traced by the seal of each bag" {
+  with_server(() => {
+    job = Job([(milk, 2), (tomatoes, 500), (eggs, 1)])
+    _ = (
+      job.pick(1, [(1, milk, 2)]),
+      job.pick(2, [(2, tomatoes, 480)]),
+      job.pick(3, [(3, eggs, 1)]),
+    )
+    _ = (job.pack(), job.collect([1, 2], opened: [3]))
+    expect job.complain([(milk, 1)]).text_at("code") == "wrong_status"
+    _ = job.hand_over([1], opened: [2, 3])
+
+    decided = job.complain([(milk, 1), (tomatoes, 240), (eggs, 0)])
+    expect decided.status() == 201 and decided.int_at("refund_cents") == 150 + 71 + 240
+    expect shortfalls(decided) == [
+      "1000 of {milk}: packing, picker, refund 150",
+      "20 of {tomatoes}: picking, shop, not_charged 0",
+      "240 of {tomatoes}: transit, rider, refund 71",
+      "6 of {eggs}: collection, shop, refund 240",
+    ]
+    expect job.bill().int_at("total_cents") == 150 + 72
+
+    // A later complaint leaves this one's decision as it was.
+    expect job.complain([(milk, 0)]).int_at("refund_cents") == 150
+    expect job.agent.get("{job.path}/complaints/1").body == decided.body
+    expect job.customer.get("{job.path}/complaints").int_at("items.size") == 2
+  })
+}
+
+test "a complaint about what the bill has dealt with is explained, and not paid again" {
+  with_server(() => {
+    job = Job([(milk, 2), (eggs, 1)])
+    _ = (job.pick(1, [(1, small_milk, 3)]), job.pick(2, [(2, eggs, 1)]))
+    _ = (job.pack(), job.collect([1, 2]), job.hand_over([2]))
+
+    decided = job.complain([(milk, 0)])
+    expect shortfalls(decided) == [
+      "1500 of {milk}: picking, shop, substituted 0",
+      "500 of {milk}: picking, shop, not_charged 0",
+      "1500 of {small_milk}: transit, rider, refund 210",
+    ]
+    expect decided.int_at("refund_cents") == 0
+    expect job.complain([(small_milk, 0)]).int_at("refund_cents") == 0
+    expect job.complain([(tomatoes, 0)]).text_at("code") == "not_in_order"
+    expect job.complain([(eggs, 0), (eggs, 0)]).text_at("code") == "repeated_product"
+    expect job.complain([(eggs, -1)]).status() == 400
+    expect job.bill().int_at("total_cents") == 240
+  })
+}
+
+test "one product is counted as a whole, though it's on two lines and in two bags" {
+  with_server(() => {
+    job = Job([(milk, 1), (small_milk, 1)])
+    _ = (job.pick(1, [(1, small_milk, 2)]), job.pick(2, [(2, small_milk, 1)]))
+    _ = (job.pack(), job.collect([1, 2]), job.hand_over([2], opened: [1]))
+    expect shortfalls(job.complain([(small_milk, 2)]))
+      == ["500 of {small_milk}: packing, unknown, refund 70"]
+  })
+}
+
+test "a customer and an agent who report the same unit at once get one refund" {
+  with_server(() => {
+    job = delivered_milk()
+    callers = [job.customer, job.agent, job.customer]
+    refunds = simulate(only: [], () => tasks.map_index(3, i => {
+      complain(callers[i], job.path, [(milk, 2)]).int_at("refund_cents")
+    }))
+
+    expect refunds.sorted() == [0, 0, 150] and job.bill().int_at("total_cents") == 300
+  })
+}
+
+test "after 100 complaints about an order, only an agent can add one" {
+  set_time_limit(120s)
+  with_server(() => {
+    job = delivered_milk()
+    for _ in 0..100 { expect job.complain([(milk, 3)]).status() == 201 }
+    expect job.complain([(milk, 2)]).text_at("code") == "too_many_complaints"
+    expect complain(job.agent, job.path, [(milk, 2)]).int_at("refund_cents") == 150
   })
 }

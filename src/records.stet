@@ -7,9 +7,10 @@ import ./access { Customer, Opened }
 import ./bags { Bag }
 import ./goods { Product }
 import ./lines { Line }
-import ./losses { Loss, Packed }
+import ./losses { Packed }
 import ./picked_lines { Answer, PickedLine }
 import ./pricing { BagNumber, Pick }
+import ./remedies { MadeGood }
 
 pub fn products(edit tx: Tx, ids: [Int]) -> Map<Int, Product> {
   found = tx.all<Product>("select * from {access.products()} where id = any({ids})")
@@ -118,11 +119,11 @@ pub fn bags(edit tx: Tx, opened: Opened) -> List<Bag> {
   tx.all<Bag>("select * from {opened.bags()} order by number")
 }
 
-pub fn losses(edit tx: Tx, opened: Opened) -> List<Loss> {
-  tx.all<Loss>("select * from {opened.losses()} order by line, pick, units_before")
+pub fn losses(edit tx: Tx, opened: Opened) -> List<MadeGood> {
+  tx.all<MadeGood>("select * from {opened.losses()} order by line, pick, units_before")
 }
 
-pub fn add_losses(edit tx: Tx, opened: Opened, new: [Loss]) {
+pub fn add_losses(edit tx: Tx, opened: Opened, new: [MadeGood]) {
   _ = tx.insert_all(
     opened.losses(),
     new.map(record => OfOrder { order_id: opened.order.id, record }),
@@ -133,7 +134,7 @@ pub fn add_losses(edit tx: Tx, opened: Opened, new: [Loss]) {
 pub fn packed(edit tx: Tx, opened: Opened) -> List<Packed> {
   by_number = Map.of(bags(edit tx, opened), bag => (bag.number, bag))
   var made_good = Map<(Int, Int), Int>()
-  for loss in losses(edit tx, opened) {
+  for loss in losses(edit tx, opened).map(each => each.loss) {
     made_good.get_or_insert((loss.line, loss.pick), 0) += loss.units
   }
 

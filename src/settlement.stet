@@ -6,6 +6,7 @@ import ./access { CustomerOrAgent, Opened, Order }
 import ./bills { Bill }
 import ./losses
 import ./records
+import ./remedies { MadeGood }
 
 pub fn add_routes(edit router: http.Router<Text>) {
   router.query("GET /orders/:id/bill", show_bill)
@@ -13,12 +14,16 @@ pub fn add_routes(edit router: http.Router<Text>) {
 
 // What wasn't picked was never charged for, and what wasn't handed over is refunded here.
 pub fn settle(edit tx: Tx, opened: Opened) -> Opened {
-  records.add_losses(edit tx, opened, losses.undelivered(records.packed(edit tx, opened)))
+  lost = losses.undelivered(records.packed(edit tx, opened))
+  records.add_losses(edit tx, opened, lost.map(loss => MadeGood { loss }))
   opened.save(edit tx, Order { ..opened.order, status: :settled })
 }
 
 fn show_bill(caller: CustomerOrAgent, edit tx: Tx, id: Int) -> Bill {
   opened = access.read_order(edit tx, caller.user, id)
   opened.order.check_status(:settled)
-  Bill(records.picked_lines(edit tx, opened), records.losses(edit tx, opened))
+  Bill(
+    records.picked_lines(edit tx, opened),
+    records.losses(edit tx, opened).map(each => each.loss),
+  )
 }

@@ -2,9 +2,9 @@
 import json { Json }
 import ./bags { Party, Step }
 import ./goods { Measure }
-import ./losses { Loss }
 import ./picked_lines { PickedLine }
 import ./pricing
+import ./remedies { MadeGood }
 
 pub type Remedy = substituted | not_charged | refund
 
@@ -18,13 +18,14 @@ pub data Shortfall is Json {
   blamed: Party,
   remedy: Remedy,
   cents: Int = 0,
+  complaint: Int? = none,
 }
 
-pub fn of_order(all: [PickedLine], lost: [Loss]) -> List<Shortfall> {
-  by_line = lost.group_by(loss => loss.line)
+pub fn of_order(all: [PickedLine], lost: [MadeGood]) -> List<Shortfall> {
+  by_line = lost.group_by(each => each.loss.line)
   all.flat_map(picked => {
     at_the_shelf(picked)
-      + (by_line.get(picked.line.number) else []).map(loss => after_picking(picked, loss))
+      + (by_line.get(picked.line.number) else []).map(each => after_picking(picked, each))
   })
 }
 
@@ -47,7 +48,8 @@ fn at_the_shelf(picked: PickedLine) -> List<Shortfall> {
   })
 }
 
-fn after_picking(picked: PickedLine, loss: Loss) -> Shortfall {
+fn after_picking(picked: PickedLine, made_good: MadeGood) -> Shortfall {
+  loss = made_good.loss
   pick = picked.picks.first_where(each => each.number == loss.pick) else panic("a loss has a pick")
   Shortfall {
     line: loss.line,
@@ -59,5 +61,6 @@ fn after_picking(picked: PickedLine, loss: Loss) -> Shortfall {
     blamed: if loss.is_certain { loss.step.party } else { :unknown },
     remedy: :refund,
     cents: loss.cents,
+    complaint: made_good.complaint,
   }
 }
