@@ -144,12 +144,15 @@ pub data Order is Json, Row {
   picker_id: Int?,
   rider_id: Int?,
   placed_at: Moment,
+  redelivery_of: Int?,
 }
 
 Order is tables.Shared {
   name = "orders"
   fixed = ["customer_id"]
 }
+
+pub fn Order.is_redelivery(self) -> Bool { @redelivery_of is not none }
 
 pub fn Order.check_status(self, needed: Status) {
   if @status != needed {
@@ -192,6 +195,15 @@ pub fn new_order(edit tx: Tx, customer: Customer) -> Opened {
         "insert into {Order.rows()} (customer_id) values ({customer.user.id}) returning *"
       )
     ),
+  }
+}
+
+pub fn Opened.new_redelivery(self, edit tx: Tx) -> Opened {
+  Opened {
+    order: row.required(tx.execute_one<Order>("""
+      insert into {Order.rows()} (customer_id, redelivery_of)
+      values ({@order.customer_id}, {@order.id}) returning *
+      """)),
   }
 }
 

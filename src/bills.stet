@@ -1,8 +1,9 @@
 // What a settled order comes to.
 import json { Json }
-import ./losses { Loss }
+import ./lines { worth }
 import ./picked_lines { PickedLine }
 import ./pricing { charged }
+import ./remedies { MadeGood }
 
 pub data BillLine {
   number: Int,
@@ -17,27 +18,40 @@ pub data Bill is Json {
   ordered_cents: Int,
   picked_cents: Int,
   refunded_cents: Int,
-  total_cents: Int,
+  prepaid_cents: Int,  // what was paid for a redelivery's goods, on the first order
+  total_cents: Int,    // It's negative if a redelivery fell short, and the customer is owed that.
 }
 
-pub fn Bill.new(all: [PickedLine], refunds: [Loss]) -> Bill {
-  claim result.total_cents == all.sum(each => charged(each.picks)) - refunds.sum(loss => loss.cents)
+// Goods that are redelivered stay on this bill, and are prepaid on the redelivery's.
+pub fn Bill.new(all: [PickedLine], lost: [MadeGood], is_redelivery: Bool) -> Bill {
+  claim result.total_cents
+    == all.sum(each => charged(each.picks))
+      - lost.sum(each => if each.redelivery_id is none { each.loss.cents } else { 0 })
+      - if is_redelivery { all.sum(each => worth(each.line, each.line.amount)) } else { 0 }
 
-  lines = all.map(picked => BillLine {
+  by_line = lost.group_by(each => each.loss.line)
+  bill_lines = all.map(picked => BillLine {
     number: picked.line.number,
     product_id: picked.line.product_id,
     ordered_cents: picked.line.price(),
     picked_cents: picked.charge(),
-    refunded_cents: refunds.filter(loss => loss.line == picked.line.number).sum(loss => loss.cents),
+    refunded_cents: refunded(by_line.get(picked.line.number) else []),
   })
 
+  ordered_cents = all.sum(picked => picked.line.price())
   picked_cents = all.sum(picked => picked.charge())
-  refunded_cents = refunds.sum(loss => loss.cents)
+  refunded_cents = refunded(lost)
+  prepaid_cents = if is_redelivery { ordered_cents } else { 0 }
   Bill {
-    ordered_cents: lines.sum(line => line.ordered_cents),
-    lines,
+    lines: bill_lines,
+    ordered_cents,
     picked_cents,
     refunded_cents,
-    total_cents: picked_cents - refunded_cents,
+    prepaid_cents,
+    total_cents: picked_cents - refunded_cents - prepaid_cents,
   }
+}
+
+pub fn refunded(lost: [MadeGood]) -> Int {
+  lost.sum(each => if each.redelivery_id is none { each.loss.cents } else { 0 })
 }

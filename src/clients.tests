@@ -145,12 +145,28 @@ pub fn shortfalls(reply: Reply) -> List<Text> {
 data Count is Json { product_id: Int, received: Int }
 
 // Takes each product, and how much of it was received.
-pub fn complain(caller: TestClient, path: Str, counts: [(Int, Int)]) -> Reply {
+pub fn complain(
+  caller: TestClient,
+  path: Str,
+  counts: [(Int, Int)],
+  wants: Str = "refund",
+) -> Reply {
   items = counts.map(((product_id, received)) => Count { product_id, received })
-  caller.post("{path}/complaints", json.object().put("items", items).finish())
+  caller.post("{path}/complaints", json.object().put("wants", wants).put("items", items).finish())
 }
 
 pub fn Job.complain(self, counts: [(Int, Int)]) -> Reply { complain(@customer, @path, counts) }
+
+pub fn Job.ask_again(self, counts: [(Int, Int)]) -> Reply {
+  complain(@customer, @path, counts, "redelivery")
+}
+
+// Starts picking the redelivery that a complaint was given.
+pub fn Job.start_redelivery(self, decided: Reply) -> Job {
+  path = "/orders/{decided.int_at("redelivery_id")}"
+  expect @picker.post("{path}/start", "").status() == 200
+  Job { ..self, path }
+}
 
 // Three bottles of milk, in one bag that was delivered sealed.
 pub fn delivered_milk(name: Str = "ann") -> Job {

@@ -13,9 +13,11 @@ import server/owned
 import server/row
 import server/verbs { Verbs }
 import ./access { CustomerOrAgent, Opened }
-import ./losses { Loss }
+import ./bills
+import ./lines { Line }
+import ./losses
 import ./records
-import ./remedies { MadeGood }
+import ./remedies { MadeGood, Missing, Plan, Wish }
 import ./shortfalls { Shortfall }
 
 pub fn add_routes(edit router: http.Router<Text>) {
@@ -28,22 +30,28 @@ const max_complaints = 100  // about one order, after which only an agent can ad
 
 data Item is Json { product_id: Int, received: Size }
 type Items = List<Item> where 1 <= it.size <= 200
-data NewComplaint is Json { items: Items }
+data NewComplaint is Json { wants: Wish = :refund, items: Items }
 
 data Complaint is Json, Row {
   number: Int,
   filed_by: Int,
   filed_at: Moment,
+  wants: Wish,
   items: json.AsText<List<Item>>,
 }
 
-// `refund_cents` is what this complaint added. `shortfalls` has all that was known of its products
-// by then, including what the bill or an earlier complaint had dealt with.
-data Decision is Json { complaint: Flat<Complaint>, refund_cents: Int, shortfalls: List<Shortfall> }
+// `refund_cents` and `redelivery_id` are what this complaint added. `shortfalls` has all that was
+// known of its products by then, including what the bill or an earlier complaint had dealt with.
+data Decision is Json {
+  complaint: Flat<Complaint>,
+  refund_cents: Int,
+  redelivery_id: Int?,
+  shortfalls: List<Shortfall>,
+}
 
 fn complain(caller: CustomerOrAgent, edit tx: Tx, id: Int, new: NewComplaint) -> Created<Decision> {
   opened = access.lock_order(edit tx, caller.user, id, :settled)
-  lost = newly_missing(edit tx, opened, new.items)
+  missing = newly_missing(edit tx, opened, new.items)
 
   number = row.required(tx.one<Int>("select count(*) + 1 from {opened.complaints()}"))
   if number > max_complaints and caller.user.role is not :agent {
@@ -51,48 +59,71 @@ fn complain(caller: CustomerOrAgent, edit tx: Tx, id: Int, new: NewComplaint) ->
   }
 
   complaint = row.required(tx.execute_one<Complaint>("""
-    insert into {opened.complaints()} (order_id, number, filed_by, items)
-    values ({id}, {number}, {caller.user.id}, {json.AsText(new.items)})
+    insert into {opened.complaints()} (order_id, number, filed_by, wants, items)
+    values ({id}, {number}, {caller.user.id}, {new.wants}, {json.AsText(new.items)})
     returning *
     """))
 
-  records.add_losses(edit tx, opened, lost.map(loss => MadeGood { loss, complaint: number }))
+  carry_out(
+    edit tx,
+    opened,
+    number,
+    remedies.decide(missing, new.wants, opened.order.is_redelivery()),
+  )
   Created(decision(edit tx, opened, complaint))
 }
 
-fn newly_missing(edit tx: Tx, opened: Opened, items: [Item]) -> List<Loss> {
-  ordered = Set.of(tx.all<Int>("select product_id from {opened.lines()}"))
+fn newly_missing(edit tx: Tx, opened: Opened, items: [Item]) -> List<Missing> {
+  ordered = Map.of(tx.all<Line>("select * from {opened.lines()}"), line => (line.number, line))
   by_product = records.packed(edit tx, opened).group_by(packed => packed.pick.product.id)
-  var counted = Set<Int>(), lost = List<Loss>()
+  var counted = Set<Int>(), missing = List<Missing>()
   for item in items {
     id = item.product_id
     error.check(counted.add(id), "Product {id} is listed twice.", code: "repeated_product")
     if by_product.get(id) is some(packed) {
-      lost.append(losses.find_missing(packed, item.received))
-    } else if not ordered.has(id) {
+      for loss in losses.find_missing(packed, item.received) {
+        line = ordered.get(loss.line) else panic("a pick has a line")
+        missing.push(Missing { loss, line, product: packed[0].pick.product })
+      }
+    } else if not ordered.any((_, line) => line.product_id == id) {
       fail error.conflict("Product {id} wasn't ordered or picked.", code: "not_in_order")
     }
   }
 
-  lost
+  missing
+}
+
+fn carry_out(edit tx: Tx, opened: Opened, complaint: Int, plan: Plan) {
+  records.add_losses(edit tx, opened, plan.refunds.map(each => MadeGood {
+    loss: each.loss,
+    complaint,
+  }))
+
+  if plan.redeliveries.is_empty() { return }
+
+  redelivery = opened.new_redelivery(edit tx)
+  records.add_lines(edit tx, redelivery, plan.lines())
+  redelivery_id = redelivery.order.id
+  sent = plan.redeliveries.map(each => MadeGood { loss: each.loss, complaint, redelivery_id })
+  records.add_losses(edit tx, opened, sent)
 }
 
 fn decision(edit tx: Tx, opened: Opened, complaint: Complaint) -> Decision {
   all = records.picked_lines(edit tx, opened)
   so_far =
     records.losses(edit tx, opened).filter(each => (each.complaint else 0) <= complaint.number)
+  added = so_far.filter(each => each.complaint == complaint.number)
 
   // To explain an ordered product, it also takes what became of its substitutes.
   products = Set.of(complaint.items.value.map(item => item.product_id))
-  lines =
-    Set.of(all.filter(each => products.has(each.line.product_id)).map(each => each.line.number))
+  ordered = all.map(each => each.line).filter(line => products.has(line.product_id))
+  numbers = Set.of(ordered.map(line => line.number))
   Decision {
     complaint: Flat(complaint),
-    refund_cents: so_far
-      .filter(each => each.complaint == complaint.number)
-      .sum(each => each.loss.cents),
-    shortfalls: shortfalls.of_order(all, so_far)
-      .filter(shortfall => products.has(shortfall.product_id) or lines.has(shortfall.line)),
+    refund_cents: bills.refunded(added),
+    redelivery_id: added.filter_map(each => each.redelivery_id).first(),
+    shortfalls: shortfalls.of_order(all, so_far, opened.order.is_redelivery())
+      .filter(shortfall => products.has(shortfall.product_id) or numbers.has(shortfall.line)),
   }
 }
 

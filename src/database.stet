@@ -182,5 +182,13 @@ pub Migrations is db.Schema {
           add foreign key (order_id, complaint) references complaint
         """,
     ),
+    db.step(
+      "add_redeliveries",
+      """
+        alter table orders add redelivery_of bigint references orders;
+        alter table loss add redelivery_id bigint references orders;
+        alter table complaint add wants text not null default 'refund'
+        """,
+    ),
   ]
 }

@@ -42,6 +42,31 @@ pub fn Line.new(number: Int, product: Product, quantity: Quantity, substitution:
   }
 }
 
+// A line for missing goods that the customer has paid `cents` for. Picking it in full uses up just
+// that much, and nothing can cost more.
+pub fn Line.for_redelivery(
+  number: Int,
+  product: Product,
+  quantity: Positive,
+  cents: Cents,
+) -> Line {
+  claim worth(result, result.amount) == cents and result.billable_amount == result.amount
+  claim result.substitution is :refuse and result.product_id == product.id
+
+  amount = product.amount_of(quantity)
+  Line {
+    number,
+    product_id: product.id,
+    measure: product.measure,
+    quantity,
+    amount,
+    billable_amount: amount,
+    rate_cents: cents,
+    rate_amount: amount,
+    substitution: :refuse,
+  }
+}
+
 // What this amount costs at the price that the customer agreed to.
 pub fn Line.value_of(self, amount: Int) -> Cents {
   require amount >= 0

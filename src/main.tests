@@ -471,3 +471,70 @@ test "after 100 complaints about an order, only an agent can add one" {
     expect complain(job.agent, job.path, [(milk, 2)]).int_at("refund_cents") == 150
   })
 }
+
+// ## Redelivery
+
+test "a redelivery is free, and its units aren't refunded as well" {
+  with_server(() => {
+    job = delivered_milk()
+    _ = admin().patch("/products/{milk}", `{"price_cents":999}`)
+    decided = job.ask_again([(milk, 1)])
+    expect shortfalls(decided) == ["2000 of {milk}: packing, picker, redelivery 300"]
+    expect decided.int_at("refund_cents") == 0
+      and job.complain([(milk, 1)]).int_at("refund_cents") == 0
+
+    again = job.start_redelivery(decided)
+    expect again.pick(1, [(1, small_milk, 4)]).text_at("code") == "substitutes_refused"
+    _ = (again.pick(1, [(1, milk, 2)]), again.pack(), again.collect([1]), again.hand_over([1]))
+    expect job.bill().int_at("total_cents") == 450 and again.bill().int_at("total_cents") == 0
+  })
+}
+
+test "whatever a redelivery lacks is refunded" {
+  with_server(() => {
+    job = delivered_milk()
+    again = job.start_redelivery(job.ask_again([(milk, 0)]))
+    _ = again.pick(1, [(1, milk, 1), (2, milk, 1)])
+    _ = (again.pack(), again.collect([1, 2]), again.hand_over([1]))
+    expect again.bill().int_at("total_cents") == -300
+
+    expect shortfalls(again.ask_again([(milk, 0)])) == [
+      "1000 of {milk}: picking, shop, refund 150",
+      "1000 of {milk}: packing, picker, refund 150",
+      "1000 of {milk}: transit, rider, refund 150",
+    ]
+    expect job.bill().int_at("total_cents") == 450 and again.bill().int_at("total_cents") == -450
+  })
+}
+
+test "a substitute, or a product that's out of stock, is refunded instead" {
+  with_server(() => {
+    job = Job([(milk, 1), (eggs, 1), (tomatoes, 500)])
+    _ = (job.pick(1, [(1, nut_milk, 1)]), job.pick(2, [(1, eggs, 1)]))
+    _ = job.pick(3, [(1, tomatoes, 200), (1, tomatoes, 300)])
+    _ = (job.pack(), job.collect([1]), job.hand_over([1]))
+    _ = admin().patch("/products/{eggs}", `{"is_in_stock":false}`)
+
+    decided = job.ask_again([(nut_milk, 0), (eggs, 0), (tomatoes, 0)])
+    expect decided.int_at("refund_cents") == 140 + 240
+
+    again = job.start_redelivery(decided)
+    shown = job.customer.get(again.path)
+    expect shown.int_at("lines.size") == 1 and shown.int_at("lines.0.quantity") == 500
+    expect again.pick(1, [(1, tomatoes, 540)]).int_at("charge_cents") == 149
+  })
+}
+
+test "whatever fails, a unit that's asked for twice at once is made good once" {
+  set_time_limit(5m)
+  with_server(() => {
+    job = delivered_milk()
+    _ = simulate(() => tasks.map_index(2, i => {
+      if i == 0 { job.ask_again([(milk, 2)]) } else { complain(job.agent, job.path, [(milk, 2)]) }
+    }))
+
+    expect job.ask_again([(milk, 2)]).int_at("shortfalls.size") == 1
+    redeliveries = job.customer.get("/orders").int_at("items.size") - 1
+    expect (redeliveries, job.bill().int_at("refunded_cents")) is (1, 0) | (0, 150)
+  })
+}

@@ -58,6 +58,10 @@ pub fn price(line: Line, exclusions: Exclusions, offers: [Offer]) -> List<Pick> 
     charged(result) == worth(line, min(picked(result), line.billable_amount))
   }
 
+  claim if succeeds and line.substitution is :refuse {
+    charged(result) <= worth(line, line.billable_amount)
+  }
+
   // Matched substitutes cost no more than the same amount of what was ordered.
   claim if succeeds
       and are_matched(line, offers)
@@ -73,7 +77,10 @@ pub fn price(line: Line, exclusions: Exclusions, offers: [Offer]) -> List<Pick> 
   var picks = List<Pick>(), covered = 0
   for index, offer in sorted {
     invariant covered == min(picked(picks), limit)
-    invariant if not has_substitute { charged(picks) == worth(line, covered) }
+    invariant if not has_substitute or line.substitution is :refuse {
+      charged(picks) == worth(line, covered)
+    }
+
     invariant if are_matched(line, offers) { charged(picks) <= worth(line, covered) }
 
     product = offer.product

@@ -24,6 +24,7 @@ fn show_bill(caller: CustomerOrAgent, edit tx: Tx, id: Int) -> Bill {
   opened.order.check_status(:settled)
   Bill(
     records.picked_lines(edit tx, opened),
-    records.losses(edit tx, opened).map(each => each.loss),
+    records.losses(edit tx, opened),
+    opened.order.is_redelivery(),
   )
 }

@@ -46,6 +46,10 @@ fn show_trace(agent: Agent, edit tx: Tx, id: Int) -> Trace {
   Trace {
     order: Flat(opened.order),
     lines,
-    shortfalls: shortfalls.of_order(all, records.losses(edit tx, opened)),
+    shortfalls: shortfalls.of_order(
+      all,
+      records.losses(edit tx, opened),
+      opened.order.is_redelivery(),
+    ),
   }
 }
