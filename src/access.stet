@@ -180,11 +180,20 @@ pub fn read_order(edit tx: Tx, user: User, id: Int) -> Opened {
   Opened { order: error.found(tx.find<Order>(orders_of(user), id)) }
 }
 
-// Every write to an order's records begins here, so they take turns. A picker or a rider can only
-// see an order that's under way if it's theirs, so the status is all that's left to test.
+// Every write to an order's records begins with this lock, so they take turns. A picker or a rider
+// can only see an order that's under way if it's theirs, so the status is all that's left to test.
 pub fn lock_order(edit tx: Tx, user: User, id: Int, needed: Status) -> Opened {
   order = error.found(tx.find_for_update<Order>(orders_of(user), id))
   order.check_status(needed)
+  Opened { order }
+}
+
+pub fn lock_unsettled_order(edit tx: Tx, agent: Agent, id: Int) -> Opened {
+  order = error.found(tx.find_for_update<Order>(orders_of(agent.user), id))
+  if order.status is :settled {
+    fail error.conflict("The order is settled already.", code: "wrong_status")
+  }
+
   Opened { order }
 }
 

@@ -130,6 +130,8 @@ pub fn Job.bill(self) -> Reply { @customer.get("{@path}/bill") }
 
 pub fn Job.trace(self) -> Reply { @agent.get("{@path}/trace") }
 
+pub fn Job.close(self, sealed: [Int] = []) -> Reply { @agent.post("{@path}/close", seen(sealed)) }
+
 // Each of a reply's shortfalls, as in "500 of 2: transit, rider, refund 70".
 pub fn shortfalls(reply: Reply) -> List<Text> {
   List.filled_by(Size(reply.int_at("shortfalls.size")), index => {

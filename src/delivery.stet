@@ -5,7 +5,7 @@ import json { Json }
 import server/db { Tx }
 import server/http
 import server/verbs { Verbs }
-import ./access { Order, Rider }
+import ./access { Agent, Opened, Order, Rider }
 import ./bags { Bag, Seal }
 import ./orders { OrderView }
 import ./pricing { BagNumber }
@@ -15,6 +15,7 @@ import ./settlement
 pub fn add_routes(edit router: http.Router<Text>) {
   router.change("POST /orders/:id/collect", collect)
   router.change("POST /orders/:id/hand-over", hand_over)
+  router.change("POST /orders/:id/close", close)
 }
 
 data SeenBag { number: BagNumber, seal: Seal }
@@ -51,6 +52,20 @@ fn collect(rider: Rider, edit tx: Tx, id: Int, seen: Seen) -> OrderView {
 
 fn hand_over(rider: Rider, edit tx: Tx, id: Int, seen: Seen) -> OrderView {
   opened = access.lock_order(edit tx, rider.user, id, :collected)
+  finish(edit tx, opened, seen)
+}
+
+// An agent settles an order that has stalled, so that nobody waits for a refund forever. They list
+// any bags that did arrive, as when the rider's phone died, so that those aren't taken for lost.
+fn close(agent: Agent, edit tx: Tx, id: Int, seen: Seen) -> OrderView {
+  opened = access.lock_unsettled_order(edit tx, agent, id)
+
+  // Picks that haven't passed the check at packing go back on the shelf.
+  if opened.order.status is :picking { tx.execute("delete from {opened.picks()}") }
+  finish(edit tx, opened, seen)
+}
+
+fn finish(edit tx: Tx, opened: Opened, seen: Seen) -> OrderView {
   carried = records.bags(edit tx, opened).filter(bag => bag.collected is not none)
   for number, seal in seen.seals(carried) {
     tx.must_change("update {opened.bags()} set delivered = {seal} where number = {number}")

@@ -538,3 +538,54 @@ test "whatever fails, a unit that's asked for twice at once is made good once" {
     expect (redeliveries, job.bill().int_at("refunded_cents")) is (1, 0) | (0, 150)
   })
 }
+
+// ## Orders that stall
+
+test "an order that's closed before it's packed costs nothing" {
+  with_server(() => {
+    job = Job([(milk, 1)])
+    _ = job.pick(1, [(1, fancy_milk, 1)])
+    expect job.customer.post("{job.path}/close", seen([])).status() == 403
+    expect job.close([1]).text_at("code") == "unexpected_bag"
+    expect job.close().text_at("status") == "settled" and job.bill().int_at("total_cents") == 0
+    expect shortfalls(job.trace()) == ["1000 of {milk}: picking, shop, not_charged 0"]
+    expect job.close().text_at("code") == "wrong_status"
+  })
+}
+
+test "an agent can settle for a rider who has gone quiet" {
+  with_server(() => {
+    job = Job([(milk, 2)])
+    _ = (job.pick(1, [(1, milk, 1), (2, milk, 1)]), job.pack(), job.collect([1, 2]))
+    _ = job.close([1])
+    expect shortfalls(job.trace()) == ["1000 of {milk}: transit, rider, refund 150"]
+    expect job.hand_over([1, 2]).text_at("code") == "wrong_status"
+  })
+}
+
+test "an order that's closed as it's handed over is settled once" {
+  with_server(() => {
+    job = Job([(milk, 1)])
+    _ = (job.pick(1, [(1, milk, 1)]), job.pack(), job.collect([1]))
+    statuses = simulate(only: [], () => tasks.map_index(2, i => {
+      if i == 0 { job.close().status() } else { job.hand_over([1]).status() }
+    }))
+
+    expect (statuses[0], statuses[1], job.bill().int_at("total_cents")) is (200, 409, 0)
+      | (409, 200, 150)
+  })
+}
+
+test "a redelivery that nobody picks or collects is refunded when it's closed" {
+  with_server(() => {
+    job = delivered_milk()
+    unpicked = Job { ..job, path: "/orders/{job.ask_again([(milk, 2)]).int_at("redelivery_id")}" }
+    uncollected = job.start_redelivery(job.ask_again([(milk, 1)]))
+    _ = (uncollected.pick(1, [(1, milk, 1)]), uncollected.pack())
+    for (again, step) in [(unpicked, "picking"), (uncollected, "collection")] {
+      _ = again.close()
+      expect again.bill().int_at("total_cents") == -150
+      expect shortfalls(again.trace()) == ["1000 of {milk}: {step}, shop, refund 150"]
+    }
+  })
+}
