@@ -2,6 +2,7 @@
 import keys { FakeKeys }
 import sql
 import tasks
+import server/access_test
 import server/db { Schema }
 import server/scenarios { anonymous }
 import server/test_db
@@ -588,4 +589,115 @@ test "a redelivery that nobody picks or collects is refunded when it's closed" {
       expect shortfalls(again.trace()) == ["1000 of {milk}: {step}, shop, refund 150"]
     }
   })
+}
+
+// ## Access
+
+test "each role is refused the others' work" {
+  with_server(() => {
+    job = delivered_milk()
+    everyone = [
+      ("customer", job.customer),
+      ("picker", job.picker),
+      ("rider", job.rider),
+      ("agent", job.agent),
+      ("admin", admin()),
+    ]
+
+    for (method, path, roles) in [
+      ("POST", "/accounts", "admin"),
+      ("POST", "/products", "admin"),
+      ("PUT", "/preferences", "customer"),
+      ("POST", "/orders", "customer"),
+      ("GET", "/orders/1", "customer picker rider agent"),
+      ("POST", "/orders/1/start", "picker"),
+      ("GET", "/orders/1/exclusions", "picker"),
+      ("PUT", "/orders/1/lines/1/picks", "picker"),
+      ("POST", "/orders/1/lines/1/answer", "customer"),
+      ("POST", "/orders/1/pack", "picker"),
+      ("POST", "/orders/1/collect", "rider"),
+      ("POST", "/orders/1/hand-over", "rider"),
+      ("POST", "/orders/1/close", "agent"),
+      ("GET", "/orders/1/bill", "customer agent"),
+      ("GET", "/orders/1/trace", "agent"),
+      ("POST", "/orders/1/complaints", "customer agent"),
+      ("GET", "/orders/1/complaints", "customer agent"),
+      ("GET", "/orders/1/complaints/1", "customer agent"),
+    ] {
+      allowed = everyone.filter(((_, client)) => client.call(method, path, "").status() != 403)
+      expect (path, allowed.map(((role, _)) => role).join(" ")) == (path, roles)
+    }
+  })
+}
+
+test "a retry doesn't order twice, even if a reply is lost" {
+  with_server(() => {
+    ann = join("ann", "customer").with_header("idempotency-key", "k")
+    _ = simulate(only: [:lost_reply], () => try_order(ann, [(milk, 1)]))
+    expect try_order(ann, [(milk, 1)]).status() == 201
+    expect ann.get("/orders").int_at("items.size") == 1
+  })
+}
+
+test "another customer can't see an order's bill or complaints, or complain about it" {
+  with_server(() => {
+    job = delivered_milk()
+    _ = job.complain([(milk, 2)])
+    bo = join("bo", "customer")
+    for page in ["", "/bill", "/complaints", "/complaints/1"] {
+      expect bo.get("{job.path}{page}").status() == 404
+    }
+
+    expect complain(bo, job.path, [(milk, 0)]).status() == 404
+  })
+}
+
+test "once an order is taken, no other picker or rider can see it or write its records" {
+  with_server(() => {
+    job = Job([(milk, 1)])
+    other = Job { ..job, picker: join("pia", "picker"), rider: join("ray", "rider") }
+    for reply in [
+      other.pick(1, []),
+      other.pack(),
+      other.picker.get(job.path),
+      other.picker.get("{job.path}/exclusions"),
+    ] {
+      expect reply.status() == 404
+    }
+
+    _ = (job.pick(1, [(1, milk, 1)]), job.pack(), job.collect([1]))
+    for reply in [other.collect([1]), other.hand_over([]), other.rider.get(job.path)] {
+      expect reply.status() == 404
+    }
+
+    for client in [other.picker, other.rider] {
+      expect client.get("/orders").int_at("items.size") == 0
+    }
+  })
+}
+
+// Pickers and riders are staff here, since they may take any customer's order.
+fn set_up_customer(name: Str) -> access_test.Customer {
+  job = delivered_milk(name)
+  _ = (job.complain([(milk, 2)]), job.complain([(milk, 2)]), job.trace())
+  set_preferences(job.customer, "allow", "\{\"brands\":[\"{name}\"]}")
+
+  picking = Job { ..job, path: order(job.customer, [(milk, 1)]) }
+  _ = job.picker.post("{picking.path}/start", "")
+  _ = (picking.pick(1, [(1, fancy_milk, 1)]), picking.answer(1, 1, "approved"))
+  access_test.Customer {
+    people: [job.customer],
+    staff: [job.agent, job.picker, job.rider, admin()],
+    staff_only: ["/accounts/*", "POST PATCH /products/*"]
+      + [
+        "start", "exclusions", "lines/:number/picks", "pack", "collect", "hand-over", "close",
+        "trace",
+      ].map(action => "/orders/:id/{action}"),
+  }
+}
+
+// This finds each route by itself, and fails if one customer can see or change another's data.
+test "each route keeps customers apart" {
+  set_time_limit(10m)
+  access_test.run(with_server, set_up_customer, [:shared("GET /products/*")])
 }
