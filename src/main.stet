@@ -26,13 +26,18 @@ fn add_routes(edit router: http.Router<Text>) {
   accounts.add_routes(edit router)
   catalog.add_routes(edit router)
   preferences.add_routes(edit router)
-  orders.add_routes(edit router)
-  picking.add_routes(edit router)
-  approvals.add_routes(edit router)
-  delivery.add_routes(edit router)
-  settlement.add_routes(edit router)
-  support.add_routes(edit router)
-  complaints.add_routes(edit router)
+
+  // An order can have 4,000 picks, and going through them all comes close to the usual limit.
+  router.with(http.Options { cpu: 2s }, group => {
+    orders.add_routes(edit group)
+    picking.add_routes(edit group)
+    approvals.add_routes(edit group)
+    delivery.add_routes(edit group)
+    settlement.add_routes(edit group)
+    complaints.add_routes(edit group)
+    support.add_routes(edit group)
+  })
+
   router.health("/healthz", () => true)
 }
 

@@ -2,19 +2,19 @@
 import ./lines { worth }
 import ./picked_lines { PickedLine, is_substituted }
 import ./pricing { BagNumber, charged }
-import ./substitutes { Exclusions, breaks }
+import ./substitutes { Exclusions, Screen, breaks }
 
 pub type Reason = excluded | awaiting_approval | declined
 pub data Hold { line: Int, reason: Reason }
 
 // Exclusions are tested again, since they or the catalog may have changed since the pick.
-fn reason_to_hold(picked: PickedLine, exclusions: Exclusions) -> Reason? {
-  claim if result is none { is_safe(picked, exclusions) and is_fair(picked) }
+fn reason_to_hold(picked: PickedLine, screen: Screen) -> Reason? {
+  claim if result is none { is_safe(picked, screen.exclusions) and is_fair(picked) }
   claim (result is none)
-    == (is_safe(picked, exclusions) and picked.approval() is :not_needed | :approved)
+    == (is_safe(picked, screen.exclusions) and picked.approval() is :not_needed | :approved)
 
   if picked.picks.any(pick => {
-    pricing.is_substitute(picked.line, pick.product) and exclusions.rule_out(pick.product)
+    pricing.is_substitute(picked.line, pick.product) and screen.rules_out(pick.product)
   }) {
     return :excluded
   }
@@ -32,8 +32,9 @@ pub fn pack(all: [PickedLine], exclusions: Exclusions) -> List<BagNumber> {
     every picked in all { is_safe(picked, exclusions) and is_fair(picked) }
   }
 
+  screen = Screen(exclusions)
   for picked in all {
-    if reason_to_hold(picked, exclusions) is some(reason) {
+    if reason_to_hold(picked, screen) is some(reason) {
       fail Hold { line: picked.line.number, reason }
     }
   }

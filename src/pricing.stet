@@ -2,7 +2,7 @@
 import sql { Row }
 import ./goods { Cents, Positive, Product, Quantity, share }
 import ./lines { Line, worth }
-import ./substitutes { Exclusions, breaks }
+import ./substitutes { Exclusions, Screen, breaks }
 
 pub type BagNumber = Int where 1 <= it <= 100
 
@@ -27,17 +27,17 @@ pub type Refusal = substitutes_refused | excluded | other_measure | more_than_or
 pub fn is_substitute(line: Line, product: Product) -> Bool { product.id != line.product_id }
 
 // Why this product can't go on the line, whatever it costs.
-pub fn refusal(line: Line, exclusions: Exclusions, product: Product) -> Refusal? {
-  claim (result is none) == is_acceptable(line, exclusions, product)
+fn refusal(line: Line, screen: Screen, product: Product) -> Refusal? {
+  claim (result is none) == is_acceptable(line, screen.exclusions, product)
 
   if not is_substitute(line, product) { return none }
   if line.substitution is :refuse { return :substitutes_refused }
-  if exclusions.rule_out(product) { return :excluded }
+  if screen.rules_out(product) { return :excluded }
   if product.measure != line.measure { return :other_measure }
   none
 }
 
-pub spec fn is_acceptable(line: Line, exclusions: Exclusions, product: Product) -> Bool {
+spec fn is_acceptable(line: Line, exclusions: Exclusions, product: Product) -> Bool {
   product.id == line.product_id
     or (line.substitution != :refuse
       and not breaks(product, exclusions)
@@ -69,6 +69,7 @@ pub fn price(line: Line, exclusions: Exclusions, offers: [Offer]) -> List<Pick> 
     charged(result) <= worth(line, min(picked(result), line.amount))
   }
 
+  screen = Screen(exclusions)
   has_substitute = offers.any(offer => is_substitute(line, offer.product))
   limit = if has_substitute { line.amount } else { line.billable_amount }
 
@@ -84,7 +85,7 @@ pub fn price(line: Line, exclusions: Exclusions, offers: [Offer]) -> List<Pick> 
     invariant if are_matched(line, offers) { charged(picks) <= worth(line, covered) }
 
     product = offer.product
-    if refusal(line, exclusions, product) is some(reason) { fail reason }
+    if refusal(line, screen, product) is some(reason) { fail reason }
 
     // The last package may overshoot, but a whole spare one is a mistake. A weight is what it is.
     amount = product.amount_of(offer.quantity)

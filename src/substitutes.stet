@@ -23,13 +23,23 @@ pub Exclusions is Row {
   product_ids as "excluded_product_ids"
 }
 
-pub fn Exclusions.rule_out(self, product: Product) -> Bool {
-  claim result == breaks(product, self)
+// Exclusions that are ready to test many products. Folding a brand's case and accents is too slow
+// to repeat for each of a large order's picks.
+pub type Screen { pub readonly exclusions: Exclusions, brand_keys: List<Text> }
+  claim @brand_keys == @exclusions.brands.map(brand => unicode.name_key(brand))
 
-  if @product_ids.has(product.id) { return true }
-  if product.contains.any(ingredient => @ingredients.has(ingredient)) { return true }
-  brand = product.brand else return false
-  @brands.any(excluded => unicode.name_key(excluded) == unicode.name_key(brand))
+pub fn Screen.new(exclusions: Exclusions) -> Screen {
+  claim result.exclusions == exclusions
+
+  Screen { exclusions, brand_keys: exclusions.brands.map(brand => unicode.name_key(brand)) }
+}
+
+pub fn Screen.rules_out(self, product: Product) -> Bool {
+  claim result == breaks(product, @exclusions)
+
+  if @exclusions.product_ids.has(product.id) { return true }
+  if product.contains.any(ingredient => @exclusions.ingredients.has(ingredient)) { return true }
+  product.brand is some(brand) and @brand_keys.has(unicode.name_key(brand))
 }
 
 pub spec fn breaks(product: Product, exclusions: Exclusions) -> Bool {

@@ -1,0 +1,164 @@
+#!/usr/bin/env python3
+"""Runs two copies of the built server on one database. Sends the largest order through every
+route, and then many random orders at once, whose bills are checked against what really arrived."""
+import collections
+import concurrent.futures
+import json
+import os
+import random
+import subprocess
+import time
+import urllib.error
+import urllib.request
+
+ADMIN = "a-long-secret-for-this-test"
+PORTS = [int(os.environ["PORT"]), int(os.environ["PORT"]) + 1]
+slowest = collections.defaultdict(float)
+
+
+def call(token, method, path, body=None):
+    request = urllib.request.Request(
+        f"http://127.0.0.1:{random.choice(PORTS)}{path}",
+        None if body is None else json.dumps(body).encode(),
+        {"Authorization": f"Bearer {token}", "Content-Type": "application/json"},
+        method=method,
+    )
+    started = time.monotonic()
+    try:
+        with urllib.request.urlopen(request, timeout=60) as reply:
+            text = reply.read()
+    except urllib.error.HTTPError as e:
+        raise AssertionError(f"{method} {path}: {e.code} {e.read()}") from None
+    route = method + " " + "/".join("N" if part.isdigit() else part for part in path.split("/"))
+    slowest[route] = max(slowest[route], time.monotonic() - started)
+    return json.loads(text) if text else None
+
+
+def join(role):
+    account = call(ADMIN, "POST", "/accounts", {"name": role, "role": role})
+    return call(ADMIN, "POST", f"/accounts/{account['id']}/token")["token"]
+
+
+def add_product(size, price, **more):
+    product = {"name": "x", "measure": "grams", "size": size, "price_cents": price, "contains": []}
+    return call(ADMIN, "POST", "/products", product | more)["id"]
+
+
+def seen(seals):
+    return {"bags": [{"number": number, "seal": seal} for number, seal in seals.items()]}
+
+
+def complain(caller, path, wants, counts):
+    items = [{"product_id": product, "received": count} for product, count in counts.items()]
+    return call(caller, "POST", f"{path}/complaints", {"wants": wants, "items": items})
+
+
+def largest_order():
+    customer, picker, rider, agent = map(join, ["customer", "picker", "rider", "agent"])
+    longest = {"name": "É" * 100, "brand": "É" * 100, "contains": ["tree_nut"] * 100}
+    products = [add_product(100_000, 1_000_000, **longest) for _ in range(200)]
+    exclusions = {
+        "ingredients": ["peanut"] * 100,
+        "brands": [f"{n:É<90}" for n in range(100)],
+        "product_ids": [*range(9000, 10000)],
+    }
+    call(customer, "PUT", "/preferences", {"substitution": "allow", "exclusions": exclusions})
+    lines = [{"product_id": product, "quantity": 100_000} for product in products]
+    path = f"/orders/{call(customer, 'POST', '/orders', {'lines': lines})['id']}"
+
+    # Every pick is a substitute: each line gets the product of the line before it.
+    call(picker, "POST", f"{path}/start")
+    for line in range(200):
+        picks = [
+            {"bag": (line * 20 + n) % 100 + 1, "product_id": products[line - 1], "quantity": 5000}
+            for n in range(20)
+        ]
+        call(picker, "PUT", f"{path}/lines/{line + 1}/picks", {"picks": picks})
+
+    call(picker, "POST", f"{path}/pack")
+    call(rider, "POST", f"{path}/collect", seen({n: "sealed" for n in range(1, 101)}))
+    call(rider, "POST", f"{path}/hand-over", seen({n: "sealed" for n in range(1, 101, 2)}))
+    assert call(customer, "GET", f"{path}/bill")["total_cents"] == 10**13
+    for received in [49_999, 25_001, 0]:
+        complain(customer, path, "redelivery", dict.fromkeys(products, received))
+    assert call(customer, "GET", f"{path}/bill")["total_cents"] == 0
+    assert len(call(agent, "GET", f"{path}/trace")["shortfalls"]) == 200 + 4000 + 400
+    assert len(call(customer, "GET", path)["bags"]) == 100
+
+
+def random_order(seed, prices):
+    """Things go missing at every step. In the end the customer pays for just what they have."""
+    rng = random.Random(seed)
+    customer, picker, rider, agent = map(join, ["customer", "picker", "rider", "agent"])
+    ordered = rng.sample(sorted(prices), 3)
+    lines = [{"product_id": product, "quantity": rng.randint(1, 5)} for product in ordered]
+    waiting = [call(customer, "POST", "/orders", {"lines": lines})["id"]]
+    owed = billed = 0
+    while waiting:
+        path = f"/orders/{waiting.pop()}"
+        order = call(picker, "POST", f"{path}/start")
+        units = []  # each one's product and bag
+        for line in order["lines"]:
+            product = line["product_id"]
+            bags = [rng.randint(1, 3) for _ in range(line["quantity"]) if rng.random() < 0.85]
+            picks = [{"bag": bag, "product_id": product, "quantity": bags.count(bag)} for bag in set(bags)]
+            call(picker, "PUT", f"{path}/lines/{line['number']}/picks", {"picks": picks})
+            units += [(product, bag) for bag in bags]
+
+        collected = delivered = {}
+        if bags := [bag["number"] for bag in call(picker, "POST", f"{path}/pack")["bags"]]:
+            seal = lambda: rng.choice(["sealed", "sealed", "opened"])
+            collected = {bag: seal() for bag in bags if rng.random() < 0.9}
+            delivered = {bag: seal() for bag in collected if rng.random() < 0.9}
+            call(rider, "POST", f"{path}/collect", seen(collected))
+            call(rider, "POST", f"{path}/hand-over", seen(delivered))
+
+        received = {line["product_id"]: 0 for line in order["lines"]}
+        riders_fault = collections.Counter()
+        for product, bag in units:
+            if bag in delivered and rng.random() < 0.7:
+                received[product] += 1
+                owed += prices[product]
+            elif collected.get(bag) == "sealed" and delivered.get(bag) != "sealed":
+                riders_fault[product] += 1
+
+        with concurrent.futures.ThreadPoolExecutor(2) as pool:
+            both = [(customer, "redelivery"), (agent, "refund")]
+            decisions = list(pool.map(lambda by: complain(by[0], path, by[1], received), both))
+        waiting += [each["redelivery_id"] for each in decisions if "redelivery_id" in each]
+
+        for shortfall in call(agent, "GET", f"{path}/trace")["shortfalls"]:
+            if shortfall["blamed"] == "rider":
+                riders_fault[shortfall["product_id"]] -= shortfall["amount"]
+        assert min(riders_fault.values(), default=0) >= 0, f"seed {seed}: a rider was wrongly blamed"
+        billed += call(customer, "GET", f"{path}/bill")["total_cents"]
+
+    assert billed == owed, f"seed {seed}: billed {billed} for goods worth {owed}"
+
+
+def wait_until_up(port):
+    for _ in range(600):
+        try:
+            return urllib.request.urlopen(f"http://127.0.0.1:{port}/healthz", timeout=5).close()
+        except OSError:
+            time.sleep(0.1)
+    raise AssertionError("the server didn't start")
+
+
+servers = [
+    subprocess.Popen([os.environ["PROGRAM"]], env=os.environ | {"PORT": str(port), "ADMIN_TOKEN": ADMIN})
+    for port in PORTS
+]
+try:
+    for port in PORTS:
+        wait_until_up(port)
+    prices = {add_product(1, price): price for price in [0, 7, 150, 299, 1001]}
+    with concurrent.futures.ThreadPoolExecutor(12) as pool:
+        list(pool.map(lambda seed: random_order(seed, prices), range(120)))
+    largest_order()
+    for route, seconds in slowest.items():
+        print(f"{seconds:6.2f} s  {route}")
+finally:
+    for server in servers:
+        server.terminate()
+        server.wait()
