@@ -118,6 +118,15 @@ pub fn own_account(customer: Customer) -> sql.Writable<Accounts, sql.Everyone> {
   Accounts.rows().where("id = {customer.user.id}")
 }
 
+// Until the commit, the customer can't change their preferences or place an order.
+fn lock_customer(edit tx: Tx, id: Int) {
+  _ = row.required(
+    tx.one<Int>("select id from {Accounts.rows()} where id = {id} for no key update")
+  )
+}
+
+pub fn Customer.lock(self, edit tx: Tx) { lock_customer(edit tx, @user.id) }
+
 pub type Products {}
 
 Products is tables.Shared {
@@ -220,6 +229,8 @@ pub fn Opened.save(self, edit tx: Tx, changed: Order) -> Opened {
   tx.save(Order.rows(), @order, changed)
   Opened { order: changed }
 }
+
+pub fn Opened.lock_customer(self, edit tx: Tx) { lock_customer(edit tx, @order.customer_id) }
 
 // The customer's exclusions as they are now, which may be newer than the order.
 pub fn Opened.exclusions(self, edit tx: Tx) -> Exclusions {

@@ -132,7 +132,8 @@ test "a customer can have 100 orders open" {
   set_time_limit(120s)
   with_server(() => {
     ann = join("ann", "customer")
-    for _ in 0..100 { _ = order(ann, [(milk, 1)]) }
+    for _ in 0..99 { _ = order(ann, [(milk, 1)]) }
+    expect tasks.map_index(3, _ => try_order(ann, [(milk, 1)]).status()).sorted() == [201, 409, 409]
     expect try_order(ann, [(milk, 1)]).text_at("code") == "too_many_orders"
   })
 }

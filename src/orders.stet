@@ -31,6 +31,8 @@ data NewOrder is Json { lines: NewLines }
 fn place_order(customer: Customer, edit tx: Tx, new: NewOrder) -> Created<OrderView> {
   ids = new.lines.map(line => line.product_id)
   error.check(Set.of(ids).size == ids.size, "A product is on two lines.", code: "repeated_product")
+
+  customer.lock(edit tx)
   if records.count_open_orders(edit tx, customer) >= max_open_orders {
     fail error.conflict("You have {max_open_orders} orders open already.", code: "too_many_orders")
   }

@@ -74,6 +74,9 @@ fn refused(reason: Refusal) -> error.Error {
 fn pack(picker: Picker, edit tx: Tx, id: Int) -> OrderView {
   opened = access.lock_order(edit tx, picker.user, id, :picking)
   picked = records.picked_lines(edit tx, opened)
+
+  // So an exclusion is either in time to count, or is saved when the order is already packed.
+  opened.lock_customer(edit tx)
   exclusions = opened.exclusions(edit tx)
   numbers = packing.pack(picked, exclusions) catch hold { fail held(hold) }
   records.add_bags(edit tx, opened, numbers)
