@@ -13,3 +13,23 @@
 4. Each missing unit is refunded or redelivered once, and I never get back more than I was charged for it.
 5. I don't pay for what wasn't picked, or for a bag that wasn't handed over.
 6. No other customer can see or change my order, and only its own picker and rider write their records.
+
+## Other rules
+- A new customer is asked about every substitute, until they choose otherwise.
+- A line keeps the price and the policy of when it was ordered. Exclusions and ingredients are read afresh at each pick and at packing, and a change after packing comes too late.
+- Exclusions apply to substitutes alone, so a customer can order a product that they've excluded.
+- A substitute has to have the line's measure. Pieces aren't converted to grams.
+- A substitute costs more if the line then costs more than the same amount of the ordered product, counting no more than was ordered. So less for the same money needs approval, and so does a larger, dearer package.
+- A customer can decline any substitute, or change their answer, until the order is packed. An unanswered question never expires: the picker matches the price, picks something else or leaves the line short. Under `ask`, even a matched price needs an answer.
+- The last package of a line may overshoot it, but a whole spare one is refused.
+- Weight beyond a tenth over the order is recorded, and is free. A line with a substitute, or a redelivery, has no such leeway: the ordered product is charged only up to the ordered amount.
+- A fraction of a cent is dropped from a charge. Refunds of all of a pick's units add up to its charge.
+- A unit of weighed goods is a gram, so a short weight can be complained about.
+- What wasn't picked isn't charged for, and a bag that wasn't handed over is refunded when the order is settled. A complaint about either is explained, but gets no second remedy and no redelivery.
+- If a missing unit could have been in bags with different histories, it's put down to the earliest step, and `blamed` is `unknown`.
+- A customer who wants a redelivery gets one, unless the item was a substitute, is out of stock, or is missing from a redelivery. Those are refunded.
+- A redelivery is a new order that takes no substitutes. Its goods stay on the first bill, so its own comes to zero, or is negative by what it lacked.
+- Closing an order that's still being picked discards its picks. Customers can't cancel an order themselves.
+- A rider's records can't be corrected once they're sent, and a complaint can't be withdrawn.
+- A product that's out of stock can't be ordered. A product's size and measure never change.
+- An order has up to 200 lines, each for a different product, with up to 20 picks each, in bags numbered 1 to 100. A quantity or a size is at most 100,000, and a price 1,000,000 cents. A customer can have 100 orders open, and can't add a complaint to an order that has 100. They can exclude 100 brands and 1,000 products.
