@@ -77,4 +77,4 @@ These are proved of the functions that decide, for all inputs:
 
 The database also checks every commit. It refuses to pack a dearer substitute that isn't approved, to blame a rider for a bag that was delivered sealed, or to make good more units or cents than a pick had.
 
-The rest is only tested: that the routes load the right rows, call those functions and save their answers; a substitute's shelf price; gathering losses into a redelivery's lines; the bill's lines and the trace; who may see and do what; and races, retries and crashes. test/real_size.py runs two real servers through the largest order, and through 120 random ones whose bills have to equal the value of what arrived.
+The rest is only tested: that the routes load the right rows, call those functions and save their answers; a substitute's shelf price; which picks are refused as spare; when a redelivery is granted; gathering losses into a redelivery's lines; the bill's lines and the trace; who may see and do what; and races, retries and crashes. test/real_size.py runs two real servers through the largest order, and through 120 random ones whose bills have to equal the value of what arrived.

@@ -32,6 +32,11 @@ pub fn pack(all: [PickedLine], exclusions: Exclusions) -> List<BagNumber> {
     every picked in all { is_safe(picked, exclusions) and is_fair(picked) }
   }
 
+  // An order that's safe and agreed is never held up.
+  claim succeeds == every picked in all {
+    is_safe(picked, exclusions) and picked.approval() is :not_needed | :approved
+  }
+
   screen = Screen(exclusions)
   for picked in all {
     if reason_to_hold(picked, screen) is some(reason) {

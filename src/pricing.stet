@@ -53,6 +53,9 @@ pub fn price(line: Line, exclusions: Exclusions, offers: [Offer]) -> List<Pick> 
       and every pick in result { is_acceptable(line, exclusions, pick.product) }
   }
 
+  // The amounts that are priced are the ones that the picker recorded.
+  claim if succeeds { picked(result) == offers.sum(offer => offered_amount(offer)) }
+
   // The ordered product costs what it actually weighs or counts, up to the line's limit.
   claim if succeeds and every offer in offers { offer.product.id == line.product_id } {
     charged(result) == worth(line, min(picked(result), line.billable_amount))
@@ -77,6 +80,7 @@ pub fn price(line: Line, exclusions: Exclusions, offers: [Offer]) -> List<Pick> 
   sorted = offers.sorted_by(offer => is_substitute(line, offer.product))
   var picks = List<Pick>(), covered = 0
   for index, offer in sorted {
+    invariant picked(picks) == sorted[..index].sum(each => offered_amount(each))
     invariant covered == min(picked(picks), limit)
     invariant if not has_substitute or line.substitution is :refuse {
       charged(picks) == worth(line, covered)
@@ -121,4 +125,8 @@ pub spec fn picked(picks: [Pick]) -> Int { picks.sum(pick => pick.amount) }
 
 spec fn are_matched(line: Line, offers: [Offer]) -> Bool {
   every offer in offers { offer.product.id == line.product_id or offer.match_price }
+}
+
+spec fn offered_amount(offer: Offer) -> Int {
+  if offer.product.is_weighed { offer.quantity } else { offer.quantity * offer.product.size }
 }
