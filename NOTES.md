@@ -1,13 +1,10 @@
 # Notes
 
 ## Open questions
-- **Can approval override an exclusion?** "Without approval" could cover both halves of the spec's sentence. Here it covers the price alone: an excluded substitute is refused outright, since it may be an allergy.
-- **Who vouches for a seal?** The rider does, at the shop and at the door. Nobody countersigns, so a rider who reports a bag falsely moves the blame.
-- **Is a customer's count believed?** Yes. A complaint is decided at once, with no deadline and no test for fraud. It can never get back more than was charged.
-- **Who moves the money?** The spec names no payment service, so this one works out the bill and its refunds, and charges no card. There's one currency and one catalog, with no tax or delivery fee.
+None.
 
 ## Rules that must always hold
-1. I'm never sent a substitute that I've excluded.
+1. I'm never sent a substitute that I've excluded. Approval never overrides an exclusion.
 2. A substitute never makes a line cost me more, unless I approved that very substitute at that price.
 3. A rider is never blamed for an item that's missing from a bag they delivered sealed.
 4. Each missing unit is refunded or redelivered once, and I never get back more than I was charged for it.
@@ -25,6 +22,9 @@
 - Weight beyond a tenth over the order is recorded, and is free. A line with a substitute, or a redelivery, has no such leeway: the ordered product is charged only up to the ordered amount.
 - A fraction of a cent is dropped from a charge. Refunds of all of a pick's units add up to its charge.
 - A unit of weighed goods is a gram, so a short weight can be complained about.
+- A seal is the rider's word, at the shop and at the door. Nobody countersigns.
+- A customer's count is believed. A complaint is decided at once, with no deadline and no test for fraud.
+- The service moves no money. It works out the bill and its refunds, in one currency and from one catalog, with no tax or delivery fee.
 - What wasn't picked isn't charged for, and a bag that wasn't handed over is refunded when the order is settled. A complaint about either is explained, but gets no second remedy and no redelivery.
 - If a missing unit could have been in bags with different histories, it's put down to the earliest step, and `blamed` is `unknown`.
 - A customer who wants a redelivery gets one, unless the item was a substitute, is out of stock, or is missing from a redelivery. Those are refunded.
