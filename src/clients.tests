@@ -39,11 +39,24 @@ pub fn stock_shelves() {
   }
 }
 
+// Adds a 100 g bar, and returns its id.
+pub fn add_bar(brand: Str, price_cents: Int) -> Int {
+  body = """
+    \{"name":"Bar","brand":{json.quote(brand)},"measure":"grams","size":100,
+      "price_cents":{price_cents},"contains":[]}
+    """
+  admin().post("/products", body).int_at("id")
+}
+
 // ## Customers
 
 pub fn set_preferences(customer: TestClient, substitution: Str, exclusions: Str = "\{}") {
   body = "\{\"substitution\":\"{substitution}\",\"exclusions\":{exclusions}}"
   expect customer.put("/preferences", body).status() == 204
+}
+
+pub fn exclude_brands(customer: TestClient, brands: List<Text>) {
+  set_preferences(customer, "allow", json.object().put("brands", brands).finish())
 }
 
 data Wanted is Json { product_id: Int, quantity: Int }

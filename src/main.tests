@@ -7,8 +7,9 @@ import server/db { Schema }
 import server/scenarios { anonymous }
 import server/test_db
 import ./clients {
-  Job, admin, admin_token, complain, delivered_milk, eggs, fancy_milk, join, milk, nut_milk, order,
-  pick, seen, set_preferences, shortfalls, small_milk, stock_shelves, tomatoes, try_order,
+  Job, add_bar, admin, admin_token, complain, delivered_milk, eggs, exclude_brands, fancy_milk,
+  join, milk, nut_milk, order, pick, seen, set_preferences, shortfalls, small_milk, stock_shelves,
+  tomatoes, try_order,
 }
 
 with scenarios
@@ -288,6 +289,84 @@ test "the database refuses to pack a dearer substitute that isn't approved" {
     expect not database_accepts("update orders set status = 'packed'")
     _ = job.answer(1, 1, "approved")
     expect database_accepts("update orders set status = 'packed'")
+  })
+}
+
+// ## Excluded brands
+
+test "an excluded brand is refused at the pick, however either side wrote it" {
+  with_server(() => {
+    job = Job([(add_bar("Own", 200), 1)])
+    for (excluded, brand) in [
+      ("Nestle", "Nestlé"),
+      ("Nestlé", "NESTLE"),
+      ("Muller", "Müller"),
+      ("Haagen Dazs", "Häagen-Dazs"),
+      ("Kellogg's", "Kellogg’s"),
+      ("Kelloggs", "Kellogg's"),
+      ("Coca Cola", "Coca-Cola"),
+      ("cocacola", "Coca-Cola"),
+      ("Dr Oetker", "Dr. Oetker"),
+      ("明治", "明治"),
+      ("+", "+"),
+    ] {
+      exclude_brands(job.customer, [excluded])
+      refused = job.pick(1, [(1, add_bar(brand, 180), 1)])
+      expect refused.status() == 409 and refused.text_at("code") == "excluded"
+      expect job.customer.get(job.path).int_at("lines.0.picks.size") == 0
+    }
+  })
+}
+
+test "an exclusion doesn't cover another brand, or a longer or shorter name" {
+  with_server(() => {
+    job = Job([(add_bar("Own", 200), 1)])
+    for (excluded, brand) in [
+      ("Dove", "Dover"),
+      ("7UP", "UP"),
+      ("Nestle", "Nestlé S.A."),
+      ("Muller", "Mueller"),
+      ("明治", "森永"),
+      ("+", "&"),
+    ] {
+      exclude_brands(job.customer, [excluded])
+      line = job.pick(1, [(1, add_bar(brand, 180), 1)])
+      expect line.int_at("charge_cents") == 180 and line.text_at("approval") == "not_needed"
+    }
+  })
+}
+
+test "an approved substitute isn't packed once its brand is excluded without its accent" {
+  with_server(() => {
+    job = Job([(add_bar("Own", 200), 1)])
+    _ = job.pick(1, [(1, add_bar("Müller", 180), 1)])
+    expect job.answer(1, 1, "approved").text_at("approval") == "approved"
+    exclude_brands(job.customer, ["muller"])
+    held = job.pack()
+    expect held.status() == 409 and held.text_at("code") == "excluded"
+
+    _ = job.pick(1, [])
+    expect job.pack().status() == 200
+  })
+}
+
+test "brands are shown as they were typed" {
+  with_server(() => {
+    ann = join("ann", "customer")
+    exclude_brands(ann, ["Haagen Dazs", "Nestlé"])
+    expect ann.get("/preferences").json_at("exclusions.brands") == `["Haagen Dazs","Nestlé"]`
+    expect ann.get("/products/{add_bar("Häagen-Dazs", 180)}").text_at("brand") == "Häagen-Dazs"
+  })
+}
+
+test "a customer can order a brand that they've excluded" {
+  with_server(() => {
+    (ann, pat, bar) = (join("ann", "customer"), join("pat", "picker"), add_bar("Nestlé", 200))
+    exclude_brands(ann, ["Nestle"])
+    path = order(ann, [(bar, 1)])
+    _ = pat.post("{path}/start", "")
+    expect pick(pat, path, 1, [(1, bar, 1)]).int_at("charge_cents") == 200
+    expect pat.post("{path}/pack", "").text_at("status") == "packed"
   })
 }
 
