@@ -37,6 +37,13 @@ pub fn Screen.new(exclusions: Exclusions) -> Screen {
 pub fn Screen.rules_out(self, product: Product) -> Bool {
   claim result == breaks(product, @exclusions)
 
+  // Whatever else counts as the same brand, the same name in another case always does.
+  claim if product.brand is some(brand) {
+    every excluded in @exclusions.brands {
+      if unicode.name_key(excluded) == unicode.name_key(brand) { result }
+    }
+  }
+
   if @exclusions.product_ids.has(product.id) { return true }
   if product.contains.any(ingredient => @exclusions.ingredients.has(ingredient)) { return true }
   product.brand is some(brand) and @brand_keys.has(unicode.name_key(brand))
