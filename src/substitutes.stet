@@ -2,6 +2,7 @@
 import json { Json }
 import sql { Row }
 import unicode
+import ./brands
 import ./goods { Ingredient, Name, Product }
 
 // With `allow`, the customer is still asked about a substitute that costs more.
@@ -26,12 +27,14 @@ pub Exclusions is Row {
 // Exclusions that are ready to test many products. Folding a brand's case and accents is too slow
 // to repeat for each of a large order's picks.
 pub type Screen { pub readonly exclusions: Exclusions, brand_keys: List<Text> }
-  claim @brand_keys == @exclusions.brands.map(brand => unicode.name_key(brand))
+  claim @brand_keys == @exclusions.brands.map(brand => brands.key(brand))
+  // A proof can only compare keys that it knows were worked out.
+  claim every brand in @exclusions.brands { brands.key(brand) returns _ }
 
 pub fn Screen.new(exclusions: Exclusions) -> Screen {
   claim result.exclusions == exclusions
 
-  Screen { exclusions, brand_keys: exclusions.brands.map(brand => unicode.name_key(brand)) }
+  Screen { exclusions, brand_keys: exclusions.brands.map(brand => brands.key(brand)) }
 }
 
 pub fn Screen.rules_out(self, product: Product) -> Bool {
@@ -46,13 +49,12 @@ pub fn Screen.rules_out(self, product: Product) -> Bool {
 
   if @exclusions.product_ids.has(product.id) { return true }
   if product.contains.any(ingredient => @exclusions.ingredients.has(ingredient)) { return true }
-  product.brand is some(brand) and @brand_keys.has(unicode.name_key(brand))
+  product.brand is some(brand) and @brand_keys.has(brands.key(brand))
 }
 
 pub spec fn breaks(product: Product, exclusions: Exclusions) -> Bool {
   (any id in exclusions.product_ids { id == product.id })
     or (any ingredient in exclusions.ingredients { product.contains.has(ingredient) })
-    or (product.brand is some(brand) and any excluded in exclusions.brands {
-      unicode.name_key(excluded) == unicode.name_key(brand)
-    })
+    or (product.brand is some(brand)
+      and any excluded in exclusions.brands { brands.key(excluded) == brands.key(brand) })
 }

@@ -55,11 +55,12 @@ def complain(caller, path, wants, counts):
 
 def largest_order():
     customer, picker, rider, agent = map(join, ["customer", "picker", "rider", "agent"])
-    longest = {"name": "É" * 100, "brand": "É" * 100, "contains": ["tree_nut"] * 100}
+    # U+FDFA stands for 18 characters, the most of any, so these brands are the slowest to compare.
+    longest = {"name": "É" * 100, "brand": "\ufdfa" * 100, "contains": ["tree_nut"] * 100}
     products = [add_product(100_000, 1_000_000, **longest) for _ in range(200)]
     exclusions = {
         "ingredients": ["peanut"] * 100,
-        "brands": [f"{n:É<90}" for n in range(100)],
+        "brands": [str(n).ljust(90, "\ufdfa") for n in range(100)],
         "product_ids": [*range(9000, 10000)],
     }
     call(customer, "PUT", "/preferences", {"substitution": "allow", "exclusions": exclusions})
