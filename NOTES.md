@@ -4,7 +4,7 @@
 None.
 
 ## Rules that must always hold
-1. I'm never sent a substitute that I've excluded. Approval never overrides an exclusion.
+1. I'm never sent a substitute that I've excluded. For a brand, that holds however either of us wrote its case, accents, spaces or punctuation. Approval never overrides an exclusion.
 2. A substitute never makes a line cost me more, unless I approved that very substitute at that price.
 3. A rider is never blamed for an item that's missing from a bag they delivered sealed.
 4. Each missing unit is refunded or redelivered once, and I never get back more than I was charged for it.

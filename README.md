@@ -68,13 +68,22 @@ A list takes `limit`, and `after` with the last page's `next`. A write can be re
 | Were in a bag that was left at the shop, or was open when it was collected | `collection` | `shop` |
 | Were in a bag that was collected sealed, and then opened or not handed over | `transit` | `rider` |
 
+## When two brands are the same
+Two brands are the same if they have the same letters and digits in the same order, whatever their case, accents, spaces, punctuation and symbols. So excluding "Nestle" keeps out "Nestlé" and "NESTLÉ®", and "cocacola" keeps out "Coca-Cola". That's checked at the pick and again at packing. Brands are stored and shown as they were typed.
+
+- Part of a name is no match, and nor is another spelling. "Nestle" doesn't cover "Nestlé S.A.", nor "Muller" "Mueller", "M&M's" "M and M's", or "Meiji" "明治". Exclude each of them.
+- ø counts as o (not oe), ł as l, đ and ð as d, ı as i, and й as и. æ, œ and ß count as ae, oe and ss. þ, and some rare letters such as ɫ, only match themselves.
+- A wide, raised or lowered letter or digit counts as the plain one, so "H₂O" is "H2O". ™ is a symbol, and not the letters TM.
+- A mark that spells another sound is no accent, and has to match. Those include the vowel signs of Hindi and Thai, and the mark that turns カ into ガ. Greek ᾳ counts as αι.
+- A brand with no letter or digit has to match as a whole, apart from case and the spaces around it. So "+" covers "+", but not "&".
+
 ## What's proved, and what's tested
 These are proved of the functions that decide, for all inputs:
-- **Substitutes** (src/packing.stet). The check at packing passes only if no substitute breaks the exclusions, and each line with a substitute is approved or costs no more than it was ordered for. An answer is dropped when the picks or their prices change, and can't be given to an earlier revision. Brands are compared by the Unicode library's name key, which is trusted.
+- **Substitutes** (src/packing.stet). The check at packing passes only if no substitute breaks the exclusions, and each line with a substitute is approved or costs no more than it was ordered for. An answer is dropped when the picks or their prices change, and can't be given to an earlier revision. A brand breaks an exclusion if the two have the same key (src/brands.stet), as they always do if the Unicode library's name key, which ignores case and is trusted, is the same. That the key also ignores accents, spaces, punctuation and symbols, and tells other brands apart, is only tested.
 - **Prices** (src/pricing.stet). A line with no substitute costs its actual amount at the ordered price, however it's split between bags, up to the ordered amount or, if it's weighed, at most a tenth more. A line whose substitutes are all price-matched costs no more than the ordered price. A redelivery's line can't cost more than was paid for it.
 - **Blame** (src/bags.stet, src/losses.stet). A loss from a bag that was delivered sealed is never the rider's. A complaint blames the rider only for units that no other bag could have held.
 - **Making good** (src/losses.stet, src/remedies.stet, src/bills.stet). Settling refunds exactly what the undelivered bags were charged. A complaint finds exactly the units that are missing and not yet made good, each at its share of the charge, and gives each loss one remedy. The bill's total is the picks, less the refunds and anything prepaid.
 
 The database also checks every commit. It refuses to pack a dearer substitute that isn't approved, to blame a rider for a bag that was delivered sealed, or to make good more units or cents than a pick had.
 
-The rest is only tested: that the routes load the right rows, call those functions and save their answers; a substitute's shelf price; which picks are refused as spare; when a redelivery is granted; gathering losses into a redelivery's lines; the bill's lines and the trace; who may see and do what; and races, retries and crashes. test/real_size.py runs two real servers through the largest order, and through 120 random ones whose bills have to equal the value of what arrived.
+The rest is only tested: that the routes load the right rows, call those functions and save their answers; a substitute's shelf price; which picks are refused as spare; when a redelivery is granted; gathering losses into a redelivery's lines; the bill's lines and the trace; who may see and do what; and races, retries and crashes. src/packing.tests tries drawn spellings of an excluded brand, every space, punctuation mark and symbol in Unicode, and every Latin, Greek and Cyrillic letter. test/real_size.py runs two real servers through the largest order, and through 120 random ones whose bills have to equal the value of what arrived.
