@@ -33,6 +33,9 @@ pub fn Bag.step_of_loss(self) -> Step {
   // A picker is blamed only if nobody else can have opened the bag.
   claim (result.party is :picker) == (@collected == :sealed and @delivered == :sealed)
 
+  // The shop answers for the rest, as a bag that didn't reach the rider sealed.
+  claim (result is :collection) == (@collected != :sealed)
+
   step_of(@collected, @delivered)
 }
 

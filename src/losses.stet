@@ -28,7 +28,7 @@ pub fn Packed.standing(self) -> Int { @pick.quantity - @made_good }
 // Valuing the running count, and not each loss, means that no cent is lost to rounding.
 fn Packed.lose(self, units: Positive, is_certain: Bool) -> Loss {
   require units <= @standing()
-  claim is_from(result, self) and result.units == units
+  claim is_from(result, self) and result.units == units and result.is_certain == is_certain
   claim result.cents <= @pick.charge_cents - worth_of_first(@pick, @made_good)
   claim if units == @pick.quantity { result.cents == @pick.charge_cents }
 
@@ -47,8 +47,8 @@ fn Packed.lose(self, units: Positive, is_certain: Bool) -> Loss {
 
 spec fn worth_of_first(pick: Pick, units: Int) -> Int { pick.charge_cents * units / pick.quantity }
 
-// The loss is of units that haven't been made good yet, at their share of the pick's charge. It
-// isn't the rider's if the bag was delivered sealed.
+// The loss is of units that haven't been made good yet, at their share of the pick's charge, and
+// at its own bag's step. It isn't the rider's if the bag was delivered sealed.
 spec fn is_from(loss: Loss, packed: Packed) -> Bool {
   loss.line == packed.pick.line
     and loss.pick == packed.pick.number
@@ -57,6 +57,7 @@ spec fn is_from(loss: Loss, packed: Packed) -> Bool {
     and loss.cents
       == worth_of_first(packed.pick, packed.made_good + loss.units)
         - worth_of_first(packed.pick, packed.made_good)
+    and loss.step == packed.bag.step_of_loss()
     and (loss.step != :transit or packed.bag.delivered != :sealed)
 }
 
@@ -66,6 +67,11 @@ pub fn undelivered(all: [Packed]) -> List<Loss> {
   claim every loss in result {
     any packed in all { is_from(loss, packed) and packed.bag.delivered is none }
   }
+
+  // Each such pick is lost once and in full, even if it was free. There's no doubt about its bag.
+  claim result.map(loss => (loss.line, loss.pick, Int(loss.units), Int(loss.cents)))
+    == all.filter(packed => packed.bag.delivered is none).map(packed => whole(packed.pick))
+  claim every loss in result { loss.is_certain }
 
   claim result.sum(loss => loss.cents)
     == all.sum(packed => if packed.bag.delivered is none { packed.pick.charge_cents } else { 0 })
@@ -78,6 +84,10 @@ pub fn undelivered(all: [Packed]) -> List<Loss> {
   }
 
   losses
+}
+
+spec fn whole(pick: Pick) -> (Int, Int, Int, Int) {
+  (pick.line, pick.number, pick.quantity, pick.charge_cents)
 }
 
 // Takes the picks of one product, and how many units of it the customer says that they received.
@@ -97,6 +107,19 @@ pub fn find_missing(all: [Packed], received: Size) -> List<Loss> {
   claim result.sum(loss => if loss.step == :transit { loss.units } else { 0 })
     == max(left_at(all, :transit) - received, 0)
 
+  // The rest are put down to the earliest step that could have lost them.
+  claim units_at(result, :packing) == min(units_of(result), left_at(all, :packing))
+
+  // A loss is in doubt just when something was received, and a later step could have lost it.
+  claim every loss in result {
+    loss.is_certain == (received == 0 or left_after(all, loss.step) == 0)
+  }
+
+  // Nobody is named for more than they must have lost, even if all that arrived came through them.
+  claim every step: Step {
+    certain_at(result, step) <= max(left_at(all, step) - received, 0)
+  }
+
   in_transit = standing_at(all, :transit)
   after_packing = standing_at(all, :collection) + in_transit
   spec total = all.sum(packed => units_left(packed))
@@ -114,6 +137,7 @@ fn missing_at(all: [Packed], step: Step, received: Size, later: Int) -> List<Los
     loss.step == step and any packed in all { is_from(loss, packed) }
   }
 
+  claim every loss in result { loss.is_certain == (received == 0 or later == 0) }
   claim units_of(result) == max(left_at(all, step) - max(received - later, 0), 0)
 
   missing = max(standing_at(all, step) - max(received - later, 0), 0)
@@ -143,4 +167,21 @@ spec fn units_of(losses: [Loss]) -> Int { losses.sum(loss => loss.units) }
 
 spec fn left_at(all: [Packed], step: Step) -> Int {
   all.sum(packed => if packed.bag.step_of_loss() == step { units_left(packed) } else { 0 })
+}
+
+spec fn left_after(all: [Packed], step: Step) -> Int {
+  match step {
+    :picking => left_at(all, :packing) + left_at(all, :collection) + left_at(all, :transit)
+    :packing => left_at(all, :collection) + left_at(all, :transit)
+    :collection => left_at(all, :transit)
+    :transit => 0
+  }
+}
+
+spec fn units_at(losses: [Loss], step: Step) -> Int {
+  losses.sum(loss => if loss.step == step { loss.units } else { 0 })
+}
+
+spec fn certain_at(losses: [Loss], step: Step) -> Int {
+  losses.sum(loss => if loss.step == step and loss.is_certain { loss.units } else { 0 })
 }

@@ -46,6 +46,22 @@ test "a rider is blamed only for what can't have been in a sealed bag" {
   expect found(all, 0) == ["2 in packing", "2 in transit"]
 }
 
+test "a free item in a bag that didn't arrive is recorded, so it can't be complained about too" {
+  var free = in_bag(1, 3, 0, :sealed, :sealed)
+  free.bag.delivered = none
+  expect undelivered([free, in_bag(2, 1, 100, :sealed, :sealed)]) == [
+    Loss {
+      line: 1,
+      pick: 1,
+      units_before: 0,
+      units: 3,
+      cents: 0,
+      step: :transit,
+      is_certain: true,
+    },
+  ]
+}
+
 type Few = Int where 1 <= it <= 6
 type Count = Int where 0 <= it <= 12
 
@@ -74,4 +90,27 @@ test "however the counts come in, each unit is made good once, and each cent" (
 
   expect units.size == all.sum(packed => Int(packed.pick.quantity))
   expect refunded == all.sum(packed => packed.pick.charge_cents)
+}
+
+// Here the test knows which bags the units really went missing from, and the code doesn't.
+test "nobody is named for more than they really lost, though the count is corrected downward" (
+  picks: [(Few, Count, Seal, Seal)],
+  miscounts: [Count],
+) {
+  var all = List<Packed>(), really_lost = Map<Step, Int>(), arrived = 0
+  for index, (quantity, gone, collected, delivered) in picks {
+    all.push(in_bag(index, quantity, 100, collected, delivered))
+    lost = gone % (quantity + 1)
+    really_lost.get_or_insert(all[index].bag.step_of_loss(), 0) += lost
+    arrived += quantity - lost
+  }
+
+  for too_many in miscounts + [0] {
+    for loss in find_missing(all, arrived + too_many) {
+      all[loss.pick].made_good += loss.units
+      if loss.is_certain { really_lost.get_or_insert(loss.step, 0) -= loss.units }
+    }
+  }
+
+  expect really_lost.all((_, unnamed) => unnamed >= 0)
 }
