@@ -56,6 +56,26 @@ pub fn price(line: Line, exclusions: Exclusions, offers: [Offer]) -> List<Pick> 
   // The amounts that are priced are the ones that the picker recorded.
   claim if succeeds { picked(result) == offers.sum(offer => offered_amount(offer)) }
 
+  // There's a numbered pick for each offer, with its goods in its bag. A substitute costs its shelf
+  // price, or if it's matched, the value of the stretch that it covers if that's less.
+  claim if succeeds {
+    every index, offer in ordered_first(line, offers) { is_pick_at(line, result, index, offer) }
+  }
+
+  // No package is spare: each is needed to fill what the picks before it left of the line.
+  claim if succeeds {
+    every index, pick in result {
+      limit = if pick.product.id == line.product_id { line.billable_amount } else { line.amount }
+      pick.product.is_weighed or picked(result[..index + 1]) - pick.product.size < limit
+    }
+  }
+
+  // Acceptable goods are never refused if they fit in the line.
+  claim if offers.sum(offer => offered_amount(offer)) <= line.amount
+      and every offer in offers { is_acceptable(line, exclusions, offer.product) } {
+    succeeds
+  }
+
   // The ordered product costs what it actually weighs or counts, up to the line's limit.
   claim if succeeds and every offer in offers { offer.product.id == line.product_id } {
     charged(result) == worth(line, min(picked(result), line.billable_amount))
@@ -76,11 +96,12 @@ pub fn price(line: Line, exclusions: Exclusions, offers: [Offer]) -> List<Pick> 
   has_substitute = offers.any(offer => is_substitute(line, offer.product))
   limit = if has_substitute { line.amount } else { line.billable_amount }
 
-  // The ordered product goes first, so that only a substitute is left to overshoot the line.
-  sorted = offers.sorted_by(offer => is_substitute(line, offer.product))
+  sorted = ordered_first(line, offers)
   var picks = List<Pick>(), covered = 0
   for index, offer in sorted {
     invariant picked(picks) == sorted[..index].sum(each => offered_amount(each))
+    invariant picks.size == index
+      and every at in 0..index { is_pick_at(line, picks, at, sorted[at]) }
     invariant covered == min(picked(picks), limit)
     invariant if not has_substitute or line.substitution is :refuse {
       charged(picks) == worth(line, covered)
@@ -113,6 +134,13 @@ pub fn price(line: Line, exclusions: Exclusions, offers: [Offer]) -> List<Pick> 
   picks
 }
 
+// The ordered product goes first, so that only a substitute is left to overshoot the line.
+fn ordered_first(line: Line, offers: [Offer]) -> List<Offer> {
+  claim is_permutation(result, offers)
+
+  offers.sorted_by(offer => is_substitute(line, offer.product))
+}
+
 fn charge_for(line: Line, offer: Offer, fair_cents: Cents) -> Cents {
   product = offer.product
   if not is_substitute(line, product) { return fair_cents }
@@ -122,6 +150,31 @@ fn charge_for(line: Line, offer: Offer, fair_cents: Cents) -> Cents {
 
 pub spec fn charged(picks: [Pick]) -> Int { picks.sum(pick => pick.charge_cents) }
 pub spec fn picked(picks: [Pick]) -> Int { picks.sum(pick => pick.amount) }
+
+spec fn is_pick_at(line: Line, picks: [Pick], index: Int, offer: Offer) -> Bool {
+  pick = picks.get(index) else return false
+  pick.line == line.number
+    and pick.number == index + 1
+    and pick.bag == offer.bag
+    and pick.product == offer.product
+    and pick.quantity == offer.quantity
+    and pick.amount == offered_amount(offer)
+    and (offer.product.id == line.product_id
+      or pick.charge_cents == substitute_price(line, offer, picked(picks[..index])))
+}
+
+// `earlier` is the amount that the line's earlier picks came to.
+spec fn substitute_price(line: Line, offer: Offer, earlier: Int) -> Int {
+  stretch = worth(line, min(earlier + offered_amount(offer), line.amount))
+    - worth(line, min(earlier, line.amount))
+  if offer.match_price { min(shelf_price(offer), stretch) } else { shelf_price(offer) }
+}
+
+// The price tag is for one package, or for `size` grams of something that's weighed.
+spec fn shelf_price(offer: Offer) -> Int {
+  cents = offer.product.price_cents * offer.quantity
+  if offer.product.is_weighed { cents / offer.product.size } else { cents }
+}
 
 spec fn are_matched(line: Line, offers: [Offer]) -> Bool {
   every offer in offers { offer.product.id == line.product_id or offer.match_price }
