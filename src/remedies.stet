@@ -3,7 +3,7 @@
 import json { Json }
 import sql { Row }
 import ./goods { Product }
-import ./lines { Line }
+import ./lines { Line, worth }
 import ./losses { Loss }
 import ./pricing
 
@@ -42,6 +42,12 @@ pub fn decide(all: [Missing], wish: Wish, is_second_try: Bool) -> Plan {
   claim every missing in result.redeliveries { missing.product.id == missing.line.product_id }
   claim if wish is :refund or is_second_try { result.redeliveries.is_empty() }
 
+  // Whoever wants a redelivery gets just the ordered products that are in stock.
+  claim if wish is :redelivery and not is_second_try {
+    result.redeliveries
+      == all.filter(each => each.product.id == each.line.product_id and each.product.is_in_stock)
+  }
+
   var plan = Plan { refunds: [], redeliveries: [] }
   for missing in all {
     if wish is :redelivery and can_redeliver(missing, is_second_try) {
@@ -58,6 +64,18 @@ spec fn times_in(all: [Missing], missing: Missing) -> Int { all.count(each => ea
 
 // The redelivery's lines, one for each product.
 pub fn Plan.lines(self) -> List<Line> {
+  claim every missing in @redeliveries {
+    any line in result { line.product_id == missing.product.id }
+  }
+
+  claim every index, line in result {
+    line.number == index + 1
+      and every earlier in result[..index] { earlier.product_id != line.product_id }
+  }
+
+  // Each has just the units that were lost, at the cents that were paid for them.
+  claim every line in result { replaces(line, @redeliveries) }
+
   var ordered = List<Line>()
   for _, same in @redeliveries.group_by(missing => missing.product.id) {
     (units, cents) = (same.sum(each => each.loss.units), same.sum(each => each.loss.cents))
@@ -65,4 +83,15 @@ pub fn Plan.lines(self) -> List<Line> {
   }
 
   ordered
+}
+
+spec fn replaces(line: Line, all: [Missing]) -> Bool {
+  lost = all.filter(missing => missing.product.id == line.product_id)
+  first = lost.first() else return false
+  line.quantity == lost.sum(missing => missing.loss.units)
+    and line.amount == line.quantity * if first.product.is_weighed { 1 } else { first.product.size }
+    and line.measure == first.product.measure
+    and worth(line, line.amount) == lost.sum(missing => missing.loss.cents)
+    and line.billable_amount == line.amount
+    and line.substitution == :refuse
 }
