@@ -29,6 +29,14 @@ pub fn Bill.new(all: [PickedLine], lost: [MadeGood], is_redelivery: Bool) -> Bil
       - lost.sum(each => if each.redelivery_id is none { each.loss.cents } else { 0 })
       - if is_redelivery { all.sum(each => worth(each.line, each.line.amount)) } else { 0 }
 
+  // The other figures add up to that total, and each line has its own.
+  claim result.ordered_cents == all.sum(each => worth(each.line, each.line.amount))
+  claim result.picked_cents == all.sum(each => charged(each.picks))
+  claim result.prepaid_cents == if is_redelivery { result.ordered_cents } else { 0 }
+  claim result.total_cents == result.picked_cents - result.refunded_cents - result.prepaid_cents
+  claim result.lines.size == all.size
+    and every index, picked in all { is_bill_for(result.lines[index], picked, lost) }
+
   by_line = lost.group_by(each => each.loss.line)
   bill_lines = all.map(picked => BillLine {
     number: picked.line.number,
@@ -54,4 +62,14 @@ pub fn Bill.new(all: [PickedLine], lost: [MadeGood], is_redelivery: Bool) -> Bil
 
 pub fn refunded(lost: [MadeGood]) -> Int {
   lost.sum(each => if each.redelivery_id is none { each.loss.cents } else { 0 })
+}
+
+spec fn is_bill_for(billed: BillLine, picked: PickedLine, lost: [MadeGood]) -> Bool {
+  line = picked.line
+  on_line = lost.filter(each => each.loss.line == line.number)
+  (billed.number, billed.product_id) == (line.number, line.product_id)
+    and billed.ordered_cents == worth(line, line.amount)
+    and billed.picked_cents == charged(picked.picks)
+    and billed.refunded_cents
+      == on_line.sum(each => if each.redelivery_id is none { each.loss.cents } else { 0 })
 }
