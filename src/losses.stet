@@ -22,6 +22,38 @@ pub data Loss {
 
 pub Loss is Row
 
+// Puts each of an order's picks beside its bag and what has been made good of it so far.
+pub fn match_records(picks: [Pick], bags: [Bag], lost: [Loss]) -> List<Packed> {
+  claim result.map(packed => packed.pick) == picks
+  claim every packed in result {
+    bags.has(packed.bag) and packed.bag.number == packed.pick.bag
+  }
+
+  claim every packed in result {
+    packed.made_good == units_lost(lost, packed.pick.line, packed.pick.number)
+  }
+
+  by_number = Map.of(bags, bag => (bag.number, bag))
+  var made_good = Map<(Int, Int), Int>()
+  for index, loss in lost {
+    invariant every key: (Int, Int) {
+      (made_good.get(key) else 0) == units_lost(lost[..index], key.0, key.1)
+    }
+
+    made_good.get_or_insert((loss.line, loss.pick), 0) += loss.units
+  }
+
+  picks.map(pick => Packed {
+    pick,
+    bag: by_number.get(pick.bag) else panic("packing adds each pick's bag"),
+    made_good: made_good.get((pick.line, pick.number)) else 0,
+  })
+}
+
+spec fn units_lost(lost: [Loss], line: Int, pick: Int) -> Int {
+  lost.sum(loss => if loss.line == line and loss.pick == pick { loss.units } else { 0 })
+}
+
 // The units that the customer is still paying for.
 pub fn Packed.standing(self) -> Int { @pick.quantity - @made_good }
 

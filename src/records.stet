@@ -7,7 +7,7 @@ import ./access { Customer, Opened }
 import ./bags { Bag }
 import ./goods { Product }
 import ./lines { Line }
-import ./losses { Packed }
+import ./losses { Packed, match_records }
 import ./picked_lines { Answer, PickedLine }
 import ./pricing { BagNumber, Pick }
 import ./remedies { MadeGood }
@@ -132,15 +132,9 @@ pub fn add_losses(edit tx: Tx, opened: Opened, new: [MadeGood]) {
 
 // The picks of an order that has been packed.
 pub fn packed(edit tx: Tx, opened: Opened) -> List<Packed> {
-  by_number = Map.of(bags(edit tx, opened), bag => (bag.number, bag))
-  var made_good = Map<(Int, Int), Int>()
-  for loss in losses(edit tx, opened).map(each => each.loss) {
-    made_good.get_or_insert((loss.line, loss.pick), 0) += loss.units
-  }
-
-  all_picks(edit tx, opened).map(pick => Packed {
-    pick,
-    bag: by_number.get(pick.bag) else panic("packing adds each pick's bag"),
-    made_good: made_good.get((pick.line, pick.number)) else 0,
-  })
+  match_records(
+    all_picks(edit tx, opened),
+    bags(edit tx, opened),
+    losses(edit tx, opened).map(each => each.loss),
+  )
 }
