@@ -190,5 +190,22 @@ pub Migrations is db.Schema {
         alter table complaint add wants text not null default 'refund'
         """,
     ),
+    // A line that's short is compared with the price of as much as was picked. The rule that this
+    // replaces compared it with the whole line.
+    db_rules.always(
+      "packed_substitute_is_agreed",
+      "line",
+      """
+        exists (select 1 from orders where id = line.order_id and status in ('placed', 'picking'))
+        or not exists (
+          select 1 from pick
+          where order_id = line.order_id and pick.line = line.number and product_id <> line.product_id)
+        or (substitution <> 'refuse' and answer is not distinct from 'approved')
+        or (substitution = 'allow' and answer is null and (
+          select sum(charge_cents) * line.rate_amount <= line.rate_cents * least(sum(pick.amount), line.amount)
+          from pick where order_id = line.order_id and pick.line = line.number))
+        """,
+    ).ignorable(),
+    db_rules.drop("dearer_substitute_is_approved").ignorable(),
   ]
 }

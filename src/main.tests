@@ -292,6 +292,42 @@ test "the database refuses to pack a dearer substitute that isn't approved" {
   })
 }
 
+// Packs every order without asking the server, and then puts them back.
+fn database_packs() -> Bool {
+  database_accepts("update orders set status = 'packed'")
+    and database_accepts("update orders set status = 'picking'")
+}
+
+test "the database and the server agree to the cent on when a substitute costs more" {
+  with_server(() => {
+    job = Job([(add_bar("Own", 200), 3)])
+    (same, dearer) = (add_bar("Same", 200), add_bar("Dearer", 201))
+    for quantity in 1..=3 {
+      expect job.pick(1, [(1, same, quantity)]).text_at("approval") == "not_needed"
+      expect database_packs()
+      expect job.pick(1, [(1, dearer, quantity)]).text_at("approval") == "pending"
+      expect not database_packs()
+    }
+
+    // This is a bargain by weight, but only 300 g were ordered.
+    expect job.pick(1, [(1, tomatoes, 2010)]).int_at("charge_cents") == 600 and database_packs()
+    expect job.pick(1, [(1, tomatoes, 2011)]).int_at("charge_cents") == 601 and not database_packs()
+  })
+}
+
+test "the database refuses to pack even a cheaper substitute against the customer's wishes" {
+  with_server(() => {
+    job = Job([(milk, 1)])
+    _ = (job.pick(1, [(1, nut_milk, 1)]), job.answer(1, 1, "declined"))
+    expect not database_packs()
+    expect database_accepts("update line set substitution = 'ask', answer = null")
+    expect not database_packs()
+    expect job.answer(1, 1, "approved").status() == 200 and database_packs()
+    expect database_accepts("update line set substitution = 'refuse'")
+    expect not database_packs()
+  })
+}
+
 // ## Excluded brands
 
 test "an excluded brand is refused at the pick, however either side wrote it" {

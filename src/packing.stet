@@ -54,9 +54,11 @@ spec fn is_safe(picked: PickedLine, exclusions: Exclusions) -> Bool {
   }
 }
 
-// A line with a substitute costs no more than it did when it was ordered, unless that's approved.
+// Unless that's approved, a line with a substitute costs no more than it did when it was ordered,
+// and if it's short, no more than the same amount of the ordered product.
 spec fn is_fair(picked: PickedLine) -> Bool {
   not is_substituted(picked)
     or picked.answer == :approved
-    or charged(picked.picks) <= worth(picked.line, picked.line.amount)
+    or (charged(picked.picks) <= worth(picked.line, picked.line.amount)
+      and charged(picked.picks) <= worth(picked.line, pricing.picked(picked.picks)))
 }
