@@ -207,5 +207,54 @@ pub Migrations is db.Schema {
         """,
     ).ignorable(),
     db_rules.drop("dearer_substitute_is_approved").ignorable(),
+    // This is only checked as picking ends, since an exclusion that's added later comes too late.
+    // It has a message because an admin may change a product while its order is being packed.
+    //
+    // SQL can't work out brands.key, and mustn't refuse what that allows. So it only simplifies a
+    // brand that comes to a-z and 0-9 without Western European accents and common punctuation.
+    db_rules.on_update(
+      "substitute_is_not_excluded",
+      "orders",
+      """
+        old.status not in ('placed', 'picking') or new.status in ('placed', 'picking')
+        or not exists (
+          select 1 from account, product
+          where account.id = new.customer_id
+            and product.id in (
+              select pick.product_id
+              from line join pick on pick.order_id = line.order_id and pick.line = line.number
+              where line.order_id = new.id and pick.product_id <> line.product_id)
+            and (product.id = any(account.excluded_product_ids)
+              or product.contains && account.excluded_ingredients))
+        and not exists (
+          select 1 from (
+            select unnest(account.excluded_brands) as brand, true as is_excluded
+            from account where account.id = new.customer_id
+            union
+            select product.brand, false from product
+            where product.id in (
+              select pick.product_id
+              from line join pick on pick.order_id = line.order_id and pick.line = line.number
+              where line.order_id = new.id and pick.product_id <> line.product_id)) named
+          group by coalesce(
+            substring(
+              regexp_replace(
+                translate(lower(named.brand collate "C"),
+                  'ÀÁÂÃÄÅÇÈÉÊËÌÍÎÏÑÒÓÔÕÖØÙÚÛÜÝŸàáâãäåçèéêëìíîïñòóôõöøùúûüýÿ',
+                  'aaaaaaceeeeiiiinoooooouuuuyyaaaaaaceeeeiiiinoooooouuuuyy'),
+                '[ -/:-@[-`\{-~\\u00a0\\u00a9\\u00ae\\u0300-\\u0344\\u2000-\\u206f\\u2122]', '', 'g')
+              from '^[a-z0-9]+$'),
+            named.brand)
+          having bool_or(named.is_excluded) and not bool_and(named.is_excluded))
+        """,
+      message: "The customer has excluded one of this order's substitutes.",
+    ).ignorable(),
+    // So nothing gets around that rule by coming after it.
+    db_rules.on_insert(
+      "pick_is_added_while_picking",
+      "pick",
+      "exists (select 1 from orders where id = new.order_id and status = 'picking')",
+    ).ignorable(),
+    db_rules.on_update("pick_is_never_edited", "pick", "false").ignorable(),
   ]
 }

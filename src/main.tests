@@ -6,6 +6,7 @@ import server/access_test
 import server/db { Schema }
 import server/scenarios { anonymous }
 import server/test_db
+import ./brands
 import ./clients {
   Job, add_bar, admin, admin_token, complain, delivered_milk, eggs, exclude_brands, fancy_milk,
   join, milk, nut_milk, order, pick, seen, set_preferences, shortfalls, small_milk, stock_shelves,
@@ -328,6 +329,78 @@ test "the database refuses to pack even a cheaper substitute against the custome
   })
 }
 
+test "the database refuses to pack an excluded substitute, even if it's approved" {
+  with_server(() => {
+    job = Job([(milk, 2)])
+    _ = (job.pick(1, [(1, milk, 1), (1, fancy_milk, 1)]), job.answer(1, 1, "approved"))
+    for exclusions in [
+      `{"ingredients":["soy","milk"]}`,
+      `{"brands":["a","Élan"]}`,
+      `{"product_ids":[9,3]}`,
+    ] {
+      set_preferences(job.customer, "allow", exclusions)
+      for status in ["packed", "collected", "settled"] {
+        expect not database_accepts("update orders set status = {status}")
+      }
+    }
+
+    // Neither the ordered product nor another customer's exclusions count.
+    set_preferences(
+      job.customer,
+      "allow",
+      `{"ingredients":["soy"],"brands":["a"],"product_ids":[1]}`,
+    )
+    set_preferences(join("bo", "customer"), "allow", `{"brands":["Élan"],"product_ids":[3]}`)
+    expect database_packs()
+  })
+}
+
+test "an exclusion that comes after packing is saved, and doesn't stop the delivery" {
+  with_server(() => {
+    job = Job([(milk, 1)])
+    _ = (job.pick(1, [(1, nut_milk, 1)]), job.pack())
+    set_preferences(job.customer, "allow", `{"ingredients":["tree_nut"]}`)
+    expect job.collect([1]).status() == 200 and job.hand_over([1]).status() == 200
+  })
+}
+
+test "the database refuses to slip a substitute into an order that's packed" {
+  with_server(() => {
+    job = Job([(milk, 2)])
+    _ = job.pick(1, [(1, milk, 1)])
+
+    // The columns are the order, line, number, bag, product, quantity, amount and charge.
+    expect database_accepts("insert into pick values (1, 1, 2, 1, {small_milk}, 1, 500, 0)")
+    expect job.pack().status() == 200
+    expect not database_accepts("insert into pick values (1, 1, 3, 1, {small_milk}, 1, 500, 0)")
+    expect not database_accepts("update pick set product_id = {nut_milk} where number = 2")
+  })
+}
+
+test "packing that races with an exclusion or a new ingredient either succeeds or is refused" {
+  with_server(() => {
+    job = Job([(milk, 1)])
+    set_preferences(job.customer, "allow", `{"ingredients":["soy"]}`)
+    _ = job.pick(1, [(1, small_milk, 2)])
+    change = each("ingredient", "exclusion")
+    statuses = simulate(only: [], () => tasks.map_index(2, i => {
+      if i == 0 { return job.pack().status() }
+      if change == "ingredient" {
+        return admin().patch("/products/{small_milk}", `{"contains":["soy"]}`).status()
+      }
+
+      job.customer.put("/preferences", `{"substitution":"allow","exclusions":{"product_ids":[2]}}`)
+        .status()
+    }))
+
+    expect (statuses[0], statuses[1], job.customer.get(job.path).text_at("status")) is (
+      200,
+      204,
+      "packed",
+    ) | (409, 204, "picking")
+  })
+}
+
 // ## Excluded brands
 
 test "an excluded brand is refused at the pick, however either side wrote it" {
@@ -383,6 +456,51 @@ test "an approved substitute isn't packed once its brand is excluded without its
 
     _ = job.pick(1, [])
     expect job.pack().status() == 200
+  })
+}
+
+test "the database knows the common spellings of an excluded brand" {
+  with_server(() => {
+    job = Job([(add_bar("Own", 200), 1)])
+    for (excluded, brand, is_same) in [
+      ("Nestle", "NESTLÉ®", true),
+      ("Haagen Dazs", "Häagen-Dazs™", true),
+      ("Kellogg's", "Kellogg’s", true),
+      ("明治", "明治", true),
+      ("+", "+", true),
+      ("Nestle", "Nestlé S.A.", false),
+      ("明治", "森永", false),
+      ("明治 1", "森永 1", false),
+      ("+", "&", false),
+      ("own", "Other", false),
+    ] {
+      exclude_brands(job.customer, [])
+      expect job.pick(1, [(1, add_bar(brand, 180), 1)]).status() == 200
+      exclude_brands(job.customer, [excluded])
+      expect (brand, database_packs()) == (brand, not is_same)
+    }
+  })
+}
+
+// Otherwise an order that the server had passed could never be packed.
+test "the database never takes two brands for the same one if the server doesn't" {
+  set_time_limit(120s)
+  var spellings = List<(Text, Text)>()
+  for code in 1..0x2300 {
+    if Char.of(u32(code)) is some(c) { spellings.push(("x{c}y", brands.key("x{c}y"))) }
+  }
+
+  with_server(() => {
+    job = Job([(add_bar("Own", 200), 1)])
+    for brand in ["xy"] + "aceinouy2".char_list().map(c => "x{c}y") {
+      expect database_accepts("update account set excluded_brands = array[]::text[]")
+      expect job.pick(1, [(1, add_bar(brand, 180), 1)]).status() == 200
+      others = spellings.filter(((_, key)) => key != brand).map(((spelling, _)) => spelling)
+      expect database_accepts(
+        "update account set excluded_brands = {others}::text[] where role = 'customer'"
+      )
+      expect database_packs()
+    }
   })
 }
 
