@@ -6,7 +6,7 @@ import json { Json }
 import keys
 import sql { Row }
 import server/auth
-import server/db { Tx }
+import server/db { Page, Tx }
 import server/http { SignedIn, Staff }
 import server/row
 import server/tables
@@ -46,6 +46,9 @@ pub fn sign_in(request: http.SignInRequest, admin_token: keys.Key) -> auth.SignI
 pub check User { pub id: Int, pub role: Role }
 
 fn user_in(allowed: [Role], by: SignedIn<Text>) -> User {
+  claim succeeds == allowed.has(Role.all[by.role])
+  claim if succeeds { by.id.to_int() == result.id and Int(result.role) == by.role }
+
   role = Role.all[by.role]
   if not allowed.has(role) { fail error.forbidden() }
   User { id: by.id.to_int() else panic("sign_in gives an account's id"), role }
@@ -63,11 +66,11 @@ pub User is verbs.Caller<Text> {
 }
 
 // A handler that takes one of these runs only for the roles in its name.
-pub check Customer { pub user: User }
-pub check Picker { pub user: User }
-pub check Rider { pub user: User }
-pub check Agent { pub user: User }
-pub check CustomerOrAgent { pub user: User }
+pub check Customer { pub user: User } where user.role is :customer
+pub check Picker { pub user: User } where user.role is :picker
+pub check Rider { pub user: User } where user.role is :rider
+pub check Agent { pub user: User } where user.role is :agent
+pub check CustomerOrAgent { pub user: User } where user.role is :customer | :agent
 
 pub Customer is verbs.Caller<Text> {
   checks = all_but([:customer])
@@ -180,21 +183,64 @@ fn orders_of(user: User) -> sql.Writable<Order, sql.Everyone> {
   }
 }
 
-pub fn visible_orders(user: User) -> sql.Rows<Order> { orders_of(user).read_only() }
+// A proof can't see which rows a statement returns, so each order that's read is tested again.
+fn may_see(user: User, order: Order) -> Bool {
+  match user.role {
+    :customer => order.customer_id == user.id
+    :picker => order.status is :placed or order.picker_id == user.id
+    :rider => order.status is :packed or order.rider_id == user.id
+    :agent => true
+    :admin => false
+  }
+}
+
+// Nobody has an order that's another customer's, or that another picker or rider is working on.
+spec fn is_kept_apart(user: User, order: Order) -> Bool {
+  (if user.role is :customer { order.customer_id == user.id })
+    and (if user.role is :picker and order.picker_id != user.id { order.status is :placed })
+    and (if user.role is :rider and order.rider_id != user.id { order.status is :packed })
+    and user.role is not :admin
+}
+
+pub fn list_orders(
+  user: User,
+  status: Status?,
+  customer_id: Int?,
+  wanted: db.PageRequest,
+) -> Page<Order> {
+  claim if succeeds {
+    every order in result.items { is_kept_apart(user, order) }
+  }
+
+  var rows = orders_of(user).read_only()
+  if status is some(only) { rows = rows.where("status = {only}") }
+  if customer_id is some(id) { rows = rows.where("customer_id = {id}") }
+  page = db.page<Order>(rows, "id", wanted)
+  if not page.items.all(order => may_see(user, order)) { panic("`orders_of` keeps users apart") }
+  page
+}
+
+pub fn Customer.count_open_orders(self, edit tx: Tx) -> Int {
+  row.required(tx.one<Int>("select count(*) from {orders_of(@user)} where status <> 'settled'"))
+}
 
 // An order that the caller may see. Its lines and other records can only be reached from here.
-pub check Opened { pub readonly order: Order }
+pub check Opened { pub user: User, pub readonly order: Order } where may_see(user, order)
+
+pub proof fn opened_orders_are_kept_apart(opened: Opened) {
+  claim is_kept_apart(opened.user, opened.order)
+}
 
 pub fn read_order(edit tx: Tx, user: User, id: Int) -> Opened {
-  Opened { order: error.found(tx.find<Order>(orders_of(user), id)) }
+  Opened { user, order: error.found(tx.find<Order>(orders_of(user), id)) }
 }
 
 // Every write to an order's records begins with this lock, so they take turns. A picker or a rider
 // can only see an order that's under way if it's theirs, so the status is all that's left to test.
 pub fn lock_order(edit tx: Tx, user: User, id: Int, needed: Status) -> Opened {
-  order = error.found(tx.find_for_update<Order>(orders_of(user), id))
-  order.check_status(needed)
-  Opened { order }
+  opened = Opened { user, order: error.found(tx.find_for_update<Order>(orders_of(user), id)) }
+  opened.order.check_status(needed)
+  opened
 }
 
 pub fn lock_unsettled_order(edit tx: Tx, agent: Agent, id: Int) -> Opened {
@@ -203,31 +249,29 @@ pub fn lock_unsettled_order(edit tx: Tx, agent: Agent, id: Int) -> Opened {
     fail error.conflict("The order is settled already.", code: "wrong_status")
   }
 
-  Opened { order }
+  Opened { user: agent.user, order }
 }
 
 pub fn new_order(edit tx: Tx, customer: Customer) -> Opened {
-  Opened {
-    order: row.required(
-      tx.execute_one<Order>(
-        "insert into {Order.rows()} (customer_id) values ({customer.user.id}) returning *"
-      )
-    ),
-  }
+  added = tx.execute_one<Order>(
+    "insert into {Order.rows()} (customer_id) values ({customer.user.id}) returning *"
+  )
+
+  Opened { user: customer.user, order: row.required(added) }
 }
 
 pub fn Opened.new_redelivery(self, edit tx: Tx) -> Opened {
-  Opened {
-    order: row.required(tx.execute_one<Order>("""
-      insert into {Order.rows()} (customer_id, redelivery_of)
-      values ({@order.customer_id}, {@order.id}) returning *
-      """)),
-  }
+  added = tx.execute_one<Order>("""
+    insert into {Order.rows()} (customer_id, redelivery_of)
+    values ({@order.customer_id}, {@order.id}) returning *
+    """)
+
+  Opened { user: @user, order: row.required(added) }
 }
 
 pub fn Opened.save(self, edit tx: Tx, changed: Order) -> Opened {
   tx.save(Order.rows(), @order, changed)
-  Opened { order: changed }
+  Opened { user: @user, order: changed }
 }
 
 pub fn Opened.lock_customer(self, edit tx: Tx) { lock_customer(edit tx, @order.customer_id) }

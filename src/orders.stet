@@ -33,7 +33,7 @@ fn place_order(customer: Customer, edit tx: Tx, new: NewOrder) -> Created<OrderV
   error.check(Set.of(ids).size == ids.size, "A product is on two lines.", code: "repeated_product")
 
   customer.lock(edit tx)
-  if records.count_open_orders(edit tx, customer) >= max_open_orders {
+  if customer.count_open_orders(edit tx) >= max_open_orders {
     fail error.conflict("You have {max_open_orders} orders open already.", code: "too_many_orders")
   }
 
@@ -57,10 +57,7 @@ fn place_order(customer: Customer, edit tx: Tx, new: NewOrder) -> Created<OrderV
 data Filter is http.Query { status: Status? = none, customer_id: Int? = none }
 
 fn list_orders(user: User, filter: Filter, paging: owned.Wanted<100>) -> Page<Order> {
-  var rows = access.visible_orders(user)
-  if filter.status is some(status) { rows = rows.where("status = {status}") }
-  if filter.customer_id is some(id) { rows = rows.where("customer_id = {id}") }
-  db.page<Order>(rows, "id", paging.page())
+  access.list_orders(user, filter.status, filter.customer_id, paging.page())
 }
 
 fn show_order(user: User, edit tx: Tx, id: Int) -> OrderView {

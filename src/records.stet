@@ -2,8 +2,7 @@
 import error
 import sql { Row }
 import server/db { Tx }
-import server/row
-import ./access { Customer, Opened }
+import ./access { Opened }
 import ./bags { Bag }
 import ./goods { Product }
 import ./lines { Line }
@@ -20,14 +19,6 @@ pub fn products(edit tx: Tx, ids: [Int]) -> Map<Int, Product> {
 // Looks up an id that came in a request.
 pub fn named(known: Map<Int, Product>, id: Int) -> Product {
   known.get(id) else fail error.bad_request("There's no product {id}.", code: "unknown_product")
-}
-
-pub fn count_open_orders(edit tx: Tx, customer: Customer) -> Int {
-  row.required(
-    tx.one<Int>(
-      "select count(*) from {access.visible_orders(customer.user)} where status <> 'settled'"
-    )
-  )
 }
 
 // A record, as it's added to one of an order's tables.
