@@ -8,3 +8,6 @@ limits src/main.stet
   // One file says which rows a statement can reach. Plain SQL can reach any (stet doc POSTGRES).
   only src/access may use server/tables
   nobody may use db.unchecked
+
+  // A line holds the customer's answer, and that file proves who may give one.
+  only src/records may use src/access.Opened.writable_lines

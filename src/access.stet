@@ -225,31 +225,44 @@ pub fn Customer.count_open_orders(self, edit tx: Tx) -> Int {
 }
 
 // An order that the caller may see. Its lines and other records can only be reached from here.
-pub check Opened { pub user: User, pub readonly order: Order } where may_see(user, order)
+// `is_locked` says that no other transaction can write them until this one ends.
+pub check Opened { pub user: User, pub readonly order: Order, pub is_locked: Bool }
+  where may_see(user, order)
 
 pub proof fn opened_orders_are_kept_apart(opened: Opened) {
   claim is_kept_apart(opened.user, opened.order)
 }
 
 pub fn read_order(edit tx: Tx, user: User, id: Int) -> Opened {
-  Opened { user, order: error.found(tx.find<Order>(orders_of(user), id)) }
+  Opened { user, order: error.found(tx.find<Order>(orders_of(user), id)), is_locked: false }
 }
 
 // Every write to an order's records begins with this lock, so they take turns. A picker or a rider
 // can only see an order that's under way if it's theirs, so the status is all that's left to test.
 pub fn lock_order(edit tx: Tx, user: User, id: Int, needed: Status) -> Opened {
-  opened = Opened { user, order: error.found(tx.find_for_update<Order>(orders_of(user), id)) }
+  opened = lock(edit tx, user, id)
   opened.order.check_status(needed)
   opened
 }
 
 pub fn lock_unsettled_order(edit tx: Tx, agent: Agent, id: Int) -> Opened {
-  order = error.found(tx.find_for_update<Order>(orders_of(agent.user), id))
-  if order.status is :settled {
+  opened = lock(edit tx, agent.user, id)
+  if opened.order.status is :settled {
     fail error.conflict("The order is settled already.", code: "wrong_status")
   }
 
-  Opened { user: agent.user, order }
+  opened
+}
+
+fn lock(edit tx: Tx, user: User, id: Int) -> Opened {
+  order = error.found(tx.find_for_update<Order>(orders_of(user), id))
+  Opened { user, order, is_locked: true }
+}
+
+// Nobody else can see a new order until the commit, so it's as good as locked.
+fn just_added(user: User, order: Order) -> Opened {
+  if order.status is not :placed { panic("an order starts as placed") }
+  Opened { user, order, is_locked: true }
 }
 
 pub fn new_order(edit tx: Tx, customer: Customer) -> Opened {
@@ -257,21 +270,25 @@ pub fn new_order(edit tx: Tx, customer: Customer) -> Opened {
     "insert into {Order.rows()} (customer_id) values ({customer.user.id}) returning *"
   )
 
-  Opened { user: customer.user, order: row.required(added) }
+  just_added(customer.user, row.required(added))
 }
 
 pub fn Opened.new_redelivery(self, edit tx: Tx) -> Opened {
+  proved require may_complain(self)
+
   added = tx.execute_one<Order>("""
     insert into {Order.rows()} (customer_id, redelivery_of)
     values ({@order.customer_id}, {@order.id}) returning *
     """)
 
-  Opened { user: @user, order: row.required(added) }
+  just_added(@user, row.required(added))
 }
 
 pub fn Opened.save(self, edit tx: Tx, changed: Order) -> Opened {
+  proved require may_move(self, changed)
+
   tx.save(Order.rows(), @order, changed)
-  Opened { user: @user, order: changed }
+  Opened { user: @user, order: changed, is_locked: @is_locked }
 }
 
 pub fn Opened.lock_customer(self, edit tx: Tx) { lock_customer(edit tx, @order.customer_id) }
@@ -283,37 +300,128 @@ pub fn Opened.exclusions(self, edit tx: Tx) -> Exclusions {
   )
 }
 
+// ## An order's records
+//
+// Whoever has opened an order can read them. Each route that writes them has to prove that it may.
+
 pub type Lines {}
 Lines is tables.Shared { name = "line" }
 
-pub fn Opened.lines(self) -> sql.Writable<Lines, sql.Everyone> {
+pub fn Opened.lines(self) -> sql.Rows<Lines> {
+  Lines.rows().where("order_id = {@order.id}").read_only()
+}
+
+pub fn Opened.writable_lines(self) -> sql.Writable<Lines, sql.Everyone> {
+  proved require may_order(self) or may_pick(self) or may_answer(self)
+
   Lines.rows().restrict_to("order_id = {@order.id}")
 }
 
 pub type Picks {}
 Picks is tables.Shared { name = "pick" }
 
-pub fn Opened.picks(self) -> sql.Writable<Picks, sql.Everyone> {
+pub fn Opened.picks(self) -> sql.Rows<Picks> {
+  Picks.rows().where("order_id = {@order.id}").read_only()
+}
+
+pub fn Opened.writable_picks(self) -> sql.Writable<Picks, sql.Everyone> {
+  proved require may_pick(self) or (may_close(self) and @order.status is :picking)
+
   Picks.rows().restrict_to("order_id = {@order.id}")
 }
 
 pub type Bags {}
 Bags is tables.Shared { name = "bag" }
 
-pub fn Opened.bags(self) -> sql.Writable<Bags, sql.Everyone> {
+pub fn Opened.bags(self) -> sql.Rows<Bags> {
+  Bags.rows().where("order_id = {@order.id}").read_only()
+}
+
+pub fn Opened.writable_bags(self) -> sql.Writable<Bags, sql.Everyone> {
+  proved require may_pick(self) or may_collect(self) or may_hand_over(self) or may_close(self)
+
   Bags.rows().restrict_to("order_id = {@order.id}")
 }
 
 pub type Losses {}
 Losses is tables.Shared { name = "loss" }
 
-pub fn Opened.losses(self) -> sql.Writable<Losses, sql.Everyone> {
+pub fn Opened.losses(self) -> sql.Rows<Losses> {
+  Losses.rows().where("order_id = {@order.id}").read_only()
+}
+
+pub fn Opened.writable_losses(self) -> sql.Writable<Losses, sql.Everyone> {
+  proved require may_settle(self) or may_complain(self)
+
   Losses.rows().restrict_to("order_id = {@order.id}")
 }
 
 pub type Complaints {}
 Complaints is tables.Shared { name = "complaint" }
 
-pub fn Opened.complaints(self) -> sql.Writable<Complaints, sql.Everyone> {
+pub fn Opened.complaints(self) -> sql.Rows<Complaints> {
+  Complaints.rows().where("order_id = {@order.id}").read_only()
+}
+
+pub fn Opened.writable_complaints(self) -> sql.Writable<Complaints, sql.Everyone> {
+  proved require may_complain(self)
+
   Complaints.rows().restrict_to("order_id = {@order.id}")
+}
+
+// ## Who may change an order, and when
+
+spec fn is_locked_by(opened: Opened, role: Role, status: Status) -> Bool {
+  opened.is_locked and opened.user.role == role and opened.order.status == status
+}
+
+// An agent only places an order as a redelivery.
+pub spec fn may_order(opened: Opened) -> Bool {
+  is_for_customer(opened) and opened.order.status is :placed
+}
+
+pub spec fn may_complain(opened: Opened) -> Bool {
+  is_for_customer(opened) and opened.order.status is :settled
+}
+
+spec fn is_for_customer(opened: Opened) -> Bool {
+  opened.is_locked
+    and (opened.user.role is :agent
+      or (opened.user.role is :customer and opened.order.customer_id == opened.user.id))
+}
+
+pub spec fn may_answer(opened: Opened) -> Bool {
+  is_locked_by(opened, :customer, :picking) and opened.order.customer_id == opened.user.id
+}
+
+pub spec fn may_pick(opened: Opened) -> Bool {
+  is_locked_by(opened, :picker, :picking) and opened.order.picker_id == opened.user.id
+}
+
+spec fn may_collect(opened: Opened) -> Bool { is_locked_by(opened, :rider, :packed) }
+
+pub spec fn may_hand_over(opened: Opened) -> Bool {
+  is_locked_by(opened, :rider, :collected) and opened.order.rider_id == opened.user.id
+}
+
+pub spec fn may_close(opened: Opened) -> Bool {
+  opened.is_locked and opened.user.role is :agent and opened.order.status is not :settled
+}
+
+// A picker settles an order that has no bags.
+pub spec fn may_settle(opened: Opened) -> Bool {
+  may_pick(opened) or may_hand_over(opened) or may_close(opened)
+}
+
+// An order only moves forward. Nothing else about it changes, but for who has taken it.
+spec fn may_move(opened: Opened, changed: Order) -> Bool {
+  moved = Order { ..opened.order, status: changed.status }
+  match changed.status {
+    :placed => false
+    :picking => is_locked_by(opened, :picker, :placed)
+      and changed == Order { ..moved, picker_id: opened.user.id }
+    :packed => may_pick(opened) and changed == moved
+    :collected => may_collect(opened) and changed == Order { ..moved, rider_id: opened.user.id }
+    :settled => may_settle(opened) and changed == moved
+  }
 }

@@ -59,7 +59,7 @@ fn complain(caller: CustomerOrAgent, edit tx: Tx, id: Int, new: NewComplaint) ->
   }
 
   complaint = row.required(tx.execute_one<Complaint>("""
-    insert into {opened.complaints()} (order_id, number, filed_by, wants, items)
+    insert into {opened.writable_complaints()} (order_id, number, filed_by, wants, items)
     values ({id}, {number}, {caller.user.id}, {new.wants}, {json.AsText(new.items)})
     returning *
     """))
@@ -94,6 +94,8 @@ fn newly_missing(edit tx: Tx, opened: Opened, items: [Item]) -> List<Missing> {
 }
 
 fn carry_out(edit tx: Tx, opened: Opened, complaint: Int, plan: Plan) {
+  proved require access.may_complain(opened)
+
   records.add_losses(edit tx, opened, plan.refunds.map(each => MadeGood {
     loss: each.loss,
     complaint,

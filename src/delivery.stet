@@ -43,7 +43,7 @@ fn Seen.seals(self, expected: [Bag]) -> Map<Int, Seal> {
 fn collect(rider: Rider, edit tx: Tx, id: Int, seen: Seen) -> OrderView {
   opened = access.lock_order(edit tx, rider.user, id, :packed)
   for number, seal in seen.seals(records.bags(edit tx, opened)) {
-    tx.must_change("update {opened.bags()} set collected = {seal} where number = {number}")
+    tx.must_change("update {opened.writable_bags()} set collected = {seal} where number = {number}")
   }
 
   collected = Order { ..opened.order, status: :collected, rider_id: rider.user.id }
@@ -61,14 +61,16 @@ fn close(agent: Agent, edit tx: Tx, id: Int, seen: Seen) -> OrderView {
   opened = access.lock_unsettled_order(edit tx, agent, id)
 
   // Picks that haven't passed the check at packing go back on the shelf.
-  if opened.order.status is :picking { tx.execute("delete from {opened.picks()}") }
+  if opened.order.status is :picking { tx.execute("delete from {opened.writable_picks()}") }
   finish(edit tx, opened, seen)
 }
 
 fn finish(edit tx: Tx, opened: Opened, seen: Seen) -> OrderView {
+  proved require access.may_hand_over(opened) or access.may_close(opened)
+
   carried = records.bags(edit tx, opened).filter(bag => bag.collected is not none)
   for number, seal in seen.seals(carried) {
-    tx.must_change("update {opened.bags()} set delivered = {seal} where number = {number}")
+    tx.must_change("update {opened.writable_bags()} set delivered = {seal} where number = {number}")
   }
 
   orders.view(edit tx, settlement.settle(edit tx, opened))

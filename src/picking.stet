@@ -55,8 +55,13 @@ fn replace_picks(picker: Picker, edit tx: Tx, id: Int, number: Int, new: NewPick
 
   exclusions = opened.exclusions(edit tx)
   picks = pricing.price(picked.line, exclusions, offers) catch reason { fail refused(reason) }
-  picked.replace_picks(picks)
-  records.save_picks(edit tx, opened, picked)
+
+  // Sending the same picks again keeps the customer's answer to them.
+  if picks != picked.picks {
+    picked.replace_picks(picks)
+    records.save_picks(edit tx, opened, picked)
+  }
+
   orders.line_view(picked)
 }
 

@@ -26,8 +26,10 @@ data OfOrder<T> { order_id: Int, record: T }
 OfOrder<T: Row> is Row
 
 pub fn add_lines(edit tx: Tx, opened: Opened, new: [Line]) {
+  proved require access.may_order(opened)
+
   _ = tx.insert_all(
-    opened.lines(),
+    opened.writable_lines(),
     new.map(record => OfOrder { order_id: opened.order.id, record }),
   )
 }
@@ -62,8 +64,11 @@ pub fn picked_line(edit tx: Tx, opened: Opened, number: Int) -> PickedLine {
 }
 
 pub fn save_answer(edit tx: Tx, opened: Opened, picked: PickedLine) {
+  // Only the customer gives an answer. A picker can only take one away.
+  proved require access.may_answer(opened) or (access.may_pick(opened) and picked.answer is none)
+
   tx.must_change("""
-    update {opened.lines()} set revision = {picked.revision}, answer = {picked.answer}
+    update {opened.writable_lines()} set revision = {picked.revision}, answer = {picked.answer}
     where number = {picked.line.number}
     """)
 }
@@ -80,10 +85,13 @@ data PickRow is Row {
 }
 
 pub fn save_picks(edit tx: Tx, opened: Opened, picked: PickedLine) {
+  // An answer was to the picks that these replace.
+  proved require access.may_pick(opened) and picked.answer is none
+
   save_answer(edit tx, opened, picked)
-  tx.execute("delete from {opened.picks()} where line = {picked.line.number}")
+  tx.execute("delete from {opened.writable_picks()} where line = {picked.line.number}")
   _ = tx.insert_all(
-    opened.picks(),
+    opened.writable_picks(),
     picked.picks.map(pick => PickRow {
       order_id: opened.order.id,
       line: pick.line,
@@ -100,8 +108,10 @@ pub fn save_picks(edit tx: Tx, opened: Opened, picked: PickedLine) {
 data NewBag is Row { order_id: Int, number: Int }
 
 pub fn add_bags(edit tx: Tx, opened: Opened, numbers: [BagNumber]) {
+  proved require access.may_pick(opened)
+
   _ = tx.insert_all(
-    opened.bags(),
+    opened.writable_bags(),
     numbers.map(number => NewBag { order_id: opened.order.id, number }),
   )
 }
@@ -115,8 +125,10 @@ pub fn losses(edit tx: Tx, opened: Opened) -> List<MadeGood> {
 }
 
 pub fn add_losses(edit tx: Tx, opened: Opened, new: [MadeGood]) {
+  proved require access.may_settle(opened) or access.may_complain(opened)
+
   _ = tx.insert_all(
-    opened.losses(),
+    opened.writable_losses(),
     new.map(record => OfOrder { order_id: opened.order.id, record }),
   )
 }

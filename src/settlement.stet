@@ -14,6 +14,8 @@ pub fn add_routes(edit router: http.Router<Text>) {
 
 // What wasn't picked was never charged for, and what wasn't handed over is refunded here.
 pub fn settle(edit tx: Tx, opened: Opened) -> Opened {
+  proved require access.may_settle(opened)
+
   lost = losses.undelivered(records.packed(edit tx, opened))
   records.add_losses(edit tx, opened, lost.map(loss => MadeGood { loss }))
   opened.save(edit tx, Order { ..opened.order, status: :settled })
