@@ -96,6 +96,22 @@ fn newly_missing(edit tx: Tx, opened: Opened, items: [Item]) -> List<Missing> {
 fn carry_out(edit tx: Tx, opened: Opened, complaint: Int, plan: Plan) {
   proved require access.may_complain(opened)
 
+  // A redelivery is for the plan's lines, and each loss is saved with the remedy that it was given.
+  claim before records.add_lines(_, _, saved) { saved == plan.lines() }
+  claim before records.add_losses(_, _, saved) {
+    if access.Opened.new_redelivery called {
+      saved.map(each => each.loss) == plan.redeliveries.map(each => each.loss)
+        and saved.all(each => each.redelivery_id is not none)
+    } else {
+      saved.map(each => each.loss) == plan.refunds.map(each => each.loss)
+        and saved.all(each => each.redelivery_id is none)
+    }
+  }
+
+  claim if succeeds {
+    records.add_losses.calls.size == if plan.redeliveries.is_empty() { 1 } else { 2 }
+  }
+
   records.add_losses(edit tx, opened, plan.refunds.map(each => MadeGood {
     loss: each.loss,
     complaint,

@@ -77,6 +77,15 @@ fn refused(reason: Refusal) -> error.Error {
 }
 
 fn pack(picker: Picker, edit tx: Tx, id: Int) -> OrderView {
+  // The check is given the saved picks, and the exclusions as they are once they can't change.
+  claim before access.Opened.exclusions(_, _) { access.Opened.lock_customer returned _ }
+  claim before packing.pack(all, checked) {
+    (any records.picked_lines(_, _) returned saved { saved == all })
+      and any access.Opened.exclusions(_, _) returned current { current == checked }
+  }
+
+  claim before access.Opened.save(_, _, _) { packing.pack returned _ }
+
   opened = access.lock_order(edit tx, picker.user, id, :picking)
   picked = records.picked_lines(edit tx, opened)
 

@@ -16,6 +16,13 @@ pub fn add_routes(edit router: http.Router<Text>) {
 pub fn settle(edit tx: Tx, opened: Opened) -> Opened {
   proved require access.may_settle(opened)
 
+  // What's saved is a refund of each loss that the records show, and nothing else.
+  claim before records.add_losses(_, _, saved) {
+    any losses.undelivered(_) returned found { saved == found.map(loss => MadeGood { loss }) }
+  }
+
+  claim before access.Opened.save(_, _, _) { records.add_losses returned _ }
+
   lost = losses.undelivered(records.packed(edit tx, opened))
   records.add_losses(edit tx, opened, lost.map(loss => MadeGood { loss }))
   opened.save(edit tx, Order { ..opened.order, status: :settled })
