@@ -29,6 +29,7 @@ None.
 - If a missing unit could have been in bags with different histories, it's put down to the earliest step, and `blamed` is `unknown`.
 - A customer who wants a redelivery gets one, unless the item was a substitute, is out of stock, or is missing from a redelivery. Those are refunded.
 - A redelivery is a new order that takes no substitutes. Its goods stay on the first bill, so its own comes to zero, or is negative by what it lacked.
+- Order ids are counted up across all customers. So a customer can tell from their own ids how many orders others have placed, but not whose they are or what's in them.
 - Closing an order that's still being picked discards its picks. Customers can't cancel an order themselves.
 - A rider's records can't be corrected once they're sent, and a complaint can't be withdrawn.
 - A product that's out of stock can't be ordered. A product's size and measure never change.

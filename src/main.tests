@@ -6,6 +6,7 @@ import server/access_test
 import server/db { Schema }
 import server/scenarios { anonymous }
 import server/test_db
+import server/two_worlds
 import ./brands
 import ./clients {
   Job, add_bar, admin, admin_token, complain, delivered_milk, eggs, exclude_brands, fancy_milk,
@@ -912,7 +913,11 @@ test "once an order is taken, no other picker or rider can see it or write its r
 
 // Pickers and riders are staff here, since they may take any customer's order.
 fn set_up_customer(name: Str) -> access_test.Customer {
-  job = delivered_milk(name)
+  // A bill has no text, so it's known by amounts that only this customer has.
+  bottles = 98_765 + name.size
+  job = Job([(milk, bottles)], name)
+  _ = job.pick(1, [(1, milk, bottles)])
+  _ = (job.pack(), job.collect([1]), job.hand_over([1]), job.bill())
   _ = (job.complain([(milk, 2)]), job.complain([(milk, 2)]), job.trace())
   set_preferences(job.customer, "allow", "\{\"brands\":[\"{name}\"]}")
 
@@ -934,4 +939,38 @@ fn set_up_customer(name: Str) -> access_test.Customer {
 test "each route keeps customers apart" {
   set_time_limit(10m)
   access_test.run(with_server, set_up_customer, [:shared("GET /products/*")])
+}
+
+// A leak through a count, a status or a refusal would show as a difference between the two worlds.
+test "another customer can't tell that an order exists, at any stage" {
+  set_time_limit(10m)
+  two_worlds.run(with_server, worlds => {
+    his = delivered_milk("bo")
+    (ann, bo) = (join("ann", "customer"), his.customer)
+    (picking, settled) = (
+      Job { ..his, path: "/orders/2", customer: ann },
+      Job { ..his, path: "/orders/3", customer: ann },
+    )
+    _ = worlds.secretly(owner: ann, outsiders: [bo], () => {
+      exclude_brands(ann, ["Nestlé"])
+      for job in [picking, settled] {
+        expect order(ann, [(milk, 2)]) == job.path
+        _ = job.picker.post("{job.path}/start", "")
+        expect job.pick(1, [(1, milk, 1), (1, fancy_milk, 1)]).status() == 200
+      }
+
+      _ = (settled.answer(1, 1, "approved"), settled.pack())
+      _ = (settled.collect([1]), settled.hand_over([1]))
+      settled.ask_again([(milk, 0)])
+    })
+
+    // Ids are counted up, so Bo's next one would tell him how many orders others have placed.
+    // NOTES.md allows that, and this takes it out of the comparison without leaving out a route.
+    expect database_accepts("alter sequence orders_id_seq restart with 10")
+
+    // These need several inputs to agree, so they wouldn't be made up.
+    _ = Job { ..picking, customer: bo }.answer(1, 1, "approved")
+    _ = complain(bo, settled.path, [(fancy_milk, 0)])
+    worlds.also_get(["/orders?customer_id=6", "/orders?status=placed", "/orders?limit=1"])
+  })
 }
