@@ -26,6 +26,9 @@ pub fn Line.new(number: Int, product: Product, quantity: Quantity, substitution:
   claim result.rate_cents == product.price_cents and result.rate_amount == product.size
   claim result.billable_amount * 10 <= result.amount * 11
   claim product.is_weighed or result.billable_amount == result.amount
+  claim if product.is_weighed { (result.billable_amount + 1) * 10 > result.amount * 11 }
+  claim (result.number, result.product_id, result.measure) == (number, product.id, product.measure)
+  claim result.quantity == quantity and result.substitution == substitution
 
   amount = product.amount_of(quantity)
   leeway = if product.is_weighed { amount * leeway_percent / 100 } else { 0 }
