@@ -34,12 +34,7 @@ pub fn of_order(all: [PickedLine], lost: [MadeGood], is_redelivery: Bool) -> Lis
   }
 
   // Each loss is shown, and only once.
-  claim every picked in all {
-    every each in on_line(lost, picked) {
-      any shown in result { shows_loss(shown, picked, each) }
-    }
-  }
-
+  claim every picked in all { has_losses(result, picked, on_line(lost, picked)) }
   claim result.count(shown => shown.bag is not none)
     == all.sum(picked => on_line(lost, picked).size)
 
@@ -59,6 +54,7 @@ pub fn of_order(all: [PickedLine], lost: [MadeGood], is_redelivery: Bool) -> Lis
   by_line = lost.group_by(each => each.loss.line)
   var found = List<Shortfall>()
   for index, picked in all {
+    invariant every done in all[..index] { has_losses(found, done, on_line(lost, done)) }
     invariant every done in all[..index] { has_lack_of(found, done, is_redelivery) }
 
     found.append(of_line(picked, by_line.get(picked.line.number) else [], is_redelivery))
@@ -72,10 +68,7 @@ fn of_line(picked: PickedLine, lost: [MadeGood], is_redelivery: Bool) -> List<Sh
     shows_lack(shown, picked, is_redelivery) or any each in lost { shows_loss(shown, picked, each) }
   }
 
-  claim every each in lost {
-    any shown in result { shows_loss(shown, picked, each) }
-  }
-
+  claim has_losses(result, picked, lost)
   claim result.count(shown => shown.bag is not none) == lost.size
   claim amount_lacked(result) == lacking(picked) and has_lack_of(result, picked, is_redelivery)
 
@@ -168,6 +161,12 @@ spec fn shows_lack(shown: Shortfall, picked: PickedLine, is_redelivery: Bool) ->
         and shown.cents == worth(line, line.amount) - charged(picked.picks)
       :redelivery => false
     }
+}
+
+spec fn has_losses(all: [Shortfall], picked: PickedLine, lost: [MadeGood]) -> Bool {
+  every each in lost {
+    any shown in all { shows_loss(shown, picked, each) }
+  }
 }
 
 spec fn shows_loss(shown: Shortfall, picked: PickedLine, made_good: MadeGood) -> Bool {
