@@ -26,7 +26,7 @@ None.
 - A customer's count is believed. A complaint is decided at once, with no deadline and no test for fraud.
 - The service moves no money. It works out the bill and its refunds, in one currency and from one catalog, with no tax or delivery fee.
 - What wasn't picked isn't charged for, and a bag that wasn't handed over is refunded when the order is settled. A complaint about either is explained, but gets no second remedy and no redelivery.
-- If a missing unit could have been in bags with different histories, it's put down to the earliest step, and `blamed` is `unknown`.
+- If a missing unit could have been in bags with different histories, it's put down to the earliest step, and `blamed` is `unknown`. That goes for all that the complaint puts down to that step, even if some of it can only have been lost there.
 - A customer who wants a redelivery gets one, unless the item was a substitute, is out of stock, or is missing from a redelivery. Those are refunded.
 - A redelivery is a new order that takes no substitutes. Its goods stay on the first bill, so its own comes to zero, or is negative by what it lacked.
 - Order ids are counted up across all customers. So a customer can tell from their own ids how many orders others have placed, but not whose they are or what's in them.

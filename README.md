@@ -78,12 +78,31 @@ Two brands are the same if they have the same letters and digits in the same ord
 - A brand with no letter or digit has to match as a whole, apart from case and the spaces around it. So "+" covers "+", but not "&".
 
 ## What's proved, and what's tested
-These are proved of the functions that decide, for all inputs:
-- **Substitutes** (src/packing.stet). The check at packing passes only if no substitute breaks the exclusions, and each line with a substitute is approved or costs no more than it was ordered for. An answer is dropped when the picks or their prices change, and can't be given to an earlier revision. A brand breaks an exclusion if the two have the same key (src/brands.stet), as they always do if the Unicode library's name key, which ignores case and is trusted, is the same. That the key also ignores accents, spaces, punctuation and symbols, and tells other brands apart, is only tested.
-- **Prices** (src/pricing.stet). A line with no substitute costs its actual amount at the ordered price, however it's split between bags, up to the ordered amount or, if it's weighed, at most a tenth more. A line whose substitutes are all price-matched costs no more than the ordered price. A redelivery's line can't cost more than was paid for it.
-- **Blame** (src/bags.stet, src/losses.stet). A loss from a bag that was delivered sealed is never the rider's. A complaint blames the rider only for units that no other bag could have held.
-- **Making good** (src/losses.stet, src/remedies.stet, src/bills.stet). Settling refunds exactly what the undelivered bags were charged. A complaint finds exactly the units that are missing and not yet made good, each at its share of the charge, and gives each loss one remedy. The bill's total is the picks, less the refunds and anything prepaid.
+### Proved
+These hold of the functions that decide, for all inputs on which they return.
+- **Substitutes** (src/packing.stet). The check at packing passes only if no substitute breaks the exclusions, and each line with a substitute is approved or costs no more than the same amount of the ordered product, up to the amount that was ordered. An order that's safe and agreed always passes. An answer is dropped when the picks or their prices change, and can't be given to an earlier revision. A brand breaks an exclusion if the two have the same key (src/brands.stet), as they always do if the Unicode library's name key, which ignores case and is trusted, is the same. That the key also ignores accents, spaces, punctuation and symbols, and tells other brands apart, is only tested.
+- **Prices** (src/pricing.stet). The picks have the goods and the bags that the picker gave. A line with no substitute costs its actual amount at the ordered price, however it's split between bags, up to the ordered amount or, if it's weighed, a tenth more. A substitute costs its shelf price, or if it's price-matched, the ordered price of what it stands in for if that's less. A redelivery's line can't cost more than was paid for it. Acceptable goods that fit in the line are never refused, and a spare package always is. That a last package or a weight may overshoot is only tested.
+- **Blame** (src/bags.stet, src/losses.stet). A loss is at the step that its own bag's seals give, so one from a bag that was delivered sealed is never the rider's. It's certain unless some of the product arrived and a later step still had units of it. A complaint never names the picker, the shop or the rider for more units than must have gone missing at their step.
+- **Making good** (src/losses.stet, src/remedies.stet, src/bills.stet). Settling refunds every unit and cent of the undelivered bags, including free items. A complaint finds exactly the units of a product that are missing and not yet made good, each at its share of the charge, and gives each loss one remedy. That's a redelivery just when one is wanted, the item is the ordered product and in stock, and the order isn't a redelivery itself. A redelivery has one line for each product, with just the units and cents that were lost. The bill's total is the picks, less the refunds and anything prepaid, and each of its lines has that line's own figures.
+- **What an agent is shown** (src/shortfalls.stet, src/support.stet). An order's shortfalls are what the shelf lacked and each recorded loss, once, with the right product, amount, bag, step, remedy and cents. `blamed` is the step's party if the loss is certain, and otherwise `unknown`. Each line of a trace has the amounts that were ordered, picked, and in the bags that were collected and delivered.
 
-The database also checks every commit. It refuses to pack a dearer substitute that isn't approved, to blame a rider for a bag that was delivered sealed, or to make good more units or cents than a pick had.
+These hold of the routes.
+- **Who may write** (src/access.stet). No route, including one that's added later, can write to an order or its records without having locked or just created it. Only its customer can answer for a substitute, and saving picks clears the answer. Only its own picker records picks and packs them, and only while it's being picked. A rider can only collect a packed order, which makes it theirs, and hand over their own. An agent can close it, which may discard picks or record bags. Only its customer or an agent can complain. Its status only moves forward, and its customer never changes. These go by the order as it was when it was locked, and by the table that's written, and not by its columns.
+- **Saving what was decided.** The route that packs checks the picks that it read, against exclusions that it read after locking the customer, before it saves the order as packed. Settling and complaints hand on the losses that they found, with the remedy that each was given, to be saved.
 
-The rest is only tested: that the routes load the right rows, call those functions and save their answers; a substitute's shelf price; which picks are refused as spare; when a redelivery is granted; gathering losses into a redelivery's lines; the bill's lines and the trace; who may see and do what; and races, retries and crashes. src/packing.tests tries drawn spellings of an excluded brand, every space, punctuation mark and symbol in Unicode, and every Latin, Greek and Cyrillic letter. test/real_size.py runs two real servers through the largest order, and through 120 random ones whose bills have to equal the value of what arrived.
+### Checked as it runs
+- **Who may see.** Each order that's opened or listed is tested against the caller, on every call, apart from the SQL that found it. It's proved that no order passes that test for another customer, or for another picker or rider unless it's waiting for one. The compiler lets no module but src/access.stet reach an order's records without an order that has passed.
+- **The database** checks each commit, whichever program makes it (src/database.stet). It refuses:
+  - to pack a substitute that's declined, not wanted or still waiting for an answer, which includes one that costs more than the same amount of the ordered product
+  - to pack a substitute whose product, ingredient or brand is excluded, or to add or edit a pick afterward. It knows fewer spellings than the server does: it ignores case, Western European accents and common punctuation in a brand that then comes to a to z and digits, and compares any other as it was typed
+  - to blame a rider for a bag that was delivered sealed
+  - to make good more units or cents than a pick had.
+
+### Only tested
+- What each SQL statement reads, writes and locks, including that an order's records are that order's. No proof sees into a statement.
+- Signing in, which roles each route admits, and that preferences are private.
+- That the routes pass the right values between those functions and into their replies, apart from the above. That includes finding the picks of a complaint's products, and choosing what its decision shows.
+- That no count, status or refusal gives away another customer's order. One test has two customers try each other's data on every route, and another compares every reply to a customer with and without another's orders. Neither measures time, and order ids do tell how many orders there are (NOTES.md).
+- The limits on sizes and counts, and races, retries and crashes, of which the simulations try a sample.
+
+src/packing.tests tries drawn spellings of an excluded brand, every space, punctuation mark and symbol in Unicode, and every Latin, Greek and Cyrillic letter. test/real_size.py runs two real servers through the largest order, and through 120 random ones whose bills have to equal the value of what arrived.
