@@ -221,6 +221,19 @@ test "an approval is for the picks that the customer saw" {
   })
 }
 
+test "a declined substitute isn't packed by moving it to another bag, or by picking it afresh" {
+  with_server(() => {
+    job = Job([(milk, 1)])
+    _ = (job.pick(1, [(1, nut_milk, 1)]), job.answer(1, 1, "declined"))
+    expect job.pick(1, [(2, nut_milk, 1)]).text_at("approval") == "pending"
+    expect job.pick(1, [(1, small_milk, 2)]).text_at("approval") == "not_needed"
+
+    _ = (job.pick(1, []), job.pick(1, [(1, nut_milk, 1)]))
+    expect job.pack().text_at("code") == "awaiting_approval"
+    expect job.answer(1, 5, "approved").status() == 200 and job.pack().status() == 200
+  })
+}
+
 test "an approval that races with new picks never covers them" {
   with_server(() => {
     job = Job([(milk, 2)])
