@@ -1,5 +1,6 @@
-import ./goods { Product, Quantity }
-import ./pricing { Offer }
+import ./goods { Price, Product, Quantity }
+import ./packing
+import ./pricing { BagNumber, Offer }
 import ./samples { bottle }
 import ./substitutes { Exclusions, Policy }
 
@@ -23,4 +24,65 @@ test "less for the same money counts as costing more, and so does a larger barga
   expect picked_as(:allow, bottle(2, 900, 150), 2).approval() == :pending
   expect picked_as(:allow, bottle(2, 900, 135), 2).approval() == :not_needed
   expect picked_as(:allow, bottle(2, 5000, 400), 1).approval() == :pending
+}
+
+// Liters that can go on a line for two, which cost 1.50 each.
+table Milk | cents: Price {
+  ordered  | 150
+  cheap    | 100
+  same     | 150
+  dear     | 400
+}
+
+data Taken { milk: Milk, bag: BagNumber, match_price: Bool }
+type Basket = List<Taken> where it.size <= 2
+type Move = pick(Basket) | answer(Answer)
+
+fn Taken.offer(self) -> Offer {
+  product = bottle(Int(@milk), 1000, @milk.cents)
+  Offer { bag: @bag, product, quantity: 1, match_price: @match_price }
+}
+
+fn can_pack(line: PickedLine) -> Bool {
+  _ = packing.pack([line], Exclusions {}) catch _ { return false }
+  true
+}
+
+// The test keeps its own account of what the customer has said, and asks packing after each move.
+test "whatever is picked and answered, a line is packed just if the customer is content" (
+  moves: [Move],
+) {
+  line = Line(1, bottle(Int(Milk.ordered), 1000, 150), 2, :allow)
+  var current = PickedLine { line }, basket = List<Taken>()
+  var said: Answer? = none, unwanted = Set<Milk>()
+  for move in moves {
+    match move {
+      :answer(answer) => if not substitutes_in(basket).is_empty() {
+        current.give_answer(current.revision, answer)
+        said = answer
+      }
+      :pick(taken) => {
+        picks = pricing.price(line, Exclusions {}, taken.map(each => each.offer()))
+        if picks != current.picks {
+          // If price can't have been the reason, then it was the goods.
+          if said == :declined and not is_dear(basket) { unwanted.extend(substitutes_in(basket)) }
+          said = none
+        }
+
+        current.replace_picks(picks)
+        basket = taken
+      }
+    }
+
+    is_harmless = not is_dear(basket) and not substitutes_in(basket).any(each => unwanted.has(each))
+    expect can_pack(current) == (said == :approved or (said is none and is_harmless))
+  }
+}
+
+fn substitutes_in(basket: [Taken]) -> List<Milk> {
+  basket.map(each => each.milk).filter(milk => milk is not :ordered)
+}
+
+fn is_dear(basket: [Taken]) -> Bool {
+  basket.any(each => each.milk is :dear and not each.match_price)
 }
