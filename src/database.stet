@@ -256,5 +256,11 @@ pub Migrations is db.Schema {
       "exists (select 1 from orders where id = new.order_id and status = 'picking')",
     ).ignorable(),
     db_rules.on_update("pick_is_never_edited", "pick", "false").ignorable(),
+    db.step(
+      "add_declined_ids",
+      """
+        alter table line add declined_ids bigint[] not null default '\{}'
+        """,
+    ).ignorable(),
   ]
 }

@@ -1,6 +1,6 @@
 // The last check before the bags are sealed. Nothing that was picked can change after it.
 import ./lines { worth }
-import ./picked_lines { PickedLine, is_substituted }
+import ./picked_lines { PickedLine, is_substituted, repeats_declined }
 import ./pricing { BagNumber, charged }
 import ./substitutes { Exclusions, Screen, breaks }
 
@@ -29,7 +29,9 @@ fn reason_to_hold(picked: PickedLine, screen: Screen) -> Reason? {
 // Returns the bags that are to be sealed, or fails with the first line that can't go.
 pub fn pack(all: [PickedLine], exclusions: Exclusions) -> List<BagNumber> {
   claim if succeeds {
-    every picked in all { is_safe(picked, exclusions) and is_fair(picked) }
+    every picked in all {
+      is_safe(picked, exclusions) and is_fair(picked) and is_wanted(picked)
+    }
   }
 
   // An order that's safe and agreed is never held up.
@@ -52,6 +54,13 @@ spec fn is_safe(picked: PickedLine, exclusions: Exclusions) -> Bool {
   every pick in picked.picks {
     pick.product.id == picked.line.product_id or not breaks(pick.product, exclusions)
   }
+}
+
+// A substitute that the customer has declined, now or in earlier picks, only goes if they relent.
+spec fn is_wanted(picked: PickedLine) -> Bool {
+  not is_substituted(picked)
+    or picked.answer == :approved
+    or (picked.answer is none and not repeats_declined(picked))
 }
 
 // Unless that's approved, a line with a substitute costs no more than it did when it was ordered,

@@ -18,6 +18,7 @@ pub data PickedLine {
   picks: List<Pick> = [],
   revision: Int = 0,
   answer: Answer? = none,
+  declined_ids: List<Int> = [],  // products that the customer declined in earlier picks
 }
 
 pub fn PickedLine.picked_amount(self) -> Int { @picks.sum(pick => pick.amount) }
@@ -43,15 +44,28 @@ pub fn PickedLine.approval(self) -> Approval {
   claim (result is :pending)
     == (is_substituted(self)
       and @answer is none
-      and (@line.substitution == :ask
-        or charged(@picks) > worth(@line, min(picked(@picks), @line.amount))))
+      and (@line.substitution == :ask or is_dearer(self) or repeats_declined(self)))
 
   if not @has_substitute() { return :not_needed }
   match @answer {
     some(:approved) => :approved
     some(:declined) => :declined
-    none => if @line.substitution is :ask or @costs_more() { :pending } else { :not_needed }
+    none => if @needs_answer() { :pending } else { :not_needed }
   }
+}
+
+fn PickedLine.needs_answer(self) -> Bool {
+  @line.substitution is :ask
+    or @costs_more()
+    or @picks.any(pick => @declined_ids.has(pick.product.id))
+}
+
+spec fn is_dearer(each: PickedLine) -> Bool {
+  charged(each.picks) > worth(each.line, min(picked(each.picks), each.line.amount))
+}
+
+pub spec fn repeats_declined(each: PickedLine) -> Bool {
+  any pick in each.picks { each.declined_ids.has(pick.product.id) }
 }
 
 pub spec fn is_substituted(each: PickedLine) -> Bool {
@@ -64,10 +78,29 @@ pub fn PickedLine.replace_picks(edit self, picks: List<Pick>) {
   // An answer never carries over to other goods, or to another price.
   claim if picks != old @picks { @answer is none and @revision > old @revision }
 
+  // But a decline is remembered, unless it may have been about the price. None is ever forgotten.
+  claim every id: Int {
+    @declined_ids.has(id)
+      == ((old @declined_ids).has(id) or (picks != old @picks and turns_down(old self, id)))
+  }
+
   if picks == @picks { return }
+  if @answer == :declined and not @costs_more() {
+    for pick in @picks {
+      if pricing.is_substitute(@line, pick.product) { @declined_ids.push_unique(pick.product.id) }
+    }
+  }
+
   @picks = picks
   @revision += 1
   @answer = none
+}
+
+spec fn turns_down(each: PickedLine, id: Int) -> Bool {
+  each.answer == :declined
+    and not is_dearer(each)
+    and id != each.line.product_id
+    and any pick in each.picks { pick.product.id == id }
 }
 
 pub type CantAnswer = picks_changed | no_substitute

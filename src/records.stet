@@ -42,10 +42,16 @@ fn picks(opened: Opened) -> sql.Rows<Pick> {
     """
 }
 
-data LineRow is Row { line: Line, revision: Int, answer: Answer? }
+data LineRow is Row { line: Line, revision: Int, answer: Answer?, declined_ids: List<Int> }
 
 fn LineRow.beside(self, picked: [Pick]) -> PickedLine {
-  PickedLine { line: @line, picks: picked, revision: @revision, answer: @answer }
+  PickedLine {
+    line: @line,
+    picks: picked,
+    revision: @revision,
+    answer: @answer,
+    declined_ids: @declined_ids,
+  }
 }
 
 fn all_picks(edit tx: Tx, opened: Opened) -> List<Pick> {
@@ -68,7 +74,10 @@ pub fn save_answer(edit tx: Tx, opened: Opened, picked: PickedLine) {
   proved require access.may_answer(opened) or (access.may_pick(opened) and picked.answer is none)
 
   tx.must_change("""
-    update {opened.writable_lines()} set revision = {picked.revision}, answer = {picked.answer}
+    update {opened.writable_lines()} set
+      revision = {picked.revision},
+      answer = {picked.answer},
+      declined_ids = {picked.declined_ids}::bigint[]
     where number = {picked.line.number}
     """)
 }
