@@ -285,6 +285,19 @@ test "an exclusion or an ingredient that's added after the pick stops even an ap
   })
 }
 
+test "a dearer substitute needs approval even beside a cheaper one, whose bag may not arrive" {
+  with_server(() => {
+    job = Job([(add_bar("Own", 150), 2)])
+    picks = [(1, add_bar("Cheap", 100), 1), (2, add_bar("Dear", 200), 1)]
+    expect job.pick(1, picks).text_at("approval") == "pending"
+    expect job.pack().text_at("code") == "awaiting_approval"
+
+    expect job.pick(1, picks, match_price: true).text_at("approval") == "not_needed"
+    _ = (job.pack(), job.collect([1, 2]), job.hand_over([2]))
+    expect job.bill().int_at("total_cents") == 150
+  })
+}
+
 // Whether the database commits a write that no route would send.
 fn database_accepts(statement: sql.Statement) -> Bool {
   with db.Pool = db.new_pool(), db.Db = test_db.of_scene() {
