@@ -1,7 +1,7 @@
 // The last check before the bags are sealed. Nothing that was picked can change after it.
 import ./lines { worth }
 import ./picked_lines { PickedLine, is_substituted, repeats_declined }
-import ./pricing { BagNumber, charged }
+import ./pricing { BagNumber, charged, is_overpriced }
 import ./substitutes { Exclusions, Screen, breaks }
 
 pub type Reason = excluded | awaiting_approval | declined
@@ -64,10 +64,12 @@ spec fn is_wanted(picked: PickedLine) -> Bool {
 }
 
 // Unless that's approved, a line with a substitute costs no more than it did when it was ordered,
-// and if it's short, no more than the same amount of the ordered product.
+// and if it's short, no more than the same amount of the ordered product. Nor does any one pick,
+// which may be all that arrives.
 spec fn is_fair(picked: PickedLine) -> Bool {
   not is_substituted(picked)
     or picked.answer == :approved
     or (charged(picked.picks) <= worth(picked.line, picked.line.amount)
-      and charged(picked.picks) <= worth(picked.line, pricing.picked(picked.picks)))
+      and charged(picked.picks) <= worth(picked.line, pricing.picked(picked.picks))
+      and every pick in picked.picks { not is_overpriced(picked.line, pick) })
 }

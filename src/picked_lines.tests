@@ -26,6 +26,31 @@ test "less for the same money counts as costing more, and so does a larger barga
   expect picked_as(:allow, bottle(2, 5000, 400), 1).approval() == :pending
 }
 
+type Few = Int where 1 <= it <= 9
+data Stocked { hundreds_of_ml: Few, tens_of_cents: Few, match_price: Bool }
+type Shelf = List<Stocked> where it.size <= 4
+
+// Each bottle has a bag of its own. Any of the bags may be lost, and those are refunded.
+test "whichever bags arrive, unapproved substitutes cost no more than the ordered product would" (
+  shelf: Shelf,
+) {
+  line = Line(1, bottle(0, 1000, 100), 4, :allow)
+  offers = List.filled_by(shelf.size, index => Offer {
+    bag: index + 1,
+    product: bottle(index + 1, shelf[index].hundreds_of_ml * 100, shelf[index].tens_of_cents * 10),
+    quantity: 1,
+    match_price: shelf[index].match_price,
+  })
+
+  picks = pricing.price(line, Exclusions {}, offers)
+  is_ever_dearer = List.filled_by(1 << shelf.size, bags => bags).any(bags => {
+    arrived = picks.filter(pick => ((bags >> (pick.bag - 1)) & 1) == 1)
+    arrived.sum(pick => pick.charge_cents) * 10 > arrived.sum(pick => pick.amount)
+  })
+
+  expect can_pack(PickedLine { line, picks }) == not is_ever_dearer
+}
+
 // Liters that can go on a line for two, which cost 1.50 each.
 table Milk | cents: Price {
   ordered  | 150

@@ -151,6 +151,12 @@ fn charge_for(line: Line, offer: Offer, fair_cents: Cents) -> Cents {
 pub spec fn charged(picks: [Pick]) -> Int { picks.sum(pick => pick.charge_cents) }
 pub spec fn picked(picks: [Pick]) -> Int { picks.sum(pick => pick.amount) }
 
+// The pick costs a whole cent more than the same amount of the ordered product. Less than that
+// comes of sharing out a line's price in whole cents.
+pub spec fn is_overpriced(line: Line, pick: Pick) -> Bool {
+  (pick.charge_cents - 1) * line.rate_amount >= line.rate_cents * pick.amount
+}
+
 spec fn is_pick_at(line: Line, picks: [Pick], index: Int, offer: Offer) -> Bool {
   pick = picks.get(index) else return false
   pick.line == line.number
