@@ -16,7 +16,7 @@ None.
 - A line keeps the price and the policy of when it was ordered. Exclusions and ingredients are read afresh at each pick and at packing, and a change after packing comes too late.
 - Exclusions apply to substitutes alone, so a customer can order a product that they've excluded.
 - A substitute has to have the line's measure. Pieces aren't converted to grams.
-- A substitute costs more if the line then costs more than the same amount of the ordered product, counting no more than was ordered. So less for the same money needs approval, and so does a larger, dearer package.
+- A substitute costs more if the line then costs more than the same amount of the ordered product, counting no more than was ordered. So less for the same money needs approval, and so does a larger, dearer package. So does any one pick that costs a whole cent more than the same amount of the ordered product, even if a cheaper pick makes up for it.
 - A customer can decline any substitute, or change their answer, until the order is packed. An unanswered question never expires: the picker matches the price, picks something else or leaves the line short. Under `ask`, even a matched price needs an answer.
 - A product that was declined on a line is asked about again whenever it's picked for that line, whatever its bag, amount or price. But if the line cost more when it was declined, the decline is taken to be about the price, and isn't remembered.
 - The last package of a line may overshoot it, but a whole spare one is refused.

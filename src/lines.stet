@@ -78,6 +78,21 @@ pub fn Line.value_of(self, amount: Int) -> Cents {
   share(@rate_cents, amount, @rate_amount)
 }
 
+// What it adds to the price to go from one amount to another.
+pub fn Line.value_between(self, from: Int, to: Int) -> Int {
+  require 0 <= from <= to
+  claim result == worth(self, to) - worth(self, from)
+  claim (result - 1) * @rate_amount < @rate_cents * (to - from)
+
+  @value_of(to) - @value_of(from)
+}
+
+pub fn Line.value_rounded_up(self, amount: Positive) -> Cents {
+  claim (result - 1) * @rate_amount < @rate_cents * amount <= result * @rate_amount
+
+  Int((i128(@rate_cents) * amount + @rate_amount - 1) / @rate_amount)
+}
+
 pub spec fn worth(line: Line, amount: Int) -> Int { line.rate_cents * amount / line.rate_amount }
 
 pub fn Line.price(self) -> Cents { @value_of(@amount) }

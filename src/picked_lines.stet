@@ -2,7 +2,7 @@
 import json { Json }
 import sql { Row }
 import ./lines { Line, worth }
-import ./pricing { Pick, charged, picked }
+import ./pricing { Pick, charged, is_overpriced, picked }
 
 pub type Answer = approved | declined
 pub Answer is Json
@@ -33,9 +33,13 @@ pub fn PickedLine.has_substitute(self) -> Bool {
 }
 
 // A line that's short is compared with the price of as much as was picked. Otherwise half of the
-// goods could be sold for the price of them all.
+// goods could be sold for the price of them all. Each pick is compared too, since a cheaper one
+// that makes up for it may go missing.
 fn PickedLine.costs_more(self) -> Bool {
+  claim result == is_dearer(self)
+
   @charge() > @line.value_of(min(@picked_amount(), @line.amount))
+    or @picks.any(pick => pick.charge_cents > @line.value_rounded_up(pick.amount))
 }
 
 pub fn PickedLine.approval(self) -> Approval {
@@ -62,6 +66,7 @@ fn PickedLine.needs_answer(self) -> Bool {
 
 spec fn is_dearer(each: PickedLine) -> Bool {
   charged(each.picks) > worth(each.line, min(picked(each.picks), each.line.amount))
+    or any pick in each.picks { is_overpriced(each.line, pick) }
 }
 
 pub spec fn repeats_declined(each: PickedLine) -> Bool {

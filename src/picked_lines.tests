@@ -26,6 +26,14 @@ test "less for the same money counts as costing more, and so does a larger barga
   expect picked_as(:allow, bottle(2, 5000, 400), 1).approval() == :pending
 }
 
+test "a matched price needs no approval, though one pick bears a cent of the rounding" {
+  line = Line(1, bottle(1, 1000, 100), 1, :allow)
+  third = Offer { bag: 1, product: bottle(2, 335, 99), quantity: 1, match_price: true }
+  uneven = PickedLine { line, picks: pricing.price(line, Exclusions {}, [third, third]) }
+  expect uneven.picks.map(pick => pick.charge_cents) == [33, 34]
+  expect uneven.approval() == :not_needed
+}
+
 type Few = Int where 1 <= it <= 9
 data Stocked { hundreds_of_ml: Few, tens_of_cents: Few, match_price: Bool }
 type Shelf = List<Stocked> where it.size <= 4

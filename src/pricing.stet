@@ -92,6 +92,10 @@ pub fn price(line: Line, exclusions: Exclusions, offers: [Offer]) -> List<Pick> 
     charged(result) <= worth(line, min(picked(result), line.amount))
   }
 
+  claim if succeeds and are_matched(line, offers) {
+    every pick in result { not is_overpriced(line, pick) }
+  }
+
   screen = Screen(exclusions)
   has_substitute = offers.any(offer => is_substitute(line, offer.product))
   limit = if has_substitute { line.amount } else { line.billable_amount }
@@ -108,6 +112,9 @@ pub fn price(line: Line, exclusions: Exclusions, offers: [Offer]) -> List<Pick> 
     }
 
     invariant if are_matched(line, offers) { charged(picks) <= worth(line, covered) }
+    invariant if are_matched(line, offers) {
+      every pick in picks { not is_overpriced(line, pick) }
+    }
 
     product = offer.product
     if refusal(line, screen, product) is some(reason) { fail reason }
@@ -118,7 +125,7 @@ pub fn price(line: Line, exclusions: Exclusions, offers: [Offer]) -> List<Pick> 
     if covered + without_last >= limit { fail Refusal.more_than_ordered }
 
     covered_after = min(covered + amount, limit)
-    fair_cents = line.value_of(covered_after) - line.value_of(covered)
+    fair_cents = line.value_between(covered, covered_after)
     covered = covered_after
     picks.push(Pick {
       line: line.number,
