@@ -40,6 +40,18 @@ test "the last package may overshoot, but a spare one is refused" {
   ]) fails :more_than_ordered
 }
 
+test "a spare package is refused wherever it's listed" {
+  (small, large) = (offer(bottle(2, 500, 70), 1), offer(bottle(3, 2000, 230), 1))
+  expect charges(two_liters(), [large, small]) fails :more_than_ordered
+  expect charges(two_liters(), [small, large]) fails :more_than_ordered
+}
+
+test "a weight is recorded whichever of its bags is listed first" {
+  (tomatoes, line) = (loose(5, 299), Line(1, loose(5, 299), 500, :allow))
+  expect charges(line, [offer(tomatoes, 40), offer(tomatoes, 560)]) == [11, 153]
+  expect charges(line, [offer(tomatoes, 560), offer(tomatoes, 40)]) == [164, 0]
+}
+
 test "weighed goods cost what they weigh, up to a tenth over the order" {
   (tomatoes, line) = (loose(5, 299), Line(1, loose(5, 299), 500, :allow))
   expect charges(line, [offer(tomatoes, 480)]) == [143]
