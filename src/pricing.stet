@@ -62,12 +62,24 @@ pub fn price(line: Line, exclusions: Exclusions, offers: [Offer]) -> List<Pick> 
     every index, offer in ordered_first(line, offers) { is_pick_at(line, result, index, offer) }
   }
 
-  // No package is spare: each is needed to fill what the picks before it left of the line.
+  // No package is spare: the line isn't full without it. Substitutes make way for the ordered
+  // product, so they don't count against it.
   claim if succeeds {
-    every index, pick in result {
-      limit = if pick.product.id == line.product_id { line.billable_amount } else { line.amount }
-      pick.product.is_weighed or picked(result[..index + 1]) - pick.product.size < limit
+    every offer in offers {
+      offer.product.is_weighed
+        or if offer.product.id == line.product_id {
+          offered_of(offers, line.product_id) - offer.product.size < line.billable_amount
+        } else {
+          picked(result) - offer.product.size < line.amount
+        }
     }
+  }
+
+  // The ordered product's weight is always recorded, whatever it is and however it's bagged.
+  claim if every offer in offers {
+    offer.product.id == line.product_id and offer.product.is_weighed
+  } {
+    succeeds
   }
 
   // Acceptable goods are never refused if they fit in the line.
@@ -195,4 +207,8 @@ spec fn are_matched(line: Line, offers: [Offer]) -> Bool {
 
 spec fn offered_amount(offer: Offer) -> Int {
   if offer.product.is_weighed { offer.quantity } else { offer.quantity * offer.product.size }
+}
+
+spec fn offered_of(offers: [Offer], id: Int) -> Int {
+  offers.sum(offer => if offer.product.id == id { offered_amount(offer) } else { 0 })
 }

@@ -1,3 +1,4 @@
+import ./goods { PackageSize }
 import ./samples { bottle, loose }
 
 fn milk() -> Product { bottle(1, 1000, 150) }
@@ -75,4 +76,49 @@ test "a substitute has to be wanted, not excluded, and in the same measure" {
 
   // The customer chose this one themselves.
   expect price(two_liters(), no_soy, [offer(milk(), 1)]).size == 1
+}
+
+// What can go on a line for 600 g of the first of these. A step is a package, or 100 g by weight.
+table Goods   | grams: PackageSize | is_weighed: Bool {
+  ordered     | 200                | false
+  small       | 100                | false
+  large       | 500                | false
+  loose       | 100                | true
+  other_loose | 100                | true
+}
+
+type Steps = List<Goods> where it.size <= 7
+
+fn Goods.offer(self, steps: Int) -> Offer {
+  product = Product { ..loose(Int(self), 100), size: @grams, is_weighed: @is_weighed }
+  offer(product, if @is_weighed { steps * @grams } else { steps })
+}
+
+fn is_accepted(offers: [Offer]) -> Bool {
+  _ = price(
+    Line(1, Goods.ordered.offer(1).product, 3, :allow),
+    Exclusions {},
+    offers,
+  ) catch reason {
+    expect reason == :more_than_ordered
+    return false
+  }
+
+  true
+}
+
+test "goods are refused just if something could be put back, however they're listed and bagged" (
+  steps: Steps,
+) {
+  grams = steps.sum(each => each.grams)
+  has_spare = steps.count(each => each is :ordered) > 3 or steps.any(goods => {
+    put_back = if goods.is_weighed { steps.count(each => each == goods) } else { 1 }
+    goods is not :ordered and grams - put_back * goods.grams >= 600
+  })
+
+  one_by_one = steps.map(goods => goods.offer(1))
+  together = Set.of(steps).keys().map(goods => goods.offer(steps.count(each => each == goods)))
+  for offers in [copy one_by_one, one_by_one.reversed(), together] {
+    expect is_accepted(offers) == not has_spare
+  }
 }
