@@ -19,7 +19,8 @@ None.
 - A substitute costs more if the line then costs more than the same amount of the ordered product, counting no more than was ordered. So less for the same money needs approval, and so does a larger, dearer package. So does any one pick that costs a whole cent more than the same amount of the ordered product, even if a cheaper pick makes up for it.
 - A customer can decline any substitute, or change their answer, until the order is packed. An unanswered question never expires: the picker matches the price, picks something else or leaves the line short. Under `ask`, even a matched price needs an answer.
 - A product that was declined on a line is asked about again whenever it's picked for that line, whatever its bag, amount or price. But if the line cost more when it was declined, the decline is taken to be about the price, and isn't remembered.
-- The last package of a line may overshoot it, but a whole spare one is refused.
+- A line may be overshot, but its picks are refused if it's full without one of their packages, or without all of a weighed substitute. Substitutes don't count against the ordered product.
+- A substitute is priced and matched pick by pick, so what it costs can depend on how it's listed and bagged.
 - Weight beyond a tenth over the order is recorded, and is free. A line with a substitute, or a redelivery, has no such leeway: the ordered product is charged only up to the ordered amount.
 - A fraction of a cent is dropped from a charge. Refunds of all of a pick's units add up to its charge.
 - A unit of weighed goods is a gram, so a short weight can be complained about.

@@ -9,6 +9,8 @@ pub type BagNumber = Int where 1 <= it <= 100
 // With `match_price`, the shop bears whatever a substitute costs over the ordered price.
 pub data Offer { bag: BagNumber, product: Product, quantity: Quantity, match_price: Bool = false }
 
+fn Offer.amount(self) -> Positive { @product.amount_of(@quantity) }
+
 // Some of one product, in one bag.
 pub data Pick {
   line: Int,
@@ -45,8 +47,8 @@ spec fn is_acceptable(line: Line, exclusions: Exclusions, product: Product) -> B
 }
 
 // Prices all of a line's picks. Each covers a stretch of the ordered amount, and that stretch's
-// value is its fair price. Valuing the running total, and not each pick, means that splitting goods
-// between bags never changes what they cost.
+// value is its fair price. Valuing the running total, and not each pick, means that splitting the
+// ordered product between bags never changes what it costs.
 pub fn price(line: Line, exclusions: Exclusions, offers: [Offer]) -> List<Pick> {
   claim if succeeds {
     result.size == offers.size
@@ -131,11 +133,7 @@ pub fn price(line: Line, exclusions: Exclusions, offers: [Offer]) -> List<Pick> 
     product = offer.product
     if refusal(line, screen, product) is some(reason) { fail reason }
 
-    // The last package may overshoot, but a whole spare one is a mistake. A weight is what it is.
-    amount = product.amount_of(offer.quantity)
-    without_last = if product.is_weighed { 0 } else { amount - product.size }
-    if covered + without_last >= limit { fail Refusal.more_than_ordered }
-
+    amount = offer.amount()
     covered_after = min(covered + amount, limit)
     fair_cents = line.value_between(covered, covered_after)
     covered = covered_after
@@ -150,7 +148,24 @@ pub fn price(line: Line, exclusions: Exclusions, offers: [Offer]) -> List<Pick> 
     })
   }
 
+  if offers.any(offer => is_spare(line, offers, offer.product)) { fail Refusal.more_than_ordered }
   picks
+}
+
+// A line may be overshot, but it's a mistake if it's full without one of its packages, or without
+// all of something that's weighed. It's a substitute that has to make way for the ordered product.
+fn is_spare(line: Line, offers: [Offer], product: Product) -> Bool {
+  claim if result and any offer in offers { offer.product == product } {
+    offers.sum(offer => offered_amount(offer)) > line.amount
+  }
+
+  same = offers.sum(offer => if offer.product.id == product.id { offer.amount() } else { 0 })
+  put_back = if product.is_weighed { same } else { product.size }
+  if is_substitute(line, product) {
+    offers.sum(offer => offer.amount()) - put_back >= line.amount
+  } else {
+    same - put_back >= line.billable_amount
+  }
 }
 
 // The ordered product goes first, so that only a substitute is left to overshoot the line.
@@ -163,7 +178,7 @@ fn ordered_first(line: Line, offers: [Offer]) -> List<Offer> {
 fn charge_for(line: Line, offer: Offer, fair_cents: Cents) -> Cents {
   product = offer.product
   if not is_substitute(line, product) { return fair_cents }
-  shelf_cents = share(product.price_cents, product.amount_of(offer.quantity), product.size)
+  shelf_cents = share(product.price_cents, offer.amount(), product.size)
   if offer.match_price { min(shelf_cents, fair_cents) } else { shelf_cents }
 }
 
