@@ -712,6 +712,21 @@ test "one product is counted as a whole, though it's on two lines and in two bag
   })
 }
 
+test "weight that was never charged for isn't refunded or redelivered" {
+  with_server(() => {
+    job = Job([(tomatoes, 500)])
+    expect job.pick(1, [(1, tomatoes, 5000)]).int_at("charge_cents") == 164  // for 550 g
+    _ = (job.pack(), job.collect([1]), job.hand_over([1]))
+    expect shortfalls(job.complain([(tomatoes, 600)])) == []
+
+    _ = job.complain([(tomatoes, 500)])
+    expect shortfalls(job.ask_again([(tomatoes, 0)])) == [
+      "50 of {tomatoes}: packing, picker, refund 14",
+      "500 of {tomatoes}: packing, picker, redelivery 150",
+    ]
+  })
+}
+
 test "a customer and an agent who report the same unit at once get one refund" {
   with_server(() => {
     job = delivered_milk()
