@@ -1,6 +1,9 @@
 import ./bags { Seal }
 import ./goods { Quantity }
-import ./samples { bottle }
+import ./lines { Line }
+import ./pricing { Offer }
+import ./samples { bottle, loose }
+import ./substitutes { Exclusions }
 
 fn in_bag(
   number: Int,
@@ -113,4 +116,31 @@ test "nobody is named for more than they really lost, though the count is correc
   }
 
   expect really_lost.all((_, unnamed) => unnamed >= 0)
+}
+
+type Grams = Int where 1 <= it <= 700
+type Weighings = List<(Grams, Seal, Seal)> where it.size <= 4
+type Received = Int where 0 <= it <= 1000
+
+// 500 g are ordered at 3 cents a gram, so up to 550 g are charged for.
+test "after complaints, weighed goods cost what they would have if they'd been recorded rightly" (
+  weighings: Weighings,
+  counts: [Received],
+) {
+  tomatoes = loose(1, 3000)
+  var offers = List<Offer>(), bags = List<Bag>()
+  for index, (quantity, collected, delivered) in weighings {
+    offers.push(Offer { bag: index + 1, product: tomatoes, quantity })
+    bags.push(Bag { number: index + 1, collected, delivered })
+  }
+
+  picks = pricing.price(Line(1, tomatoes, 500, :allow), Exclusions {}, offers)
+  billed = min(offers.sum(offer => offer.quantity), 550)
+  var lost = List<Loss>(), paid_for = billed
+  for received in counts + [0] {
+    lost.append(find_missing(match_records(picks, bags, lost), received))
+    paid_for = min(paid_for, received)
+    expect lost.sum(loss => loss.units) == billed - paid_for
+    expect picks.sum(pick => pick.charge_cents) - lost.sum(loss => loss.cents) == 3 * paid_for
+  }
 }
