@@ -22,7 +22,8 @@ None.
 - A line may be overshot, but its picks are refused if it's full without one of their packages, or without all of a weighed substitute. Substitutes don't count against the ordered product.
 - A substitute is priced and matched pick by pick, so what it costs can depend on how it's listed and bagged.
 - Weight beyond a tenth over the order is recorded, and is free. A line with a substitute, or a redelivery, has no such leeway: the ordered product is charged only up to the ordered amount.
-- A fraction of a cent is dropped from a charge. Refunds of all of a pick's units add up to its charge.
+- A complaint only makes good weight that was charged for, so whoever has that much is missing nothing. The free weight is in the line's last picks, and a bag that wasn't handed over is refunded what its own picks were charged.
+- A fraction of a cent is dropped from a charge or a refund. Refunds of all of a pick's units add up to its charge.
 - A unit of weighed goods is a gram, so a short weight can be complained about.
 - A seal is the rider's word, at the shop and at the door. Nobody countersigns.
 - A customer's count is believed. A complaint is decided at once, with no deadline and no test for fraud.

@@ -262,5 +262,13 @@ pub Migrations is db.Schema {
         alter table line add declined_ids bigint[] not null default '\{}'
         """,
     ).ignorable(),
+    // Earlier picks are left with none, since their refunds so far were shares of all their weight.
+    // It isn't ignorable, as an older build would count the rest of a pick's refund in that way.
+    db.step(
+      "add_excess",
+      """
+        alter table pick add excess bigint not null default 0
+        """,
+    ),
   ]
 }

@@ -1,7 +1,8 @@
 // Goods that were packed and charged for, but didn't reach the customer.
 //
 // A *unit* is a package, or a gram of something that's weighed. A pick's units are made good in
-// order, so a loss is a range of them, and the next loss begins where it ended.
+// order, so a loss is a range of them, and the next loss begins where it ended. Its excess weight
+// comes last and is worth nothing, so a complaint doesn't count it.
 import sql { Row }
 import ./bags { Bag, Step }
 import ./goods { Cents, Positive, share }
@@ -55,17 +56,17 @@ spec fn units_lost(lost: [Loss], line: Int, pick: Int) -> Int {
 }
 
 // The units that the customer is still paying for.
-pub fn Packed.standing(self) -> Int { @pick.quantity - @made_good }
+pub fn Packed.standing(self) -> Int { max(@pick.billed() - @made_good, 0) }
 
 // Valuing the running count, and not each loss, means that no cent is lost to rounding.
 fn Packed.lose(self, units: Positive, is_certain: Bool) -> Loss {
-  require units <= @standing()
+  require units <= @pick.quantity - @made_good
   claim is_from(result, self) and result.units == units and result.is_certain == is_certain
   claim result.cents <= @pick.charge_cents - worth_of_first(@pick, @made_good)
   claim if units == @pick.quantity { result.cents == @pick.charge_cents }
 
-  before = share(@pick.charge_cents, @made_good, @pick.quantity)
-  after = share(@pick.charge_cents, @made_good + units, @pick.quantity)
+  before = value_of_first(@pick, @made_good)
+  after = value_of_first(@pick, @made_good + units)
   Loss {
     line: @pick.line,
     pick: @pick.number,
@@ -77,7 +78,21 @@ fn Packed.lose(self, units: Positive, is_certain: Bool) -> Loss {
   }
 }
 
-spec fn worth_of_first(pick: Pick, units: Int) -> Int { pick.charge_cents * units / pick.quantity }
+fn value_of_first(pick: Pick, units: Int) -> Cents {
+  require units >= 0
+  claim result == worth_of_first(pick, units)
+
+  if units < pick.billed() {
+    share(pick.charge_cents, units, pick.billed())
+  } else {
+    pick.charge_cents
+  }
+}
+
+spec fn worth_of_first(pick: Pick, units: Int) -> Int {
+  billed = pick.quantity - pick.excess
+  if billed == 0 { 0 } else { pick.charge_cents * min(units, billed) / billed }
+}
 
 // The loss is of units that haven't been made good yet, at their share of the pick's charge, and
 // at its own bag's step. It isn't the rider's if the bag was delivered sealed.
@@ -128,8 +143,9 @@ spec fn whole(pick: Pick) -> (Int, Int, Int, Int) {
 // A customer can't say which bag a missing unit should have been in. So it's taken from the sealed
 // bags first, and from the bags that were opened on the way only when no other could have held it.
 pub fn find_missing(all: [Packed], received: Size) -> List<Loss> {
+  // Each is of units that the customer is still paying for.
   claim every loss in result {
-    any packed in all { is_from(loss, packed) }
+    any packed in all { is_from(loss, packed) and loss.units <= units_left(packed) }
   }
 
   // Afterward the customer pays for just what they have, so the same count again finds nothing.
@@ -166,7 +182,8 @@ pub fn find_missing(all: [Packed], received: Size) -> List<Loss> {
 fn missing_at(all: [Packed], step: Step, received: Size, later: Int) -> List<Loss> {
   require later >= 0
   claim every loss in result {
-    loss.step == step and any packed in all { is_from(loss, packed) }
+    loss.step == step
+      and any packed in all { is_from(loss, packed) and loss.units <= units_left(packed) }
   }
 
   claim every loss in result { loss.is_certain == (received == 0 or later == 0) }
@@ -194,7 +211,10 @@ fn standing_at(all: [Packed], step: Step) -> Int {
   all.sum(packed => if packed.bag.step_of_loss() == step { packed.standing() } else { 0 })
 }
 
-spec fn units_left(packed: Packed) -> Int { packed.pick.quantity - packed.made_good }
+spec fn units_left(packed: Packed) -> Int {
+  max(packed.pick.quantity - packed.pick.excess - packed.made_good, 0)
+}
+
 spec fn units_of(losses: [Loss]) -> Int { losses.sum(loss => loss.units) }
 
 spec fn left_at(all: [Packed], step: Step) -> Int {

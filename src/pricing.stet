@@ -20,9 +20,13 @@ pub data Pick {
   quantity: Quantity,
   amount: Positive,
   charge_cents: Cents,
-}
+  excess: Int = 0,  // grams beyond what the line is charged for
+} where 0 <= excess <= quantity and (excess < quantity or charge_cents == 0)
 
 pub Pick is Row
+
+// The part of its quantity that the charge is for.
+pub fn Pick.billed(self) -> Int { @quantity - @excess }
 
 pub type Refusal = substitutes_refused | excluded | other_measure | more_than_ordered
 
@@ -78,11 +82,7 @@ pub fn price(line: Line, exclusions: Exclusions, offers: [Offer]) -> List<Pick> 
   }
 
   // The ordered product's weight is always recorded, whatever it is and however it's bagged.
-  claim if every offer in offers {
-    offer.product.id == line.product_id and offer.product.is_weighed
-  } {
-    succeeds
-  }
+  claim if are_weighed_as_ordered(line, offers) { succeeds }
 
   // Acceptable goods are never refused if they fit in the line.
   claim if offers.sum(offer => offered_amount(offer)) <= line.amount
@@ -93,6 +93,18 @@ pub fn price(line: Line, exclusions: Exclusions, offers: [Offer]) -> List<Pick> 
   // The ordered product costs what it actually weighs or counts, up to the line's limit.
   claim if succeeds and every offer in offers { offer.product.id == line.product_id } {
     charged(result) == worth(line, min(picked(result), line.billable_amount))
+  }
+
+  // Its weight beyond that limit is set apart as excess, and nothing else is.
+  claim if succeeds and are_weighed_as_ordered(line, offers) {
+    result.sum(pick => pick.excess) == max(picked(result) - line.billable_amount, 0)
+  }
+
+  claim if succeeds {
+    every pick in result {
+      pick.excess == 0
+        or (is_weighed_as_ordered(line, pick.product) and picked(result) > line.amount)
+    }
   }
 
   claim if succeeds and line.substitution is :refuse {
@@ -136,6 +148,8 @@ pub fn price(line: Line, exclusions: Exclusions, offers: [Offer]) -> List<Pick> 
     amount = offer.amount()
     covered_after = min(covered + amount, limit)
     fair_cents = line.value_between(covered, covered_after)
+    has_limit = product.is_weighed and not is_substitute(line, product)
+    excess = if has_limit { covered + amount - covered_after } else { 0 }
     covered = covered_after
     picks.push(Pick {
       line: line.number,
@@ -145,6 +159,7 @@ pub fn price(line: Line, exclusions: Exclusions, offers: [Offer]) -> List<Pick> 
       quantity: offer.quantity,
       amount,
       charge_cents: charge_for(line, offer, fair_cents),
+      excess,
     })
   }
 
@@ -218,6 +233,14 @@ spec fn shelf_price(offer: Offer) -> Int {
 
 spec fn are_matched(line: Line, offers: [Offer]) -> Bool {
   every offer in offers { offer.product.id == line.product_id or offer.match_price }
+}
+
+spec fn are_weighed_as_ordered(line: Line, offers: [Offer]) -> Bool {
+  every offer in offers { is_weighed_as_ordered(line, offer.product) }
+}
+
+spec fn is_weighed_as_ordered(line: Line, product: Product) -> Bool {
+  product.id == line.product_id and product.is_weighed
 }
 
 spec fn offered_amount(offer: Offer) -> Int {

@@ -37,7 +37,8 @@ pub fn add_lines(edit tx: Tx, opened: Opened, new: [Line]) {
 // Each pick has its product as the catalog now describes it.
 fn picks(opened: Opened) -> sql.Rows<Pick> {
   """
-    select pick.line, pick.number, pick.bag, pick.quantity, pick.amount, pick.charge_cents, product.*
+    select pick.line, pick.number, pick.bag, pick.quantity, pick.amount, pick.charge_cents,
+      pick.excess, product.*
     from {opened.picks()} join {access.products()} on product.id = pick.product_id
     """
 }
@@ -91,6 +92,7 @@ data PickRow is Row {
   quantity: Int,
   amount: Int,
   charge_cents: Int,
+  excess: Int,
 }
 
 pub fn save_picks(edit tx: Tx, opened: Opened, picked: PickedLine) {
@@ -110,6 +112,7 @@ pub fn save_picks(edit tx: Tx, opened: Opened, picked: PickedLine) {
       quantity: pick.quantity,
       amount: pick.amount,
       charge_cents: pick.charge_cents,
+      excess: pick.excess,
     }),
   )
 }
