@@ -428,6 +428,26 @@ test "packing that races with an exclusion or a new ingredient either succeeds o
   })
 }
 
+test "a substitute isn't packed if it's given an excluded brand while packing is under way" {
+  with_server(() => {
+    job = Job([(milk, 1)])
+    exclude_brands(job.customer, ["Lowicz"])
+    _ = job.pick(1, [(1, nut_milk, 1)])
+    (packed, seen_after) = simulate(
+      only: [],
+      () => tasks.all(
+        () => job.pack(),
+        () => {
+          expect admin().patch("/products/{nut_milk}", `{"brand":"Łowicz"}`).status() == 204
+          job.customer.get(job.path).text_at("status")
+        },
+      ),
+    )
+
+    if seen_after == "picking" { expect packed.status() == 409 }
+  })
+}
+
 // ## Excluded brands
 
 test "an excluded brand is refused at the pick, however either side wrote it" {
