@@ -404,47 +404,41 @@ test "the database refuses to slip a substitute into an order that's packed" {
   })
 }
 
-test "packing that races with an exclusion or a new ingredient either succeeds or is refused" {
+test "whatever comes to exclude a substitute counts if it's saved before the order is packed" {
+  set_time_limit(5m)
   with_server(() => {
     job = Job([(milk, 1)])
-    set_preferences(job.customer, "allow", `{"ingredients":["soy"]}`)
+    set_preferences(job.customer, "allow", `{"ingredients":["soy"],"brands":["Elan","Lowicz"]}`)
     _ = job.pick(1, [(1, small_milk, 2)])
-    change = each("ingredient", "exclusion")
-    statuses = simulate(only: [], () => tasks.map_index(2, i => {
-      if i == 0 { return job.pack().status() }
-      if change == "ingredient" {
-        return admin().patch("/products/{small_milk}", `{"contains":["soy"]}`).status()
-      }
 
-      job.customer.put("/preferences", `{"substitution":"allow","exclusions":{"product_ids":[2]}}`)
-        .status()
-    }))
+    // The database's own rule knows the first of these brands, and not the second.
+    (caller, method, path, body) = each(
+      (admin(), "PATCH", "/products/{small_milk}", `{"contains":["soy"]}`),
+      (admin(), "PATCH", "/products/{small_milk}", `{"brand":"Élan"}`),
+      (admin(), "PATCH", "/products/{small_milk}", `{"brand":"Łowicz"}`),
+      (
+        job.customer,
+        "PUT",
+        "/preferences",
+        `{"substitution":"allow","exclusions":{"product_ids":[2]}}`,
+      ),
+    )
 
-    expect (statuses[0], statuses[1], job.customer.get(job.path).text_at("status")) is (
-      200,
-      204,
-      "packed",
-    ) | (409, 204, "picking")
-  })
-}
-
-test "a substitute isn't packed if it's given an excluded brand while packing is under way" {
-  with_server(() => {
-    job = Job([(milk, 1)])
-    exclude_brands(job.customer, ["Lowicz"])
-    _ = job.pick(1, [(1, nut_milk, 1)])
-    (packed, seen_after) = simulate(
+    (packed, once_saved) = simulate(
       only: [],
       () => tasks.all(
         () => job.pack(),
         () => {
-          expect admin().patch("/products/{nut_milk}", `{"brand":"Łowicz"}`).status() == 204
+          expect caller.call(method, path, body).status() == 204
           job.customer.get(job.path).text_at("status")
         },
       ),
     )
 
-    if seen_after == "picking" { expect packed.status() == 409 }
+    at_last = job.customer.get(job.path).text_at("status")
+    expect (once_saved, packed.status(), at_last) is ("packed", 200, "packed")
+      | ("picking", 409, "picking")
+    if packed.status() == 409 { expect packed.text_at("code") == "excluded" }
   })
 }
 
