@@ -88,7 +88,7 @@ These hold of the functions that decide, for all inputs on which they return.
 
 These hold of the routes.
 - **Who may write** (src/access.stet). No route, including one that's added later, can write to an order or its records without having locked or just created it. Only its customer can answer for a substitute, and saving picks clears the answer. Only its own picker records picks and packs them, and only while it's being picked. A rider can only collect a packed order, which makes it theirs, and hand over their own. An agent can close it, which may discard picks or record bags. Only its customer or an agent can complain. Its status only moves forward, and its customer never changes. These go by the order as it was when it was locked, and by the table that's written, not its columns. They trust src/access.stet to take the lock, and to hand out no other way to write.
-- **Saving what was decided.** The route that packs checks the picks that it read, against exclusions that it read after locking the customer, before it saves the order as packed. Settling hands on the losses that it found to be saved as refunds, before it saves the order as settled. Carrying out a complaint's plan hands on each of its losses with the remedy that it was given, and the redelivery's lines.
+- **Saving what was decided.** The route that packs checks the picks that it read after locking the substitutes, against exclusions that it read after locking the customer, before it saves the order as packed. Settling hands on the losses that it found to be saved as refunds, before it saves the order as settled. Carrying out a complaint's plan hands on each of its losses with the remedy that it was given, and the redelivery's lines.
 
 ### Checked as it runs
 - **Who may see.** Each order that's opened or listed is tested against the caller, on every call, apart from the SQL that found it. It's proved that no order passes that test for another customer, or for another picker or rider unless it's waiting for one. The compiler lets no module but src/access.stet reach an order's records without an order that has passed.

@@ -293,6 +293,16 @@ pub fn Opened.save(self, edit tx: Tx, changed: Order) -> Opened {
 
 pub fn Opened.lock_customer(self, edit tx: Tx) { lock_customer(edit tx, @order.customer_id) }
 
+// Until the commit, an admin can't change the products that stand in for those that were ordered.
+pub fn Opened.lock_substitutes(self, edit tx: Tx) {
+  ids = tx.all<Int>("""
+    select distinct pick.product_id from {@lines()} join {@picks()} on pick.line = line.number
+    where pick.product_id <> line.product_id
+    """)
+
+  _ = tx.all<Int>("select id from {Products.rows()} where id = any({ids}) for share")
+}
+
 // The customer's exclusions as they are now, which may be newer than the order.
 pub fn Opened.exclusions(self, edit tx: Tx) -> Exclusions {
   row.required(

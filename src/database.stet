@@ -208,7 +208,7 @@ pub Migrations is db.Schema {
     ).ignorable(),
     db_rules.drop("dearer_substitute_is_approved").ignorable(),
     // This is only checked as picking ends, since an exclusion that's added later comes too late.
-    // It has a message because an admin may change a product while its order is being packed.
+    // It has a message for a program that packs without locking the products.
     //
     // SQL can't work out brands.key, and mustn't refuse what that allows. So it only simplifies a
     // brand that comes to a-z and 0-9 without Western European accents and common punctuation.
