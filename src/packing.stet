@@ -39,6 +39,15 @@ pub fn pack(all: [PickedLine], exclusions: Exclusions) -> List<BagNumber> {
     is_safe(picked, exclusions) and picked.approval() is :not_needed | :approved
   }
 
+  // A rider is given every bag that has something in it, and no other.
+  claim if succeeds {
+    every number: BagNumber {
+      result.has(number) == any picked in all {
+        any pick in picked.picks { pick.bag == number }
+      }
+    }
+  }
+
   screen = Screen(exclusions)
   for picked in all {
     if reason_to_hold(picked, screen) is some(reason) {
