@@ -1,7 +1,11 @@
 # Notes
 
 ## Open questions
-None.
+1. **Should a declined substitute be asked about again once its price is matched?** Under `allow`, declining a dearer one is taken to be about the price, so it goes without asking if the picker then matches it. Instead, every decline could hold until the customer approves.
+2. **Should a complaint's blame be split when only some of it is in doubt?** If 10 units were in a sealed bag and 1 in an opened one, and 1 arrived, all 10 missing ones are `unknown`, though at least 9 were lost in packing. Instead, 9 could be the picker's and 1 `unknown`.
+3. **Should anyone confirm a bag that wasn't collected or handed over?** Any rider can collect a packed order with no bags, which refunds it all and blames the shop. An agent who closes a collected order blames the rider for each bag that isn't listed. Instead, the picker could countersign a collection, and a closed order's blame could be `unknown`.
+4. **Is it all right that order ids show how many orders others place?** They're counted up across all customers. Instead, they could be random, and lists would be paged by time.
+5. **Should each caller have a rate limit?** There's none, and each write's `Idempotency-Key` is kept for a day, so one account can use as much disk as it can send. Instead, the service or a proxy in front of it could cap each account's requests.
 
 ## Rules that must always hold
 1. I'm never sent a substitute that I've excluded. For a brand, that holds however either of us wrote its case, accents, spaces or punctuation. Approval never overrides an exclusion.
@@ -37,3 +41,4 @@ None.
 - A rider's records can't be corrected once they're sent, and a complaint can't be withdrawn.
 - A product that's out of stock can't be ordered. A product's size and measure never change.
 - An order has up to 200 lines, each for a different product, with up to 20 picks each, in bags numbered 1 to 100. A quantity or a size is at most 100,000, and a price 1,000,000 cents. A customer can have 100 orders open, and can't add a complaint to an order that has 100. They can exclude 100 brands and 1,000 products.
+- A request's body is at most 64 KiB, which the longest exclusions can exceed if they're sent as `\u` escapes.
