@@ -1,11 +1,7 @@
 # Notes
 
 ## Open questions
-1. **Should a declined substitute be asked about again once its price is matched?** Under `allow`, declining a dearer one is taken to be about the price, so it goes without asking if the picker then matches it. Instead, every decline could hold until the customer approves.
-2. **Should a complaint's blame be split when only some of it is in doubt?** If 10 units were in a sealed bag and 1 in an opened one, and 1 arrived, all 10 missing ones are `unknown`, though at least 9 were lost in packing. Instead, 9 could be the picker's and 1 `unknown`.
-3. **Should anyone confirm a bag that wasn't collected or handed over?** Any rider can collect a packed order with no bags, which refunds it all and blames the shop. An agent who closes a collected order blames the rider for each bag that isn't listed. Instead, the picker could countersign a collection, and a closed order's blame could be `unknown`.
-4. **Is it all right that order ids show how many orders others place?** They're counted up across all customers. Instead, they could be random, and lists would be paged by time.
-5. **Should each caller have a rate limit?** There's none, and each write's `Idempotency-Key` is kept for a day, so one account can use as much disk as it can send. Instead, the service or a proxy in front of it could cap each account's requests.
+None.
 
 ## Rules that must always hold
 1. I'm never sent a substitute that I've excluded. For a brand, that holds however either of us wrote its case, accents, spaces or punctuation. Approval never overrides an exclusion.
@@ -14,6 +10,9 @@
 4. Each missing unit is refunded or redelivered once, and I never get back more than I was charged for it.
 5. I don't pay for what wasn't picked, or for a bag that wasn't handed over.
 6. No other customer can see or change my order, and only its own picker and rider write their records.
+7. A substitute that I've declined on a line is never packed for that line unless I then approve it.
+8. A complaint names the picker, the shop or the rider for exactly the units that must have gone missing at their step.
+9. A rider is never blamed for a bag just because an agent closed the order without it.
 
 ## Other rules
 - A new customer is asked about every substitute, until they choose otherwise.
@@ -22,7 +21,7 @@
 - A substitute has to have the line's measure. Pieces aren't converted to grams.
 - A substitute costs more if the line then costs more than the same amount of the ordered product, counting no more than was ordered. So less for the same money needs approval, and so does a larger, dearer package. So does any one pick that costs a whole cent more than the same amount of the ordered product, even if a cheaper pick makes up for it.
 - A customer can decline any substitute, or change their answer, until the order is packed. An unanswered question never expires: the picker matches the price, picks something else or leaves the line short. Under `ask`, even a matched price needs an answer.
-- A product that was declined on a line is asked about again whenever it's picked for that line, whatever its bag, amount or price. But if the line cost more when it was declined, the decline is taken to be about the price, and isn't remembered.
+- If a line's picks change while they stand declined, each of their substitutes is remembered, whatever the line cost. It's asked about whenever it's picked for that line again, whatever its bag, amount or price, and even if it was approved in between. A question that was never answered is no decline, and nor is an answer that was changed to `approved` before the picks changed.
 - A line may be overshot, but its picks are refused if it's full without one of their packages, or without all of a weighed substitute. Substitutes don't count against the ordered product.
 - A substitute is priced and matched pick by pick, so what it costs can depend on how it's listed and bagged.
 - Weight beyond a tenth over the order is recorded, and is free. A line with a substitute, or a redelivery, has no such leeway: the ordered product is charged only up to the ordered amount.
@@ -30,10 +29,13 @@
 - A fraction of a cent is dropped from a charge or a refund. Refunds of all of a pick's units add up to its charge.
 - A unit of weighed goods is a gram, so a short weight can be complained about.
 - A seal is the rider's word, at the shop and at the door. Nobody countersigns.
+- A rider has to collect at least one bag. Collecting none gets 409 `no_bags`, after any other refusal, and the order stays packed for any rider. They may hand over none.
+- When an agent closes an order, a bag that was collected sealed and isn't listed is refunded at the step `transit`, and `blamed` is `unknown`. If the rider leaves it out of their own hand-over, it's theirs.
 - A customer's count is believed. A complaint is decided at once, with no deadline and no test for fraud.
 - The service moves no money. It works out the bill and its refunds, in one currency and from one catalog, with no tax or delivery fee.
 - What wasn't picked isn't charged for, and a bag that wasn't handed over is refunded when the order is settled. A complaint about either is explained, but gets no second remedy and no redelivery.
-- If a missing unit could have been in bags with different histories, it's put down to the earliest step, and `blamed` is `unknown`. That goes for all that the complaint puts down to that step, even if some of it can only have been lost there.
+- If a missing unit could have been in bags with different histories, it's put down to the earliest step. A step's party is named for the product's units in that step's bags that were charged for and not yet refunded or redelivered, less `received`. Those are taken first, and the step's other missing units are `unknown`. A pick with both kinds shows two shortfalls, the named one first, whose cents are shared out as for successive losses.
+- How blame is given never changes the size of a bill, a refund or a redelivery. A recorded shortfall keeps its blame, so a count that's lowered over several complaints can leave more units `unknown` than one complaint would.
 - A customer who wants a redelivery gets one, unless the item was a substitute, is out of stock, or is missing from a redelivery. Those are refunded.
 - A redelivery is a new order that takes no substitutes. Its goods stay on the first bill, so its own comes to zero, or is negative by what it lacked.
 - Order ids are counted up across all customers. So a customer can tell from their own ids how many orders others have placed, but not whose they are or what's in them.
