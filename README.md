@@ -9,7 +9,7 @@ It needs Postgres 14 or later. This builds it, and serves it at http://127.0.0.1
     export ADMIN_TOKEN=choose-a-long-secret
     kit/bin/with-database tmp/main &
 
-In production, set DATABASE_URL, and HOST, PORT and HOSTS (the names that it answers to) as needed. It creates its tables when it starts, and several copies can share them.
+In production, set DATABASE_URL, and HOST, PORT and HOSTS (the names that it answers to) as needed. It creates its tables when it starts, and several copies can share them. It has no rate limits, which are left to a proxy in front of it.
 
 On an empty database, this takes an order from the shelf to a complaint:
 
