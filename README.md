@@ -80,7 +80,7 @@ Two brands are the same if they have the same letters and digits in the same ord
 ## What's proved, and what's tested
 ### Proved
 These hold of the functions that decide, for all inputs on which they return.
-- **Substitutes** (src/packing.stet). The check at packing passes only if no substitute breaks the exclusions, and each line with a substitute is approved or costs no more than the same amount of the ordered product, up to the amount that was ordered. Without approval, no one pick of it is a whole cent dearer either. An order that's safe and agreed always passes, and the bags to be sealed are just those that hold a pick. An answer is dropped when the picks or their prices change, and can't be given to an earlier revision. But a substitute that was declined when it cost no more is remembered, and doesn't pass again without approval. A brand breaks an exclusion if the two have the same key (src/brands.stet), as they always do if the Unicode library's name key, which ignores case and is trusted, is the same. That the key also ignores accents, spaces, punctuation and symbols, and tells other brands apart, is only tested.
+- **Substitutes** (src/packing.stet). The check at packing passes only if no substitute breaks the exclusions, and each line with a substitute is approved or costs no more than the same amount of the ordered product, up to the amount that was ordered. Without approval, no one pick of it is a whole cent dearer either. An order that's safe and agreed always passes, and the bags to be sealed are just those that hold a pick. An answer is dropped when the picks or their prices change, and can't be given to an earlier revision. But if the picks stood declined, each of their substitutes is remembered, whatever it cost, and doesn't pass on that line again without approval. A brand breaks an exclusion if the two have the same key (src/brands.stet), as they always do if the Unicode library's name key, which ignores case and is trusted, is the same. That the key also ignores accents, spaces, punctuation and symbols, and tells other brands apart, is only tested.
 - **Prices** (src/pricing.stet). The picks have the goods and the bags that the picker gave. A line with no substitute costs its actual amount at the ordered price, however it's split between bags, up to the ordered amount or, if it's weighed, a tenth more. Any weight beyond that is recorded as free. A substitute costs its shelf price, or if it's price-matched, the ordered price of what it stands in for if that's less. A redelivery's line can't cost more than was paid for it. Acceptable goods that fit in the line are never refused, and nor is any weight of the ordered product alone. A spare package always is, wherever it's listed. That a substitute may overshoot, and that a spare weighed one is refused, is only tested.
 - **Blame** (src/bags.stet, src/losses.stet). A loss is at the step that its own bag's seals give, so one from a bag that was delivered sealed is never the rider's. It's certain unless some of the product arrived and a later step still had units of it that the customer was paying for. A complaint never names the picker, the shop or the rider for more units than must have gone missing at their step.
 - **Making good** (src/losses.stet, src/remedies.stet, src/bills.stet). Settling refunds every unit and cent of the undelivered bags, including free items. A complaint finds exactly the units of a product that were charged for, are missing and aren't yet made good, each at its share of the charge, and gives each loss one remedy. That's a redelivery just when one is wanted, the item is the ordered product and in stock, and the order isn't a redelivery itself. A redelivery has one line for each product, with just the units and cents that were lost. The bill's total is the picks, less the refunds and anything prepaid, and each of its lines has that line's own figures.

@@ -217,7 +217,35 @@ test "an approval is for the picks that the customer saw" {
     expect job.answer(1, 2, "declined").text_at("approval") == "declined"
 
     matched = job.pick(1, [(1, fancy_milk, 2)], match_price: true)
-    expect matched.text_at("approval") == "not_needed" and matched.int_at("charge_cents") == 300
+    expect matched.text_at("approval") == "pending" and matched.int_at("charge_cents") == 300
+  })
+}
+
+test "a declined substitute isn't packed by matching its price" {
+  with_server(() => {
+    job = Job([(milk, 1)])
+    _ = (job.pick(1, [(1, fancy_milk, 1)]), job.answer(1, 1, "declined"))
+    matched = job.pick(1, [(1, fancy_milk, 1)], match_price: true)
+    expect matched.int_at("charge_cents") == 150 and matched.text_at("approval") == "pending"
+
+    held = job.pack()
+    expect held.status() == 409 and held.text_at("code") == "awaiting_approval"
+    expect job.answer(1, 2, "approved").status() == 200 and job.pack().text_at("status") == "packed"
+  })
+}
+
+test "a question that wasn't answered is no decline, and nor is one that was approved in the end" {
+  with_server(() => {
+    job = Job([(milk, 1)])
+    _ = job.pick(1, [(1, fancy_milk, 1)])
+    is_answered = each(false, true)
+    if is_answered {
+      for answer in ["declined", "approved"] { expect job.answer(1, 1, answer).status() == 200 }
+    }
+
+    matched = job.pick(1, [(1, fancy_milk, 1)], match_price: true)
+    expect matched.int_at("charge_cents") == 150 and matched.text_at("approval") == "not_needed"
+    expect job.pack().text_at("status") == "packed"
   })
 }
 

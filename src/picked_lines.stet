@@ -83,14 +83,14 @@ pub fn PickedLine.replace_picks(edit self, picks: List<Pick>) {
   // An answer never carries over to other goods, or to another price.
   claim if picks != old @picks { @answer is none and @revision > old @revision }
 
-  // But a decline is remembered, unless it may have been about the price. None is ever forgotten.
+  // But a decline is remembered, whatever the line cost. None is ever forgotten.
   claim every id: Int {
     @declined_ids.has(id)
       == ((old @declined_ids).has(id) or (picks != old @picks and turns_down(old self, id)))
   }
 
   if picks == @picks { return }
-  if @answer == :declined and not @costs_more() {
+  if @answer == :declined {
     for pick in @picks {
       if pricing.is_substitute(@line, pick.product) { @declined_ids.push_unique(pick.product.id) }
     }
@@ -103,7 +103,6 @@ pub fn PickedLine.replace_picks(edit self, picks: List<Pick>) {
 
 spec fn turns_down(each: PickedLine, id: Int) -> Bool {
   each.answer == :declined
-    and not is_dearer(each)
     and id != each.line.product_id
     and any pick in each.picks { pick.product.id == id }
 }

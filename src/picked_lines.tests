@@ -97,8 +97,7 @@ test "whatever is picked and answered, a line is packed just if the customer is 
       :pick(taken) => {
         picks = pricing.price(line, Exclusions {}, taken.map(each => each.offer()))
         if picks != current.picks {
-          // If price can't have been the reason, then it was the goods.
-          if said == :declined and not is_dear(basket) { unwanted.extend(substitutes_in(basket)) }
+          if said == :declined { unwanted.extend(substitutes_in(basket)) }
           said = none
         }
 
