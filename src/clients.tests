@@ -155,6 +155,16 @@ pub fn shortfalls(reply: Reply) -> List<Text> {
   })
 }
 
+// Where each shortfall of packed goods was, as in "1000 in bag 2: transit, rider, 150".
+pub fn shortfalls_by_bag(reply: Reply) -> List<Text> {
+  List.filled_by(Size(reply.int_at("shortfalls.size")), index => {
+    at = "shortfalls.{index}"
+    what = "{reply.int_at("{at}.amount")} in bag {reply.int_at("{at}.bag")}"
+    place = "{reply.text_at("{at}.step")}, {reply.text_at("{at}.blamed")}"
+    "{what}: {place}, {reply.int_at("{at}.cents")}"
+  })
+}
+
 // ## Complaints
 
 data Count is Json { product_id: Int, received: Int }

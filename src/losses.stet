@@ -78,6 +78,27 @@ fn Packed.lose(self, units: Positive, is_certain: Bool) -> Loss {
   }
 }
 
+// Two successive losses, leaving out either if it has no units. The certain one comes first.
+fn Packed.lose_in_parts(self, certain: Int, doubtful: Int) -> List<Loss> {
+  require certain >= 0, doubtful >= 0, certain + doubtful <= @standing()
+  claim every loss in result { is_next_of(loss, self, result) }
+  claim units_of(result) == certain + doubtful
+  claim certain_at(result, @bag.step_of_loss()) == certain and has_certain_first(result)
+
+  // Together they're worth just what one loss of all those units would be.
+  claim result.sum(loss => loss.cents)
+    == worth_of_first(@pick, @made_good + certain + doubtful) - worth_of_first(@pick, @made_good)
+
+  var parts = List<Loss>()
+  if certain > 0 { parts.push(@lose(certain, is_certain: true)) }
+  if doubtful > 0 {
+    rest = Packed { ..self, made_good: @made_good + certain }
+    parts.push(rest.lose(doubtful, is_certain: false))
+  }
+
+  parts
+}
+
 fn value_of_first(pick: Pick, units: Int) -> Cents {
   require units >= 0
   claim result == worth_of_first(pick, units)
@@ -96,16 +117,34 @@ spec fn worth_of_first(pick: Pick, units: Int) -> Int {
 
 // The loss is of units that haven't been made good yet, at their share of the pick's charge, and
 // at its own bag's step. It isn't the rider's if the bag was delivered sealed.
-spec fn is_from(loss: Loss, packed: Packed) -> Bool {
+spec fn is_part_of(loss: Loss, packed: Packed) -> Bool {
   loss.line == packed.pick.line
     and loss.pick == packed.pick.number
-    and loss.units_before == packed.made_good
+    and loss.units_before >= packed.made_good
     and loss.units_before + loss.units <= packed.pick.quantity
     and loss.cents
-      == worth_of_first(packed.pick, packed.made_good + loss.units)
-        - worth_of_first(packed.pick, packed.made_good)
+      == worth_of_first(packed.pick, loss.units_before + loss.units)
+        - worth_of_first(packed.pick, loss.units_before)
     and loss.step == packed.bag.step_of_loss()
     and (loss.step != :transit or packed.bag.delivered != :sealed)
+}
+
+// The loss begins where the pick's earlier losses ended.
+spec fn is_from(loss: Loss, packed: Packed) -> Bool {
+  is_part_of(loss, packed) and loss.units_before == packed.made_good
+}
+
+// The loss is of the next units that the customer is still paying for. If it's in doubt, those may
+// come after a certain loss that was `found` with it.
+spec fn is_next_of(loss: Loss, packed: Packed, found: [Loss]) -> Bool {
+  is_part_of(loss, packed)
+    and loss.units_before + loss.units <= packed.made_good + units_left(packed)
+    and (is_from(loss, packed)
+      or any first in found { is_from(first, packed) and is_doubtful_rest(loss, first) })
+}
+
+spec fn is_doubtful_rest(loss: Loss, first: Loss) -> Bool {
+  first.is_certain and not loss.is_certain and loss.units_before == first.units_before + first.units
 }
 
 // Everything in the bags that weren't handed over. The records show that without a complaint.
@@ -142,10 +181,11 @@ spec fn whole(pick: Pick) -> (Int, Int, Int, Int) {
 //
 // A customer can't say which bag a missing unit should have been in. So it's taken from the sealed
 // bags first, and from the bags that were opened on the way only when no other could have held it.
+// At each step, the units that can only have been lost there come first, and the rest are in doubt.
 pub fn find_missing(all: [Packed], received: Size) -> List<Loss> {
   // Each is of units that the customer is still paying for.
   claim every loss in result {
-    any packed in all { is_from(loss, packed) and loss.units <= units_left(packed) }
+    any packed in all { is_next_of(loss, packed, result) }
   }
 
   // Afterward the customer pays for just what they have, so the same count again finds nothing.
@@ -158,15 +198,18 @@ pub fn find_missing(all: [Packed], received: Size) -> List<Loss> {
   // The rest are put down to the earliest step that could have lost them.
   claim units_at(result, :packing) == min(units_of(result), left_at(all, :packing))
 
-  // A loss is in doubt just when something was received, and a later step could have lost it.
+  // A loss is in doubt only if something was received, and a later step could have lost it.
   claim every loss in result {
-    loss.is_certain == (received == 0 or left_after(all, loss.step) == 0)
+    loss.is_certain or (received > 0 and left_after(all, loss.step) > 0)
   }
 
-  // Nobody is named for more than they must have lost, even if all that arrived came through them.
+  // Each party is named for just what they must have lost, even if all that arrived came through
+  // them. Those units are the first to be taken at their step.
   claim every step: Step {
-    certain_at(result, step) <= max(left_at(all, step) - received, 0)
+    certain_at(result, step) == max(left_at(all, step) - received, 0)
   }
+
+  claim has_certain_first(result)
 
   in_transit = standing_at(all, :transit)
   after_packing = standing_at(all, :collection) + in_transit
@@ -182,23 +225,27 @@ pub fn find_missing(all: [Packed], received: Size) -> List<Loss> {
 fn missing_at(all: [Packed], step: Step, received: Size, later: Int) -> List<Loss> {
   require later >= 0
   claim every loss in result {
-    loss.step == step
-      and any packed in all { is_from(loss, packed) and loss.units <= units_left(packed) }
+    loss.step == step and any packed in all { is_next_of(loss, packed, result) }
   }
 
-  claim every loss in result { loss.is_certain == (received == 0 or later == 0) }
+  claim every loss in result { loss.is_certain or (received > 0 and later > 0) }
   claim units_of(result) == max(left_at(all, step) - max(received - later, 0), 0)
+  claim certain_at(result, step) == max(left_at(all, step) - received, 0)
+  claim has_certain_first(result)
 
-  missing = max(standing_at(all, step) - max(received - later, 0), 0)
-  var losses = List<Loss>(), unplaced = missing
+  standing = standing_at(all, step)
+  missing = max(standing - max(received - later, 0), 0)
+  var losses = List<Loss>(), unplaced = missing, unplaced_certain = max(standing - received, 0)
   for index, packed in all {
     invariant unplaced == max(missing - left_at(all[..index], step), 0)
     invariant units_of(losses) + unplaced == missing
 
-    units = min(unplaced, packed.standing())
-    if packed.bag.step_of_loss() == step and units > 0 {
-      losses.push(packed.lose(units, is_certain: received == 0 or later == 0))
+    if packed.bag.step_of_loss() == step {
+      units = min(unplaced, packed.standing())
+      certain = min(unplaced_certain, units)
+      losses.append(packed.lose_in_parts(certain, doubtful: units - certain))
       unplaced -= units
+      unplaced_certain -= certain
     }
   }
 
@@ -236,4 +283,12 @@ spec fn units_at(losses: [Loss], step: Step) -> Int {
 
 spec fn certain_at(losses: [Loss], step: Step) -> Int {
   losses.sum(loss => if loss.step == step and loss.is_certain { loss.units } else { 0 })
+}
+
+spec fn has_certain_first(losses: [Loss]) -> Bool {
+  every index, loss in losses {
+    every earlier in losses[..index] {
+      if loss.is_certain and earlier.step == loss.step { earlier.is_certain }
+    }
+  }
 }

@@ -45,7 +45,7 @@ test "a missing unit is traced by the seals of its bag" {
 test "a rider is blamed only for what can't have been in a sealed bag" {
   all = [in_bag(1, 2, 200, :sealed, :opened), in_bag(2, 2, 200, :sealed, :sealed)]
   expect found(all, 3) == ["1 in packing, perhaps"]
-  expect found(all, 1) == ["2 in packing, perhaps", "1 in transit"]
+  expect found(all, 1) == ["1 in packing", "1 in packing, perhaps", "1 in transit"]
   expect found(all, 0) == ["2 in packing", "2 in transit"]
 }
 
@@ -116,6 +116,54 @@ test "nobody is named for more than they really lost, though the count is correc
   }
 
   expect really_lost.all((_, unnamed) => unnamed >= 0)
+}
+
+data Unit { step: Step, pick: Int, index: Int, is_certain: Bool = false }
+
+// A slow model, which lines up the units one by one. Those that arrived are taken to be the last.
+fn missing_units(all: [Packed], received: Int) -> List<Unit> {
+  var units = List<Unit>()
+  for step in Step.all {
+    var here = List<Unit>()
+    for packed in all.filter(each => each.bag.step_of_loss() == step) {
+      for index in packed.made_good..packed.pick.quantity {
+        here.push(Unit { step, pick: packed.pick.number, index })
+      }
+    }
+
+    for at, unit in here {
+      units.push(Unit { ..unit, is_certain: at < here.size - received })
+    }
+  }
+
+  for _ in 0..received { _ = units.pop() }
+  units
+}
+
+test "each unit is blamed as in a slow model, and a pick's refund doesn't depend on the blame" (
+  picks: [(Few, u16, Seal, Seal)],
+  counts: [Count],
+) {
+  var all = List<Packed>(), refunded = List.filled(picks.size, 0)
+  for index, (quantity, cents, collected, delivered) in picks {
+    all.push(in_bag(index, quantity, cents, collected, delivered))
+  }
+
+  for received in counts {
+    expected = missing_units(all, received)
+    var units = List<Unit>()
+    for loss in find_missing(all, received) {
+      for index in loss.units_before..loss.units_before + loss.units {
+        units.push(Unit { step: loss.step, pick: loss.pick, index, is_certain: loss.is_certain })
+      }
+
+      all[loss.pick].made_good += loss.units
+      refunded[loss.pick] += loss.cents
+    }
+
+    expect units == expected
+    expect refunded == all.map(each => each.pick.charge_cents * each.made_good / each.pick.quantity)
+  }
 }
 
 type Grams = Int where 1 <= it <= 700

@@ -10,8 +10,8 @@ import server/two_worlds
 import ./brands
 import ./clients {
   Job, add_bar, admin, admin_token, complain, delivered_milk, eggs, exclude_brands, fancy_milk,
-  join, milk, nut_milk, order, pick, seen, set_preferences, shortfalls, small_milk, stock_shelves,
-  tomatoes, try_order,
+  join, milk, nut_milk, order, pick, seen, set_preferences, shortfalls, shortfalls_by_bag,
+  small_milk, stock_shelves, tomatoes, try_order,
 }
 
 with scenarios
@@ -855,6 +855,80 @@ test "whatever fails, a unit that's asked for twice at once is made good once" {
     expect job.ask_again([(milk, 2)]).int_at("shortfalls.size") == 1
     redeliveries = job.customer.get("/orders").int_at("items.size") - 1
     expect (redeliveries, job.bill().int_at("refunded_cents")) is (1, 0) | (0, 150)
+  })
+}
+
+// ## Blame that's partly in doubt
+
+// Ten bottles of milk in a bag that stayed sealed, and one in a bag that was opened on the way.
+fn ten_sealed_and_one_opened() -> Job {
+  job = Job([(milk, 11)])
+  _ = job.pick(1, [(1, milk, 10), (2, milk, 1)])
+  _ = (job.pack(), job.collect([1, 2]), job.hand_over([1], opened: [2]))
+  job
+}
+
+test "the picker is named for what can only have been lost in packing, and the rest is unknown" {
+  with_server(() => {
+    job = ten_sealed_and_one_opened()
+    decided = job.complain([(milk, 1)])
+    expect shortfalls_by_bag(decided)
+      == ["9000 in bag 1: packing, picker, 1350", "1000 in bag 1: packing, unknown, 150"]
+    expect decided.int_at("refund_cents") == 1500 and job.bill().int_at("total_cents") == 150
+
+    expect job.complain([(milk, 1)]).int_at("refund_cents") == 0
+    expect job.trace().json_at("shortfalls") == decided.json_at("shortfalls")
+  })
+}
+
+test "a second complaint splits the blame for what's left, and the first keeps its own" {
+  with_server(() => {
+    job = ten_sealed_and_one_opened()
+    first = job.complain([(milk, 10)])
+    expect shortfalls_by_bag(first) == ["1000 in bag 1: packing, unknown, 150"]
+    expect first.int_at("refund_cents") == 150
+
+    second = job.complain([(milk, 5)])
+    expect shortfalls_by_bag(second) == [
+      "1000 in bag 1: packing, unknown, 150",
+      "4000 in bag 1: packing, picker, 600",
+      "1000 in bag 1: packing, unknown, 150",
+    ]
+    expect second.int_at("refund_cents") == 750 and job.bill().int_at("total_cents") == 750
+  })
+}
+
+test "blame is split at each step, and all of the units are redelivered on one line" {
+  with_server(() => {
+    job = Job([(milk, 9)])
+    _ = (job.pick(1, [(1, milk, 3), (2, milk, 3), (3, milk, 3)]), job.pack())
+    _ = (job.collect([1, 3], opened: [2]), job.hand_over([1], opened: [2, 3]))
+    decided = job.ask_again([(milk, 2)])
+    expect shortfalls_by_bag(decided) == [
+      "1000 in bag 1: packing, picker, 150",
+      "2000 in bag 1: packing, unknown, 300",
+      "1000 in bag 2: collection, shop, 150",
+      "2000 in bag 2: collection, unknown, 300",
+      "1000 in bag 3: transit, rider, 150",
+    ]
+
+    again = job.customer.get("/orders/{decided.int_at("redelivery_id")}")
+    expect again.int_at("lines.size") == 1 and again.int_at("lines.0.quantity") == 7
+    expect again.int_at("lines.0.price_cents") == 1050 and job.bill().int_at("total_cents") == 1350
+  })
+}
+
+test "blame for weighed goods is split by the gram, leaving out the weight that was free" {
+  with_server(() => {
+    job = Job([(tomatoes, 500)])
+    picked = job.pick(1, [(2, tomatoes, 100), (1, tomatoes, 900)])
+    expect picked.int_at("picks.1.charge_cents") == 135  // for 450 g
+    _ = (job.pack(), job.collect([1, 2]), job.hand_over([1], opened: [2]))
+    expect shortfalls_by_bag(job.complain([(tomatoes, 75)])) == [
+      "25 in bag 2: transit, rider, 7",
+      "375 in bag 1: packing, picker, 112",
+      "75 in bag 1: packing, unknown, 23",
+    ]
   })
 }
 
