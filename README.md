@@ -53,7 +53,7 @@ Money is in cents. A `quantity` counts packages, or grams of a product that `is_
 | picker | `PUT /orders/:id/lines/:number/picks` | Replaces the line's picks. With `"match_price":true`, the shop bears a substitute's extra cost |
 | customer | `POST /orders/:id/lines/:number/answer` | `approved` or `declined`, for the line's `revision` |
 | picker | `POST /orders/:id/pack` | Seals the bags, unless a substitute is excluded, declined or waiting for approval |
-| rider | `POST /orders/:id/collect`, `POST /orders/:id/hand-over` | Lists each bag as `sealed` or `opened`. Handing over settles the order |
+| rider | `POST /orders/:id/collect`, `POST /orders/:id/hand-over` | Lists each bag as `sealed` or `opened`. At least one has to be collected. Handing over settles the order |
 | agent | `POST /orders/:id/close` | Settles an order that has stalled. `bags` lists any that arrived, as for a hand-over |
 | customer, agent | `GET /orders/:id/bill` | |
 | customer, agent | `POST` and `GET /orders/:id/complaints`, `GET /orders/:id/complaints/:number` | Says what quantity of each product was `received` in this delivery, and `wants` a `refund` or a `redelivery` |

@@ -41,7 +41,14 @@ fn Seen.seals(self, expected: [Bag]) -> Map<Int, Seal> {
 }
 
 fn collect(rider: Rider, edit tx: Tx, id: Int, seen: Seen) -> OrderView {
+  // Nobody takes an order from the other riders without taking a bag.
+  claim before access.Opened.save(_, _, _) { seen.bags.size > 0 }
+
   opened = access.lock_order(edit tx, rider.user, id, :packed)
+  if seen.bags.is_empty() {
+    fail error.conflict("At least one bag has to be collected.", code: "no_bags")
+  }
+
   for number, seal in seen.seals(records.bags(edit tx, opened)) {
     tx.must_change("update {opened.writable_bags()} set collected = {seal} where number = {number}")
   }

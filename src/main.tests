@@ -616,6 +616,24 @@ test "a rider can only collect bags that were packed, and hand over those that t
   })
 }
 
+test "collecting no bags is refused, and leaves the order for any rider" {
+  with_server(() => {
+    job = Job([(milk, 2)])
+    _ = job.pick(1, [(1, milk, 2)])
+    expect job.collect([]).status() == 404
+    _ = job.pack()
+
+    refused = job.collect([])
+    expect refused.status() == 409 and refused.text_at("code") == "no_bags"
+    expect job.customer.get(job.path).text_at("status") == "packed"
+
+    other = Job { ..job, rider: join("ray", "rider") }
+    expect other.collect([1]).text_at("status") == "collected"
+    expect job.collect([]).status() == 404 and other.collect([]).text_at("code") == "wrong_status"
+    expect other.hand_over([]).text_at("status") == "settled"
+  })
+}
+
 test "when two riders collect an order at once, only one gets it" {
   with_server(() => {
     job = Job([(milk, 1)])

@@ -16,7 +16,7 @@ PORTS = [int(os.environ["PORT"]), int(os.environ["PORT"]) + 1]
 slowest = collections.defaultdict(float)
 
 
-def call(token, method, path, body=None):
+def call(token, method, path, body=None, refused_with=None):
     request = urllib.request.Request(
         f"http://127.0.0.1:{random.choice(PORTS)}{path}",
         None if body is None else json.dumps(body).encode(),
@@ -28,6 +28,8 @@ def call(token, method, path, body=None):
         with urllib.request.urlopen(request, timeout=60) as reply:
             text = reply.read()
     except urllib.error.HTTPError as e:
+        if e.code == refused_with:
+            return json.load(e)
         raise AssertionError(f"{method} {path}: {e.code} {e.read()}") from None
     route = method + " " + "/".join("N" if part.isdigit() else part for part in path.split("/"))
     slowest[route] = max(slowest[route], time.monotonic() - started)
@@ -111,8 +113,12 @@ def random_order(seed, prices):
             seal = lambda: rng.choice(["sealed", "sealed", "opened"])
             collected = {bag: seal() for bag in bags if rng.random() < 0.9}
             delivered = {bag: seal() for bag in collected if rng.random() < 0.9}
-            call(rider, "POST", f"{path}/collect", seen(collected))
-            call(rider, "POST", f"{path}/hand-over", seen(delivered))
+            if collected:
+                call(rider, "POST", f"{path}/collect", seen(collected))
+                call(rider, "POST", f"{path}/hand-over", seen(delivered))
+            else:
+                assert call(rider, "POST", f"{path}/collect", seen({}), refused_with=409)["code"] == "no_bags"
+                call(agent, "POST", f"{path}/close", seen({}))
 
         received = {line["product_id"]: 0 for line in order["lines"]}
         riders_fault = collections.Counter()
