@@ -66,7 +66,8 @@ A list takes `limit`, and `after` with the last page's `next`. A write can be re
 | Weren't picked, or were substituted | `picking` | `shop` |
 | Are missing from a bag that stayed sealed | `packing` | `picker` |
 | Were in a bag that was left at the shop, or was open when it was collected | `collection` | `shop` |
-| Were in a bag that was collected sealed, and then opened or not handed over | `transit` | `rider` |
+| Were in a bag that was collected sealed, and then opened or left out of the rider's hand-over | `transit` | `rider` |
+| Were in a bag that was collected sealed, and isn't listed by the agent who closes the order | `transit` | `unknown` |
 
 ## When two brands are the same
 Two brands are the same if they have the same letters and digits in the same order, whatever their case, accents, spaces, punctuation and symbols. So excluding "Nestle" keeps out "Nestlé" and "NESTLÉ®", and "cocacola" keeps out "Coca-Cola". That's checked at the pick and again at packing. Brands are stored and shown as they were typed.

@@ -233,6 +233,8 @@ pub proof fn opened_orders_are_kept_apart(opened: Opened) {
   claim is_kept_apart(opened.user, opened.order)
 }
 
+pub fn Opened.is_by_agent(self) -> Bool { @user.role is :agent }
+
 pub fn read_order(edit tx: Tx, user: User, id: Int) -> Opened {
   Opened { user, order: error.found(tx.find<Order>(orders_of(user), id)), is_locked: false }
 }

@@ -148,16 +148,22 @@ spec fn is_doubtful_rest(loss: Loss, first: Loss) -> Bool {
 }
 
 // Everything in the bags that weren't handed over. The records show that without a complaint.
-pub fn undelivered(all: [Packed]) -> List<Loss> {
+//
+// If an agent closed the order, nobody recorded what became of a bag that the rider had sealed. It
+// may have been delivered that way.
+pub fn undelivered(all: [Packed], is_closed_by_agent: Bool) -> List<Loss> {
   require all.all(packed => packed.made_good == 0)
   claim every loss in result {
     any packed in all { is_from(loss, packed) and packed.bag.delivered is none }
   }
 
-  // Each such pick is lost once and in full, even if it was free. There's no doubt about its bag.
+  // Each such pick is lost once and in full, even if it was free.
   claim result.map(loss => (loss.line, loss.pick, Int(loss.units), Int(loss.cents)))
     == all.filter(packed => packed.bag.delivered is none).map(packed => whole(packed.pick))
-  claim every loss in result { loss.is_certain }
+
+  claim every loss in result {
+    loss.is_certain != (is_closed_by_agent and loss.step.party is :rider)
+  }
 
   claim result.sum(loss => loss.cents)
     == all.sum(packed => if packed.bag.delivered is none { packed.pick.charge_cents } else { 0 })
@@ -165,7 +171,8 @@ pub fn undelivered(all: [Packed]) -> List<Loss> {
   var losses = List<Loss>()
   for packed in all {
     if packed.bag.delivered is none {
-      losses.push(packed.lose(packed.pick.quantity, is_certain: true))
+      is_in_doubt = is_closed_by_agent and packed.bag.step_of_loss() is :transit
+      losses.push(packed.lose(packed.pick.quantity, is_certain: not is_in_doubt))
     }
   }
 

@@ -52,7 +52,7 @@ test "a rider is blamed only for what can't have been in a sealed bag" {
 test "a free item in a bag that didn't arrive is recorded, so it can't be complained about too" {
   var free = in_bag(1, 3, 0, :sealed, :sealed)
   free.bag.delivered = none
-  expect undelivered([free, in_bag(2, 1, 100, :sealed, :sealed)]) == [
+  expect undelivered([free, in_bag(2, 1, 100, :sealed, :sealed)], is_closed_by_agent: false) == [
     Loss {
       line: 1,
       pick: 1,

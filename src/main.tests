@@ -969,8 +969,31 @@ test "an agent can settle for a rider who has gone quiet" {
     job = Job([(milk, 2)])
     _ = (job.pick(1, [(1, milk, 1), (2, milk, 1)]), job.pack(), job.collect([1, 2]))
     _ = job.close([1])
-    expect shortfalls(job.trace()) == ["1000 of {milk}: transit, rider, refund 150"]
+    expect shortfalls(job.trace()) == ["1000 of {milk}: transit, unknown, refund 150"]
     expect job.hand_over([1, 2]).text_at("code") == "wrong_status"
+  })
+}
+
+test "a rider is blamed for a bag that they leave out, but not for one that an agent does" {
+  with_server(() => {
+    job = Job([(milk, 3)])
+    _ = (job.pick(1, [(1, milk, 1), (2, milk, 1), (3, milk, 1)]), job.pack(), job.collect([1, 2]))
+    (caller, action, blamed) =
+      each((job.agent, "close", "unknown"), (job.rider, "hand-over", "rider"))
+    expect caller.post("{job.path}/{action}", seen([1])).status() == 200
+    expect shortfalls_by_bag(job.trace())
+      == ["1000 in bag 2: transit, {blamed}, 150", "1000 in bag 3: collection, shop, 150"]
+    expect job.bill().int_at("total_cents") == 150
+  })
+}
+
+test "in a closed order, a bag that was recorded as opened is still blamed by its seals" {
+  with_server(() => {
+    job = Job([(milk, 2)])
+    _ = (job.pick(1, [(1, milk, 1), (2, milk, 1)]), job.pack(), job.collect([1], opened: [2]))
+    _ = job.agent.post("{job.path}/close", seen([], opened: [1]))
+    expect shortfalls_by_bag(job.complain([(milk, 0)]))
+      == ["1000 in bag 1: transit, rider, 150", "1000 in bag 2: collection, shop, 150"]
   })
 }
 

@@ -18,12 +18,19 @@ pub fn settle(edit tx: Tx, opened: Opened) -> Opened {
 
   // What's saved is a refund of each loss that the records show, and nothing else.
   claim before records.add_losses(_, _, saved) {
-    any losses.undelivered(_) returned found { saved == found.map(loss => MadeGood { loss }) }
+    any losses.undelivered(_, _) returned found { saved == found.map(loss => MadeGood { loss }) }
+  }
+
+  // Closing an order never blames its rider, and a rider's own hand-over leaves nothing in doubt.
+  claim before records.add_losses(_, _, saved) {
+    every each in saved {
+      each.loss.is_certain != (access.may_close(opened) and each.loss.step.party is :rider)
+    }
   }
 
   claim before access.Opened.save(_, _, _) { records.add_losses returned _ }
 
-  lost = losses.undelivered(records.packed(edit tx, opened))
+  lost = losses.undelivered(records.packed(edit tx, opened), opened.is_by_agent())
   records.add_losses(edit tx, opened, lost.map(loss => MadeGood { loss }))
   opened.save(edit tx, Order { ..opened.order, status: :settled })
 }
