@@ -82,10 +82,15 @@ fn Packed.lose(self, units: Positive, is_certain: Bool) -> Loss {
 fn Packed.lose_in_parts(self, certain: Int, doubtful: Int) -> List<Loss> {
   require certain >= 0, doubtful >= 0, certain + doubtful <= @standing()
   claim every loss in result { is_next_of(loss, self, result) }
+  claim every loss in result {
+    if loss.is_certain { certain > 0 } else { doubtful > 0 }
+  }
+
   claim units_of(result) == certain + doubtful
   claim certain_at(result, @bag.step_of_loss()) == certain and has_certain_first(result)
 
-  // Together they're worth just what one loss of all those units would be.
+  // They share no unit, and together they're worth just what one loss of them all would be.
+  claim result.size <= 2 and if result is [first, second] { is_doubtful_rest(second, first) }
   claim result.sum(loss => loss.cents)
     == worth_of_first(@pick, @made_good + certain + doubtful) - worth_of_first(@pick, @made_good)
 
@@ -222,6 +227,7 @@ pub fn find_missing(all: [Packed], received: Size) -> List<Loss> {
   after_packing = standing_at(all, :collection) + in_transit
   spec total = all.sum(packed => units_left(packed))
   prove total == left_at(all, :packing) + left_at(all, :collection) + left_at(all, :transit)
+  prove left_at(all, :picking) == 0
 
   missing_at(all, :packing, received, after_packing)
     + missing_at(all, :collection, received, in_transit)
@@ -237,7 +243,11 @@ fn missing_at(all: [Packed], step: Step, received: Size, later: Int) -> List<Los
 
   claim every loss in result { loss.is_certain or (received > 0 and later > 0) }
   claim units_of(result) == max(left_at(all, step) - max(received - later, 0), 0)
-  claim certain_at(result, step) == max(left_at(all, step) - received, 0)
+  claim every other: Step {
+    certain_at(result, other)
+      == if other == step { max(left_at(all, step) - received, 0) } else { 0 }
+  }
+
   claim has_certain_first(result)
 
   standing = standing_at(all, step)
@@ -246,6 +256,14 @@ fn missing_at(all: [Packed], step: Step, received: Size, later: Int) -> List<Los
   for index, packed in all {
     invariant unplaced == max(missing - left_at(all[..index], step), 0)
     invariant units_of(losses) + unplaced == missing
+    invariant 0 <= unplaced_certain <= unplaced
+    invariant certain_at(losses, step) + unplaced_certain == max(standing - received, 0)
+    invariant unplaced_certain == unplaced or (received > 0 and later > 0)
+    invariant every loss in losses {
+      loss.is_certain or (unplaced_certain == 0 and received > 0 and later > 0)
+    }
+
+    invariant has_certain_first(losses)
 
     if packed.bag.step_of_loss() == step {
       units = min(unplaced, packed.standing())
