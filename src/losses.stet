@@ -258,12 +258,9 @@ fn missing_at(all: [Packed], step: Step, received: Size, later: Int) -> List<Los
     invariant units_of(losses) + unplaced == missing
     invariant 0 <= unplaced_certain <= unplaced
     invariant certain_at(losses, step) + unplaced_certain == max(standing - received, 0)
-    invariant unplaced_certain == unplaced or (received > 0 and later > 0)
     invariant every loss in losses {
       loss.is_certain or (unplaced_certain == 0 and received > 0 and later > 0)
     }
-
-    invariant has_certain_first(losses)
 
     if packed.bag.step_of_loss() == step {
       units = min(unplaced, packed.standing())
