@@ -55,7 +55,7 @@ def complain(caller, path, wants, counts):
     return call(caller, "POST", f"{path}/complaints", {"wants": wants, "items": items})
 
 
-def largest_order():
+def largest_order(is_closed):
     customer, picker, rider, agent = map(join, ["customer", "picker", "rider", "agent"])
     # U+FDFA stands for 18 characters, the most of any, so these brands are the slowest to compare.
     longest = {"name": "É" * 100, "brand": "\ufdfa" * 100, "contains": ["tree_nut"] * 100}
@@ -80,12 +80,19 @@ def largest_order():
 
     call(picker, "POST", f"{path}/pack")
     call(rider, "POST", f"{path}/collect", seen({n: "sealed" for n in range(1, 101)}))
-    call(rider, "POST", f"{path}/hand-over", seen({n: "sealed" for n in range(1, 101, 2)}))
+
+    # Of each line's 20 bags, nine arrive sealed and one opened.
+    delivered = {n: "opened" if n % 20 == 19 else "sealed" for n in range(1, 101, 2)}
+    caller, action = (agent, "close") if is_closed else (rider, "hand-over")
+    call(caller, "POST", f"{path}/{action}", seen(delivered))
     assert call(customer, "GET", f"{path}/bill")["total_cents"] == 10**13
     for received in [49_999, 25_001, 0]:
         complain(customer, path, "redelivery", dict.fromkeys(products, received))
     assert call(customer, "GET", f"{path}/bill")["total_cents"] == 0
-    assert len(call(agent, "GET", f"{path}/trace")["shortfalls"]) == 200 + 4000 + 400
+    shortfalls = call(agent, "GET", f"{path}/trace")["shortfalls"]
+    assert len(shortfalls) == 200 + 4000 + 600
+    doubtful = sum(each["amount"] for each in shortfalls if each["blamed"] == "unknown")
+    assert doubtful == 200 * 100_000 * (1 + 5000 + (50_000 if is_closed else 0))
     assert len(call(customer, "GET", path)["bags"]) == 100
 
 
@@ -162,7 +169,8 @@ try:
     prices = {add_product(1, price): price for price in [0, 7, 150, 299, 1001]}
     with concurrent.futures.ThreadPoolExecutor(12) as pool:
         list(pool.map(lambda seed: random_order(seed, prices), range(120)))
-    largest_order()
+    largest_order(is_closed=False)
+    largest_order(is_closed=True)
     for route, seconds in slowest.items():
         print(f"{seconds:6.2f} s  {route}")
 finally:
