@@ -69,6 +69,8 @@ A list takes `limit`, and `after` with the last page's `next`. A write can be re
 | Were in a bag that was collected sealed, and then opened or left out of the rider's hand-over | `transit` | `rider` |
 | Were in a bag that was collected sealed, and isn't listed by the agent who closes the order | `transit` | `unknown` |
 
+A complaint names a party only for the units that must have gone missing at their step, and the rest are `unknown`. If ten cartons were in a sealed bag and one in an opened bag, and one arrived, nine are the picker's and one is `unknown`.
+
 ## When two brands are the same
 Two brands are the same if they have the same letters and digits in the same order, whatever their case, accents, spaces, punctuation and symbols. So excluding "Nestle" keeps out "Nestlé" and "NESTLÉ®", and "cocacola" keeps out "Coca-Cola". That's checked at the pick and again at packing. Brands are stored and shown as they were typed.
 
@@ -83,13 +85,13 @@ Two brands are the same if they have the same letters and digits in the same ord
 These hold of the functions that decide, for all inputs on which they return.
 - **Substitutes** (src/packing.stet). The check at packing passes only if no substitute breaks the exclusions, and each line with a substitute is approved or costs no more than the same amount of the ordered product, up to the amount that was ordered. Without approval, no one pick of it is a whole cent dearer either. An order that's safe and agreed always passes, and the bags to be sealed are just those that hold a pick. An answer is dropped when the picks or their prices change, and can't be given to an earlier revision. But if the picks stood declined, each of their substitutes is remembered, whatever it cost, and doesn't pass on that line again without approval. A brand breaks an exclusion if the two have the same key (src/brands.stet), as they always do if the Unicode library's name key, which ignores case and is trusted, is the same. That the key also ignores accents, spaces, punctuation and symbols, and tells other brands apart, is only tested.
 - **Prices** (src/pricing.stet). The picks have the goods and the bags that the picker gave. A line with no substitute costs its actual amount at the ordered price, however it's split between bags, up to the ordered amount or, if it's weighed, a tenth more. Any weight beyond that is recorded as free. A substitute costs its shelf price, or if it's price-matched, the ordered price of what it stands in for if that's less. A redelivery's line can't cost more than was paid for it. Acceptable goods that fit in the line are never refused, and nor is any weight of the ordered product alone. A spare package always is, wherever it's listed. That a substitute may overshoot, and that a spare weighed one is refused, is only tested.
-- **Blame** (src/bags.stet, src/losses.stet). A loss is at the step that its own bag's seals give, so one from a bag that was delivered sealed is never the rider's. It's certain unless some of the product arrived and a later step still had units of it that the customer was paying for. A complaint never names the picker, the shop or the rider for more units than must have gone missing at their step.
+- **Blame** (src/bags.stet, src/losses.stet). A loss is at the step that its own bag's seals give, so one from a bag that was delivered sealed is never the rider's. A complaint names the picker, the shop or the rider for exactly the units that must have gone missing at their step: those in their bags that were charged for and not yet made good, less all that arrived. Those are taken first at that step, and the rest are in doubt. When a pick's loss is split in two, the parts share no unit, and are worth what one loss would be. A bag that wasn't handed over is in doubt just if it was collected sealed and an agent closed the order.
 - **Making good** (src/losses.stet, src/remedies.stet, src/bills.stet). Settling refunds every unit and cent of the undelivered bags, including free items. A complaint finds exactly the units of a product that were charged for, are missing and aren't yet made good, each at its share of the charge, and gives each loss one remedy. That's a redelivery just when one is wanted, the item is the ordered product and in stock, and the order isn't a redelivery itself. A redelivery has one line for each product, with just the units and cents that were lost. The bill's total is the picks, less the refunds and anything prepaid, and each of its lines has that line's own figures.
 - **What an agent is shown** (src/shortfalls.stet, src/support.stet). An order's shortfalls are what the shelf lacked and each recorded loss, once, with the right product, amount, bag, step, remedy and cents. `blamed` is the step's party if the loss is certain, and otherwise `unknown`. Each line of a trace has the amounts that were ordered, picked, and in the bags that were collected and delivered.
 
 These hold of the routes.
 - **Who may write** (src/access.stet). No route, including one that's added later, can write to an order or its records without having locked or just created it. Only its customer can answer for a substitute, and saving picks clears the answer. Only its own picker records picks and packs them, and only while it's being picked. A rider can only collect a packed order, which makes it theirs, and hand over their own. An agent can close it, which may discard picks or record bags. Only its customer or an agent can complain. Its status only moves forward, and its customer never changes. These go by the order as it was when it was locked, and by the table that's written, not its columns. They trust src/access.stet to take the lock, and to hand out no other way to write.
-- **Saving what was decided.** The route that packs checks the picks that it read after locking the substitutes, against exclusions that it read after locking the customer, before it saves the order as packed. Settling hands on the losses that it found to be saved as refunds, before it saves the order as settled. Carrying out a complaint's plan hands on each of its losses with the remedy that it was given, and the redelivery's lines.
+- **Saving what was decided.** The route that packs checks the picks that it read after locking the substitutes, against exclusions that it read after locking the customer, before it saves the order as packed. Settling hands on the losses that it found to be saved as refunds, before it saves the order as settled. If an agent is closing the order, none of those names the rider. The route that collects never saves an order as collected unless a bag was listed. Carrying out a complaint's plan hands on each of its losses with the remedy that it was given, and the redelivery's lines.
 
 ### Checked as it runs
 - **Who may see.** Each order that's opened or listed is tested against the caller, on every call, apart from the SQL that found it. It's proved that no order passes that test for another customer, or for another picker or rider unless it's waiting for one. The compiler lets no module but src/access.stet reach an order's records without an order that has passed.
@@ -103,7 +105,8 @@ These hold of the routes.
 - What each SQL statement reads, writes and locks, including that an order's records are that order's. No proof sees into a statement.
 - Signing in, which roles each route admits, and that preferences are private.
 - That the routes pass the right values between those functions and into their replies, apart from the above. That includes finding the picks of a complaint's products, and choosing what its decision shows.
+- Which of a step's picks a complaint takes its units from, and the order of the shortfalls and of a route's refusals.
 - That no count, status or refusal gives away another customer's order. One test has two customers try each other's data on every route, and another compares every reply to a customer with and without another's orders. Neither measures time, and order ids do tell how many orders there are (NOTES.md).
 - The limits on sizes and counts, and races, retries and crashes, of which the simulations try a sample.
 
-src/packing.tests tries drawn spellings of an excluded brand, every space, punctuation mark and symbol in Unicode, and every Latin, Greek and Cyrillic letter. test/real_size.py runs two real servers through the largest order, and through 120 random ones whose bills have to equal the value of what arrived.
+src/packing.tests tries drawn spellings of an excluded brand, every space, punctuation mark and symbol in Unicode, and every Latin, Greek and Cyrillic letter. src/losses.tests checks each unit's blame against a slow model. test/real_size.py runs two real servers through the largest order, both handed over and closed, and through 120 random ones whose bills have to equal the value of what arrived.
