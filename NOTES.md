@@ -7,12 +7,13 @@ None.
 1. I'm never sent a substitute that I've excluded. For a brand, that holds however either of us wrote its case, accents, spaces or punctuation. Approval never overrides an exclusion.
 2. A substitute never makes a line cost me more, unless I approved that very substitute at that price.
 3. A rider is never blamed for an item that's missing from a bag they delivered sealed.
-4. Each missing unit is refunded or redelivered once, and I never get back more than I was charged for it.
+4. Each unit is refunded or redelivered once, whether I call it missing or faulty, and I never get back more than I was charged for it. Repeating a complaint, even with other reasons, gives me nothing more.
 5. I don't pay for what wasn't picked, or for a bag that wasn't handed over.
 6. No other customer can see or change my order, and only its own picker and rider write their records.
 7. A substitute that I've declined on a line is never packed for that line unless I then approve it.
-8. A complaint names the picker, the shop or the rider for exactly the units that must have gone missing at their step.
+8. Of the units that a complaint finds missing, it names the picker, the shop or the rider for exactly those that must have gone missing at their step.
 9. A rider is never blamed for a bag just because an agent closed the order without it.
+10. A rider is never blamed for spoiled or wrong goods, or for damage in a bag that they delivered sealed.
 
 ## Other rules
 - A new customer is asked about every substitute, until they choose otherwise.
@@ -34,13 +35,18 @@ None.
 - A customer's count is believed. A complaint is decided at once, with no deadline and no test for fraud.
 - The service moves no money. It works out the bill and its refunds, in one currency and from one catalog, with no tax or delivery fee.
 - What wasn't picked isn't charged for, and a bag that wasn't handed over is refunded when the order is settled. A complaint about either is explained, but gets no second remedy and no redelivery.
-- If a missing unit could have been in bags with different histories, it's put down to the earliest step. A step's party is named for the product's units in that step's bags that were charged for and not yet refunded or redelivered, less `received`. Those are taken first, and the step's other missing units are `unknown`. A pick with both kinds shows two shortfalls, the named one first, whose cents are shared out as for successive losses.
+- `received` includes faulty units, and both it and the faults are totals for the delivery. A product's *good count* is `received` less the listed faults, or less the units already made good as faulty if that's more, and at least zero. The customer is owed what was charged for and not yet made good, beyond that. So after two spoiled cartons of six are refunded, `received` 4 means that two others are missing.
+- What's owed is faulty first, up to the listed faults less the units already made good as faulty, and the rest is missing. Each fault in turn gives up to its quantity, less what earlier complaints took from its bag for its reason.
+- If a fault's bag has too few units left, the rest come from where missing units would, before the next fault is looked at. They keep their reason, are `unknown`, and count from then on as made good from the bag that they were taken from.
+- A fault with no `bag` is in the product's one bag that was handed over, so it repeats a fault that names that bag. A bag's faults may cover its free weight.
+- If a missing unit could have been in bags with different histories, it's put down to the earliest step. A step's party is named for the product's units in that step's bags that were charged for and not yet refunded or redelivered, even as faulty by this complaint, less the good count. Those are taken first, and the step's other missing units are `unknown`. A pick with both kinds shows two shortfalls, the named one first, whose cents are shared out as for successive losses.
 - How blame is given never changes the size of a bill, a refund or a redelivery. A recorded shortfall keeps its blame, so a count that's lowered over several complaints can leave more units `unknown` than one complaint would.
-- A customer who wants a redelivery gets one, unless the item was a substitute, is out of stock, or is missing from a redelivery. Those are refunded.
+- A customer who wants a redelivery gets one, unless the item was a substitute, is out of stock, or is missing or faulty in a redelivery. Those are refunded.
+- A line's shortfalls begin with what the shelf lacked, whose `reason` is `missing` even if it was substituted. The rest are listed by pick, until a unit of the order has been made good as faulty. From then on they're listed as they were taken, complaint by complaint, though an earlier decision reads as it did. Those of a complaint from before there were faults stay by pick.
 - A redelivery is a new order that takes no substitutes. Its goods stay on the first bill, so its own comes to zero, or is negative by what it lacked.
 - Order ids are counted up across all customers. So a customer can tell from their own ids how many orders others have placed, but not whose they are or what's in them.
 - Closing an order that's still being picked discards its picks. Customers can't cancel an order themselves.
 - A rider's records can't be corrected once they're sent, and a complaint can't be withdrawn.
 - A product that's out of stock can't be ordered. A product's size and measure never change.
-- An order has up to 200 lines, each for a different product, with up to 20 picks each, in bags numbered 1 to 100. A quantity or a size is at most 100,000, and a price 1,000,000 cents. A customer can have 100 orders open, and can't add a complaint to an order that has 100. They can exclude 100 brands and 1,000 products.
-- A request's body is at most 64 KiB, which the longest exclusions can exceed if they're sent as `\u` escapes.
+- An order has up to 200 lines, each for a different product, with up to 20 picks each, in bags numbered 1 to 100. A quantity or a size is at most 100,000, and a price 1,000,000 cents. A customer can have 100 orders open, and can't add a complaint to an order that has 100. A complaint has up to 200 items, with up to 20 faults each. A customer can exclude 100 brands and 1,000 products.
+- A request's body is at most 64 KiB, which the longest exclusions can exceed if they're sent as `\u` escapes. A complaint's may be 256 KiB, to fit all of its faults.
