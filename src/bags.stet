@@ -16,8 +16,8 @@ pub Party is Json
 
 // Where goods dropped out, in the order that they pass through, and who had them there.
 pub table Step | party: Party {
-  picking      | :shop    // They weren't on the shelf.
-  packing      | :picker  // They were recorded, but weren't in the bag when it was sealed.
+  picking      | :shop    // They weren't on the shelf, or had spoiled there.
+  packing      | :picker  // They were recorded, but were left out, mixed up or badly packed.
   collection   | :shop    // The bag was opened or left behind before the rider had it.
   transit      | :rider   // The bag was opened or lost on the way.
 }
@@ -43,4 +43,21 @@ table step_of(collected: Seal?, delivered: Seal?) -> Step {
   some(:sealed) | some(:sealed) => :packing
   some(:sealed) | _             => :transit
   _             | _             => :collection
+}
+
+// Why a unit is made good. It's `wrong` if something else came in its place.
+pub type Reason = missing | damaged | spoiled | wrong
+pub Reason is Json
+pub Reason is Row
+
+// Goods should be packed to survive the ride, so damage goes by the seals, as a missing unit does.
+pub fn Bag.step_for(self, reason: Reason) -> Step {
+  // A rider is never blamed for spoiled or wrong goods, or for a bag that they delivered sealed.
+  claim if result.party is :rider { reason is :missing | :damaged and @delivered != :sealed }
+
+  match reason {
+    :missing | :damaged => @step_of_loss()
+    :spoiled => :picking
+    :wrong => :packing
+  }
 }

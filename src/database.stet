@@ -270,5 +270,16 @@ pub Migrations is db.Schema {
         alter table pick add excess bigint not null default 0
         """,
     ),
+    // It isn't ignorable, as an older build would take the faulty units in `received` for good
+    // ones. Every earlier loss is missing, so the table needn't stay locked to check them.
+    db.step(
+      "add_reasons",
+      """
+        alter table loss
+          add reason text not null default 'missing',
+          add constraint spoiled_or_wrong_clears_rider
+            check (step <> 'transit' or reason in ('missing', 'damaged')) not valid
+        """,
+    ),
   ]
 }

@@ -4,7 +4,7 @@
 // order, so a loss is a range of them, and the next loss begins where it ended. Its excess weight
 // comes last and is worth nothing, so a complaint doesn't count it.
 import sql { Row }
-import ./bags { Bag, Step }
+import ./bags { Bag, Reason, Step }
 import ./goods { Cents, Positive, share }
 import ./pricing { Pick }
 
@@ -19,6 +19,7 @@ pub data Loss {
   cents: Cents,
   step: Step,
   is_certain: Bool,  // It's false if these units may have been in a bag with another history.
+  reason: Reason = :missing,
 }
 
 pub Loss is Row
@@ -59,9 +60,10 @@ spec fn units_lost(lost: [Loss], line: Int, pick: Int) -> Int {
 pub fn Packed.standing(self) -> Int { max(@pick.billed() - @made_good, 0) }
 
 // Valuing the running count, and not each loss, means that no cent is lost to rounding.
-fn Packed.lose(self, units: Positive, is_certain: Bool) -> Loss {
+fn Packed.lose(self, units: Positive, reason: Reason, is_certain: Bool) -> Loss {
   require units <= @pick.quantity - @made_good
   claim is_from(result, self) and result.units == units and result.is_certain == is_certain
+  claim result.reason == reason
   claim result.cents <= @pick.charge_cents - worth_of_first(@pick, @made_good)
   claim if units == @pick.quantity { result.cents == @pick.charge_cents }
 
@@ -73,8 +75,9 @@ fn Packed.lose(self, units: Positive, is_certain: Bool) -> Loss {
     units_before: @made_good,
     units,
     cents: after - before,
-    step: @bag.step_of_loss(),
+    step: @bag.step_for(reason),
     is_certain,
+    reason,
   }
 }
 
@@ -95,10 +98,10 @@ fn Packed.lose_in_parts(self, certain: Int, doubtful: Int) -> List<Loss> {
     == worth_of_first(@pick, @made_good + certain + doubtful) - worth_of_first(@pick, @made_good)
 
   var parts = List<Loss>()
-  if certain > 0 { parts.push(@lose(certain, is_certain: true)) }
+  if certain > 0 { parts.push(@lose(certain, :missing, is_certain: true)) }
   if doubtful > 0 {
     rest = Packed { ..self, made_good: @made_good + certain }
-    parts.push(rest.lose(doubtful, is_certain: false))
+    parts.push(rest.lose(doubtful, :missing, is_certain: false))
   }
 
   parts
@@ -121,7 +124,7 @@ spec fn worth_of_first(pick: Pick, units: Int) -> Int {
 }
 
 // The loss is of units that haven't been made good yet, at their share of the pick's charge, and
-// at its own bag's step. It isn't the rider's if the bag was delivered sealed.
+// at the step for its reason and its own bag. It isn't the rider's if the bag was delivered sealed.
 spec fn is_part_of(loss: Loss, packed: Packed) -> Bool {
   loss.line == packed.pick.line
     and loss.pick == packed.pick.number
@@ -130,8 +133,12 @@ spec fn is_part_of(loss: Loss, packed: Packed) -> Bool {
     and loss.cents
       == worth_of_first(packed.pick, loss.units_before + loss.units)
         - worth_of_first(packed.pick, loss.units_before)
-    and loss.step == packed.bag.step_of_loss()
     and (loss.step != :transit or packed.bag.delivered != :sealed)
+    and match loss.reason {
+      :missing | :damaged => loss.step == packed.bag.step_of_loss()
+      :spoiled => loss.step is :picking
+      :wrong => loss.step is :packing
+    }
 }
 
 // The loss begins where the pick's earlier losses ended.
@@ -139,10 +146,11 @@ spec fn is_from(loss: Loss, packed: Packed) -> Bool {
   is_part_of(loss, packed) and loss.units_before == packed.made_good
 }
 
-// The loss is of the next units that the customer is still paying for. If it's in doubt, those may
-// come after a certain loss that was `found` with it.
+// The next units that the customer is still paying for are missing. If the loss is in doubt, those
+// may come after a certain loss that was `found` with it.
 spec fn is_next_of(loss: Loss, packed: Packed, found: [Loss]) -> Bool {
   is_part_of(loss, packed)
+    and loss.reason is :missing
     and loss.units_before + loss.units <= packed.made_good + units_left(packed)
     and (is_from(loss, packed)
       or any first in found { is_from(first, packed) and is_doubtful_rest(loss, first) })
@@ -162,6 +170,8 @@ pub fn undelivered(all: [Packed], is_closed_by_agent: Bool) -> List<Loss> {
     any packed in all { is_from(loss, packed) and packed.bag.delivered is none }
   }
 
+  claim every loss in result { loss.reason is :missing }
+
   // Each such pick is lost once and in full, even if it was free.
   claim result.map(loss => (loss.line, loss.pick, Int(loss.units), Int(loss.cents)))
     == all.filter(packed => packed.bag.delivered is none).map(packed => whole(packed.pick))
@@ -177,7 +187,7 @@ pub fn undelivered(all: [Packed], is_closed_by_agent: Bool) -> List<Loss> {
   for packed in all {
     if packed.bag.delivered is none {
       is_in_doubt = is_closed_by_agent and packed.bag.step_of_loss() is :transit
-      losses.push(packed.lose(packed.pick.quantity, is_certain: not is_in_doubt))
+      losses.push(packed.lose(packed.pick.quantity, :missing, is_certain: not is_in_doubt))
     }
   }
 

@@ -687,6 +687,22 @@ test "the database refuses to make good more than was picked, or to blame a ride
   })
 }
 
+test "the database refuses to blame a rider for spoiled or wrong goods, even in an opened bag" {
+  with_server(() => {
+    job = Job([(milk, 1)])
+    _ = (job.pick(1, [(1, milk, 1)]), job.pack(), job.collect([1]), job.hand_over([], opened: [1]))
+
+    // This is a loss as it was recorded before there were reasons.
+    expect database_accepts("insert into loss values (1, 1, 1, 0, 1, 150, 'transit')")
+    expect job.trace().text_at("shortfalls.0.reason") == "missing"
+
+    expect not database_accepts("update loss set reason = 'spoiled'")
+    expect not database_accepts("update loss set reason = 'wrong'")
+    expect database_accepts("update loss set reason = 'damaged'")
+    expect job.trace().text_at("shortfalls.0.reason") == "damaged"
+  })
+}
+
 // ## Tracing
 
 test "a trace matches the three records, and says where each shortfall happened" {
@@ -706,6 +722,10 @@ test "a trace matches the three records, and says where each shortfall happened"
       "500 of {small_milk}: collection, shop, refund 70",
       "6 of {eggs}: picking, shop, not_charged 0",
     ]
+    for index in 0..5 {
+      expect traced.text_at("shortfalls.{index}.reason") == "missing"
+    }
+
     expect job.customer.get("{job.path}/trace").status() == 403
   })
 }

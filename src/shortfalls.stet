@@ -1,6 +1,6 @@
 // Explains every difference between what was ordered and what the customer has.
 import json { Json }
-import ./bags { Party, Step }
+import ./bags { Party, Reason, Step }
 import ./goods { Measure }
 import ./lines { worth }
 import ./losses { Loss }
@@ -16,6 +16,7 @@ pub data Shortfall is Json {
   amount: Int,
   measure: Measure,
   bag: Int? = none,
+  reason: Reason,
   step: Step,
   blamed: Party,
   remedy: Remedy,
@@ -94,6 +95,7 @@ fn at_the_shelf(picked: PickedLine, is_redelivery: Bool) -> List<Shortfall> {
     product_id: line.product_id,
     amount,
     measure: line.measure,
+    reason: :missing,
     step: :picking,
     blamed: Step.picking.party,
     remedy,
@@ -112,6 +114,7 @@ fn after_picking(picked: PickedLine, made_good: MadeGood) -> Shortfall {
     amount: pick.product.amount_of(loss.units),
     measure: pick.product.measure,
     bag: pick.bag,
+    reason: loss.reason,
     step: loss.step,
     blamed: if loss.is_certain { loss.step.party } else { :unknown },
     remedy: if made_good.redelivery_id is none { :refund } else { :redelivery },
@@ -150,7 +153,7 @@ spec fn has_lack_of(all: [Shortfall], picked: PickedLine, is_redelivery: Bool) -
 spec fn shows_lack(shown: Shortfall, picked: PickedLine, is_redelivery: Bool) -> Bool {
   line = picked.line
   (shown.line, shown.product_id, shown.measure) == (line.number, line.product_id, line.measure)
-    and (shown.step, shown.blamed) is (:picking, :shop)
+    and (shown.reason, shown.step, shown.blamed) is (:missing, :picking, :shop)
     and (shown.bag, shown.complaint, shown.redelivery_id) is (none, none, none)
     and shown.amount > 0
     and match shown.remedy {
@@ -186,7 +189,7 @@ spec fn shows_goods(shown: Shortfall, loss: Loss, pick: Pick) -> Bool {
 }
 
 spec fn shows_blame(shown: Shortfall, loss: Loss) -> Bool {
-  shown.step == loss.step and match shown.blamed {
+  shown.reason == loss.reason and shown.step == loss.step and match shown.blamed {
     :unknown => not loss.is_certain
     :shop => loss.is_certain and loss.step is :picking | :collection
     :picker => loss.is_certain and loss.step is :packing
