@@ -165,6 +165,14 @@ pub fn shortfalls_by_bag(reply: Reply) -> List<Text> {
   })
 }
 
+// The same with each one's reason, as in "1000 damaged in bag 2: transit, rider, 150".
+pub fn shortfalls_with_reasons(reply: Reply) -> List<Text> {
+  shown = shortfalls_by_bag(reply)
+  List.filled_by(shown.size, index => {
+    shown[index].replace("in bag", "{reply.text_at("shortfalls.{index}.reason")} in bag")
+  })
+}
+
 // ## Complaints
 
 data Count is Json { product_id: Int, received: Int }
@@ -184,6 +192,25 @@ pub fn Job.complain(self, counts: [(Int, Int)]) -> Reply { complain(@customer, @
 
 pub fn Job.ask_again(self, counts: [(Int, Int)]) -> Reply {
   complain(@customer, @path, counts, "redelivery")
+}
+
+data Fault is Json { quantity: Int, reason: Text, bag: Int? }
+data FaultyCount is Json { product_id: Int, received: Int, faults: List<Fault> }
+
+// Complains about one product. Takes each fault's quantity, reason and bag.
+pub fn Job.report(
+  self,
+  product_id: Int,
+  received: Int,
+  listed: [(Int, Str, Int?)],
+  wants: Str = "refund",
+) -> Reply {
+  faults = listed.map(((quantity, reason, bag)) => Fault { quantity, reason, bag })
+  items: List<FaultyCount> = [FaultyCount { product_id, received, faults }]
+  @customer.post(
+    "{@path}/complaints",
+    json.object().put("wants", wants).put("items", items).finish(),
+  )
 }
 
 // Starts picking the redelivery that a complaint was given.

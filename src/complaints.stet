@@ -14,8 +14,9 @@ import server/row
 import server/verbs { Verbs }
 import ./access { CustomerOrAgent, Opened }
 import ./bills
+import ./faults { Fault, Listed }
 import ./lines { Line }
-import ./losses
+import ./losses { Packed }
 import ./records
 import ./remedies { MadeGood, Missing, Plan, Wish }
 import ./shortfalls { Shortfall }
@@ -28,7 +29,8 @@ pub fn add_routes(edit router: http.Router<Text>) {
 
 const max_complaints = 100  // about one order, after which only an agent can add more
 
-data Item is Json { product_id: Int, received: Size }
+type Faults = List<Listed> where it.size <= 20
+data Item is Json { product_id: Int, received: Size, faults: Faults? = none }
 type Items = List<Item> where 1 <= it.size <= 200
 data NewComplaint is Json { wants: Wish = :refund, items: Items }
 
@@ -80,17 +82,39 @@ fn newly_missing(edit tx: Tx, opened: Opened, items: [Item]) -> List<Missing> {
   for item in items {
     id = item.product_id
     error.check(counted.add(id), "Product {id} is listed twice.", code: "repeated_product")
-    if by_product.get(id) is some(packed) {
-      for loss in losses.find_missing(packed, item.received) {
-        line = ordered.get(loss.line) else panic("a pick has a line")
-        missing.push(Missing { loss, line, product: packed[0].pick.product })
-      }
-    } else if not ordered.any((_, line) => line.product_id == id) {
+    packed = by_product.get(id) else []
+    if packed.is_empty() and not ordered.any((_, line) => line.product_id == id) {
       fail error.conflict("Product {id} wasn't ordered or picked.", code: "not_in_order")
+    }
+
+    _ = item.located_faults(packed)
+    for loss in losses.find_missing(packed, item.received) {
+      line = ordered.get(loss.line) else panic("a pick has a line")
+      missing.push(Missing { loss, line, product: packed[0].pick.product })
     }
   }
 
   missing
+}
+
+fn Item.located_faults(self, packed: [Packed]) -> List<Fault> {
+  id = @product_id
+  faults.locate(packed, @received, @faults else []) catch refusal {
+    fail match refusal {
+      :more_than_received => error.bad_request(
+        "More of product {id} is faulty than was received.",
+        code: "more_than_received",
+      )
+      :repeated_fault =>
+        error.bad_request("Product {id} has a reason twice for one bag.", code: "repeated_fault")
+      :which_bag =>
+        error.conflict("Product {id} came in several bags, so say which.", code: "which_bag")
+      :not_in_bag => error.conflict(
+        "That much of product {id} wasn't handed over in that bag.",
+        code: "not_in_bag",
+      )
+    }
+  }
 }
 
 fn carry_out(edit tx: Tx, opened: Opened, complaint: Int, plan: Plan) {

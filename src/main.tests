@@ -11,7 +11,7 @@ import ./brands
 import ./clients {
   Job, add_bar, admin, admin_token, complain, delivered_milk, eggs, exclude_brands, fancy_milk,
   join, milk, nut_milk, order, pick, seen, set_preferences, shortfalls, shortfalls_by_bag,
-  small_milk, stock_shelves, tomatoes, try_order,
+  shortfalls_with_reasons, small_milk, stock_shelves, tomatoes, try_order,
 }
 
 with scenarios
@@ -970,6 +970,83 @@ test "blame for weighed goods is split by the gram, leaving out the weight that 
   })
 }
 
+// ## Faulty goods
+
+// Takes how many bottles of milk are in bags 1, 2 and so on, which are collected sealed, and how
+// they're handed over.
+fn milk_in_bags(counts: [Int], sealed: [Int], opened: [Int] = []) -> Job {
+  job = Job([(milk, counts.sum())])
+  bags = List.filled_by(counts.size, index => index + 1)
+  _ = (job.pick(1, bags.map(bag => (bag, milk, counts[bag - 1]))), job.pack(), job.collect(bags))
+  expect job.hand_over(sealed, opened).status() == 200
+  job
+}
+
+fn refusal(reply: scenarios.Reply) -> Text { "{reply.status()} {reply.text_at("code")}" }
+
+test "faults that can't be true are refused, and nothing is recorded" {
+  with_server(() => {
+    job = milk_in_bags([2, 2, 2], sealed: [1, 2])
+    expect shortfalls_with_reasons(job.trace()) == ["2000 missing in bag 3: transit, rider, 300"]
+    expect refusal(job.report(milk, 1, [(2, "damaged", 1)])) == "400 more_than_received"
+    expect refusal(job.report(milk, 4, [(1, "damaged", 1), (1, "damaged", 1)]))
+      == "400 repeated_fault"
+    expect refusal(job.report(milk, 4, [(1, "damaged", none)])) == "409 which_bag"
+    expect refusal(job.report(milk, 4, [(2, "damaged", 1), (1, "spoiled", 1)])) == "409 not_in_bag"
+    expect refusal(job.report(milk, 4, [(1, "damaged", 3)])) == "409 not_in_bag"
+    expect refusal(job.report(milk, 4, [(1, "damaged", 4)])) == "409 not_in_bag"
+    expect job.customer.get("{job.path}/complaints").int_at("items.size") == 0
+    expect job.bill().int_at("total_cents") == 600
+  })
+}
+
+test "a fault needs no bag if just one was handed over with its product" {
+  with_server(() => {
+    job = Job([(milk, 3), (eggs, 1), (tomatoes, 500), (small_milk, 1)])
+    _ = job.pick(1, [(1, milk, 1), (2, milk, 1), (2, milk, 1)])
+    _ = (job.pick(2, [(1, eggs, 1)]), job.pick(4, [(3, small_milk, 1)]))
+    _ = (job.pack(), job.collect([1, 2, 3]), job.hand_over([2, 3]))
+    for product in [eggs, tomatoes] {
+      expect refusal(job.report(product, 1, [(1, "wrong", none)])) == "409 not_in_bag"
+    }
+
+    expect refusal(job.report(milk, 2, [(1, "wrong", none), (1, "wrong", 2)]))
+      == "400 repeated_fault"
+    expect refusal(job.report(milk, 3, [(3, "wrong", none)])) == "409 not_in_bag"
+    expect job.report(milk, 2, [(2, "wrong", none)]).status() == 201
+  })
+}
+
+test "an item has up to 20 faults, each with a reason and a quantity" {
+  with_server(() => {
+    job = milk_in_bags([3; 7], sealed: [1, 2, 3, 4, 5, 6, 7])
+    for (quantity, reason) in [(1, "missing"), (1, "sour"), (0, "wrong"), (100_001, "wrong")] {
+      expect job.report(milk, 200_000, [(quantity, reason, 1)]).status() == 400
+    }
+
+    listed =
+      List.filled_by(21, at => (1, ["damaged", "spoiled", "wrong"][at % 3], some(at / 3 + 1)))
+    expect job.report(milk, 21, listed).status() == 400
+    expect job.report(milk, 21, listed[..20]).status() == 201
+  })
+}
+
+test "a complaint reads back with its faults as they were given" {
+  with_server(() => {
+    job = delivered_milk()
+    path = "{job.path}/complaints"
+    for index, items in [
+      `[{"product_id":1,"received":3}]`,
+      `[{"product_id":1,"received":3,"faults":[]}]`,
+      `[{"product_id":1,"received":3,"faults":[{"reason":"wrong","quantity":2},{"reason":"damaged","quantity":1,"bag":1}]}]`,
+    ] {
+      expect job.agent.post(path, "\{\"items\":{items}}").json_at("items") == items
+      expect job.customer.get("{path}/{index + 1}").json_at("items") == items
+      expect job.customer.get(path).json_at("items.{index}.items") == items
+    }
+  })
+}
+
 // ## Orders that stall
 
 test "an order that's closed before it's packed costs nothing" {
@@ -1137,6 +1214,7 @@ fn set_up_customer(name: Str) -> access_test.Customer {
   _ = job.pick(1, [(1, milk, bottles)])
   _ = (job.pack(), job.collect([1]), job.hand_over([1]), job.bill())
   _ = (job.complain([(milk, 2)]), job.complain([(milk, 2)]), job.trace())
+  _ = job.report(milk, 2, [(1, "spoiled", 1)])
   set_preferences(job.customer, "allow", "\{\"brands\":[\"{name}\"]}")
 
   picking = Job { ..job, path: order(job.customer, [(milk, 1)]) }
