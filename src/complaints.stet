@@ -1,7 +1,7 @@
-// A customer, or an agent for them, says how much of a product arrived. The service decides at
-// once.
+// A customer, or an agent for them, says how much of a product arrived, and how much of that was
+// faulty. The service decides at once.
 //
-// A complaint counts what was received, and not what's missing. So if it's made twice, as in the
+// A complaint gives totals for the delivery, and not what's owed. So if it's made twice, as in the
 // app and then by phone, the second finds nothing more to make good.
 import error
 import format { Flat }
@@ -87,8 +87,7 @@ fn newly_missing(edit tx: Tx, opened: Opened, items: [Item]) -> List<Missing> {
       fail error.conflict("Product {id} wasn't ordered or picked.", code: "not_in_order")
     }
 
-    _ = item.located_faults(packed)
-    for loss in losses.find_missing(packed, item.received) {
+    for loss in faults.find_owed(packed, item.received, item.located_faults(packed)) {
       line = ordered.get(loss.line) else panic("a pick has a line")
       missing.push(Missing { loss, line, product: packed[0].pick.product })
     }

@@ -2,7 +2,7 @@
 import json { Json }
 import ./bags { Reason }
 import ./goods { Quantity }
-import ./losses { Packed }
+import ./losses { Loss, Packed }
 import ./pricing { BagNumber }
 
 pub type FaultReason = Reason where it != :missing, "must be damaged, spoiled or wrong"
@@ -73,6 +73,56 @@ fn could_hold(all: [Packed], bag: Int, faults: [Fault]) -> Bool {
   })
 
   faults.sum(fault => if fault.bag == bag { Int(fault.quantity) } else { 0 }) <= held
+}
+
+// Takes the picks of one product, and what the customer says of it. Returns the units that they're
+// owed, in the order that they're taken: those that are faulty, and then those that are missing.
+pub fn find_owed(all: [Packed], received: Size, faults: [Fault]) -> List<Loss> {
+  listed = faults.sum(fault => Int(fault.quantity))
+  earlier = all.sum(packed => packed.faulty.damaged + packed.faulty.spoiled + packed.faulty.wrong)
+  good = max(received - max(listed, earlier), 0)
+  owed = max(all.sum(packed => packed.standing()) - good, 0)
+
+  // This is the order that missing units are taken in. It keeps each bag's picks in theirs.
+  var left = all.sorted_by(packed => Int(packed.bag.step_of_loss()))
+  var found = List<Loss>(), unplaced = min(max(listed - earlier, 0), owed)
+  for fault in faults {
+    units = min(max(fault.quantity - made_good_for(all, fault), 0), unplaced)
+    lacking = take_units(edit left, edit found, fault, units, from_its_bag: true)
+    _ = take_units(edit left, edit found, fault, lacking, from_its_bag: false)
+    unplaced -= units
+  }
+
+  found + losses.find_missing(left, good)
+}
+
+// What earlier complaints took from the fault's bag, for its reason.
+fn made_good_for(all: [Packed], fault: Fault) -> Int {
+  all.sum(packed => if packed.bag.number == fault.bag { packed.faulty.of(fault.reason) } else { 0 })
+}
+
+// Moves up to `wanted` units from `left` to `found`, and returns how many it lacked. Nobody is
+// named for those that come from another bag than the fault's.
+fn take_units(
+  edit left: [Packed],
+  edit found: List<Loss>,
+  fault: Fault,
+  wanted: Int,
+  from_its_bag: Bool,
+) -> Int {
+  require wanted >= 0
+
+  var lacking = wanted
+  for edit packed in left {
+    units = min(lacking, packed.standing())
+    if units > 0 and (packed.bag.number == fault.bag) == from_its_bag {
+      found.push(packed.lose(units, fault.reason, is_certain: from_its_bag))
+      packed.made_good += units
+      lacking -= units
+    }
+  }
+
+  lacking
 }
 
 spec fn is_as_listed(fault: Fault, listed: Listed, all: [Packed]) -> Bool {

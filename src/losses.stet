@@ -1,4 +1,4 @@
-// Goods that were packed and charged for, but didn't reach the customer.
+// Goods that were packed and charged for, but didn't reach the customer, or were faulty.
 //
 // A *unit* is a package, or a gram of something that's weighed. A pick's units are made good in
 // order, so a loss is a range of them, and the next loss begins where it ended. Its excess weight
@@ -9,7 +9,20 @@ import ./goods { Cents, Positive, share }
 import ./pricing { Pick }
 
 // A pick, its bag, and how many of its units have been refunded or redelivered.
-pub data Packed { pick: Pick, bag: Bag, made_good: Int } where 0 <= made_good <= pick.quantity
+pub data Packed { pick: Pick, bag: Bag, made_good: Int, faulty: Faulty = Faulty {} }
+  where 0 <= made_good <= pick.quantity
+
+// How many of those were for each fault. The rest were missing.
+pub data Faulty { damaged: Size = 0, spoiled: Size = 0, wrong: Size = 0 }
+
+pub fn Faulty.of(self, reason: Reason) -> Int {
+  match reason {
+    :missing => 0
+    :damaged => @damaged
+    :spoiled => @spoiled
+    :wrong => @wrong
+  }
+}
 
 pub data Loss {
   line: Int,
@@ -35,20 +48,36 @@ pub fn match_records(picks: [Pick], bags: [Bag], lost: [Loss]) -> List<Packed> {
     packed.made_good == units_lost(lost, packed.pick.line, packed.pick.number)
   }
 
+  claim every packed in result {
+    packed.faulty.damaged == units_for(lost, packed.pick.line, packed.pick.number, :damaged)
+      and packed.faulty.spoiled == units_for(lost, packed.pick.line, packed.pick.number, :spoiled)
+      and packed.faulty.wrong == units_for(lost, packed.pick.line, packed.pick.number, :wrong)
+  }
+
   by_number = Map.of(bags, bag => (bag.number, bag))
-  var made_good = Map<(Int, Int), Int>()
+  var made_good = Map<(Int, Int), Int>(), by_reason = Map<(Int, Int, Reason), Size>()
   for index, loss in lost {
     invariant every key: (Int, Int) {
       (made_good.get(key) else 0) == units_lost(lost[..index], key.0, key.1)
     }
 
+    invariant every key: (Int, Int, Reason) {
+      (by_reason.get(key) else 0) == units_for(lost[..index], key.0, key.1, key.2)
+    }
+
     made_good.get_or_insert((loss.line, loss.pick), 0) += loss.units
+    by_reason.get_or_insert((loss.line, loss.pick, loss.reason), 0) += loss.units
   }
 
   picks.map(pick => Packed {
     pick,
     bag: by_number.get(pick.bag) else panic("packing adds each pick's bag"),
     made_good: made_good.get((pick.line, pick.number)) else 0,
+    faulty: Faulty {
+      damaged: by_reason.get((pick.line, pick.number, :damaged)) else 0,
+      spoiled: by_reason.get((pick.line, pick.number, :spoiled)) else 0,
+      wrong: by_reason.get((pick.line, pick.number, :wrong)) else 0,
+    },
   })
 }
 
@@ -56,11 +85,19 @@ spec fn units_lost(lost: [Loss], line: Int, pick: Int) -> Int {
   lost.sum(loss => if loss.line == line and loss.pick == pick { loss.units } else { 0 })
 }
 
+spec fn units_for(lost: [Loss], line: Int, pick: Int, reason: Reason) -> Int {
+  lost.sum(loss => if loss.line == line and loss.pick == pick and loss.reason == reason {
+    loss.units
+  } else {
+    0
+  })
+}
+
 // The units that the customer is still paying for.
 pub fn Packed.standing(self) -> Int { max(@pick.billed() - @made_good, 0) }
 
 // Valuing the running count, and not each loss, means that no cent is lost to rounding.
-fn Packed.lose(self, units: Positive, reason: Reason, is_certain: Bool) -> Loss {
+pub fn Packed.lose(self, units: Positive, reason: Reason, is_certain: Bool) -> Loss {
   require units <= @pick.quantity - @made_good
   claim is_from(result, self) and result.units == units and result.is_certain == is_certain
   claim result.reason == reason

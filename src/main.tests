@@ -1047,6 +1047,107 @@ test "a complaint reads back with its faults as they were given" {
   })
 }
 
+test "spoiled goods are the shop's, and are refunded once whatever they're called" {
+  with_server(() => {
+    job = milk_in_bags([6], sealed: [], opened: [1])
+    for (reason, cents) in [("spoiled", 300), ("spoiled", 0), ("damaged", 0)] {
+      decided = job.report(milk, 6, [(2, reason, none)])
+      expect decided.int_at("refund_cents") == cents and job.bill().int_at("total_cents") == 600
+      expect shortfalls_with_reasons(decided) == ["2000 spoiled in bag 1: picking, shop, 300"]
+    }
+  })
+}
+
+test "units that were refunded as missing aren't refunded again as faulty" {
+  with_server(() => {
+    job = milk_in_bags([6], sealed: [1])
+    expect job.complain([(milk, 4)]).int_at("refund_cents") == 300
+    expect job.report(milk, 6, [(2, "spoiled", none)]).int_at("refund_cents") == 0
+  })
+}
+
+test "faulty and missing units are redelivered on one line, and a faulty redelivery is refunded" {
+  with_server(() => {
+    job = milk_in_bags([6], sealed: [1])
+    decided = job.report(milk, 5, [(1, "wrong", none), (2, "damaged", none)], "redelivery")
+    expect shortfalls_with_reasons(decided) == [
+      "1000 wrong in bag 1: packing, picker, 150",
+      "2000 damaged in bag 1: packing, picker, 300",
+      "1000 missing in bag 1: packing, picker, 150",
+    ]
+
+    again = job.start_redelivery(decided)
+    shown = job.customer.get(again.path)
+    expect shown.int_at("lines.size") == 1 and shown.int_at("lines.0.quantity") == 4
+    expect shown.int_at("lines.0.price_cents") == 600 and job.bill().int_at("total_cents") == 900
+
+    _ = (again.pick(1, [(1, milk, 4)]), again.pack(), again.collect([1]), again.hand_over([1]))
+    expect again.report(milk, 4, [(1, "spoiled", none)], "redelivery").int_at("refund_cents") == 150
+    expect again.bill().int_at("total_cents") == -150
+  })
+}
+
+test "units that were made good as faulty still count as faulty if a later complaint omits them" {
+  with_server(() => {
+    job = milk_in_bags([6], sealed: [1])
+    expect job.report(milk, 6, [(2, "damaged", none)]).int_at("refund_cents") == 300
+    expect job.complain([(milk, 5)]).int_at("refund_cents") == 150
+
+    third = job.report(milk, 5, [(2, "damaged", none), (1, "spoiled", none)])
+    expect third.int_at("refund_cents") == 150 and job.bill().int_at("total_cents") == 300
+    expect shortfalls_with_reasons(third) == [
+      "2000 damaged in bag 1: packing, picker, 300",
+      "1000 missing in bag 1: packing, picker, 150",
+      "1000 spoiled in bag 1: picking, shop, 150",
+    ]
+  })
+}
+
+test "if a fault's bag has too few units left, the rest come from another and name nobody" {
+  with_server(() => {
+    job = milk_in_bags([3, 3], sealed: [1, 2])
+    expect job.complain([(milk, 4)]).int_at("refund_cents") == 300
+
+    second = job.report(milk, 4, [(3, "spoiled", 1)])
+    expect second.int_at("refund_cents") == 450 and job.bill().int_at("total_cents") == 150
+    expect shortfalls_with_reasons(second) == [
+      "2000 missing in bag 1: packing, picker, 300",
+      "1000 spoiled in bag 1: picking, shop, 150",
+      "2000 spoiled in bag 2: picking, unknown, 300",
+    ]
+  })
+}
+
+test "spoiled weight is only made good once the good weight is less than was charged for" {
+  with_server(() => {
+    _ = admin().patch("/products/{tomatoes}", `{"price_cents":400}`)
+    job = Job([(tomatoes, 1000)])
+    expect job.pick(1, [(1, tomatoes, 1300)]).int_at("charge_cents") == 440
+    _ = (job.pack(), job.collect([1]), job.hand_over([1]))
+    first = job.report(tomatoes, 1300, [(150, "spoiled", none)])
+    expect first.int_at("refund_cents") == 0 and shortfalls(first) == []
+
+    for cents in [120, 0] {
+      decided = job.report(tomatoes, 1300, [(500, "spoiled", none)])
+      expect decided.int_at("refund_cents") == cents and job.bill().int_at("total_cents") == 320
+      expect shortfalls_with_reasons(decided) == ["300 spoiled in bag 1: picking, shop, 120"]
+    }
+
+    expect job.report(tomatoes, 1300, [(1300, "spoiled", none)]).int_at("refund_cents") == 320
+  })
+}
+
+test "the same units, reported at once for different reasons, are refunded once" {
+  with_server(() => {
+    job = delivered_milk()
+    refunds = simulate(only: [], () => tasks.map_index(3, i => {
+      job.report(milk, 3, [(2, ["damaged", "spoiled", "wrong"][i], none)]).int_at("refund_cents")
+    }))
+
+    expect refunds.sorted() == [0, 0, 300] and job.bill().int_at("total_cents") == 150
+  })
+}
+
 // ## Orders that stall
 
 test "an order that's closed before it's packed costs nothing" {
