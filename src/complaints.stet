@@ -16,7 +16,7 @@ import ./access { CustomerOrAgent, Opened }
 import ./bills
 import ./faults { Fault, Listed }
 import ./lines { Line }
-import ./losses { Packed }
+import ./losses { Loss, Packed }
 import ./records
 import ./remedies { MadeGood, Missing, Plan, Wish }
 import ./shortfalls { Shortfall }
@@ -89,7 +89,8 @@ fn newly_missing(edit tx: Tx, opened: Opened, items: [Item]) -> List<Missing> {
 
     for loss in faults.find_owed(packed, item.received, item.located_faults(packed)) {
       line = ordered.get(loss.line) else panic("a pick has a line")
-      missing.push(Missing { loss, line, product: packed[0].pick.product })
+      numbered = Loss { ..loss, position: missing.size + 1 }
+      missing.push(Missing { loss: numbered, line, product: packed[0].pick.product })
     }
   }
 

@@ -281,5 +281,11 @@ pub Migrations is db.Schema {
             check (step <> 'transit' or reason in ('missing', 'damaged')) not valid
         """,
     ),
+    db.step(
+      "add_positions",
+      """
+        alter table loss add position bigint not null default 0
+        """,
+    ).ignorable(),
   ]
 }

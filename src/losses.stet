@@ -33,6 +33,7 @@ pub data Loss {
   step: Step,
   is_certain: Bool,  // It's false if these units may have been in a bag with another history.
   reason: Reason = :missing,
+  position: Int = 0,  // among its complaint's losses, in the order that they were taken
 }
 
 pub Loss is Row

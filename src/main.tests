@@ -1103,6 +1103,60 @@ test "units that were made good as faulty still count as faulty if a later compl
   })
 }
 
+test "damage goes by its bag's seals, and a complaint's shortfalls come as they were taken" {
+  with_server(() => {
+    job = milk_in_bags([3, 3], sealed: [1], opened: [2])
+    decided = job.report(milk, 4, [(3, "damaged", 2)])
+    expect shortfalls_with_reasons(decided) == [
+      "3000 damaged in bag 2: transit, rider, 450",
+      "2000 missing in bag 1: packing, picker, 300",
+    ]
+    expect decided.int_at("refund_cents") == 750 and job.bill().int_at("total_cents") == 150
+    expect job.trace().json_at("shortfalls") == decided.json_at("shortfalls")
+    expect job.agent.get("{job.path}/complaints/1").body == decided.body
+  })
+}
+
+test "shortfalls are listed by pick until there's a fault, and an earlier decision stays so" {
+  with_server(() => {
+    job = milk_in_bags([3, 1], sealed: [2], opened: [1])
+    (riders, other) =
+      ("1000 missing in bag 1: transit, rider, 150", "1000 missing in bag 2: packing, unknown, 150")
+    first = job.complain([(milk, 2)])
+    expect shortfalls_with_reasons(first) == [riders, other]
+
+    _ = job.report(milk, 2, [(1, "wrong", 1)])
+    expect shortfalls_with_reasons(job.trace())
+      == [other, riders, "1000 wrong in bag 1: packing, picker, 150"]
+    expect job.agent.get("{job.path}/complaints/1").body == first.body
+  })
+}
+
+test "a faulty substitute is refunded, and is listed in its turn beside what's redelivered" {
+  with_server(() => {
+    job = Job([(milk, 2)])
+    _ = job.pick(1, [(1, milk, 1), (1, nut_milk, 1)])
+    _ = (job.pack(), job.collect([1]), job.hand_over([1]))
+    var items = [
+      (
+        `{"product_id":1,"received":1,"faults":[{"reason":"wrong","quantity":1}]}`,
+        "1000 of 1: packing, picker, redelivery 150",
+      ),
+      (
+        `{"product_id":4,"received":1,"faults":[{"reason":"spoiled","quantity":1}]}`,
+        "1000 of 4: picking, shop, refund 140",
+      ),
+    ]
+    if each(false, true) { items.reverse() }
+
+    listed = items[..].map(item => item.0).join(",")
+    decided =
+      job.agent.post("{job.path}/complaints", "\{\"wants\":\"redelivery\",\"items\":[{listed}]}")
+    expect shortfalls(decided)
+      == ["1000 of 1: picking, shop, substituted 0", items[0].1, items[1].1]
+  })
+}
+
 test "if a fault's bag has too few units left, the rest come from another and name nobody" {
   with_server(() => {
     job = milk_in_bags([3, 3], sealed: [1, 2])

@@ -52,7 +52,7 @@ pub fn of_order(all: [PickedLine], lost: [MadeGood], is_redelivery: Bool) -> Lis
     }
   }
 
-  by_line = lost.group_by(each => each.loss.line)
+  by_line = in_shown_order(lost).group_by(each => each.loss.line)
   var found = List<Shortfall>()
   for index, picked in all {
     invariant every done in all[..index] { has_losses(found, done, on_line(lost, done)) }
@@ -62,6 +62,14 @@ pub fn of_order(all: [PickedLine], lost: [MadeGood], is_redelivery: Bool) -> Lis
   }
 
   found
+}
+
+// Losses are read pick by pick, and an order with no faults shows them that way.
+fn in_shown_order(lost: [MadeGood]) -> List<MadeGood> {
+  claim is_permutation(result, lost)
+
+  if lost.all(each => each.loss.reason is :missing) { return lost }
+  lost.sorted_by(each => (each.complaint else 0, each.loss.position))
 }
 
 fn of_line(picked: PickedLine, lost: [MadeGood], is_redelivery: Bool) -> List<Shortfall> {
