@@ -1,7 +1,9 @@
 # Notes
 
 ## Open questions
-None.
+**Should a fault's units count toward the bag that it named, even if they were taken from another?** As the rule is written they don't, so a later complaint that lists that fault again takes it again, in place of a new one. The new fault's units can then be found "missing", though they arrived. The same happens if a customer moves a fault to another bag. The number of units made good is right either way.
+- That would break rule 3. Say sealed bags 1 and 2 should hold one carton and two, and opened bag 3 one. The customer reports 3 received, then 1 spoiled in bag 1 as well, and then 2 received, with that one and 1 wrong in bag 3. Bag 3's carton comes out as missing. So a rider is named for no more missing units than their bags held, less those found missing before, the faults listed in them and the good count. The rest are `unknown`.
+- The picker and the shop have no such limit, so in those cases they can be named for a missing unit that they didn't lose, despite rule 8. Should they have it too?
 
 ## Rules that must always hold
 1. I'm never sent a substitute that I've excluded. For a brand, that holds however either of us wrote its case, accents, spaces or punctuation. Approval never overrides an exclusion.

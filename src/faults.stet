@@ -79,7 +79,7 @@ fn could_hold(all: [Packed], bag: Int, faults: [Fault]) -> Bool {
 // owed, in the order that they're taken: those that are faulty, and then those that are missing.
 pub fn find_owed(all: [Packed], received: Size, faults: [Fault]) -> List<Loss> {
   listed = faults.sum(fault => Int(fault.quantity))
-  earlier = all.sum(packed => packed.faulty.damaged + packed.faulty.spoiled + packed.faulty.wrong)
+  earlier = all.sum(packed => packed.faulty.total())
   good = max(received - max(listed, earlier), 0)
   owed = max(all.sum(packed => packed.standing()) - good, 0)
 
@@ -93,7 +93,18 @@ pub fn find_owed(all: [Packed], received: Size, faults: [Fault]) -> List<Loss> {
     unplaced -= units
   }
 
-  found + losses.find_missing(left, good)
+  // Earlier complaints can leave a fault no units to take, so that what arrived faulty is still
+  // standing. The rider mustn't be named for that, or they'd answer for what another bag lacked.
+  excused = max(losses.standing_at(left, :transit) - unexplained_in_transit(all, faults), 0)
+  found + losses.find_missing(left, good, excused)
+}
+
+// The units in the rider's bags that aren't listed as faulty, and weren't found missing before.
+fn unexplained_in_transit(all: [Packed], faults: [Fault]) -> Int {
+  theirs = all.filter(packed => packed.bag.step_of_loss() is :transit)
+  arrived = faults.filter(fault => theirs.any(packed => packed.bag.number == fault.bag))
+  theirs.sum(packed => packed.pick.quantity - packed.made_good + packed.faulty.total())
+    - arrived.sum(fault => Int(fault.quantity))
 }
 
 // What earlier complaints took from the fault's bag, for its reason.

@@ -24,6 +24,8 @@ pub fn Faulty.of(self, reason: Reason) -> Int {
   }
 }
 
+pub fn Faulty.total(self) -> Int { @damaged + @spoiled + @wrong }
+
 pub data Loss {
   line: Int,
   pick: Int,
@@ -242,7 +244,10 @@ spec fn whole(pick: Pick) -> (Int, Int, Int, Int) {
 // A customer can't say which bag a missing unit should have been in. So it's taken from the sealed
 // bags first, and from the bags that were opened on the way only when no other could have held it.
 // At each step, the units that can only have been lost there come first, and the rest are in doubt.
-pub fn find_missing(all: [Packed], received: Size) -> List<Loss> {
+//
+// `excused` is how many more units are known to have arrived in the rider's bags. They're still
+// owed, but the rider isn't named for them.
+pub fn find_missing(all: [Packed], received: Size, excused: Size = 0) -> List<Loss> {
   // Each is of units that the customer is still paying for.
   claim every loss in result {
     any packed in all { is_next_of(loss, packed, result) }
@@ -258,15 +263,19 @@ pub fn find_missing(all: [Packed], received: Size) -> List<Loss> {
   // The rest are put down to the earliest step that could have lost them.
   claim units_at(result, :packing) == min(units_of(result), left_at(all, :packing))
 
-  // A loss is in doubt only if something was received, and a later step could have lost it.
+  // A loss is in doubt only if it's excused, or something arrived and a later step could have lost
+  // it.
   claim every loss in result {
-    loss.is_certain or (received > 0 and left_after(all, loss.step) > 0)
+    loss.is_certain
+      or (received > 0 and left_after(all, loss.step) > 0)
+      or (excused > 0 and loss.step is :transit)
   }
 
   // Each party is named for just what they must have lost, even if all that arrived came through
   // them. Those units are the first to be taken at their step.
   claim every step: Step {
-    certain_at(result, step) == max(left_at(all, step) - received, 0)
+    certain_at(result, step)
+      == max(left_at(all, step) - received - if step is :transit { excused } else { 0 }, 0)
   }
 
   claim has_certain_first(result)
@@ -279,7 +288,7 @@ pub fn find_missing(all: [Packed], received: Size) -> List<Loss> {
 
   missing_at(all, :packing, received, after_packing)
     + missing_at(all, :collection, received, in_transit)
-    + missing_at(all, :transit, received, 0)
+    + missing_at(all, :transit, received + excused, excused)
 }
 
 // The losses at one step, once `received` has been counted against the `later` steps' units.
@@ -322,7 +331,7 @@ fn missing_at(all: [Packed], step: Step, received: Size, later: Int) -> List<Los
   losses
 }
 
-fn standing_at(all: [Packed], step: Step) -> Int {
+pub fn standing_at(all: [Packed], step: Step) -> Int {
   claim result == left_at(all, step) and result >= 0
 
   all.sum(packed => if packed.bag.step_of_loss() == step { packed.standing() } else { 0 })

@@ -1172,6 +1172,33 @@ test "if a fault's bag has too few units left, the rest come from another and na
   })
 }
 
+test "a rider isn't named for a missing unit if all that was in their opened bag arrived" {
+  with_server(() => {
+    // Bag 2 was empty, but the customer only notices that bit by bit.
+    job = milk_in_bags([1, 2, 1], sealed: [1, 2], opened: [3])
+    _ = (job.complain([(milk, 3)]), job.report(milk, 3, [(1, "spoiled", 1)]))
+    expect shortfalls_with_reasons(job.report(milk, 2, [(1, "spoiled", 1), (1, "wrong", 3)])) == [
+      "1000 missing in bag 1: packing, unknown, 150",
+      "1000 spoiled in bag 2: picking, unknown, 150",
+      "1000 spoiled in bag 2: picking, unknown, 150",
+      "1000 missing in bag 3: transit, unknown, 150",
+    ]
+  })
+}
+
+test "if a fault is moved to the rider's bag, they're named only for the rest of that bag" {
+  with_server(() => {
+    job = milk_in_bags([3, 3], sealed: [1], opened: [2])
+    _ = job.report(milk, 6, [(2, "spoiled", 1)])
+    expect shortfalls_with_reasons(job.report(milk, 2, [(2, "spoiled", 2)])) == [
+      "2000 spoiled in bag 1: picking, shop, 300",
+      "1000 missing in bag 1: packing, picker, 150",
+      "1000 missing in bag 2: transit, rider, 150",
+      "2000 missing in bag 2: transit, unknown, 300",
+    ]
+  })
+}
+
 test "spoiled weight is only made good once the good weight is less than was charged for" {
   with_server(() => {
     _ = admin().patch("/products/{tomatoes}", `{"price_cents":400}`)

@@ -1,0 +1,241 @@
+import random
+import ./bags { Bag, Seal, Step }
+import ./pricing { Pick }
+import ./samples { loose }
+
+const reasons: [FaultReason; 3] = [:damaged, :spoiled, :wrong]
+
+// One product's records in a settled order.
+data Delivery { picks: List<Pick>, bags: List<Bag>, lost: List<Loss> = [] }
+
+fn Delivery.packed(self) -> List<Packed> { losses.match_records(@picks, @bags, @lost) }
+
+// Up to five small picks in three bags. Some weight is free, and some bags aren't handed over.
+fn draw_delivery(edit rng: random.Rng) -> Delivery {
+  var delivery = Delivery { picks: [], bags: [] }
+  for number in 1..=3 {
+    collected: Seal = if rng.below(4) == 0 { :opened } else { :sealed }
+    delivered: Seal? = if rng.below(6) == 0 { none } else { Seal.all[rng.below(2)] }
+    delivery.bags.push(Bag { number, collected, delivered })
+  }
+
+  for number in 0..=rng.below(5) {
+    quantity = 1 + rng.below(6)
+    excess = if rng.below(4) == 0 { rng.below(quantity + 1) } else { 0 }
+    delivery.picks.push(Pick {
+      line: 1,
+      number,
+      bag: 1 + rng.below(3),
+      product: loose(1, 1000),
+      quantity,
+      amount: quantity,
+      charge_cents: if excess == quantity { 0 } else { rng.below(1000) },
+      excess,
+    })
+  }
+
+  delivery.lost = losses.undelivered(delivery.packed(), is_closed_by_agent: false)
+  delivery
+}
+
+fn draw_faults(edit rng: random.Rng) -> List<Listed> {
+  var listed = List<Listed>()
+  for _ in 0..rng.below(4) {
+    bag: BagNumber? = if rng.below(8) == 0 { none } else { 1 + rng.below(3) }
+    listed.push(Listed { reason: reasons[rng.below(3)], quantity: 1 + rng.below(3), bag })
+  }
+
+  listed
+}
+
+// ## A slow model, which follows the ticket's words one unit at a time
+
+data Outcome { reason: Reason, step: Step, is_named: Bool }
+data Unit { pick: Int, index: Int, bag: Bag, is_charged: Bool, made_good: Reason? }
+
+fn Unit.is_left(self) -> Bool { @is_charged and @made_good is none }
+fn Unit.was_faulty(self) -> Bool { @made_good is some(:damaged | :spoiled | :wrong) }
+
+data Model { units: List<Unit> = [], taken: List<(Int, Int, Outcome)> = [] }
+
+fn Model.new(delivery: Delivery) -> Model {
+  var model = Model {}
+  for pick in delivery.picks {
+    bag = delivery.bags[pick.bag - 1]
+    made_good: Reason? = if bag.delivered is none { :missing } else { none }
+    for index in 0..pick.quantity {
+      is_charged = index < pick.quantity - pick.excess
+      model.units.push(Unit { pick: pick.number, index, bag, is_charged, made_good })
+    }
+  }
+
+  model
+}
+
+fn Model.handed_over(self) -> List<Int> {
+  @units.filter(unit => unit.bag.delivered is not none).map(unit => unit.bag.number)
+}
+
+fn Model.bag_of(self, fault: Listed) -> Int? {
+  if fault.bag is some(given) { Int(given) } else { @handed_over().min() }
+}
+
+// Every refusal that applies.
+fn Model.refusals(self, received: Int, listed: [Listed]) -> List<Refusal> {
+  var found = List<Refusal>()
+  if listed.sum(fault => Int(fault.quantity)) > received { found.push(:more_than_received) }
+  for fault in listed {
+    beside = listed.filter(other => @bag_of(other) == @bag_of(fault))
+    held = @handed_over().count(bag => bag == @bag_of(fault))
+    if fault.bag is none and Set.of(@handed_over()).size > 1 { found.push(:which_bag) }
+    if beside.count(other => other.reason == fault.reason) > 1 { found.push(:repeated_fault) }
+    if beside.sum(other => Int(other.quantity)) > held { found.push(:not_in_bag) }
+  }
+
+  found
+}
+
+fn Model.next_missing(self) -> Int {
+  for step in Step.all {
+    if @units.find_where(unit => unit.is_left() and unit.bag.step_of_loss() == step) is some(at) {
+      return at
+    }
+  }
+
+  panic("no more is owed than is left")
+}
+
+fn Model.make_good(edit self, at: Int, reason: Reason, is_named: Bool) {
+  step: Step = match reason {
+    :spoiled => :picking
+    :wrong => :packing
+    :damaged | :missing => @units[at].bag.step_of_loss()
+  }
+
+  @units[at].made_good = reason
+  @taken.push((@units[at].pick, @units[at].index, Outcome { reason, step, is_named }))
+}
+
+fn Model.complain(edit self, received: Int, listed: [Listed]) {
+  @taken.clear()
+  before = @units
+  (total, already) =
+    (listed.sum(fault => Int(fault.quantity)), before.count(unit => unit.was_faulty()))
+  good = max(received - max(total, already), 0)
+  for fault in listed {
+    bag = @bag_of(fault)
+    same = before.count(unit => unit.bag.number == bag and unit.made_good == fault.reason)
+    for _ in same..fault.quantity {
+      if @taken.size >= total - already or @units.count(unit => unit.is_left()) <= good { break }
+      own = @units.find_where(unit => unit.is_left() and unit.bag.number == bag)
+      @make_good(own else @next_missing(), fault.reason, is_named: own is not none)
+    }
+  }
+
+  while @units.count(unit => unit.is_left()) > good {
+    at = @next_missing()
+    step = @units[at].bag.step_of_loss()
+    here = @units.count(unit => unit.is_left() and unit.bag.step_of_loss() == step)
+    @make_good(
+      at,
+      :missing,
+      is_named: here > good and (step != :transit or @rider_lost_more(good, listed)),
+    )
+  }
+}
+
+// This part is from the rule on sealed bags in SPEC.md, and not from the ticket.
+fn Model.rider_lost_more(self, good: Int, listed: [Listed]) -> Bool {
+  theirs = @units.filter(unit => unit.bag.step_of_loss() is :transit)
+  var may_have_arrived = good
+  for fault in listed {
+    if theirs.any(unit => unit.bag.number == @bag_of(fault)) { may_have_arrived += fault.quantity }
+  }
+
+  theirs.size - may_have_arrived > theirs.count(unit => unit.made_good == :missing)
+}
+
+test "complaints are refused, and their units taken and blamed, as in a slow model" (seed: u64) {
+  var rng = random.new(seed)
+  for _ in 0..20 {
+    var delivery = draw_delivery(edit rng), model = Model(delivery)
+    for round in 0..12 {
+      received = max(model.handed_over().size + 1 - rng.below(round + 2), 0)
+      listed = draw_faults(edit rng)
+      faults = locate(delivery.packed(), received, listed) catch refusal {
+        expect model.refusals(received, listed).has(refusal)
+        continue
+      }
+
+      expect model.refusals(received, listed) == []
+      var taken = List<(Int, Int, Outcome)>()
+      for loss in find_owed(delivery.packed(), received, faults) {
+        outcome = Outcome { reason: loss.reason, step: loss.step, is_named: loss.is_certain }
+        for index in 0..loss.units { taken.push((loss.pick, loss.units_before + index, outcome)) }
+        delivery.lost.push(loss)
+      }
+
+      model.complain(received, listed)
+      expect taken == model.taken
+    }
+  }
+}
+
+// ## Harms
+
+test "no earlier complaint gives more if it's repeated, and in the end each cent is given once" (
+  seed: u64,
+) {
+  var rng = random.new(seed), delivery = draw_delivery(edit rng), made = List<(Size, List<Fault>)>()
+  for received in reverse 0..=delivery.picks.sum(pick => Int(pick.quantity)) {
+    faults = locate(delivery.packed(), received, draw_faults(edit rng)) catch _ { [] }
+    delivery.lost.append(find_owed(delivery.packed(), received, faults))
+
+    renamed = faults.map(fault => Fault { ..fault, reason: reasons[Int(fault.reason) % 3] })
+    made.append([(received, faults), (received, renamed)])
+    for (count, again) in made { expect find_owed(delivery.packed(), count, again) == [] }
+  }
+
+  for pick in delivery.picks {
+    expect delivery.lost.filter(loss => loss.pick == pick.number).sum(loss => loss.cents)
+      == pick.charge_cents
+  }
+}
+
+// Here the test knows what really became of each unit, and the customer finds that out bit by bit.
+// The picker and the shop can be named for too many missing units (NOTES.md).
+test "nobody is named for more faults than they caused, nor a rider for more than they lost" (
+  seed: u64,
+) {
+  var rng = random.new(seed)
+  for _ in 0..20 {
+    var delivery = draw_delivery(edit rng)
+    var units = Model(delivery).units.filter(unit => unit.bag.delivered is not none)
+    rng.shuffle(edit units)
+
+    var received = units.size
+    var seen = Map<(FaultReason, Int), Int>()
+    var unnamed = Map<(Reason, Step), Int>()
+    for unit in units {
+      if reasons.get(rng.below(5)) is some(reason) {
+        seen.increment((reason, unit.bag.number))
+        unnamed.increment((reason, unit.bag.step_for(reason)))
+      } else {
+        received -= 1
+        unnamed.increment((:missing, unit.bag.step_of_loss()))
+      }
+
+      if rng.below(2) == 0 { continue }
+      faults = seen.map((key, quantity) => Fault { reason: key.0, quantity, bag: key.1 })
+      for loss in find_owed(delivery.packed(), received, faults) {
+        if loss.is_certain and (loss.reason != :missing or loss.step is :transit) {
+          unnamed.get_or_insert((loss.reason, loss.step), 0) -= loss.units
+        }
+
+        delivery.lost.push(loss)
+      }
+
+      expect unnamed.filter((_, count) => count < 0).is_empty()
+    }
+  }
+}
