@@ -22,7 +22,11 @@ import ./remedies { MadeGood, Missing, Plan, Wish }
 import ./shortfalls { Shortfall }
 
 pub fn add_routes(edit router: http.Router<Text>) {
-  router.change("POST /orders/:id/complaints", complain)
+  // 200 items with 20 faults each come to about 240 KB.
+  router.with(http.Options { max_body: 256 << 10 }, group => {
+    group.change("POST /orders/:id/complaints", complain)
+  })
+
   router.query("GET /orders/:id/complaints", list_complaints)
   router.query("GET /orders/:id/complaints/:number", show_complaint)
 }

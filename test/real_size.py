@@ -13,6 +13,7 @@ import urllib.request
 
 ADMIN = "a-long-secret-for-this-test"
 PORTS = [int(os.environ["PORT"]), int(os.environ["PORT"]) + 1]
+REASONS = ["damaged", "spoiled", "wrong"]
 slowest = collections.defaultdict(float)
 
 
@@ -50,12 +51,16 @@ def seen(seals):
     return {"bags": [{"number": number, "seal": seal} for number, seal in seals.items()]}
 
 
-def complain(caller, path, wants, counts):
+def complain(caller, path, wants, counts, faulty={}):
+    """For each product that has faults, `faulty` has their quantities by reason and bag."""
     items = [{"product_id": product, "received": count} for product, count in counts.items()]
+    for item in items:
+        for (reason, bag), quantity in faulty.get(item["product_id"], {}).items():
+            item.setdefault("faults", []).append({"reason": reason, "quantity": quantity, "bag": bag})
     return call(caller, "POST", f"{path}/complaints", {"wants": wants, "items": items})
 
 
-def largest_order(is_closed):
+def collect_largest_order():
     customer, picker, rider, agent = map(join, ["customer", "picker", "rider", "agent"])
     # U+FDFA stands for 18 characters, the most of any, so these brands are the slowest to compare.
     longest = {"name": "É" * 100, "brand": "\ufdfa" * 100, "contains": ["tree_nut"] * 100}
@@ -80,6 +85,11 @@ def largest_order(is_closed):
 
     call(picker, "POST", f"{path}/pack")
     call(rider, "POST", f"{path}/collect", seen({n: "sealed" for n in range(1, 101)}))
+    return path, products, customer, rider, agent
+
+
+def largest_order(is_closed):
+    path, products, customer, rider, agent = collect_largest_order()
 
     # Of each line's 20 bags, nine arrive sealed and one opened.
     delivered = {n: "opened" if n % 20 == 19 else "sealed" for n in range(1, 101, 2)}
@@ -96,8 +106,27 @@ def largest_order(is_closed):
     assert len(call(customer, "GET", path)["bags"]) == 100
 
 
-def random_order(seed, prices):
-    """Things go missing at every step. In the end the customer pays for just what they have."""
+def largest_complaint():
+    """Each of the 4,000 picks has a fault. First a fifth of it is faulty, and then the rest is gone."""
+    path, products, customer, rider, agent = collect_largest_order()
+    call(rider, "POST", f"{path}/hand-over", seen({n: "opened" if n % 2 else "sealed" for n in range(1, 101)}))
+    faulty = {
+        products[line - 1]: {(REASONS[n % 3], (line * 20 + n) % 100 + 1): 1000 for n in range(20)}
+        for line in range(200)
+    }
+    for received, cents in [(100_000, 4 * 10**12), (100_000, 0), (20_000, 16 * 10**12)]:
+        decision = complain(customer, path, "refund", dict.fromkeys(products, received), faulty)
+        assert decision["refund_cents"] == cents
+    assert call(agent, "GET", f"{path}/complaints/3") == decision
+    assert call(agent, "GET", f"{path}/complaints")["items"][2]["items"] == decision["items"]
+    assert call(customer, "GET", f"{path}/bill")["total_cents"] == 0
+    shortfalls = call(agent, "GET", f"{path}/trace")["shortfalls"]
+    riders = collections.Counter(each["reason"] for each in shortfalls if each["blamed"] == "rider")
+    assert len(shortfalls) == 200 + 8000 and riders == {"damaged": 200 * 4, "missing": 200 * 10}
+
+
+def random_order(seed, prices, has_faults):
+    """Things go missing at every step, or arrive faulty. The customer pays for just the good ones."""
     rng = random.Random(seed)
     customer, picker, rider, agent = map(join, ["customer", "picker", "rider", "agent"])
     ordered = rng.sample(sorted(prices), 3)
@@ -129,16 +158,23 @@ def random_order(seed, prices):
 
         received = {line["product_id"]: 0 for line in order["lines"]}
         riders_fault = collections.Counter()
+        faulty = collections.defaultdict(collections.Counter)
         for product, bag in units:
             if bag in delivered and rng.random() < 0.7:
                 received[product] += 1
-                owed += prices[product]
+                if has_faults and rng.random() < 0.4:
+                    reason = rng.choice(REASONS)
+                    faulty[product][reason, bag] += 1
+                    if (reason, collected[bag], delivered[bag]) == ("damaged", "sealed", "opened"):
+                        riders_fault[product] += 1
+                else:
+                    owed += prices[product]
             elif collected.get(bag) == "sealed" and delivered.get(bag) != "sealed":
                 riders_fault[product] += 1
 
         with concurrent.futures.ThreadPoolExecutor(2) as pool:
             both = [(customer, "redelivery"), (agent, "refund")]
-            decisions = list(pool.map(lambda by: complain(by[0], path, by[1], received), both))
+            decisions = list(pool.map(lambda by: complain(by[0], path, by[1], received, faulty), both))
         waiting += [each["redelivery_id"] for each in decisions if "redelivery_id" in each]
 
         for shortfall in call(agent, "GET", f"{path}/trace")["shortfalls"]:
@@ -168,9 +204,10 @@ try:
         wait_until_up(port)
     prices = {add_product(1, price): price for price in [0, 7, 150, 299, 1001]}
     with concurrent.futures.ThreadPoolExecutor(12) as pool:
-        list(pool.map(lambda seed: random_order(seed, prices), range(120)))
+        list(pool.map(lambda seed: random_order(seed, prices, has_faults=seed >= 120), range(200)))
     largest_order(is_closed=False)
     largest_order(is_closed=True)
+    largest_complaint()
     for route, seconds in slowest.items():
         print(f"{seconds:6.2f} s  {route}")
 finally:
