@@ -2,7 +2,7 @@
 import json { Json }
 import ./bags { Reason }
 import ./goods { Quantity }
-import ./losses { Loss, Packed }
+import ./losses { Loss, Packed, is_part_of, left_of, units_left, units_lost, units_of }
 import ./pricing { BagNumber }
 
 pub type FaultReason = Reason where it != :missing, "must be damaged, spoiled or wrong"
@@ -78,33 +78,116 @@ fn could_hold(all: [Packed], bag: Int, faults: [Fault]) -> Bool {
 // Takes the picks of one product, and what the customer says of it. Returns the units that they're
 // owed, in the order that they're taken: those that are faulty, and then those that are missing.
 pub fn find_owed(all: [Packed], received: Size, faults: [Fault]) -> List<Loss> {
+  // Afterward the customer pays for just the good units, however the rest are explained.
+  claim units_of(result) == units_owed(all, received, faults)
+
+  // Each is of units that they're still paying for, and no pick gives more than it has left.
+  claim every loss in result {
+    any packed in all { is_owed_of(loss, packed) }
+  }
+
+  claim every key: (Int, Int) {
+    units_lost(result, key.0, key.1) <= left_of(all, key.0, key.1)
+  }
+
+  // As many are faulty as are newly listed, if that many are owed.
+  claim faulty_in(result) <= newly_listed(all, faults)
+  claim if are_distinct(faults) {
+    faulty_in(result) == min(newly_listed(all, faults), units_of(result))
+  }
+
+  // A rider is never blamed for spoiled or wrong goods, or for a bag that they delivered sealed.
+  claim every loss in result {
+    if loss.step.party is :rider {
+      loss.reason is :missing | :damaged
+        and any packed in all { is_owed_of(loss, packed) and packed.bag.delivered != :sealed }
+    }
+  }
+
+  // Nor for more missing units than their bags must have lacked, by this complaint's own account.
+  claim riders_missing(result)
+    <= max(riders_load(all) - listed_in_transit(all, faults) - good_count(all, received, faults), 0)
+
   listed = faults.sum(fault => Int(fault.quantity))
   earlier = all.sum(packed => packed.faulty.total())
   good = max(received - max(listed, earlier), 0)
   owed = max(all.sum(packed => packed.standing()) - good, 0)
+  (found, left) = take_faulty(all, faults, min(max(listed - earlier, 0), owed))
+
+  // Earlier complaints can leave a fault no units to take, so that what arrived faulty is still
+  // standing. The rider mustn't be named for that, or they'd answer for what another bag lacked.
+  excused = max(losses.standing_at(left, :transit) - unexplained_in_transit(all, faults), 0)
+  missing = losses.find_missing(left, good, excused)
+  prove good == good_count(all, received, faults)
+  prove faulty_in(found) == units_of(found)
+  prove faulty_in(missing) == 0
+  prove riders_missing(found) == 0
+  prove riders_missing(missing) <= losses.certain_at(missing, :transit)
+  found + missing
+}
+
+// Once a complaint's losses are recorded, repeating it finds nothing, whatever reasons it gives.
+pub proof fn repeat_finds_nothing(
+  before: [Packed],
+  after: [Packed],
+  received: Size,
+  faults: [Fault],
+  again: [Fault],
+) {
+  require total_listed(again) <= total_listed(faults)
+  claim if find_owed(before, received, faults) returns found {
+    if total_left(after) == total_left(before) - units_of(found)
+        and total_faulty(after) == total_faulty(before) + faulty_in(found) {
+      units_owed(after, received, again) == 0
+    }
+  }
+}
+
+// The units in the rider's bags that aren't listed as faulty, and weren't found missing before.
+fn unexplained_in_transit(all: [Packed], faults: [Fault]) -> Int {
+  claim result == riders_load(all) - listed_in_transit(all, faults)
+
+  theirs = all.filter(packed => packed.bag.step_of_loss() is :transit)
+  arrived = faults.filter(fault => theirs.any(packed => packed.bag.number == fault.bag))
+  prove every fault in faults {
+    theirs.any(packed => packed.bag.number == fault.bag) == any packed in all {
+      packed.bag.number == fault.bag and packed.bag.step_of_loss() is :transit
+    }
+  }
+
+  prove total_listed(arrived) == listed_in_transit(all, faults)
+  held = theirs.sum(packed => packed.pick.quantity - packed.made_good + packed.faulty.total())
+  prove held == riders_load(all)
+  held - arrived.sum(fault => Int(fault.quantity))
+}
+
+// Takes `wanted` units from the faults in turn. Returns their losses, and what's left of the picks.
+fn take_faulty(all: [Packed], faults: [Fault], wanted: Int) -> (List<Loss>, List<Packed>) {
+  proved require 0 <= wanted <= min(total_left(all), newly_listed(all, faults))
+  claim is_split(all, result.0, result.1)
+  claim units_of(result.0) <= wanted
+  claim if are_distinct(faults) { units_of(result.0) == wanted }
 
   // This is the order that missing units are taken in. It keeps each bag's picks in theirs.
   var left = all.sorted_by(packed => Int(packed.bag.step_of_loss()))
-  var found = List<Loss>(), unplaced = min(max(listed - earlier, 0), owed)
-  for fault in faults {
+  var found = List<Loss>(), unplaced = wanted
+  for index, fault in faults {
+    invariant 0 <= unplaced and units_of(found) + unplaced == wanted
+    invariant is_split(all, found, left)
+    invariant if are_distinct(faults) and unplaced > 0 {
+      wanted - unplaced >= total_listed(faults[..index]) - covered(all, faults[..index])
+    }
+
+    proof covers_one_more(all, faults, index)
+    prove total_left(left) == left_in(left, fault.bag, true) + left_in(left, fault.bag, false)
     units = min(max(fault.quantity - made_good_for(all, fault), 0), unplaced)
     lacking = take_units(edit left, edit found, fault, units, from_its_bag: true)
     _ = take_units(edit left, edit found, fault, lacking, from_its_bag: false)
     unplaced -= units
   }
 
-  // Earlier complaints can leave a fault no units to take, so that what arrived faulty is still
-  // standing. The rider mustn't be named for that, or they'd answer for what another bag lacked.
-  excused = max(losses.standing_at(left, :transit) - unexplained_in_transit(all, faults), 0)
-  found + losses.find_missing(left, good, excused)
-}
-
-// The units in the rider's bags that aren't listed as faulty, and weren't found missing before.
-fn unexplained_in_transit(all: [Packed], faults: [Fault]) -> Int {
-  theirs = all.filter(packed => packed.bag.step_of_loss() is :transit)
-  arrived = faults.filter(fault => theirs.any(packed => packed.bag.number == fault.bag))
-  theirs.sum(packed => packed.pick.quantity - packed.made_good + packed.faulty.total())
-    - arrived.sum(fault => Int(fault.quantity))
+  prove covered(all, faults) <= total_faulty(all)
+  (found, left)
 }
 
 // What earlier complaints took from the fault's bag, for its reason.
@@ -122,6 +205,25 @@ fn take_units(
   from_its_bag: Bool,
 ) -> Int {
   require wanted >= 0
+  claim result == max(wanted - left_in(old left, fault.bag, from_its_bag), 0)
+  claim left_in(left, fault.bag, not from_its_bag) == left_in(old left, fault.bag, not from_its_bag)
+  claim units_of(found) == units_of(old found) + wanted - result
+  claim total_left(left) == total_left(old left) - wanted + result
+  claim every key: (Int, Int) {
+    units_lost(found, key.0, key.1) + left_of(left, key.0, key.1)
+      == units_lost(old found, key.0, key.1) + left_of(old left, key.0, key.1)
+  }
+
+  claim every rest in left {
+    any packed in old left { is_rest_of(rest, packed) }
+  }
+
+  claim every loss in found {
+    (old found).has(loss)
+      or (loss.reason == fault.reason and any packed in old left {
+        is_owed_of(loss, packed) and loss.is_certain == (packed.bag.number == fault.bag)
+      })
+  }
 
   var lacking = wanted
   for edit packed in left {
@@ -134,6 +236,109 @@ fn take_units(
   }
 
   lacking
+}
+
+// ## The claims' terms
+
+spec fn total_left(all: [Packed]) -> Int { all.sum(packed => units_left(packed)) }
+spec fn total_listed(faults: [Fault]) -> Int { faults.sum(fault => fault.quantity) }
+
+spec fn total_faulty(all: [Packed]) -> Int {
+  all.sum(packed => packed.faulty.damaged + packed.faulty.spoiled + packed.faulty.wrong)
+}
+
+spec fn good_count(all: [Packed], received: Int, faults: [Fault]) -> Int {
+  max(received - max(total_listed(faults), total_faulty(all)), 0)
+}
+
+spec fn units_owed(all: [Packed], received: Int, faults: [Fault]) -> Int {
+  max(total_left(all) - good_count(all, received, faults), 0)
+}
+
+spec fn newly_listed(all: [Packed], faults: [Fault]) -> Int {
+  max(total_listed(faults) - total_faulty(all), 0)
+}
+
+spec fn faulty_in(found: [Loss]) -> Int {
+  found.sum(loss => if loss.reason is :missing { 0 } else { loss.units })
+}
+
+// What the bags that were opened on the way held, less what has already been found missing.
+spec fn riders_load(all: [Packed]) -> Int {
+  opened = all.filter(packed => packed.bag.step_of_loss() is :transit)
+  opened.sum(packed => packed.pick.quantity - packed.made_good) + total_faulty(opened)
+}
+
+spec fn listed_in_transit(all: [Packed], faults: [Fault]) -> Int {
+  total_listed(faults.filter(fault => any packed in all {
+    packed.bag.number == fault.bag and packed.bag.step_of_loss() is :transit
+  }))
+}
+
+spec fn riders_missing(found: [Loss]) -> Int {
+  found.sum(loss => if loss.reason is :missing and loss.step is :transit and loss.is_certain {
+    loss.units
+  } else {
+    0
+  })
+}
+
+spec fn is_owed_of(loss: Loss, packed: Packed) -> Bool {
+  is_part_of(loss, packed)
+    and loss.units_before + loss.units <= packed.pick.quantity - packed.pick.excess
+}
+
+// Each unit that was left in `all` is now either `found` faulty or still `left`.
+spec fn is_split(all: [Packed], found: [Loss], left: [Packed]) -> Bool {
+  units_of(found) + total_left(left) == total_left(all)
+    and (every key: (Int, Int) {
+      units_lost(found, key.0, key.1) + left_of(left, key.0, key.1) == left_of(all, key.0, key.1)
+    })
+    and (every rest in left {
+      any packed in all { is_rest_of(rest, packed) }
+    })
+    and every loss in found {
+      loss.reason != :missing and any packed in all { is_owed_of(loss, packed) }
+    }
+}
+
+spec fn is_rest_of(rest: Packed, packed: Packed) -> Bool {
+  rest.pick == packed.pick and rest.bag == packed.bag and rest.made_good >= packed.made_good
+}
+
+// What's left in the bag, or else in all of the others.
+spec fn left_in(all: [Packed], bag: Int, is_inside: Bool) -> Int {
+  all.sum(packed => if (packed.bag.number == bag) == is_inside { units_left(packed) } else { 0 })
+}
+
+// The units that were made good for one of these faults' reasons, from that fault's bag.
+spec fn covered(all: [Packed], faults: [Fault]) -> Int {
+  all.sum(
+    packed => covered_of(packed, faults, :damaged)
+      + covered_of(packed, faults, :spoiled)
+      + covered_of(packed, faults, :wrong)
+  )
+}
+
+spec fn covered_of(packed: Packed, faults: [Fault], reason: Reason) -> Int {
+  if any fault in faults { fault.reason == reason and fault.bag == packed.bag.number } {
+    packed.faulty.of(reason)
+  } else {
+    0
+  }
+}
+
+proof fn covers_one_more(all: [Packed], faults: [Fault], index: Int) {
+  require 0 <= index < faults.size
+  claim if are_distinct(faults) {
+    covered(all, faults[..index + 1])
+      == covered(all, faults[..index])
+        + all.sum(packed => if packed.bag.number == faults[index].bag {
+          packed.faulty.of(faults[index].reason)
+        } else {
+          0
+        })
+  }
 }
 
 spec fn is_as_listed(fault: Fault, listed: Listed, all: [Packed]) -> Bool {

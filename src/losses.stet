@@ -84,7 +84,7 @@ pub fn match_records(picks: [Pick], bags: [Bag], lost: [Loss]) -> List<Packed> {
   })
 }
 
-spec fn units_lost(lost: [Loss], line: Int, pick: Int) -> Int {
+pub spec fn units_lost(lost: [Loss], line: Int, pick: Int) -> Int {
   lost.sum(loss => if loss.line == line and loss.pick == pick { loss.units } else { 0 })
 }
 
@@ -165,7 +165,7 @@ spec fn worth_of_first(pick: Pick, units: Int) -> Int {
 
 // The loss is of units that haven't been made good yet, at their share of the pick's charge, and
 // at the step for its reason and its own bag. It isn't the rider's if the bag was delivered sealed.
-spec fn is_part_of(loss: Loss, packed: Packed) -> Bool {
+pub spec fn is_part_of(loss: Loss, packed: Packed) -> Bool {
   loss.line == packed.pick.line
     and loss.pick == packed.pick.number
     and loss.units_before >= packed.made_good
@@ -253,6 +253,10 @@ pub fn find_missing(all: [Packed], received: Size, excused: Size = 0) -> List<Lo
     any packed in all { is_next_of(loss, packed, result) }
   }
 
+  claim every key: (Int, Int) {
+    units_lost(result, key.0, key.1) <= left_of(all, key.0, key.1)
+  }
+
   // Afterward the customer pays for just what they have, so the same count again finds nothing.
   claim units_of(result) == max(all.sum(packed => units_left(packed)) - received, 0)
 
@@ -298,6 +302,10 @@ fn missing_at(all: [Packed], step: Step, received: Size, later: Int) -> List<Los
     loss.step == step and any packed in all { is_next_of(loss, packed, result) }
   }
 
+  claim every key: (Int, Int) {
+    units_lost(result, key.0, key.1) <= left_of_at(all, key.0, key.1, step)
+  }
+
   claim every loss in result { loss.is_certain or (received > 0 and later > 0) }
   claim units_of(result) == max(left_at(all, step) - max(received - later, 0), 0)
   claim every other: Step {
@@ -313,6 +321,10 @@ fn missing_at(all: [Packed], step: Step, received: Size, later: Int) -> List<Los
   for index, packed in all {
     invariant unplaced == max(missing - left_at(all[..index], step), 0)
     invariant units_of(losses) + unplaced == missing
+    invariant every key: (Int, Int) {
+      units_lost(losses, key.0, key.1) <= left_of_at(all[..index], key.0, key.1, step)
+    }
+
     invariant 0 <= unplaced_certain <= unplaced
     invariant certain_at(losses, step) + unplaced_certain == max(standing - received, 0)
     invariant every loss in losses {
@@ -337,14 +349,26 @@ pub fn standing_at(all: [Packed], step: Step) -> Int {
   all.sum(packed => if packed.bag.step_of_loss() == step { packed.standing() } else { 0 })
 }
 
-spec fn units_left(packed: Packed) -> Int {
+pub spec fn units_left(packed: Packed) -> Int {
   max(packed.pick.quantity - packed.pick.excess - packed.made_good, 0)
 }
 
-spec fn units_of(losses: [Loss]) -> Int { losses.sum(loss => loss.units) }
+pub spec fn units_of(losses: [Loss]) -> Int { losses.sum(loss => loss.units) }
 
 spec fn left_at(all: [Packed], step: Step) -> Int {
   all.sum(packed => if packed.bag.step_of_loss() == step { units_left(packed) } else { 0 })
+}
+
+pub spec fn left_of(all: [Packed], line: Int, pick: Int) -> Int {
+  all.sum(packed => if packed.pick.line == line and packed.pick.number == pick {
+    units_left(packed)
+  } else {
+    0
+  })
+}
+
+spec fn left_of_at(all: [Packed], line: Int, pick: Int, step: Step) -> Int {
+  left_of(all.filter(packed => packed.bag.step_of_loss() == step), line, pick)
 }
 
 spec fn left_after(all: [Packed], step: Step) -> Int {
@@ -360,7 +384,7 @@ spec fn units_at(losses: [Loss], step: Step) -> Int {
   losses.sum(loss => if loss.step == step { loss.units } else { 0 })
 }
 
-spec fn certain_at(losses: [Loss], step: Step) -> Int {
+pub spec fn certain_at(losses: [Loss], step: Step) -> Int {
   losses.sum(loss => if loss.step == step and loss.is_certain { loss.units } else { 0 })
 }
 

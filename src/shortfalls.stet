@@ -52,27 +52,35 @@ pub fn of_order(all: [PickedLine], lost: [MadeGood], is_redelivery: Bool) -> Lis
     }
   }
 
-  by_line = in_shown_order(lost).group_by(each => each.loss.line)
+  has_faults = lost.any(each => each.loss.reason != :missing)
+  by_line = lost.group_by(each => each.loss.line)
   var found = List<Shortfall>()
   for index, picked in all {
     invariant every done in all[..index] { has_losses(found, done, on_line(lost, done)) }
     invariant every done in all[..index] { has_lack_of(found, done, is_redelivery) }
 
-    found.append(of_line(picked, by_line.get(picked.line.number) else [], is_redelivery))
+    found.append(
+      of_line(picked, by_line.get(picked.line.number) else [], is_redelivery, has_faults)
+    )
   }
 
   found
 }
 
 // Losses are read pick by pick, and an order with no faults shows them that way.
-fn in_shown_order(lost: [MadeGood]) -> List<MadeGood> {
+fn in_shown_order(lost: [MadeGood], has_faults: Bool) -> List<MadeGood> {
   claim is_permutation(result, lost)
 
-  if lost.all(each => each.loss.reason is :missing) { return lost }
+  if not has_faults { return lost }
   lost.sorted_by(each => (each.complaint else 0, each.loss.position))
 }
 
-fn of_line(picked: PickedLine, lost: [MadeGood], is_redelivery: Bool) -> List<Shortfall> {
+fn of_line(
+  picked: PickedLine,
+  lost: [MadeGood],
+  is_redelivery: Bool,
+  has_faults: Bool,
+) -> List<Shortfall> {
   claim every shown in result {
     shows_lack(shown, picked, is_redelivery) or any each in lost { shows_loss(shown, picked, each) }
   }
@@ -81,7 +89,8 @@ fn of_line(picked: PickedLine, lost: [MadeGood], is_redelivery: Bool) -> List<Sh
   claim result.count(shown => shown.bag is not none) == lost.size
   claim amount_lacked(result) == lacking(picked) and has_lack_of(result, picked, is_redelivery)
 
-  at_the_shelf(picked, is_redelivery) + lost.map(each => after_picking(picked, each))
+  at_the_shelf(picked, is_redelivery)
+    + in_shown_order(lost, has_faults).map(each => after_picking(picked, each))
 }
 
 // The part of a line that the ordered product didn't fill: what was substituted, and then the rest.
