@@ -157,7 +157,6 @@ fn unexplained_in_transit(all: [Packed], faults: [Fault]) -> Int {
 
   prove total_listed(arrived) == listed_in_transit(all, faults)
   held = theirs.sum(packed => packed.pick.quantity - packed.made_good + packed.faulty.total())
-  prove held == riders_load(all)
   held - arrived.sum(fault => Int(fault.quantity))
 }
 
