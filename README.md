@@ -1,6 +1,6 @@
 # Grocery substitutions and shortfalls
 
-An HTTP service on Postgres that matches what a customer ordered, what the shop picked and what the rider delivered. It prices substitutes and weighed goods, settles the bill, and answers each complaint with a refund or a redelivery and the step where the goods went missing. SPEC.md is the brief, and NOTES.md has the rules and the open questions.
+An HTTP service on Postgres that matches what a customer ordered, what the shop picked and what the rider delivered. It prices substitutes and weighed goods, settles the bill, and answers each complaint with a refund or a redelivery and the step where the goods went missing or went wrong. SPEC.md is the brief, and NOTES.md has the rules and the open questions.
 
 ## Running it
 It needs Postgres 14 or later. This builds it, and serves it at http://127.0.0.1:8080 on a development database:
@@ -56,7 +56,7 @@ Money is in cents. A `quantity` counts packages, or grams of a product that `is_
 | rider | `POST /orders/:id/collect`, `POST /orders/:id/hand-over` | Lists each bag as `sealed` or `opened`. At least one has to be collected. Handing over settles the order |
 | agent | `POST /orders/:id/close` | Settles an order that has stalled. `bags` lists any that arrived, as for a hand-over |
 | customer, agent | `GET /orders/:id/bill` | |
-| customer, agent | `POST` and `GET /orders/:id/complaints`, `GET /orders/:id/complaints/:number` | Says what quantity of each product was `received` in this delivery, and `wants` a `refund` or a `redelivery` |
+| customer, agent | `POST` and `GET /orders/:id/complaints`, `GET /orders/:id/complaints/:number` | Says what quantity of each product was `received` in this delivery, with any `faults`, and `wants` a `refund` or a `redelivery` |
 | agent | `GET /orders/:id/trace` | The amounts ordered, picked, collected and delivered, every shortfall, and the picker's and rider's ids |
 
 A list takes `limit`, and `after` with the last page's `next`. A write can be retried safely under an `Idempotency-Key` header. A refusal has an `error`, and usually a `code`.
@@ -69,7 +69,29 @@ A list takes `limit`, and `after` with the last page's `next`. A write can be re
 | Were in a bag that was collected sealed, and then opened or left out of the rider's hand-over | `transit` | `rider` |
 | Were in a bag that was collected sealed, and isn't listed by the agent who closes the order | `transit` | `unknown` |
 
-A complaint names a party only for the units that must have gone missing at their step, and the rest are `unknown`. If ten cartons were in a sealed bag and one in an opened bag, and one arrived, nine are the picker's and one is `unknown`.
+Of the missing units, a complaint names a party only for those that must have gone missing at their step, and the rest are `unknown`. If ten cartons were in a sealed bag and one in an opened bag, and one arrived, nine are the picker's and one is `unknown`. NOTES.md's open question has an exception.
+
+### Faulty goods
+A complaint's item may list up to 20 `faults`. This one says that six cartons arrived, and two of them were sour:
+
+    {"product_id":1,"received":6,"faults":[{"reason":"spoiled","quantity":2,"bag":1}]}
+
+Like `received`, faults are totals for the delivery. `bag` may be left out if the product was handed over in just one. Faulty units are refunded or redelivered as missing ones are, and each shortfall's `reason` is its fault, or else `missing`. NOTES.md says which units are taken.
+
+| `reason` | `step` | `blamed` |
+|-|-|-|
+| `spoiled` | `picking` | `shop` |
+| `wrong`, if something else came in its place | `packing` | `picker` |
+| `damaged` | By its bag's seals, as above | That step's party |
+
+If a fault's bag has too few units left to make good, the rest come from other bags and are `unknown`.
+
+| A complaint is refused with | If |
+|-|-|
+| 400 `more_than_received` | An item's faults add up to more than `received` |
+| 400 `repeated_fault` | An item has one reason twice for one bag |
+| 409 `which_bag` | `bag` is left out, and the product was handed over in several |
+| 409 `not_in_bag` | A bag's faults add up to more of the product than was handed over in it, or none was handed over at all |
 
 ## When two brands are the same
 Two brands are the same if they have the same letters and digits in the same order, whatever their case, accents, spaces, punctuation and symbols. So excluding "Nestle" keeps out "Nestlé" and "NESTLÉ®", and "cocacola" keeps out "Coca-Cola". That's checked at the pick and again at packing. Brands are stored and shown as they were typed.
@@ -85,9 +107,9 @@ Two brands are the same if they have the same letters and digits in the same ord
 These hold of the functions that decide, for all inputs on which they return.
 - **Substitutes** (src/packing.stet). The check at packing passes only if no substitute breaks the exclusions, and each line with a substitute is approved or costs no more than the same amount of the ordered product, up to the amount that was ordered. Without approval, no one pick of it is a whole cent dearer either. An order that's safe and agreed always passes, and the bags to be sealed are just those that hold a pick. An answer is dropped when the picks or their prices change, and can't be given to an earlier revision. But if the picks stood declined, each of their substitutes is remembered, whatever it cost, and doesn't pass on that line again without approval. A brand breaks an exclusion if the two have the same key (src/brands.stet), as they always do if the Unicode library's name key, which ignores case and is trusted, is the same. That the key also ignores accents, spaces, punctuation and symbols, and tells other brands apart, is only tested.
 - **Prices** (src/pricing.stet). The picks have the goods and the bags that the picker gave. A line with no substitute costs its actual amount at the ordered price, however it's split between bags, up to the ordered amount or, if it's weighed, a tenth more. Any weight beyond that is recorded as free. A substitute costs its shelf price, or if it's price-matched, the ordered price of what it stands in for if that's less. A redelivery's line can't cost more than was paid for it. Acceptable goods that fit in the line are never refused, and nor is any weight of the ordered product alone. A spare package always is, wherever it's listed. That a substitute may overshoot, and that a spare weighed one is refused, is only tested.
-- **Blame** (src/bags.stet, src/losses.stet). A loss is at the step that its own bag's seals give, so one from a bag that was delivered sealed is never the rider's. A complaint names the picker, the shop or the rider for exactly the units that must have gone missing at their step: those in their bags that were charged for and not yet made good, less all that arrived. Those are taken first at that step, and the rest are in doubt. When a pick's loss is split in two, the parts share no unit, and are worth what one loss would be. A bag that wasn't handed over is in doubt just if it was collected sealed and an agent closed the order.
-- **Making good** (src/losses.stet, src/remedies.stet, src/bills.stet). Settling refunds every unit and cent of the undelivered bags, including free items. A complaint finds exactly the units of a product that were charged for, are missing and aren't yet made good, each at its share of the charge, and gives each loss one remedy. That's a redelivery just when one is wanted, the item is the ordered product and in stock, and the order isn't a redelivery itself. A redelivery has one line for each product, with just the units and cents that were lost. The bill's total is the picks, less the refunds and anything prepaid, and each of its lines has that line's own figures.
-- **What an agent is shown** (src/shortfalls.stet, src/support.stet). An order's shortfalls are what the shelf lacked and each recorded loss, once, with the right product, amount, bag, step, remedy and cents. `blamed` is the step's party if the loss is certain, and otherwise `unknown`. Each line of a trace has the amounts that were ordered, picked, and in the bags that were collected and delivered.
+- **Blame** (src/bags.stet, src/losses.stet, src/faults.stet). A missing or damaged unit is at the step that its own bag's seals give, so one from a bag that was delivered sealed is never the rider's. Nor is a spoiled one, which is at `picking`, or a wrong one, which is at `packing`. Given the units that remain and a count of the good ones, the picker, the shop and the rider are each named for exactly as many missing units as remain in their bags, less that count and any that the rider is excused. Those are taken first at that step, and the rest are in doubt. A rider is never named for more missing units than their bags held, less those found missing before, the faults listed in them and the good count. When a pick's loss is split in two, the parts share no unit, and are worth what one loss would be. A bag that wasn't handed over is in doubt just if it was collected sealed and an agent closed the order.
+- **Making good** (src/losses.stet, src/faults.stet, src/remedies.stet, src/bills.stet). Settling refunds every unit and cent of the undelivered bags, including free items. Faults that should be refused always are. A complaint finds exactly as many units of a product as were charged for and aren't yet made good, beyond the good count, each at its share of the charge, and no pick gives more than it has left. As many of them are faulty as are listed beyond those already made good as faulty, if that many are owed. Once they're recorded, the same `received` with no more faulty units is owed nothing, whatever the reasons and bags. Each loss gets one remedy. That's a redelivery just when one is wanted, the item is the ordered product and in stock, and the order isn't a redelivery itself. A redelivery has one line for each product, with just the units and cents that were lost. The bill's total is the picks, less the refunds and anything prepaid, and each of its lines has that line's own figures.
+- **What an agent is shown** (src/shortfalls.stet, src/support.stet). An order's shortfalls are what the shelf lacked and each recorded loss, once, with the right product, amount, bag, reason, step, remedy and cents. `blamed` is the step's party if the loss is certain, and otherwise `unknown`. Each line of a trace has the amounts that were ordered, picked, and in the bags that were collected and delivered.
 
 These hold of the routes.
 - **Who may write** (src/access.stet). No route, including one that's added later, can write to an order or its records without having locked or just created it. Only its customer can answer for a substitute, and saving picks clears the answer. Only its own picker records picks and packs them, and only while it's being picked. A rider can only collect a packed order, which makes it theirs, and hand over their own. An agent can close it, which may discard picks or record bags. Only its customer or an agent can complain. Its status only moves forward, and its customer never changes. These go by the order as it was when it was locked, and by the table that's written, not its columns. They trust src/access.stet to take the lock, and to hand out no other way to write.
@@ -98,15 +120,16 @@ These hold of the routes.
 - **The database** checks each commit, whichever program makes it (src/database.stet). It refuses:
   - to pack a substitute that's declined, not wanted or still waiting for an answer, which includes one that costs more than the same amount of the ordered product. It goes by the line's total and its latest answer, so only the server compares each pick's price and remembers an earlier decline
   - to pack a substitute whose product, ingredient or brand is excluded, or to add or edit a pick afterward. It knows fewer spellings than the server does: it ignores case, Western European accents and common punctuation in a brand that then comes to a to z and digits, and compares any other as it was typed
-  - to blame a rider for a bag that was delivered sealed
+  - to blame a rider for a bag that was delivered sealed, or for spoiled or wrong goods
   - to make good more units or cents than a pick had.
 
 ### Only tested
 - What each SQL statement reads, writes and locks, including that an order's records are that order's. No proof sees into a statement.
 - Signing in, which roles each route admits, and that preferences are private.
 - That the routes pass the right values between those functions and into their replies, apart from the above. That includes finding the picks of a complaint's products, and choosing what its decision shows.
+- That faults which could be true are accepted, and which code refuses the others. Which fault and bag each faulty unit is taken for, and so its reason and whether it's `unknown`. That a faulty loss shares no unit with another of its complaint's, and that a rider is excused no more than they need be.
 - Which of a step's picks a complaint takes its units from, and the order of the shortfalls and of a route's refusals.
 - That no count, status or refusal gives away another customer's order. One test has two customers try each other's data on every route, and another compares every reply to a customer with and without another's orders. Neither measures time, and order ids do tell how many orders there are (NOTES.md).
 - The limits on sizes and counts, and races, retries and crashes, of which the simulations try a sample.
 
-src/packing.tests tries drawn spellings of an excluded brand, every space, punctuation mark and symbol in Unicode, and every Latin, Greek and Cyrillic letter. src/losses.tests checks each unit's blame against a slow model. test/real_size.py runs two real servers through the largest order, both handed over and closed, and through 120 random ones whose bills have to equal the value of what arrived.
+src/packing.tests tries drawn spellings of an excluded brand, every space, punctuation mark and symbol in Unicode, and every Latin, Greek and Cyrillic letter. src/losses.tests and src/faults.tests check each unit's reason and blame against slow models. test/real_size.py runs two real servers through the largest order, handed over, closed and with a fault in every pick, and through 200 random ones whose bills have to equal the value of what arrived in good order.

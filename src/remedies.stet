@@ -19,7 +19,7 @@ pub data MadeGood {
 
 pub MadeGood is Row
 
-// A loss, with the line that it's on and the product that was picked.
+// A loss for any reason, with the line that it's on and the product that was picked.
 pub data Missing { loss: Loss, line: Line, product: Product }
 
 // A substitute isn't sent again, since it would escape the tests that substitutes have to pass. Nor
