@@ -107,7 +107,7 @@ Two brands are the same if they have the same letters and digits in the same ord
 These hold of the functions that decide, for all inputs on which they return.
 - **Substitutes** (src/packing.stet). The check at packing passes only if no substitute breaks the exclusions, and each line with a substitute is approved or costs no more than the same amount of the ordered product, up to the amount that was ordered. Without approval, no one pick of it is a whole cent dearer either. An order that's safe and agreed always passes, and the bags to be sealed are just those that hold a pick. An answer is dropped when the picks or their prices change, and can't be given to an earlier revision. But if the picks stood declined, each of their substitutes is remembered, whatever it cost, and doesn't pass on that line again without approval. A brand breaks an exclusion if the two have the same key (src/brands.stet), as they always do if the Unicode library's name key, which ignores case and is trusted, is the same. That the key also ignores accents, spaces, punctuation and symbols, and tells other brands apart, is only tested.
 - **Prices** (src/pricing.stet). The picks have the goods and the bags that the picker gave. A line with no substitute costs its actual amount at the ordered price, however it's split between bags, up to the ordered amount or, if it's weighed, a tenth more. Any weight beyond that is recorded as free. A substitute costs its shelf price, or if it's price-matched, the ordered price of what it stands in for if that's less. A redelivery's line can't cost more than was paid for it. Acceptable goods that fit in the line are never refused, and nor is any weight of the ordered product alone. A spare package always is, wherever it's listed. That a substitute may overshoot, and that a spare weighed one is refused, is only tested.
-- **Blame** (src/bags.stet, src/losses.stet, src/faults.stet). A missing or damaged unit is at the step that its own bag's seals give, so one from a bag that was delivered sealed is never the rider's. Nor is a spoiled one, which is at `picking`, or a wrong one, which is at `packing`. Given the units that remain and a count of the good ones, the picker, the shop and the rider are each named for exactly as many missing units as remain in their bags, less that count and any that the rider is excused. Those are taken first at that step, and the rest are in doubt. A rider is never named for more missing units than their bags held, less those found missing before, the faults listed in them and the good count. When a pick's loss is split in two, the parts share no unit, and are worth what one loss would be. A bag that wasn't handed over is in doubt just if it was collected sealed and an agent closed the order.
+- **Blame** (src/bags.stet, src/losses.stet, src/faults.stet). A missing or damaged unit is at the step that its own bag's seals give, so one from a bag that was delivered sealed is never the rider's. Nor is a spoiled one, which is at `picking`, or a wrong one, which is at `packing`. Given the units that remain and a count of the good ones, the picker, the shop and the rider are each named for exactly as many missing units as remain in their bags, less that count and any that the rider is excused, which is none unless faults are listed. Those are taken first at that step, and the rest are in doubt. A rider is never named for more missing units than their bags held, less those found missing before, the faults listed in them and the good count. When a pick's loss is split in two, the parts share no unit, and are worth what one loss would be. A bag that wasn't handed over is in doubt just if it was collected sealed and an agent closed the order.
 - **Making good** (src/losses.stet, src/faults.stet, src/remedies.stet, src/bills.stet). Settling refunds every unit and cent of the undelivered bags, including free items. Faults that should be refused always are. A complaint finds exactly as many units of a product as were charged for and aren't yet made good, beyond the good count, each at its share of the charge, and no pick gives more than it has left. As many of them are faulty as are listed beyond those already made good as faulty, if that many are owed. Once they're recorded, the same `received` with no more faulty units is owed nothing, whatever the reasons and bags. Each loss gets one remedy. That's a redelivery just when one is wanted, the item is the ordered product and in stock, and the order isn't a redelivery itself. A redelivery has one line for each product, with just the units and cents that were lost. The bill's total is the picks, less the refunds and anything prepaid, and each of its lines has that line's own figures.
 - **What an agent is shown** (src/shortfalls.stet, src/support.stet). An order's shortfalls are what the shelf lacked and each recorded loss, once, with the right product, amount, bag, reason, step, remedy and cents. `blamed` is the step's party if the loss is certain, and otherwise `unknown`. Each line of a trace has the amounts that were ordered, picked, and in the bags that were collected and delivered.
 

@@ -1,6 +1,6 @@
 // Goods that reached the customer, but were damaged, spoiled or not what was recorded.
 import json { Json }
-import ./bags { Reason }
+import ./bags { Reason, Step }
 import ./goods { Quantity }
 import ./losses { Loss, Packed, is_part_of, left_of, units_left, units_lost, units_of }
 import ./pricing { BagNumber }
@@ -108,6 +108,14 @@ pub fn find_owed(all: [Packed], received: Size, faults: [Fault]) -> List<Loss> {
   claim riders_missing(result)
     <= max(riders_load(all) - listed_in_transit(all, faults) - good_count(all, received, faults), 0)
 
+  // With no faults listed, each party is named for just what they must have lost.
+  claim if faults.is_empty() {
+    every step: Step {
+      losses.certain_at(result, step)
+        == max(losses.left_at(all, step) - good_count(all, received, faults), 0)
+    }
+  }
+
   listed = faults.sum(fault => Int(fault.quantity))
   earlier = all.sum(packed => packed.faulty.total())
   good = max(received - max(listed, earlier), 0)
@@ -118,7 +126,11 @@ pub fn find_owed(all: [Packed], received: Size, faults: [Fault]) -> List<Loss> {
   // standing. The rider mustn't be named for that, or they'd answer for what another bag lacked.
   excused = max(losses.standing_at(left, :transit) - unexplained_in_transit(all, faults), 0)
   missing = losses.find_missing(left, good, excused)
+  prove losses.left_at(all, :transit) <= riders_load(all)
+  prove if faults.is_empty() { excused == 0 }
   prove good == good_count(all, received, faults)
+  prove max(listed - earlier, 0) == newly_listed(all, faults)
+  prove units_of(found + missing) == owed
   prove faulty_in(found) == units_of(found)
   prove faulty_in(missing) == 0
   prove riders_missing(found) == 0
@@ -165,6 +177,7 @@ fn take_faulty(all: [Packed], faults: [Fault], wanted: Int) -> (List<Loss>, List
   proved require 0 <= wanted <= min(total_left(all), newly_listed(all, faults))
   claim is_split(all, result.0, result.1)
   claim units_of(result.0) <= wanted
+  claim if faults.is_empty() { result.0.is_empty() and is_permutation(result.1, all) }
   claim if are_distinct(faults) { units_of(result.0) == wanted }
 
   // This is the order that missing units are taken in. It keeps each bag's picks in theirs.

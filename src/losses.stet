@@ -355,7 +355,7 @@ pub spec fn units_left(packed: Packed) -> Int {
 
 pub spec fn units_of(losses: [Loss]) -> Int { losses.sum(loss => loss.units) }
 
-spec fn left_at(all: [Packed], step: Step) -> Int {
+pub spec fn left_at(all: [Packed], step: Step) -> Int {
   all.sum(packed => if packed.bag.step_of_loss() == step { units_left(packed) } else { 0 })
 }
 
