@@ -1,9 +1,10 @@
 # Notes
 
 ## Open questions
-**Should a fault's units count toward the bag that it named, even if they were taken from another?** As the rule is written they don't, so a later complaint that lists that fault again takes it again, in place of a new one. The new fault's units can then be found "missing", though they arrived. The same happens if a customer moves a fault to another bag. The number of units made good is right either way.
-- That would break rule 3. Say sealed bags 1 and 2 should hold one carton and two, and opened bag 3 one. The customer reports 3 received, then 1 spoiled in bag 1 as well, and then 2 received, with that one and 1 wrong in bag 3. Bag 3's carton comes out as missing. So a rider is named for no more missing units than their bags held, less those found missing before, the faults listed in them and the good count. The rest are `unknown`.
-- The picker and the shop have no such limit, so in those cases they can be named for a missing unit that they didn't lose, despite rule 8. Should they have it too?
+**Should a backup go through even if it's excluded, dearer or declined?** The ticket for backups says that one is used without asking, and makes no exception. But a backup is a substitute, and the ticket doesn't name rules 1, 2 and 7, so they outrank it in just these cases, whatever the line's policy:
+- An excluded backup can be named, but gets 409 `excluded` at the pick and at packing.
+- A backup that costs more is `pending`, since naming a product approves no price. The picker can match the price, or the customer can approve it, even under `refuse`.
+- A customer can decline their backup, and it's then asked about whenever it's picked for that line again. An answer is to all of a line's picks, so that's also so if they declined it beside another substitute.
 
 ## Rules that must always hold
 1. I'm never sent a substitute that I've excluded. For a brand, that holds however either of us wrote its case, accents, spaces or punctuation. Approval never overrides an exclusion.
@@ -13,14 +14,17 @@
 5. I don't pay for what wasn't picked, or for a bag that wasn't handed over.
 6. No other customer can see or change my order, and only its own picker and rider write their records.
 7. A substitute that I've declined on a line is never packed for that line unless I then approve it.
-8. Of the units that a complaint finds missing, it names the picker, the shop or the rider for exactly those that must have gone missing at their step.
+8. Of the units that a complaint finds missing, it names the picker, the shop or the rider for exactly those that must have gone missing at their step, up to rule 12's limit.
 9. A rider is never blamed for a bag just because an agent closed the order without it.
 10. A rider is never blamed for spoiled or wrong goods, or for damage in a bag that they delivered sealed.
+11. My backup counts only on the line that I named it for, and lets no other product through.
+12. The limit on blame is the same for the picker, the shop and the rider. Each is named for no more missing units than the bags at their step held, less those found missing before, the faults listed in them and the good count. The rest are `unknown`.
 
 ## Other rules
 - A new customer is asked about every substitute, until they choose otherwise.
 - A line keeps the price and the policy of when it was ordered. Exclusions and ingredients are read afresh at each pick and at packing, and a change after packing comes too late.
 - Exclusions apply to substitutes alone, so a customer can order a product that they've excluded.
+- A line may name a backup: another product of the same measure, which needn't be in stock, and may be another line's product or backup. On that line it's treated as a substitute is under `allow`, whatever the policy. Any other substitute goes by the policy, even beside the backup.
 - A substitute has to have the line's measure. Pieces aren't converted to grams.
 - A substitute costs more if the line then costs more than the same amount of the ordered product, counting no more than was ordered. So less for the same money needs approval, and so does a larger, dearer package. So does any one pick that costs a whole cent more than the same amount of the ordered product, even if a cheaper pick makes up for it.
 - A customer can decline any substitute, or change their answer, until the order is packed. An unanswered question never expires: the picker matches the price, picks something else or leaves the line short. Under `ask`, even a matched price needs an answer.
@@ -39,13 +43,13 @@
 - What wasn't picked isn't charged for, and a bag that wasn't handed over is refunded when the order is settled. A complaint about either is explained, but gets no second remedy and no redelivery.
 - `received` includes faulty units, and both it and the faults are totals for the delivery. A product's *good count* is `received` less the listed faults, or less the units already made good as faulty if that's more, and at least zero. The customer is owed what was charged for and not yet made good, beyond that. So after two spoiled cartons of six are refunded, `received` 4 means that two others are missing.
 - What's owed is faulty first, up to the listed faults less the units already made good as faulty, and the rest is missing. Each fault in turn gives up to its quantity, less what earlier complaints took from its bag for its reason.
-- If a fault's bag has too few units left, the rest come from where missing units would, before the next fault is looked at. They keep their reason, are `unknown`, and count from then on as made good from the bag that they were taken from.
+- If a fault's bag has too few units left, the rest come from where missing units would, before the next fault is looked at. They keep their reason, are `unknown`, and count from then on as made good from the bag that they were taken from. So a later complaint that lists that fault again takes it again, in place of a new one, whose units can then be found "missing". Rule 12 keeps anyone from being named for those.
 - A fault with no `bag` is in the product's one bag that was handed over, so it repeats a fault that names that bag. A bag's faults may cover its free weight.
-- If a missing unit could have been in bags with different histories, it's put down to the earliest step. A step's party is named for the product's units in that step's bags that were charged for and not yet refunded or redelivered, even as faulty by this complaint, less the good count. Those are taken first, and the step's other missing units are `unknown`. A pick with both kinds shows two shortfalls, the named one first, whose cents are shared out as for successive losses.
+- If a missing unit could have been in bags with different histories, it's put down to the earliest step. A step's party is named for the product's units in that step's bags that were charged for and not yet refunded or redelivered, even as faulty by this complaint, less the good count, and up to rule 12's limit. Those are taken first, and the step's other missing units are `unknown`. A pick with both kinds shows two shortfalls, the named one first, whose cents are shared out as for successive losses.
 - How blame is given never changes the size of a bill, a refund or a redelivery. A recorded shortfall keeps its blame, so a count that's lowered over several complaints can leave more units `unknown` than one complaint would.
 - A customer who wants a redelivery gets one, unless the item was a substitute, is out of stock, or is missing or faulty in a redelivery. Those are refunded.
 - A line's shortfalls begin with what the shelf lacked, whose `reason` is `missing` even if it was substituted. The rest are listed by pick, until a unit of the order has been made good as faulty. From then on they're listed as they were taken, complaint by complaint, though an earlier decision reads as it did. Those of a complaint from before there were faults stay by pick.
-- A redelivery is a new order that takes no substitutes. Its goods stay on the first bill, so its own comes to zero, or is negative by what it lacked.
+- A redelivery is a new order that takes no substitutes, and has no backups. Its goods stay on the first bill, so its own comes to zero, or is negative by what it lacked.
 - Order ids are counted up across all customers. So a customer can tell from their own ids how many orders others have placed, but not whose they are or what's in them.
 - Closing an order that's still being picked discards its picks. Customers can't cancel an order themselves.
 - A rider's records can't be corrected once they're sent, and a complaint can't be withdrawn.
