@@ -59,12 +59,22 @@ pub fn exclude_brands(customer: TestClient, brands: List<Text>) {
   set_preferences(customer, "allow", json.object().put("brands", brands).finish())
 }
 
-data Wanted is Json { product_id: Int, quantity: Int }
+pub data Wanted {
+  product_id: Int,
+  quantity: Int,
+  substitution: Text? = none,
+  backup_product_id: Int? = none,
+}
+
+Wanted is Json
+
+pub fn order_lines(customer: TestClient, lines: List<Wanted>) -> Reply {
+  customer.post("/orders", json.object().put("lines", lines).finish())
+}
 
 // Takes each line's product and quantity.
 pub fn try_order(customer: TestClient, lines: [(Int, Int)]) -> Reply {
-  wanted = lines.map(((product_id, quantity)) => Wanted { product_id, quantity })
-  customer.post("/orders", json.object().put("lines", wanted).finish())
+  order_lines(customer, lines.map(((product_id, quantity)) => Wanted { product_id, quantity }))
 }
 
 // Returns the order's path.

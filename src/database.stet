@@ -287,5 +287,12 @@ pub Migrations is db.Schema {
         alter table loss add position bigint not null default 0
         """,
     ).ignorable(),
+    // It isn't ignorable, as an older build would hide the backups that customers had named.
+    db.step(
+      "add_backups",
+      """
+        alter table line add backup_product_id bigint references product
+        """,
+    ),
   ]
 }

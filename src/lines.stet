@@ -17,11 +17,18 @@ pub data Line {
   rate_cents: Cents,
   rate_amount: Positive,
   substitution: Policy,
+  backup_product_id: Int?,  // the customer's second choice
 } where amount <= billable_amount
 
 pub Line is Row
 
-pub fn Line.new(number: Int, product: Product, quantity: Quantity, substitution: Policy) -> Line {
+pub fn Line.new(
+  number: Int,
+  product: Product,
+  quantity: Quantity,
+  substitution: Policy,
+  backup_product_id: Int? = none,
+) -> Line {
   claim result.amount == if product.is_weighed { quantity } else { quantity * product.size }
   claim result.rate_cents == product.price_cents and result.rate_amount == product.size
   claim result.billable_amount * 10 <= result.amount * 11
@@ -29,6 +36,7 @@ pub fn Line.new(number: Int, product: Product, quantity: Quantity, substitution:
   claim if product.is_weighed { (result.billable_amount + 1) * 10 > result.amount * 11 }
   claim (result.number, result.product_id, result.measure) == (number, product.id, product.measure)
   claim result.quantity == quantity and result.substitution == substitution
+  claim result.backup_product_id == backup_product_id
 
   amount = product.amount_of(quantity)
   leeway = if product.is_weighed { amount * leeway_percent / 100 } else { 0 }
@@ -42,6 +50,7 @@ pub fn Line.new(number: Int, product: Product, quantity: Quantity, substitution:
     rate_cents: product.price_cents,
     rate_amount: product.size,
     substitution,
+    backup_product_id,
   }
 }
 
@@ -55,6 +64,7 @@ pub fn Line.for_redelivery(
 ) -> Line {
   claim worth(result, result.amount) == cents and result.billable_amount == result.amount
   claim result.substitution is :refuse and result.product_id == product.id
+  claim result.backup_product_id is none
 
   amount = product.amount_of(quantity)
   Line {
@@ -67,6 +77,7 @@ pub fn Line.for_redelivery(
     rate_cents: cents,
     rate_amount: amount,
     substitution: :refuse,
+    backup_product_id: none,
   }
 }
 

@@ -9,9 +9,9 @@ import server/test_db
 import server/two_worlds
 import ./brands
 import ./clients {
-  Job, add_bar, admin, admin_token, complain, delivered_milk, eggs, exclude_brands, fancy_milk,
-  join, milk, nut_milk, order, pick, seen, set_preferences, shortfalls, shortfalls_by_bag,
-  shortfalls_with_reasons, small_milk, stock_shelves, tomatoes, try_order,
+  Job, Wanted, add_bar, admin, admin_token, complain, delivered_milk, eggs, exclude_brands,
+  fancy_milk, join, milk, nut_milk, order, order_lines, pick, seen, set_preferences, shortfalls,
+  shortfalls_by_bag, shortfalls_with_reasons, small_milk, stock_shelves, tomatoes, try_order,
 }
 
 with scenarios
@@ -590,6 +590,51 @@ test "a customer can order a brand that they've excluded" {
     _ = pat.post("{path}/start", "")
     expect pick(pat, path, 1, [(1, bar, 1)]).int_at("charge_cents") == 200
     expect pat.post("{path}/pack", "").text_at("status") == "packed"
+  })
+}
+
+// ## Backups
+
+fn two_milks(backup: Int, substitution: Text? = none) -> Wanted {
+  Wanted { product_id: milk, quantity: 2, substitution, backup_product_id: backup }
+}
+
+test "a line shows its backup, if it has one, to the customer and the picker" {
+  with_server(() => {
+    (ann, pat) = (join("ann", "customer"), join("pat", "picker"))
+    placed = order_lines(ann, [
+      two_milks(backup: small_milk),
+      Wanted { product_id: nut_milk, quantity: 1 },
+    ])
+    path = "/orders/{placed.int_at("id")}"
+    for shown in [placed, ann.get(path), pat.get(path), pat.post("{path}/start", "")] {
+      expect shown.int_at("lines.0.backup_product_id") == small_milk
+      expect not shown.json_at("lines.1").contains("backup_product_id")
+    }
+
+    expect pick(pat, path, 1, []).int_at("backup_product_id") == small_milk
+  })
+}
+
+test "a backup has to be another product, of the same measure" {
+  with_server(() => {
+    ann = join("ann", "customer")
+    expect refusal(order_lines(ann, [two_milks(backup: 99)])) == "400 unknown_product"
+    expect refusal(order_lines(ann, [two_milks(backup: milk)])) == "400 repeated_product"
+    expect refusal(order_lines(ann, [two_milks(backup: tomatoes)])) == "409 other_measure"
+    expect ann.get("/orders").int_at("items.size") == 0
+  })
+}
+
+test "a backup may be out of stock, and may be another line's product or backup" {
+  with_server(() => {
+    _ = admin().patch("/products/{small_milk}", `{"is_in_stock":false}`)
+    placed = order_lines(join("ann", "customer"), [
+      two_milks(backup: small_milk),
+      Wanted { product_id: nut_milk, quantity: 1, backup_product_id: small_milk },
+      Wanted { product_id: fancy_milk, quantity: 1, backup_product_id: milk },
+    ])
+    expect placed.status() == 201
   })
 }
 

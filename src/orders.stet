@@ -24,7 +24,13 @@ pub fn add_routes(edit router: http.Router<Text>) {
 
 const max_open_orders = 100  // for each customer
 
-data NewLine { product_id: Int, quantity: Quantity, substitution: Policy? = none }
+data NewLine {
+  product_id: Int,
+  quantity: Quantity,
+  substitution: Policy? = none,
+  backup_product_id: Int? = none,
+}
+
 type NewLines = List<NewLine> where 1 <= it.size <= 200
 data NewOrder is Json { lines: NewLines }
 
@@ -38,7 +44,7 @@ fn place_order(customer: Customer, edit tx: Tx, new: NewOrder) -> Created<OrderV
   }
 
   usual_policy = preferences.of_customer(customer, edit tx).substitution
-  products = records.products(edit tx, ids)
+  products = records.products(edit tx, ids + new.lines.filter_map(line => line.backup_product_id))
   var ordered = List<Line>()
   for index, line in new.lines {
     product = records.named(products, line.product_id)
@@ -46,12 +52,29 @@ fn place_order(customer: Customer, edit tx: Tx, new: NewOrder) -> Created<OrderV
       fail error.conflict("Product {product.id} is out of stock.", code: "out_of_stock")
     }
 
-    ordered.push(Line(index + 1, product, line.quantity, line.substitution else usual_policy))
+    if line.backup_product_id is some(id) { check_backup(product, records.named(products, id)) }
+
+    policy = line.substitution else usual_policy
+    ordered.push(Line(index + 1, product, line.quantity, policy, line.backup_product_id))
   }
 
   opened = access.new_order(edit tx, customer)
   records.add_lines(edit tx, opened, ordered)
   Created(view(edit tx, opened))
+}
+
+fn check_backup(product: Product, backup: Product) {
+  error.check(
+    backup.id != product.id,
+    "Product {product.id} is its own backup.",
+    code: "repeated_product",
+  )
+  if backup.measure != product.measure {
+    fail error.conflict(
+      "Backup {backup.id} has another measure than product {product.id}.",
+      code: "other_measure",
+    )
+  }
 }
 
 data Filter is http.Query { status: Status? = none, customer_id: Int? = none }
@@ -74,6 +97,7 @@ pub data LineView is Json {
   measure: Measure,
   price_cents: Int,
   substitution: Policy,
+  backup_product_id: Int?,
   picks: List<PickView>,
   charge_cents: Int,
   approval: Approval,
@@ -107,6 +131,7 @@ pub fn line_view(picked: PickedLine) -> LineView {
     measure: line.measure,
     price_cents: line.price(),
     substitution: line.substitution,
+    backup_product_id: line.backup_product_id,
     picks: picked.picks.map(pick => PickView {
       bag: pick.bag,
       product_id: pick.product.id,

@@ -94,4 +94,5 @@ spec fn replaces(line: Line, all: [Missing]) -> Bool {
     and worth(line, line.amount) == lost.sum(missing => missing.loss.cents)
     and line.billable_amount == line.amount
     and line.substitution == :refuse
+    and line.backup_product_id is none
 }
