@@ -110,10 +110,20 @@ pub data Job {
 
 // Places an order for a new customer who allows substitutes, and starts picking it.
 pub fn Job.new(lines: [(Int, Int)], name: Str = "ann") -> Job {
-  (customer, picker) = (join(name, "customer"), join("{name}'s picker", "picker"))
-  (rider, agent) = (join("{name}'s rider", "rider"), join("{name}'s agent", "agent"))
+  customer = join(name, "customer")
   set_preferences(customer, "allow")
-  path = order(customer, lines)
+  start_job(customer, order(customer, lines), name)
+}
+
+// The same for one who has set no preferences, and so is asked about substitutes.
+pub fn Job.of_lines(lines: List<Wanted>) -> Job {
+  customer = join("ann", "customer")
+  start_job(customer, "/orders/{order_lines(customer, lines).int_at("id")}", "ann")
+}
+
+fn start_job(customer: TestClient, path: Text, name: Str) -> Job {
+  picker = join("{name}'s picker", "picker")
+  (rider, agent) = (join("{name}'s rider", "rider"), join("{name}'s agent", "agent"))
   expect picker.post("{path}/start", "").status() == 200
   Job { path, customer, picker, rider, agent }
 }

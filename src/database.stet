@@ -294,5 +294,27 @@ pub Migrations is db.Schema {
         alter table line add backup_product_id bigint references product
         """,
     ),
+    // This adds to the rule that it replaces that a line's backup is allowed, whatever the policy.
+    db_rules.always(
+      "packed_substitute_or_backup_is_agreed",
+      "line",
+      """
+        exists (select 1 from orders where id = line.order_id and status in ('placed', 'picking'))
+        or not exists (
+          select 1 from pick
+          where order_id = line.order_id and pick.line = line.number and product_id <> line.product_id)
+        or ((substitution = 'allow'
+            or (substitution = 'ask' and answer is not distinct from 'approved')
+            or not exists (
+              select 1 from pick
+              where order_id = line.order_id and pick.line = line.number and product_id <> line.product_id
+                and product_id is distinct from line.backup_product_id))
+          and (answer is not distinct from 'approved'
+            or (answer is null and (
+              select sum(charge_cents) * line.rate_amount <= line.rate_cents * least(sum(pick.amount), line.amount)
+              from pick where order_id = line.order_id and pick.line = line.number))))
+        """,
+    ).ignorable(),
+    db_rules.drop("packed_substitute_is_agreed").ignorable(),
   ]
 }

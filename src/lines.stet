@@ -81,6 +81,12 @@ pub fn Line.for_redelivery(
   }
 }
 
+// How this product is treated as a substitute. A backup is always allowed, but naming it approves
+// no price, and lifts no exclusion or decline.
+pub fn Line.policy_for(self, substitute: Product) -> Policy {
+  if substitute.id == @backup_product_id { :allow } else { @substitution }
+}
+
 // What this amount costs at the price that the customer agreed to.
 pub fn Line.value_of(self, amount: Int) -> Cents {
   require amount >= 0

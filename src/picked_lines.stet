@@ -48,7 +48,9 @@ pub fn PickedLine.approval(self) -> Approval {
   claim (result is :pending)
     == (is_substituted(self)
       and @answer is none
-      and (@line.substitution == :ask or is_dearer(self) or repeats_declined(self)))
+      and ((@line.substitution == :ask and has_other_substitute(self))
+        or is_dearer(self)
+        or repeats_declined(self)))
 
   if not @has_substitute() { return :not_needed }
   match @answer {
@@ -59,7 +61,9 @@ pub fn PickedLine.approval(self) -> Approval {
 }
 
 fn PickedLine.needs_answer(self) -> Bool {
-  @line.substitution is :ask
+  @picks.any(
+    pick => pricing.is_substitute(@line, pick.product) and @line.policy_for(pick.product) is :ask
+  )
     or @costs_more()
     or @picks.any(pick => @declined_ids.has(pick.product.id))
 }
@@ -75,6 +79,13 @@ pub spec fn repeats_declined(each: PickedLine) -> Bool {
 
 pub spec fn is_substituted(each: PickedLine) -> Bool {
   any pick in each.picks { pick.product.id != each.line.product_id }
+}
+
+// Something was picked that's neither the ordered product nor this line's backup.
+pub spec fn has_other_substitute(each: PickedLine) -> Bool {
+  any pick in each.picks {
+    pick.product.id != each.line.product_id and pick.product.id != each.line.backup_product_id
+  }
 }
 
 pub fn PickedLine.replace_picks(edit self, picks: List<Pick>) {

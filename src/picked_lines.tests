@@ -81,11 +81,19 @@ fn can_pack(line: PickedLine) -> Bool {
   true
 }
 
-// The test keeps its own account of what the customer has said, and asks packing after each move.
 test "whatever is picked and answered, a line is packed just if the customer is content" (
   moves: [Move],
 ) {
-  line = Line(1, bottle(Int(Milk.ordered), 1000, 150), 2, :allow)
+  for policy in Policy.all {
+    for backup in [none, some(Milk.cheap), some(Milk.same), some(Milk.dear)] {
+      play(moves, policy, backup)
+    }
+  }
+}
+
+// Keeps its own account of what the customer has said, and asks packing after each move.
+fn play(moves: [Move], policy: Policy, backup: Milk?) {
+  line = Line(1, bottle(Int(Milk.ordered), 1000, 150), 2, policy, backup.map(milk => Int(milk)))
   var current = PickedLine { line }, basket = List<Taken>()
   var said: Answer? = none, unwanted = Set<Milk>()
   for move in moves {
@@ -95,7 +103,13 @@ test "whatever is picked and answered, a line is packed just if the customer is 
         said = answer
       }
       :pick(taken) => {
-        picks = pricing.price(line, Exclusions {}, taken.map(each => each.offer()))
+        offers = taken.map(each => each.offer())
+        if policy is :refuse and substitutes_in(taken).any(each => each != backup) {
+          expect pricing.price(line, Exclusions {}, offers) fails :substitutes_refused
+          continue
+        }
+
+        picks = pricing.price(line, Exclusions {}, offers)
         if picks != current.picks {
           if said == :declined { unwanted.extend(substitutes_in(basket)) }
           said = none
@@ -107,7 +121,8 @@ test "whatever is picked and answered, a line is packed just if the customer is 
     }
 
     is_harmless = not is_dear(basket) and not substitutes_in(basket).any(each => unwanted.has(each))
-    expect can_pack(current) == (said == :approved or (said is none and is_harmless))
+    is_allowed = policy is :allow or substitutes_in(basket).all(each => each == backup)
+    expect can_pack(current) == (said == :approved or (said is none and is_allowed and is_harmless))
   }
 }
 

@@ -37,7 +37,7 @@ fn refusal(line: Line, screen: Screen, product: Product) -> Refusal? {
   claim (result is none) == is_acceptable(line, screen.exclusions, product)
 
   if not is_substitute(line, product) { return none }
-  if line.substitution is :refuse { return :substitutes_refused }
+  if line.policy_for(product) is :refuse { return :substitutes_refused }
   if screen.rules_out(product) { return :excluded }
   if product.measure != line.measure { return :other_measure }
   none
@@ -45,9 +45,13 @@ fn refusal(line: Line, screen: Screen, product: Product) -> Refusal? {
 
 spec fn is_acceptable(line: Line, exclusions: Exclusions, product: Product) -> Bool {
   product.id == line.product_id
-    or (line.substitution != :refuse
+    or ((line.substitution != :refuse or product.id == line.backup_product_id)
       and not breaks(product, exclusions)
       and product.measure == line.measure)
+}
+
+spec fn takes_no_substitute(line: Line) -> Bool {
+  line.substitution is :refuse and line.backup_product_id is none
 }
 
 // Prices all of a line's picks. Each covers a stretch of the ordered amount, and that stretch's
@@ -107,7 +111,7 @@ pub fn price(line: Line, exclusions: Exclusions, offers: [Offer]) -> List<Pick> 
     }
   }
 
-  claim if succeeds and line.substitution is :refuse {
+  claim if succeeds and takes_no_substitute(line) {
     charged(result) <= worth(line, line.billable_amount)
   }
 
@@ -133,7 +137,7 @@ pub fn price(line: Line, exclusions: Exclusions, offers: [Offer]) -> List<Pick> 
     invariant picks.size == index
       and every at in 0..index { is_pick_at(line, picks, at, sorted[at]) }
     invariant covered == min(picked(picks), limit)
-    invariant if not has_substitute or line.substitution is :refuse {
+    invariant if not has_substitute or takes_no_substitute(line) {
       charged(picks) == worth(line, covered)
     }
 
