@@ -2,7 +2,7 @@
 import json { Json }
 import ./bags { Reason, Step }
 import ./goods { Quantity }
-import ./losses { Loss, Packed, is_part_of, left_of, units_left, units_lost, units_of }
+import ./losses { Excused, Loss, Packed, is_part_of, left_of, units_left, units_lost, units_of }
 import ./pricing { BagNumber }
 
 pub type FaultReason = Reason where it != :missing, "must be damaged, spoiled or wrong"
@@ -104,9 +104,14 @@ pub fn find_owed(all: [Packed], received: Size, faults: [Fault]) -> List<Loss> {
     }
   }
 
-  // Nor for more missing units than their bags must have lacked, by this complaint's own account.
-  claim riders_missing(result)
-    <= max(riders_load(all) - listed_in_transit(all, faults) - good_count(all, received, faults), 0)
+  // No party is named for more missing units than their bags must have lacked, by this complaint's
+  // own account.
+  claim every step: Step {
+    named_missing(result, step) <= max(
+      load_at(all, step) - listed_at(all, faults, step) - good_count(all, received, faults),
+      0,
+    )
+  }
 
   // With no faults listed, each party is named for just what they must have lost.
   claim if faults.is_empty() {
@@ -123,18 +128,26 @@ pub fn find_owed(all: [Packed], received: Size, faults: [Fault]) -> List<Loss> {
   (found, left) = take_faulty(all, faults, min(max(listed - earlier, 0), owed))
 
   // Earlier complaints can leave a fault no units to take, so that what arrived faulty is still
-  // standing. The rider mustn't be named for that, or they'd answer for what another bag lacked.
-  excused = max(losses.standing_at(left, :transit) - unexplained_in_transit(all, faults), 0)
+  // standing. Nobody may be named for that, or they'd answer for what another bag lacked.
+  excused = Excused {
+    packing: excused_at(all, left, faults, :packing),
+    collection: excused_at(all, left, faults, :collection),
+    transit: excused_at(all, left, faults, :transit),
+  }
+
   missing = losses.find_missing(left, good, excused)
-  prove losses.left_at(all, :transit) <= riders_load(all)
-  prove if faults.is_empty() { excused == 0 }
+  prove every step: Step { losses.left_at(all, step) <= load_at(all, step) }
+  prove if faults.is_empty() { excused == Excused {} }
   prove good == good_count(all, received, faults)
   prove max(listed - earlier, 0) == newly_listed(all, faults)
   prove units_of(found + missing) == owed
   prove faulty_in(found) == units_of(found)
   prove faulty_in(missing) == 0
-  prove riders_missing(found) == 0
-  prove riders_missing(missing) <= losses.certain_at(missing, :transit)
+  prove every step: Step { named_missing(found, step) == 0 }
+  prove every step: Step {
+    named_missing(missing, step) == losses.certain_at(missing, step)
+  }
+
   found + missing
 }
 
@@ -155,19 +168,24 @@ pub proof fn repeat_finds_nothing(
   }
 }
 
-// The units in the rider's bags that aren't listed as faulty, and weren't found missing before.
-fn unexplained_in_transit(all: [Packed], faults: [Fault]) -> Int {
-  claim result == riders_load(all) - listed_in_transit(all, faults)
+// How many of the units that are `left` in a step's bags can't be missing from them.
+fn excused_at(all: [Packed], left: [Packed], faults: [Fault], step: Step) -> Size {
+  max(losses.standing_at(left, step) - unexplained_at(all, faults, step), 0)
+}
 
-  theirs = all.filter(packed => packed.bag.step_of_loss() is :transit)
+// The units in a step's bags that aren't listed as faulty, and weren't found missing before.
+fn unexplained_at(all: [Packed], faults: [Fault], step: Step) -> Int {
+  claim result == load_at(all, step) - listed_at(all, faults, step)
+
+  theirs = all.filter(packed => packed.bag.step_of_loss() == step)
   arrived = faults.filter(fault => theirs.any(packed => packed.bag.number == fault.bag))
   prove every fault in faults {
     theirs.any(packed => packed.bag.number == fault.bag) == any packed in all {
-      packed.bag.number == fault.bag and packed.bag.step_of_loss() is :transit
+      packed.bag.number == fault.bag and packed.bag.step_of_loss() == step
     }
   }
 
-  prove total_listed(arrived) == listed_in_transit(all, faults)
+  prove total_listed(arrived) == listed_at(all, faults, step)
   held = theirs.sum(packed => packed.pick.quantity - packed.made_good + packed.faulty.total())
   held - arrived.sum(fault => Int(fault.quantity))
 }
@@ -275,20 +293,20 @@ spec fn faulty_in(found: [Loss]) -> Int {
   found.sum(loss => if loss.reason is :missing { 0 } else { loss.units })
 }
 
-// What the bags that were opened on the way held, less what has already been found missing.
-spec fn riders_load(all: [Packed]) -> Int {
-  opened = all.filter(packed => packed.bag.step_of_loss() is :transit)
-  opened.sum(packed => packed.pick.quantity - packed.made_good) + total_faulty(opened)
+// What a step's bags held, less what has already been found missing.
+spec fn load_at(all: [Packed], step: Step) -> Int {
+  theirs = all.filter(packed => packed.bag.step_of_loss() == step)
+  theirs.sum(packed => packed.pick.quantity - packed.made_good) + total_faulty(theirs)
 }
 
-spec fn listed_in_transit(all: [Packed], faults: [Fault]) -> Int {
+spec fn listed_at(all: [Packed], faults: [Fault], step: Step) -> Int {
   total_listed(faults.filter(fault => any packed in all {
-    packed.bag.number == fault.bag and packed.bag.step_of_loss() is :transit
+    packed.bag.number == fault.bag and packed.bag.step_of_loss() == step
   }))
 }
 
-spec fn riders_missing(found: [Loss]) -> Int {
-  found.sum(loss => if loss.reason is :missing and loss.step is :transit and loss.is_certain {
+spec fn named_missing(found: [Loss], step: Step) -> Int {
+  found.sum(loss => if loss.reason is :missing and loss.step == step and loss.is_certain {
     loss.units
   } else {
     0

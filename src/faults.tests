@@ -136,17 +136,13 @@ fn Model.complain(edit self, received: Int, listed: [Listed]) {
     at = @next_missing()
     step = @units[at].bag.step_of_loss()
     here = @units.count(unit => unit.is_left() and unit.bag.step_of_loss() == step)
-    @make_good(
-      at,
-      :missing,
-      is_named: here > good and (step != :transit or @rider_lost_more(good, listed)),
-    )
+    @make_good(at, :missing, is_named: here > good and @is_under_limit(step, good, listed))
   }
 }
 
-// This part is from the rule on sealed bags in SPEC.md, and not from the ticket.
-fn Model.rider_lost_more(self, good: Int, listed: [Listed]) -> Bool {
-  theirs = @units.filter(unit => unit.bag.step_of_loss() is :transit)
+// Whether the step's party can be named for one more missing unit.
+fn Model.is_under_limit(self, step: Step, good: Int, listed: [Listed]) -> Bool {
+  theirs = @units.filter(unit => unit.bag.step_of_loss() == step)
   var may_have_arrived = good
   for fault in listed {
     if theirs.any(unit => unit.bag.number == @bag_of(fault)) { may_have_arrived += fault.quantity }
@@ -203,8 +199,7 @@ test "no earlier complaint gives more if it's repeated, and in the end each cent
 }
 
 // Here the test knows what really became of each unit, and the customer finds that out bit by bit.
-// The picker and the shop can be named for too many missing units (NOTES.md).
-test "nobody is named for more faults than they caused, nor a rider for more than they lost" (
+test "nobody is named for more faults than they caused, or for more units than they lost" (
   seed: u64,
 ) {
   var rng = random.new(seed)
@@ -228,7 +223,7 @@ test "nobody is named for more faults than they caused, nor a rider for more tha
       if rng.below(2) == 0 { continue }
       faults = seen.map((key, quantity) => Fault { reason: key.0, quantity, bag: key.1 })
       for loss in find_owed(delivery.packed(), received, faults) {
-        if loss.is_certain and (loss.reason != :missing or loss.step is :transit) {
+        if loss.is_certain {
           unnamed.get_or_insert((loss.reason, loss.step), 0) -= loss.units
         }
 

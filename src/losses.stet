@@ -238,16 +238,26 @@ spec fn whole(pick: Pick) -> (Int, Int, Int, Int) {
   (pick.line, pick.number, pick.quantity, pick.charge_cents)
 }
 
+// How many more units are known to have arrived in each step's bags. They're still owed, but that
+// step's party isn't named for them.
+pub data Excused { packing: Size = 0, collection: Size = 0, transit: Size = 0 }
+
+pub spec fn Excused.at(self, step: Step) -> Int {
+  match step {
+    :picking => 0
+    :packing => @packing
+    :collection => @collection
+    :transit => @transit
+  }
+}
+
 // Takes the picks of one product, and how many units of it the customer says that they received.
 // Returns the units that are missing and haven't been made good already.
 //
 // A customer can't say which bag a missing unit should have been in. So it's taken from the sealed
 // bags first, and from the bags that were opened on the way only when no other could have held it.
 // At each step, the units that can only have been lost there come first, and the rest are in doubt.
-//
-// `excused` is how many more units are known to have arrived in the rider's bags. They're still
-// owed, but the rider isn't named for them.
-pub fn find_missing(all: [Packed], received: Size, excused: Size = 0) -> List<Loss> {
+pub fn find_missing(all: [Packed], received: Size, excused: Excused = Excused {}) -> List<Loss> {
   // Each is of units that the customer is still paying for.
   claim every loss in result {
     any packed in all { is_next_of(loss, packed, result) }
@@ -272,14 +282,13 @@ pub fn find_missing(all: [Packed], received: Size, excused: Size = 0) -> List<Lo
   claim every loss in result {
     loss.is_certain
       or (received > 0 and left_after(all, loss.step) > 0)
-      or (excused > 0 and loss.step is :transit)
+      or excused.at(loss.step) > 0
   }
 
   // Each party is named for just what they must have lost, even if all that arrived came through
   // them. Those units are the first to be taken at their step.
   claim every step: Step {
-    certain_at(result, step)
-      == max(left_at(all, step) - received - if step is :transit { excused } else { 0 }, 0)
+    certain_at(result, step) == max(left_at(all, step) - received - excused.at(step), 0)
   }
 
   claim has_certain_first(result)
@@ -290,13 +299,13 @@ pub fn find_missing(all: [Packed], received: Size, excused: Size = 0) -> List<Lo
   prove total == left_at(all, :packing) + left_at(all, :collection) + left_at(all, :transit)
   prove left_at(all, :picking) == 0
 
-  missing_at(all, :packing, received, after_packing)
-    + missing_at(all, :collection, received, in_transit)
-    + missing_at(all, :transit, received + excused, excused)
+  missing_at(all, :packing, received, after_packing, excused.packing)
+    + missing_at(all, :collection, received, in_transit, excused.collection)
+    + missing_at(all, :transit, received, 0, excused.transit)
 }
 
 // The losses at one step, once `received` has been counted against the `later` steps' units.
-fn missing_at(all: [Packed], step: Step, received: Size, later: Int) -> List<Loss> {
+fn missing_at(all: [Packed], step: Step, received: Size, later: Int, excused: Size) -> List<Loss> {
   require later >= 0
   claim every loss in result {
     loss.step == step and any packed in all { is_next_of(loss, packed, result) }
@@ -306,18 +315,22 @@ fn missing_at(all: [Packed], step: Step, received: Size, later: Int) -> List<Los
     units_lost(result, key.0, key.1) <= left_of_at(all, key.0, key.1, step)
   }
 
-  claim every loss in result { loss.is_certain or (received > 0 and later > 0) }
+  claim every loss in result {
+    loss.is_certain or (received > 0 and later > 0) or excused > 0
+  }
+
   claim units_of(result) == max(left_at(all, step) - max(received - later, 0), 0)
   claim every other: Step {
     certain_at(result, other)
-      == if other == step { max(left_at(all, step) - received, 0) } else { 0 }
+      == if other == step { max(left_at(all, step) - received - excused, 0) } else { 0 }
   }
 
   claim has_certain_first(result)
 
   standing = standing_at(all, step)
   missing = max(standing - max(received - later, 0), 0)
-  var losses = List<Loss>(), unplaced = missing, unplaced_certain = max(standing - received, 0)
+  named = max(standing - received - excused, 0)
+  var losses = List<Loss>(), unplaced = missing, unplaced_certain = named
   for index, packed in all {
     invariant unplaced == max(missing - left_at(all[..index], step), 0)
     invariant units_of(losses) + unplaced == missing
@@ -326,9 +339,9 @@ fn missing_at(all: [Packed], step: Step, received: Size, later: Int) -> List<Los
     }
 
     invariant 0 <= unplaced_certain <= unplaced
-    invariant certain_at(losses, step) + unplaced_certain == max(standing - received, 0)
+    invariant certain_at(losses, step) + unplaced_certain == named
     invariant every loss in losses {
-      loss.is_certain or (unplaced_certain == 0 and received > 0 and later > 0)
+      loss.is_certain or (unplaced_certain == 0 and named < missing)
     }
 
     if packed.bag.step_of_loss() == step {

@@ -1346,6 +1346,38 @@ test "a rider isn't named for a missing unit if all that was in their opened bag
   })
 }
 
+test "the shop isn't named for a missing unit if all that was in its opened bag arrived" {
+  with_server(() => {
+    job = Job([(milk, 4)])
+    _ = (job.pick(1, [(1, milk, 1), (2, milk, 2), (3, milk, 1)]), job.pack())
+    _ = (job.collect([1, 2], opened: [3]), job.hand_over([1, 2], opened: [3]))
+    shown: List<Text> = [
+      "1000 missing in bag 1: packing, unknown, 150",
+      "1000 spoiled in bag 2: picking, unknown, 150",
+      "1000 spoiled in bag 2: picking, unknown, 150",
+      "1000 missing in bag 3: collection, unknown, 150",
+    ]
+    expect shortfalls_with_reasons(job.complain([(milk, 3)])) == shown[..1]
+    expect shortfalls_with_reasons(job.report(milk, 3, [(1, "spoiled", 1)])) == shown[..2]
+    expect shortfalls_with_reasons(job.report(milk, 2, [(1, "spoiled", 1), (1, "wrong", 3)]))
+      == shown
+    expect job.bill().int_at("total_cents") == 0
+  })
+}
+
+test "if a fault is moved to a sealed bag, the picker is named only for the rest of that bag" {
+  with_server(() => {
+    job = milk_in_bags([3, 3], sealed: [1], opened: [2])
+    _ = job.report(milk, 6, [(2, "spoiled", 2)])
+    expect shortfalls_with_reasons(job.report(milk, 2, [(2, "spoiled", 1)])) == [
+      "2000 spoiled in bag 2: picking, shop, 300",
+      "1000 missing in bag 1: packing, picker, 150",
+      "2000 missing in bag 1: packing, unknown, 300",
+      "1000 missing in bag 2: transit, rider, 150",
+    ]
+  })
+}
+
 test "if a fault is moved to the rider's bag, they're named only for the rest of that bag" {
   with_server(() => {
     job = milk_in_bags([3, 3], sealed: [1], opened: [2])
