@@ -60,7 +60,7 @@ def complain(caller, path, wants, counts, faulty={}):
     return call(caller, "POST", f"{path}/complaints", {"wants": wants, "items": items})
 
 
-def collect_largest_order():
+def collect_largest_order(has_backups=False):
     customer, picker, rider, agent = map(join, ["customer", "picker", "rider", "agent"])
     # U+FDFA stands for 18 characters, the most of any, so these brands are the slowest to compare.
     longest = {"name": "É" * 100, "brand": "\ufdfa" * 100, "contains": ["tree_nut"] * 100}
@@ -72,6 +72,9 @@ def collect_largest_order():
     }
     call(customer, "PUT", "/preferences", {"substitution": "allow", "exclusions": exclusions})
     lines = [{"product_id": product, "quantity": 100_000} for product in products]
+    if has_backups:
+        for index, line in enumerate(lines):
+            line |= {"substitution": "refuse", "backup_product_id": products[index - 1]}
     path = f"/orders/{call(customer, 'POST', '/orders', {'lines': lines})['id']}"
 
     # Every pick is a substitute: each line gets the product of the line before it.
@@ -88,8 +91,8 @@ def collect_largest_order():
     return path, products, customer, rider, agent
 
 
-def largest_order(is_closed):
-    path, products, customer, rider, agent = collect_largest_order()
+def largest_order(is_closed, has_backups=False):
+    path, products, customer, rider, agent = collect_largest_order(has_backups)
 
     # Of each line's 20 bags, nine arrive sealed and one opened.
     delivered = {n: "opened" if n % 20 == 19 else "sealed" for n in range(1, 101, 2)}
@@ -207,6 +210,7 @@ try:
         list(pool.map(lambda seed: random_order(seed, prices, has_faults=seed >= 120), range(200)))
     largest_order(is_closed=False)
     largest_order(is_closed=True)
+    largest_order(is_closed=False, has_backups=True)
     largest_complaint()
     for route, seconds in slowest.items():
         print(f"{seconds:6.2f} s  {route}")
