@@ -129,15 +129,13 @@ pub fn find_owed(all: [Packed], received: Size, faults: [Fault]) -> List<Loss> {
 
   // Earlier complaints can leave a fault no units to take, so that what arrived faulty is still
   // standing. Nobody may be named for that, or they'd answer for what another bag lacked.
-  excused = Excused {
-    packing: excused_at(all, left, faults, :packing),
-    collection: excused_at(all, left, faults, :collection),
-    transit: excused_at(all, left, faults, :transit),
-  }
-
+  excused = find_excused(all, left, faults)
   missing = losses.find_missing(left, good, excused)
   prove every step: Step { losses.left_at(all, step) <= load_at(all, step) }
-  prove if faults.is_empty() { excused == Excused {} }
+  prove if faults.is_empty() {
+    every step: Step { excused.at(step) == 0 }
+  }
+
   prove good == good_count(all, received, faults)
   prove max(listed - earlier, 0) == newly_listed(all, faults)
   prove units_of(found + missing) == owed
@@ -168,7 +166,20 @@ pub proof fn repeat_finds_nothing(
   }
 }
 
-// How many of the units that are `left` in a step's bags can't be missing from them.
+// How many of the units that are `left` in each step's bags can't be missing from them.
+fn find_excused(all: [Packed], left: [Packed], faults: [Fault]) -> Excused {
+  claim every step: Step {
+    result.at(step)
+      == max(losses.left_at(left, step) - load_at(all, step) + listed_at(all, faults, step), 0)
+  }
+
+  Excused {
+    packing: excused_at(all, left, faults, :packing),
+    collection: excused_at(all, left, faults, :collection),
+    transit: excused_at(all, left, faults, :transit),
+  }
+}
+
 fn excused_at(all: [Packed], left: [Packed], faults: [Fault], step: Step) -> Size {
   max(losses.standing_at(left, step) - unexplained_at(all, faults, step), 0)
 }

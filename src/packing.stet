@@ -1,6 +1,6 @@
 // The last check before the bags are sealed. Nothing that was picked can change after it.
 import ./lines { worth }
-import ./picked_lines { PickedLine, is_substituted, repeats_declined }
+import ./picked_lines { PickedLine, has_other_substitute, is_substituted, repeats_declined }
 import ./pricing { BagNumber, charged, is_overpriced }
 import ./substitutes { Exclusions, Screen, breaks }
 
@@ -31,6 +31,15 @@ pub fn pack(all: [PickedLine], exclusions: Exclusions) -> List<BagNumber> {
   claim if succeeds {
     every picked in all {
       is_safe(picked, exclusions) and is_fair(picked) and is_wanted(picked)
+    }
+  }
+
+  // Whoever wants to be asked is sent no substitute but that line's backup, unless they approve.
+  claim if succeeds {
+    every picked in all {
+      if picked.line.substitution is :ask and has_other_substitute(picked) {
+        picked.answer == :approved
+      }
     }
   }
 
