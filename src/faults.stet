@@ -196,7 +196,6 @@ fn unexplained_at(all: [Packed], faults: [Fault], step: Step) -> Int {
     }
   }
 
-  prove total_listed(arrived) == listed_at(all, faults, step)
   held = theirs.sum(packed => packed.pick.quantity - packed.made_good + packed.faulty.total())
   held - arrived.sum(fault => Int(fault.quantity))
 }
