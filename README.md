@@ -47,7 +47,7 @@ Money is in cents. A `quantity` counts packages, or grams of a product that `is_
 | admin | `POST /products`, `PATCH /products/:id` | `price_cents` buys `size`, which is a package or, if it's weighed, that many grams. A product also has a `brand` and `is_in_stock`. src/goods.stet lists what `contains` may hold |
 | all | `GET /products`, `GET /products/:id` | |
 | customer | `GET` and `PUT /preferences` | `substitution` is `allow`, `ask` or `refuse`. `exclusions` has `ingredients`, `brands` and `product_ids` |
-| customer | `POST /orders` | A line may have its own `substitution` |
+| customer | `POST /orders` | A line may have its own `substitution`, and a `backup_product_id` |
 | all but admin | `GET /orders?status=&customer_id=`, `GET /orders/:id` | Customers see their own, pickers and riders those that are waiting or that they took, and agents all |
 | picker | `POST /orders/:id/start`, `GET /orders/:id/exclusions` | Takes the order |
 | picker | `PUT /orders/:id/lines/:number/picks` | Replaces the line's picks. With `"match_price":true`, the shop bears a substitute's extra cost |
@@ -69,7 +69,16 @@ A list takes `limit`, and `after` with the last page's `next`. A write can be re
 | Were in a bag that was collected sealed, and then opened or left out of the rider's hand-over | `transit` | `rider` |
 | Were in a bag that was collected sealed, and isn't listed by the agent who closes the order | `transit` | `unknown` |
 
-Of the missing units, a complaint names a party only for those that must have gone missing at their step, and the rest are `unknown`. If ten cartons were in a sealed bag and one in an opened bag, and one arrived, nine are the picker's and one is `unknown`. NOTES.md's open question has an exception.
+Of the missing units, a complaint names a party only for those that must have gone missing at their step, and the rest are `unknown`. If ten cartons were in a sealed bag and one in an opened bag, and one arrived, nine are the picker's and one is `unknown`. None of the three is named for more missing units than the bags at their step held, less those found missing before, the faults listed in them and the good count.
+
+### Backups
+A line's `backup_product_id` is the customer's second choice, and is shown beside its `substitution`. Whatever the policy, the picker may use it for all or part of that line without asking. Any other substitute goes by the policy. A backup is charged, shown, traced and refunded like any substitute. So it's still refused if it's excluded, and needs approval if it costs more or has been declined (NOTES.md's open question).
+
+| An order is refused with | If a backup |
+|-|-|
+| 400 `unknown_product` | Doesn't exist |
+| 400 `repeated_product` | Is its line's own product |
+| 409 `other_measure` | Has another measure than its line |
 
 ### Faulty goods
 A complaint's item may list up to 20 `faults`. This one says that six cartons arrived, and two of them were sour:
@@ -105,9 +114,9 @@ Two brands are the same if they have the same letters and digits in the same ord
 ## What's proved, and what's tested
 ### Proved
 These hold of the functions that decide, for all inputs on which they return.
-- **Substitutes** (src/packing.stet). The check at packing passes only if no substitute breaks the exclusions, and each line with a substitute is approved or costs no more than the same amount of the ordered product, up to the amount that was ordered. Without approval, no one pick of it is a whole cent dearer either. An order that's safe and agreed always passes, and the bags to be sealed are just those that hold a pick. An answer is dropped when the picks or their prices change, and can't be given to an earlier revision. But if the picks stood declined, each of their substitutes is remembered, whatever it cost, and doesn't pass on that line again without approval. A brand breaks an exclusion if the two have the same key (src/brands.stet), as they always do if the Unicode library's name key, which ignores case and is trusted, is the same. That the key also ignores accents, spaces, punctuation and symbols, and tells other brands apart, is only tested.
-- **Prices** (src/pricing.stet). The picks have the goods and the bags that the picker gave. A line with no substitute costs its actual amount at the ordered price, however it's split between bags, up to the ordered amount or, if it's weighed, a tenth more. Any weight beyond that is recorded as free. A substitute costs its shelf price, or if it's price-matched, the ordered price of what it stands in for if that's less. A redelivery's line can't cost more than was paid for it. Acceptable goods that fit in the line are never refused, and nor is any weight of the ordered product alone. A spare package always is, wherever it's listed. That a substitute may overshoot, and that a spare weighed one is refused, is only tested.
-- **Blame** (src/bags.stet, src/losses.stet, src/faults.stet). A missing or damaged unit is at the step that its own bag's seals give, so one from a bag that was delivered sealed is never the rider's. Nor is a spoiled one, which is at `picking`, or a wrong one, which is at `packing`. Given the units that remain and a count of the good ones, the picker, the shop and the rider are each named for exactly as many missing units as remain in their bags, less that count and any that the rider is excused, which is none unless faults are listed. Those are taken first at that step, and the rest are in doubt. A rider is never named for more missing units than their bags held, less those found missing before, the faults listed in them and the good count. When a pick's loss is split in two, the parts share no unit, and are worth what one loss would be. A bag that wasn't handed over is in doubt just if it was collected sealed and an agent closed the order.
+- **Substitutes** (src/packing.stet). The check at packing passes only if no substitute breaks the exclusions, and each line with a substitute is approved or costs no more than the same amount of the ordered product, up to the amount that was ordered. Without approval, no one pick of it is a whole cent dearer either. An order that's safe and agreed always passes, and the bags to be sealed are just those that hold a pick. Under `ask`, no substitute but that line's own backup passes without approval. A backup that's the only substitute waits for an answer just if it costs more or was declined before. An answer is dropped when the picks or their prices change, and can't be given to an earlier revision. But if the picks stood declined, each of their substitutes is remembered, whatever it cost, and doesn't pass on that line again without approval. A brand breaks an exclusion if the two have the same key (src/brands.stet), as they always do if the Unicode library's name key, which ignores case and is trusted, is the same. That the key also ignores accents, spaces, punctuation and symbols, and tells other brands apart, is only tested.
+- **Prices** (src/pricing.stet). The picks have the goods and the bags that the picker gave. Under `refuse`, they have no substitute but that line's own backup. A line with no substitute costs its actual amount at the ordered price, however it's split between bags, up to the ordered amount or, if it's weighed, a tenth more. Any weight beyond that is recorded as free. A substitute costs its shelf price, or if it's price-matched, the ordered price of what it stands in for if that's less. A redelivery's line has no backup, and can't cost more than was paid for it. Acceptable goods that fit in the line are never refused, and nor is any weight of the ordered product alone. A spare package always is, wherever it's listed. That a substitute may overshoot, and that a spare weighed one is refused, is only tested.
+- **Blame** (src/bags.stet, src/losses.stet, src/faults.stet). A missing or damaged unit is at the step that its own bag's seals give, so one from a bag that was delivered sealed is never the rider's. Nor is a spoiled one, which is at `picking`, or a wrong one, which is at `packing`. Given the units that remain and a count of the good ones, the picker, the shop and the rider are each named for exactly as many missing units as remain in their bags, less that count and any that they're excused, which is none unless faults are listed. Those are taken first at that step, and the rest are in doubt. None of them is ever named for more missing units than their bags held, less those found missing before, the faults listed in them and the good count. When a pick's loss is split in two, the parts share no unit, and are worth what one loss would be. A bag that wasn't handed over is in doubt just if it was collected sealed and an agent closed the order.
 - **Making good** (src/losses.stet, src/faults.stet, src/remedies.stet, src/bills.stet). Settling refunds every unit and cent of the undelivered bags, including free items. Faults that should be refused always are. A complaint finds exactly as many units of a product as were charged for and aren't yet made good, beyond the good count, each at its share of the charge, and no pick gives more than it has left. As many of them are faulty as are listed beyond those already made good as faulty, if that many are owed. Once they're recorded, the same `received` with no more faulty units is owed nothing, whatever the reasons and bags. Each loss gets one remedy. That's a redelivery just when one is wanted, the item is the ordered product and in stock, and the order isn't a redelivery itself. A redelivery has one line for each product, with just the units and cents that were lost. The bill's total is the picks, less the refunds and anything prepaid, and each of its lines has that line's own figures.
 - **What an agent is shown** (src/shortfalls.stet, src/support.stet). An order's shortfalls are what the shelf lacked and each recorded loss, once, with the right product, amount, bag, reason, step, remedy and cents. `blamed` is the step's party if the loss is certain, and otherwise `unknown`. Each line of a trace has the amounts that were ordered, picked, and in the bags that were collected and delivered.
 
@@ -118,18 +127,19 @@ These hold of the routes.
 ### Checked as it runs
 - **Who may see.** Each order that's opened or listed is tested against the caller, on every call, apart from the SQL that found it. It's proved that no order passes that test for another customer, or for another picker or rider unless it's waiting for one. The compiler lets no module but src/access.stet reach an order's records without an order that has passed.
 - **The database** checks each commit, whichever program makes it (src/database.stet). It refuses:
-  - to pack a substitute that's declined, not wanted or still waiting for an answer, which includes one that costs more than the same amount of the ordered product. It goes by the line's total and its latest answer, so only the server compares each pick's price and remembers an earlier decline
+  - to pack a substitute that's declined, not wanted or still waiting for an answer, which includes one that costs more than the same amount of the ordered product, even if it's the backup. It goes by the line's total and its latest answer, so only the server compares each pick's price and remembers an earlier decline
   - to pack a substitute whose product, ingredient or brand is excluded, or to add or edit a pick afterward. It knows fewer spellings than the server does: it ignores case, Western European accents and common punctuation in a brand that then comes to a to z and digits, and compares any other as it was typed
   - to blame a rider for a bag that was delivered sealed, or for spoiled or wrong goods
   - to make good more units or cents than a pick had.
 
 ### Only tested
 - What each SQL statement reads, writes and locks, including that an order's records are that order's. No proof sees into a statement.
+- Which backups an order may name.
 - Signing in, which roles each route admits, and that preferences are private.
 - That the routes pass the right values between those functions and into their replies, apart from the above. That includes finding the picks of a complaint's products, and choosing what its decision shows.
-- That faults which could be true are accepted, and which code refuses the others. Which fault and bag each faulty unit is taken for, and so its reason and whether it's `unknown`. That a faulty loss shares no unit with another of its complaint's, and that a rider is excused no more than they need be.
+- That faults which could be true are accepted, and which code refuses the others. Which fault and bag each faulty unit is taken for, and so its reason and whether it's `unknown`. That a faulty loss shares no unit with another of its complaint's, and that nobody is excused more than they need be.
 - Which of a step's picks a complaint takes its units from, and the order of the shortfalls and of a route's refusals.
 - That no count, status or refusal gives away another customer's order. One test has two customers try each other's data on every route, and another compares every reply to a customer with and without another's orders. Neither measures time, and order ids do tell how many orders there are (NOTES.md).
 - The limits on sizes and counts, and races, retries and crashes, of which the simulations try a sample.
 
-src/packing.tests tries drawn spellings of an excluded brand, every space, punctuation mark and symbol in Unicode, and every Latin, Greek and Cyrillic letter. src/losses.tests and src/faults.tests check each unit's reason and blame against slow models. test/real_size.py runs two real servers through the largest order, handed over, closed and with a fault in every pick, and through 200 random ones whose bills have to equal the value of what arrived in good order.
+src/packing.tests tries drawn spellings of an excluded brand, every space, punctuation mark and symbol in Unicode, and every Latin, Greek and Cyrillic letter. src/losses.tests and src/faults.tests check each unit's reason and blame against slow models. test/real_size.py runs two real servers through the largest order, handed over, closed, filled with backups and with a fault in every pick, and through 200 random ones whose bills have to equal the value of what arrived in good order.
