@@ -113,16 +113,49 @@ Two brands are the same if they have the same letters and digits in the same ord
 
 ## What's proved, and what's tested
 ### Proved
-These hold of the functions that decide, for all inputs on which they return.
-- **Substitutes** (src/packing.stet). The check at packing passes only if no substitute breaks the exclusions, and each line with a substitute is approved or costs no more than the same amount of the ordered product, up to the amount that was ordered. Without approval, no one pick of it is a whole cent dearer either. An order that's safe and agreed always passes, and the bags to be sealed are just those that hold a pick. Under `ask`, no substitute but that line's own backup passes without approval. A backup that's the only substitute waits for an answer just if it costs more or was declined before. An answer is dropped when the picks or their prices change, and can't be given to an earlier revision. But if the picks stood declined, each of their substitutes is remembered, whatever it cost, and doesn't pass on that line again without approval. A brand breaks an exclusion if the two have the same key (src/brands.stet), as they always do if the Unicode library's name key, which ignores case and is trusted, is the same. That the key also ignores accents, spaces, punctuation and symbols, and tells other brands apart, is only tested.
-- **Prices** (src/pricing.stet). The picks have the goods and the bags that the picker gave. Under `refuse`, they have no substitute but that line's own backup. A line with no substitute costs its actual amount at the ordered price, however it's split between bags, up to the ordered amount or, if it's weighed, a tenth more. Any weight beyond that is recorded as free. A substitute costs its shelf price, or if it's price-matched, the ordered price of what it stands in for if that's less. A redelivery's line has no backup, and can't cost more than was paid for it. Acceptable goods that fit in the line are never refused, and nor is any weight of the ordered product alone. A spare package always is, wherever it's listed. That a substitute may overshoot, and that a spare weighed one is refused, is only tested.
-- **Blame** (src/bags.stet, src/losses.stet, src/faults.stet). A missing or damaged unit is at the step that its own bag's seals give, so one from a bag that was delivered sealed is never the rider's. Nor is a spoiled one, which is at `picking`, or a wrong one, which is at `packing`. Given the units that remain and a count of the good ones, the picker, the shop and the rider are each named for exactly as many missing units as remain in their bags, less that count and any that they're excused, which is none unless faults are listed. Those are taken first at that step, and the rest are in doubt. None of them is ever named for more missing units than their bags held, less those found missing before, the faults listed in them and the good count. When a pick's loss is split in two, the parts share no unit, and are worth what one loss would be. A bag that wasn't handed over is in doubt just if it was collected sealed and an agent closed the order.
-- **Making good** (src/losses.stet, src/faults.stet, src/remedies.stet, src/bills.stet). Settling refunds every unit and cent of the undelivered bags, including free items. Faults that should be refused always are. A complaint finds exactly as many units of a product as were charged for and aren't yet made good, beyond the good count, each at its share of the charge, and no pick gives more than it has left. As many of them are faulty as are listed beyond those already made good as faulty, if that many are owed. Once they're recorded, the same `received` with no more faulty units is owed nothing, whatever the reasons and bags. Each loss gets one remedy. That's a redelivery just when one is wanted, the item is the ordered product and in stock, and the order isn't a redelivery itself. A redelivery has one line for each product, with just the units and cents that were lost. The bill's total is the picks, less the refunds and anything prepaid, and each of its lines has that line's own figures.
-- **What an agent is shown** (src/shortfalls.stet, src/support.stet). An order's shortfalls are what the shelf lacked and each recorded loss, once, with the right product, amount, bag, reason, step, remedy and cents. `blamed` is the step's party if the loss is certain, and otherwise `unknown`. Each line of a trace has the amounts that were ordered, picked, and in the bags that were collected and delivered.
+These hold of the functions that decide, for all inputs on which they return. Reading their inputs from the database, and saving their answers there, is only tested.
 
-These hold of the routes.
+**Substitutes** (src/packing.stet, src/picked_lines.stet, src/substitutes.stet)
+- No excluded substitute is packed. For a brand that holds whatever its case, trusting the Unicode library. That it also holds whatever its accents, spaces, punctuation and symbols, and that other brands are told apart, is only tested.
+- Without approval, a line with a substitute costs no more than the same amount of the ordered product, or than the line did when it was ordered. Nor is any one pick a whole cent dearer than that much of the ordered product.
+- Under `ask`, every substitute but that line's own backup needs approval. A backup that's the only substitute waits for an answer just if it costs more or was declined before.
+- An answer is dropped when the picks or their prices change, and can't be given to an earlier revision. But substitutes that stood declined are remembered, and aren't packed for that line without approval.
+- An order with nothing excluded, declined or waiting for an answer can always be packed. Its bags are just those that hold a pick.
+
+**Prices** (src/pricing.stet, src/lines.stet)
+- The picks have the goods and the bags that the picker gave. Under `refuse`, they have no substitute but that line's own backup.
+- A line with no substitute costs its actual amount at the ordered price, however it's split between bags. That goes up to the ordered amount or, if it's weighed, a tenth more. Any weight beyond that is recorded as free.
+- A substitute costs its shelf price. If it's price-matched, it costs the ordered price of what it stands in for, if that's less.
+- A redelivery's line has no backup, and can't cost more than was paid for it.
+- Acceptable goods that fit in the line are never refused, and nor is any weight of the ordered product alone. A package that the line is full without always is. That a substitute may overshoot, and that a spare weighed one is refused, is only tested.
+
+**Blame** (src/bags.stet, src/losses.stet, src/faults.stet)
+
+A customer can't say which bag a missing unit belonged in, so the service chooses one. These proofs go by that choice, and by the faults that the complaint in hand lists. They don't show that blame fits everything that earlier complaints said. It may not: if a complaint leaves out earlier faults, a rider can be named for a unit that a sealed bag lacked (REVIEWS.md).
+- A missing or damaged unit is at the step that its bag's seals give. So it's never the rider's if that bag was delivered sealed.
+- A spoiled unit is at `picking`, and a wrong one at `packing`, so neither is ever the rider's.
+- If a complaint lists no faults, the picker, the shop and the rider are each named for exactly as many missing units as are still being paid for in their bags, less the good count (NOTES.md). The rest are `unknown`.
+- With or without faults, none of them is named for more missing units than their bags held, less those found missing before, the faults that this complaint lists in them and the good count.
+- Splitting a pick's missing units into named and `unknown` ones counts no unit twice, and doesn't change what they're worth.
+- A bag that wasn't handed over is `unknown` just if it was collected sealed and an agent closed the order.
+
+**Making good** (src/losses.stet, src/faults.stet, src/remedies.stet, src/bills.stet)
+- Settling refunds every unit and cent of the undelivered bags, including free items.
+- Faults are always refused in the four cases under "Faulty goods".
+- A complaint finds exactly as many units of a product as were charged for and aren't yet made good, beyond the good count. Each is worth its share of the charge, and no pick gives more units than it has left.
+- As many of those are faulty as are listed beyond the ones already made good as faulty, if that many are owed.
+- If a complaint is repeated straight away, with the same `received` and no more faulty units, it's owed nothing, whatever the reasons and bags. Repeating it after other complaints is only tested.
+- Each loss gets one remedy. That's a redelivery just when one is wanted, the item is the ordered product and in stock, and the order isn't a redelivery itself.
+- A redelivery has one line for each product, with just the units and cents that were lost.
+- The bill's total is the picks, less the refunds and anything prepaid, and each of its lines has that line's own figures.
+
+**What an agent is shown** (src/shortfalls.stet, src/support.stet)
+- An order's shortfalls are what the shelf lacked and each recorded loss, once, with its product, amount, bag, reason, step, remedy and cents. `blamed` is the step's party if the loss was recorded as certain, and otherwise `unknown`.
+- Each line of a trace has the amounts that were ordered, picked, and in the bags that were collected and delivered.
+
+### Proved of the routes
 - **Who may write** (src/access.stet). No route, including one that's added later, can write to an order or its records without having locked or just created it. Only its customer can answer for a substitute, and saving picks clears the answer. Only its own picker records picks and packs them, and only while it's being picked. A rider can only collect a packed order, which makes it theirs, and hand over their own. An agent can close it, which may discard picks or record bags. Only its customer or an agent can complain. Its status only moves forward, and its customer never changes. These go by the order as it was when it was locked, and by the table that's written, not its columns. They trust src/access.stet to take the lock, and to hand out no other way to write.
-- **Saving what was decided.** The route that packs checks the picks that it read after locking the substitutes, against exclusions that it read after locking the customer, before it saves the order as packed. Settling hands on the losses that it found to be saved as refunds, before it saves the order as settled. If an agent is closing the order, none of those names the rider. The route that collects never saves an order as collected unless a bag was listed. Carrying out a complaint's plan hands on each of its losses with the remedy that it was given, and the redelivery's lines.
+- **Saving what was decided.** The route that packs checks the picks that it read after locking the substitutes, against exclusions that it read after locking the customer, before it saves the order as packed. Settling hands on the losses that it found to be saved as refunds, before it saves the order as settled. If an agent is closing the order, none of those names the rider. The route that collects never saves an order as collected unless a bag was listed. Carrying out a complaint's plan hands on each of its losses with the remedy that it was given. Any lines that it saves for a redelivery are the plan's, but that it saves them at all is only tested.
 
 ### Checked as it runs
 - **Who may see.** Each order that's opened or listed is tested against the caller, on every call, apart from the SQL that found it. It's proved that no order passes that test for another customer, or for another picker or rider unless it's waiting for one. The compiler lets no module but src/access.stet reach an order's records without an order that has passed.
@@ -137,7 +170,7 @@ These hold of the routes.
 - Which backups an order may name.
 - Signing in, which roles each route admits, and that preferences are private.
 - That the routes pass the right values between those functions and into their replies, apart from the above. That includes finding the picks of a complaint's products, and choosing what its decision shows.
-- That faults which could be true are accepted, and which code refuses the others. Which fault and bag each faulty unit is taken for, and so its reason and whether it's `unknown`. That a faulty loss shares no unit with another of its complaint's, and that nobody is excused more than they need be.
+- That faults which could be true are accepted, and which code refuses the others. Which fault and bag each faulty unit is taken for, and so its reason and whether it's `unknown`. That a faulty loss shares no unit with another of its complaint's. That a complaint with faults names each party for all the missing units that it should.
 - Which of a step's picks a complaint takes its units from, and the order of the shortfalls and of a route's refusals.
 - That no count, status or refusal gives away another customer's order. One test has two customers try each other's data on every route, and another compares every reply to a customer with and without another's orders. Neither measures time, and order ids do tell how many orders there are (NOTES.md).
 - The limits on sizes and counts, and races, retries and crashes, of which the simulations try a sample.
