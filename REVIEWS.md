@@ -32,3 +32,27 @@ Each of these follows README.md or NOTES.md, but could hurt someone. I saw them 
 6. **A single gram gets its own redelivery.** Lowering `received` a gram at a time made 100 redeliveries from one order, though the customer still had the ordered weight. Two such orders left them with 200 open, past the limit of 100.
 7. **Closing an order while it's being picked blames the shop.** A line that was picked in full is traced as missing at `picking`, with `blamed` as `shop`.
 8. **A dearer backup still holds up packing,** with 409 `awaiting_approval`. That's NOTES.md's open question.
+
+## 2027-01-07, second review, at 34199df
+I read the code, and tried what the first review didn't, on the running server with Postgres. Its bug is still there.
+- 3,000 random orders and their 2,618 redeliveries, mixing substitutes, matched prices, weighed goods and lost bags. Their 9,148 complaints always listed the earlier faults, and each was repeated after the others. The sums agreed, no repeat paid, nobody was named for more than they lost, and each decision read back the same.
+- 54 crashes (`kill -9`) and 34 cuts of the database's connections, while eight clients retried under `Idempotency-Key`s on two servers. None of 19,484 orders was lost, doubled or wrongly billed. I didn't crash Postgres itself.
+- Upgrades from five earlier builds, with 300 orders each. Orders, bills, traces and decisions read as before, and unfinished orders could be packed.
+- Reading an order while its picks change, which never showed one revision with another's price. Brands such as `NULL` and `{a,b}`, nulls in edits, and counts up to 2^63 - 1.
+- 500,000 stored orders (the slowest call took 0.06 s), one product in all 4,000 picks, and the largest order through all 100 complaints (2.4 s).
+
+### Bug: a price-matched substitute's free weight is refunded
+**Input.** Apples cost 300 cents for 1,000 g and pears 400, and both are weighed. Order 1,000 g of apples under `allow`. The picker records 1,000 g of pears in bag 1 and 900 g in bag 2, both with `match_price`. The line shows them as charged 300 and 0. Both bags are collected and handed over sealed, but bag 2's pears aren't in it. The customer complains with `received` 1000 for the pears.
+
+**The right answer.** No refund, and a bill of 300. They have all of the weight that they ordered and were charged for. NOTES.md says "A complaint only makes good weight that was charged for, so whoever has that much is missing nothing", and rule 4 that they never get back more than they were charged for a unit. The bill does stay at 300 if bag 2 isn't handed over, or if its 900 g are reported spoiled. The ordered product's free weight isn't refunded either.
+
+**What it did.** It refunded 270, as 900 g missing from bag 1, so 1,000 g of pears cost 30. A smaller overshoot does it too: with 200 g in bag 2, it refunded 60.
+
+### For the owner to decide
+These are in addition to the eight above. Each looks deliberate, but could hurt someone. I saw them all.
+1. **The same cartons can be refunded twice.** Of six milks, report `received` 6 with 2 `spoiled`, which refunds 300. A later complaint that gives the four good ones as `received` 4 refunds 300 more and names the picker, or the rider if their bag was opened. Likewise someone who got one of two milks and a wrong item, and says `received` 1 with 1 `wrong`, is refunded both. Rule 4 only holds if every caller counts faulty units in `received`.
+2. **An allergen that's found after packing is delivered with no warning.** Pack a substitute for a customer who excludes peanut, and then add peanut to its `contains`. It's collected and handed over as usual. An ordered product that gains peanut after the order is placed is even picked and packed afresh for a redelivery.
+3. **A rider stays blamed when later records clear them.** If they leave a bag out of the hand-over by mistake, and the customer then reports that everything arrived, the trace still names the rider and the refund stands. So it does if a carton that was reported `damaged` in their opened bag is then reported as `spoiled`.
+4. **If a rider's phone dies before they record the collection, the order is free and the shop is blamed.** The agent who closes it can't list the bags that arrived (409 `unexpected_bag`).
+5. **Free weight that was picked before eb04de5 is still refunded.** Of 1,000 g ordered and 1,500 g picked, charged 330, `received` 1100 refunds 88 and names the picker. Only a comment on the migration says so.
+6. **Signs that look alike make different brands.** Excluding "Nº5" (with an ordinal) lets "N°5" (with a degree sign) through, and excluding "№5" lets "No 5" through.
