@@ -175,21 +175,27 @@ pub fn shortfalls(reply: Reply) -> List<Text> {
   })
 }
 
+// The paths of a reply's shortfalls, leaving out what the shelf lacked.
+fn in_bags(reply: Reply) -> List<Text> {
+  List
+    .filled_by(Size(reply.int_at("shortfalls.size")), index => "shortfalls.{index}")
+    .filter(at => reply.json_at(at).contains(`"bag":`))
+}
+
+fn bag_and_blame(reply: Reply, at: Str) -> Text {
+  place = "{reply.text_at("{at}.step")}, {reply.text_at("{at}.blamed")}"
+  "in bag {reply.int_at("{at}.bag")}: {place}, {reply.int_at("{at}.cents")}"
+}
+
 // Where each shortfall of packed goods was, as in "1000 in bag 2: transit, rider, 150".
 pub fn shortfalls_by_bag(reply: Reply) -> List<Text> {
-  List.filled_by(Size(reply.int_at("shortfalls.size")), index => {
-    at = "shortfalls.{index}"
-    what = "{reply.int_at("{at}.amount")} in bag {reply.int_at("{at}.bag")}"
-    place = "{reply.text_at("{at}.step")}, {reply.text_at("{at}.blamed")}"
-    "{what}: {place}, {reply.int_at("{at}.cents")}"
-  })
+  in_bags(reply).map(at => "{reply.int_at("{at}.amount")} {bag_and_blame(reply, at)}")
 }
 
 // The same with each one's reason, as in "1000 damaged in bag 2: transit, rider, 150".
 pub fn shortfalls_with_reasons(reply: Reply) -> List<Text> {
-  shown = shortfalls_by_bag(reply)
-  List.filled_by(shown.size, index => {
-    shown[index].replace("in bag", "{reply.text_at("shortfalls.{index}.reason")} in bag")
+  in_bags(reply).map(at => {
+    "{reply.int_at("{at}.amount")} {reply.text_at("{at}.reason")} {bag_and_blame(reply, at)}"
   })
 }
 

@@ -808,6 +808,48 @@ test "when two riders collect an order at once, only one gets it" {
   })
 }
 
+// ## Exclusions at collection
+
+// The customer excludes peanut. Bag 1 has milk, and bag 2 a substitute that isn't known to have
+// any.
+fn packed_with_substitute() -> Job {
+  job = Job([(milk, 2)])
+  set_preferences(job.customer, "allow", `{"ingredients":["peanut"]}`)
+  _ = job.pick(1, [(1, milk, 1), (2, nut_milk, 1)])
+  expect job.pack().text_at("status") == "packed"
+  job
+}
+
+fn add_peanut(product: Int) {
+  expect admin().patch("/products/{product}", `{"contains":["peanut"]}`).status() == 204
+}
+
+test "a bag whose substitute turns out to be excluded stays at the shop, and the others can go" {
+  with_server(() => {
+    job = packed_with_substitute()
+    packed = job.customer.get(job.path)
+    add_peanut(nut_milk)
+    refused = job.collect([1, 2])
+    expect refused.status() == 409 and refused.text_at("code") == "excluded"
+    expect refused.text_at("error") == "Bag 2 has a substitute that the customer has excluded."
+    expect job.customer.get(job.path).body == packed.body
+
+    other = Job { ..job, rider: join("ray", "rider") }
+    expect other.collect([1]).status() == 200 and other.hand_over([1]).status() == 200
+    expect shortfalls_with_reasons(job.trace()) == ["1000 missing in bag 2: collection, shop, 140"]
+    expect job.bill().int_at("total_cents") == 150
+  })
+}
+
+test "an ingredient that's added after collection comes too late" {
+  with_server(() => {
+    job = packed_with_substitute()
+    _ = job.collect([1, 2])
+    add_peanut(nut_milk)
+    expect job.hand_over([1, 2]).status() == 200 and job.bill().int_at("total_cents") == 290
+  })
+}
+
 // ## The bill
 
 test "the bill is for what was picked, less the bags that didn't arrive" {
