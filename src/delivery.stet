@@ -8,6 +8,7 @@ import server/verbs { Verbs }
 import ./access { Agent, Opened, Order, Rider }
 import ./bags { Bag, Seal }
 import ./orders { OrderView }
+import ./packing
 import ./pricing { BagNumber }
 import ./records
 import ./settlement
@@ -43,6 +44,18 @@ fn Seen.seals(self, expected: [Bag]) -> Map<Int, Seal> {
 fn collect(rider: Rider, edit tx: Tx, id: Int, seen: Seen) -> OrderView {
   // Nobody takes an order from the other riders without taking a bag.
   claim before access.Opened.save(_, _, _) { seen.bags.size > 0 }
+
+  // Nor does anyone take an excluded substitute, by the catalog and the exclusions as they are once
+  // they can't change.
+  claim before records.picked_lines(_, _) { access.Opened.lock_substitutes returned _ }
+  claim before access.Opened.exclusions(_, _) { access.Opened.lock_customer returned _ }
+  claim before access.Opened.save(_, _, _) {
+    any records.picked_lines(_, _) returned all {
+      any access.Opened.exclusions(_, _) returned current {
+        every bag in seen.bags { packing.is_safe_bag(all, current, bag.number) }
+      }
+    }
+  }
 
   opened = access.lock_order(edit tx, rider.user, id, :packed)
   if seen.bags.is_empty() {

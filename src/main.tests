@@ -841,6 +841,40 @@ test "a bag whose substitute turns out to be excluded stays at the shop, and the
   })
 }
 
+test "whatever comes to exclude a substitute counts if it's saved before its bag is collected" {
+  set_time_limit(5m)
+  with_server(() => {
+    job = packed_with_substitute()
+    set_preferences(job.customer, "allow", `{"ingredients":["peanut"],"brands":["Lowicz"]}`)
+    (caller, method, path, body) = each(
+      (admin(), "PATCH", "/products/{nut_milk}", `{"contains":["peanut"]}`),
+      (admin(), "PATCH", "/products/{nut_milk}", `{"brand":"Łowicz"}`),
+      (
+        job.customer,
+        "PUT",
+        "/preferences",
+        `{"substitution":"allow","exclusions":{"product_ids":[4]}}`,
+      ),
+    )
+
+    (collected, once_saved) = simulate(
+      only: [],
+      () => tasks.all(
+        () => job.collect([1, 2]),
+        () => {
+          expect caller.call(method, path, body).status() == 204
+          job.customer.get(job.path).text_at("status")
+        },
+      ),
+    )
+
+    at_last = job.customer.get(job.path).text_at("status")
+    expect (once_saved, collected.status(), at_last) is ("collected", 200, "collected")
+      | ("packed", 409, "packed")
+    if collected.status() == 409 { expect collected.text_at("code") == "excluded" }
+  })
+}
+
 test "an ingredient that's added after collection comes too late" {
   with_server(() => {
     job = packed_with_substitute()

@@ -74,6 +74,17 @@ spec fn is_safe(picked: PickedLine, exclusions: Exclusions) -> Bool {
   }
 }
 
+// The same of one bag, whichever lines its picks are on.
+pub spec fn is_safe_bag(all: [PickedLine], exclusions: Exclusions, bag: Int) -> Bool {
+  every picked in all {
+    every pick in picked.picks {
+      if pick.bag == bag and pick.product.id != picked.line.product_id {
+        not breaks(pick.product, exclusions)
+      }
+    }
+  }
+}
+
 // A substitute that the customer has declined, now or in earlier picks, only goes if they relent.
 spec fn is_wanted(picked: PickedLine) -> Bool {
   not is_substituted(picked)
