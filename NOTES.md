@@ -7,7 +7,7 @@
 - A customer can decline their backup, and it's then asked about whenever it's picked for that line again. An answer is to all of a line's picks, so that's also so if they declined it beside another substitute.
 
 ## Rules that must always hold
-1. I'm never sent a substitute that I've excluded. For a brand, that holds however either of us wrote its case, accents, spaces or punctuation. Approval never overrides an exclusion.
+1. I'm never sent a substitute that I've excluded: it isn't packed, and no rider can collect a bag with a substitute that I exclude at that moment. For a brand, that holds however either of us wrote its case, accents, spaces or punctuation. Approval never overrides an exclusion.
 2. A substitute never makes a line cost me more, unless I approved that very substitute at that price.
 3. A rider is never blamed for an item that's missing from a bag they delivered sealed.
 4. Each unit is refunded or redelivered once, whether I call it missing or faulty, and I never get back more than I was charged for it. Repeating a complaint, even with other reasons, gives me nothing more.
@@ -22,7 +22,7 @@
 
 ## Other rules
 - A new customer is asked about every substitute, until they choose otherwise.
-- A line keeps the price and the policy of when it was ordered. Exclusions and ingredients are read afresh at each pick and at packing, and a change after packing comes too late.
+- A line keeps the price and the policy of when it was ordered. Exclusions and ingredients are read afresh at each pick, at packing and at collection, and a change after collection comes too late.
 - Exclusions apply to substitutes alone, so a customer can order a product that they've excluded.
 - A line may name a backup: another product of the same measure, which needn't be in stock, and may be another line's product or backup. On that line it's treated as a substitute is under `allow`, whatever the policy. Any other substitute goes by the policy, even beside the backup.
 - A substitute has to have the line's measure. Pieces aren't converted to grams.

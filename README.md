@@ -53,7 +53,7 @@ Money is in cents. A `quantity` counts packages, or grams of a product that `is_
 | picker | `PUT /orders/:id/lines/:number/picks` | Replaces the line's picks. With `"match_price":true`, the shop bears a substitute's extra cost |
 | customer | `POST /orders/:id/lines/:number/answer` | `approved` or `declined`, for the line's `revision` |
 | picker | `POST /orders/:id/pack` | Seals the bags, unless a substitute is excluded, declined or waiting for approval |
-| rider | `POST /orders/:id/collect`, `POST /orders/:id/hand-over` | Lists each bag as `sealed` or `opened`. At least one has to be collected. Handing over settles the order |
+| rider | `POST /orders/:id/collect`, `POST /orders/:id/hand-over` | Lists each bag as `sealed` or `opened`. At least one has to be collected, and none with an excluded substitute. Handing over settles the order |
 | agent | `POST /orders/:id/close` | Settles an order that has stalled. `bags` lists any that arrived, as for a hand-over |
 | customer, agent | `GET /orders/:id/bill` | |
 | customer, agent | `POST` and `GET /orders/:id/complaints`, `GET /orders/:id/complaints/:number` | Says what quantity of each product was `received` in this delivery, with any `faults`, and `wants` a `refund` or a `redelivery` |
@@ -70,6 +70,11 @@ A list takes `limit`, and `after` with the last page's `next`. A write can be re
 | Were in a bag that was collected sealed, and isn't listed by the agent who closes the order | `transit` | `unknown` |
 
 Of the missing units, a complaint names a party only for those that must have gone missing at their step, and the rest are `unknown`. If ten cartons were in a sealed bag and one in an opened bag, and one arrived, nine are the picker's and one is `unknown`. None of the three is named for more missing units than the bags at their step held, less those found missing before, the faults listed in them and the good count.
+
+### Exclusions at collection
+Collecting tests the listed bags' substitutes as packing does, by the exclusions and the catalog as they then stand. If one is excluded, and there's no other refusal, it gets 409 `excluded` and nothing is recorded. The message names such a bag, but not what's excluded. The other bags can still be collected, and that one is refunded as left at the shop.
+
+**A change after collection comes too late.** A bag that a rider has collected is delivered with no warning, whatever is then excluded or added to the catalog.
 
 ### Backups
 A line's `backup_product_id` is the customer's second choice, and is shown beside its `substitution`. Whatever the policy, the picker may use it for all or part of that line without asking. Any other substitute goes by the policy. A backup is charged, shown, traced and refunded like any substitute. So it's still refused if it's excluded, and needs approval if it costs more or has been declined (NOTES.md's open question).
@@ -103,7 +108,7 @@ If a fault's bag has too few units left to make good, the rest come from other b
 | 409 `not_in_bag` | A bag's faults add up to more of the product than was handed over in it, or none was handed over at all |
 
 ## When two brands are the same
-Two brands are the same if they have the same letters and digits in the same order, whatever their case, accents, spaces, punctuation and symbols. So excluding "Nestle" keeps out "Nestlé" and "NESTLÉ®", and "cocacola" keeps out "Coca-Cola". That's checked at the pick and again at packing. Brands are stored and shown as they were typed.
+Two brands are the same if they have the same letters and digits in the same order, whatever their case, accents, spaces, punctuation and symbols. So excluding "Nestle" keeps out "Nestlé" and "NESTLÉ®", and "cocacola" keeps out "Coca-Cola". That's checked at the pick, at packing and at collection. Brands are stored and shown as they were typed.
 
 - Part of a name is no match, and nor is another spelling. "Nestle" doesn't cover "Nestlé S.A.", nor "Muller" "Mueller", "M&M's" "M and M's", or "Meiji" "明治". Exclude each of them.
 - ø counts as o (not oe), ł as l, đ and ð as d, ı as i, and й as и. æ, œ and ß count as ae, oe and ss. þ, and some rare letters such as ɫ, only match themselves.
@@ -121,6 +126,7 @@ These hold of the functions that decide, for all inputs on which they return. Re
 - Under `ask`, every substitute but that line's own backup needs approval. A backup that's the only substitute waits for an answer just if it costs more or was declined before.
 - An answer is dropped when the picks or their prices change, and can't be given to an earlier revision. But substitutes that stood declined are remembered, and aren't packed for that line without approval.
 - An order with nothing excluded, declined or waiting for an answer can always be packed. Its bags are just those that hold a pick.
+- The check at collection names a bag just if one of those listed has an excluded substitute, and it names such a one.
 
 **Prices** (src/pricing.stet, src/lines.stet)
 - The picks have the goods and the bags that the picker gave. Under `refuse`, they have no substitute but that line's own backup.
@@ -155,7 +161,7 @@ A customer can't say which bag a missing unit belonged in, so the service choose
 
 ### Proved of the routes
 - **Who may write** (src/access.stet). No route, including one that's added later, can write to an order or its records without having locked or just created it. Only its customer can answer for a substitute, and saving picks clears the answer. Only its own picker records picks and packs them, and only while it's being picked. A rider can only collect a packed order, which makes it theirs, and hand over their own. An agent can close it, which may discard picks or record bags. Only its customer or an agent can complain. Its status only moves forward, and its customer never changes. These go by the order as it was when it was locked, and by the table that's written, not its columns. They trust src/access.stet to take the lock, and to hand out no other way to write.
-- **Saving what was decided.** The route that packs checks the picks that it read after locking the substitutes, against exclusions that it read after locking the customer, before it saves the order as packed. Settling hands on the losses that it found to be saved as refunds, before it saves the order as settled. If an agent is closing the order, none of those names the rider. The route that collects never saves an order as collected unless a bag was listed. Carrying out a complaint's plan hands on each of its losses with the remedy that it was given. Any lines that it saves for a redelivery are the plan's, but that it saves them at all is only tested.
+- **Saving what was decided.** The route that packs checks the picks that it read after locking the substitutes, against exclusions that it read after locking the customer, before it saves the order as packed. Settling hands on the losses that it found to be saved as refunds, before it saves the order as settled. If an agent is closing the order, none of those names the rider. The route that collects never saves an order as collected unless a bag was listed, and no listed bag has an excluded substitute, by picks and exclusions that it read under the same two locks as packing. Carrying out a complaint's plan hands on each of its losses with the remedy that it was given. Any lines that it saves for a redelivery are the plan's, but that it saves them at all is only tested.
 
 ### Checked as it runs
 - **Who may see.** Each order that's opened or listed is tested against the caller, on every call, apart from the SQL that found it. It's proved that no order passes that test for another customer, or for another picker or rider unless it's waiting for one. The compiler lets no module but src/access.stet reach an order's records without an order that has passed.

@@ -207,7 +207,7 @@ pub Migrations is db.Schema {
         """,
     ).ignorable(),
     db_rules.drop("dearer_substitute_is_approved").ignorable(),
-    // This is only checked as picking ends, since an exclusion that's added later comes too late.
+    // This is only checked as picking ends. The server alone checks again at collection.
     // It has a message for a program that packs without locking the products.
     //
     // SQL can't work out brands.key, and mustn't refuse what that allows. So it only simplifies a

@@ -62,7 +62,23 @@ fn collect(rider: Rider, edit tx: Tx, id: Int, seen: Seen) -> OrderView {
     fail error.conflict("At least one bag has to be collected.", code: "no_bags")
   }
 
-  for number, seal in seen.seals(records.bags(edit tx, opened)) {
+  seals = seen.seals(records.bags(edit tx, opened))
+
+  // As at packing, a change is either in time to count, or is saved when the bags have gone.
+  opened.lock_customer(edit tx)
+  opened.lock_substitutes(edit tx)
+  picked = records.picked_lines(edit tx, opened)
+  exclusions = opened.exclusions(edit tx)
+  numbers = seen.bags.map(bag => bag.number)
+  if packing.find_excluded_bag(picked, exclusions, numbers) is some(number) {
+    // What's excluded may be an allergy, so the rider isn't told.
+    fail error.conflict(
+      "Bag {number} has a substitute that the customer has excluded.",
+      code: "excluded",
+    )
+  }
+
+  for number, seal in seals {
     tx.must_change("update {opened.writable_bags()} set collected = {seal} where number = {number}")
   }
 

@@ -410,12 +410,16 @@ test "the database refuses to pack an excluded substitute, even if it's approved
   })
 }
 
-test "an exclusion that comes after packing is saved, and doesn't stop the delivery" {
+test "an exclusion that comes after packing is saved, and only stops the collection while it stands" {
   with_server(() => {
     job = Job([(milk, 1)])
     _ = (job.pick(1, [(1, nut_milk, 1)]), job.pack())
     set_preferences(job.customer, "allow", `{"ingredients":["tree_nut"]}`)
-    expect job.collect([1]).status() == 200 and job.hand_over([1]).status() == 200
+    expect refusal(job.collect([1])) == "409 excluded"
+    set_preferences(job.customer, "allow")
+    expect job.collect([1]).status() == 200
+    set_preferences(job.customer, "allow", `{"ingredients":["tree_nut"]}`)
+    expect job.hand_over([1]).status() == 200
   })
 }
 
@@ -838,6 +842,19 @@ test "a bag whose substitute turns out to be excluded stays at the shop, and the
     expect other.collect([1]).status() == 200 and other.hand_over([1]).status() == 200
     expect shortfalls_with_reasons(job.trace()) == ["1000 missing in bag 2: collection, shop, 140"]
     expect job.bill().int_at("total_cents") == 150
+  })
+}
+
+test "exclusions are tested after a collection's other refusals, and only of substitutes" {
+  with_server(() => {
+    job = packed_with_substitute()
+    for product in [milk, nut_milk] { add_peanut(product) }
+    expect refusal(job.collect([])) == "409 no_bags"
+    expect refusal(job.collect([2, 2])) == "400 repeated_bag"
+    expect refusal(job.collect([2, 3])) == "409 unexpected_bag"
+    expect refusal(job.collect([1], opened: [2])) == "409 excluded"
+    expect job.collect([1]).status() == 200
+    expect refusal(job.collect([2])) == "409 wrong_status"
   })
 }
 

@@ -1,11 +1,16 @@
-// The last check before the bags are sealed. Nothing that was picked can change after it.
-import ./lines { worth }
+// The checks before the bags are sealed, and before they leave the shop. Nothing that was picked
+// can change once they're sealed.
+import ./lines { Line, worth }
 import ./picked_lines { PickedLine, has_other_substitute, is_substituted, repeats_declined }
-import ./pricing { BagNumber, charged, is_overpriced }
+import ./pricing { BagNumber, Pick, charged, is_overpriced }
 import ./substitutes { Exclusions, Screen, breaks }
 
 pub type Reason = excluded | awaiting_approval | declined
 pub data Hold { line: Int, reason: Reason }
+
+fn is_excluded(line: Line, pick: Pick, screen: Screen) -> Bool {
+  pricing.is_substitute(line, pick.product) and screen.rules_out(pick.product)
+}
 
 // Exclusions are tested again, since they or the catalog may have changed since the pick.
 fn reason_to_hold(picked: PickedLine, screen: Screen) -> Reason? {
@@ -13,11 +18,7 @@ fn reason_to_hold(picked: PickedLine, screen: Screen) -> Reason? {
   claim (result is none)
     == (is_safe(picked, screen.exclusions) and picked.approval() is :not_needed | :approved)
 
-  if picked.picks.any(pick => {
-    pricing.is_substitute(picked.line, pick.product) and screen.rules_out(pick.product)
-  }) {
-    return :excluded
-  }
+  if picked.picks.any(pick => is_excluded(picked.line, pick, screen)) { return :excluded }
 
   match picked.approval() {
     :pending => :awaiting_approval
@@ -65,6 +66,28 @@ pub fn pack(all: [PickedLine], exclusions: Exclusions) -> List<BagNumber> {
   }
 
   Set.of(all.flat_map(picked => picked.picks.map(pick => pick.bag))).keys().sorted()
+}
+
+// Returns one of these bags that has to stay at the shop, as a substitute in it is now excluded.
+pub fn find_excluded_bag(
+  all: [PickedLine],
+  exclusions: Exclusions,
+  bags: [BagNumber],
+) -> BagNumber? {
+  claim if result is some(bag) {
+    bags.has(bag) and not is_safe_bag(all, exclusions, bag)
+  } else {
+    every bag in bags { is_safe_bag(all, exclusions, bag) }
+  }
+
+  screen = Screen(exclusions)
+  for picked in all {
+    for pick in picked.picks {
+      if bags.has(pick.bag) and is_excluded(picked.line, pick, screen) { return pick.bag }
+    }
+  }
+
+  none
 }
 
 // No substitute is one that the customer has excluded.

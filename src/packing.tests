@@ -2,7 +2,6 @@
 // from how each spelling was made, and never from the code that compares them.
 import unicode
 import ./goods { Product }
-import ./lines { Line }
 import ./pricing { Offer }
 import ./samples { bottle }
 
