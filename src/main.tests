@@ -1458,6 +1458,38 @@ test "the shop isn't named for a missing unit if all that was in its opened bag 
   })
 }
 
+test "nobody is named for a unit that an earlier complaint said had arrived" {
+  with_server(() => {
+    job = Job([(milk, 4)])
+    _ = (job.pick(1, [(1, milk, 1), (2, milk, 2), (3, milk, 1)]), job.pack())
+    step = each("transit", "collection")
+    _ = if step == "transit" { job.collect([1, 2, 3]) } else { job.collect([1, 2], opened: [3]) }
+    _ = job.hand_over([1, 2], opened: [3])
+    for decided in [
+      job.complain([(milk, 3)]),
+      job.report(milk, 3, [(1, "spoiled", 1)]),
+      job.report(milk, 3, [(1, "spoiled", 1), (1, "wrong", 3)]),
+      job.complain([(milk, 2)]),
+    ] {
+      expect decided.int_at("refund_cents") == 150
+    }
+
+    expect shortfalls_with_reasons(job.trace())[3..]
+      == ["1000 missing in bag 3: {step}, unknown, 150"]
+  })
+}
+
+test "the faults that different complaints list in a bag don't add up to excuse its rider" {
+  with_server(() => {
+    job = milk_in_bags([6], sealed: [], opened: [1])
+    expect job.report(milk, 6, [(2, "spoiled", 1)]).int_at("refund_cents") == 300
+    expect job.report(milk, 6, [(2, "damaged", none)]).int_at("refund_cents") == 0
+    expect shortfalls_with_reasons(job.complain([(milk, 5)]))[1..]
+      == ["1000 missing in bag 1: transit, rider, 150"]
+    expect job.bill().int_at("total_cents") == 450
+  })
+}
+
 test "if a fault is moved to a sealed bag, the picker is named only for the rest of that bag" {
   with_server(() => {
     job = milk_in_bags([3, 3], sealed: [1], opened: [2])
