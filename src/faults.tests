@@ -56,7 +56,11 @@ data Unit { pick: Int, index: Int, bag: Bag, is_charged: Bool, made_good: Reason
 fn Unit.is_left(self) -> Bool { @is_charged and @made_good is none }
 fn Unit.was_faulty(self) -> Bool { @made_good is some(:damaged | :spoiled | :wrong) }
 
-data Model { units: List<Unit> = [], taken: List<(Int, Int, Outcome)> = [] }
+data Model {
+  units: List<Unit> = [],
+  accepted: List<List<Listed>> = [],  // each complaint's faults
+  taken: List<(Int, Int, Outcome)> = [],
+}
 
 fn Model.new(delivery: Delivery) -> Model {
   var model = Model {}
@@ -118,6 +122,7 @@ fn Model.make_good(edit self, at: Int, reason: Reason, is_named: Bool) {
 
 fn Model.complain(edit self, received: Int, listed: [Listed]) {
   @taken.clear()
+  @accepted.push(listed)
   before = @units
   (total, already) =
     (listed.sum(fault => Int(fault.quantity)), before.count(unit => unit.was_faulty()))
@@ -136,16 +141,20 @@ fn Model.complain(edit self, received: Int, listed: [Listed]) {
     at = @next_missing()
     step = @units[at].bag.step_of_loss()
     here = @units.count(unit => unit.is_left() and unit.bag.step_of_loss() == step)
-    @make_good(at, :missing, is_named: here > good and @is_under_limit(step, good, listed))
+    @make_good(at, :missing, is_named: here > good and @is_under_limit(step, good))
   }
 }
 
 // Whether the step's party can be named for one more missing unit.
-fn Model.is_under_limit(self, step: Step, good: Int, listed: [Listed]) -> Bool {
+fn Model.is_under_limit(self, step: Step, good: Int) -> Bool {
   theirs = @units.filter(unit => unit.bag.step_of_loss() == step)
   var may_have_arrived = good
-  for fault in listed {
-    if theirs.any(unit => unit.bag.number == @bag_of(fault)) { may_have_arrived += fault.quantity }
+  for bag in Set.of(theirs.map(unit => unit.bag.number)) {
+    totals = @accepted.map(listed => {
+      listed.filter(fault => @bag_of(fault) == bag).sum(fault => Int(fault.quantity))
+    })
+
+    may_have_arrived += totals.max() else 0
   }
 
   theirs.size - may_have_arrived > theirs.count(unit => unit.made_good == :missing)
@@ -233,4 +242,72 @@ test "nobody is named for more faults than they caused, or for more units than t
       expect unnamed.filter((_, count) => count < 0).is_empty()
     }
   }
+}
+
+// A delivery as its customer unpacks it, and how many more units each step could be named for.
+data Unpacking {
+  delivery: Delivery,
+  unseen: List<Int>,  // each unit's bag
+  received: Int,
+  faults: Map<(FaultReason, Int), Int> = Map(),
+  unnamed: Map<Step, Int> = Map(),
+}
+
+// The customer finds that one more unit is missing or faulty, and complains. This tries each way
+// that can go, to the last unit.
+fn Unpacking.go_on(self) {
+  for index, number in @unseen {
+    if @unseen[..index].has(number) { continue }
+    for reason in [Reason.missing, :spoiled] {
+      for lists_faults in [true, false] {
+        var next = copy self
+        _ = next.unseen.remove(index)
+        if reason is :missing {
+          next.received -= 1
+          next.unnamed.increment(@delivery.bags[number - 1].step_of_loss())
+        } else {
+          next.faults.increment((reason, number))
+        }
+
+        next.complain(lists_faults)
+        next.go_on()
+      }
+    }
+  }
+}
+
+fn Unpacking.complain(edit self, lists_faults: Bool) {
+  var faults = @faults.map((key, quantity) => Fault { reason: key.0, quantity, bag: key.1 })
+  if not lists_faults { faults.clear() }
+  for loss in find_owed(@delivery.packed(), @received, faults) {
+    if loss.is_certain and loss.reason is :missing {
+      @unnamed.get_or_insert(loss.step, 0) -= loss.units
+    }
+
+    @delivery.lost.push(loss)
+  }
+
+  expect @unnamed.filter((_, count) => count < 0).keys() == []
+}
+
+test "nobody is named for more units than they lost, whichever complaints leave out the faults" {
+  (larger, histories) =
+    (each(1..=3), [(Seal.sealed, Seal.sealed), (:sealed, :opened), (:opened, :opened)])
+  var delivery = Delivery { picks: [], bags: [] }
+  for number in 1..=3 {
+    (collected, delivered) = histories[each(0..3)]
+    quantity = if number == larger { 2 } else { 1 }
+    delivery.bags.push(Bag { number, collected, delivered })
+    delivery.picks.push(Pick {
+      line: 1,
+      number,
+      bag: number,
+      product: loose(1, 1000),
+      quantity,
+      amount: quantity,
+      charge_cents: 100,
+    })
+  }
+
+  Unpacking { delivery, unseen: [1, 2, 3, larger], received: 4 }.go_on()
 }
