@@ -9,7 +9,7 @@
 ## Rules that must always hold
 1. I'm never sent a substitute that I've excluded: it isn't packed, and no rider can collect a bag with a substitute that I exclude at that moment. For a brand, that holds however either of us wrote its case, accents, spaces or punctuation. Approval never overrides an exclusion.
 2. A substitute never makes a line cost me more, unless I approved that very substitute at that price.
-3. A rider is never blamed for an item that's missing from a bag they delivered sealed.
+3. A rider is never blamed for an item that's missing from a bag they delivered sealed, even if a complaint leaves out earlier faults.
 4. Each unit is refunded or redelivered once, whether I call it missing or faulty, and I never get back more than I was charged for it. Repeating a complaint, even with other reasons, gives me nothing more.
 5. I don't pay for what wasn't picked, or for a bag that wasn't handed over.
 6. No other customer can see or change my order, and only its own picker and rider write their records.
@@ -18,7 +18,7 @@
 9. A rider is never blamed for a bag just because an agent closed the order without it.
 10. A rider is never blamed for spoiled or wrong goods, or for damage in a bag that they delivered sealed.
 11. My backup counts only on the line that I named it for, and lets no other product through.
-12. The limit on blame is the same for the picker, the shop and the rider. Each is named for no more missing units than the bags at their step held, less those found missing before, the faults listed in them and the good count. The rest are `unknown`.
+12. The limit on blame is the same for the picker, the shop and the rider. Each is named for no more missing units than the bags at their step held, less those found missing before, those bags' faults and the good count. The rest are `unknown`. A bag's faults are the most units of the product that any one accepted complaint, this or an earlier one, has listed in it.
 
 ## Other rules
 - A new customer is asked about every substitute, until they choose otherwise.

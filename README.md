@@ -69,7 +69,7 @@ A list takes `limit`, and `after` with the last page's `next`. A write can be re
 | Were in a bag that was collected sealed, and then opened or left out of the rider's hand-over | `transit` | `rider` |
 | Were in a bag that was collected sealed, and isn't listed by the agent who closes the order | `transit` | `unknown` |
 
-Of the missing units, a complaint names a party only for those that must have gone missing at their step, and the rest are `unknown`. If ten cartons were in a sealed bag and one in an opened bag, and one arrived, nine are the picker's and one is `unknown`. None of the three is named for more missing units than the bags at their step held, less those found missing before, the faults listed in them and the good count.
+Of the missing units, a complaint names a party only for those that must have gone missing at their step, and the rest are `unknown`. If ten cartons were in a sealed bag and one in an opened bag, and one arrived, nine are the picker's and one is `unknown`. None of the three is named for more missing units than the bags at their step held, less those found missing before, those bags' faults and the good count. A bag's faults are the most units of the product that any one accepted complaint has listed in it, so leaving them out of a later complaint doesn't lift that limit.
 
 ### Exclusions at collection
 Collecting tests the listed bags' substitutes as packing does, by the exclusions and the catalog as they then stand. If one is excluded, and there's no other refusal, it gets 409 `excluded` and nothing is recorded. The message names such a bag, but not what's excluded. The other bags can still be collected, and that one is refunded as left at the shop.
@@ -137,11 +137,11 @@ These hold of the functions that decide, for all inputs on which they return. Re
 
 **Blame** (src/bags.stet, src/losses.stet, src/faults.stet)
 
-A customer can't say which bag a missing unit belonged in, so the service chooses one. These proofs go by that choice, and by the faults that the complaint in hand lists. They don't show that blame fits everything that earlier complaints said. It may not: if a complaint leaves out earlier faults, a rider can be named for a unit that a sealed bag lacked (REVIEWS.md).
+A customer can't say which bag a missing unit belonged in, so the service chooses one. These proofs go by that choice, and are about one complaint at a time. That nobody is named for more than they really lost over several complaints, even if some leave out earlier faults, is only tested.
 - A missing or damaged unit is at the step that its bag's seals give. So it's never the rider's if that bag was delivered sealed.
 - A spoiled unit is at `picking`, and a wrong one at `packing`, so neither is ever the rider's.
-- If a complaint lists no faults, the picker, the shop and the rider are each named for exactly as many missing units as are still being paid for in their bags, less the good count (NOTES.md). The rest are `unknown`.
-- With or without faults, none of them is named for more missing units than their bags held, less those found missing before, the faults that this complaint lists in them and the good count.
+- If a complaint lists no faults, the picker, the shop and the rider are each named for exactly as many missing units as are still being paid for in their bags, less the good count (NOTES.md), and up to the limit below. The rest are `unknown`.
+- With or without faults, none of them is named for more missing units than their bags held, less those found missing before, those bags' faults and the good count. A bag's faults are the most that this complaint or any one earlier has listed in it. Finding the earlier complaints is only tested.
 - Splitting a pick's missing units into named and `unknown` ones counts no unit twice, and doesn't change what they're worth.
 - A bag that wasn't handed over is `unknown` just if it was collected sealed and an agent closed the order.
 

@@ -14,7 +14,7 @@ import server/row
 import server/verbs { Verbs }
 import ./access { CustomerOrAgent, Opened }
 import ./bills
-import ./faults { Fault, Listed }
+import ./faults { Fault, Listed, MostListed }
 import ./lines { Line }
 import ./losses { Loss, Packed }
 import ./records
@@ -32,6 +32,7 @@ pub fn add_routes(edit router: http.Router<Text>) {
 }
 
 const max_complaints = 100  // about one order, after which only an agent can add more
+const complaints_per_read = 20
 
 type Faults = List<Listed> where it.size <= 20
 data Item is Json { product_id: Int, received: Size, faults: Faults? = none }
@@ -82,6 +83,7 @@ fn complain(caller: CustomerOrAgent, edit tx: Tx, id: Int, new: NewComplaint) ->
 fn newly_missing(edit tx: Tx, opened: Opened, items: [Item]) -> List<Missing> {
   ordered = Map.of(tx.all<Line>("select * from {opened.lines()}"), line => (line.number, line))
   by_product = records.packed(edit tx, opened).group_by(packed => packed.pick.product.id)
+  listed = most_listed(edit tx, opened, by_product)
   var counted = Set<Int>(), missing = List<Missing>()
   for item in items {
     id = item.product_id
@@ -91,7 +93,8 @@ fn newly_missing(edit tx: Tx, opened: Opened, items: [Item]) -> List<Missing> {
       fail error.conflict("Product {id} wasn't ordered or picked.", code: "not_in_order")
     }
 
-    for loss in faults.find_owed(packed, item.received, item.located_faults(packed)) {
+    earlier = listed.get(id) else MostListed {}
+    for loss in faults.find_owed(packed, item.received, item.located_faults(packed), earlier) {
       line = ordered.get(loss.line) else panic("a pick has a line")
       numbered = Loss { ..loss, position: missing.size + 1 }
       missing.push(Missing { loss: numbered, line, product: packed[0].pick.product })
@@ -99,6 +102,31 @@ fn newly_missing(edit tx: Tx, opened: Opened, items: [Item]) -> List<Missing> {
   }
 
   missing
+}
+
+// What the complaints so far have listed, by product. They're read a page at a time, since an agent
+// can add any number. Each was accepted, and the picks and bags can't have changed since.
+fn most_listed(
+  edit tx: Tx,
+  opened: Opened,
+  by_product: Map<Int, List<Packed>>,
+) -> Map<Int, MostListed> {
+  var most = Map<Int, MostListed>(), after = 0
+  loop {
+    page = tx.all<Complaint>(
+      "select * from {opened.complaints()} where number > {after} order by number limit {complaints_per_read}"
+    )
+    for complaint in page {
+      for item in complaint.items.value {
+        located = item.located_faults(by_product.get(item.product_id) else [])
+        most.get_or_insert(item.product_id, MostListed {}).add(located)
+      }
+
+      after = complaint.number
+    }
+
+    if page.size < complaints_per_read { return most }
+  }
 }
 
 fn Item.located_faults(self, packed: [Packed]) -> List<Fault> {

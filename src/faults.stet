@@ -72,12 +72,45 @@ fn could_hold(all: [Packed], bag: Int, faults: [Fault]) -> Bool {
     }
   })
 
-  faults.sum(fault => if fault.bag == bag { Int(fault.quantity) } else { 0 }) <= held
+  units_in(faults, bag) <= held
+}
+
+fn units_in(faults: [Fault], bag: Int) -> Size {
+  claim result == listed_in(faults, bag)
+
+  faults.sum(fault => if fault.bag == bag { Int(fault.quantity) } else { 0 })
+}
+
+// The most units of a product that any one complaint has listed as faulty in each bag. Those are
+// known to have arrived, whatever a later complaint leaves out.
+pub data MostListed { by_bag: Map<Int, Size> = Map() }
+
+pub fn MostListed.add(edit self, faults: [Fault]) {
+  claim every bag: Int {
+    (@by_bag.get(bag) else 0) == max((old @by_bag).get(bag) else 0, listed_in(faults, bag))
+  }
+
+  for index, fault in faults {
+    invariant every bag: Int {
+      (@by_bag.get(bag) else 0) == max(
+        (old @by_bag).get(bag) else 0,
+        if any done in faults[..index] { done.bag == bag } { listed_in(faults, bag) } else { 0 },
+      )
+    }
+
+    @by_bag[fault.bag] = max(@by_bag.get(fault.bag) else 0, units_in(faults, fault.bag))
+  }
 }
 
 // Takes the picks of one product, and what the customer says of it. Returns the units that they're
 // owed, in the order that they're taken: those that are faulty, and then those that are missing.
-pub fn find_owed(all: [Packed], received: Size, faults: [Fault]) -> List<Loss> {
+// What `earlier` complaints listed only bears on who is named.
+pub fn find_owed(
+  all: [Packed],
+  received: Size,
+  faults: [Fault],
+  earlier: MostListed,
+) -> List<Loss> {
   // Afterward the customer pays for just the good units, however the rest are explained.
   claim units_of(result) == units_owed(all, received, faults)
 
@@ -105,39 +138,45 @@ pub fn find_owed(all: [Packed], received: Size, faults: [Fault]) -> List<Loss> {
   }
 
   // No party is named for more missing units than their bags must have lacked, by this complaint's
-  // own account.
+  // account and the earlier ones'.
   claim every step: Step {
     named_missing(result, step) <= max(
-      load_at(all, step) - listed_at(all, faults, step) - good_count(all, received, faults),
+      load_at(all, step)
+        - faults_at(all, faults, earlier, step)
+        - good_count(all, received, faults),
       0,
     )
   }
 
-  // With no faults listed, each party is named for just what they must have lost.
+  // With no faults listed, each party is named for just what they must have lost, up to that limit.
   claim if faults.is_empty() {
     every step: Step {
-      losses.certain_at(result, step)
-        == max(losses.left_at(all, step) - good_count(all, received, faults), 0)
+      losses.certain_at(result, step) == max(
+        min(losses.left_at(all, step), load_at(all, step) - faults_at(all, faults, earlier, step))
+          - good_count(all, received, faults),
+        0,
+      )
     }
   }
 
   listed = faults.sum(fault => Int(fault.quantity))
-  earlier = all.sum(packed => packed.faulty.total())
-  good = max(received - max(listed, earlier), 0)
+  made_good = all.sum(packed => packed.faulty.total())
+  good = max(received - max(listed, made_good), 0)
   owed = max(all.sum(packed => packed.standing()) - good, 0)
-  (found, left) = take_faulty(all, faults, min(max(listed - earlier, 0), owed))
+  (found, left) = take_faulty(all, faults, min(max(listed - made_good, 0), owed))
+  prove max(total_left(left) - good, 0) == owed - units_of(found)
 
   // Earlier complaints can leave a fault no units to take, so that what arrived faulty is still
   // standing. Nobody may be named for that, or they'd answer for what another bag lacked.
-  excused = find_excused(all, left, faults)
+  excused = find_excused(all, left, faults, earlier)
   missing = losses.find_missing(left, good, excused)
-  prove every step: Step { losses.left_at(all, step) <= load_at(all, step) }
   prove if faults.is_empty() {
-    every step: Step { excused.at(step) == 0 }
+    every step: Step { losses.left_at(left, step) == losses.left_at(all, step) }
   }
 
   prove good == good_count(all, received, faults)
-  prove max(listed - earlier, 0) == newly_listed(all, faults)
+  prove max(listed - made_good, 0) == newly_listed(all, faults)
+  prove units_of(missing) == owed - units_of(found)
   prove units_of(found + missing) == owed
   prove faulty_in(found) == units_of(found)
   prove faulty_in(missing) == 0
@@ -155,10 +194,11 @@ pub proof fn repeat_finds_nothing(
   after: [Packed],
   received: Size,
   faults: [Fault],
+  earlier: MostListed,
   again: [Fault],
 ) {
   require total_listed(again) <= total_listed(faults)
-  claim if find_owed(before, received, faults) returns found {
+  claim if find_owed(before, received, faults, earlier) returns found {
     if total_left(after) == total_left(before) - units_of(found)
         and total_faulty(after) == total_faulty(before) + faulty_in(found) {
       units_owed(after, received, again) == 0
@@ -167,37 +207,56 @@ pub proof fn repeat_finds_nothing(
 }
 
 // How many of the units that are `left` in each step's bags can't be missing from them.
-fn find_excused(all: [Packed], left: [Packed], faults: [Fault]) -> Excused {
+fn find_excused(all: [Packed], left: [Packed], faults: [Fault], earlier: MostListed) -> Excused {
   claim every step: Step {
-    result.at(step)
-      == max(losses.left_at(left, step) - load_at(all, step) + listed_at(all, faults, step), 0)
+    result.at(step) == max(
+      losses.left_at(left, step) - load_at(all, step) + faults_at(all, faults, earlier, step),
+      0,
+    )
   }
 
   Excused {
-    packing: excused_at(all, left, faults, :packing),
-    collection: excused_at(all, left, faults, :collection),
-    transit: excused_at(all, left, faults, :transit),
+    packing: excused_at(all, left, faults, earlier, :packing),
+    collection: excused_at(all, left, faults, earlier, :collection),
+    transit: excused_at(all, left, faults, earlier, :transit),
   }
 }
 
-fn excused_at(all: [Packed], left: [Packed], faults: [Fault], step: Step) -> Size {
-  max(losses.standing_at(left, step) - unexplained_at(all, faults, step), 0)
+fn excused_at(
+  all: [Packed],
+  left: [Packed],
+  faults: [Fault],
+  earlier: MostListed,
+  step: Step,
+) -> Size {
+  max(losses.standing_at(left, step) - unexplained_at(all, faults, earlier, step), 0)
 }
 
-// The units in a step's bags that aren't listed as faulty, and weren't found missing before.
-fn unexplained_at(all: [Packed], faults: [Fault], step: Step) -> Int {
-  claim result == load_at(all, step) - listed_at(all, faults, step)
+// The units in a step's bags that haven't been listed as faulty, or found missing before.
+fn unexplained_at(all: [Packed], faults: [Fault], earlier: MostListed, step: Step) -> Int {
+  claim result == load_at(all, step) - faults_at(all, faults, earlier, step)
 
   theirs = all.filter(packed => packed.bag.step_of_loss() == step)
   arrived = faults.filter(fault => theirs.any(packed => packed.bag.number == fault.bag))
   prove every fault in faults {
-    theirs.any(packed => packed.bag.number == fault.bag) == any packed in all {
-      packed.bag.number == fault.bag and packed.bag.step_of_loss() == step
-    }
+    theirs.any(packed => packed.bag.number == fault.bag) == is_at(all, fault.bag, step)
   }
 
   held = theirs.sum(packed => packed.pick.quantity - packed.made_good + packed.faulty.total())
-  held - arrived.sum(fault => Int(fault.quantity))
+  held - arrived.sum(fault => Int(fault.quantity)) - earlier.left_out(all, faults, step)
+}
+
+// How many more units were once listed in a step's bags than these faults have there.
+fn MostListed.left_out(self, all: [Packed], faults: [Fault], step: Step) -> Int {
+  claim result == left_out_at(all, faults, self, step)
+
+  @by_bag.entry_list().sum(most => {
+    if all.any(packed => packed.bag.number == most.key and packed.bag.step_of_loss() == step) {
+      max(most.value - units_in(faults, most.key), 0)
+    } else {
+      0
+    }
+  })
 }
 
 // Takes `wanted` units from the faults in turn. Returns their losses, and what's left of the picks.
@@ -309,10 +368,22 @@ spec fn load_at(all: [Packed], step: Step) -> Int {
   theirs.sum(packed => packed.pick.quantity - packed.made_good) + total_faulty(theirs)
 }
 
-spec fn listed_at(all: [Packed], faults: [Fault], step: Step) -> Int {
-  total_listed(faults.filter(fault => any packed in all {
-    packed.bag.number == fault.bag and packed.bag.step_of_loss() == step
-  }))
+// What this complaint lists in a step's bags, and as many more in each as an earlier one did.
+spec fn faults_at(all: [Packed], faults: [Fault], earlier: MostListed, step: Step) -> Int {
+  total_listed(faults.filter(fault => is_at(all, fault.bag, step)))
+    + left_out_at(all, faults, earlier, step)
+}
+
+spec fn left_out_at(all: [Packed], faults: [Fault], earlier: MostListed, step: Step) -> Int {
+  earlier.by_bag.entry_list().sum(most => {
+    if is_at(all, most.key, step) { max(most.value - listed_in(faults, most.key), 0) } else { 0 }
+  })
+}
+
+spec fn is_at(all: [Packed], bag: Int, step: Step) -> Bool {
+  any packed in all {
+    packed.bag.number == bag and packed.bag.step_of_loss() == step
+  }
 }
 
 spec fn named_missing(found: [Loss], step: Step) -> Int {

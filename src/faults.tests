@@ -6,9 +6,26 @@ import ./samples { loose }
 const reasons: [FaultReason; 3] = [:damaged, :spoiled, :wrong]
 
 // One product's records in a settled order.
-data Delivery { picks: List<Pick>, bags: List<Bag>, lost: List<Loss> = [] }
+data Delivery {
+  picks: List<Pick>,
+  bags: List<Bag>,
+  lost: List<Loss> = [],
+  listed: MostListed = MostListed {},
+}
 
 fn Delivery.packed(self) -> List<Packed> { losses.match_records(@picks, @bags, @lost) }
+
+fn Delivery.owed(self, received: Size, faults: [Fault]) -> List<Loss> {
+  find_owed(@packed(), received, faults, @listed)
+}
+
+// Records a complaint, and returns the losses that it added.
+fn Delivery.complain(edit self, received: Size, faults: [Fault]) -> List<Loss> {
+  found = @owed(received, faults)
+  @lost.extend(found)
+  @listed.add(faults)
+  found
+}
 
 // Up to five small picks in three bags. Some weight is free, and some bags aren't handed over.
 fn draw_delivery(edit rng: random.Rng) -> Delivery {
@@ -174,10 +191,9 @@ test "complaints are refused, and their units taken and blamed, as in a slow mod
 
       expect model.refusals(received, listed) == []
       var taken = List<(Int, Int, Outcome)>()
-      for loss in find_owed(delivery.packed(), received, faults) {
+      for loss in delivery.complain(received, faults) {
         outcome = Outcome { reason: loss.reason, step: loss.step, is_named: loss.is_certain }
         for index in 0..loss.units { taken.push((loss.pick, loss.units_before + index, outcome)) }
-        delivery.lost.push(loss)
       }
 
       model.complain(received, listed)
@@ -194,11 +210,11 @@ test "no earlier complaint gives more if it's repeated, and in the end each cent
   var rng = random.new(seed), delivery = draw_delivery(edit rng), made = List<(Size, List<Fault>)>()
   for received in reverse 0..=delivery.picks.sum(pick => Int(pick.quantity)) {
     faults = locate(delivery.packed(), received, draw_faults(edit rng)) catch _ { [] }
-    delivery.lost.append(find_owed(delivery.packed(), received, faults))
+    _ = delivery.complain(received, faults)
 
     renamed = faults.map(fault => Fault { ..fault, reason: reasons[Int(fault.reason) % 3] })
     made.append([(received, faults), (received, renamed)])
-    for (count, again) in made { expect find_owed(delivery.packed(), count, again) == [] }
+    for (count, again) in made { expect delivery.owed(count, again) == [] }
   }
 
   for pick in delivery.picks {
@@ -231,12 +247,10 @@ test "nobody is named for more faults than they caused, or for more units than t
 
       if rng.below(2) == 0 { continue }
       faults = seen.map((key, quantity) => Fault { reason: key.0, quantity, bag: key.1 })
-      for loss in find_owed(delivery.packed(), received, faults) {
+      for loss in delivery.complain(received, faults) {
         if loss.is_certain {
           unnamed.get_or_insert((loss.reason, loss.step), 0) -= loss.units
         }
-
-        delivery.lost.push(loss)
       }
 
       expect unnamed.filter((_, count) => count < 0).is_empty()
@@ -279,12 +293,10 @@ fn Unpacking.go_on(self) {
 fn Unpacking.complain(edit self, lists_faults: Bool) {
   var faults = @faults.map((key, quantity) => Fault { reason: key.0, quantity, bag: key.1 })
   if not lists_faults { faults.clear() }
-  for loss in find_owed(@delivery.packed(), @received, faults) {
+  for loss in @delivery.complain(@received, faults) {
     if loss.is_certain and loss.reason is :missing {
       @unnamed.get_or_insert(loss.step, 0) -= loss.units
     }
-
-    @delivery.lost.push(loss)
   }
 
   expect @unnamed.filter((_, count) => count < 0).keys() == []

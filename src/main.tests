@@ -1490,6 +1490,26 @@ test "the faults that different complaints list in a bag don't add up to excuse 
   })
 }
 
+test "an earlier complaint's faults count together, with or without a bag, unless it was refused" {
+  with_server(() => {
+    job = Job([(milk, 6), (eggs, 6)])
+    _ = (job.pick(1, [(1, milk, 6)]), job.pick(2, [(1, eggs, 6)]))
+    _ = (job.pack(), job.collect([1]), job.hand_over([], opened: [1]))
+
+    // These fill a page of complaints, and say nothing of the milk.
+    for _ in 0..20 {
+      expect job.report(eggs, 6, [(6, "damaged", 1)]).status() == 201
+    }
+
+    expect refusal(job.report(milk, 7, [(7, "wrong", 1)])) == "409 not_in_bag"
+    expect job.report(milk, 9, [(2, "spoiled", none), (1, "wrong", 1)]).int_at("refund_cents") == 0
+    expect shortfalls_with_reasons(job.complain([(milk, 1)])) == [
+      "2000 missing in bag 1: transit, rider, 300",
+      "3000 missing in bag 1: transit, unknown, 450",
+    ]
+  })
+}
+
 test "if a fault is moved to a sealed bag, the picker is named only for the rest of that bag" {
   with_server(() => {
     job = milk_in_bags([3, 3], sealed: [1], opened: [2])
