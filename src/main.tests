@@ -1603,6 +1603,28 @@ test "a rider is blamed for a bag that they leave out, but not for one that an a
   })
 }
 
+test "a bag that's collected opened and isn't handed over is lost in transit" {
+  with_server(() => {
+    job = Job([(milk, 1)])
+    _ = (job.pick(1, [(1, milk, 1)]), job.pack(), job.collect([], opened: [1]))
+    (caller, action, blamed) =
+      each((job.rider, "hand-over", "rider"), (job.agent, "close", "unknown"))
+    expect caller.post("{job.path}/{action}", seen([])).status() == 200
+    expect shortfalls_with_reasons(job.trace()) == ["1000 missing in bag 1: transit, {blamed}, 150"]
+    expect job.bill().int_at("total_cents") == 0
+  })
+}
+
+test "what's missing from a bag that's collected opened and is handed over is the shop's" {
+  with_server(() => {
+    job = Job([(milk, 1)])
+    _ = (job.pick(1, [(1, milk, 1)]), job.pack())
+    _ = (job.collect([], opened: [1]), job.hand_over([], opened: [1]))
+    expect shortfalls_with_reasons(job.complain([(milk, 0)]))
+      == ["1000 missing in bag 1: collection, shop, 150"]
+  })
+}
+
 test "in a closed order, a bag that was recorded as opened is still blamed by its seals" {
   with_server(() => {
     job = Job([(milk, 2)])
