@@ -212,6 +212,12 @@ pub fn undelivered(all: [Packed], is_closed_by_agent: Bool) -> List<Loss> {
 
   claim every loss in result { loss.reason is :missing }
 
+  // Whatever its seal, a bag is lost in transit if it left the shop, and otherwise at collection.
+  claim result.map(loss => loss.step)
+    == all
+      .filter(packed => packed.bag.delivered is none)
+      .map(packed => if packed.bag.collected is none { Step.collection } else { Step.transit })
+
   // Each such pick is lost once and in full, even if it was free.
   claim result.map(loss => (loss.line, loss.pick, Int(loss.units), Int(loss.cents)))
     == all.filter(packed => packed.bag.delivered is none).map(packed => whole(packed.pick))

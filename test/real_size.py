@@ -159,6 +159,7 @@ def random_order(seed, prices, has_faults):
                 assert call(rider, "POST", f"{path}/collect", seen({}), refused_with=409)["code"] == "no_bags"
                 call(agent, "POST", f"{path}/close", seen({}))
 
+        kept = collected.keys() - delivered.keys()
         received = {line["product_id"]: 0 for line in order["lines"]}
         riders_fault = collections.Counter()
         faulty = collections.defaultdict(collections.Counter)
@@ -172,7 +173,7 @@ def random_order(seed, prices, has_faults):
                         riders_fault[product] += 1
                 else:
                     owed += prices[product]
-            elif collected.get(bag) == "sealed" and delivered.get(bag) != "sealed":
+            elif bag in kept or (collected.get(bag), delivered.get(bag)) == ("sealed", "opened"):
                 riders_fault[product] += 1
 
         with concurrent.futures.ThreadPoolExecutor(2) as pool:
@@ -181,6 +182,8 @@ def random_order(seed, prices, has_faults):
         waiting += [each["redelivery_id"] for each in decisions if "redelivery_id" in each]
 
         for shortfall in call(agent, "GET", f"{path}/trace")["shortfalls"]:
+            if shortfall.get("bag") in kept:
+                assert shortfall["blamed"] == "rider", f"seed {seed}: a rider kept a bag, and wasn't blamed"
             if shortfall["blamed"] == "rider":
                 riders_fault[shortfall["product_id"]] -= shortfall["amount"]
         assert min(riders_fault.values(), default=0) >= 0, f"seed {seed}: a rider was wrongly blamed"
