@@ -37,7 +37,6 @@
 - A unit of weighed goods is a gram, so a short weight can be complained about.
 - A seal is the rider's word, at the shop and at the door. Nobody countersigns.
 - A rider has to collect at least one bag. Collecting none gets 409 `no_bags`, after any other refusal, and the order stays packed for any rider. They may hand over none.
-- When an agent closes an order, a bag that was collected sealed and isn't listed is refunded at the step `transit`, and `blamed` is `unknown`. If the rider leaves it out of their own hand-over, it's theirs.
 - A customer's count is believed. A complaint is decided at once, with no deadline and no test for fraud.
 - The service moves no money. It works out the bill and its refunds, in one currency and from one catalog, with no tax or delivery fee.
 - What wasn't picked isn't charged for, and a bag that wasn't handed over is refunded when the order is settled. A complaint about either is explained, but gets no second remedy and no redelivery.

@@ -65,9 +65,10 @@ A list takes `limit`, and `after` with the last page's `next`. A write can be re
 |-|-|-|
 | Weren't picked, or were substituted | `picking` | `shop` |
 | Are missing from a bag that stayed sealed | `packing` | `picker` |
-| Were in a bag that was left at the shop, or was open when it was collected | `collection` | `shop` |
-| Were in a bag that was collected sealed, and then opened or left out of the rider's hand-over | `transit` | `rider` |
-| Were in a bag that was collected sealed, and isn't listed by the agent who closes the order | `transit` | `unknown` |
+| Were in a bag that was left at the shop, or was collected opened and then handed over | `collection` | `shop` |
+| Are missing from a bag that was collected sealed, and handed over opened | `transit` | `rider` |
+| Were in a bag that was collected, whatever its seal, and left out of the rider's hand-over | `transit` | `rider` |
+| Were in a bag that was collected, whatever its seal, and isn't listed by the agent who closes the order | `transit` | `unknown` |
 
 Of the missing units, a complaint names a party only for those that must have gone missing at their step, and the rest are `unknown`. If ten cartons were in a sealed bag and one in an opened bag, and one arrived, nine are the picker's and one is `unknown`. None of the three is named for more missing units than the bags at their step held, less those found missing before, those bags' faults and the good count. A bag's faults are the most units of the product that any one accepted complaint has listed in it, so leaving them out of a later complaint doesn't lift that limit.
 
@@ -143,7 +144,7 @@ A customer can't say which bag a missing unit belonged in, so the service choose
 - If a complaint lists no faults, the picker, the shop and the rider are each named for exactly as many missing units as are still being paid for in their bags, less the good count (NOTES.md), and up to the limit below. The rest are `unknown`.
 - With or without faults, none of them is named for more missing units than their bags held, less those found missing before, those bags' faults and the good count. A bag's faults are the most that this complaint or any one earlier has listed in it. Finding the earlier complaints is only tested.
 - Splitting a pick's missing units into named and `unknown` ones counts no unit twice, and doesn't change what they're worth.
-- A bag that wasn't handed over is `unknown` just if it was collected sealed and an agent closed the order.
+- A bag that wasn't handed over is lost in `transit` if it was collected, whatever its seal, and otherwise at `collection`. It's `unknown` just if it was collected and an agent closed the order.
 
 **Making good** (src/losses.stet, src/faults.stet, src/remedies.stet, src/bills.stet)
 - Settling refunds every unit and cent of the undelivered bags, including free items.

@@ -27,21 +27,26 @@ pub Step is Row
 
 // The step at which anything that's missing from this bag dropped out.
 pub fn Bag.step_of_loss(self) -> Step {
-  // A rider is never blamed for a bag that they delivered sealed, or that they didn't get sealed.
-  claim (result.party is :rider) == (@collected == :sealed and @delivered != :sealed)
+  // A rider answers for a bag that they lost or opened, and never for one that they delivered
+  // sealed.
+  claim (result.party is :rider)
+    == ((@collected is not none and @delivered is none)
+      or (@collected == :sealed and @delivered == :opened))
 
   // A picker is blamed only if nobody else can have opened the bag.
   claim (result.party is :picker) == (@collected == :sealed and @delivered == :sealed)
 
   // The shop answers for the rest, as a bag that didn't reach the rider sealed.
-  claim (result is :collection) == (@collected != :sealed)
+  claim (result is :collection)
+    == (@collected is none or (@collected == :opened and @delivered is not none))
 
   step_of(@collected, @delivered)
 }
 
 table step_of(collected: Seal?, delivered: Seal?) -> Step {
   some(:sealed) | some(:sealed) => :packing
-  some(:sealed) | _             => :transit
+  some(:sealed) | some(:opened) => :transit
+  some(_)       | none          => :transit
   _             | _             => :collection
 }
 

@@ -202,8 +202,8 @@ spec fn is_doubtful_rest(loss: Loss, first: Loss) -> Bool {
 
 // Everything in the bags that weren't handed over. The records show that without a complaint.
 //
-// If an agent closed the order, nobody recorded what became of a bag that the rider had sealed. It
-// may have been delivered that way.
+// If an agent closed the order, nobody recorded what became of a bag that the rider had. It may
+// have been delivered as it was collected.
 pub fn undelivered(all: [Packed], is_closed_by_agent: Bool) -> List<Loss> {
   require all.all(packed => packed.made_good == 0)
   claim every loss in result {

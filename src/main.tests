@@ -1625,13 +1625,14 @@ test "what's missing from a bag that's collected opened and is handed over is th
   })
 }
 
-test "in a closed order, a bag that was recorded as opened is still blamed by its seals" {
+test "in a closed order, a bag that's listed as opened is still blamed by its seals" {
   with_server(() => {
     job = Job([(milk, 2)])
     _ = (job.pick(1, [(1, milk, 1), (2, milk, 1)]), job.pack(), job.collect([1], opened: [2]))
-    _ = job.agent.post("{job.path}/close", seen([], opened: [1]))
+    (listed, blame) = each((2, "collection, shop"), (1, "transit, unknown"))
+    _ = job.agent.post("{job.path}/close", seen([], opened: [1, 2][..listed]))
     expect shortfalls_by_bag(job.complain([(milk, 0)]))
-      == ["1000 in bag 1: transit, rider, 150", "1000 in bag 2: collection, shop, 150"]
+      == ["1000 in bag 1: transit, rider, 150", "1000 in bag 2: {blame}, 150"]
   })
 }
 
