@@ -48,6 +48,15 @@ pub fn add_bar(brand: Str, price_cents: Int) -> Int {
   admin().post("/products", body).int_at("id")
 }
 
+// Adds something that's weighed, and returns its id.
+pub fn add_fruit(cents_a_kilo: Int) -> Int {
+  body = """
+    \{"name":"Fruit","measure":"grams","size":1000,"is_weighed":true,
+      "price_cents":{cents_a_kilo},"contains":[]}
+    """
+  admin().post("/products", body).int_at("id")
+}
+
 // ## Customers
 
 pub fn set_preferences(customer: TestClient, substitution: Str, exclusions: Str = "\{}") {

@@ -9,9 +9,10 @@ import server/test_db
 import server/two_worlds
 import ./brands
 import ./clients {
-  Job, Wanted, add_bar, admin, admin_token, complain, delivered_milk, eggs, exclude_brands,
-  fancy_milk, join, milk, nut_milk, order, order_lines, pick, seen, set_preferences, shortfalls,
-  shortfalls_by_bag, shortfalls_with_reasons, small_milk, stock_shelves, tomatoes, try_order,
+  Job, Wanted, add_bar, add_fruit, admin, admin_token, complain, delivered_milk, eggs,
+  exclude_brands, fancy_milk, join, milk, nut_milk, order, order_lines, pick, seen, set_preferences,
+  shortfalls, shortfalls_by_bag, shortfalls_with_reasons, small_milk, stock_shelves, tomatoes,
+  try_order,
 }
 
 with scenarios
@@ -1057,6 +1058,32 @@ test "weight that was never charged for isn't refunded or redelivered" {
       "50 of {tomatoes}: packing, picker, refund 14",
       "500 of {tomatoes}: packing, picker, redelivery 150",
     ]
+  })
+}
+
+test "a matched substitute's free weight isn't refunded" {
+  with_server(() => {
+    (job, pears) = (Job([(add_fruit(300), 1000)]), add_fruit(400))
+    line = job.pick(1, [(1, pears, 1000), (2, pears, 900)], match_price: true)
+    expect line.int_at("picks.0.charge_cents") == 300 and line.int_at("picks.1.charge_cents") == 0
+    _ = (job.pack(), job.collect([1, 2]), job.hand_over([1, 2]))
+
+    first = job.complain([(pears, 1000)])
+    expect first.int_at("refund_cents") == 0 and shortfalls_with_reasons(first) == []
+    expect shortfalls_with_reasons(job.complain([(pears, 800)]))
+      == ["200 missing in bag 1: packing, picker, 60"]
+    expect job.bill().int_at("total_cents") == 240
+  })
+}
+
+test "a matched substitute is charged for what it covers, or what its charge buys if that's more" {
+  with_server(() => {
+    (cents_a_kilo, grams, charge, refund) =
+      each((400, 1200, 300, 0), (200, 1200, 240, 40), (200, 1600, 300, 100))
+    (job, fruit) = (Job([(add_fruit(300), 1000)]), add_fruit(cents_a_kilo))
+    expect job.pick(1, [(1, fruit, grams)], match_price: true).int_at("charge_cents") == charge
+    _ = (job.pack(), job.collect([1]), job.hand_over([1]))
+    expect job.complain([(fruit, 1000)]).int_at("refund_cents") == refund
   })
 }
 
