@@ -192,3 +192,34 @@ test "after complaints, weighed goods cost what they would have if they'd been r
     expect picks.sum(pick => pick.charge_cents) - lost.sum(loss => loss.cents) == 3 * paid_for
   }
 }
+
+type Baskets = List<(Grams, Bool)> where it.size <= 4
+
+// The same order is filled with tomatoes, or with a matched substitute at 4 cents a gram.
+test "after complaints, a matched substitute costs what it would have if it'd been recorded rightly" (
+  baskets: Baskets,
+  counts: [Received],
+) {
+  (tomatoes, dearer) = (loose(1, 3000), loose(2, 4000))
+  offers = baskets.map(((quantity, is_substitute)) => Offer {
+    bag: 1,
+    product: if is_substitute { dearer } else { tomatoes },
+    quantity,
+    match_price: true,
+  })
+
+  lacking = 500 - offers.filter(offer => offer.product == tomatoes).sum(offer => offer.quantity)
+  picks = pricing.price(Line(1, tomatoes, 500, :allow), Exclusions {}, offers) catch refusal {
+    expect refusal == :more_than_ordered and lacking <= 0
+    return
+  }
+
+  matched = picks.filter(pick => pick.product == dearer)
+  bags = [Bag { number: 1, collected: :sealed, delivered: :sealed }]
+  var lost = List<Loss>(), paid_for = min(matched.sum(pick => pick.amount), max(lacking, 0))
+  for received in counts + [0] {
+    lost.append(find_missing(match_records(matched, bags, lost), received))
+    paid_for = min(paid_for, received)
+    expect matched.sum(pick => pick.charge_cents) - lost.sum(loss => loss.cents) == 3 * paid_for
+  }
+}

@@ -111,6 +111,11 @@ pub fn price(line: Line, exclusions: Exclusions, offers: [Offer]) -> List<Pick> 
     }
   }
 
+  // A complaint can refund any weight that isn't excess, so all of that has to have been paid for.
+  claim if succeeds {
+    every pick in result { is_paid_for(line, pick) }
+  }
+
   claim if succeeds and takes_no_substitute(line) {
     charged(result) <= worth(line, line.billable_amount)
   }
@@ -208,6 +213,15 @@ pub spec fn picked(picks: [Pick]) -> Int { picks.sum(pick => pick.amount) }
 // comes of sharing out a line's price in whole cents.
 pub spec fn is_overpriced(line: Line, pick: Pick) -> Bool {
   (pick.charge_cents - 1) * line.rate_amount >= line.rate_cents * pick.amount
+}
+
+// But for a fraction of a cent, the charge would buy all of the weight that isn't excess, at the
+// ordered price or at the shelf's.
+spec fn is_paid_for(line: Line, pick: Pick) -> Bool {
+  grams = pick.quantity - pick.excess
+  not pick.product.is_weighed
+    or line.rate_cents * grams < (pick.charge_cents + 1) * line.rate_amount
+    or pick.product.price_cents * grams < (pick.charge_cents + 1) * pick.product.size
 }
 
 spec fn is_pick_at(line: Line, picks: [Pick], index: Int, offer: Offer) -> Bool {
