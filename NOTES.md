@@ -19,6 +19,7 @@
 10. A rider is never blamed for spoiled or wrong goods, or for damage in a bag that they delivered sealed.
 11. My backup counts only on the line that I named it for, and lets no other product through.
 12. The limit on blame is the same for the picker, the shop and the rider. Each is named for no more missing units than the bags at their step held, less those found missing before, those bags' faults and the good count. The rest are `unknown`. A bag's faults are the most units of the product that any one accepted complaint, this or an earlier one, has listed in it.
+13. A complaint never refunds weight that I wasn't charged for, whether it's the ordered product or a substitute. README.md gives the exception for older picks.
 
 ## Other rules
 - A new customer is asked about every substitute, until they choose otherwise.
@@ -32,7 +33,8 @@
 - A line may be overshot, but its picks are refused if it's full without one of their packages, or without all of a weighed substitute. Substitutes don't count against the ordered product.
 - A substitute is priced and matched pick by pick, so what it costs can depend on how it's listed and bagged.
 - Weight beyond a tenth over the order is recorded, and is free. A line with a substitute, or a redelivery, has no such leeway: the ordered product is charged only up to the ordered amount.
-- A complaint only makes good weight that was charged for, so whoever has that much is missing nothing. The free weight is in the line's last picks, and a bag that wasn't handed over is refunded what its own picks were charged.
+- Sending a line's picks again, with the same goods, bags and charges, changes nothing. They keep their answer and their recorded free weight, even if the shelf price has changed.
+- A complaint only makes good weight that was charged for, so whoever has that much is missing nothing. The free weight is in the picks that overshoot the line, and a bag that wasn't handed over is refunded what its own picks were charged.
 - A fraction of a cent is dropped from a charge or a refund. Refunds of all of a pick's units add up to its charge.
 - A unit of weighed goods is a gram, so a short weight can be complained about.
 - A seal is the rider's word, at the shop and at the door. Nobody countersigns.

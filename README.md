@@ -77,6 +77,11 @@ Collecting tests the listed bags' substitutes as packing does, by the exclusions
 
 **A change after collection comes too late.** A bag that a rider has collected is delivered with no warning, whatever is then excluded or added to the catalog.
 
+### Free weight
+A complaint makes good only the weight that was charged for. The ordered product's weight is free beyond the line's limit (NOTES.md). A weighed substitute's pick has no free weight if it's charged its shelf price. If it's charged less, that's for the grams of the ordered amount that it covers, or the whole grams that its charge would buy at its shelf price, if that's more. The rest is free.
+
+**Older picks can still have free weight refunded.** It's recorded with the pick, and picks from before these rules gain none.
+
 ### Backups
 A line's `backup_product_id` is the customer's second choice, and is shown beside its `substitution`. Whatever the policy, the picker may use it for all or part of that line without asking. Any other substitute goes by the policy. A backup is charged, shown, traced and refunded like any substitute. So it's still refused if it's excluded, and needs approval if it costs more or has been declined (NOTES.md's open question).
 
@@ -133,6 +138,7 @@ These hold of the functions that decide, for all inputs on which they return. Re
 - The picks have the goods and the bags that the picker gave. Under `refuse`, they have no substitute but that line's own backup.
 - A line with no substitute costs its actual amount at the ordered price, however it's split between bags. That goes up to the ordered amount or, if it's weighed, a tenth more. Any weight beyond that is recorded as free.
 - A substitute costs its shelf price. If it's price-matched, it costs the ordered price of what it stands in for, if that's less.
+- A weighed substitute has just the free weight given under "Free weight", and packaged goods have none. But for a fraction of a cent, any weighed pick's charge would buy all of its weight that isn't free, at the ordered price or the shelf's.
 - A redelivery's line has no backup, and can't cost more than was paid for it.
 - Acceptable goods that fit in the line are never refused, and nor is any weight of the ordered product alone. A package that the line is full without always is. That a substitute may overshoot, and that a spare weighed one is refused, is only tested.
 

@@ -1087,6 +1087,25 @@ test "a matched substitute is charged for what it covers, or what its charge buy
   })
 }
 
+test "sending the same picks again keeps their answer, and the free weight that was recorded" {
+  with_server(() => {
+    (job, plums) = (Job([(add_fruit(300), 1000)]), add_fruit(200))
+    _ = (job.pick(1, [(1, plums, 1600)], match_price: true), job.answer(1, 1, "approved"))
+    is_older = each(false, true)
+    if is_older {
+      // This is the pick as it was recorded before substitutes had free weight.
+      expect database_accepts("delete from pick")
+      expect database_accepts("insert into pick values (1, 1, 1, 1, {plums}, 1600, 1600, 300)")
+    } else {
+      _ = admin().patch("/products/{plums}", `{"price_cents":250}`)
+    }
+
+    expect verdict(job.pick(1, [(1, plums, 1600)], match_price: true)) == "300 approved"
+    _ = (job.pack(), job.collect([1]), job.hand_over([1]))
+    expect job.complain([(plums, 1000)]).int_at("refund_cents") == if is_older { 112 } else { 100 }
+  })
+}
+
 test "a customer and an agent who report the same unit at once get one refund" {
   with_server(() => {
     job = delivered_milk()

@@ -88,6 +88,12 @@ pub spec fn has_other_substitute(each: PickedLine) -> Bool {
   }
 }
 
+// Whether these are the goods and the charges that are recorded. Free weight is left out, since the
+// customer isn't shown it, and a new shelf price can change it though the charge is the same.
+pub fn PickedLine.has_same_picks(self, picks: [Pick]) -> Bool {
+  @picks.map(pick => Pick { ..pick, excess: 0 }) == picks.map(pick => Pick { ..pick, excess: 0 })
+}
+
 pub fn PickedLine.replace_picks(edit self, picks: List<Pick>) {
   claim @picks == picks and @line == old @line
 

@@ -10,6 +10,7 @@ pub type BagNumber = Int where 1 <= it <= 100
 pub data Offer { bag: BagNumber, product: Product, quantity: Quantity, match_price: Bool = false }
 
 fn Offer.amount(self) -> Positive { @product.amount_of(@quantity) }
+fn Offer.shelf_cents(self) -> Cents { share(@product.price_cents, @amount(), @product.size) }
 
 // Some of one product, in one bag.
 pub data Pick {
@@ -67,7 +68,8 @@ pub fn price(line: Line, exclusions: Exclusions, offers: [Offer]) -> List<Pick> 
   claim if succeeds { picked(result) == offers.sum(offer => offered_amount(offer)) }
 
   // There's a numbered pick for each offer, with its goods in its bag. A substitute costs its shelf
-  // price, or if it's matched, the value of the stretch that it covers if that's less.
+  // price, or if it's matched, the value of the stretch that it covers if that's less. Its free
+  // weight goes by that charge.
   claim if succeeds {
     every index, offer in ordered_first(line, offers) { is_pick_at(line, result, index, offer) }
   }
@@ -104,10 +106,10 @@ pub fn price(line: Line, exclusions: Exclusions, offers: [Offer]) -> List<Pick> 
     result.sum(pick => pick.excess) == max(picked(result) - line.billable_amount, 0)
   }
 
+  // Only weighed goods have any, and only if the line is overshot.
   claim if succeeds {
     every pick in result {
-      pick.excess == 0
-        or (is_weighed_as_ordered(line, pick.product) and picked(result) > line.amount)
+      pick.excess == 0 or (pick.product.is_weighed and picked(result) > line.amount)
     }
   }
 
@@ -151,25 +153,13 @@ pub fn price(line: Line, exclusions: Exclusions, offers: [Offer]) -> List<Pick> 
       every pick in picks { not is_overpriced(line, pick) }
     }
 
-    product = offer.product
-    if refusal(line, screen, product) is some(reason) { fail reason }
+    invariant every pick in picks { is_paid_for(line, pick) }
 
-    amount = offer.amount()
-    covered_after = min(covered + amount, limit)
-    fair_cents = line.value_between(covered, covered_after)
-    has_limit = product.is_weighed and not is_substitute(line, product)
-    excess = if has_limit { covered + amount - covered_after } else { 0 }
+    if refusal(line, screen, offer.product) is some(reason) { fail reason }
+
+    covered_after = min(covered + offer.amount(), limit)
+    picks.push(pick_for(line, index + 1, offer, covered, covered_after))
     covered = covered_after
-    picks.push(Pick {
-      line: line.number,
-      number: index + 1,
-      bag: offer.bag,
-      product,
-      quantity: offer.quantity,
-      amount,
-      charge_cents: charge_for(line, offer, fair_cents),
-      excess,
-    })
   }
 
   if offers.any(offer => is_spare(line, offers, offer.product)) { fail Refusal.more_than_ordered }
@@ -199,11 +189,38 @@ fn ordered_first(line: Line, offers: [Offer]) -> List<Offer> {
   offers.sorted_by(offer => is_substitute(line, offer.product))
 }
 
+// The pick that covers the line `from` one amount `to` another.
+fn pick_for(line: Line, number: Int, offer: Offer, from: Int, to: Int) -> Pick {
+  require 0 <= from <= to, to - from <= offer.amount()
+  claim is_paid_for(line, result)
+  claim offer.product.id == line.product_id or has_fair_excess(result, offer, to - from)
+
+  charge_cents = charge_for(line, offer, line.value_between(from, to))
+  Pick {
+    line: line.number,
+    number,
+    bag: offer.bag,
+    product: offer.product,
+    quantity: offer.quantity,
+    amount: offer.amount(),
+    charge_cents,
+    excess: excess_of(line, offer, to - from, charge_cents),
+  }
+}
+
 fn charge_for(line: Line, offer: Offer, fair_cents: Cents) -> Cents {
+  if not is_substitute(line, offer.product) { return fair_cents }
+  if offer.match_price { min(offer.shelf_cents(), fair_cents) } else { offer.shelf_cents() }
+}
+
+// The free weight of an offer that `covers` this much of the line.
+fn excess_of(line: Line, offer: Offer, covers: Int, charge_cents: Cents) -> Int {
   product = offer.product
-  if not is_substitute(line, product) { return fair_cents }
-  shelf_cents = share(product.price_cents, offer.amount(), product.size)
-  if offer.match_price { min(shelf_cents, fair_cents) } else { shelf_cents }
+  if not product.is_weighed { return 0 }
+  if not is_substitute(line, product) { return offer.quantity - covers }
+  if charge_cents >= offer.shelf_cents() { return 0 }
+  would_buy = charge_cents * product.size / product.price_cents
+  offer.quantity - max(covers, would_buy)
 }
 
 pub spec fn charged(picks: [Pick]) -> Int { picks.sum(pick => pick.charge_cents) }
@@ -233,7 +250,27 @@ spec fn is_pick_at(line: Line, picks: [Pick], index: Int, offer: Offer) -> Bool 
     and pick.quantity == offer.quantity
     and pick.amount == offered_amount(offer)
     and (offer.product.id == line.product_id
-      or pick.charge_cents == substitute_price(line, offer, picked(picks[..index])))
+      or (pick.charge_cents == substitute_price(line, offer, picked(picks[..index]))
+        and has_fair_excess(
+          pick,
+          offer,
+          min(pick.amount, max(line.amount - picked(picks[..index]), 0)),
+        )))
+}
+
+// A weighed substitute that's charged less than its shelf price is charged for the grams that it
+// `covers`, or those that its charge would buy if that's more. No other has free weight.
+spec fn has_fair_excess(pick: Pick, offer: Offer, covers: Int) -> Bool {
+  if not offer.product.is_weighed or pick.charge_cents == shelf_price(offer) {
+    return pick.excess == 0
+  }
+
+  grams = pick.quantity - pick.excess
+  grams >= covers and not buys(pick, grams + 1) and (grams == covers or buys(pick, grams))
+}
+
+spec fn buys(pick: Pick, grams: Int) -> Bool {
+  pick.product.price_cents * grams <= pick.charge_cents * pick.product.size
 }
 
 // `earlier` is the amount that the line's earlier picks came to.

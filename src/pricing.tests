@@ -67,6 +67,23 @@ test "weighed goods and packages stand in for each other" {
   expect charges(Line(1, punnet, 2, :allow), [offer(loose(5, 299), 520)]) == [155]
 }
 
+fn free_weight(line: Line, offers: [Offer]) -> List<Int> {
+  price(line, Exclusions {}, offers).map(pick => pick.excess)
+}
+
+test "a substitute only has free weight if it's weighed, and charged less than its shelf price" {
+  punnet = Product { ..bottle(6, 600, 240), measure: :grams }
+  line = Line(1, loose(1, 300), 1000, :allow)
+  expect free_weight(line, [offer(punnet, 2, true)]) == [0]
+  expect free_weight(line, [offer(loose(2, 400), 1200)]) == [0]
+  expect free_weight(line, [offer(loose(2, 0), 1200, true)]) == [0]
+  expect free_weight(line, [offer(loose(2, 250), 1203, true)]) == [0]
+  expect free_weight(line, [offer(loose(2, 250), 1204, true)]) == [4]
+  expect free_weight(line, [offer(loose(2, 210), 1500, true)]) == [72]
+  expect free_weight(line, [offer(loose(2, 400), 700, true), offer(loose(1, 300), 600)]) == [0, 300]
+  expect free_weight(Line(1, punnet, 1, :allow), [offer(loose(2, 500), 700, true)]) == [100]
+}
+
 test "a substitute has to be wanted, not excluded, and in the same measure" {
   other = offer(bottle(2, 1000, 150), 1)
   no_soy = Exclusions { ingredients: [:soy] }
