@@ -172,7 +172,9 @@ pub fn Job.bill(self) -> Reply { @customer.get("{@path}/bill") }
 
 pub fn Job.trace(self) -> Reply { @agent.get("{@path}/trace") }
 
-pub fn Job.close(self, sealed: [Int] = []) -> Reply { @agent.post("{@path}/close", seen(sealed)) }
+pub fn Job.close(self, sealed: [Int] = [], opened: [Int] = []) -> Reply {
+  @agent.post("{@path}/close", seen(sealed, opened))
+}
 
 // Each of a reply's shortfalls, as in "500 of 2: transit, rider, refund 70".
 pub fn shortfalls(reply: Reply) -> List<Text> {

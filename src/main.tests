@@ -1626,6 +1626,27 @@ test "an order that's closed before it's packed costs nothing" {
   })
 }
 
+test "an agent can list the sealed bags that arrived, though their collection wasn't recorded" {
+  with_server(() => {
+    job = Job([(milk, 3)])
+    _ = job.pick(1, [(1, milk, 2), (2, milk, 1)])
+    packed = job.pack()
+    expect refusal(job.close([1], opened: [2])) == "409 unexpected_bag"
+    expect refusal(job.close([1, 3])) == "409 unexpected_bag"
+    expect job.customer.get(job.path).body == packed.body
+
+    expect job.close([1]).status() == 200
+    traced = job.trace()
+    expect traced.int_at("lines.0.collected") == 2000 and traced.int_at("lines.0.delivered") == 2000
+    expect shortfalls_with_reasons(traced) == ["1000 missing in bag 2: collection, shop, 150"]
+    expect not traced.contains("rider_id") and job.bill().int_at("total_cents") == 300
+    expect shortfalls_with_reasons(job.complain([(milk, 1)])) == [
+      "1000 missing in bag 1: packing, picker, 150",
+      "1000 missing in bag 2: collection, shop, 150",
+    ]
+  })
+}
+
 test "an agent can settle for a rider who has gone quiet" {
   with_server(() => {
     job = Job([(milk, 2)])
@@ -1676,7 +1697,7 @@ test "in a closed order, a bag that's listed as opened is still blamed by its se
     job = Job([(milk, 2)])
     _ = (job.pick(1, [(1, milk, 1), (2, milk, 1)]), job.pack(), job.collect([1], opened: [2]))
     (listed, blame) = each((2, "collection, shop"), (1, "transit, unknown"))
-    _ = job.agent.post("{job.path}/close", seen([], opened: [1, 2][..listed]))
+    _ = job.close(opened: [1, 2][..listed])
     expect shortfalls_by_bag(job.complain([(milk, 0)]))
       == ["1000 in bag 1: transit, rider, 150", "1000 in bag 2: {blame}, 150"]
   })
