@@ -1647,6 +1647,46 @@ test "an agent can list the sealed bags that arrived, though their collection wa
   })
 }
 
+test "whichever bags arrive sealed, the bill and the blame don't depend on when the phone died" {
+  with_server(() => {
+    taken = each(1..8)  // Each bag has a bit.
+    bags = [1, 2, 3].filter(bag => ((taken >> (bag - 1)) & 1) == 1)
+    var outcomes = List<List<Text>>()
+    for recorded in 0..=2 {
+      job = Job([(milk, 7)], "ann {recorded}")
+      _ = (job.pick(1, [(1, milk, 1), (2, milk, 2), (3, nut_milk, 4)]), job.pack())
+      if recorded > 0 { expect job.collect(bags).status() == 200 }
+
+      // The bags have left the shop, so this comes too late.
+      set_preferences(job.customer, "allow", `{"ingredients":["tree_nut"]}`)
+      settled = if recorded == 2 { job.hand_over(bags) } else { job.close(bags) }
+      expect settled.status() == 200
+      bill = job.bill()
+      _ = job.complain([(milk, 1), (nut_milk, 1)])
+      traced = job.trace()
+      outcomes.push([
+        settled.json_at("bags"),
+        bill.body,
+        traced.json_at("lines"),
+        traced.json_at("shortfalls"),
+      ])
+    }
+
+    expect outcomes[0] == outcomes[2] and outcomes[1] == outcomes[2]
+  })
+}
+
+test "an order that's closed as it's collected is billed for what arrived" {
+  with_server(() => {
+    job = Job([(milk, 1)])
+    _ = (job.pick(1, [(1, milk, 1)]), job.pack())
+    (closed, collected) =
+      simulate(only: [], () => tasks.all(() => job.close([1]), () => job.collect([1])))
+    expect closed.status() == 200 and job.bill().int_at("total_cents") == 150
+    expect (collected.status(), closed.contains("rider_id")) is (200, true) | (404, false)
+  })
+}
+
 test "an agent can settle for a rider who has gone quiet" {
   with_server(() => {
     job = Job([(milk, 2)])
