@@ -23,7 +23,7 @@
 
 ## Other rules
 - A new customer is asked about every substitute, until they choose otherwise.
-- A line keeps the price and the policy of when it was ordered. Exclusions and ingredients are read afresh at each pick, at packing and at collection, and a change after collection comes too late.
+- A line keeps the price and the policy of when it was ordered. Exclusions and ingredients are read afresh at each pick, at packing and at collection, and a change after collection comes too late. They aren't read when an agent records bags that have already arrived.
 - Exclusions apply to substitutes alone, so a customer can order a product that they've excluded.
 - A line may name a backup: another product of the same measure, which needn't be in stock, and may be another line's product or backup. On that line it's treated as a substitute is under `allow`, whatever the policy. Any other substitute goes by the policy, even beside the backup.
 - A substitute has to have the line's measure. Pieces aren't converted to grams.

@@ -77,6 +77,11 @@ Collecting tests the listed bags' substitutes as packing does, by the exclusions
 
 **A change after collection comes too late.** A bag that a rider has collected is delivered with no warning, whatever is then excluded or added to the catalog.
 
+### If a collection wasn't recorded
+An agent who closes a `packed` order may list any of its bags as `sealed`. Each then counts as collected and handed over sealed, with no test of exclusions, and the order has no rider. The rest count as left at the shop.
+
+**Such a bag can't be listed as `opened`,** since nobody can say who opened it. That gets 409 `unexpected_bag`, and if the bag is left out instead, it's refunded in full.
+
 ### Free weight
 A complaint makes good only the weight that was charged for. The ordered product's weight is free beyond the line's limit (NOTES.md). A weighed substitute's pick has no free weight if it's charged its shelf price. If it's charged less, that's for the grams of the ordered amount that it covers, or the whole grams that its charge would buy at its shelf price, if that's more. The rest is free.
 

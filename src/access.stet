@@ -410,7 +410,7 @@ pub spec fn may_pick(opened: Opened) -> Bool {
   is_locked_by(opened, :picker, :picking) and opened.order.picker_id == opened.user.id
 }
 
-spec fn may_collect(opened: Opened) -> Bool { is_locked_by(opened, :rider, :packed) }
+pub spec fn may_collect(opened: Opened) -> Bool { is_locked_by(opened, :rider, :packed) }
 
 pub spec fn may_hand_over(opened: Opened) -> Bool {
   is_locked_by(opened, :rider, :collected) and opened.order.rider_id == opened.user.id

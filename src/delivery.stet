@@ -78,12 +78,17 @@ fn collect(rider: Rider, edit tx: Tx, id: Int, seen: Seen) -> OrderView {
     )
   }
 
+  save_collected(edit tx, opened, seals)
+  collected = Order { ..opened.order, status: :collected, rider_id: rider.user.id }
+  orders.view(edit tx, opened.save(edit tx, collected))
+}
+
+fn save_collected(edit tx: Tx, opened: Opened, seals: Map<Int, Seal>) {
+  proved require access.may_collect(opened) or access.may_close(opened)
+
   for number, seal in seals {
     tx.must_change("update {opened.writable_bags()} set collected = {seal} where number = {number}")
   }
-
-  collected = Order { ..opened.order, status: :collected, rider_id: rider.user.id }
-  orders.view(edit tx, opened.save(edit tx, collected))
 }
 
 fn hand_over(rider: Rider, edit tx: Tx, id: Int, seen: Seen) -> OrderView {
@@ -98,7 +103,23 @@ fn close(agent: Agent, edit tx: Tx, id: Int, seen: Seen) -> OrderView {
 
   // Picks that haven't passed the check at packing go back on the shelf.
   if opened.order.status is :picking { tx.execute("delete from {opened.writable_picks()}") }
+  if opened.order.status is :packed { infer_collection(edit tx, opened, seen) }
   finish(edit tx, opened, seen)
+}
+
+// A bag that arrived sealed must have been collected sealed, and it's too late to test exclusions.
+// If one arrived opened, nobody can say who opened it.
+fn infer_collection(edit tx: Tx, opened: Opened, seen: Seen) {
+  proved require access.may_close(opened)
+
+  if seen.bags.first_where(bag => bag.seal is :opened) is some(bag) {
+    fail error.conflict(
+      "Bag {bag.number} has no recorded collection, so it can't be listed as opened.",
+      code: "unexpected_bag",
+    )
+  }
+
+  save_collected(edit tx, opened, seen.seals(records.bags(edit tx, opened)))
 }
 
 fn finish(edit tx: Tx, opened: Opened, seen: Seen) -> OrderView {
