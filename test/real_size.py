@@ -14,6 +14,7 @@ import urllib.request
 ADMIN = "a-long-secret-for-this-test"
 PORTS = [int(os.environ["PORT"]), int(os.environ["PORT"]) + 1]
 REASONS = ["damaged", "spoiled", "wrong"]
+ALL_SEALED = dict.fromkeys(range(1, 101), "sealed")
 slowest = collections.defaultdict(float)
 
 
@@ -60,7 +61,7 @@ def complain(caller, path, wants, counts, faulty={}):
     return call(caller, "POST", f"{path}/complaints", {"wants": wants, "items": items})
 
 
-def collect_largest_order(has_backups=False):
+def pack_largest_order(has_backups=False):
     customer, picker, rider, agent = map(join, ["customer", "picker", "rider", "agent"])
     # U+FDFA stands for 18 characters, the most of any, so these brands are the slowest to compare.
     longest = {"name": "É" * 100, "brand": "\ufdfa" * 100, "contains": ["tree_nut"] * 100}
@@ -87,8 +88,22 @@ def collect_largest_order(has_backups=False):
         call(picker, "PUT", f"{path}/lines/{line + 1}/picks", {"picks": picks})
 
     call(picker, "POST", f"{path}/pack")
-    call(rider, "POST", f"{path}/collect", seen({n: "sealed" for n in range(1, 101)}))
     return path, products, customer, rider, agent
+
+
+def collect_largest_order(has_backups=False):
+    path, products, customer, rider, agent = pack_largest_order(has_backups)
+    call(rider, "POST", f"{path}/collect", seen(ALL_SEALED))
+    return path, products, customer, rider, agent
+
+
+def largest_uncollected_order():
+    """The last line's substitute comes to be excluded, though the bags have left unrecorded."""
+    path, products, customer, rider, agent = pack_largest_order()
+    call(ADMIN, "PATCH", f"/products/{products[198]}", {"contains": ["peanut"]})
+    assert call(rider, "POST", f"{path}/collect", seen(ALL_SEALED), refused_with=409)["code"] == "excluded"
+    call(agent, "POST", f"{path}/close", seen(ALL_SEALED))
+    assert call(customer, "GET", f"{path}/bill")["total_cents"] == 2 * 10**13
 
 
 def largest_order(is_closed, has_backups=False):
@@ -214,6 +229,7 @@ try:
     largest_order(is_closed=False)
     largest_order(is_closed=True)
     largest_order(is_closed=False, has_backups=True)
+    largest_uncollected_order()
     largest_complaint()
     for route, seconds in slowest.items():
         print(f"{seconds:6.2f} s  {route}")
