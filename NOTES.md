@@ -1,10 +1,7 @@
 # Notes
 
 ## Open questions
-**Should a backup go through even if it's excluded, dearer or declined?** The ticket for backups says that one is used without asking, and makes no exception. But a backup is a substitute, and the ticket doesn't name rules 1, 2 and 7, so they outrank it in just these cases, whatever the line's policy:
-- An excluded backup can be named, but gets 409 `excluded` at the pick and at packing.
-- A backup that costs more is `pending`, since naming a product approves no price. The picker can match the price, or the customer can approve it, even under `refuse`.
-- A customer can decline their backup, and it's then asked about whenever it's picked for that line again. An answer is to all of a line's picks, so that's also so if they declined it beside another substitute.
+**Is a weighed substitute free if its shelf price rounds down to nothing?** Two grams at 400 cents a kilo cost 0. That's their shelf price, so they have no free weight, and rule 13 counts them as charged for. If they go missing, they can be refunded from another pick, for about a cent.
 
 ## Rules that must always hold
 1. I'm never sent a substitute that I've excluded: it isn't packed, and no rider can collect a bag with a substitute that I exclude at that moment. For a brand, that holds however either of us wrote its case, accents, spaces or punctuation. Approval never overrides an exclusion.
@@ -26,6 +23,7 @@
 - A line keeps the price and the policy of when it was ordered. Exclusions and ingredients are read afresh at each pick, at packing and at collection, and a change after collection comes too late. They aren't read when an agent records bags that have already arrived.
 - Exclusions apply to substitutes alone, so a customer can order a product that they've excluded.
 - A line may name a backup: another product of the same measure, which needn't be in stock, and may be another line's product or backup. On that line it's treated as a substitute is under `allow`, whatever the policy. Any other substitute goes by the policy, even beside the backup.
+- Naming a backup approves no price, and lifts no exclusion or decline. An excluded one can be named, and a dearer one can be approved even under `refuse`. An answer is to all of a line's picks, so declining a backup beside another substitute declines both.
 - A substitute has to have the line's measure. Pieces aren't converted to grams.
 - A substitute costs more if the line then costs more than the same amount of the ordered product, counting no more than was ordered. So less for the same money needs approval, and so does a larger, dearer package. So does any one pick that costs a whole cent more than the same amount of the ordered product, even if a cheaper pick makes up for it.
 - A customer can decline any substitute, or change their answer, until the order is packed. An unanswered question never expires: the picker matches the price, picks something else or leaves the line short. Under `ask`, even a matched price needs an answer.

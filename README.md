@@ -88,7 +88,7 @@ A complaint makes good only the weight that was charged for. The ordered product
 **Older picks can still have free weight refunded.** It's recorded with the pick, and picks from before these rules gain none.
 
 ### Backups
-A line's `backup_product_id` is the customer's second choice, and is shown beside its `substitution`. Whatever the policy, the picker may use it for all or part of that line without asking. Any other substitute goes by the policy. A backup is charged, shown, traced and refunded like any substitute. So it's still refused if it's excluded, and needs approval if it costs more or has been declined (NOTES.md's open question).
+A line's `backup_product_id` is the customer's second choice, and is shown beside its `substitution`. Whatever the policy, the picker may use it for all or part of that line without asking. Any other substitute goes by the policy. A backup is charged, shown, traced and refunded like any substitute. So it's still refused if it's excluded, and needs approval if it costs more or has been declined.
 
 | An order is refused with | If a backup |
 |-|-|
@@ -179,13 +179,15 @@ A customer can't say which bag a missing unit belonged in, so the service choose
 - **Who may see.** Each order that's opened or listed is tested against the caller, on every call, apart from the SQL that found it. It's proved that no order passes that test for another customer, or for another picker or rider unless it's waiting for one. The compiler lets no module but src/access.stet reach an order's records without an order that has passed.
 - **The database** checks each commit, whichever program makes it (src/database.stet). It refuses:
   - to pack a substitute that's declined, not wanted or still waiting for an answer, which includes one that costs more than the same amount of the ordered product, even if it's the backup. It goes by the line's total and its latest answer, so only the server compares each pick's price and remembers an earlier decline
-  - to pack a substitute whose product, ingredient or brand is excluded, or to add or edit a pick afterward. It knows fewer spellings than the server does: it ignores case, Western European accents and common punctuation in a brand that then comes to a to z and digits, and compares any other as it was typed
+  - to pack a substitute whose product, ingredient or brand is excluded, or to add or edit a pick afterward. It knows fewer spellings than the server does: it ignores case, Western European accents and common punctuation in a brand that then comes to a to z and digits, and compares any other as it was typed. Only the server checks again at collection
   - to blame a rider for a bag that was delivered sealed, or for spoiled or wrong goods
   - to make good more units or cents than a pick had.
 
 ### Only tested
 - What each SQL statement reads, writes and locks, including that an order's records are that order's. No proof sees into a statement.
 - Which backups an order may name.
+- That sending the same picks again keeps their answer and their free weight.
+- Which bags an agent may list when closing an order, and what's recorded of them.
 - Signing in, which roles each route admits, and that preferences are private.
 - That the routes pass the right values between those functions and into their replies, apart from the above. That includes finding the picks of a complaint's products, and choosing what its decision shows.
 - That faults which could be true are accepted, and which code refuses the others. Which fault and bag each faulty unit is taken for, and so its reason and whether it's `unknown`. That a faulty loss shares no unit with another of its complaint's. That a complaint with faults names each party for all the missing units that it should.
@@ -193,4 +195,4 @@ A customer can't say which bag a missing unit belonged in, so the service choose
 - That no count, status or refusal gives away another customer's order. One test has two customers try each other's data on every route, and another compares every reply to a customer with and without another's orders. Neither measures time, and order ids do tell how many orders there are (NOTES.md).
 - The limits on sizes and counts, and races, retries and crashes, of which the simulations try a sample.
 
-src/packing.tests tries drawn spellings of an excluded brand, every space, punctuation mark and symbol in Unicode, and every Latin, Greek and Cyrillic letter. src/losses.tests and src/faults.tests check each unit's reason and blame against slow models. test/real_size.py runs two real servers through the largest order, handed over, closed, filled with backups and with a fault in every pick, and through 200 random ones whose bills have to equal the value of what arrived in good order.
+src/packing.tests tries drawn spellings of an excluded brand, every space, punctuation mark and symbol in Unicode, and every Latin, Greek and Cyrillic letter. src/losses.tests and src/faults.tests check each unit's reason and blame against slow models, and against what really happened. test/real_size.py runs two real servers through the largest order, handed over, closed before and after collection, filled with backups and with a fault in every pick, and through 200 random ones whose bills have to equal the value of what arrived in good order.
