@@ -1,22 +1,15 @@
 # Notes
 
-## Open questions
-**Is a weighed substitute free if its shelf price rounds down to nothing?** Two grams at 400 cents a kilo cost 0. That's their shelf price, so they have no free weight, and rule 13 counts them as charged for. If they go missing, they can be refunded from another pick, for about a cent.
-
 ## Rules that must always hold
 1. I'm never sent a substitute that I've excluded: it isn't packed, and no rider can collect a bag with a substitute that I exclude at that moment. For a brand, that holds however either of us wrote its case, accents, spaces or punctuation. Approval never overrides an exclusion.
 2. A substitute never makes a line cost me more, unless I approved that very substitute at that price.
-3. A rider is never blamed for an item that's missing from a bag they delivered sealed, even if a complaint leaves out earlier faults.
-4. Each unit is refunded or redelivered once, whether I call it missing or faulty, and I never get back more than I was charged for it. Repeating a complaint, even with other reasons, gives me nothing more.
+3. A substitute that I've declined on a line is never packed for that line unless I then approve it.
+4. My backup counts only on the line that I named it for, and lets no other product through.
 5. I don't pay for what wasn't picked, or for a bag that wasn't handed over.
-6. No other customer can see or change my order, and only its own picker and rider write their records.
-7. A substitute that I've declined on a line is never packed for that line unless I then approve it.
-8. Of the units that a complaint finds missing, it names the picker, the shop or the rider for exactly those that must have gone missing at their step, up to rule 12's limit.
-9. A rider is never blamed for a bag just because an agent closed the order without it.
-10. A rider is never blamed for spoiled or wrong goods, or for damage in a bag that they delivered sealed.
-11. My backup counts only on the line that I named it for, and lets no other product through.
-12. The limit on blame is the same for the picker, the shop and the rider. Each is named for no more missing units than the bags at their step held, less those found missing before, those bags' faults and the good count. The rest are `unknown`. A bag's faults are the most units of the product that any one accepted complaint, this or an earlier one, has listed in it.
-13. A complaint never refunds weight that I wasn't charged for, whether it's the ordered product or a substitute. README.md gives the exception for older picks.
+6. Each unit is refunded or redelivered once, whether I call it missing or faulty, and repeating a complaint gives me nothing more, even with other reasons. I never get back more than I was charged for a unit, so a complaint never refunds free weight, whether it's the ordered product's or a substitute's. README.md gives the exception for older picks.
+7. A rider is never blamed for goods that are missing from a bag that they delivered sealed, or damaged in it, even if a complaint leaves out earlier faults. Nor are they blamed for spoiled or wrong goods, or for a bag just because an agent closed the order without it.
+8. Of the units that a complaint finds missing, the picker, the shop and the rider are each named for exactly those that must have gone missing at their step, and the rest are `unknown`. That's the units in the step's bags that I'm still paying for once this complaint's faulty units are taken, less the good count. But it's never more than those bags held, less the units found missing before, those bags' faults and the good count. A bag's faults are the most units of the product that any one accepted complaint, this or an earlier one, has listed in it.
+9. No other customer can see or change my order, and only its own picker and rider write their records.
 
 ## Other rules
 - A new customer is asked about every substitute, until they choose otherwise.
@@ -31,6 +24,7 @@
 - A line may be overshot, but its picks are refused if it's full without one of their packages, or without all of a weighed substitute. Substitutes don't count against the ordered product.
 - A substitute is priced and matched pick by pick, so what it costs can depend on how it's listed and bagged.
 - Weight beyond a tenth over the order is recorded, and is free. A line with a substitute, or a redelivery, has no such leeway: the ordered product is charged only up to the ordered amount.
+- A substitute that's charged its shelf price has no free weight, even if that price rounds down to nothing.
 - Sending a line's picks again, with the same goods, bags and charges, changes nothing. They keep their answer and their recorded free weight, even if the shelf price has changed.
 - A complaint only makes good weight that was charged for, so whoever has that much is missing nothing. The free weight is in the picks that overshoot the line, and a bag that wasn't handed over is refunded what its own picks were charged.
 - A fraction of a cent is dropped from a charge or a refund. Refunds of all of a pick's units add up to its charge.
@@ -42,9 +36,9 @@
 - What wasn't picked isn't charged for, and a bag that wasn't handed over is refunded when the order is settled. A complaint about either is explained, but gets no second remedy and no redelivery.
 - `received` includes faulty units, and both it and the faults are totals for the delivery. A product's *good count* is `received` less the listed faults, or less the units already made good as faulty if that's more, and at least zero. The customer is owed what was charged for and not yet made good, beyond that. So after two spoiled cartons of six are refunded, `received` 4 means that two others are missing.
 - What's owed is faulty first, up to the listed faults less the units already made good as faulty, and the rest is missing. Each fault in turn gives up to its quantity, less what earlier complaints took from its bag for its reason.
-- If a fault's bag has too few units left, the rest come from where missing units would, before the next fault is looked at. They keep their reason, are `unknown`, and count from then on as made good from the bag that they were taken from. So a later complaint that lists that fault again takes it again, in place of a new one, whose units can then be found "missing". Rule 12 keeps anyone from being named for those.
+- If a fault's bag has too few units left, the rest come from where missing units would, before the next fault is looked at. They keep their reason, are `unknown`, and count from then on as made good from the bag that they were taken from. So a later complaint that lists that fault again takes it again, in place of a new one, whose units can then be found "missing". Rule 8 keeps anyone from being named for those.
 - A fault with no `bag` is in the product's one bag that was handed over, so it repeats a fault that names that bag. A bag's faults may cover its free weight.
-- If a missing unit could have been in bags with different histories, it's put down to the earliest step. A step's party is named for the product's units in that step's bags that were charged for and not yet refunded or redelivered, even as faulty by this complaint, less the good count, and up to rule 12's limit. Those are taken first, and the step's other missing units are `unknown`. A pick with both kinds shows two shortfalls, the named one first, whose cents are shared out as for successive losses.
+- If a missing unit could have been in bags with different histories, it's put down to the earliest step. The units that a step's party is named for are taken before its `unknown` ones. A pick with both kinds shows two shortfalls, the named one first, whose cents are shared out as for successive losses.
 - How blame is given never changes the size of a bill, a refund or a redelivery. A recorded shortfall keeps its blame, so a count that's lowered over several complaints can leave more units `unknown` than one complaint would.
 - A customer who wants a redelivery gets one, unless the item was a substitute, is out of stock, or is missing or faulty in a redelivery. Those are refunded.
 - A line's shortfalls begin with what the shelf lacked, whose `reason` is `missing` even if it was substituted. The rest are listed by pick, until a unit of the order has been made good as faulty. From then on they're listed as they were taken, complaint by complaint, though an earlier decision reads as it did. Those of a complaint from before there were faults stay by pick.
