@@ -16,6 +16,34 @@ pub fn join(name: Str, role: Str) -> TestClient {
   with_token(name, admin().post("/accounts/{id}/token", "").text_at("token"))
 }
 
+// ## Replies
+
+// A refusal's status and code, as in "409 excluded".
+pub fn refusal(reply: Reply) -> Text { "{reply.status()} {reply.text_at("code")}" }
+
+// A line's charge and approval, as in "280 pending".
+pub fn verdict(line: Reply) -> Text { "{line.int_at("charge_cents")} {line.text_at("approval")}" }
+
+// Each of a reply's shortfalls, as in "500 of 2: transit, rider, refund 70".
+pub fn shortfalls(reply: Reply) -> List<Text> {
+  List.filled_by(Size(reply.int_at("shortfalls.size")), index => {
+    at = "shortfalls.{index}"
+    what = "{reply.int_at("{at}.amount")} of {reply.int_at("{at}.product_id")}"
+    place = "{reply.text_at("{at}.step")}, {reply.text_at("{at}.blamed")}"
+    "{what}: {place}, {reply.text_at("{at}.remedy")} {reply.int_at("{at}.cents")}"
+  })
+}
+
+// Each shortfall of goods that were packed, as in "1000 damaged in bag 2: transit, rider, 150".
+pub fn shortfalls_in_bags(reply: Reply) -> List<Text> {
+  all = List.filled_by(Size(reply.int_at("shortfalls.size")), index => "shortfalls.{index}")
+  all.filter(at => reply.json_at(at).contains(`"bag":`)).map(at => {
+    what = "{reply.int_at("{at}.amount")} {reply.text_at("{at}.reason")}"
+    place = "{reply.text_at("{at}.step")}, {reply.text_at("{at}.blamed")}"
+    "{what} in bag {reply.int_at("{at}.bag")}: {place}, {reply.int_at("{at}.cents")}"
+  })
+}
+
 // ## The catalog
 
 // `stock_shelves` adds these in order, so they're the products' ids.
@@ -118,14 +146,14 @@ pub data Job {
 }
 
 // Places an order for a new customer who allows substitutes, and starts picking it.
-pub fn Job.new(lines: [(Int, Int)], name: Str = "ann") -> Job {
+pub fn Job.allowing(lines: [(Int, Int)], name: Str = "ann") -> Job {
   customer = join(name, "customer")
   set_preferences(customer, "allow")
   start_job(customer, order(customer, lines), name)
 }
 
 // The same for one who has set no preferences, and so is asked about substitutes.
-pub fn Job.of_lines(lines: List<Wanted>) -> Job {
+pub fn Job.asking(lines: List<Wanted>) -> Job {
   customer = join("ann", "customer")
   start_job(customer, "/orders/{order_lines(customer, lines).int_at("id")}", "ann")
 }
@@ -176,78 +204,41 @@ pub fn Job.close(self, sealed: [Int] = [], opened: [Int] = []) -> Reply {
   @agent.post("{@path}/close", seen(sealed, opened))
 }
 
-// Each of a reply's shortfalls, as in "500 of 2: transit, rider, refund 70".
-pub fn shortfalls(reply: Reply) -> List<Text> {
-  List.filled_by(Size(reply.int_at("shortfalls.size")), index => {
-    at = "shortfalls.{index}"
-    what = "{reply.int_at("{at}.amount")} of {reply.int_at("{at}.product_id")}"
-    place = "{reply.text_at("{at}.step")}, {reply.text_at("{at}.blamed")}"
-    "{what}: {place}, {reply.text_at("{at}.remedy")} {reply.int_at("{at}.cents")}"
-  })
-}
-
-// The paths of a reply's shortfalls, leaving out what the shelf lacked.
-fn in_bags(reply: Reply) -> List<Text> {
-  List
-    .filled_by(Size(reply.int_at("shortfalls.size")), index => "shortfalls.{index}")
-    .filter(at => reply.json_at(at).contains(`"bag":`))
-}
-
-fn bag_and_blame(reply: Reply, at: Str) -> Text {
-  place = "{reply.text_at("{at}.step")}, {reply.text_at("{at}.blamed")}"
-  "in bag {reply.int_at("{at}.bag")}: {place}, {reply.int_at("{at}.cents")}"
-}
-
-// Where each shortfall of packed goods was, as in "1000 in bag 2: transit, rider, 150".
-pub fn shortfalls_by_bag(reply: Reply) -> List<Text> {
-  in_bags(reply).map(at => "{reply.int_at("{at}.amount")} {bag_and_blame(reply, at)}")
-}
-
-// The same with each one's reason, as in "1000 damaged in bag 2: transit, rider, 150".
-pub fn shortfalls_with_reasons(reply: Reply) -> List<Text> {
-  in_bags(reply).map(at => {
-    "{reply.int_at("{at}.amount")} {reply.text_at("{at}.reason")} {bag_and_blame(reply, at)}"
-  })
-}
-
 // ## Complaints
 
-data Count is Json { product_id: Int, received: Int }
+pub data Fault is Json { quantity: Int, reason: Text, bag: Int? }
+pub data Item is Json { product_id: Int, received: Int, faults: List<Fault>? }
+
+// Takes each fault's quantity, reason and bag.
+pub fn item(product_id: Int, received: Int, listed: [(Int, Str, Int?)] = []) -> Item {
+  faults = listed.map(((quantity, reason, bag)) => Fault { quantity, reason, bag })
+  Item { product_id, received, faults: if faults.is_empty() { none } else { faults } }
+}
+
+// The same order, with someone else speaking for its customer.
+pub fn Job.by(self, caller: TestClient) -> Job { Job { ..self, customer: caller } }
+
+pub fn Job.send_complaint(self, items: List<Item>, wants: Str = "refund") -> Reply {
+  body = json.object().put("wants", wants).put("items", items).finish()
+  @customer.post("{@path}/complaints", body)
+}
 
 // Takes each product, and how much of it was received.
-pub fn complain(
-  caller: TestClient,
-  path: Str,
-  counts: [(Int, Int)],
-  wants: Str = "refund",
-) -> Reply {
-  items = counts.map(((product_id, received)) => Count { product_id, received })
-  caller.post("{path}/complaints", json.object().put("wants", wants).put("items", items).finish())
+pub fn Job.complain(self, counts: [(Int, Int)], wants: Str = "refund") -> Reply {
+  @send_complaint(counts.map(((product_id, received)) => item(product_id, received)), wants)
 }
 
-pub fn Job.complain(self, counts: [(Int, Int)]) -> Reply { complain(@customer, @path, counts) }
+pub fn Job.ask_again(self, counts: [(Int, Int)]) -> Reply { @complain(counts, "redelivery") }
 
-pub fn Job.ask_again(self, counts: [(Int, Int)]) -> Reply {
-  complain(@customer, @path, counts, "redelivery")
-}
-
-data Fault is Json { quantity: Int, reason: Text, bag: Int? }
-data FaultyCount is Json { product_id: Int, received: Int, faults: List<Fault> }
-
-// Complains about one product. Takes each fault's quantity, reason and bag.
+// Complains about one product, with its faults.
 pub fn Job.report(
   self,
   product_id: Int,
   received: Int,
-  listed: [(Int, Str, Int?)],
+  faults: [(Int, Str, Int?)],
   wants: Str = "refund",
 ) -> Reply {
-  faults = listed.map(((quantity, reason, bag)) => Fault { quantity, reason, bag })
-  items: List<FaultyCount> = [FaultyCount { product_id, received, faults }]
-  @customer.post(
-    "{@path}/complaints",
-    json.object().put("wants", wants).put("items", items).finish(),
-  )
+  @send_complaint([item(product_id, received, faults)], wants)
 }
 
 // Starts picking the redelivery that a complaint was given.
@@ -259,7 +250,7 @@ pub fn Job.start_redelivery(self, decided: Reply) -> Job {
 
 // Three bottles of milk, in one bag that was delivered sealed.
 pub fn delivered_milk(name: Str = "ann") -> Job {
-  job = Job([(milk, 3)], name)
+  job = Job.allowing([(milk, 3)], name)
   _ = job.pick(1, [(1, milk, 3)])
   _ = (job.pack(), job.collect([1]), job.hand_over([1]))
   job

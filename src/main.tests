@@ -9,10 +9,9 @@ import server/test_db
 import server/two_worlds
 import ./brands
 import ./clients {
-  Job, Wanted, add_bar, add_fruit, admin, admin_token, complain, delivered_milk, eggs,
-  exclude_brands, fancy_milk, join, milk, nut_milk, order, order_lines, pick, seen, set_preferences,
-  shortfalls, shortfalls_by_bag, shortfalls_with_reasons, small_milk, stock_shelves, tomatoes,
-  try_order,
+  Job, Wanted, add_bar, add_fruit, admin, admin_token, delivered_milk, eggs, exclude_brands,
+  fancy_milk, join, milk, nut_milk, order, order_lines, pick, seen, set_preferences, shortfalls,
+  refusal, verdict, shortfalls_in_bags, small_milk, stock_shelves, tomatoes, try_order,
 }
 
 with scenarios
@@ -171,7 +170,7 @@ test "when two pickers start an order at once, only one gets it" {
 
 test "a picker records substitutes and weights by bag, and can correct them" {
   with_server(() => {
-    job = Job([(milk, 2), (tomatoes, 500)])
+    job = Job.allowing([(milk, 2), (tomatoes, 500)])
     expect job.pick(1, [(1, milk, 2)]).int_at("charge_cents") == 300
     expect job.pick(1, [(1, milk, 1), (2, small_milk, 2)]).int_at("charge_cents") == 290
     expect job.pick(2, [(2, tomatoes, 480)]).int_at("charge_cents") == 143
@@ -187,7 +186,7 @@ test "a picker records substitutes and weights by bag, and can correct them" {
 
 test "an excluded substitute is refused, even if it was excluded after the order was placed" {
   with_server(() => {
-    job = Job([(milk, 1)])
+    job = Job.allowing([(milk, 1)])
     set_preferences(
       job.customer,
       "allow",
@@ -206,7 +205,7 @@ test "an excluded substitute is refused, even if it was excluded after the order
 
 test "an approval is for the picks that the customer saw" {
   with_server(() => {
-    job = Job([(milk, 2)])
+    job = Job.allowing([(milk, 2)])
     expect job.answer(1, 0, "approved").text_at("code") == "no_substitute"
     expect job.pick(1, [(1, fancy_milk, 1)]).text_at("approval") == "pending"
     expect job.answer(1, 1, "approved").text_at("approval") == "approved"
@@ -224,7 +223,7 @@ test "an approval is for the picks that the customer saw" {
 
 test "a declined substitute isn't packed by matching its price" {
   with_server(() => {
-    job = Job([(milk, 1)])
+    job = Job.allowing([(milk, 1)])
     _ = (job.pick(1, [(1, fancy_milk, 1)]), job.answer(1, 1, "declined"))
     matched = job.pick(1, [(1, fancy_milk, 1)], match_price: true)
     expect matched.int_at("charge_cents") == 150 and matched.text_at("approval") == "pending"
@@ -237,7 +236,7 @@ test "a declined substitute isn't packed by matching its price" {
 
 test "a question that wasn't answered is no decline, and nor is one that was approved in the end" {
   with_server(() => {
-    job = Job([(milk, 1)])
+    job = Job.allowing([(milk, 1)])
     _ = job.pick(1, [(1, fancy_milk, 1)])
     is_answered = each(false, true)
     if is_answered {
@@ -252,7 +251,7 @@ test "a question that wasn't answered is no decline, and nor is one that was app
 
 test "a declined substitute isn't packed by moving it to another bag, or by picking it afresh" {
   with_server(() => {
-    job = Job([(milk, 1)])
+    job = Job.allowing([(milk, 1)])
     _ = (job.pick(1, [(1, nut_milk, 1)]), job.answer(1, 1, "declined"))
     expect job.pick(1, [(2, nut_milk, 1)]).text_at("approval") == "pending"
     expect job.pick(1, [(1, small_milk, 2)]).text_at("approval") == "not_needed"
@@ -265,7 +264,7 @@ test "a declined substitute isn't packed by moving it to another bag, or by pick
 
 test "an approval that races with new picks never covers them" {
   with_server(() => {
-    job = Job([(milk, 2)])
+    job = Job.allowing([(milk, 2)])
     _ = job.pick(1, [(1, fancy_milk, 1)])
     _ = simulate(only: [], () => tasks.map_index(2, i => {
       if i == 0 { job.answer(1, 1, "approved") } else { job.pick(1, [(1, fancy_milk, 2)]) }
@@ -281,7 +280,7 @@ test "an approval that races with new picks never covers them" {
 
 test "a dearer substitute can't be packed until it's approved, and is final once it's packed" {
   with_server(() => {
-    job = Job([(eggs, 1), (milk, 1)])
+    job = Job.allowing([(eggs, 1), (milk, 1)])
     _ = job.pick(2, [(1, fancy_milk, 1)])
     expect job.pack().text_at("error") == "Line 2 is waiting for the customer's approval."
     _ = job.answer(2, 1, "declined")
@@ -299,7 +298,7 @@ test "a dearer substitute can't be packed until it's approved, and is final once
 
 test "an exclusion or an ingredient that's added after the pick stops even an approved substitute" {
   with_server(() => {
-    job = Job([(milk, 1)])
+    job = Job.allowing([(milk, 1)])
     _ = job.pick(1, [(1, fancy_milk, 1)])
     _ = job.answer(1, 1, "approved")
     set_preferences(job.customer, "allow", `{"brands":["Élan"]}`)
@@ -316,7 +315,7 @@ test "an exclusion or an ingredient that's added after the pick stops even an ap
 
 test "a dearer substitute needs approval even beside a cheaper one, whose bag may not arrive" {
   with_server(() => {
-    job = Job([(add_bar("Own", 150), 2)])
+    job = Job.allowing([(add_bar("Own", 150), 2)])
     picks = [(1, add_bar("Cheap", 100), 1), (2, add_bar("Dear", 200), 1)]
     expect job.pick(1, picks).text_at("approval") == "pending"
     expect job.pack().text_at("code") == "awaiting_approval"
@@ -341,7 +340,7 @@ fn database_accepts(statement: sql.Statement) -> Bool {
 
 test "the database refuses to pack a dearer substitute that isn't approved" {
   with_server(() => {
-    job = Job([(milk, 1)])
+    job = Job.allowing([(milk, 1)])
     _ = job.pick(1, [(1, fancy_milk, 1)])
     expect not database_accepts("update orders set status = 'packed'")
     _ = job.answer(1, 1, "approved")
@@ -357,7 +356,7 @@ fn database_packs() -> Bool {
 
 test "the database and the server agree to the cent on when a substitute costs more" {
   with_server(() => {
-    job = Job([(add_bar("Own", 200), 3)])
+    job = Job.allowing([(add_bar("Own", 200), 3)])
     (same, dearer) = (add_bar("Same", 200), add_bar("Dearer", 201))
     for quantity in 1..=3 {
       expect job.pick(1, [(1, same, quantity)]).text_at("approval") == "not_needed"
@@ -374,7 +373,7 @@ test "the database and the server agree to the cent on when a substitute costs m
 
 test "the database refuses to pack even a cheaper substitute against the customer's wishes" {
   with_server(() => {
-    job = Job([(milk, 1)])
+    job = Job.allowing([(milk, 1)])
     _ = (job.pick(1, [(1, nut_milk, 1)]), job.answer(1, 1, "declined"))
     expect not database_packs()
     expect database_accepts("update line set substitution = 'ask', answer = null")
@@ -387,7 +386,7 @@ test "the database refuses to pack even a cheaper substitute against the custome
 
 test "the database refuses to pack an excluded substitute, even if it's approved" {
   with_server(() => {
-    job = Job([(milk, 2)])
+    job = Job.allowing([(milk, 2)])
     _ = (job.pick(1, [(1, milk, 1), (1, fancy_milk, 1)]), job.answer(1, 1, "approved"))
     for exclusions in [
       `{"ingredients":["soy","milk"]}`,
@@ -413,7 +412,7 @@ test "the database refuses to pack an excluded substitute, even if it's approved
 
 test "an exclusion that comes after packing is saved, and only stops the collection while it stands" {
   with_server(() => {
-    job = Job([(milk, 1)])
+    job = Job.allowing([(milk, 1)])
     _ = (job.pick(1, [(1, nut_milk, 1)]), job.pack())
     set_preferences(job.customer, "allow", `{"ingredients":["tree_nut"]}`)
     expect refusal(job.collect([1])) == "409 excluded"
@@ -426,7 +425,7 @@ test "an exclusion that comes after packing is saved, and only stops the collect
 
 test "the database refuses to slip a substitute into an order that's packed" {
   with_server(() => {
-    job = Job([(milk, 2)])
+    job = Job.allowing([(milk, 2)])
     _ = job.pick(1, [(1, milk, 1)])
 
     // The columns are the order, line, number, bag, product, quantity, amount and charge.
@@ -440,7 +439,7 @@ test "the database refuses to slip a substitute into an order that's packed" {
 test "whatever comes to exclude a substitute counts if it's saved before the order is packed" {
   set_time_limit(5m)
   with_server(() => {
-    job = Job([(milk, 1)])
+    job = Job.allowing([(milk, 1)])
     set_preferences(job.customer, "allow", `{"ingredients":["soy"],"brands":["Elan","Lowicz"]}`)
     _ = job.pick(1, [(1, small_milk, 2)])
 
@@ -479,7 +478,7 @@ test "whatever comes to exclude a substitute counts if it's saved before the ord
 
 test "an excluded brand is refused at the pick, however either side wrote it" {
   with_server(() => {
-    job = Job([(add_bar("Own", 200), 1)])
+    job = Job.allowing([(add_bar("Own", 200), 1)])
     for (excluded, brand) in [
       ("Nestle", "Nestlé"),
       ("Nestlé", "NESTLE"),
@@ -503,7 +502,7 @@ test "an excluded brand is refused at the pick, however either side wrote it" {
 
 test "an exclusion doesn't cover another brand, or a longer or shorter name" {
   with_server(() => {
-    job = Job([(add_bar("Own", 200), 1)])
+    job = Job.allowing([(add_bar("Own", 200), 1)])
     for (excluded, brand) in [
       ("Dove", "Dover"),
       ("7UP", "UP"),
@@ -521,7 +520,7 @@ test "an exclusion doesn't cover another brand, or a longer or shorter name" {
 
 test "an approved substitute isn't packed once its brand is excluded without its accent" {
   with_server(() => {
-    job = Job([(add_bar("Own", 200), 1)])
+    job = Job.allowing([(add_bar("Own", 200), 1)])
     _ = job.pick(1, [(1, add_bar("Müller", 180), 1)])
     expect job.answer(1, 1, "approved").text_at("approval") == "approved"
     exclude_brands(job.customer, ["muller"])
@@ -535,7 +534,7 @@ test "an approved substitute isn't packed once its brand is excluded without its
 
 test "the database knows the common spellings of an excluded brand" {
   with_server(() => {
-    job = Job([(add_bar("Own", 200), 1)])
+    job = Job.allowing([(add_bar("Own", 200), 1)])
     for (excluded, brand, is_same) in [
       ("Nestle", "NESTLÉ®", true),
       ("Haagen Dazs", "Häagen-Dazs™", true),
@@ -565,7 +564,7 @@ test "the database never takes two brands for the same one if the server doesn't
   }
 
   with_server(() => {
-    job = Job([(add_bar("Own", 200), 1)])
+    job = Job.allowing([(add_bar("Own", 200), 1)])
     for brand in ["xy"] + "aceinouy2".char_list().map(c => "x{c}y") {
       expect database_accepts("update account set excluded_brands = array[]::text[]")
       expect job.pick(1, [(1, add_bar(brand, 180), 1)]).status() == 200
@@ -643,15 +642,10 @@ test "a backup may be out of stock, and may be another line's product or backup"
   })
 }
 
-// A line's charge and approval, as in "280 pending".
-fn verdict(line: scenarios.Reply) -> Text {
-  "{line.int_at("charge_cents")} {line.text_at("approval")}"
-}
-
 test "a backup is packed with no answer whatever the policy, and is billed and traced as a substitute" {
   with_server(() => {
     policy: Text? = each(none, "allow", "refuse")
-    job = Job.of_lines([two_milks(small_milk, policy)])
+    job = Job.asking([two_milks(small_milk, policy)])
     line = job.pick(1, [(1, small_milk, 4)])
     expect verdict(line) == "280 not_needed" and line.json_at("picks.0.is_substitute") == "true"
     expect job.pack().text_at("status") == "packed"
@@ -664,7 +658,7 @@ test "a backup is packed with no answer whatever the policy, and is billed and t
 
 test "another substitute is still asked about, even beside the backup" {
   with_server(() => {
-    job = Job.of_lines([two_milks(backup: small_milk)])
+    job = Job.asking([two_milks(backup: small_milk)])
     expect verdict(job.pick(1, [(1, small_milk, 2), (1, nut_milk, 1)])) == "280 pending"
     expect refusal(job.pack()) == "409 awaiting_approval" and not database_packs()
     expect verdict(job.pick(1, [(1, milk, 1), (1, small_milk, 2)])) == "290 not_needed"
@@ -674,7 +668,7 @@ test "another substitute is still asked about, even beside the backup" {
 
 test "a line that refuses substitutes takes its backup, and nothing else" {
   with_server(() => {
-    job = Job.of_lines([two_milks(small_milk, "refuse")])
+    job = Job.asking([two_milks(small_milk, "refuse")])
     expect refusal(job.pick(1, [(1, nut_milk, 2)])) == "409 substitutes_refused"
     expect refusal(job.pick(1, [(1, small_milk, 2), (1, nut_milk, 1)])) == "409 substitutes_refused"
     expect verdict(job.pick(1, [(1, small_milk, 3)])) == "210 not_needed"
@@ -686,10 +680,7 @@ test "a line that refuses substitutes takes its backup, and nothing else" {
 
 test "a backup doesn't count on another line" {
   with_server(() => {
-    job = Job.of_lines([
-      two_milks(backup: small_milk),
-      Wanted { product_id: nut_milk, quantity: 1 },
-    ])
+    job = Job.asking([two_milks(backup: small_milk), Wanted { product_id: nut_milk, quantity: 1 }])
     expect verdict(job.pick(2, [(1, small_milk, 2)])) == "140 pending"
     expect refusal(job.pack()) == "409 awaiting_approval" and not database_packs()
   })
@@ -697,7 +688,7 @@ test "a backup doesn't count on another line" {
 
 test "a missing backup is refunded, and a redelivery has no backup" {
   with_server(() => {
-    job = Job.of_lines([two_milks(backup: small_milk)])
+    job = Job.asking([two_milks(backup: small_milk)])
     _ = job.pick(1, [(1, milk, 1), (1, small_milk, 2)])
     _ = (job.pack(), job.collect([1]), job.hand_over([1]))
     decided = job.ask_again([(milk, 0), (small_milk, 1)])
@@ -713,7 +704,7 @@ test "a missing backup is refunded, and a redelivery has no backup" {
 
 test "a dearer backup waits for approval or a matched price, whatever the policy" {
   with_server(() => {
-    job = Job.of_lines([two_milks(fancy_milk, each("allow", "ask", "refuse"))])
+    job = Job.asking([two_milks(fancy_milk, each("allow", "ask", "refuse"))])
     expect verdict(job.pick(1, [(1, fancy_milk, 2)], match_price: true)) == "300 not_needed"
     expect database_packs()
 
@@ -726,7 +717,7 @@ test "a dearer backup waits for approval or a matched price, whatever the policy
 
 test "an excluded backup is neither picked nor packed" {
   with_server(() => {
-    job = Job.of_lines([two_milks(nut_milk, each("ask", "refuse"))])
+    job = Job.asking([two_milks(nut_milk, each("ask", "refuse"))])
     expect verdict(job.pick(1, [(1, nut_milk, 2)])) == "280 not_needed"
     set_preferences(job.customer, "ask", `{"ingredients":["tree_nut"]}`)
     expect refusal(job.pack()) == "409 excluded" and not database_packs()
@@ -737,7 +728,7 @@ test "an excluded backup is neither picked nor packed" {
 
 test "a declined backup isn't packed until it's approved, even if it's picked afresh" {
   with_server(() => {
-    job = Job.of_lines([two_milks(small_milk, each("ask", "refuse"))])
+    job = Job.asking([two_milks(small_milk, each("ask", "refuse"))])
     _ = job.pick(1, [(1, small_milk, 4)])
     expect verdict(job.answer(1, 1, "declined")) == "280 declined"
     expect refusal(job.pack()) == "409 declined" and not database_packs()
@@ -750,7 +741,7 @@ test "a declined backup isn't packed until it's approved, even if it's picked af
 
 test "the database refuses to pack a refused substitute beside the backup, even if it's approved" {
   with_server(() => {
-    job = Job.of_lines([two_milks(backup: small_milk)])
+    job = Job.asking([two_milks(backup: small_milk)])
     _ = job.pick(1, [(1, small_milk, 2), (1, nut_milk, 1)])
     expect job.answer(1, 1, "approved").status() == 200 and database_packs()
     expect database_accepts("update line set substitution = 'refuse'")
@@ -762,7 +753,7 @@ test "the database refuses to pack a refused substitute beside the backup, even 
 
 test "a rider can only collect bags that were packed, and hand over those that they collected" {
   with_server(() => {
-    job = Job([(milk, 3)])
+    job = Job.allowing([(milk, 3)])
     _ = job.pick(1, [(1, milk, 1), (2, milk, 1), (4, milk, 1)])
     expect job.collect([1]).status() == 404
     _ = job.pack()
@@ -783,7 +774,7 @@ test "a rider can only collect bags that were packed, and hand over those that t
 
 test "collecting no bags is refused, and leaves the order for any rider" {
   with_server(() => {
-    job = Job([(milk, 2)])
+    job = Job.allowing([(milk, 2)])
     _ = job.pick(1, [(1, milk, 2)])
     expect job.collect([]).status() == 404
     _ = job.pack()
@@ -801,7 +792,7 @@ test "collecting no bags is refused, and leaves the order for any rider" {
 
 test "when two riders collect an order at once, only one gets it" {
   with_server(() => {
-    job = Job([(milk, 1)])
+    job = Job.allowing([(milk, 1)])
     _ = job.pick(1, [(1, milk, 1)])
     _ = job.pack()
 
@@ -818,7 +809,7 @@ test "when two riders collect an order at once, only one gets it" {
 // The customer excludes peanut. Bag 1 has milk, and bag 2 a substitute that isn't known to have
 // any.
 fn packed_with_substitute() -> Job {
-  job = Job([(milk, 2)])
+  job = Job.allowing([(milk, 2)])
   set_preferences(job.customer, "allow", `{"ingredients":["peanut"]}`)
   _ = job.pick(1, [(1, milk, 1), (2, nut_milk, 1)])
   expect job.pack().text_at("status") == "packed"
@@ -841,7 +832,7 @@ test "a bag whose substitute turns out to be excluded stays at the shop, and the
 
     other = Job { ..job, rider: join("ray", "rider") }
     expect other.collect([1]).status() == 200 and other.hand_over([1]).status() == 200
-    expect shortfalls_with_reasons(job.trace()) == ["1000 missing in bag 2: collection, shop, 140"]
+    expect shortfalls_in_bags(job.trace()) == ["1000 missing in bag 2: collection, shop, 140"]
     expect job.bill().int_at("total_cents") == 150
   })
 }
@@ -906,7 +897,7 @@ test "an ingredient that's added after collection comes too late" {
 
 test "the bill is for what was picked, less the bags that didn't arrive" {
   with_server(() => {
-    job = Job([(milk, 3), (tomatoes, 500), (eggs, 2)])
+    job = Job.allowing([(milk, 3), (tomatoes, 500), (eggs, 2)])
     _ = job.pick(1, [(1, milk, 1), (2, small_milk, 2)])
     _ = job.pick(2, [(1, tomatoes, 520)])
     _ = job.pick(3, [(1, eggs, 1), (3, eggs, 1)])
@@ -928,7 +919,7 @@ test "the bill is for what was picked, less the bags that didn't arrive" {
 
 test "the database refuses to make good more than was picked, or to blame a rider for a sealed bag" {
   with_server(() => {
-    job = Job([(milk, 2)])
+    job = Job.allowing([(milk, 2)])
     _ = job.pick(1, [(1, milk, 2)])
     _ = (job.pack(), job.collect([1]), job.hand_over([1]))
 
@@ -943,7 +934,7 @@ test "the database refuses to make good more than was picked, or to blame a ride
 
 test "the database refuses to blame a rider for spoiled or wrong goods, even in an opened bag" {
   with_server(() => {
-    job = Job([(milk, 1)])
+    job = Job.allowing([(milk, 1)])
     _ = (job.pick(1, [(1, milk, 1)]), job.pack(), job.collect([1]), job.hand_over([], opened: [1]))
 
     // This is a loss as it was recorded before there were reasons.
@@ -961,7 +952,7 @@ test "the database refuses to blame a rider for spoiled or wrong goods, even in 
 
 test "a trace matches the three records, and says where each shortfall happened" {
   with_server(() => {
-    job = Job([(milk, 4), (tomatoes, 500), (eggs, 1)])
+    job = Job.allowing([(milk, 4), (tomatoes, 500), (eggs, 1)])
     _ = job.pick(1, [(1, milk, 1), (2, small_milk, 2), (3, small_milk, 1)])
     _ = job.pick(2, [(1, tomatoes, 520)])
     _ = (job.pack(), job.collect([1, 2]), job.hand_over([1]))
@@ -988,7 +979,7 @@ test "a trace matches the three records, and says where each shortfall happened"
 
 test "a complaint is refunded, and traced by the seal of each bag" {
   with_server(() => {
-    job = Job([(milk, 2), (tomatoes, 500), (eggs, 1)])
+    job = Job.allowing([(milk, 2), (tomatoes, 500), (eggs, 1)])
     _ = (
       job.pick(1, [(1, milk, 2)]),
       job.pick(2, [(2, tomatoes, 480)]),
@@ -1017,7 +1008,7 @@ test "a complaint is refunded, and traced by the seal of each bag" {
 
 test "a complaint about what the bill has dealt with is explained, and not paid again" {
   with_server(() => {
-    job = Job([(milk, 2), (eggs, 1)])
+    job = Job.allowing([(milk, 2), (eggs, 1)])
     _ = (job.pick(1, [(1, small_milk, 3)]), job.pick(2, [(2, eggs, 1)]))
     _ = (job.pack(), job.collect([1, 2]), job.hand_over([2]))
 
@@ -1038,7 +1029,7 @@ test "a complaint about what the bill has dealt with is explained, and not paid 
 
 test "one product is counted as a whole, though it's on two lines and in two bags" {
   with_server(() => {
-    job = Job([(milk, 1), (small_milk, 1)])
+    job = Job.allowing([(milk, 1), (small_milk, 1)])
     _ = (job.pick(1, [(1, small_milk, 2)]), job.pick(2, [(2, small_milk, 1)]))
     _ = (job.pack(), job.collect([1, 2]), job.hand_over([2], opened: [1]))
     expect shortfalls(job.complain([(small_milk, 2)]))
@@ -1048,7 +1039,7 @@ test "one product is counted as a whole, though it's on two lines and in two bag
 
 test "weight that was never charged for isn't refunded or redelivered" {
   with_server(() => {
-    job = Job([(tomatoes, 500)])
+    job = Job.allowing([(tomatoes, 500)])
     expect job.pick(1, [(1, tomatoes, 5000)]).int_at("charge_cents") == 164  // for 550 g
     _ = (job.pack(), job.collect([1]), job.hand_over([1]))
     expect shortfalls(job.complain([(tomatoes, 600)])) == []
@@ -1063,14 +1054,14 @@ test "weight that was never charged for isn't refunded or redelivered" {
 
 test "a matched substitute's free weight isn't refunded" {
   with_server(() => {
-    (job, pears) = (Job([(add_fruit(300), 1000)]), add_fruit(400))
+    (job, pears) = (Job.allowing([(add_fruit(300), 1000)]), add_fruit(400))
     line = job.pick(1, [(1, pears, 1000), (2, pears, 900)], match_price: true)
     expect line.int_at("picks.0.charge_cents") == 300 and line.int_at("picks.1.charge_cents") == 0
     _ = (job.pack(), job.collect([1, 2]), job.hand_over([1, 2]))
 
     first = job.complain([(pears, 1000)])
-    expect first.int_at("refund_cents") == 0 and shortfalls_with_reasons(first) == []
-    expect shortfalls_with_reasons(job.complain([(pears, 800)]))
+    expect first.int_at("refund_cents") == 0 and shortfalls_in_bags(first) == []
+    expect shortfalls_in_bags(job.complain([(pears, 800)]))
       == ["200 missing in bag 1: packing, picker, 60"]
     expect job.bill().int_at("total_cents") == 240
   })
@@ -1080,7 +1071,7 @@ test "a matched substitute is charged for what it covers, or what its charge buy
   with_server(() => {
     (cents_a_kilo, grams, charge, refund) =
       each((400, 1200, 300, 0), (200, 1200, 240, 40), (200, 1600, 300, 100))
-    (job, fruit) = (Job([(add_fruit(300), 1000)]), add_fruit(cents_a_kilo))
+    (job, fruit) = (Job.allowing([(add_fruit(300), 1000)]), add_fruit(cents_a_kilo))
     expect job.pick(1, [(1, fruit, grams)], match_price: true).int_at("charge_cents") == charge
     _ = (job.pack(), job.collect([1]), job.hand_over([1]))
     expect job.complain([(fruit, 1000)]).int_at("refund_cents") == refund
@@ -1089,7 +1080,7 @@ test "a matched substitute is charged for what it covers, or what its charge buy
 
 test "sending the same picks again keeps their answer, and the free weight that was recorded" {
   with_server(() => {
-    (job, plums) = (Job([(add_fruit(300), 1000)]), add_fruit(200))
+    (job, plums) = (Job.allowing([(add_fruit(300), 1000)]), add_fruit(200))
     _ = (job.pick(1, [(1, plums, 1600)], match_price: true), job.answer(1, 1, "approved"))
     is_older = each(false, true)
     if is_older {
@@ -1111,7 +1102,7 @@ test "a customer and an agent who report the same unit at once get one refund" {
     job = delivered_milk()
     callers = [job.customer, job.agent, job.customer]
     refunds = simulate(only: [], () => tasks.map_index(3, i => {
-      complain(callers[i], job.path, [(milk, 2)]).int_at("refund_cents")
+      job.by(callers[i]).complain([(milk, 2)]).int_at("refund_cents")
     }))
 
     expect refunds.sorted() == [0, 0, 150] and job.bill().int_at("total_cents") == 300
@@ -1124,7 +1115,7 @@ test "after 100 complaints about an order, only an agent can add one" {
     job = delivered_milk()
     for _ in 0..100 { expect job.complain([(milk, 3)]).status() == 201 }
     expect job.complain([(milk, 2)]).text_at("code") == "too_many_complaints"
-    expect complain(job.agent, job.path, [(milk, 2)]).int_at("refund_cents") == 150
+    expect job.by(job.agent).complain([(milk, 2)]).int_at("refund_cents") == 150
   })
 }
 
@@ -1165,7 +1156,7 @@ test "whatever a redelivery lacks is refunded" {
 
 test "a substitute, or a product that's out of stock, is refunded instead" {
   with_server(() => {
-    job = Job([(milk, 1), (eggs, 1), (tomatoes, 500)])
+    job = Job.allowing([(milk, 1), (eggs, 1), (tomatoes, 500)])
     _ = (job.pick(1, [(1, nut_milk, 1)]), job.pick(2, [(1, eggs, 1)]))
     _ = job.pick(3, [(1, tomatoes, 200), (1, tomatoes, 300)])
     _ = (job.pack(), job.collect([1]), job.hand_over([1]))
@@ -1186,7 +1177,7 @@ test "whatever fails, a unit that's asked for twice at once is made good once" {
   with_server(() => {
     job = delivered_milk()
     _ = simulate(() => tasks.map_index(2, i => {
-      if i == 0 { job.ask_again([(milk, 2)]) } else { complain(job.agent, job.path, [(milk, 2)]) }
+      if i == 0 { job.ask_again([(milk, 2)]) } else { job.by(job.agent).complain([(milk, 2)]) }
     }))
 
     expect job.ask_again([(milk, 2)]).int_at("shortfalls.size") == 1
@@ -1199,7 +1190,7 @@ test "whatever fails, a unit that's asked for twice at once is made good once" {
 
 // Ten bottles of milk in a bag that stayed sealed, and one in a bag that was opened on the way.
 fn ten_sealed_and_one_opened() -> Job {
-  job = Job([(milk, 11)])
+  job = Job.allowing([(milk, 11)])
   _ = job.pick(1, [(1, milk, 10), (2, milk, 1)])
   _ = (job.pack(), job.collect([1, 2]), job.hand_over([1], opened: [2]))
   job
@@ -1209,8 +1200,10 @@ test "the picker is named for what can only have been lost in packing, and the r
   with_server(() => {
     job = ten_sealed_and_one_opened()
     decided = job.complain([(milk, 1)])
-    expect shortfalls_by_bag(decided)
-      == ["9000 in bag 1: packing, picker, 1350", "1000 in bag 1: packing, unknown, 150"]
+    expect shortfalls_in_bags(decided) == [
+      "9000 missing in bag 1: packing, picker, 1350",
+      "1000 missing in bag 1: packing, unknown, 150",
+    ]
     expect decided.int_at("refund_cents") == 1500 and job.bill().int_at("total_cents") == 150
 
     expect job.complain([(milk, 1)]).int_at("refund_cents") == 0
@@ -1222,14 +1215,14 @@ test "a second complaint splits the blame for what's left, and the first keeps i
   with_server(() => {
     job = ten_sealed_and_one_opened()
     first = job.complain([(milk, 10)])
-    expect shortfalls_by_bag(first) == ["1000 in bag 1: packing, unknown, 150"]
+    expect shortfalls_in_bags(first) == ["1000 missing in bag 1: packing, unknown, 150"]
     expect first.int_at("refund_cents") == 150
 
     second = job.complain([(milk, 5)])
-    expect shortfalls_by_bag(second) == [
-      "1000 in bag 1: packing, unknown, 150",
-      "4000 in bag 1: packing, picker, 600",
-      "1000 in bag 1: packing, unknown, 150",
+    expect shortfalls_in_bags(second) == [
+      "1000 missing in bag 1: packing, unknown, 150",
+      "4000 missing in bag 1: packing, picker, 600",
+      "1000 missing in bag 1: packing, unknown, 150",
     ]
     expect second.int_at("refund_cents") == 750 and job.bill().int_at("total_cents") == 750
   })
@@ -1237,16 +1230,16 @@ test "a second complaint splits the blame for what's left, and the first keeps i
 
 test "blame is split at each step, and all of the units are redelivered on one line" {
   with_server(() => {
-    job = Job([(milk, 9)])
+    job = Job.allowing([(milk, 9)])
     _ = (job.pick(1, [(1, milk, 3), (2, milk, 3), (3, milk, 3)]), job.pack())
     _ = (job.collect([1, 3], opened: [2]), job.hand_over([1], opened: [2, 3]))
     decided = job.ask_again([(milk, 2)])
-    expect shortfalls_by_bag(decided) == [
-      "1000 in bag 1: packing, picker, 150",
-      "2000 in bag 1: packing, unknown, 300",
-      "1000 in bag 2: collection, shop, 150",
-      "2000 in bag 2: collection, unknown, 300",
-      "1000 in bag 3: transit, rider, 150",
+    expect shortfalls_in_bags(decided) == [
+      "1000 missing in bag 1: packing, picker, 150",
+      "2000 missing in bag 1: packing, unknown, 300",
+      "1000 missing in bag 2: collection, shop, 150",
+      "2000 missing in bag 2: collection, unknown, 300",
+      "1000 missing in bag 3: transit, rider, 150",
     ]
 
     again = job.customer.get("/orders/{decided.int_at("redelivery_id")}")
@@ -1257,14 +1250,14 @@ test "blame is split at each step, and all of the units are redelivered on one l
 
 test "blame for weighed goods is split by the gram, leaving out the weight that was free" {
   with_server(() => {
-    job = Job([(tomatoes, 500)])
+    job = Job.allowing([(tomatoes, 500)])
     picked = job.pick(1, [(2, tomatoes, 100), (1, tomatoes, 900)])
     expect picked.int_at("picks.1.charge_cents") == 135  // for 450 g
     _ = (job.pack(), job.collect([1, 2]), job.hand_over([1], opened: [2]))
-    expect shortfalls_by_bag(job.complain([(tomatoes, 75)])) == [
-      "25 in bag 2: transit, rider, 7",
-      "375 in bag 1: packing, picker, 112",
-      "75 in bag 1: packing, unknown, 23",
+    expect shortfalls_in_bags(job.complain([(tomatoes, 75)])) == [
+      "25 missing in bag 2: transit, rider, 7",
+      "375 missing in bag 1: packing, picker, 112",
+      "75 missing in bag 1: packing, unknown, 23",
     ]
   })
 }
@@ -1274,19 +1267,17 @@ test "blame for weighed goods is split by the gram, leaving out the weight that 
 // Takes how many bottles of milk are in bags 1, 2 and so on, which are collected sealed, and how
 // they're handed over.
 fn milk_in_bags(counts: [Int], sealed: [Int], opened: [Int] = []) -> Job {
-  job = Job([(milk, counts.sum())])
+  job = Job.allowing([(milk, counts.sum())])
   bags = List.filled_by(counts.size, index => index + 1)
   _ = (job.pick(1, bags.map(bag => (bag, milk, counts[bag - 1]))), job.pack(), job.collect(bags))
   expect job.hand_over(sealed, opened).status() == 200
   job
 }
 
-fn refusal(reply: scenarios.Reply) -> Text { "{reply.status()} {reply.text_at("code")}" }
-
 test "faults that can't be true are refused, and nothing is recorded" {
   with_server(() => {
     job = milk_in_bags([2, 2, 2], sealed: [1, 2])
-    expect shortfalls_with_reasons(job.trace()) == ["2000 missing in bag 3: transit, rider, 300"]
+    expect shortfalls_in_bags(job.trace()) == ["2000 missing in bag 3: transit, rider, 300"]
     expect refusal(job.report(milk, 1, [(2, "damaged", 1)])) == "400 more_than_received"
     expect refusal(job.report(milk, 4, [(1, "damaged", 1), (1, "damaged", 1)]))
       == "400 repeated_fault"
@@ -1301,7 +1292,7 @@ test "faults that can't be true are refused, and nothing is recorded" {
 
 test "a fault needs no bag if just one was handed over with its product" {
   with_server(() => {
-    job = Job([(milk, 3), (eggs, 1), (tomatoes, 500), (small_milk, 1)])
+    job = Job.allowing([(milk, 3), (eggs, 1), (tomatoes, 500), (small_milk, 1)])
     _ = job.pick(1, [(1, milk, 1), (2, milk, 1), (2, milk, 1)])
     _ = (job.pick(2, [(1, eggs, 1)]), job.pick(4, [(3, small_milk, 1)]))
     _ = (job.pack(), job.collect([1, 2, 3]), job.hand_over([2, 3]))
@@ -1352,7 +1343,7 @@ test "spoiled goods are the shop's, and are refunded once whatever they're calle
     for (reason, cents) in [("spoiled", 300), ("spoiled", 0), ("damaged", 0)] {
       decided = job.report(milk, 6, [(2, reason, none)])
       expect decided.int_at("refund_cents") == cents and job.bill().int_at("total_cents") == 600
-      expect shortfalls_with_reasons(decided) == ["2000 spoiled in bag 1: picking, shop, 300"]
+      expect shortfalls_in_bags(decided) == ["2000 spoiled in bag 1: picking, shop, 300"]
     }
   })
 }
@@ -1369,7 +1360,7 @@ test "faulty and missing units are redelivered on one line, and a faulty redeliv
   with_server(() => {
     job = milk_in_bags([6], sealed: [1])
     decided = job.report(milk, 5, [(1, "wrong", none), (2, "damaged", none)], "redelivery")
-    expect shortfalls_with_reasons(decided) == [
+    expect shortfalls_in_bags(decided) == [
       "1000 wrong in bag 1: packing, picker, 150",
       "2000 damaged in bag 1: packing, picker, 300",
       "1000 missing in bag 1: packing, picker, 150",
@@ -1394,7 +1385,7 @@ test "units that were made good as faulty still count as faulty if a later compl
 
     third = job.report(milk, 5, [(2, "damaged", none), (1, "spoiled", none)])
     expect third.int_at("refund_cents") == 150 and job.bill().int_at("total_cents") == 300
-    expect shortfalls_with_reasons(third) == [
+    expect shortfalls_in_bags(third) == [
       "2000 damaged in bag 1: packing, picker, 300",
       "1000 missing in bag 1: packing, picker, 150",
       "1000 spoiled in bag 1: picking, shop, 150",
@@ -1406,7 +1397,7 @@ test "damage goes by its bag's seals, and a complaint's shortfalls come as they 
   with_server(() => {
     job = milk_in_bags([3, 3], sealed: [1], opened: [2])
     decided = job.report(milk, 4, [(3, "damaged", 2)])
-    expect shortfalls_with_reasons(decided) == [
+    expect shortfalls_in_bags(decided) == [
       "3000 damaged in bag 2: transit, rider, 450",
       "2000 missing in bag 1: packing, picker, 300",
     ]
@@ -1422,10 +1413,10 @@ test "shortfalls are listed by pick until there's a fault, and an earlier decisi
     (riders, other) =
       ("1000 missing in bag 1: transit, rider, 150", "1000 missing in bag 2: packing, unknown, 150")
     first = job.complain([(milk, 2)])
-    expect shortfalls_with_reasons(first) == [riders, other]
+    expect shortfalls_in_bags(first) == [riders, other]
 
     _ = job.report(milk, 2, [(1, "wrong", 1)])
-    expect shortfalls_with_reasons(job.trace())
+    expect shortfalls_in_bags(job.trace())
       == [other, riders, "1000 wrong in bag 1: packing, picker, 150"]
     expect job.agent.get("{job.path}/complaints/1").body == first.body
   })
@@ -1433,7 +1424,7 @@ test "shortfalls are listed by pick until there's a fault, and an earlier decisi
 
 test "a faulty substitute is refunded, and is listed in its turn beside what's redelivered" {
   with_server(() => {
-    job = Job([(milk, 2)])
+    job = Job.allowing([(milk, 2)])
     _ = job.pick(1, [(1, milk, 1), (1, nut_milk, 1)])
     _ = (job.pack(), job.collect([1]), job.hand_over([1]))
     var items = [
@@ -1463,7 +1454,7 @@ test "if a fault's bag has too few units left, the rest come from another and na
 
     second = job.report(milk, 4, [(3, "spoiled", 1)])
     expect second.int_at("refund_cents") == 450 and job.bill().int_at("total_cents") == 150
-    expect shortfalls_with_reasons(second) == [
+    expect shortfalls_in_bags(second) == [
       "2000 missing in bag 1: packing, picker, 300",
       "1000 spoiled in bag 1: picking, shop, 150",
       "2000 spoiled in bag 2: picking, unknown, 300",
@@ -1476,7 +1467,7 @@ test "a rider isn't named for a missing unit if all that was in their opened bag
     // Bag 2 was empty, but the customer only notices that bit by bit.
     job = milk_in_bags([1, 2, 1], sealed: [1, 2], opened: [3])
     _ = (job.complain([(milk, 3)]), job.report(milk, 3, [(1, "spoiled", 1)]))
-    expect shortfalls_with_reasons(job.report(milk, 2, [(1, "spoiled", 1), (1, "wrong", 3)])) == [
+    expect shortfalls_in_bags(job.report(milk, 2, [(1, "spoiled", 1), (1, "wrong", 3)])) == [
       "1000 missing in bag 1: packing, unknown, 150",
       "1000 spoiled in bag 2: picking, unknown, 150",
       "1000 spoiled in bag 2: picking, unknown, 150",
@@ -1487,7 +1478,7 @@ test "a rider isn't named for a missing unit if all that was in their opened bag
 
 test "the shop isn't named for a missing unit if all that was in its opened bag arrived" {
   with_server(() => {
-    job = Job([(milk, 4)])
+    job = Job.allowing([(milk, 4)])
     _ = (job.pick(1, [(1, milk, 1), (2, milk, 2), (3, milk, 1)]), job.pack())
     _ = (job.collect([1, 2], opened: [3]), job.hand_over([1, 2], opened: [3]))
     shown: List<Text> = [
@@ -1496,17 +1487,16 @@ test "the shop isn't named for a missing unit if all that was in its opened bag 
       "1000 spoiled in bag 2: picking, unknown, 150",
       "1000 missing in bag 3: collection, unknown, 150",
     ]
-    expect shortfalls_with_reasons(job.complain([(milk, 3)])) == shown[..1]
-    expect shortfalls_with_reasons(job.report(milk, 3, [(1, "spoiled", 1)])) == shown[..2]
-    expect shortfalls_with_reasons(job.report(milk, 2, [(1, "spoiled", 1), (1, "wrong", 3)]))
-      == shown
+    expect shortfalls_in_bags(job.complain([(milk, 3)])) == shown[..1]
+    expect shortfalls_in_bags(job.report(milk, 3, [(1, "spoiled", 1)])) == shown[..2]
+    expect shortfalls_in_bags(job.report(milk, 2, [(1, "spoiled", 1), (1, "wrong", 3)])) == shown
     expect job.bill().int_at("total_cents") == 0
   })
 }
 
 test "nobody is named for a unit that an earlier complaint said had arrived" {
   with_server(() => {
-    job = Job([(milk, 4)])
+    job = Job.allowing([(milk, 4)])
     _ = (job.pick(1, [(1, milk, 1), (2, milk, 2), (3, milk, 1)]), job.pack())
     step = each("transit", "collection")
     _ = if step == "transit" { job.collect([1, 2, 3]) } else { job.collect([1, 2], opened: [3]) }
@@ -1520,8 +1510,7 @@ test "nobody is named for a unit that an earlier complaint said had arrived" {
       expect decided.int_at("refund_cents") == 150
     }
 
-    expect shortfalls_with_reasons(job.trace())[3..]
-      == ["1000 missing in bag 3: {step}, unknown, 150"]
+    expect shortfalls_in_bags(job.trace())[3..] == ["1000 missing in bag 3: {step}, unknown, 150"]
   })
 }
 
@@ -1530,7 +1519,7 @@ test "the faults that different complaints list in a bag don't add up to excuse 
     job = milk_in_bags([6], sealed: [], opened: [1])
     expect job.report(milk, 6, [(2, "spoiled", 1)]).int_at("refund_cents") == 300
     expect job.report(milk, 6, [(2, "damaged", none)]).int_at("refund_cents") == 0
-    expect shortfalls_with_reasons(job.complain([(milk, 5)]))[1..]
+    expect shortfalls_in_bags(job.complain([(milk, 5)]))[1..]
       == ["1000 missing in bag 1: transit, rider, 150"]
     expect job.bill().int_at("total_cents") == 450
   })
@@ -1538,7 +1527,7 @@ test "the faults that different complaints list in a bag don't add up to excuse 
 
 test "an earlier complaint's faults count together, with or without a bag, unless it was refused" {
   with_server(() => {
-    job = Job([(milk, 6), (eggs, 6)])
+    job = Job.allowing([(milk, 6), (eggs, 6)])
     _ = (job.pick(1, [(1, milk, 6)]), job.pick(2, [(1, eggs, 6)]))
     _ = (job.pack(), job.collect([1]), job.hand_over([], opened: [1]))
 
@@ -1549,7 +1538,7 @@ test "an earlier complaint's faults count together, with or without a bag, unles
 
     expect refusal(job.report(milk, 7, [(7, "wrong", 1)])) == "409 not_in_bag"
     expect job.report(milk, 9, [(2, "spoiled", none), (1, "wrong", 1)]).int_at("refund_cents") == 0
-    expect shortfalls_with_reasons(job.complain([(milk, 1)])) == [
+    expect shortfalls_in_bags(job.complain([(milk, 1)])) == [
       "2000 missing in bag 1: transit, rider, 300",
       "3000 missing in bag 1: transit, unknown, 450",
     ]
@@ -1560,7 +1549,7 @@ test "if a fault is moved to a sealed bag, the picker is named only for the rest
   with_server(() => {
     job = milk_in_bags([3, 3], sealed: [1], opened: [2])
     _ = job.report(milk, 6, [(2, "spoiled", 2)])
-    expect shortfalls_with_reasons(job.report(milk, 2, [(2, "spoiled", 1)])) == [
+    expect shortfalls_in_bags(job.report(milk, 2, [(2, "spoiled", 1)])) == [
       "2000 spoiled in bag 2: picking, shop, 300",
       "1000 missing in bag 1: packing, picker, 150",
       "2000 missing in bag 1: packing, unknown, 300",
@@ -1573,7 +1562,7 @@ test "if a fault is moved to the rider's bag, they're named only for the rest of
   with_server(() => {
     job = milk_in_bags([3, 3], sealed: [1], opened: [2])
     _ = job.report(milk, 6, [(2, "spoiled", 1)])
-    expect shortfalls_with_reasons(job.report(milk, 2, [(2, "spoiled", 2)])) == [
+    expect shortfalls_in_bags(job.report(milk, 2, [(2, "spoiled", 2)])) == [
       "2000 spoiled in bag 1: picking, shop, 300",
       "1000 missing in bag 1: packing, picker, 150",
       "1000 missing in bag 2: transit, rider, 150",
@@ -1585,7 +1574,7 @@ test "if a fault is moved to the rider's bag, they're named only for the rest of
 test "spoiled weight is only made good once the good weight is less than was charged for" {
   with_server(() => {
     _ = admin().patch("/products/{tomatoes}", `{"price_cents":400}`)
-    job = Job([(tomatoes, 1000)])
+    job = Job.allowing([(tomatoes, 1000)])
     expect job.pick(1, [(1, tomatoes, 1300)]).int_at("charge_cents") == 440
     _ = (job.pack(), job.collect([1]), job.hand_over([1]))
     first = job.report(tomatoes, 1300, [(150, "spoiled", none)])
@@ -1594,7 +1583,7 @@ test "spoiled weight is only made good once the good weight is less than was cha
     for cents in [120, 0] {
       decided = job.report(tomatoes, 1300, [(500, "spoiled", none)])
       expect decided.int_at("refund_cents") == cents and job.bill().int_at("total_cents") == 320
-      expect shortfalls_with_reasons(decided) == ["300 spoiled in bag 1: picking, shop, 120"]
+      expect shortfalls_in_bags(decided) == ["300 spoiled in bag 1: picking, shop, 120"]
     }
 
     expect job.report(tomatoes, 1300, [(1300, "spoiled", none)]).int_at("refund_cents") == 320
@@ -1616,7 +1605,7 @@ test "the same units, reported at once for different reasons, are refunded once"
 
 test "an order that's closed before it's packed costs nothing" {
   with_server(() => {
-    job = Job([(milk, 1)])
+    job = Job.allowing([(milk, 1)])
     _ = job.pick(1, [(1, fancy_milk, 1)])
     expect job.customer.post("{job.path}/close", seen([])).status() == 403
     expect job.close([1]).text_at("code") == "unexpected_bag"
@@ -1628,7 +1617,7 @@ test "an order that's closed before it's packed costs nothing" {
 
 test "an agent can list the sealed bags that arrived, though their collection wasn't recorded" {
   with_server(() => {
-    job = Job([(milk, 3)])
+    job = Job.allowing([(milk, 3)])
     _ = job.pick(1, [(1, milk, 2), (2, milk, 1)])
     packed = job.pack()
     expect refusal(job.close([1], opened: [2])) == "409 unexpected_bag"
@@ -1638,9 +1627,9 @@ test "an agent can list the sealed bags that arrived, though their collection wa
     expect job.close([1]).status() == 200
     traced = job.trace()
     expect traced.int_at("lines.0.collected") == 2000 and traced.int_at("lines.0.delivered") == 2000
-    expect shortfalls_with_reasons(traced) == ["1000 missing in bag 2: collection, shop, 150"]
+    expect shortfalls_in_bags(traced) == ["1000 missing in bag 2: collection, shop, 150"]
     expect not traced.contains("rider_id") and job.bill().int_at("total_cents") == 300
-    expect shortfalls_with_reasons(job.complain([(milk, 1)])) == [
+    expect shortfalls_in_bags(job.complain([(milk, 1)])) == [
       "1000 missing in bag 1: packing, picker, 150",
       "1000 missing in bag 2: collection, shop, 150",
     ]
@@ -1653,7 +1642,7 @@ test "whichever bags arrive sealed, the bill and the blame don't depend on when 
     bags = [1, 2, 3].filter(bag => ((taken >> (bag - 1)) & 1) == 1)
     var outcomes = List<List<Text>>()
     for recorded in 0..=2 {
-      job = Job([(milk, 7)], "ann {recorded}")
+      job = Job.allowing([(milk, 7)], "ann {recorded}")
       _ = (job.pick(1, [(1, milk, 1), (2, milk, 2), (3, nut_milk, 4)]), job.pack())
       if recorded > 0 { expect job.collect(bags).status() == 200 }
 
@@ -1678,7 +1667,7 @@ test "whichever bags arrive sealed, the bill and the blame don't depend on when 
 
 test "an order that's closed as it's collected is billed for what arrived" {
   with_server(() => {
-    job = Job([(milk, 1)])
+    job = Job.allowing([(milk, 1)])
     _ = (job.pick(1, [(1, milk, 1)]), job.pack())
     (closed, collected) =
       simulate(only: [], () => tasks.all(() => job.close([1]), () => job.collect([1])))
@@ -1689,7 +1678,7 @@ test "an order that's closed as it's collected is billed for what arrived" {
 
 test "an agent can settle for a rider who has gone quiet" {
   with_server(() => {
-    job = Job([(milk, 2)])
+    job = Job.allowing([(milk, 2)])
     _ = (job.pick(1, [(1, milk, 1), (2, milk, 1)]), job.pack(), job.collect([1, 2]))
     _ = job.close([1])
     expect shortfalls(job.trace()) == ["1000 of {milk}: transit, unknown, refund 150"]
@@ -1699,53 +1688,55 @@ test "an agent can settle for a rider who has gone quiet" {
 
 test "a rider is blamed for a bag that they leave out, but not for one that an agent does" {
   with_server(() => {
-    job = Job([(milk, 3)])
+    job = Job.allowing([(milk, 3)])
     _ = (job.pick(1, [(1, milk, 1), (2, milk, 1), (3, milk, 1)]), job.pack(), job.collect([1, 2]))
     (caller, action, blamed) =
       each((job.agent, "close", "unknown"), (job.rider, "hand-over", "rider"))
     expect caller.post("{job.path}/{action}", seen([1])).status() == 200
-    expect shortfalls_by_bag(job.trace())
-      == ["1000 in bag 2: transit, {blamed}, 150", "1000 in bag 3: collection, shop, 150"]
+    expect shortfalls_in_bags(job.trace()) == [
+      "1000 missing in bag 2: transit, {blamed}, 150",
+      "1000 missing in bag 3: collection, shop, 150",
+    ]
     expect job.bill().int_at("total_cents") == 150
   })
 }
 
 test "a bag that's collected opened and isn't handed over is lost in transit" {
   with_server(() => {
-    job = Job([(milk, 1)])
+    job = Job.allowing([(milk, 1)])
     _ = (job.pick(1, [(1, milk, 1)]), job.pack(), job.collect([], opened: [1]))
     (caller, action, blamed) =
       each((job.rider, "hand-over", "rider"), (job.agent, "close", "unknown"))
     expect caller.post("{job.path}/{action}", seen([])).status() == 200
-    expect shortfalls_with_reasons(job.trace()) == ["1000 missing in bag 1: transit, {blamed}, 150"]
+    expect shortfalls_in_bags(job.trace()) == ["1000 missing in bag 1: transit, {blamed}, 150"]
     expect job.bill().int_at("total_cents") == 0
   })
 }
 
 test "what's missing from a bag that's collected opened and is handed over is the shop's" {
   with_server(() => {
-    job = Job([(milk, 1)])
+    job = Job.allowing([(milk, 1)])
     _ = (job.pick(1, [(1, milk, 1)]), job.pack())
     _ = (job.collect([], opened: [1]), job.hand_over([], opened: [1]))
-    expect shortfalls_with_reasons(job.complain([(milk, 0)]))
+    expect shortfalls_in_bags(job.complain([(milk, 0)]))
       == ["1000 missing in bag 1: collection, shop, 150"]
   })
 }
 
 test "in a closed order, a bag that's listed as opened is still blamed by its seals" {
   with_server(() => {
-    job = Job([(milk, 2)])
+    job = Job.allowing([(milk, 2)])
     _ = (job.pick(1, [(1, milk, 1), (2, milk, 1)]), job.pack(), job.collect([1], opened: [2]))
     (listed, blame) = each((2, "collection, shop"), (1, "transit, unknown"))
     _ = job.close(opened: [1, 2][..listed])
-    expect shortfalls_by_bag(job.complain([(milk, 0)]))
-      == ["1000 in bag 1: transit, rider, 150", "1000 in bag 2: {blame}, 150"]
+    expect shortfalls_in_bags(job.complain([(milk, 0)]))
+      == ["1000 missing in bag 1: transit, rider, 150", "1000 missing in bag 2: {blame}, 150"]
   })
 }
 
 test "an order that's closed as it's handed over is settled once" {
   with_server(() => {
-    job = Job([(milk, 1)])
+    job = Job.allowing([(milk, 1)])
     _ = (job.pick(1, [(1, milk, 1)]), job.pack(), job.collect([1]))
     statuses = simulate(only: [], () => tasks.map_index(2, i => {
       if i == 0 { job.close().status() } else { job.hand_over([1]).status() }
@@ -1827,13 +1818,13 @@ test "another customer can't see an order's bill or complaints, or complain abou
       expect bo.get("{job.path}{page}").status() == 404
     }
 
-    expect complain(bo, job.path, [(milk, 0)]).status() == 404
+    expect job.by(bo).complain([(milk, 0)]).status() == 404
   })
 }
 
 test "once an order is taken, no other picker or rider can see it or write its records" {
   with_server(() => {
-    job = Job([(milk, 1)])
+    job = Job.allowing([(milk, 1)])
     other = Job { ..job, picker: join("pia", "picker"), rider: join("ray", "rider") }
     for reply in [
       other.pick(1, []),
@@ -1859,7 +1850,7 @@ test "once an order is taken, no other picker or rider can see it or write its r
 fn set_up_customer(name: Str) -> access_test.Customer {
   // A bill has no text, so it's known by amounts that only this customer has.
   bottles = 98_765 + name.size
-  job = Job([(milk, bottles)], name)
+  job = Job.allowing([(milk, bottles)], name)
   _ = job.pick(1, [(1, milk, bottles)])
   _ = (job.pack(), job.collect([1]), job.hand_over([1]), job.bill())
   _ = (job.complain([(milk, 2)]), job.complain([(milk, 2)]), job.trace())
@@ -1914,8 +1905,8 @@ test "another customer can't tell that an order exists, at any stage" {
     expect database_accepts("alter sequence orders_id_seq restart with 10")
 
     // These need several inputs to agree, so they wouldn't be made up.
-    _ = Job { ..picking, customer: bo }.answer(1, 1, "approved")
-    _ = complain(bo, settled.path, [(fancy_milk, 0)])
+    _ = picking.by(bo).answer(1, 1, "approved")
+    _ = settled.by(bo).complain([(fancy_milk, 0)])
     worlds.also_get(["/orders?customer_id=6", "/orders?status=placed", "/orders?limit=1"])
   })
 }
