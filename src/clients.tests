@@ -18,6 +18,9 @@ pub fn join(name: Str, role: Str) -> TestClient {
 
 // ## Replies
 
+// For a request that only sets the scene.
+pub fn expect_ok(reply: Reply) { expect reply.status() is 200..=204 }
+
 // A refusal's status and code, as in "409 excluded".
 pub fn refusal(reply: Reply) -> Text { "{reply.status()} {reply.text_at("code")}" }
 
@@ -83,6 +86,10 @@ pub fn add_fruit(cents_a_kilo: Int) -> Int {
       "price_cents":{cents_a_kilo},"contains":[]}
     """
   admin().post("/products", body).int_at("id")
+}
+
+pub fn change_product(id: Int, changes: Str) {
+  expect admin().patch("/products/{id}", changes).status() == 204
 }
 
 // ## Customers
@@ -165,6 +172,13 @@ fn start_job(customer: TestClient, path: Text, name: Str) -> Job {
   Job { path, customer, picker, rider, agent }
 }
 
+// Takes how many bottles of milk are picked into bags 1, 2 and so on, which is all that's ordered.
+pub fn milk_in_bags(counts: [Int], name: Str = "ann") -> Job {
+  job = Job.allowing([(milk, counts.sum())], name)
+  expect_ok(job.pick(1, List.filled_by(counts.size, index => (index + 1, milk, counts[index]))))
+  job
+}
+
 pub fn Job.pick(self, line: Int, picks: [(Int, Int, Int)], match_price: Bool = false) -> Reply {
   pick(@picker, @path, line, picks, match_price)
 }
@@ -192,6 +206,39 @@ pub fn Job.collect(self, sealed: [Int], opened: [Int] = []) -> Reply {
 
 pub fn Job.hand_over(self, sealed: [Int], opened: [Int] = []) -> Reply {
   @rider.post("{@path}/hand-over", seen(sealed, opened))
+}
+
+// Packs the order, and has it collected. A bag that isn't named goes sealed.
+pub fn Job.send_out(self, opened_at_shop: [Int] = [], left_at_shop: [Int] = []) {
+  _ = @pack_and_collect(opened_at_shop, left_at_shop)
+}
+
+// The same, and then has it handed over.
+pub fn Job.deliver(
+  self,
+  opened_at_shop: [Int] = [],
+  left_at_shop: [Int] = [],
+  opened_on_way: [Int] = [],
+  lost_on_way: [Int] = [],
+) {
+  arrived = without(@pack_and_collect(opened_at_shop, left_at_shop), lost_on_way)
+  opened = opened_at_shop + opened_on_way
+  expect @hand_over(without(arrived, opened), opened).text_at("status") == "settled"
+}
+
+// Returns the bags that were collected.
+fn Job.pack_and_collect(self, opened: [Int], left: [Int]) -> List<Int> {
+  packed = @pack()
+  expect packed.text_at("status") == "packed"
+  all = List.filled_by(Size(packed.int_at("bags.size")), at => packed.int_at("bags.{at}.number"))
+  taken = without(all, left)
+  expect @collect(without(taken, opened), opened).text_at("status") == "collected"
+  taken
+}
+
+fn without(bags: [Int], others: [Int]) -> List<Int> {
+  expect others.all(bag => bags.has(bag))
+  bags.filter(bag => not others.has(bag))
 }
 
 pub fn Job.bill(self) -> Reply { @customer.get("{@path}/bill") }
@@ -246,12 +293,4 @@ pub fn Job.start_redelivery(self, decided: Reply) -> Job {
   path = "/orders/{decided.int_at("redelivery_id")}"
   expect @picker.post("{path}/start", "").status() == 200
   Job { ..self, path }
-}
-
-// Three bottles of milk, in one bag that was delivered sealed.
-pub fn delivered_milk(name: Str = "ann") -> Job {
-  job = Job.allowing([(milk, 3)], name)
-  _ = job.pick(1, [(1, milk, 3)])
-  _ = (job.pack(), job.collect([1]), job.hand_over([1]))
-  job
 }

@@ -9,9 +9,10 @@ import server/test_db
 import server/two_worlds
 import ./brands
 import ./clients {
-  Job, Wanted, add_bar, add_fruit, admin, admin_token, delivered_milk, eggs, exclude_brands,
-  fancy_milk, join, milk, nut_milk, order, order_lines, pick, seen, set_preferences, shortfalls,
-  refusal, verdict, shortfalls_in_bags, small_milk, stock_shelves, tomatoes, try_order,
+  Job, Wanted, add_bar, add_fruit, admin, admin_token, change_product, expect_ok, milk_in_bags,
+  eggs, exclude_brands, fancy_milk, join, milk, nut_milk, order, order_lines, pick, seen,
+  set_preferences, shortfalls, refusal, verdict, shortfalls_in_bags, small_milk, stock_shelves,
+  tomatoes, try_order,
 }
 
 with scenarios
@@ -110,7 +111,7 @@ test "an order keeps the prices and the policy of when it was placed" {
     expect placed.status() == 201 and placed.text_at("status") == "placed"
 
     set_preferences(ann, "ask")
-    _ = admin().patch("/products/{milk}", `{"price_cents":999}`)
+    change_product(milk, `{"price_cents":999}`)
     shown = ann.get("/orders/{placed.int_at("id")}")
     expect shown.int_at("lines.0.amount") == 2000 and shown.int_at("lines.0.price_cents") == 300
     expect shown.int_at("lines.1.amount") == 500 and shown.int_at("lines.1.price_cents") == 149
@@ -122,7 +123,7 @@ test "an order keeps the prices and the policy of when it was placed" {
 test "an order has to be for products that are in stock, each on one line" {
   with_server(() => {
     ann = join("ann", "customer")
-    _ = admin().patch("/products/{eggs}", `{"is_in_stock":false}`)
+    change_product(eggs, `{"is_in_stock":false}`)
     expect try_order(ann, [(eggs, 1)]).text_at("code") == "out_of_stock"
     expect try_order(ann, [(99, 1)]).text_at("code") == "unknown_product"
     expect try_order(ann, [(milk, 1), (milk, 2)]).text_at("code") == "repeated_product"
@@ -224,7 +225,8 @@ test "an approval is for the picks that the customer saw" {
 test "a declined substitute isn't packed by matching its price" {
   with_server(() => {
     job = Job.allowing([(milk, 1)])
-    _ = (job.pick(1, [(1, fancy_milk, 1)]), job.answer(1, 1, "declined"))
+    expect_ok(job.pick(1, [(1, fancy_milk, 1)]))
+    expect_ok(job.answer(1, 1, "declined"))
     matched = job.pick(1, [(1, fancy_milk, 1)], match_price: true)
     expect matched.int_at("charge_cents") == 150 and matched.text_at("approval") == "pending"
 
@@ -237,7 +239,7 @@ test "a declined substitute isn't packed by matching its price" {
 test "a question that wasn't answered is no decline, and nor is one that was approved in the end" {
   with_server(() => {
     job = Job.allowing([(milk, 1)])
-    _ = job.pick(1, [(1, fancy_milk, 1)])
+    expect_ok(job.pick(1, [(1, fancy_milk, 1)]))
     is_answered = each(false, true)
     if is_answered {
       for answer in ["declined", "approved"] { expect job.answer(1, 1, answer).status() == 200 }
@@ -252,11 +254,13 @@ test "a question that wasn't answered is no decline, and nor is one that was app
 test "a declined substitute isn't packed by moving it to another bag, or by picking it afresh" {
   with_server(() => {
     job = Job.allowing([(milk, 1)])
-    _ = (job.pick(1, [(1, nut_milk, 1)]), job.answer(1, 1, "declined"))
+    expect_ok(job.pick(1, [(1, nut_milk, 1)]))
+    expect_ok(job.answer(1, 1, "declined"))
     expect job.pick(1, [(2, nut_milk, 1)]).text_at("approval") == "pending"
     expect job.pick(1, [(1, small_milk, 2)]).text_at("approval") == "not_needed"
 
-    _ = (job.pick(1, []), job.pick(1, [(1, nut_milk, 1)]))
+    expect_ok(job.pick(1, []))
+    expect_ok(job.pick(1, [(1, nut_milk, 1)]))
     expect job.pack().text_at("code") == "awaiting_approval"
     expect job.answer(1, 5, "approved").status() == 200 and job.pack().status() == 200
   })
@@ -265,7 +269,7 @@ test "a declined substitute isn't packed by moving it to another bag, or by pick
 test "an approval that races with new picks never covers them" {
   with_server(() => {
     job = Job.allowing([(milk, 2)])
-    _ = job.pick(1, [(1, fancy_milk, 1)])
+    expect_ok(job.pick(1, [(1, fancy_milk, 1)]))
     _ = simulate(only: [], () => tasks.map_index(2, i => {
       if i == 0 { job.answer(1, 1, "approved") } else { job.pick(1, [(1, fancy_milk, 2)]) }
     }))
@@ -281,11 +285,11 @@ test "an approval that races with new picks never covers them" {
 test "a dearer substitute can't be packed until it's approved, and is final once it's packed" {
   with_server(() => {
     job = Job.allowing([(eggs, 1), (milk, 1)])
-    _ = job.pick(2, [(1, fancy_milk, 1)])
+    expect_ok(job.pick(2, [(1, fancy_milk, 1)]))
     expect job.pack().text_at("error") == "Line 2 is waiting for the customer's approval."
-    _ = job.answer(2, 1, "declined")
+    expect_ok(job.answer(2, 1, "declined"))
     expect job.pack().text_at("code") == "declined"
-    _ = job.answer(2, 1, "approved")
+    expect_ok(job.answer(2, 1, "approved"))
     expect job.pack().text_at("status") == "packed"
 
     for reply in [job.pack(), job.pick(2, []), job.answer(2, 1, "declined")] {
@@ -299,16 +303,16 @@ test "a dearer substitute can't be packed until it's approved, and is final once
 test "an exclusion or an ingredient that's added after the pick stops even an approved substitute" {
   with_server(() => {
     job = Job.allowing([(milk, 1)])
-    _ = job.pick(1, [(1, fancy_milk, 1)])
-    _ = job.answer(1, 1, "approved")
+    expect_ok(job.pick(1, [(1, fancy_milk, 1)]))
+    expect_ok(job.answer(1, 1, "approved"))
     set_preferences(job.customer, "allow", `{"brands":["Élan"]}`)
     expect job.pack().text_at("code") == "excluded"
 
     set_preferences(job.customer, "allow", `{"ingredients":["soy"]}`)
-    _ = admin().patch("/products/{fancy_milk}", `{"contains":["milk","soy"]}`)
+    change_product(fancy_milk, `{"contains":["milk","soy"]}`)
     expect job.pack().text_at("code") == "excluded"
 
-    _ = job.pick(1, [])
+    expect_ok(job.pick(1, []))
     expect job.pack().text_at("status") == "settled"
   })
 }
@@ -321,7 +325,7 @@ test "a dearer substitute needs approval even beside a cheaper one, whose bag ma
     expect job.pack().text_at("code") == "awaiting_approval"
 
     expect job.pick(1, picks, match_price: true).text_at("approval") == "not_needed"
-    _ = (job.pack(), job.collect([1, 2]), job.hand_over([2]))
+    job.deliver(lost_on_way: [1])
     expect job.bill().int_at("total_cents") == 150
   })
 }
@@ -341,9 +345,9 @@ fn database_accepts(statement: sql.Statement) -> Bool {
 test "the database refuses to pack a dearer substitute that isn't approved" {
   with_server(() => {
     job = Job.allowing([(milk, 1)])
-    _ = job.pick(1, [(1, fancy_milk, 1)])
+    expect_ok(job.pick(1, [(1, fancy_milk, 1)]))
     expect not database_accepts("update orders set status = 'packed'")
-    _ = job.answer(1, 1, "approved")
+    expect_ok(job.answer(1, 1, "approved"))
     expect database_accepts("update orders set status = 'packed'")
   })
 }
@@ -374,7 +378,8 @@ test "the database and the server agree to the cent on when a substitute costs m
 test "the database refuses to pack even a cheaper substitute against the customer's wishes" {
   with_server(() => {
     job = Job.allowing([(milk, 1)])
-    _ = (job.pick(1, [(1, nut_milk, 1)]), job.answer(1, 1, "declined"))
+    expect_ok(job.pick(1, [(1, nut_milk, 1)]))
+    expect_ok(job.answer(1, 1, "declined"))
     expect not database_packs()
     expect database_accepts("update line set substitution = 'ask', answer = null")
     expect not database_packs()
@@ -387,7 +392,8 @@ test "the database refuses to pack even a cheaper substitute against the custome
 test "the database refuses to pack an excluded substitute, even if it's approved" {
   with_server(() => {
     job = Job.allowing([(milk, 2)])
-    _ = (job.pick(1, [(1, milk, 1), (1, fancy_milk, 1)]), job.answer(1, 1, "approved"))
+    expect_ok(job.pick(1, [(1, milk, 1), (1, fancy_milk, 1)]))
+    expect_ok(job.answer(1, 1, "approved"))
     for exclusions in [
       `{"ingredients":["soy","milk"]}`,
       `{"brands":["a","Élan"]}`,
@@ -413,7 +419,8 @@ test "the database refuses to pack an excluded substitute, even if it's approved
 test "an exclusion that comes after packing is saved, and only stops the collection while it stands" {
   with_server(() => {
     job = Job.allowing([(milk, 1)])
-    _ = (job.pick(1, [(1, nut_milk, 1)]), job.pack())
+    expect_ok(job.pick(1, [(1, nut_milk, 1)]))
+    expect_ok(job.pack())
     set_preferences(job.customer, "allow", `{"ingredients":["tree_nut"]}`)
     expect refusal(job.collect([1])) == "409 excluded"
     set_preferences(job.customer, "allow")
@@ -426,7 +433,7 @@ test "an exclusion that comes after packing is saved, and only stops the collect
 test "the database refuses to slip a substitute into an order that's packed" {
   with_server(() => {
     job = Job.allowing([(milk, 2)])
-    _ = job.pick(1, [(1, milk, 1)])
+    expect_ok(job.pick(1, [(1, milk, 1)]))
 
     // The columns are the order, line, number, bag, product, quantity, amount and charge.
     expect database_accepts("insert into pick values (1, 1, 2, 1, {small_milk}, 1, 500, 0)")
@@ -441,7 +448,7 @@ test "whatever comes to exclude a substitute counts if it's saved before the ord
   with_server(() => {
     job = Job.allowing([(milk, 1)])
     set_preferences(job.customer, "allow", `{"ingredients":["soy"],"brands":["Elan","Lowicz"]}`)
-    _ = job.pick(1, [(1, small_milk, 2)])
+    expect_ok(job.pick(1, [(1, small_milk, 2)]))
 
     // The database's own rule knows the first of these brands, and not the second.
     (caller, method, path, body) = each(
@@ -521,13 +528,13 @@ test "an exclusion doesn't cover another brand, or a longer or shorter name" {
 test "an approved substitute isn't packed once its brand is excluded without its accent" {
   with_server(() => {
     job = Job.allowing([(add_bar("Own", 200), 1)])
-    _ = job.pick(1, [(1, add_bar("Müller", 180), 1)])
+    expect_ok(job.pick(1, [(1, add_bar("Müller", 180), 1)]))
     expect job.answer(1, 1, "approved").text_at("approval") == "approved"
     exclude_brands(job.customer, ["muller"])
     held = job.pack()
     expect held.status() == 409 and held.text_at("code") == "excluded"
 
-    _ = job.pick(1, [])
+    expect_ok(job.pick(1, []))
     expect job.pack().status() == 200
   })
 }
@@ -591,7 +598,7 @@ test "a customer can order a brand that they've excluded" {
     (ann, pat, bar) = (join("ann", "customer"), join("pat", "picker"), add_bar("Nestlé", 200))
     exclude_brands(ann, ["Nestle"])
     path = order(ann, [(bar, 1)])
-    _ = pat.post("{path}/start", "")
+    expect_ok(pat.post("{path}/start", ""))
     expect pick(pat, path, 1, [(1, bar, 1)]).int_at("charge_cents") == 200
     expect pat.post("{path}/pack", "").text_at("status") == "packed"
   })
@@ -632,7 +639,7 @@ test "a backup has to be another product, of the same measure" {
 
 test "a backup may be out of stock, and may be another line's product or backup" {
   with_server(() => {
-    _ = admin().patch("/products/{small_milk}", `{"is_in_stock":false}`)
+    change_product(small_milk, `{"is_in_stock":false}`)
     placed = order_lines(join("ann", "customer"), [
       two_milks(backup: small_milk),
       Wanted { product_id: nut_milk, quantity: 1, backup_product_id: small_milk },
@@ -650,7 +657,8 @@ test "a backup is packed with no answer whatever the policy, and is billed and t
     expect verdict(line) == "280 not_needed" and line.json_at("picks.0.is_substitute") == "true"
     expect job.pack().text_at("status") == "packed"
 
-    _ = (job.collect([1]), job.hand_over([1]))
+    expect_ok(job.collect([1]))
+    expect_ok(job.hand_over([1]))
     expect job.bill().int_at("total_cents") == 280
     expect shortfalls(job.trace()) == ["2000 of {milk}: picking, shop, substituted 0"]
   })
@@ -673,7 +681,7 @@ test "a line that refuses substitutes takes its backup, and nothing else" {
     expect refusal(job.pick(1, [(1, small_milk, 2), (1, nut_milk, 1)])) == "409 substitutes_refused"
     expect verdict(job.pick(1, [(1, small_milk, 3)])) == "210 not_needed"
 
-    _ = (job.pack(), job.collect([1]), job.hand_over([1]))
+    job.deliver()
     expect job.bill().int_at("total_cents") == 210
   })
 }
@@ -689,8 +697,8 @@ test "a backup doesn't count on another line" {
 test "a missing backup is refunded, and a redelivery has no backup" {
   with_server(() => {
     job = Job.asking([two_milks(backup: small_milk)])
-    _ = job.pick(1, [(1, milk, 1), (1, small_milk, 2)])
-    _ = (job.pack(), job.collect([1]), job.hand_over([1]))
+    expect_ok(job.pick(1, [(1, milk, 1), (1, small_milk, 2)]))
+    job.deliver()
     decided = job.ask_again([(milk, 0), (small_milk, 1)])
     expect decided.int_at("refund_cents") == 70 and job.bill().int_at("total_cents") == 220
 
@@ -729,7 +737,7 @@ test "an excluded backup is neither picked nor packed" {
 test "a declined backup isn't packed until it's approved, even if it's picked afresh" {
   with_server(() => {
     job = Job.asking([two_milks(small_milk, each("ask", "refuse"))])
-    _ = job.pick(1, [(1, small_milk, 4)])
+    expect_ok(job.pick(1, [(1, small_milk, 4)]))
     expect verdict(job.answer(1, 1, "declined")) == "280 declined"
     expect refusal(job.pack()) == "409 declined" and not database_packs()
 
@@ -742,7 +750,7 @@ test "a declined backup isn't packed until it's approved, even if it's picked af
 test "the database refuses to pack a refused substitute beside the backup, even if it's approved" {
   with_server(() => {
     job = Job.asking([two_milks(backup: small_milk)])
-    _ = job.pick(1, [(1, small_milk, 2), (1, nut_milk, 1)])
+    expect_ok(job.pick(1, [(1, small_milk, 2), (1, nut_milk, 1)]))
     expect job.answer(1, 1, "approved").status() == 200 and database_packs()
     expect database_accepts("update line set substitution = 'refuse'")
     expect not database_packs()
@@ -754,9 +762,9 @@ test "the database refuses to pack a refused substitute beside the backup, even 
 test "a rider can only collect bags that were packed, and hand over those that they collected" {
   with_server(() => {
     job = Job.allowing([(milk, 3)])
-    _ = job.pick(1, [(1, milk, 1), (2, milk, 1), (4, milk, 1)])
+    expect_ok(job.pick(1, [(1, milk, 1), (2, milk, 1), (4, milk, 1)]))
     expect job.collect([1]).status() == 404
-    _ = job.pack()
+    expect_ok(job.pack())
 
     expect job.hand_over([]).text_at("code") == "wrong_status"
     expect job.collect([1, 3]).text_at("code") == "unexpected_bag"
@@ -774,10 +782,9 @@ test "a rider can only collect bags that were packed, and hand over those that t
 
 test "collecting no bags is refused, and leaves the order for any rider" {
   with_server(() => {
-    job = Job.allowing([(milk, 2)])
-    _ = job.pick(1, [(1, milk, 2)])
+    job = milk_in_bags([2])
     expect job.collect([]).status() == 404
-    _ = job.pack()
+    expect_ok(job.pack())
 
     refused = job.collect([])
     expect refused.status() == 409 and refused.text_at("code") == "no_bags"
@@ -792,9 +799,8 @@ test "collecting no bags is refused, and leaves the order for any rider" {
 
 test "when two riders collect an order at once, only one gets it" {
   with_server(() => {
-    job = Job.allowing([(milk, 1)])
-    _ = job.pick(1, [(1, milk, 1)])
-    _ = job.pack()
+    job = milk_in_bags([1])
+    expect_ok(job.pack())
 
     riders = [job.rider, join("ray", "rider")]
     collected = tasks.map_index(2, i => riders[i].post("{job.path}/collect", seen([1])).status())
@@ -811,20 +817,16 @@ test "when two riders collect an order at once, only one gets it" {
 fn packed_with_substitute() -> Job {
   job = Job.allowing([(milk, 2)])
   set_preferences(job.customer, "allow", `{"ingredients":["peanut"]}`)
-  _ = job.pick(1, [(1, milk, 1), (2, nut_milk, 1)])
+  expect_ok(job.pick(1, [(1, milk, 1), (2, nut_milk, 1)]))
   expect job.pack().text_at("status") == "packed"
   job
-}
-
-fn add_peanut(product: Int) {
-  expect admin().patch("/products/{product}", `{"contains":["peanut"]}`).status() == 204
 }
 
 test "a bag whose substitute turns out to be excluded stays at the shop, and the others can go" {
   with_server(() => {
     job = packed_with_substitute()
     packed = job.customer.get(job.path)
-    add_peanut(nut_milk)
+    change_product(nut_milk, `{"contains":["peanut"]}`)
     refused = job.collect([1, 2])
     expect refused.status() == 409 and refused.text_at("code") == "excluded"
     expect refused.text_at("error") == "Bag 2 has a substitute that the customer has excluded."
@@ -840,7 +842,7 @@ test "a bag whose substitute turns out to be excluded stays at the shop, and the
 test "exclusions are tested after a collection's other refusals, and only of substitutes" {
   with_server(() => {
     job = packed_with_substitute()
-    for product in [milk, nut_milk] { add_peanut(product) }
+    for product in [milk, nut_milk] { change_product(product, `{"contains":["peanut"]}`) }
     expect refusal(job.collect([])) == "409 no_bags"
     expect refusal(job.collect([2, 2])) == "400 repeated_bag"
     expect refusal(job.collect([2, 3])) == "409 unexpected_bag"
@@ -887,8 +889,8 @@ test "whatever comes to exclude a substitute counts if it's saved before its bag
 test "an ingredient that's added after collection comes too late" {
   with_server(() => {
     job = packed_with_substitute()
-    _ = job.collect([1, 2])
-    add_peanut(nut_milk)
+    expect_ok(job.collect([1, 2]))
+    change_product(nut_milk, `{"contains":["peanut"]}`)
     expect job.hand_over([1, 2]).status() == 200 and job.bill().int_at("total_cents") == 290
   })
 }
@@ -898,14 +900,13 @@ test "an ingredient that's added after collection comes too late" {
 test "the bill is for what was picked, less the bags that didn't arrive" {
   with_server(() => {
     job = Job.allowing([(milk, 3), (tomatoes, 500), (eggs, 2)])
-    _ = job.pick(1, [(1, milk, 1), (2, small_milk, 2)])
-    _ = job.pick(2, [(1, tomatoes, 520)])
-    _ = job.pick(3, [(1, eggs, 1), (3, eggs, 1)])
-    _ = job.pack()
-    _ = job.collect([1, 2])
+    expect_ok(job.pick(1, [(1, milk, 1), (2, small_milk, 2)]))
+    expect_ok(job.pick(2, [(1, tomatoes, 520)]))
+    expect_ok(job.pick(3, [(1, eggs, 1), (3, eggs, 1)]))
+    job.send_out(left_at_shop: [3])
     expect job.bill().text_at("code") == "wrong_status"
 
-    _ = job.hand_over([1])
+    expect_ok(job.hand_over([1]))
     bill = job.bill()
     expect bill.json_at("lines.0")
       == `{"number":1,"product_id":1,"ordered_cents":450,"picked_cents":290,"refunded_cents":140}`
@@ -919,9 +920,8 @@ test "the bill is for what was picked, less the bags that didn't arrive" {
 
 test "the database refuses to make good more than was picked, or to blame a rider for a sealed bag" {
   with_server(() => {
-    job = Job.allowing([(milk, 2)])
-    _ = job.pick(1, [(1, milk, 2)])
-    _ = (job.pack(), job.collect([1]), job.hand_over([1]))
+    job = milk_in_bags([2])
+    job.deliver()
 
     // The columns are the order, line, pick, units before, units, cents and step.
     expect not database_accepts("insert into loss values (1, 1, 1, 0, 1, 150, 'transit')")
@@ -934,8 +934,8 @@ test "the database refuses to make good more than was picked, or to blame a ride
 
 test "the database refuses to blame a rider for spoiled or wrong goods, even in an opened bag" {
   with_server(() => {
-    job = Job.allowing([(milk, 1)])
-    _ = (job.pick(1, [(1, milk, 1)]), job.pack(), job.collect([1]), job.hand_over([], opened: [1]))
+    job = milk_in_bags([1])
+    job.deliver(opened_on_way: [1])
 
     // This is a loss as it was recorded before there were reasons.
     expect database_accepts("insert into loss values (1, 1, 1, 0, 1, 150, 'transit')")
@@ -953,9 +953,9 @@ test "the database refuses to blame a rider for spoiled or wrong goods, even in 
 test "a trace matches the three records, and says where each shortfall happened" {
   with_server(() => {
     job = Job.allowing([(milk, 4), (tomatoes, 500), (eggs, 1)])
-    _ = job.pick(1, [(1, milk, 1), (2, small_milk, 2), (3, small_milk, 1)])
-    _ = job.pick(2, [(1, tomatoes, 520)])
-    _ = (job.pack(), job.collect([1, 2]), job.hand_over([1]))
+    expect_ok(job.pick(1, [(1, milk, 1), (2, small_milk, 2), (3, small_milk, 1)]))
+    expect_ok(job.pick(2, [(1, tomatoes, 520)]))
+    job.deliver(left_at_shop: [3], lost_on_way: [2])
 
     traced = job.trace()
     expect traced.json_at("lines.0")
@@ -980,14 +980,12 @@ test "a trace matches the three records, and says where each shortfall happened"
 test "a complaint is refunded, and traced by the seal of each bag" {
   with_server(() => {
     job = Job.allowing([(milk, 2), (tomatoes, 500), (eggs, 1)])
-    _ = (
-      job.pick(1, [(1, milk, 2)]),
-      job.pick(2, [(2, tomatoes, 480)]),
-      job.pick(3, [(3, eggs, 1)]),
-    )
-    _ = (job.pack(), job.collect([1, 2], opened: [3]))
+    expect_ok(job.pick(1, [(1, milk, 2)]))
+    expect_ok(job.pick(2, [(2, tomatoes, 480)]))
+    expect_ok(job.pick(3, [(3, eggs, 1)]))
+    job.send_out(opened_at_shop: [3])
     expect job.complain([(milk, 1)]).text_at("code") == "wrong_status"
-    _ = job.hand_over([1], opened: [2, 3])
+    expect_ok(job.hand_over([1], opened: [2, 3]))
 
     decided = job.complain([(milk, 1), (tomatoes, 240), (eggs, 0)])
     expect decided.status() == 201 and decided.int_at("refund_cents") == 150 + 71 + 240
@@ -1009,8 +1007,9 @@ test "a complaint is refunded, and traced by the seal of each bag" {
 test "a complaint about what the bill has dealt with is explained, and not paid again" {
   with_server(() => {
     job = Job.allowing([(milk, 2), (eggs, 1)])
-    _ = (job.pick(1, [(1, small_milk, 3)]), job.pick(2, [(2, eggs, 1)]))
-    _ = (job.pack(), job.collect([1, 2]), job.hand_over([2]))
+    expect_ok(job.pick(1, [(1, small_milk, 3)]))
+    expect_ok(job.pick(2, [(2, eggs, 1)]))
+    job.deliver(lost_on_way: [1])
 
     decided = job.complain([(milk, 0)])
     expect shortfalls(decided) == [
@@ -1030,8 +1029,9 @@ test "a complaint about what the bill has dealt with is explained, and not paid 
 test "one product is counted as a whole, though it's on two lines and in two bags" {
   with_server(() => {
     job = Job.allowing([(milk, 1), (small_milk, 1)])
-    _ = (job.pick(1, [(1, small_milk, 2)]), job.pick(2, [(2, small_milk, 1)]))
-    _ = (job.pack(), job.collect([1, 2]), job.hand_over([2], opened: [1]))
+    expect_ok(job.pick(1, [(1, small_milk, 2)]))
+    expect_ok(job.pick(2, [(2, small_milk, 1)]))
+    job.deliver(opened_on_way: [1])
     expect shortfalls(job.complain([(small_milk, 2)]))
       == ["500 of {small_milk}: packing, unknown, refund 70"]
   })
@@ -1041,10 +1041,10 @@ test "weight that was never charged for isn't refunded or redelivered" {
   with_server(() => {
     job = Job.allowing([(tomatoes, 500)])
     expect job.pick(1, [(1, tomatoes, 5000)]).int_at("charge_cents") == 164  // for 550 g
-    _ = (job.pack(), job.collect([1]), job.hand_over([1]))
+    job.deliver()
     expect shortfalls(job.complain([(tomatoes, 600)])) == []
 
-    _ = job.complain([(tomatoes, 500)])
+    expect_ok(job.complain([(tomatoes, 500)]))
     expect shortfalls(job.ask_again([(tomatoes, 0)])) == [
       "50 of {tomatoes}: packing, picker, refund 14",
       "500 of {tomatoes}: packing, picker, redelivery 150",
@@ -1057,7 +1057,7 @@ test "a matched substitute's free weight isn't refunded" {
     (job, pears) = (Job.allowing([(add_fruit(300), 1000)]), add_fruit(400))
     line = job.pick(1, [(1, pears, 1000), (2, pears, 900)], match_price: true)
     expect line.int_at("picks.0.charge_cents") == 300 and line.int_at("picks.1.charge_cents") == 0
-    _ = (job.pack(), job.collect([1, 2]), job.hand_over([1, 2]))
+    job.deliver()
 
     first = job.complain([(pears, 1000)])
     expect first.int_at("refund_cents") == 0 and shortfalls_in_bags(first) == []
@@ -1073,7 +1073,7 @@ test "a matched substitute is charged for what it covers, or what its charge buy
       each((400, 1200, 300, 0), (200, 1200, 240, 40), (200, 1600, 300, 100))
     (job, fruit) = (Job.allowing([(add_fruit(300), 1000)]), add_fruit(cents_a_kilo))
     expect job.pick(1, [(1, fruit, grams)], match_price: true).int_at("charge_cents") == charge
-    _ = (job.pack(), job.collect([1]), job.hand_over([1]))
+    job.deliver()
     expect job.complain([(fruit, 1000)]).int_at("refund_cents") == refund
   })
 }
@@ -1081,25 +1081,27 @@ test "a matched substitute is charged for what it covers, or what its charge buy
 test "sending the same picks again keeps their answer, and the free weight that was recorded" {
   with_server(() => {
     (job, plums) = (Job.allowing([(add_fruit(300), 1000)]), add_fruit(200))
-    _ = (job.pick(1, [(1, plums, 1600)], match_price: true), job.answer(1, 1, "approved"))
+    expect_ok(job.pick(1, [(1, plums, 1600)], match_price: true))
+    expect_ok(job.answer(1, 1, "approved"))
     is_older = each(false, true)
     if is_older {
       // This is the pick as it was recorded before substitutes had free weight.
       expect database_accepts("delete from pick")
       expect database_accepts("insert into pick values (1, 1, 1, 1, {plums}, 1600, 1600, 300)")
     } else {
-      _ = admin().patch("/products/{plums}", `{"price_cents":250}`)
+      change_product(plums, `{"price_cents":250}`)
     }
 
     expect verdict(job.pick(1, [(1, plums, 1600)], match_price: true)) == "300 approved"
-    _ = (job.pack(), job.collect([1]), job.hand_over([1]))
+    job.deliver()
     expect job.complain([(plums, 1000)]).int_at("refund_cents") == if is_older { 112 } else { 100 }
   })
 }
 
 test "a customer and an agent who report the same unit at once get one refund" {
   with_server(() => {
-    job = delivered_milk()
+    job = milk_in_bags([3])
+    job.deliver()
     callers = [job.customer, job.agent, job.customer]
     refunds = simulate(only: [], () => tasks.map_index(3, i => {
       job.by(callers[i]).complain([(milk, 2)]).int_at("refund_cents")
@@ -1112,7 +1114,8 @@ test "a customer and an agent who report the same unit at once get one refund" {
 test "after 100 complaints about an order, only an agent can add one" {
   set_time_limit(120s)
   with_server(() => {
-    job = delivered_milk()
+    job = milk_in_bags([3])
+    job.deliver()
     for _ in 0..100 { expect job.complain([(milk, 3)]).status() == 201 }
     expect job.complain([(milk, 2)]).text_at("code") == "too_many_complaints"
     expect job.by(job.agent).complain([(milk, 2)]).int_at("refund_cents") == 150
@@ -1123,8 +1126,9 @@ test "after 100 complaints about an order, only an agent can add one" {
 
 test "a redelivery is free, and its units aren't refunded as well" {
   with_server(() => {
-    job = delivered_milk()
-    _ = admin().patch("/products/{milk}", `{"price_cents":999}`)
+    job = milk_in_bags([3])
+    job.deliver()
+    change_product(milk, `{"price_cents":999}`)
     decided = job.ask_again([(milk, 1)])
     expect shortfalls(decided) == ["2000 of {milk}: packing, picker, redelivery 300"]
     expect decided.int_at("refund_cents") == 0
@@ -1132,17 +1136,19 @@ test "a redelivery is free, and its units aren't refunded as well" {
 
     again = job.start_redelivery(decided)
     expect again.pick(1, [(1, small_milk, 4)]).text_at("code") == "substitutes_refused"
-    _ = (again.pick(1, [(1, milk, 2)]), again.pack(), again.collect([1]), again.hand_over([1]))
+    expect_ok(again.pick(1, [(1, milk, 2)]))
+    again.deliver()
     expect job.bill().int_at("total_cents") == 450 and again.bill().int_at("total_cents") == 0
   })
 }
 
 test "whatever a redelivery lacks is refunded" {
   with_server(() => {
-    job = delivered_milk()
+    job = milk_in_bags([3])
+    job.deliver()
     again = job.start_redelivery(job.ask_again([(milk, 0)]))
-    _ = again.pick(1, [(1, milk, 1), (2, milk, 1)])
-    _ = (again.pack(), again.collect([1, 2]), again.hand_over([1]))
+    expect_ok(again.pick(1, [(1, milk, 1), (2, milk, 1)]))
+    again.deliver(lost_on_way: [2])
     expect again.bill().int_at("total_cents") == -300
 
     expect shortfalls(again.ask_again([(milk, 0)])) == [
@@ -1157,10 +1163,11 @@ test "whatever a redelivery lacks is refunded" {
 test "a substitute, or a product that's out of stock, is refunded instead" {
   with_server(() => {
     job = Job.allowing([(milk, 1), (eggs, 1), (tomatoes, 500)])
-    _ = (job.pick(1, [(1, nut_milk, 1)]), job.pick(2, [(1, eggs, 1)]))
-    _ = job.pick(3, [(1, tomatoes, 200), (1, tomatoes, 300)])
-    _ = (job.pack(), job.collect([1]), job.hand_over([1]))
-    _ = admin().patch("/products/{eggs}", `{"is_in_stock":false}`)
+    expect_ok(job.pick(1, [(1, nut_milk, 1)]))
+    expect_ok(job.pick(2, [(1, eggs, 1)]))
+    expect_ok(job.pick(3, [(1, tomatoes, 200), (1, tomatoes, 300)]))
+    job.deliver()
+    change_product(eggs, `{"is_in_stock":false}`)
 
     decided = job.ask_again([(nut_milk, 0), (eggs, 0), (tomatoes, 0)])
     expect decided.int_at("refund_cents") == 140 + 240
@@ -1175,7 +1182,8 @@ test "a substitute, or a product that's out of stock, is refunded instead" {
 test "whatever fails, a unit that's asked for twice at once is made good once" {
   set_time_limit(5m)
   with_server(() => {
-    job = delivered_milk()
+    job = milk_in_bags([3])
+    job.deliver()
     _ = simulate(() => tasks.map_index(2, i => {
       if i == 0 { job.ask_again([(milk, 2)]) } else { job.by(job.agent).complain([(milk, 2)]) }
     }))
@@ -1188,17 +1196,10 @@ test "whatever fails, a unit that's asked for twice at once is made good once" {
 
 // ## Blame that's partly in doubt
 
-// Ten bottles of milk in a bag that stayed sealed, and one in a bag that was opened on the way.
-fn ten_sealed_and_one_opened() -> Job {
-  job = Job.allowing([(milk, 11)])
-  _ = job.pick(1, [(1, milk, 10), (2, milk, 1)])
-  _ = (job.pack(), job.collect([1, 2]), job.hand_over([1], opened: [2]))
-  job
-}
-
 test "the picker is named for what can only have been lost in packing, and the rest is unknown" {
   with_server(() => {
-    job = ten_sealed_and_one_opened()
+    job = milk_in_bags([10, 1])
+    job.deliver(opened_on_way: [2])
     decided = job.complain([(milk, 1)])
     expect shortfalls_in_bags(decided) == [
       "9000 missing in bag 1: packing, picker, 1350",
@@ -1213,7 +1214,8 @@ test "the picker is named for what can only have been lost in packing, and the r
 
 test "a second complaint splits the blame for what's left, and the first keeps its own" {
   with_server(() => {
-    job = ten_sealed_and_one_opened()
+    job = milk_in_bags([10, 1])
+    job.deliver(opened_on_way: [2])
     first = job.complain([(milk, 10)])
     expect shortfalls_in_bags(first) == ["1000 missing in bag 1: packing, unknown, 150"]
     expect first.int_at("refund_cents") == 150
@@ -1230,9 +1232,8 @@ test "a second complaint splits the blame for what's left, and the first keeps i
 
 test "blame is split at each step, and all of the units are redelivered on one line" {
   with_server(() => {
-    job = Job.allowing([(milk, 9)])
-    _ = (job.pick(1, [(1, milk, 3), (2, milk, 3), (3, milk, 3)]), job.pack())
-    _ = (job.collect([1, 3], opened: [2]), job.hand_over([1], opened: [2, 3]))
+    job = milk_in_bags([3, 3, 3])
+    job.deliver(opened_at_shop: [2], opened_on_way: [3])
     decided = job.ask_again([(milk, 2)])
     expect shortfalls_in_bags(decided) == [
       "1000 missing in bag 1: packing, picker, 150",
@@ -1253,7 +1254,7 @@ test "blame for weighed goods is split by the gram, leaving out the weight that 
     job = Job.allowing([(tomatoes, 500)])
     picked = job.pick(1, [(2, tomatoes, 100), (1, tomatoes, 900)])
     expect picked.int_at("picks.1.charge_cents") == 135  // for 450 g
-    _ = (job.pack(), job.collect([1, 2]), job.hand_over([1], opened: [2]))
+    job.deliver(opened_on_way: [2])
     expect shortfalls_in_bags(job.complain([(tomatoes, 75)])) == [
       "25 missing in bag 2: transit, rider, 7",
       "375 missing in bag 1: packing, picker, 112",
@@ -1264,19 +1265,10 @@ test "blame for weighed goods is split by the gram, leaving out the weight that 
 
 // ## Faulty goods
 
-// Takes how many bottles of milk are in bags 1, 2 and so on, which are collected sealed, and how
-// they're handed over.
-fn milk_in_bags(counts: [Int], sealed: [Int], opened: [Int] = []) -> Job {
-  job = Job.allowing([(milk, counts.sum())])
-  bags = List.filled_by(counts.size, index => index + 1)
-  _ = (job.pick(1, bags.map(bag => (bag, milk, counts[bag - 1]))), job.pack(), job.collect(bags))
-  expect job.hand_over(sealed, opened).status() == 200
-  job
-}
-
 test "faults that can't be true are refused, and nothing is recorded" {
   with_server(() => {
-    job = milk_in_bags([2, 2, 2], sealed: [1, 2])
+    job = milk_in_bags([2, 2, 2])
+    job.deliver(lost_on_way: [3])
     expect shortfalls_in_bags(job.trace()) == ["2000 missing in bag 3: transit, rider, 300"]
     expect refusal(job.report(milk, 1, [(2, "damaged", 1)])) == "400 more_than_received"
     expect refusal(job.report(milk, 4, [(1, "damaged", 1), (1, "damaged", 1)]))
@@ -1293,9 +1285,10 @@ test "faults that can't be true are refused, and nothing is recorded" {
 test "a fault needs no bag if just one was handed over with its product" {
   with_server(() => {
     job = Job.allowing([(milk, 3), (eggs, 1), (tomatoes, 500), (small_milk, 1)])
-    _ = job.pick(1, [(1, milk, 1), (2, milk, 1), (2, milk, 1)])
-    _ = (job.pick(2, [(1, eggs, 1)]), job.pick(4, [(3, small_milk, 1)]))
-    _ = (job.pack(), job.collect([1, 2, 3]), job.hand_over([2, 3]))
+    expect_ok(job.pick(1, [(1, milk, 1), (2, milk, 1), (2, milk, 1)]))
+    expect_ok(job.pick(2, [(1, eggs, 1)]))
+    expect_ok(job.pick(4, [(3, small_milk, 1)]))
+    job.deliver(lost_on_way: [1])
     for product in [eggs, tomatoes] {
       expect refusal(job.report(product, 1, [(1, "wrong", none)])) == "409 not_in_bag"
     }
@@ -1309,7 +1302,8 @@ test "a fault needs no bag if just one was handed over with its product" {
 
 test "an item has up to 20 faults, each with a reason and a quantity" {
   with_server(() => {
-    job = milk_in_bags([3; 7], sealed: [1, 2, 3, 4, 5, 6, 7])
+    job = milk_in_bags([3; 7])
+    job.deliver()
     for (quantity, reason) in [(1, "missing"), (1, "sour"), (0, "wrong"), (100_001, "wrong")] {
       expect job.report(milk, 200_000, [(quantity, reason, 1)]).status() == 400
     }
@@ -1323,7 +1317,8 @@ test "an item has up to 20 faults, each with a reason and a quantity" {
 
 test "a complaint reads back with its faults as they were given" {
   with_server(() => {
-    job = delivered_milk()
+    job = milk_in_bags([3])
+    job.deliver()
     path = "{job.path}/complaints"
     for index, items in [
       `[{"product_id":1,"received":3}]`,
@@ -1339,7 +1334,8 @@ test "a complaint reads back with its faults as they were given" {
 
 test "spoiled goods are the shop's, and are refunded once whatever they're called" {
   with_server(() => {
-    job = milk_in_bags([6], sealed: [], opened: [1])
+    job = milk_in_bags([6])
+    job.deliver(opened_on_way: [1])
     for (reason, cents) in [("spoiled", 300), ("spoiled", 0), ("damaged", 0)] {
       decided = job.report(milk, 6, [(2, reason, none)])
       expect decided.int_at("refund_cents") == cents and job.bill().int_at("total_cents") == 600
@@ -1350,7 +1346,8 @@ test "spoiled goods are the shop's, and are refunded once whatever they're calle
 
 test "units that were refunded as missing aren't refunded again as faulty" {
   with_server(() => {
-    job = milk_in_bags([6], sealed: [1])
+    job = milk_in_bags([6])
+    job.deliver()
     expect job.complain([(milk, 4)]).int_at("refund_cents") == 300
     expect job.report(milk, 6, [(2, "spoiled", none)]).int_at("refund_cents") == 0
   })
@@ -1358,7 +1355,8 @@ test "units that were refunded as missing aren't refunded again as faulty" {
 
 test "faulty and missing units are redelivered on one line, and a faulty redelivery is refunded" {
   with_server(() => {
-    job = milk_in_bags([6], sealed: [1])
+    job = milk_in_bags([6])
+    job.deliver()
     decided = job.report(milk, 5, [(1, "wrong", none), (2, "damaged", none)], "redelivery")
     expect shortfalls_in_bags(decided) == [
       "1000 wrong in bag 1: packing, picker, 150",
@@ -1371,7 +1369,8 @@ test "faulty and missing units are redelivered on one line, and a faulty redeliv
     expect shown.int_at("lines.size") == 1 and shown.int_at("lines.0.quantity") == 4
     expect shown.int_at("lines.0.price_cents") == 600 and job.bill().int_at("total_cents") == 900
 
-    _ = (again.pick(1, [(1, milk, 4)]), again.pack(), again.collect([1]), again.hand_over([1]))
+    expect_ok(again.pick(1, [(1, milk, 4)]))
+    again.deliver()
     expect again.report(milk, 4, [(1, "spoiled", none)], "redelivery").int_at("refund_cents") == 150
     expect again.bill().int_at("total_cents") == -150
   })
@@ -1379,7 +1378,8 @@ test "faulty and missing units are redelivered on one line, and a faulty redeliv
 
 test "units that were made good as faulty still count as faulty if a later complaint omits them" {
   with_server(() => {
-    job = milk_in_bags([6], sealed: [1])
+    job = milk_in_bags([6])
+    job.deliver()
     expect job.report(milk, 6, [(2, "damaged", none)]).int_at("refund_cents") == 300
     expect job.complain([(milk, 5)]).int_at("refund_cents") == 150
 
@@ -1395,7 +1395,8 @@ test "units that were made good as faulty still count as faulty if a later compl
 
 test "damage goes by its bag's seals, and a complaint's shortfalls come as they were taken" {
   with_server(() => {
-    job = milk_in_bags([3, 3], sealed: [1], opened: [2])
+    job = milk_in_bags([3, 3])
+    job.deliver(opened_on_way: [2])
     decided = job.report(milk, 4, [(3, "damaged", 2)])
     expect shortfalls_in_bags(decided) == [
       "3000 damaged in bag 2: transit, rider, 450",
@@ -1409,13 +1410,14 @@ test "damage goes by its bag's seals, and a complaint's shortfalls come as they 
 
 test "shortfalls are listed by pick until there's a fault, and an earlier decision stays so" {
   with_server(() => {
-    job = milk_in_bags([3, 1], sealed: [2], opened: [1])
+    job = milk_in_bags([3, 1])
+    job.deliver(opened_on_way: [1])
     (riders, other) =
       ("1000 missing in bag 1: transit, rider, 150", "1000 missing in bag 2: packing, unknown, 150")
     first = job.complain([(milk, 2)])
     expect shortfalls_in_bags(first) == [riders, other]
 
-    _ = job.report(milk, 2, [(1, "wrong", 1)])
+    expect_ok(job.report(milk, 2, [(1, "wrong", 1)]))
     expect shortfalls_in_bags(job.trace())
       == [other, riders, "1000 wrong in bag 1: packing, picker, 150"]
     expect job.agent.get("{job.path}/complaints/1").body == first.body
@@ -1425,8 +1427,8 @@ test "shortfalls are listed by pick until there's a fault, and an earlier decisi
 test "a faulty substitute is refunded, and is listed in its turn beside what's redelivered" {
   with_server(() => {
     job = Job.allowing([(milk, 2)])
-    _ = job.pick(1, [(1, milk, 1), (1, nut_milk, 1)])
-    _ = (job.pack(), job.collect([1]), job.hand_over([1]))
+    expect_ok(job.pick(1, [(1, milk, 1), (1, nut_milk, 1)]))
+    job.deliver()
     var items = [
       (
         `{"product_id":1,"received":1,"faults":[{"reason":"wrong","quantity":1}]}`,
@@ -1449,7 +1451,8 @@ test "a faulty substitute is refunded, and is listed in its turn beside what's r
 
 test "if a fault's bag has too few units left, the rest come from another and name nobody" {
   with_server(() => {
-    job = milk_in_bags([3, 3], sealed: [1, 2])
+    job = milk_in_bags([3, 3])
+    job.deliver()
     expect job.complain([(milk, 4)]).int_at("refund_cents") == 300
 
     second = job.report(milk, 4, [(3, "spoiled", 1)])
@@ -1465,8 +1468,10 @@ test "if a fault's bag has too few units left, the rest come from another and na
 test "a rider isn't named for a missing unit if all that was in their opened bag arrived" {
   with_server(() => {
     // Bag 2 was empty, but the customer only notices that bit by bit.
-    job = milk_in_bags([1, 2, 1], sealed: [1, 2], opened: [3])
-    _ = (job.complain([(milk, 3)]), job.report(milk, 3, [(1, "spoiled", 1)]))
+    job = milk_in_bags([1, 2, 1])
+    job.deliver(opened_on_way: [3])
+    expect_ok(job.complain([(milk, 3)]))
+    expect_ok(job.report(milk, 3, [(1, "spoiled", 1)]))
     expect shortfalls_in_bags(job.report(milk, 2, [(1, "spoiled", 1), (1, "wrong", 3)])) == [
       "1000 missing in bag 1: packing, unknown, 150",
       "1000 spoiled in bag 2: picking, unknown, 150",
@@ -1478,9 +1483,8 @@ test "a rider isn't named for a missing unit if all that was in their opened bag
 
 test "the shop isn't named for a missing unit if all that was in its opened bag arrived" {
   with_server(() => {
-    job = Job.allowing([(milk, 4)])
-    _ = (job.pick(1, [(1, milk, 1), (2, milk, 2), (3, milk, 1)]), job.pack())
-    _ = (job.collect([1, 2], opened: [3]), job.hand_over([1, 2], opened: [3]))
+    job = milk_in_bags([1, 2, 1])
+    job.deliver(opened_at_shop: [3])
     shown: List<Text> = [
       "1000 missing in bag 1: packing, unknown, 150",
       "1000 spoiled in bag 2: picking, unknown, 150",
@@ -1496,11 +1500,14 @@ test "the shop isn't named for a missing unit if all that was in its opened bag 
 
 test "nobody is named for a unit that an earlier complaint said had arrived" {
   with_server(() => {
-    job = Job.allowing([(milk, 4)])
-    _ = (job.pick(1, [(1, milk, 1), (2, milk, 2), (3, milk, 1)]), job.pack())
+    job = milk_in_bags([1, 2, 1])
     step = each("transit", "collection")
-    _ = if step == "transit" { job.collect([1, 2, 3]) } else { job.collect([1, 2], opened: [3]) }
-    _ = job.hand_over([1, 2], opened: [3])
+    if step == "transit" {
+      job.deliver(opened_on_way: [3])
+    } else {
+      job.deliver(opened_at_shop: [3])
+    }
+
     for decided in [
       job.complain([(milk, 3)]),
       job.report(milk, 3, [(1, "spoiled", 1)]),
@@ -1516,7 +1523,8 @@ test "nobody is named for a unit that an earlier complaint said had arrived" {
 
 test "the faults that different complaints list in a bag don't add up to excuse its rider" {
   with_server(() => {
-    job = milk_in_bags([6], sealed: [], opened: [1])
+    job = milk_in_bags([6])
+    job.deliver(opened_on_way: [1])
     expect job.report(milk, 6, [(2, "spoiled", 1)]).int_at("refund_cents") == 300
     expect job.report(milk, 6, [(2, "damaged", none)]).int_at("refund_cents") == 0
     expect shortfalls_in_bags(job.complain([(milk, 5)]))[1..]
@@ -1528,8 +1536,9 @@ test "the faults that different complaints list in a bag don't add up to excuse 
 test "an earlier complaint's faults count together, with or without a bag, unless it was refused" {
   with_server(() => {
     job = Job.allowing([(milk, 6), (eggs, 6)])
-    _ = (job.pick(1, [(1, milk, 6)]), job.pick(2, [(1, eggs, 6)]))
-    _ = (job.pack(), job.collect([1]), job.hand_over([], opened: [1]))
+    expect_ok(job.pick(1, [(1, milk, 6)]))
+    expect_ok(job.pick(2, [(1, eggs, 6)]))
+    job.deliver(opened_on_way: [1])
 
     // These fill a page of complaints, and say nothing of the milk.
     for _ in 0..20 {
@@ -1547,8 +1556,9 @@ test "an earlier complaint's faults count together, with or without a bag, unles
 
 test "if a fault is moved to a sealed bag, the picker is named only for the rest of that bag" {
   with_server(() => {
-    job = milk_in_bags([3, 3], sealed: [1], opened: [2])
-    _ = job.report(milk, 6, [(2, "spoiled", 2)])
+    job = milk_in_bags([3, 3])
+    job.deliver(opened_on_way: [2])
+    expect_ok(job.report(milk, 6, [(2, "spoiled", 2)]))
     expect shortfalls_in_bags(job.report(milk, 2, [(2, "spoiled", 1)])) == [
       "2000 spoiled in bag 2: picking, shop, 300",
       "1000 missing in bag 1: packing, picker, 150",
@@ -1560,8 +1570,9 @@ test "if a fault is moved to a sealed bag, the picker is named only for the rest
 
 test "if a fault is moved to the rider's bag, they're named only for the rest of that bag" {
   with_server(() => {
-    job = milk_in_bags([3, 3], sealed: [1], opened: [2])
-    _ = job.report(milk, 6, [(2, "spoiled", 1)])
+    job = milk_in_bags([3, 3])
+    job.deliver(opened_on_way: [2])
+    expect_ok(job.report(milk, 6, [(2, "spoiled", 1)]))
     expect shortfalls_in_bags(job.report(milk, 2, [(2, "spoiled", 2)])) == [
       "2000 spoiled in bag 1: picking, shop, 300",
       "1000 missing in bag 1: packing, picker, 150",
@@ -1573,10 +1584,10 @@ test "if a fault is moved to the rider's bag, they're named only for the rest of
 
 test "spoiled weight is only made good once the good weight is less than was charged for" {
   with_server(() => {
-    _ = admin().patch("/products/{tomatoes}", `{"price_cents":400}`)
+    change_product(tomatoes, `{"price_cents":400}`)
     job = Job.allowing([(tomatoes, 1000)])
     expect job.pick(1, [(1, tomatoes, 1300)]).int_at("charge_cents") == 440
-    _ = (job.pack(), job.collect([1]), job.hand_over([1]))
+    job.deliver()
     first = job.report(tomatoes, 1300, [(150, "spoiled", none)])
     expect first.int_at("refund_cents") == 0 and shortfalls(first) == []
 
@@ -1592,7 +1603,8 @@ test "spoiled weight is only made good once the good weight is less than was cha
 
 test "the same units, reported at once for different reasons, are refunded once" {
   with_server(() => {
-    job = delivered_milk()
+    job = milk_in_bags([3])
+    job.deliver()
     refunds = simulate(only: [], () => tasks.map_index(3, i => {
       job.report(milk, 3, [(2, ["damaged", "spoiled", "wrong"][i], none)]).int_at("refund_cents")
     }))
@@ -1606,7 +1618,7 @@ test "the same units, reported at once for different reasons, are refunded once"
 test "an order that's closed before it's packed costs nothing" {
   with_server(() => {
     job = Job.allowing([(milk, 1)])
-    _ = job.pick(1, [(1, fancy_milk, 1)])
+    expect_ok(job.pick(1, [(1, fancy_milk, 1)]))
     expect job.customer.post("{job.path}/close", seen([])).status() == 403
     expect job.close([1]).text_at("code") == "unexpected_bag"
     expect job.close().text_at("status") == "settled" and job.bill().int_at("total_cents") == 0
@@ -1617,8 +1629,7 @@ test "an order that's closed before it's packed costs nothing" {
 
 test "an agent can list the sealed bags that arrived, though their collection wasn't recorded" {
   with_server(() => {
-    job = Job.allowing([(milk, 3)])
-    _ = job.pick(1, [(1, milk, 2), (2, milk, 1)])
+    job = milk_in_bags([2, 1])
     packed = job.pack()
     expect refusal(job.close([1], opened: [2])) == "409 unexpected_bag"
     expect refusal(job.close([1, 3])) == "409 unexpected_bag"
@@ -1643,7 +1654,8 @@ test "whichever bags arrive sealed, the bill and the blame don't depend on when 
     var outcomes = List<List<Text>>()
     for recorded in 0..=2 {
       job = Job.allowing([(milk, 7)], "ann {recorded}")
-      _ = (job.pick(1, [(1, milk, 1), (2, milk, 2), (3, nut_milk, 4)]), job.pack())
+      expect_ok(job.pick(1, [(1, milk, 1), (2, milk, 2), (3, nut_milk, 4)]))
+      expect_ok(job.pack())
       if recorded > 0 { expect job.collect(bags).status() == 200 }
 
       // The bags have left the shop, so this comes too late.
@@ -1651,7 +1663,7 @@ test "whichever bags arrive sealed, the bill and the blame don't depend on when 
       settled = if recorded == 2 { job.hand_over(bags) } else { job.close(bags) }
       expect settled.status() == 200
       bill = job.bill()
-      _ = job.complain([(milk, 1), (nut_milk, 1)])
+      expect_ok(job.complain([(milk, 1), (nut_milk, 1)]))
       traced = job.trace()
       outcomes.push([
         settled.json_at("bags"),
@@ -1667,8 +1679,8 @@ test "whichever bags arrive sealed, the bill and the blame don't depend on when 
 
 test "an order that's closed as it's collected is billed for what arrived" {
   with_server(() => {
-    job = Job.allowing([(milk, 1)])
-    _ = (job.pick(1, [(1, milk, 1)]), job.pack())
+    job = milk_in_bags([1])
+    expect_ok(job.pack())
     (closed, collected) =
       simulate(only: [], () => tasks.all(() => job.close([1]), () => job.collect([1])))
     expect closed.status() == 200 and job.bill().int_at("total_cents") == 150
@@ -1678,9 +1690,9 @@ test "an order that's closed as it's collected is billed for what arrived" {
 
 test "an agent can settle for a rider who has gone quiet" {
   with_server(() => {
-    job = Job.allowing([(milk, 2)])
-    _ = (job.pick(1, [(1, milk, 1), (2, milk, 1)]), job.pack(), job.collect([1, 2]))
-    _ = job.close([1])
+    job = milk_in_bags([1, 1])
+    job.send_out()
+    expect_ok(job.close([1]))
     expect shortfalls(job.trace()) == ["1000 of {milk}: transit, unknown, refund 150"]
     expect job.hand_over([1, 2]).text_at("code") == "wrong_status"
   })
@@ -1688,8 +1700,8 @@ test "an agent can settle for a rider who has gone quiet" {
 
 test "a rider is blamed for a bag that they leave out, but not for one that an agent does" {
   with_server(() => {
-    job = Job.allowing([(milk, 3)])
-    _ = (job.pick(1, [(1, milk, 1), (2, milk, 1), (3, milk, 1)]), job.pack(), job.collect([1, 2]))
+    job = milk_in_bags([1, 1, 1])
+    job.send_out(left_at_shop: [3])
     (caller, action, blamed) =
       each((job.agent, "close", "unknown"), (job.rider, "hand-over", "rider"))
     expect caller.post("{job.path}/{action}", seen([1])).status() == 200
@@ -1703,8 +1715,8 @@ test "a rider is blamed for a bag that they leave out, but not for one that an a
 
 test "a bag that's collected opened and isn't handed over is lost in transit" {
   with_server(() => {
-    job = Job.allowing([(milk, 1)])
-    _ = (job.pick(1, [(1, milk, 1)]), job.pack(), job.collect([], opened: [1]))
+    job = milk_in_bags([1])
+    job.send_out(opened_at_shop: [1])
     (caller, action, blamed) =
       each((job.rider, "hand-over", "rider"), (job.agent, "close", "unknown"))
     expect caller.post("{job.path}/{action}", seen([])).status() == 200
@@ -1715,9 +1727,8 @@ test "a bag that's collected opened and isn't handed over is lost in transit" {
 
 test "what's missing from a bag that's collected opened and is handed over is the shop's" {
   with_server(() => {
-    job = Job.allowing([(milk, 1)])
-    _ = (job.pick(1, [(1, milk, 1)]), job.pack())
-    _ = (job.collect([], opened: [1]), job.hand_over([], opened: [1]))
+    job = milk_in_bags([1])
+    job.deliver(opened_at_shop: [1])
     expect shortfalls_in_bags(job.complain([(milk, 0)]))
       == ["1000 missing in bag 1: collection, shop, 150"]
   })
@@ -1725,10 +1736,10 @@ test "what's missing from a bag that's collected opened and is handed over is th
 
 test "in a closed order, a bag that's listed as opened is still blamed by its seals" {
   with_server(() => {
-    job = Job.allowing([(milk, 2)])
-    _ = (job.pick(1, [(1, milk, 1), (2, milk, 1)]), job.pack(), job.collect([1], opened: [2]))
+    job = milk_in_bags([1, 1])
+    job.send_out(opened_at_shop: [2])
     (listed, blame) = each((2, "collection, shop"), (1, "transit, unknown"))
-    _ = job.close(opened: [1, 2][..listed])
+    expect_ok(job.close(opened: [1, 2][..listed]))
     expect shortfalls_in_bags(job.complain([(milk, 0)]))
       == ["1000 missing in bag 1: transit, rider, 150", "1000 missing in bag 2: {blame}, 150"]
   })
@@ -1736,8 +1747,8 @@ test "in a closed order, a bag that's listed as opened is still blamed by its se
 
 test "an order that's closed as it's handed over is settled once" {
   with_server(() => {
-    job = Job.allowing([(milk, 1)])
-    _ = (job.pick(1, [(1, milk, 1)]), job.pack(), job.collect([1]))
+    job = milk_in_bags([1])
+    job.send_out()
     statuses = simulate(only: [], () => tasks.map_index(2, i => {
       if i == 0 { job.close().status() } else { job.hand_over([1]).status() }
     }))
@@ -1749,12 +1760,14 @@ test "an order that's closed as it's handed over is settled once" {
 
 test "a redelivery that nobody picks or collects is refunded when it's closed" {
   with_server(() => {
-    job = delivered_milk()
+    job = milk_in_bags([3])
+    job.deliver()
     unpicked = Job { ..job, path: "/orders/{job.ask_again([(milk, 2)]).int_at("redelivery_id")}" }
     uncollected = job.start_redelivery(job.ask_again([(milk, 1)]))
-    _ = (uncollected.pick(1, [(1, milk, 1)]), uncollected.pack())
+    expect_ok(uncollected.pick(1, [(1, milk, 1)]))
+    expect_ok(uncollected.pack())
     for (again, step) in [(unpicked, "picking"), (uncollected, "collection")] {
-      _ = again.close()
+      expect_ok(again.close())
       expect again.bill().int_at("total_cents") == -150
       expect shortfalls(again.trace()) == ["1000 of {milk}: {step}, shop, refund 150"]
     }
@@ -1765,7 +1778,8 @@ test "a redelivery that nobody picks or collects is refunded when it's closed" {
 
 test "each role is refused the others' work" {
   with_server(() => {
-    job = delivered_milk()
+    job = milk_in_bags([3])
+    job.deliver()
     everyone = [
       ("customer", job.customer),
       ("picker", job.picker),
@@ -1811,8 +1825,9 @@ test "a retry doesn't order twice, even if a reply is lost" {
 
 test "another customer can't see an order's bill or complaints, or complain about it" {
   with_server(() => {
-    job = delivered_milk()
-    _ = job.complain([(milk, 2)])
+    job = milk_in_bags([3])
+    job.deliver()
+    expect_ok(job.complain([(milk, 2)]))
     bo = join("bo", "customer")
     for page in ["", "/bill", "/complaints", "/complaints/1"] {
       expect bo.get("{job.path}{page}").status() == 404
@@ -1835,7 +1850,8 @@ test "once an order is taken, no other picker or rider can see it or write its r
       expect reply.status() == 404
     }
 
-    _ = (job.pick(1, [(1, milk, 1)]), job.pack(), job.collect([1]))
+    expect_ok(job.pick(1, [(1, milk, 1)]))
+    job.send_out()
     for reply in [other.collect([1]), other.hand_over([]), other.rider.get(job.path)] {
       expect reply.status() == 404
     }
@@ -1850,16 +1866,19 @@ test "once an order is taken, no other picker or rider can see it or write its r
 fn set_up_customer(name: Str) -> access_test.Customer {
   // A bill has no text, so it's known by amounts that only this customer has.
   bottles = 98_765 + name.size
-  job = Job.allowing([(milk, bottles)], name)
-  _ = job.pick(1, [(1, milk, bottles)])
-  _ = (job.pack(), job.collect([1]), job.hand_over([1]), job.bill())
-  _ = (job.complain([(milk, 2)]), job.complain([(milk, 2)]), job.trace())
-  _ = job.report(milk, 2, [(1, "spoiled", 1)])
+  job = milk_in_bags([bottles], name)
+  job.deliver()
+  expect_ok(job.bill())
+  expect_ok(job.complain([(milk, 2)]))
+  expect_ok(job.complain([(milk, 2)]))
+  expect_ok(job.trace())
+  expect_ok(job.report(milk, 2, [(1, "spoiled", 1)]))
   set_preferences(job.customer, "allow", "\{\"brands\":[\"{name}\"]}")
 
   picking = Job { ..job, path: order(job.customer, [(milk, 1)]) }
-  _ = job.picker.post("{picking.path}/start", "")
-  _ = (picking.pick(1, [(1, fancy_milk, 1)]), picking.answer(1, 1, "approved"))
+  expect_ok(job.picker.post("{picking.path}/start", ""))
+  expect_ok(picking.pick(1, [(1, fancy_milk, 1)]))
+  expect_ok(picking.answer(1, 1, "approved"))
   access_test.Customer {
     people: [job.customer],
     staff: [job.agent, job.picker, job.rider, admin()],
@@ -1881,7 +1900,8 @@ test "each route keeps customers apart" {
 test "another customer can't tell that an order exists, at any stage" {
   set_time_limit(10m)
   two_worlds.run(with_server, worlds => {
-    his = delivered_milk("bo")
+    his = milk_in_bags([3], "bo")
+    his.deliver()
     (ann, bo) = (join("ann", "customer"), his.customer)
     (picking, settled) = (
       Job { ..his, path: "/orders/2", customer: ann },
@@ -1891,12 +1911,12 @@ test "another customer can't tell that an order exists, at any stage" {
       exclude_brands(ann, ["Nestlé"])
       for job in [picking, settled] {
         expect order(ann, [(milk, 2)]) == job.path
-        _ = job.picker.post("{job.path}/start", "")
+        expect_ok(job.picker.post("{job.path}/start", ""))
         expect job.pick(1, [(1, milk, 1), (1, fancy_milk, 1)]).status() == 200
       }
 
-      _ = (settled.answer(1, 1, "approved"), settled.pack())
-      _ = (settled.collect([1]), settled.hand_over([1]))
+      expect_ok(settled.answer(1, 1, "approved"))
+      settled.deliver()
       settled.ask_again([(milk, 0)])
     })
 
