@@ -179,6 +179,8 @@ pub fn milk_in_bags(counts: [Int], name: Str = "ann") -> Job {
   job
 }
 
+pub fn Job.status(self) -> Text { @customer.get(@path).text_at("status") }
+
 pub fn Job.pick(self, line: Int, picks: [(Int, Int, Int)], match_price: Bool = false) -> Reply {
   pick(@picker, @path, line, picks, match_price)
 }

@@ -443,41 +443,50 @@ test "the database refuses to slip a substitute into an order that's packed" {
   })
 }
 
+// Has the job `advance` to its `next` status, just as something comes to exclude its substitute.
+// It has to be refused if that change is saved first.
+fn race_with_exclusion(job: Job, substitute: Int, next: Str, advance: fn() -> scenarios.Reply) {
+  set_preferences(job.customer, "allow", `{"ingredients":["peanut"],"brands":["Elan","Lowicz"]}`)
+  at_first = job.status()
+
+  // The database's own rule knows the first of these brands, and not the second.
+  (caller, method, path, body) = each(
+    (admin(), "PATCH", "/products/{substitute}", `{"contains":["peanut"]}`),
+    (admin(), "PATCH", "/products/{substitute}", `{"brand":"Élan"}`),
+    (admin(), "PATCH", "/products/{substitute}", `{"brand":"Łowicz"}`),
+    (
+      job.customer,
+      "PUT",
+      "/preferences",
+      "\{\"substitution\":\"allow\",\"exclusions\":\{\"product_ids\":[{substitute}]}}",
+    ),
+  )
+
+  (advanced, once_saved) = simulate(
+    only: [],
+    () => tasks.all(
+      () => advance(),
+      () => {
+        expect caller.call(method, path, body).status() == 204
+        job.status()
+      },
+    ),
+  )
+
+  if advanced.status() == 200 {
+    expect once_saved == next and job.status() == next
+  } else {
+    expect refusal(advanced) == "409 excluded"
+    expect once_saved == at_first and job.status() == at_first
+  }
+}
+
 test "whatever comes to exclude a substitute counts if it's saved before the order is packed" {
   set_time_limit(5m)
   with_server(() => {
     job = Job.allowing([(milk, 1)])
-    set_preferences(job.customer, "allow", `{"ingredients":["soy"],"brands":["Elan","Lowicz"]}`)
     expect_ok(job.pick(1, [(1, small_milk, 2)]))
-
-    // The database's own rule knows the first of these brands, and not the second.
-    (caller, method, path, body) = each(
-      (admin(), "PATCH", "/products/{small_milk}", `{"contains":["soy"]}`),
-      (admin(), "PATCH", "/products/{small_milk}", `{"brand":"Élan"}`),
-      (admin(), "PATCH", "/products/{small_milk}", `{"brand":"Łowicz"}`),
-      (
-        job.customer,
-        "PUT",
-        "/preferences",
-        `{"substitution":"allow","exclusions":{"product_ids":[2]}}`,
-      ),
-    )
-
-    (packed, once_saved) = simulate(
-      only: [],
-      () => tasks.all(
-        () => job.pack(),
-        () => {
-          expect caller.call(method, path, body).status() == 204
-          job.customer.get(job.path).text_at("status")
-        },
-      ),
-    )
-
-    at_last = job.customer.get(job.path).text_at("status")
-    expect (once_saved, packed.status(), at_last) is ("packed", 200, "packed")
-      | ("picking", 409, "picking")
-    if packed.status() == 409 { expect packed.text_at("code") == "excluded" }
+    race_with_exclusion(job, small_milk, "packed", () => job.pack())
   })
 }
 
@@ -788,7 +797,7 @@ test "collecting no bags is refused, and leaves the order for any rider" {
 
     refused = job.collect([])
     expect refused.status() == 409 and refused.text_at("code") == "no_bags"
-    expect job.customer.get(job.path).text_at("status") == "packed"
+    expect job.status() == "packed"
 
     other = Job { ..job, rider: join("ray", "rider") }
     expect other.collect([1]).text_at("status") == "collected"
@@ -856,33 +865,7 @@ test "whatever comes to exclude a substitute counts if it's saved before its bag
   set_time_limit(5m)
   with_server(() => {
     job = packed_with_substitute()
-    set_preferences(job.customer, "allow", `{"ingredients":["peanut"],"brands":["Lowicz"]}`)
-    (caller, method, path, body) = each(
-      (admin(), "PATCH", "/products/{nut_milk}", `{"contains":["peanut"]}`),
-      (admin(), "PATCH", "/products/{nut_milk}", `{"brand":"Łowicz"}`),
-      (
-        job.customer,
-        "PUT",
-        "/preferences",
-        `{"substitution":"allow","exclusions":{"product_ids":[4]}}`,
-      ),
-    )
-
-    (collected, once_saved) = simulate(
-      only: [],
-      () => tasks.all(
-        () => job.collect([1, 2]),
-        () => {
-          expect caller.call(method, path, body).status() == 204
-          job.customer.get(job.path).text_at("status")
-        },
-      ),
-    )
-
-    at_last = job.customer.get(job.path).text_at("status")
-    expect (once_saved, collected.status(), at_last) is ("collected", 200, "collected")
-      | ("packed", 409, "packed")
-    if collected.status() == 409 { expect collected.text_at("code") == "excluded" }
+    race_with_exclusion(job, nut_milk, "collected", () => job.collect([1, 2]))
   })
 }
 
