@@ -1,4 +1,4 @@
-// The people who call the server in main.tests, and the requests that they send.
+// The people who call the server in scenes/, and the requests that they send.
 import json { Json }
 import server/scenarios { Reply, TestClient, as_user }
 

@@ -1,146 +1,18 @@
 // These tests run the real server beside an empty database, on a simulated network and clock.
-import keys { FakeKeys }
-import sql
 import tasks
 import server/access_test
-import server/db { Schema }
-import server/scenarios { anonymous }
-import server/test_db
+import server/scenarios
 import server/two_worlds
 import ./brands
 import ./clients {
-  Job, Wanted, add_bar, add_fruit, admin, admin_token, change_product, expect_ok, milk_in_bags,
-  eggs, exclude_brands, fancy_milk, join, milk, nut_milk, order, order_lines, pick, seen,
-  set_preferences, shortfalls, refusal, verdict, shortfalls_in_bags, small_milk, stock_shelves,
-  tomatoes, try_order,
+  Job, Wanted, add_bar, add_fruit, admin, change_product, eggs, exclude_brands, expect_ok,
+  fancy_milk, item, join, milk, milk_in_bags, nut_milk, order, order_lines, pick, refusal, seen,
+  set_preferences, shortfalls, shortfalls_in_bags, small_milk, tomatoes, verdict,
 }
 
-with scenarios
-
-// The test database accepts any client, so its password is empty.
-with Keys, KeyChecks =
-  FakeKeys.with_keys([("DATABASE_URL", "".bytes), ("ADMIN_TOKEN", admin_token.bytes)])
-
-fn with_server(scene: fn()) {
-  test_db.run(main, database.Migrations.steps, () => {
-    stock_shelves()
-    scene()
-  })
-}
-
-// ## Accounts
-
-test "only an admin hands out tokens, and a new token ends the last one" {
-  with_server(() => {
-    ann = join("ann", "agent")
-    expect anonymous().post("/accounts/2/token", "").status() == 401
-    expect ann.post("/accounts/2/token", "").status() == 403
-    expect admin().post("/accounts/2/token", "").status() == 201
-    expect ann.post("/accounts/2/token", "").status() == 401
-  })
-}
-
-// ## The catalog
-
-test "an admin can change a product's price, but not its size" {
-  with_server(() => {
-    ann = join("ann", "customer")
-    expect ann.get("/products").int_at("items.size") == 6
-    expect ann.patch("/products/{milk}", `{"price_cents":1}`).status() == 403
-    expect admin().patch("/products/{milk}", `{"size":900}`).status() == 400
-    expect admin().patch("/products/{milk}", `{"price_cents":160}`).status() == 204
-
-    product = ann.get("/products/{milk}")
-    expect product.int_at("price_cents") == 160 and product.json_at("contains") == `["milk"]`
-  })
-}
-
-test "a product has to say what it contains, and is only weighed in grams" {
-  with_server(() => {
-    for product in [
-      `{"name":"a","measure":"grams","size":1,"price_cents":1}`,
-      `{"name":"a","measure":"grams","size":1,"price_cents":1,"contains":["peanuts"]}`,
-      `{"name":"a","measure":"grams","size":0,"price_cents":1,"contains":[]}`,
-      `{"name":"a","measure":"pieces","size":1,"is_weighed":true,"price_cents":1,"contains":[]}`,
-    ] {
-      expect admin().post("/products", product).status() == 400
-    }
-  })
-}
-
-// ## Preferences
-
-test "each customer has their own preferences, and is asked about substitutes by default" {
-  with_server(() => {
-    (ann, bo) = (join("ann", "customer"), join("bo", "customer"))
-    exclusions = `{"ingredients":["peanut"],"brands":["Élan, \"A\""],"product_ids":[2]}`
-    set_preferences(ann, "allow", exclusions)
-    expect ann.get("/preferences").json_at("exclusions") == exclusions
-    expect ann.get("/preferences").text_at("substitution") == "allow"
-    expect bo.get("/preferences").text_at("substitution") == "ask"
-    expect join("pat", "picker").get("/preferences").status() == 403
-  })
-}
-
-test "a misspelled exclusion is refused" {
-  with_server(() => {
-    ann = join("ann", "customer")
-    for body in [
-      `{"substitution":"allow","exclusions":{"ingredients":["peanuts"]}}`,
-      `{"substitution":"allow","exclusions":{"ingredient":["peanut"]}}`,
-      `{"substitution":"allow"}`,
-    ] {
-      expect ann.put("/preferences", body).status() == 400
-    }
-  })
-}
+with main
 
 // ## Orders
-
-test "an order keeps the prices and the policy of when it was placed" {
-  with_server(() => {
-    ann = join("ann", "customer")
-    set_preferences(ann, "allow")
-    placed = ann.post(
-      "/orders",
-      """
-        \{"lines":[\{"product_id":{milk},"quantity":2},
-          \{"product_id":{tomatoes},"quantity":500,"substitution":"refuse"}]}
-        """,
-    )
-    expect placed.status() == 201 and placed.text_at("status") == "placed"
-
-    set_preferences(ann, "ask")
-    change_product(milk, `{"price_cents":999}`)
-    shown = ann.get("/orders/{placed.int_at("id")}")
-    expect shown.int_at("lines.0.amount") == 2000 and shown.int_at("lines.0.price_cents") == 300
-    expect shown.int_at("lines.1.amount") == 500 and shown.int_at("lines.1.price_cents") == 149
-    expect shown.text_at("lines.0.substitution") == "allow"
-    expect shown.text_at("lines.1.substitution") == "refuse"
-  })
-}
-
-test "an order has to be for products that are in stock, each on one line" {
-  with_server(() => {
-    ann = join("ann", "customer")
-    change_product(eggs, `{"is_in_stock":false}`)
-    expect try_order(ann, [(eggs, 1)]).text_at("code") == "out_of_stock"
-    expect try_order(ann, [(99, 1)]).text_at("code") == "unknown_product"
-    expect try_order(ann, [(milk, 1), (milk, 2)]).text_at("code") == "repeated_product"
-    expect try_order(ann, [(milk, 0)]).status() == 400 and try_order(ann, []).status() == 400
-    expect ann.get("/orders").int_at("items.size") == 0
-  })
-}
-
-test "a customer can have 100 orders open" {
-  set_time_limit(120s)
-  with_server(() => {
-    ann = join("ann", "customer")
-    for _ in 0..99 { _ = order(ann, [(milk, 1)]) }
-    expect tasks.map_index(3, _ => try_order(ann, [(milk, 1)]).status()).sorted() == [201, 409, 409]
-    expect try_order(ann, [(milk, 1)]).text_at("code") == "too_many_orders"
-  })
-}
 
 test "a new order is seen by its customer, pickers and agents" {
   with_server(() => {
@@ -330,18 +202,6 @@ test "a dearer substitute needs approval even beside a cheaper one, whose bag ma
   })
 }
 
-// Whether the database commits a write that no route would send.
-fn database_accepts(statement: sql.Statement) -> Bool {
-  with db.Pool = db.new_pool(), db.Db = test_db.of_scene() {
-    db.transaction(tx => tx.execute(statement)) catch e {
-      expect e.cause is :constraint(_) | :duplicate(_) | :rejected
-      return false
-    }
-  }
-
-  true
-}
-
 test "the database refuses to pack a dearer substitute that isn't approved" {
   with_server(() => {
     job = Job.allowing([(milk, 1)])
@@ -350,12 +210,6 @@ test "the database refuses to pack a dearer substitute that isn't approved" {
     expect_ok(job.answer(1, 1, "approved"))
     expect database_accepts("update orders set status = 'packed'")
   })
-}
-
-// Packs every order without asking the server, and then puts them back.
-fn database_packs() -> Bool {
-  database_accepts("update orders set status = 'packed'")
-    and database_accepts("update orders set status = 'picking'")
 }
 
 test "the database and the server agree to the cent on when a substitute costs more" {
@@ -1794,15 +1648,6 @@ test "each role is refused the others' work" {
       allowed = everyone.filter(((_, client)) => client.call(method, path, "").status() != 403)
       expect (path, allowed.map(((role, _)) => role).join(" ")) == (path, roles)
     }
-  })
-}
-
-test "a retry doesn't order twice, even if a reply is lost" {
-  with_server(() => {
-    ann = join("ann", "customer").with_header("idempotency-key", "k")
-    _ = simulate(only: [:lost_reply], () => try_order(ann, [(milk, 1)]))
-    expect try_order(ann, [(milk, 1)]).status() == 201
-    expect ann.get("/orders").int_at("items.size") == 1
   })
 }
 
