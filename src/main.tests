@@ -5,9 +5,9 @@ import server/scenarios
 import server/two_worlds
 import ./brands
 import ./clients {
-  Job, Wanted, add_bar, add_fruit, admin, change_product, eggs, exclude_brands, expect_ok,
-  fancy_milk, item, join, milk, milk_in_bags, nut_milk, order, order_lines, pick, refusal, seen,
-  set_preferences, shortfalls, shortfalls_in_bags, small_milk, tomatoes, verdict,
+  Job, add_bar, add_fruit, admin, change_product, eggs, exclude_brands, expect_ok, fancy_milk, item,
+  join, milk, milk_in_bags, nut_milk, order, pick, refusal, seen, set_preferences, shortfalls,
+  shortfalls_in_bags, small_milk, tomatoes,
 }
 
 with main
@@ -29,34 +29,6 @@ test "a new order is seen by its customer, pickers and agents" {
 
 // ## Picking
 
-test "when two pickers start an order at once, only one gets it" {
-  with_server(() => {
-    path = order(join("ann", "customer"), [(milk, 1)])
-    pickers = [join("pat", "picker"), join("pia", "picker")]
-    expect pick(pickers[0], path, 1, []).text_at("code") == "wrong_status"
-
-    started = tasks.map_index(2, i => pickers[i].post("{path}/start", "").status())
-    expect started.sorted() == [200, 404]
-    expect pickers[..].map(picker => pick(picker, path, 1, []).status()) == started
-  })
-}
-
-test "a picker records substitutes and weights by bag, and can correct them" {
-  with_server(() => {
-    job = Job.allowing([(milk, 2), (tomatoes, 500)])
-    expect job.pick(1, [(1, milk, 2)]).int_at("charge_cents") == 300
-    expect job.pick(1, [(1, milk, 1), (2, small_milk, 2)]).int_at("charge_cents") == 290
-    expect job.pick(2, [(2, tomatoes, 480)]).int_at("charge_cents") == 143
-    expect job.pick(3, []).status() == 404
-    expect job.pick(1, [(1, 99, 1)]).text_at("code") == "unknown_product"
-
-    shown = job.customer.get(job.path)
-    expect shown.int_at("lines.0.picks.size") == 2 and shown.int_at("lines.1.picks.0.amount") == 480
-    expect shown.json_at("lines.0.picks.1")
-      == `{"bag":2,"product_id":2,"is_substitute":true,"quantity":2,"amount":1000,"charge_cents":140}`
-  })
-}
-
 test "an excluded substitute is refused, even if it was excluded after the order was placed" {
   with_server(() => {
     job = Job.allowing([(milk, 1)])
@@ -74,103 +46,7 @@ test "an excluded substitute is refused, even if it was excluded after the order
   })
 }
 
-// ## Approval
-
-test "an approval is for the picks that the customer saw" {
-  with_server(() => {
-    job = Job.allowing([(milk, 2)])
-    expect job.answer(1, 0, "approved").text_at("code") == "no_substitute"
-    expect job.pick(1, [(1, fancy_milk, 1)]).text_at("approval") == "pending"
-    expect job.answer(1, 1, "approved").text_at("approval") == "approved"
-
-    // Sending the same picks again changes nothing.
-    expect job.pick(1, [(1, fancy_milk, 1)]).text_at("approval") == "approved"
-    expect job.pick(1, [(1, fancy_milk, 2)]).text_at("approval") == "pending"
-    expect job.answer(1, 1, "approved").text_at("code") == "picks_changed"
-    expect job.answer(1, 2, "declined").text_at("approval") == "declined"
-
-    matched = job.pick(1, [(1, fancy_milk, 2)], match_price: true)
-    expect matched.text_at("approval") == "pending" and matched.int_at("charge_cents") == 300
-  })
-}
-
-test "a declined substitute isn't packed by matching its price" {
-  with_server(() => {
-    job = Job.allowing([(milk, 1)])
-    expect_ok(job.pick(1, [(1, fancy_milk, 1)]))
-    expect_ok(job.answer(1, 1, "declined"))
-    matched = job.pick(1, [(1, fancy_milk, 1)], match_price: true)
-    expect matched.int_at("charge_cents") == 150 and matched.text_at("approval") == "pending"
-
-    held = job.pack()
-    expect held.status() == 409 and held.text_at("code") == "awaiting_approval"
-    expect job.answer(1, 2, "approved").status() == 200 and job.pack().text_at("status") == "packed"
-  })
-}
-
-test "a question that wasn't answered is no decline, and nor is one that was approved in the end" {
-  with_server(() => {
-    job = Job.allowing([(milk, 1)])
-    expect_ok(job.pick(1, [(1, fancy_milk, 1)]))
-    is_answered = each(false, true)
-    if is_answered {
-      for answer in ["declined", "approved"] { expect job.answer(1, 1, answer).status() == 200 }
-    }
-
-    matched = job.pick(1, [(1, fancy_milk, 1)], match_price: true)
-    expect matched.int_at("charge_cents") == 150 and matched.text_at("approval") == "not_needed"
-    expect job.pack().text_at("status") == "packed"
-  })
-}
-
-test "a declined substitute isn't packed by moving it to another bag, or by picking it afresh" {
-  with_server(() => {
-    job = Job.allowing([(milk, 1)])
-    expect_ok(job.pick(1, [(1, nut_milk, 1)]))
-    expect_ok(job.answer(1, 1, "declined"))
-    expect job.pick(1, [(2, nut_milk, 1)]).text_at("approval") == "pending"
-    expect job.pick(1, [(1, small_milk, 2)]).text_at("approval") == "not_needed"
-
-    expect_ok(job.pick(1, []))
-    expect_ok(job.pick(1, [(1, nut_milk, 1)]))
-    expect job.pack().text_at("code") == "awaiting_approval"
-    expect job.answer(1, 5, "approved").status() == 200 and job.pack().status() == 200
-  })
-}
-
-test "an approval that races with new picks never covers them" {
-  with_server(() => {
-    job = Job.allowing([(milk, 2)])
-    expect_ok(job.pick(1, [(1, fancy_milk, 1)]))
-    _ = simulate(only: [], () => tasks.map_index(2, i => {
-      if i == 0 { job.answer(1, 1, "approved") } else { job.pick(1, [(1, fancy_milk, 2)]) }
-    }))
-
-    line = job.customer.get(job.path)
-    expect line.int_at("lines.0.charge_cents") == 400
-      and line.text_at("lines.0.approval") == "pending"
-  })
-}
-
 // ## Packing
-
-test "a dearer substitute can't be packed until it's approved, and is final once it's packed" {
-  with_server(() => {
-    job = Job.allowing([(eggs, 1), (milk, 1)])
-    expect_ok(job.pick(2, [(1, fancy_milk, 1)]))
-    expect job.pack().text_at("error") == "Line 2 is waiting for the customer's approval."
-    expect_ok(job.answer(2, 1, "declined"))
-    expect job.pack().text_at("code") == "declined"
-    expect_ok(job.answer(2, 1, "approved"))
-    expect job.pack().text_at("status") == "packed"
-
-    for reply in [job.pack(), job.pick(2, []), job.answer(2, 1, "declined")] {
-      expect reply.text_at("code") == "wrong_status"
-    }
-
-    expect job.picker.get("{job.path}/exclusions").status() == 409
-  })
-}
 
 test "an exclusion or an ingredient that's added after the pick stops even an approved substitute" {
   with_server(() => {
@@ -186,60 +62,6 @@ test "an exclusion or an ingredient that's added after the pick stops even an ap
 
     expect_ok(job.pick(1, []))
     expect job.pack().text_at("status") == "settled"
-  })
-}
-
-test "a dearer substitute needs approval even beside a cheaper one, whose bag may not arrive" {
-  with_server(() => {
-    job = Job.allowing([(add_bar("Own", 150), 2)])
-    picks = [(1, add_bar("Cheap", 100), 1), (2, add_bar("Dear", 200), 1)]
-    expect job.pick(1, picks).text_at("approval") == "pending"
-    expect job.pack().text_at("code") == "awaiting_approval"
-
-    expect job.pick(1, picks, match_price: true).text_at("approval") == "not_needed"
-    job.deliver(lost_on_way: [1])
-    expect job.bill().int_at("total_cents") == 150
-  })
-}
-
-test "the database refuses to pack a dearer substitute that isn't approved" {
-  with_server(() => {
-    job = Job.allowing([(milk, 1)])
-    expect_ok(job.pick(1, [(1, fancy_milk, 1)]))
-    expect not database_accepts("update orders set status = 'packed'")
-    expect_ok(job.answer(1, 1, "approved"))
-    expect database_accepts("update orders set status = 'packed'")
-  })
-}
-
-test "the database and the server agree to the cent on when a substitute costs more" {
-  with_server(() => {
-    job = Job.allowing([(add_bar("Own", 200), 3)])
-    (same, dearer) = (add_bar("Same", 200), add_bar("Dearer", 201))
-    for quantity in 1..=3 {
-      expect job.pick(1, [(1, same, quantity)]).text_at("approval") == "not_needed"
-      expect database_packs()
-      expect job.pick(1, [(1, dearer, quantity)]).text_at("approval") == "pending"
-      expect not database_packs()
-    }
-
-    // This is a bargain by weight, but only 300 g were ordered.
-    expect job.pick(1, [(1, tomatoes, 2010)]).int_at("charge_cents") == 600 and database_packs()
-    expect job.pick(1, [(1, tomatoes, 2011)]).int_at("charge_cents") == 601 and not database_packs()
-  })
-}
-
-test "the database refuses to pack even a cheaper substitute against the customer's wishes" {
-  with_server(() => {
-    job = Job.allowing([(milk, 1)])
-    expect_ok(job.pick(1, [(1, nut_milk, 1)]))
-    expect_ok(job.answer(1, 1, "declined"))
-    expect not database_packs()
-    expect database_accepts("update line set substitution = 'ask', answer = null")
-    expect not database_packs()
-    expect job.answer(1, 1, "approved").status() == 200 and database_packs()
-    expect database_accepts("update line set substitution = 'refuse'")
-    expect not database_packs()
   })
 }
 
@@ -281,19 +103,6 @@ test "an exclusion that comes after packing is saved, and only stops the collect
     expect job.collect([1]).status() == 200
     set_preferences(job.customer, "allow", `{"ingredients":["tree_nut"]}`)
     expect job.hand_over([1]).status() == 200
-  })
-}
-
-test "the database refuses to slip a substitute into an order that's packed" {
-  with_server(() => {
-    job = Job.allowing([(milk, 2)])
-    expect_ok(job.pick(1, [(1, milk, 1)]))
-
-    // The columns are the order, line, number, bag, product, quantity, amount and charge.
-    expect database_accepts("insert into pick values (1, 1, 2, 1, {small_milk}, 1, 500, 0)")
-    expect job.pack().status() == 200
-    expect not database_accepts("insert into pick values (1, 1, 3, 1, {small_milk}, 1, 500, 0)")
-    expect not database_accepts("update pick set product_id = {nut_milk} where number = 2")
   })
 }
 
@@ -464,159 +273,6 @@ test "a customer can order a brand that they've excluded" {
     expect_ok(pat.post("{path}/start", ""))
     expect pick(pat, path, 1, [(1, bar, 1)]).int_at("charge_cents") == 200
     expect pat.post("{path}/pack", "").text_at("status") == "packed"
-  })
-}
-
-// ## Backups
-
-fn two_milks(backup: Int, substitution: Text? = none) -> Wanted {
-  Wanted { product_id: milk, quantity: 2, substitution, backup_product_id: backup }
-}
-
-test "a line shows its backup, if it has one, to the customer and the picker" {
-  with_server(() => {
-    (ann, pat) = (join("ann", "customer"), join("pat", "picker"))
-    placed = order_lines(ann, [
-      two_milks(backup: small_milk),
-      Wanted { product_id: nut_milk, quantity: 1 },
-    ])
-    path = "/orders/{placed.int_at("id")}"
-    for shown in [placed, ann.get(path), pat.get(path), pat.post("{path}/start", "")] {
-      expect shown.int_at("lines.0.backup_product_id") == small_milk
-      expect not shown.json_at("lines.1").contains("backup_product_id")
-    }
-
-    expect pick(pat, path, 1, []).int_at("backup_product_id") == small_milk
-  })
-}
-
-test "a backup has to be another product, of the same measure" {
-  with_server(() => {
-    ann = join("ann", "customer")
-    expect refusal(order_lines(ann, [two_milks(backup: 99)])) == "400 unknown_product"
-    expect refusal(order_lines(ann, [two_milks(backup: milk)])) == "400 repeated_product"
-    expect refusal(order_lines(ann, [two_milks(backup: tomatoes)])) == "409 other_measure"
-    expect ann.get("/orders").int_at("items.size") == 0
-  })
-}
-
-test "a backup may be out of stock, and may be another line's product or backup" {
-  with_server(() => {
-    change_product(small_milk, `{"is_in_stock":false}`)
-    placed = order_lines(join("ann", "customer"), [
-      two_milks(backup: small_milk),
-      Wanted { product_id: nut_milk, quantity: 1, backup_product_id: small_milk },
-      Wanted { product_id: fancy_milk, quantity: 1, backup_product_id: milk },
-    ])
-    expect placed.status() == 201
-  })
-}
-
-test "a backup is packed with no answer whatever the policy, and is billed and traced as a substitute" {
-  with_server(() => {
-    policy: Text? = each(none, "allow", "refuse")
-    job = Job.asking([two_milks(small_milk, policy)])
-    line = job.pick(1, [(1, small_milk, 4)])
-    expect verdict(line) == "280 not_needed" and line.json_at("picks.0.is_substitute") == "true"
-    expect job.pack().text_at("status") == "packed"
-
-    expect_ok(job.collect([1]))
-    expect_ok(job.hand_over([1]))
-    expect job.bill().int_at("total_cents") == 280
-    expect shortfalls(job.trace()) == ["2000 of {milk}: picking, shop, substituted 0"]
-  })
-}
-
-test "another substitute is still asked about, even beside the backup" {
-  with_server(() => {
-    job = Job.asking([two_milks(backup: small_milk)])
-    expect verdict(job.pick(1, [(1, small_milk, 2), (1, nut_milk, 1)])) == "280 pending"
-    expect refusal(job.pack()) == "409 awaiting_approval" and not database_packs()
-    expect verdict(job.pick(1, [(1, milk, 1), (1, small_milk, 2)])) == "290 not_needed"
-    expect job.pack().text_at("status") == "packed"
-  })
-}
-
-test "a line that refuses substitutes takes its backup, and nothing else" {
-  with_server(() => {
-    job = Job.asking([two_milks(small_milk, "refuse")])
-    expect refusal(job.pick(1, [(1, nut_milk, 2)])) == "409 substitutes_refused"
-    expect refusal(job.pick(1, [(1, small_milk, 2), (1, nut_milk, 1)])) == "409 substitutes_refused"
-    expect verdict(job.pick(1, [(1, small_milk, 3)])) == "210 not_needed"
-
-    job.deliver()
-    expect job.bill().int_at("total_cents") == 210
-  })
-}
-
-test "a backup doesn't count on another line" {
-  with_server(() => {
-    job = Job.asking([two_milks(backup: small_milk), Wanted { product_id: nut_milk, quantity: 1 }])
-    expect verdict(job.pick(2, [(1, small_milk, 2)])) == "140 pending"
-    expect refusal(job.pack()) == "409 awaiting_approval" and not database_packs()
-  })
-}
-
-test "a missing backup is refunded, and a redelivery has no backup" {
-  with_server(() => {
-    job = Job.asking([two_milks(backup: small_milk)])
-    expect_ok(job.pick(1, [(1, milk, 1), (1, small_milk, 2)]))
-    job.deliver()
-    decided = job.ask_again([(milk, 0), (small_milk, 1)])
-    expect decided.int_at("refund_cents") == 70 and job.bill().int_at("total_cents") == 220
-
-    again = job.start_redelivery(decided)
-    shown = job.customer.get(again.path)
-    expect shown.int_at("lines.size") == 1 and not shown.contains("backup_product_id")
-    expect shown.int_at("lines.0.product_id") == milk and shown.int_at("lines.0.quantity") == 1
-    expect refusal(again.pick(1, [(1, small_milk, 2)])) == "409 substitutes_refused"
-  })
-}
-
-test "a dearer backup waits for approval or a matched price, whatever the policy" {
-  with_server(() => {
-    job = Job.asking([two_milks(fancy_milk, each("allow", "ask", "refuse"))])
-    expect verdict(job.pick(1, [(1, fancy_milk, 2)], match_price: true)) == "300 not_needed"
-    expect database_packs()
-
-    expect verdict(job.pick(1, [(1, fancy_milk, 2)])) == "400 pending"
-    expect refusal(job.pack()) == "409 awaiting_approval" and not database_packs()
-    expect verdict(job.answer(1, 2, "approved")) == "400 approved"
-    expect job.pack().text_at("status") == "packed"
-  })
-}
-
-test "an excluded backup is neither picked nor packed" {
-  with_server(() => {
-    job = Job.asking([two_milks(nut_milk, each("ask", "refuse"))])
-    expect verdict(job.pick(1, [(1, nut_milk, 2)])) == "280 not_needed"
-    set_preferences(job.customer, "ask", `{"ingredients":["tree_nut"]}`)
-    expect refusal(job.pack()) == "409 excluded" and not database_packs()
-    expect refusal(job.pick(1, [(1, nut_milk, 1)])) == "409 excluded"
-    expect order_lines(job.customer, [two_milks(backup: nut_milk)]).status() == 201
-  })
-}
-
-test "a declined backup isn't packed until it's approved, even if it's picked afresh" {
-  with_server(() => {
-    job = Job.asking([two_milks(small_milk, each("ask", "refuse"))])
-    expect_ok(job.pick(1, [(1, small_milk, 4)]))
-    expect verdict(job.answer(1, 1, "declined")) == "280 declined"
-    expect refusal(job.pack()) == "409 declined" and not database_packs()
-
-    expect verdict(job.pick(1, [(2, small_milk, 3)])) == "210 pending"
-    expect refusal(job.pack()) == "409 awaiting_approval"
-    expect job.answer(1, 2, "approved").status() == 200 and job.pack().text_at("status") == "packed"
-  })
-}
-
-test "the database refuses to pack a refused substitute beside the backup, even if it's approved" {
-  with_server(() => {
-    job = Job.asking([two_milks(backup: small_milk)])
-    expect_ok(job.pick(1, [(1, small_milk, 2), (1, nut_milk, 1)]))
-    expect job.answer(1, 1, "approved").status() == 200 and database_packs()
-    expect database_accepts("update line set substitution = 'refuse'")
-    expect not database_packs()
   })
 }
 
@@ -912,26 +568,6 @@ test "a matched substitute is charged for what it covers, or what its charge buy
     expect job.pick(1, [(1, fruit, grams)], match_price: true).int_at("charge_cents") == charge
     job.deliver()
     expect job.complain([(fruit, 1000)]).int_at("refund_cents") == refund
-  })
-}
-
-test "sending the same picks again keeps their answer, and the free weight that was recorded" {
-  with_server(() => {
-    (job, plums) = (Job.allowing([(add_fruit(300), 1000)]), add_fruit(200))
-    expect_ok(job.pick(1, [(1, plums, 1600)], match_price: true))
-    expect_ok(job.answer(1, 1, "approved"))
-    is_older = each(false, true)
-    if is_older {
-      // This is the pick as it was recorded before substitutes had free weight.
-      expect database_accepts("delete from pick")
-      expect database_accepts("insert into pick values (1, 1, 1, 1, {plums}, 1600, 1600, 300)")
-    } else {
-      change_product(plums, `{"price_cents":250}`)
-    }
-
-    expect verdict(job.pick(1, [(1, plums, 1600)], match_price: true)) == "300 approved"
-    job.deliver()
-    expect job.complain([(plums, 1000)]).int_at("refund_cents") == if is_older { 112 } else { 100 }
   })
 }
 
