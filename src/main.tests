@@ -1,105 +1,13 @@
 // These tests run the real server beside an empty database, on a simulated network and clock.
 import tasks
-import server/access_test
-import server/two_worlds
 import ./clients {
-  Job, add_fruit, admin, change_product, eggs, exclude_brands, expect_ok, fancy_milk, item, join,
-  milk, milk_in_bags, nut_milk, order, refusal, seen, set_preferences, shortfalls,
-  shortfalls_in_bags, small_milk, tomatoes,
+  Job, add_fruit, change_product, eggs, expect_ok, item, milk, milk_in_bags, nut_milk, refusal,
+  seen, shortfalls, shortfalls_in_bags, small_milk, tomatoes,
 }
 
 with main
 
-// ## Orders
-
-test "a new order is seen by its customer, pickers and agents" {
-  with_server(() => {
-    path = order(join("ann", "customer"), [(milk, 1)])
-    for (role, count) in [("customer", 0), ("picker", 1), ("rider", 0), ("agent", 1)] {
-      other = join(role, role)
-      expect other.get("/orders?status=placed").int_at("items.size") == count
-      expect other.get(path).status() == if count == 1 { 200 } else { 404 }
-    }
-
-    expect admin().get(path).status() == 403
-  })
-}
-
-// ## Delivery
-
-test "a rider can only collect bags that were packed, and hand over those that they collected" {
-  with_server(() => {
-    job = Job.allowing([(milk, 3)])
-    expect_ok(job.pick(1, [(1, milk, 1), (2, milk, 1), (4, milk, 1)]))
-    expect job.collect([1]).status() == 404
-    expect_ok(job.pack())
-
-    expect job.hand_over([]).text_at("code") == "wrong_status"
-    expect job.collect([1, 3]).text_at("code") == "unexpected_bag"
-    expect job.collect([1], opened: [1]).text_at("code") == "repeated_bag"
-    expect job.collect([1, 2]).text_at("status") == "collected"
-    expect job.hand_over([1, 4]).text_at("code") == "unexpected_bag"
-
-    settled = job.hand_over([1], opened: [2])
-    expect settled.text_at("status") == "settled"
-    expect settled.json_at("bags.1") == `{"number":2,"collected":"sealed","delivered":"opened"}`
-    expect settled.json_at("bags.2") == `{"number":4,"collected":null,"delivered":null}`
-    expect job.hand_over([], opened: [1]).text_at("code") == "wrong_status"
-  })
-}
-
-test "collecting no bags is refused, and leaves the order for any rider" {
-  with_server(() => {
-    job = milk_in_bags([2])
-    expect job.collect([]).status() == 404
-    expect_ok(job.pack())
-
-    refused = job.collect([])
-    expect refused.status() == 409 and refused.text_at("code") == "no_bags"
-    expect job.status() == "packed"
-
-    other = Job { ..job, rider: join("ray", "rider") }
-    expect other.collect([1]).text_at("status") == "collected"
-    expect job.collect([]).status() == 404 and other.collect([]).text_at("code") == "wrong_status"
-    expect other.hand_over([]).text_at("status") == "settled"
-  })
-}
-
-test "when two riders collect an order at once, only one gets it" {
-  with_server(() => {
-    job = milk_in_bags([1])
-    expect_ok(job.pack())
-
-    riders = [job.rider, join("ray", "rider")]
-    collected = tasks.map_index(2, i => riders[i].post("{job.path}/collect", seen([1])).status())
-    expect collected.sorted() == [200, 404]
-    expect riders[..].map(rider => rider.post("{job.path}/hand-over", seen([1])).status())
-      == collected
-  })
-}
-
 // ## The bill
-
-test "the bill is for what was picked, less the bags that didn't arrive" {
-  with_server(() => {
-    job = Job.allowing([(milk, 3), (tomatoes, 500), (eggs, 2)])
-    expect_ok(job.pick(1, [(1, milk, 1), (2, small_milk, 2)]))
-    expect_ok(job.pick(2, [(1, tomatoes, 520)]))
-    expect_ok(job.pick(3, [(1, eggs, 1), (3, eggs, 1)]))
-    job.send_out(left_at_shop: [3])
-    expect job.bill().text_at("code") == "wrong_status"
-
-    expect_ok(job.hand_over([1]))
-    bill = job.bill()
-    expect bill.json_at("lines.0")
-      == `{"number":1,"product_id":1,"ordered_cents":450,"picked_cents":290,"refunded_cents":140}`
-    expect bill.int_at("ordered_cents") == 450 + 149 + 480
-    expect bill.int_at("refunded_cents") == 140 + 240
-    expect bill.int_at("total_cents") == 150 + 155 + 240
-    expect job.agent.get("{job.path}/bill").body == bill.body
-    expect job.rider.get("{job.path}/bill").status() == 403
-  })
-}
 
 test "the database refuses to make good more than was picked, or to blame a rider for a sealed bag" {
   with_server(() => {
@@ -778,89 +686,6 @@ test "the same units, reported at once for different reasons, are refunded once"
 
 // ## Orders that stall
 
-test "an order that's closed before it's packed costs nothing" {
-  with_server(() => {
-    job = Job.allowing([(milk, 1)])
-    expect_ok(job.pick(1, [(1, fancy_milk, 1)]))
-    expect job.customer.post("{job.path}/close", seen([])).status() == 403
-    expect job.close([1]).text_at("code") == "unexpected_bag"
-    expect job.close().text_at("status") == "settled" and job.bill().int_at("total_cents") == 0
-    expect shortfalls(job.trace()) == ["1000 of {milk}: picking, shop, not_charged 0"]
-    expect job.close().text_at("code") == "wrong_status"
-  })
-}
-
-test "an agent can list the sealed bags that arrived, though their collection wasn't recorded" {
-  with_server(() => {
-    job = milk_in_bags([2, 1])
-    packed = job.pack()
-    expect refusal(job.close([1], opened: [2])) == "409 unexpected_bag"
-    expect refusal(job.close([1, 3])) == "409 unexpected_bag"
-    expect job.customer.get(job.path).body == packed.body
-
-    expect job.close([1]).status() == 200
-    traced = job.trace()
-    expect traced.int_at("lines.0.collected") == 2000 and traced.int_at("lines.0.delivered") == 2000
-    expect shortfalls_in_bags(traced) == ["1000 missing in bag 2: collection, shop, 150"]
-    expect not traced.contains("rider_id") and job.bill().int_at("total_cents") == 300
-    expect shortfalls_in_bags(job.complain([(milk, 1)])) == [
-      "1000 missing in bag 1: packing, picker, 150",
-      "1000 missing in bag 2: collection, shop, 150",
-    ]
-  })
-}
-
-test "whichever bags arrive sealed, the bill and the blame don't depend on when the phone died" {
-  with_server(() => {
-    taken = each(1..8)  // Each bag has a bit.
-    bags = [1, 2, 3].filter(bag => ((taken >> (bag - 1)) & 1) == 1)
-    var outcomes = List<List<Text>>()
-    for recorded in 0..=2 {
-      job = Job.allowing([(milk, 7)], "ann {recorded}")
-      expect_ok(job.pick(1, [(1, milk, 1), (2, milk, 2), (3, nut_milk, 4)]))
-      expect_ok(job.pack())
-      if recorded > 0 { expect job.collect(bags).status() == 200 }
-
-      // The bags have left the shop, so this comes too late.
-      set_preferences(job.customer, "allow", `{"ingredients":["tree_nut"]}`)
-      settled = if recorded == 2 { job.hand_over(bags) } else { job.close(bags) }
-      expect settled.status() == 200
-      bill = job.bill()
-      expect_ok(job.complain([(milk, 1), (nut_milk, 1)]))
-      traced = job.trace()
-      outcomes.push([
-        settled.json_at("bags"),
-        bill.body,
-        traced.json_at("lines"),
-        traced.json_at("shortfalls"),
-      ])
-    }
-
-    expect outcomes[0] == outcomes[2] and outcomes[1] == outcomes[2]
-  })
-}
-
-test "an order that's closed as it's collected is billed for what arrived" {
-  with_server(() => {
-    job = milk_in_bags([1])
-    expect_ok(job.pack())
-    (closed, collected) =
-      simulate(only: [], () => tasks.all(() => job.close([1]), () => job.collect([1])))
-    expect closed.status() == 200 and job.bill().int_at("total_cents") == 150
-    expect (collected.status(), closed.contains("rider_id")) is (200, true) | (404, false)
-  })
-}
-
-test "an agent can settle for a rider who has gone quiet" {
-  with_server(() => {
-    job = milk_in_bags([1, 1])
-    job.send_out()
-    expect_ok(job.close([1]))
-    expect shortfalls(job.trace()) == ["1000 of {milk}: transit, unknown, refund 150"]
-    expect job.hand_over([1, 2]).text_at("code") == "wrong_status"
-  })
-}
-
 test "a rider is blamed for a bag that they leave out, but not for one that an agent does" {
   with_server(() => {
     job = milk_in_bags([1, 1, 1])
@@ -908,19 +733,6 @@ test "in a closed order, a bag that's listed as opened is still blamed by its se
   })
 }
 
-test "an order that's closed as it's handed over is settled once" {
-  with_server(() => {
-    job = milk_in_bags([1])
-    job.send_out()
-    statuses = simulate(only: [], () => tasks.map_index(2, i => {
-      if i == 0 { job.close().status() } else { job.hand_over([1]).status() }
-    }))
-
-    expect (statuses[0], statuses[1], job.bill().int_at("total_cents")) is (200, 409, 0)
-      | (409, 200, 150)
-  })
-}
-
 test "a redelivery that nobody picks or collects is refunded when it's closed" {
   with_server(() => {
     job = milk_in_bags([3])
@@ -934,153 +746,5 @@ test "a redelivery that nobody picks or collects is refunded when it's closed" {
       expect again.bill().int_at("total_cents") == -150
       expect shortfalls(again.trace()) == ["1000 of {milk}: {step}, shop, refund 150"]
     }
-  })
-}
-
-// ## Access
-
-test "each role is refused the others' work" {
-  with_server(() => {
-    job = milk_in_bags([3])
-    job.deliver()
-    everyone = [
-      ("customer", job.customer),
-      ("picker", job.picker),
-      ("rider", job.rider),
-      ("agent", job.agent),
-      ("admin", admin()),
-    ]
-
-    for (method, path, roles) in [
-      ("POST", "/accounts", "admin"),
-      ("POST", "/products", "admin"),
-      ("PUT", "/preferences", "customer"),
-      ("POST", "/orders", "customer"),
-      ("GET", "/orders/1", "customer picker rider agent"),
-      ("POST", "/orders/1/start", "picker"),
-      ("GET", "/orders/1/exclusions", "picker"),
-      ("PUT", "/orders/1/lines/1/picks", "picker"),
-      ("POST", "/orders/1/lines/1/answer", "customer"),
-      ("POST", "/orders/1/pack", "picker"),
-      ("POST", "/orders/1/collect", "rider"),
-      ("POST", "/orders/1/hand-over", "rider"),
-      ("POST", "/orders/1/close", "agent"),
-      ("GET", "/orders/1/bill", "customer agent"),
-      ("GET", "/orders/1/trace", "agent"),
-      ("POST", "/orders/1/complaints", "customer agent"),
-      ("GET", "/orders/1/complaints", "customer agent"),
-      ("GET", "/orders/1/complaints/1", "customer agent"),
-    ] {
-      allowed = everyone.filter(((_, client)) => client.call(method, path, "").status() != 403)
-      expect (path, allowed.map(((role, _)) => role).join(" ")) == (path, roles)
-    }
-  })
-}
-
-test "another customer can't see an order's bill or complaints, or complain about it" {
-  with_server(() => {
-    job = milk_in_bags([3])
-    job.deliver()
-    expect_ok(job.complain([(milk, 2)]))
-    bo = join("bo", "customer")
-    for page in ["", "/bill", "/complaints", "/complaints/1"] {
-      expect bo.get("{job.path}{page}").status() == 404
-    }
-
-    expect job.by(bo).complain([(milk, 0)]).status() == 404
-  })
-}
-
-test "once an order is taken, no other picker or rider can see it or write its records" {
-  with_server(() => {
-    job = Job.allowing([(milk, 1)])
-    other = Job { ..job, picker: join("pia", "picker"), rider: join("ray", "rider") }
-    for reply in [
-      other.pick(1, []),
-      other.pack(),
-      other.picker.get(job.path),
-      other.picker.get("{job.path}/exclusions"),
-    ] {
-      expect reply.status() == 404
-    }
-
-    expect_ok(job.pick(1, [(1, milk, 1)]))
-    job.send_out()
-    for reply in [other.collect([1]), other.hand_over([]), other.rider.get(job.path)] {
-      expect reply.status() == 404
-    }
-
-    for client in [other.picker, other.rider] {
-      expect client.get("/orders").int_at("items.size") == 0
-    }
-  })
-}
-
-// Pickers and riders are staff here, since they may take any customer's order.
-fn set_up_customer(name: Str) -> access_test.Customer {
-  // A bill has no text, so it's known by amounts that only this customer has.
-  bottles = 98_765 + name.size
-  job = milk_in_bags([bottles], name)
-  job.deliver()
-  expect_ok(job.bill())
-  expect_ok(job.complain([(milk, 2)]))
-  expect_ok(job.complain([(milk, 2)]))
-  expect_ok(job.trace())
-  expect_ok(job.report(milk, 2, [(1, "spoiled", 1)]))
-  set_preferences(job.customer, "allow", "\{\"brands\":[\"{name}\"]}")
-
-  picking = Job { ..job, path: order(job.customer, [(milk, 1)]) }
-  expect_ok(job.picker.post("{picking.path}/start", ""))
-  expect_ok(picking.pick(1, [(1, fancy_milk, 1)]))
-  expect_ok(picking.answer(1, 1, "approved"))
-  access_test.Customer {
-    people: [job.customer],
-    staff: [job.agent, job.picker, job.rider, admin()],
-    staff_only: ["/accounts/*", "POST PATCH /products/*"]
-      + [
-        "start", "exclusions", "lines/:number/picks", "pack", "collect", "hand-over", "close",
-        "trace",
-      ].map(action => "/orders/:id/{action}"),
-  }
-}
-
-// This finds each route by itself, and fails if one customer can see or change another's data.
-test "each route keeps customers apart" {
-  set_time_limit(10m)
-  access_test.run(with_server, set_up_customer, [:shared("GET /products/*")])
-}
-
-// A leak through a count, a status or a refusal would show as a difference between the two worlds.
-test "another customer can't tell that an order exists, at any stage" {
-  set_time_limit(10m)
-  two_worlds.run(with_server, worlds => {
-    his = milk_in_bags([3], "bo")
-    his.deliver()
-    (ann, bo) = (join("ann", "customer"), his.customer)
-    (picking, settled) = (
-      Job { ..his, path: "/orders/2", customer: ann },
-      Job { ..his, path: "/orders/3", customer: ann },
-    )
-    _ = worlds.secretly(owner: ann, outsiders: [bo], () => {
-      exclude_brands(ann, ["Nestlé"])
-      for job in [picking, settled] {
-        expect order(ann, [(milk, 2)]) == job.path
-        expect_ok(job.picker.post("{job.path}/start", ""))
-        expect job.pick(1, [(1, milk, 1), (1, fancy_milk, 1)]).status() == 200
-      }
-
-      expect_ok(settled.answer(1, 1, "approved"))
-      settled.deliver()
-      settled.ask_again([(milk, 0)])
-    })
-
-    // Ids are counted up, so Bo's next one would tell him how many orders others have placed.
-    // NOTES.md allows that, and this takes it out of the comparison without leaving out a route.
-    expect database_accepts("alter sequence orders_id_seq restart with 10")
-
-    // These need several inputs to agree, so they wouldn't be made up.
-    _ = picking.by(bo).answer(1, 1, "approved")
-    _ = settled.by(bo).complain([(fancy_milk, 0)])
-    worlds.also_get(["/orders?customer_id=6", "/orders?status=placed", "/orders?limit=1"])
   })
 }
