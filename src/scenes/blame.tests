@@ -268,6 +268,25 @@ test "nobody is named for a unit that an earlier complaint said had arrived" {
   })
 }
 
+test "an earlier complaint's faults still count after forty others" {
+  set_time_limit(120s)
+  with_server(() => {
+    job = milk_in_bags([1, 2, 1])
+    job.deliver(opened_on_way: [3])
+    for decided in [
+      job.complain([(milk, 3)]),
+      job.report(milk, 3, [(1, "spoiled", 1)]),
+      job.report(milk, 3, [(1, "spoiled", 1), (1, "wrong", 3)]),
+    ] {
+      expect decided.int_at("refund_cents") == 150
+    }
+
+    for _ in 0..40 { expect job.complain([(milk, 3)]).int_at("refund_cents") == 0 }
+    expect shortfalls_in_bags(job.complain([(milk, 2)]))[3..]
+      == ["1000 missing in bag 3: transit, unknown, 150"]
+  })
+}
+
 test "the faults that different complaints list in a bag don't add up to excuse its rider" {
   with_server(() => {
     job = milk_in_bags([6])

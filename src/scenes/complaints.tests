@@ -1,8 +1,8 @@
 // Which complaints are accepted, and what they're owed. blame.tests has who is named.
 import tasks
 import ../clients {
-  Job, eggs, expect_ok, milk, milk_in_bags, refusal, shortfalls, shortfalls_in_bags, small_milk,
-  tomatoes,
+  Job, add_fruit, eggs, expect_ok, item, milk, milk_in_bags, refusal, shortfalls,
+  shortfalls_in_bags, small_milk, tomatoes,
 }
 import ../main { with_server }
 
@@ -18,6 +18,22 @@ test "after 100 complaints about an order, only an agent can add one" {
     for _ in 0..100 { expect job.complain([(milk, 3)]).status() == 201 }
     expect job.complain([(milk, 2)]).text_at("code") == "too_many_complaints"
     expect job.by(job.agent).complain([(milk, 2)]).int_at("refund_cents") == 150
+  })
+}
+
+test "a complaint is refused for its first bad item, and only then for being one too many" {
+  set_time_limit(120s)
+  with_server(() => {
+    job = milk_in_bags([3])
+    job.deliver()
+    (sour, apples) = (item(milk, 0, [(1, "spoiled", none)]), item(add_fruit(300), 0))
+    expect refusal(job.send_complaint([sour, apples])) == "400 more_than_received"
+    expect refusal(job.send_complaint([apples, sour])) == "409 not_in_order"
+
+    for _ in 0..100 { expect job.complain([(milk, 3)]).status() == 201 }
+    expect refusal(job.send_complaint([apples])) == "409 not_in_order"
+    expect refusal(job.complain([(milk, 2)])) == "409 too_many_complaints"
+    expect job.bill().int_at("total_cents") == 450
   })
 }
 

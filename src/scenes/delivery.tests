@@ -118,6 +118,16 @@ test "an agent can list the sealed bags that arrived, though their collection wa
   })
 }
 
+test "closing a packed order with an opened bag is refused before a repeated bag is" {
+  with_server(() => {
+    job = milk_in_bags([1])
+    expect_ok(job.pack())
+    expect refusal(job.close([1, 1])) == "400 repeated_bag"
+    expect refusal(job.close([1], opened: [1])) == "409 unexpected_bag"
+    expect job.status() == "packed"
+  })
+}
+
 test "whichever bags arrive sealed, the bill and the blame don't depend on when the phone died" {
   with_server(() => {
     taken = each(1..8)  // Each bag has a bit.

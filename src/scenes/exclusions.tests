@@ -3,8 +3,8 @@ import tasks
 import server/scenarios
 import ../brands
 import ../clients {
-  Job, add_bar, admin, change_product, exclude_brands, expect_ok, fancy_milk, join, milk, nut_milk,
-  order, pick, refusal, set_preferences, shortfalls_in_bags, small_milk,
+  Job, Wanted, add_bar, add_fruit, admin, change_product, exclude_brands, expect_ok, fancy_milk,
+  join, milk, nut_milk, order, pick, refusal, set_preferences, shortfalls_in_bags, small_milk,
 }
 import ../main { database_accepts, database_packs, with_server }
 
@@ -113,6 +113,37 @@ test "a bag whose substitute turns out to be excluded stays at the shop, and the
     expect other.collect([1]).status() == 200 and other.hand_over([1]).status() == 200
     expect shortfalls_in_bags(job.trace()) == ["1000 missing in bag 2: collection, shop, 140"]
     expect job.bill().int_at("total_cents") == 150
+  })
+}
+
+test "an excluded backup keeps all of its bag at the shop, unless an agent says that it arrived" {
+  with_server(() => {
+    apples = add_fruit(300)
+    job = Job.asking([
+      Wanted { product_id: milk, quantity: 1, substitution: "refuse", backup_product_id: nut_milk },
+      Wanted { product_id: apples, quantity: 1000, substitution: "allow" },
+    ])
+    expect_ok(job.pick(1, [(1, nut_milk, 1)]))
+    expect_ok(job.pick(2, [(1, apples, 400), (2, apples, 600)]))
+    expect_ok(job.pack())
+    set_preferences(job.customer, "allow", "\{\"product_ids\":[{nut_milk}]}")
+    refused = job.collect([2, 1])
+    expect refusal(refused) == "409 excluded"
+    expect refused.text_at("error") == "Bag 1 has a substitute that the customer has excluded."
+
+    is_closed = each(false, true)
+    if is_closed {
+      expect_ok(job.close([1, 2]))
+      expect job.bill().int_at("refunded_cents") == 0 and job.bill().int_at("total_cents") == 440
+    } else {
+      expect_ok(job.collect([2]))
+      expect_ok(job.hand_over([2]))
+      expect shortfalls_in_bags(job.trace()) == [
+        "1000 missing in bag 1: collection, shop, 140",
+        "400 missing in bag 1: collection, shop, 120",
+      ]
+      expect job.bill().int_at("total_cents") == 180
+    }
   })
 }
 

@@ -42,6 +42,22 @@ test "spoiled weight is only made good once the good weight is less than was cha
   })
 }
 
+test "a lost bag is refunded its own charge, even if the free weight that arrives fills the line" {
+  with_server(() => {
+    apples = add_fruit(300)
+    job = Job.allowing([(apples, 1000)])
+    line = job.pick(1, [(1, apples, 1100), (2, apples, 1000)])
+    expect line.int_at("picks.0.charge_cents") == 330 and line.int_at("picks.1.charge_cents") == 0
+    job.deliver(lost_on_way: [1])
+    traced = job.trace()
+    expect shortfalls_in_bags(traced) == ["1100 missing in bag 1: transit, rider, 330"]
+    expect job.bill().int_at("total_cents") == 0
+
+    expect job.complain([(apples, 0)]).int_at("refund_cents") == 0
+    expect job.trace().body == traced.body
+  })
+}
+
 // ## Substitutes
 
 test "a matched substitute's free weight isn't refunded" {
@@ -67,5 +83,18 @@ test "a matched substitute is charged for what it covers, or what its charge buy
     expect job.pick(1, [(1, fruit, grams)], match_price: true).int_at("charge_cents") == charge
     job.deliver()
     expect job.complain([(fruit, 1000)]).int_at("refund_cents") == refund
+  })
+}
+
+test "a substitute that's charged its shelf price has no free weight, even if that price is 0" {
+  with_server(() => {
+    (job, plums) = (Job.allowing([(add_fruit(300), 1000)]), add_fruit(200))
+    line = job.pick(1, [(1, plums, 900), (2, plums, 4)])
+    expect line.int_at("picks.0.charge_cents") == 180 and line.int_at("picks.1.charge_cents") == 0
+    job.deliver()
+
+    decided = job.complain([(plums, 900)])
+    expect shortfalls_in_bags(decided) == ["4 missing in bag 1: packing, picker, 0"]
+    expect decided.int_at("refund_cents") == 0 and job.bill().int_at("total_cents") == 180
   })
 }

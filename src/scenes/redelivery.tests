@@ -44,6 +44,20 @@ test "a substitute, or a product that's out of stock, is refunded instead" {
   })
 }
 
+test "a product that's on two lines goes missing from the first, which decides its remedy" {
+  with_server(() => {
+    (first, second, refund, is_redelivered, total) =
+      each((milk, nut_milk, 140, false, 140), (nut_milk, milk, 0, true, 280))
+    job = Job.allowing([(first, 1), (second, 1)])
+    for line in 1..=2 { expect_ok(job.pick(line, [(1, nut_milk, 1)])) }
+    job.deliver()
+
+    decided = job.ask_again([(nut_milk, 1)])
+    expect decided.int_at("refund_cents") == refund and job.bill().int_at("total_cents") == total
+    expect decided.contains("redelivery_id") == is_redelivered
+  })
+}
+
 test "faulty and missing units are redelivered on one line, and a faulty redelivery is refunded" {
   with_server(() => {
     job = milk_in_bags([6])

@@ -1,7 +1,7 @@
 // What a trace or a decision shows, and in which order.
 import ../clients {
-  Job, eggs, expect_ok, item, milk, milk_in_bags, nut_milk, shortfalls, shortfalls_in_bags,
-  small_milk, tomatoes,
+  Job, eggs, expect_ok, milk, milk_in_bags, nut_milk, shortfalls, shortfalls_in_bags, small_milk,
+  tomatoes,
 }
 import ../main { with_server }
 
@@ -45,6 +45,28 @@ test "shortfalls are listed by pick until there's a fault, and an earlier decisi
     expect shortfalls_in_bags(job.trace())
       == [other, riders, "1000 wrong in bag 1: packing, picker, 150"]
     expect job.agent.get("{job.path}/complaints/1").body == first.body
+  })
+}
+
+test "every line's shortfalls change order once a unit is made good as faulty, and not before" {
+  with_server(() => {
+    job = Job.allowing([(milk, 4), (nut_milk, 1)])
+    expect_ok(job.pick(1, [(1, milk, 3), (2, milk, 1)]))
+    expect_ok(job.pick(2, [(2, nut_milk, 1)]))
+    job.deliver(opened_on_way: [1])
+    riders = "1000 missing in bag 1: transit, rider, 150"
+    other = "1000 missing in bag 2: packing, unknown, 150"
+    expect job.complain([(milk, 2)]).int_at("refund_cents") == 300
+    traced = job.trace()
+    expect shortfalls_in_bags(traced) == [riders, other]
+
+    expect job.report(nut_milk, 2, [(1, "spoiled", none)]).int_at("refund_cents") == 0
+    expect job.trace().body == traced.body
+
+    expect job.report(nut_milk, 1, [(1, "spoiled", none)]).int_at("refund_cents") == 140
+    expect shortfalls_in_bags(job.trace())
+      == [other, riders, "1000 spoiled in bag 2: picking, shop, 140"]
+    expect job.bill().int_at("total_cents") == 300
   })
 }
 
