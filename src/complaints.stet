@@ -14,9 +14,11 @@ import server/row
 import server/verbs { Verbs }
 import ./access { CustomerOrAgent, Opened }
 import ./bills
-import ./faults { Fault, Listed, MostListed }
+import ./blame { MostListed }
+import ./faults { Fault, Listed }
 import ./lines { Line }
 import ./losses { Loss, Packed }
+import ./owed { find_owed }
 import ./records
 import ./remedies { MadeGood, Missing, Plan, Wish }
 import ./shortfalls { Shortfall }
@@ -94,7 +96,7 @@ fn newly_missing(edit tx: Tx, opened: Opened, items: [Item]) -> List<Missing> {
     }
 
     earlier = listed.get(id) else MostListed {}
-    for loss in faults.find_owed(packed, item.received, item.located_faults(packed), earlier) {
+    for loss in find_owed(packed, item.received, item.located_faults(packed), earlier) {
       line = ordered.get(loss.line) else panic("a pick has a line")
       numbered = Loss { ..loss, position: missing.size + 1 }
       missing.push(Missing { loss: numbered, line, product: packed[0].pick.product })

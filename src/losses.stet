@@ -372,6 +372,12 @@ pub spec fn units_left(packed: Packed) -> Int {
   max(packed.pick.quantity - packed.pick.excess - packed.made_good, 0)
 }
 
+pub spec fn total_left(all: [Packed]) -> Int { all.sum(packed => units_left(packed)) }
+
+pub spec fn total_faulty(all: [Packed]) -> Int {
+  all.sum(packed => packed.faulty.damaged + packed.faulty.spoiled + packed.faulty.wrong)
+}
+
 pub spec fn units_of(losses: [Loss]) -> Int { losses.sum(loss => loss.units) }
 
 pub spec fn left_at(all: [Packed], step: Step) -> Int {

@@ -1,6 +1,7 @@
 import random
-import ./bags { Bag, Seal, Step }
-import ./pricing { Pick }
+import ./bags { Bag, Reason, Seal }
+import ./faults { FaultReason, Listed, Refusal, locate }
+import ./pricing { BagNumber, Pick }
 import ./samples { loose }
 
 const reasons: [FaultReason; 3] = [:damaged, :spoiled, :wrong]
@@ -65,7 +66,7 @@ fn draw_faults(edit rng: random.Rng) -> List<Listed> {
   listed
 }
 
-// ## A slow model, which follows the ticket's words one unit at a time
+// ## A slow model, which follows the rules in NOTES.md one unit at a time
 
 data Outcome { reason: Reason, step: Step, is_named: Bool }
 data Unit { pick: Int, index: Int, bag: Bag, is_charged: Bool, made_good: Reason? }
