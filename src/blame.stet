@@ -1,85 +1,76 @@
-// The limit on how many missing units a party is named for.
+// The limit on blame: how many of a complaint's missing units the picker, the shop and the rider
+// are each named for. The rest are `unknown`.
 import ./bags { Step }
-import ./faults { Fault, listed_in, total_listed, units_in }
-import ./losses { Excused, Packed, total_faulty }
+import ./faults { Fault, listed_in, units_in }
+import ./losses { Named, Packed, left_at, standing_at, total_faulty }
 
-// The most units of a product that any one complaint has listed as faulty in each bag. Those are
-// known to have arrived, whatever a later complaint leaves out.
-pub data MostListed { by_bag: Map<Int, Size> = Map() }
-
-pub fn MostListed.add(edit self, faults: [Fault]) {
-  claim every bag: Int {
-    (@by_bag.get(bag) else 0) == max((old @by_bag).get(bag) else 0, listed_in(faults, bag))
-  }
-
-  for index, fault in faults {
-    invariant every bag: Int {
-      (@by_bag.get(bag) else 0) == max(
-        (old @by_bag).get(bag) else 0,
-        if any done in faults[..index] { done.bag == bag } { listed_in(faults, bag) } else { 0 },
-      )
-    }
-
-    @by_bag[fault.bag] = max(@by_bag.get(fault.bag) else 0, units_in(faults, fault.bag))
-  }
-}
-
-// How many of the units that are `left` in each step's bags can't be missing from them.
-pub fn find_excused(
-  all: [Packed],
-  left: [Packed],
-  faults: [Fault],
-  earlier: MostListed,
-) -> Excused {
+// A party is named for the units that must have gone missing at their step, even if all of the
+// `good` ones came through them.
+//
+// Takes one product's picks as they were `before` the complaint, and what's `left` of them once its
+// faulty units are taken. `listed` has to include its faults.
+pub fn count_named(before: [Packed], left: [Packed], listed: MostListed, good: Size) -> Named {
   claim every step: Step {
     result.at(step) == max(
-      losses.left_at(left, step) - load_at(all, step) + faults_at(all, faults, earlier, step),
+      min(
+        left_at(left, step),
+        load_at(before, step) - bags_at(before, step).sum(bag => listed.in_bag(bag)),
+      ) - good,
       0,
     )
   }
 
-  Excused {
-    packing: excused_at(all, left, faults, earlier, :packing),
-    collection: excused_at(all, left, faults, earlier, :collection),
-    transit: excused_at(all, left, faults, earlier, :transit),
+  Named {
+    packing: named_at(:packing, before, left, listed, good),
+    collection: named_at(:collection, before, left, listed, good),
+    transit: named_at(:transit, before, left, listed, good),
   }
 }
 
-fn excused_at(
-  all: [Packed],
-  left: [Packed],
-  faults: [Fault],
-  earlier: MostListed,
-  step: Step,
-) -> Size {
-  max(losses.standing_at(left, step) - unexplained_at(all, faults, earlier, step), 0)
+fn named_at(step: Step, before: [Packed], left: [Packed], listed: MostListed, good: Size) -> Size {
+  claim result == max(
+    min(
+      left_at(left, step),
+      load_at(before, step) - bags_at(before, step).sum(bag => listed.in_bag(bag)),
+    ) - good,
+    0,
+  )
+
+  theirs = before.filter(packed => packed.bag.step_of_loss() == step)
+  held = theirs.sum(packed => Int(packed.pick.quantity))
+  found_missing = theirs.sum(packed => packed.made_good - packed.faulty.total())
+  faults = Set.of(theirs.map(packed => packed.bag.number)).keys().sum(bag => listed.in_bag(bag))
+  prove held - found_missing == load_at(before, step)
+  prove faults == bags_at(before, step).sum(bag => listed.in_bag(bag))
+
+  // A unit that arrived faulty may still be paid for, as when its fault was made good from another
+  // bag. Nobody is named for that, or they'd answer for what the other bag lacked.
+  could_be_missing = min(standing_at(left, step), held - found_missing - faults)
+  max(could_be_missing - good, 0)
 }
 
-// The units in a step's bags that haven't been listed as faulty, or found missing before.
-fn unexplained_at(all: [Packed], faults: [Fault], earlier: MostListed, step: Step) -> Int {
-  claim result == load_at(all, step) - faults_at(all, faults, earlier, step)
+// Each bag's faults, which are the most units of a product that any one complaint has listed in it.
+// Those are known to have arrived, whatever a later complaint leaves out.
+pub data MostListed { by_bag: Map<Int, Size> = Map() }
 
-  theirs = all.filter(packed => packed.bag.step_of_loss() == step)
-  arrived = faults.filter(fault => theirs.any(packed => packed.bag.number == fault.bag))
-  prove every fault in faults {
-    theirs.any(packed => packed.bag.number == fault.bag) == is_at(all, fault.bag, step)
+pub fn MostListed.in_bag(self, bag: Int) -> Size { @by_bag.get(bag) else 0 }
+
+// Takes all of one complaint's faults for the product.
+pub fn MostListed.add(edit self, faults: [Fault]) {
+  claim every bag: Int {
+    @in_bag(bag) == max((old self).in_bag(bag), listed_in(faults, bag))
   }
 
-  held = theirs.sum(packed => packed.pick.quantity - packed.made_good + packed.faulty.total())
-  held - arrived.sum(fault => Int(fault.quantity)) - earlier.left_out(all, faults, step)
-}
-
-// How many more units were once listed in a step's bags than these faults have there.
-fn MostListed.left_out(self, all: [Packed], faults: [Fault], step: Step) -> Int {
-  claim result == left_out_at(all, faults, self, step)
-
-  @by_bag.entry_list().sum(most => {
-    if all.any(packed => packed.bag.number == most.key and packed.bag.step_of_loss() == step) {
-      max(most.value - units_in(faults, most.key), 0)
-    } else {
-      0
+  for index, fault in faults {
+    invariant every bag: Int {
+      @in_bag(bag) == max(
+        (old self).in_bag(bag),
+        if any done in faults[..index] { done.bag == bag } { listed_in(faults, bag) } else { 0 },
+      )
     }
-  })
+
+    @by_bag[fault.bag] = max(@in_bag(fault.bag), units_in(faults, fault.bag))
+  }
 }
 
 // ## The claims' terms
@@ -90,20 +81,8 @@ pub spec fn load_at(all: [Packed], step: Step) -> Int {
   theirs.sum(packed => packed.pick.quantity - packed.made_good) + total_faulty(theirs)
 }
 
-// What this complaint lists in a step's bags, and as many more in each as an earlier one did.
-pub spec fn faults_at(all: [Packed], faults: [Fault], earlier: MostListed, step: Step) -> Int {
-  total_listed(faults.filter(fault => is_at(all, fault.bag, step)))
-    + left_out_at(all, faults, earlier, step)
-}
-
-spec fn left_out_at(all: [Packed], faults: [Fault], earlier: MostListed, step: Step) -> Int {
-  earlier.by_bag.entry_list().sum(most => {
-    if is_at(all, most.key, step) { max(most.value - listed_in(faults, most.key), 0) } else { 0 }
-  })
-}
-
-spec fn is_at(all: [Packed], bag: Int, step: Step) -> Bool {
-  any packed in all {
-    packed.bag.number == bag and packed.bag.step_of_loss() == step
-  }
+// The number of each of a step's bags, once.
+pub spec fn bags_at(all: [Packed], step: Step) -> [Int] {
+  Set.of(all.filter(packed => packed.bag.step_of_loss() == step).map(packed => packed.bag.number))
+    .keys()
 }

@@ -244,11 +244,10 @@ spec fn whole(pick: Pick) -> (Int, Int, Int, Int) {
   (pick.line, pick.number, pick.quantity, pick.charge_cents)
 }
 
-// How many more units are known to have arrived in each step's bags. They're still owed, but that
-// step's party isn't named for them.
-pub data Excused { packing: Size = 0, collection: Size = 0, transit: Size = 0 }
+// How many missing units each step's party is named for, as blame.stet counts them.
+pub data Named { packing: Size, collection: Size, transit: Size }
 
-pub spec fn Excused.at(self, step: Step) -> Int {
+pub spec fn Named.at(self, step: Step) -> Int {
   match step {
     :picking => 0
     :packing => @packing
@@ -262,8 +261,10 @@ pub spec fn Excused.at(self, step: Step) -> Int {
 //
 // A customer can't say which bag a missing unit should have been in. So it's taken from the sealed
 // bags first, and from the bags that were opened on the way only when no other could have held it.
-// At each step, the units that can only have been lost there come first, and the rest are in doubt.
-pub fn find_missing(all: [Packed], received: Size, excused: Excused = Excused {}) -> List<Loss> {
+// At each step, the units that its party is `named` for come first, and the rest are in doubt.
+pub fn find_missing(all: [Packed], received: Size, named: Named) -> List<Loss> {
+  proved require every step: Step { named.at(step) <= max(left_at(all, step) - received, 0) }
+
   // Each is of units that the customer is still paying for.
   claim every loss in result {
     any packed in all { is_next_of(loss, packed, result) }
@@ -276,27 +277,16 @@ pub fn find_missing(all: [Packed], received: Size, excused: Excused = Excused {}
   // Afterward the customer pays for just what they have, so the same count again finds nothing.
   claim units_of(result) == max(all.sum(packed => units_left(packed)) - received, 0)
 
-  // The rider answers only for as many as the bags that they opened were short of.
+  // No more are put down to transit, named or not, than the bags that were opened on the way must
+  // have lacked.
   claim result.sum(loss => if loss.step == :transit { loss.units } else { 0 })
     == max(left_at(all, :transit) - received, 0)
 
   // The rest are put down to the earliest step that could have lost them.
   claim units_at(result, :packing) == min(units_of(result), left_at(all, :packing))
 
-  // A loss is in doubt only if it's excused, or something arrived and a later step could have lost
-  // it.
-  claim every loss in result {
-    loss.is_certain
-      or (received > 0 and left_after(all, loss.step) > 0)
-      or excused.at(loss.step) > 0
-  }
-
-  // Each party is named for just what they must have lost, even if all that arrived came through
-  // them. Those units are the first to be taken at their step.
-  claim every step: Step {
-    certain_at(result, step) == max(left_at(all, step) - received - excused.at(step), 0)
-  }
-
+  // Just the units that are `named` are certain, and they're the first to be taken at their step.
+  claim every step: Step { certain_at(result, step) == named.at(step) }
   claim has_certain_first(result)
 
   in_transit = standing_at(all, :transit)
@@ -305,14 +295,15 @@ pub fn find_missing(all: [Packed], received: Size, excused: Excused = Excused {}
   prove total == left_at(all, :packing) + left_at(all, :collection) + left_at(all, :transit)
   prove left_at(all, :picking) == 0
 
-  missing_at(all, :packing, received, after_packing, excused.packing)
-    + missing_at(all, :collection, received, in_transit, excused.collection)
-    + missing_at(all, :transit, received, 0, excused.transit)
+  missing_at(all, :packing, received, after_packing, named.packing)
+    + missing_at(all, :collection, received, in_transit, named.collection)
+    + missing_at(all, :transit, received, 0, named.transit)
 }
 
 // The losses at one step, once `received` has been counted against the `later` steps' units.
-fn missing_at(all: [Packed], step: Step, received: Size, later: Int, excused: Size) -> List<Loss> {
+fn missing_at(all: [Packed], step: Step, received: Size, later: Int, named: Size) -> List<Loss> {
   require later >= 0
+  proved require named <= max(left_at(all, step) - received, 0)
   claim every loss in result {
     loss.step == step and any packed in all { is_next_of(loss, packed, result) }
   }
@@ -321,21 +312,14 @@ fn missing_at(all: [Packed], step: Step, received: Size, later: Int, excused: Si
     units_lost(result, key.0, key.1) <= left_of_at(all, key.0, key.1, step)
   }
 
-  claim every loss in result {
-    loss.is_certain or (received > 0 and later > 0) or excused > 0
-  }
-
   claim units_of(result) == max(left_at(all, step) - max(received - later, 0), 0)
   claim every other: Step {
-    certain_at(result, other)
-      == if other == step { max(left_at(all, step) - received - excused, 0) } else { 0 }
+    certain_at(result, other) == if other == step { named } else { 0 }
   }
 
   claim has_certain_first(result)
 
-  standing = standing_at(all, step)
-  missing = max(standing - max(received - later, 0), 0)
-  named = max(standing - received - excused, 0)
+  missing = max(standing_at(all, step) - max(received - later, 0), 0)
   var losses = List<Loss>(), unplaced = missing, unplaced_certain = named
   for index, packed in all {
     invariant unplaced == max(missing - left_at(all[..index], step), 0)
@@ -346,9 +330,7 @@ fn missing_at(all: [Packed], step: Step, received: Size, later: Int, excused: Si
 
     invariant 0 <= unplaced_certain <= unplaced
     invariant certain_at(losses, step) + unplaced_certain == named
-    invariant every loss in losses {
-      loss.is_certain or (unplaced_certain == 0 and named < missing)
-    }
+    invariant every loss in losses { loss.is_certain or unplaced_certain == 0 }
 
     if packed.bag.step_of_loss() == step {
       units = min(unplaced, packed.standing())
@@ -394,15 +376,6 @@ pub spec fn left_of(all: [Packed], line: Int, pick: Int) -> Int {
 
 spec fn left_of_at(all: [Packed], line: Int, pick: Int, step: Step) -> Int {
   left_of(all.filter(packed => packed.bag.step_of_loss() == step), line, pick)
-}
-
-spec fn left_after(all: [Packed], step: Step) -> Int {
-  match step {
-    :picking => left_at(all, :packing) + left_at(all, :collection) + left_at(all, :transit)
-    :packing => left_at(all, :collection) + left_at(all, :transit)
-    :collection => left_at(all, :transit)
-    :transit => 0
-  }
 }
 
 spec fn units_at(losses: [Loss], step: Step) -> Int {

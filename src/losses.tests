@@ -1,6 +1,8 @@
 import ./bags { Seal }
+import ./blame { MostListed }
 import ./goods { Quantity }
 import ./lines { Line }
+import ./owed
 import ./pricing { Offer }
 import ./samples { bottle, loose }
 import ./substitutes { Exclusions }
@@ -28,8 +30,13 @@ fn in_bag(
   }
 }
 
+// What a complaint is owed, if no complaint lists a fault.
+fn owed_for(all: [Packed], received: Size) -> List<Loss> {
+  owed.find_owed(all, received, [], MostListed {})
+}
+
 fn found(all: [Packed], received: Size) -> List<Text> {
-  find_missing(all, received).map(loss => {
+  owed_for(all, received).map(loss => {
     "{loss.units} in {loss.step}{if loss.is_certain { "" } else { ", perhaps" }}"
   })
 }
@@ -79,7 +86,7 @@ test "however the counts come in, each unit is made good once, and each cent" (
 
   var units = Set<(Int, Int)>(), refunded = 0
   for received in counts + [0] {
-    for loss in find_missing(all, received) {
+    for loss in owed_for(all, received) {
       for unit in loss.units_before..loss.units_before + loss.units {
         expect units.add((loss.pick, unit))
       }
@@ -88,7 +95,7 @@ test "however the counts come in, each unit is made good once, and each cent" (
       refunded += loss.cents
     }
 
-    expect find_missing(all, received).is_empty()
+    expect owed_for(all, received).is_empty()
   }
 
   expect units.size == all.sum(packed => Int(packed.pick.quantity))
@@ -109,7 +116,7 @@ test "nobody is named for more than they really lost, though the count is correc
   }
 
   for too_many in miscounts + [0] {
-    for loss in find_missing(all, arrived + too_many) {
+    for loss in owed_for(all, arrived + too_many) {
       all[loss.pick].made_good += loss.units
       if loss.is_certain { really_lost.get_or_insert(loss.step, 0) -= loss.units }
     }
@@ -152,7 +159,7 @@ test "each unit is blamed as in a slow model, and a pick's refund doesn't depend
   for received in counts {
     expected = missing_units(all, received)
     var units = List<Unit>()
-    for loss in find_missing(all, received) {
+    for loss in owed_for(all, received) {
       for index in loss.units_before..loss.units_before + loss.units {
         units.push(Unit { step: loss.step, pick: loss.pick, index, is_certain: loss.is_certain })
       }
@@ -186,7 +193,7 @@ test "after complaints, weighed goods cost what they would have if they'd been r
   billed = min(offers.sum(offer => offer.quantity), 550)
   var lost = List<Loss>(), paid_for = billed
   for received in counts + [0] {
-    lost.append(find_missing(match_records(picks, bags, lost), received))
+    lost.append(owed_for(match_records(picks, bags, lost), received))
     paid_for = min(paid_for, received)
     expect lost.sum(loss => loss.units) == billed - paid_for
     expect picks.sum(pick => pick.charge_cents) - lost.sum(loss => loss.cents) == 3 * paid_for
@@ -218,7 +225,7 @@ test "after complaints, a matched substitute costs what it would have if it'd be
   bags = [Bag { number: 1, collected: :sealed, delivered: :sealed }]
   var lost = List<Loss>(), paid_for = min(matched.sum(pick => pick.amount), max(lacking, 0))
   for received in counts + [0] {
-    lost.append(find_missing(match_records(matched, bags, lost), received))
+    lost.append(owed_for(match_records(matched, bags, lost), received))
     paid_for = min(paid_for, received)
     expect matched.sum(pick => pick.charge_cents) - lost.sum(loss => loss.cents) == 3 * paid_for
   }

@@ -1,7 +1,7 @@
 // Decides what a complaint is owed for one product, whether or not it lists faults.
 import ./bags { Step }
-import ./blame { MostListed, faults_at, find_excused, load_at }
-import ./faults { Fault, are_distinct, total_listed }
+import ./blame { MostListed, bags_at, load_at }
+import ./faults { Fault, are_distinct, listed_in, total_listed }
 import ./faulty_units { is_owed_of, newly_listed, take_faulty }
 import ./losses { Loss, Packed, left_of, total_faulty, total_left, units_lost, units_of }
 
@@ -69,10 +69,14 @@ pub fn find_owed(
   (found, left) = take_faulty(all, faults, min(max(listed - made_good, 0), owed))
   prove max(total_left(left) - good, 0) == owed - units_of(found)
 
-  // Earlier complaints can leave a fault no units to take, so that what arrived faulty is still
-  // standing. Nobody may be named for that, or they'd answer for what another bag lacked.
-  excused = find_excused(all, left, faults, earlier)
-  missing = losses.find_missing(left, good, excused)
+  var most_listed = copy earlier
+  most_listed.add(faults)
+  named = blame.count_named(all, left, most_listed, good)
+  missing = losses.find_missing(left, good, named)
+  prove every step: Step {
+    bags_at(all, step).sum(bag => most_listed.in_bag(bag)) == faults_at(all, faults, earlier, step)
+  }
+
   prove if faults.is_empty() {
     every step: Step { losses.left_at(left, step) == losses.left_at(all, step) }
   }
@@ -121,6 +125,11 @@ spec fn units_owed(all: [Packed], received: Int, faults: [Fault]) -> Int {
 
 spec fn faulty_in(found: [Loss]) -> Int {
   found.sum(loss => if loss.reason is :missing { 0 } else { loss.units })
+}
+
+// A bag's faults are the most that this complaint or any one earlier has listed in it.
+spec fn faults_at(all: [Packed], faults: [Fault], earlier: MostListed, step: Step) -> Int {
+  bags_at(all, step).sum(bag => max(listed_in(faults, bag), earlier.by_bag.get(bag) else 0))
 }
 
 spec fn named_missing(found: [Loss], step: Step) -> Int {
