@@ -90,23 +90,30 @@ pub spec fn has_other_substitute(each: PickedLine) -> Bool {
 
 // Whether these are the goods and the charges that are recorded. Free weight is left out, since the
 // customer isn't shown it, and a new shelf price can change it though the charge is the same.
-pub fn PickedLine.has_same_picks(self, picks: [Pick]) -> Bool {
+fn PickedLine.has_same_picks(self, picks: [Pick]) -> Bool {
+  claim result == are_same(@picks, picks)
+
   @picks.map(pick => Pick { ..pick, excess: 0 }) == picks.map(pick => Pick { ..pick, excess: 0 })
 }
 
-pub fn PickedLine.replace_picks(edit self, picks: List<Pick>) {
-  claim @picks == picks and @line == old @line
+// Returns whether the line changed.
+pub fn PickedLine.replace_picks(edit self, picks: List<Pick>) -> Bool {
+  claim result == not are_same(old @picks, picks)
+
+  // The same picks keep their answer, and the free weight that was recorded.
+  claim if not result { self == old self }
 
   // An answer never carries over to other goods, or to another price.
-  claim if picks != old @picks { @answer is none and @revision > old @revision }
+  claim if result {
+    @picks == picks and @line == old @line and @answer is none and @revision > old @revision
+  }
 
   // But a decline is remembered, whatever the line cost. None is ever forgotten.
   claim every id: Int {
-    @declined_ids.has(id)
-      == ((old @declined_ids).has(id) or (picks != old @picks and turns_down(old self, id)))
+    @declined_ids.has(id) == ((old @declined_ids).has(id) or (result and turns_down(old self, id)))
   }
 
-  if picks == @picks { return }
+  if @has_same_picks(picks) { return false }
   if @answer == :declined {
     for pick in @picks {
       if pricing.is_substitute(@line, pick.product) { @declined_ids.push_unique(pick.product.id) }
@@ -116,6 +123,17 @@ pub fn PickedLine.replace_picks(edit self, picks: List<Pick>) {
   @picks = picks
   @revision += 1
   @answer = none
+  true
+}
+
+spec fn are_same(recorded: [Pick], picks: [Pick]) -> Bool {
+  recorded.size == picks.size and every index, pick in picks { is_same(recorded[index], pick) }
+}
+
+spec fn is_same(a: Pick, b: Pick) -> Bool {
+  (a.line, a.number, a.bag) == (b.line, b.number, b.bag)
+    and a.product == b.product
+    and (a.quantity, a.amount, a.charge_cents) == (b.quantity, b.amount, b.charge_cents)
 }
 
 spec fn turns_down(each: PickedLine, id: Int) -> Bool {

@@ -1,7 +1,7 @@
 import ./goods { Price, Product, Quantity }
 import ./packing
 import ./pricing { BagNumber, Offer }
-import ./samples { bottle }
+import ./samples { bottle, loose }
 import ./substitutes { Exclusions, Policy }
 
 // Picks this for an order of two liters, which cost 3.00.
@@ -32,6 +32,17 @@ test "a matched price needs no approval, though one pick bears a cent of the rou
   uneven = PickedLine { line, picks: pricing.price(line, Exclusions {}, [third, third]) }
   expect uneven.picks.map(pick => pick.charge_cents) == [33, 34]
   expect uneven.approval() == :not_needed
+}
+
+test "picks that differ only in their free weight are the same picks" {
+  line = Line(1, loose(1, 300), 1000, :allow)
+  plums = Offer { bag: 1, product: loose(2, 200), quantity: 1600, match_price: true }
+  picks = pricing.price(line, Exclusions {}, [plums])
+  approved = PickedLine { line, picks, answer: :approved }
+  var current = copy approved
+  expect picks[0].excess == 100
+  expect not current.replace_picks([Pick { ..picks[0], excess: 0 }])
+  expect current == approved
 }
 
 type Few = Int where 1 <= it <= 9
@@ -110,12 +121,13 @@ fn play(moves: [Move], policy: Policy, backup: Milk?) {
         }
 
         picks = pricing.price(line, Exclusions {}, offers)
-        if picks != current.picks {
+        is_new = as_shown(picks) != as_shown(current.picks)
+        if is_new {
           if said == :declined { unwanted.extend(substitutes_in(basket)) }
           said = none
         }
 
-        current.replace_picks(picks)
+        expect current.replace_picks(picks) == is_new
         basket = taken
       }
     }
@@ -124,6 +136,11 @@ fn play(moves: [Move], policy: Policy, backup: Milk?) {
     is_allowed = policy is :allow or substitutes_in(basket).all(each => each == backup)
     expect can_pack(current) == (said == :approved or (said is none and is_allowed and is_harmless))
   }
+}
+
+// What the customer sees of each pick.
+fn as_shown(picks: [Pick]) -> List<(Int, Int, Int, Int)> {
+  picks.map(pick => (Int(pick.bag), pick.product.id, Int(pick.quantity), Int(pick.charge_cents)))
 }
 
 fn substitutes_in(basket: [Taken]) -> List<Milk> {

@@ -56,12 +56,7 @@ fn replace_picks(picker: Picker, edit tx: Tx, id: Int, number: Int, new: NewPick
   exclusions = opened.exclusions(edit tx)
   picks = pricing.price(picked.line, exclusions, offers) catch reason { fail refused(reason) }
 
-  // Sending the same picks again keeps the customer's answer to them.
-  if not picked.has_same_picks(picks) {
-    picked.replace_picks(picks)
-    records.save_picks(edit tx, opened, picked)
-  }
-
+  if picked.replace_picks(picks) { records.save_picks(edit tx, opened, picked) }
   orders.line_view(picked)
 }
 
