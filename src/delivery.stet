@@ -47,12 +47,10 @@ fn collect(rider: Rider, edit tx: Tx, id: Int, seen: Seen) -> OrderView {
 
   // Nor does anyone take an excluded substitute, by the catalog and the exclusions as they are once
   // they can't change.
-  claim before records.picked_lines(_, _) { access.Opened.lock_substitutes returned _ }
-  claim before access.Opened.exclusions(_, _) { access.Opened.lock_customer returned _ }
   claim before access.Opened.save(_, _, _) {
-    any records.picked_lines(_, _) returned all {
-      any access.Opened.exclusions(_, _) returned current {
-        every bag in seen.bags { packing.is_safe_bag(all, current, bag.number) }
+    any records.lock_picks_and_exclusions(_, _) returned locked {
+      every bag in seen.bags {
+        packing.is_safe_bag(locked.picked, locked.exclusions, bag.number)
       }
     }
   }
@@ -63,24 +61,21 @@ fn collect(rider: Rider, edit tx: Tx, id: Int, seen: Seen) -> OrderView {
   }
 
   seals = seen.seals(records.bags(edit tx, opened))
+  check_exclusions(records.lock_picks_and_exclusions(edit tx, opened), seen)
+  save_collected(edit tx, opened, seals)
+  collected = Order { ..opened.order, status: :collected, rider_id: rider.user.id }
+  orders.view(edit tx, opened.save(edit tx, collected))
+}
 
-  // As at packing, a change is either in time to count, or is saved when the bags have gone.
-  opened.lock_customer(edit tx)
-  opened.lock_substitutes(edit tx)
-  picked = records.picked_lines(edit tx, opened)
-  exclusions = opened.exclusions(edit tx)
+fn check_exclusions(locked: records.Locked, seen: Seen) {
   numbers = seen.bags.map(bag => bag.number)
-  if packing.find_excluded_bag(picked, exclusions, numbers) is some(number) {
+  if packing.find_excluded_bag(locked.picked, locked.exclusions, numbers) is some(number) {
     // What's excluded may be an allergy, so the rider isn't told.
     fail error.conflict(
       "Bag {number} has a substitute that the customer has excluded.",
       code: "excluded",
     )
   }
-
-  save_collected(edit tx, opened, seals)
-  collected = Order { ..opened.order, status: :collected, rider_id: rider.user.id }
-  orders.view(edit tx, opened.save(edit tx, collected))
 }
 
 fn save_collected(edit tx: Tx, opened: Opened, seals: Map<Int, Seal>) {

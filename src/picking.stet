@@ -73,24 +73,17 @@ fn refused(reason: Refusal) -> error.Error {
 
 fn pack(picker: Picker, edit tx: Tx, id: Int) -> OrderView {
   // The check is given the saved picks and the exclusions, as they are once they can't change.
-  claim before records.picked_lines(_, _) { access.Opened.lock_substitutes returned _ }
-  claim before access.Opened.exclusions(_, _) { access.Opened.lock_customer returned _ }
   claim before packing.pack(all, checked) {
-    (any records.picked_lines(_, _) returned saved { saved == all })
-      and any access.Opened.exclusions(_, _) returned current { current == checked }
+    any records.lock_picks_and_exclusions(_, _) returned locked {
+      locked.picked == all and locked.exclusions == checked
+    }
   }
 
   claim before access.Opened.save(_, _, _) { packing.pack returned _ }
 
   opened = access.lock_order(edit tx, picker.user, id, :picking)
-
-  // So a new exclusion, ingredient or brand is either in time to count, or is saved when the order
-  // is already packed.
-  opened.lock_customer(edit tx)
-  opened.lock_substitutes(edit tx)
-  picked = records.picked_lines(edit tx, opened)
-  exclusions = opened.exclusions(edit tx)
-  numbers = packing.pack(picked, exclusions) catch hold { fail held(hold) }
+  locked = records.lock_picks_and_exclusions(edit tx, opened)
+  numbers = packing.pack(locked.picked, locked.exclusions) catch hold { fail held(hold) }
   records.add_bags(edit tx, opened, numbers)
 
   // With no bags, there's nothing for a rider to do.

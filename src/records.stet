@@ -10,6 +10,7 @@ import ./losses { Packed, match_records }
 import ./picked_lines { Answer, PickedLine }
 import ./pricing { BagNumber, Pick }
 import ./remedies { MadeGood }
+import ./substitutes { Exclusions }
 
 pub fn products(edit tx: Tx, ids: [Int]) -> Map<Int, Product> {
   found = tx.all<Product>("select * from {access.products()} where id = any({ids})")
@@ -63,6 +64,24 @@ pub fn picked_lines(edit tx: Tx, opened: Opened) -> List<PickedLine> {
   by_line = all_picks(edit tx, opened).group_by(pick => pick.line)
   tx.all<LineRow>("select * from {opened.lines()} order by number")
     .map(stored => stored.beside(by_line.get(stored.line.number) else []))
+}
+
+// What packing and collecting check, as it will stay until the commit.
+pub data Locked { picked: List<PickedLine>, exclusions: Exclusions }
+
+// A new exclusion, ingredient or brand is either in time to be read here, or is saved when the
+// order has already moved on.
+pub fn lock_picks_and_exclusions(edit tx: Tx, opened: Opened) -> Locked {
+  claim before picked_lines(_, _) { access.Opened.lock_substitutes returned _ }
+  claim before access.Opened.exclusions(_, _) { access.Opened.lock_customer returned _ }
+  claim if succeeds {
+    (any picked_lines(_, _) returned saved { saved == result.picked })
+      and any access.Opened.exclusions(_, _) returned current { current == result.exclusions }
+  }
+
+  opened.lock_customer(edit tx)
+  opened.lock_substitutes(edit tx)
+  Locked { picked: picked_lines(edit tx, opened), exclusions: opened.exclusions(edit tx) }
 }
 
 pub fn picked_line(edit tx: Tx, opened: Opened, number: Int) -> PickedLine {
