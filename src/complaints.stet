@@ -20,7 +20,7 @@ import ./lines { Line }
 import ./losses { Loss, Packed }
 import ./owed { find_owed }
 import ./records
-import ./remedies { MadeGood, Missing, Plan, Wish }
+import ./remedies { MadeGood, Owed, Plan, Wish }
 import ./shortfalls { Shortfall }
 
 pub fn add_routes(edit router: http.Router<Text>) {
@@ -60,7 +60,8 @@ data Decision is Json {
 
 fn complain(caller: CustomerOrAgent, edit tx: Tx, id: Int, new: NewComplaint) -> Created<Decision> {
   opened = access.lock_order(edit tx, caller.user, id, :settled)
-  missing = newly_missing(edit tx, opened, new.items)
+  history = read_history(edit tx, opened)
+  items = history.check(new.items)
 
   number = row.required(tx.one<Int>("select count(*) + 1 from {opened.complaints()}"))
   if number > max_complaints and caller.user.role is not :agent {
@@ -73,37 +74,24 @@ fn complain(caller: CustomerOrAgent, edit tx: Tx, id: Int, new: NewComplaint) ->
     returning *
     """))
 
-  carry_out(
-    edit tx,
-    opened,
-    number,
-    remedies.decide(missing, new.wants, opened.order.is_redelivery()),
-  )
+  found = numbered(history.owed_for(items))
+  plan = remedies.decide(found, new.wants, opened.order.is_redelivery())
+  carry_out(edit tx, opened, number, plan)
   Created(decision(edit tx, opened, complaint))
 }
 
-fn newly_missing(edit tx: Tx, opened: Opened, items: [Item]) -> List<Missing> {
-  ordered = Map.of(tx.all<Line>("select * from {opened.lines()}"), line => (line.number, line))
+// The records that a complaint is decided on.
+data History {
+  lines: Map<Int, Line>,           // by number
+  packed: Map<Int, List<Packed>>,  // by product
+  listed: Map<Int, MostListed>,    // by product
+}
+
+fn read_history(edit tx: Tx, opened: Opened) -> History {
+  lines = Map.of(tx.all<Line>("select * from {opened.lines()}"), line => (line.number, line))
   by_product = records.packed(edit tx, opened).group_by(packed => packed.pick.product.id)
   listed = most_listed(edit tx, opened, by_product)
-  var counted = Set<Int>(), missing = List<Missing>()
-  for item in items {
-    id = item.product_id
-    error.check(counted.add(id), "Product {id} is listed twice.", code: "repeated_product")
-    packed = by_product.get(id) else []
-    if packed.is_empty() and not ordered.any((_, line) => line.product_id == id) {
-      fail error.conflict("Product {id} wasn't ordered or picked.", code: "not_in_order")
-    }
-
-    earlier = listed.get(id) else MostListed {}
-    for loss in find_owed(packed, item.received, item.located_faults(packed), earlier) {
-      line = ordered.get(loss.line) else panic("a pick has a line")
-      numbered = Loss { ..loss, position: missing.size + 1 }
-      missing.push(Missing { loss: numbered, line, product: packed[0].pick.product })
-    }
-  }
-
-  missing
+  History { lines, packed: by_product, listed }
 }
 
 // What the complaints so far have listed, by product. They're read a page at a time, since an agent
@@ -131,6 +119,27 @@ fn most_listed(
   }
 }
 
+// An item that could be true, with each of its faults in a bag.
+data CheckedItem { product_id: Int, received: Size, faults: List<Fault> }
+
+// A complaint is refused for the first of its items that can't be true.
+fn History.check(self, items: [Item]) -> List<CheckedItem> {
+  var counted = Set<Int>(), checked = List<CheckedItem>()
+  for item in items {
+    id = item.product_id
+    error.check(counted.add(id), "Product {id} is listed twice.", code: "repeated_product")
+    packed = @packed.get(id) else []
+    if packed.is_empty() and not @lines.any((_, line) => line.product_id == id) {
+      fail error.conflict("Product {id} wasn't ordered or picked.", code: "not_in_order")
+    }
+
+    located = item.located_faults(packed)
+    checked.push(CheckedItem { product_id: id, received: item.received, faults: located })
+  }
+
+  checked
+}
+
 fn Item.located_faults(self, packed: [Packed]) -> List<Fault> {
   id = @product_id
   faults.locate(packed, @received, @faults else []) catch refusal {
@@ -149,6 +158,27 @@ fn Item.located_faults(self, packed: [Packed]) -> List<Fault> {
       )
     }
   }
+}
+
+// The missing and faulty units that haven't been made good yet, in the order that they're taken.
+fn History.owed_for(self, items: [CheckedItem]) -> List<Owed> {
+  var found = List<Owed>()
+  for item in items {
+    packed = @packed.get(item.product_id) else []
+    earlier = @listed.get(item.product_id) else MostListed {}
+    for loss in find_owed(packed, item.received, item.faults, earlier) {
+      line = @lines.get(loss.line) else panic("a pick has a line")
+      found.push(Owed { loss, line, product: packed[0].pick.product })
+    }
+  }
+
+  found
+}
+
+// Losses are read back pick by pick, so each one records when it was taken.
+fn numbered(take found: List<Owed>) -> List<Owed> {
+  for index in 0..found.size { found[index].loss.position = index + 1 }
+  found
 }
 
 fn carry_out(edit tx: Tx, opened: Opened, complaint: Int, plan: Plan) {

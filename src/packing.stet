@@ -5,15 +5,15 @@ import ./picked_lines { PickedLine, has_other_substitute, is_substituted, repeat
 import ./pricing { BagNumber, Pick, charged, is_overpriced }
 import ./substitutes { Exclusions, Screen, breaks }
 
-pub type Reason = excluded | awaiting_approval | declined
-pub data Hold { line: Int, reason: Reason }
+pub type HoldReason = excluded | awaiting_approval | declined
+pub data Hold { line: Int, reason: HoldReason }
 
 fn is_excluded(line: Line, pick: Pick, screen: Screen) -> Bool {
   pricing.is_substitute(line, pick.product) and screen.rules_out(pick.product)
 }
 
 // Exclusions are tested again, since they or the catalog may have changed since the pick.
-fn reason_to_hold(picked: PickedLine, screen: Screen) -> Reason? {
+fn reason_to_hold(picked: PickedLine, screen: Screen) -> HoldReason? {
   claim if result is none { is_safe(picked, screen.exclusions) and is_fair(picked) }
   claim (result is none)
     == (is_safe(picked, screen.exclusions) and picked.approval() is :not_needed | :approved)

@@ -19,27 +19,26 @@ pub data MadeGood {
 
 pub MadeGood is Row
 
-// A loss for any reason, with the line that it's on and the product that was picked.
-pub data Missing { loss: Loss, line: Line, product: Product }
+// A loss of missing or faulty goods, with the line that it's on and the product that was picked.
+pub data Owed { loss: Loss, line: Line, product: Product }
 
 // A substitute isn't sent again, since it would escape the tests that substitutes have to pass. Nor
 // is anything sent a third time.
-fn can_redeliver(missing: Missing, is_second_try: Bool) -> Bool {
+fn can_redeliver(owed: Owed, is_second_try: Bool) -> Bool {
   not is_second_try
-    and not pricing.is_substitute(missing.line, missing.product)
-    and missing.product.is_in_stock
+    and not pricing.is_substitute(owed.line, owed.product)
+    and owed.product.is_in_stock
 }
 
-pub data Plan { refunds: List<Missing>, redeliveries: List<Missing> }
+pub data Plan { refunds: List<Owed>, redeliveries: List<Owed> }
 
-pub fn decide(all: [Missing], wish: Wish, is_second_try: Bool) -> Plan {
+pub fn decide(all: [Owed], wish: Wish, is_second_try: Bool) -> Plan {
   // Each loss gets one remedy.
-  claim every missing: Missing {
-    times_in(result.refunds, missing) + times_in(result.redeliveries, missing)
-      == times_in(all, missing)
+  claim every owed: Owed {
+    times_in(result.refunds, owed) + times_in(result.redeliveries, owed) == times_in(all, owed)
   }
 
-  claim every missing in result.redeliveries { missing.product.id == missing.line.product_id }
+  claim every owed in result.redeliveries { owed.product.id == owed.line.product_id }
   claim if wish is :refund or is_second_try { result.redeliveries.is_empty() }
 
   // Whoever wants a redelivery gets just the ordered products that are in stock.
@@ -49,23 +48,23 @@ pub fn decide(all: [Missing], wish: Wish, is_second_try: Bool) -> Plan {
   }
 
   var plan = Plan { refunds: [], redeliveries: [] }
-  for missing in all {
-    if wish is :redelivery and can_redeliver(missing, is_second_try) {
-      plan.redeliveries.push(missing)
+  for owed in all {
+    if wish is :redelivery and can_redeliver(owed, is_second_try) {
+      plan.redeliveries.push(owed)
     } else {
-      plan.refunds.push(missing)
+      plan.refunds.push(owed)
     }
   }
 
   plan
 }
 
-spec fn times_in(all: [Missing], missing: Missing) -> Int { all.count(each => each == missing) }
+spec fn times_in(all: [Owed], owed: Owed) -> Int { all.count(each => each == owed) }
 
 // The redelivery's lines, one for each product.
 pub fn Plan.lines(self) -> List<Line> {
-  claim every missing in @redeliveries {
-    any line in result { line.product_id == missing.product.id }
+  claim every owed in @redeliveries {
+    any line in result { line.product_id == owed.product.id }
   }
 
   claim every index, line in result {
@@ -77,7 +76,7 @@ pub fn Plan.lines(self) -> List<Line> {
   claim every line in result { replaces(line, @redeliveries) }
 
   var ordered = List<Line>()
-  for _, same in @redeliveries.group_by(missing => missing.product.id) {
+  for _, same in @redeliveries.group_by(owed => owed.product.id) {
     (units, cents) = (same.sum(each => each.loss.units), same.sum(each => each.loss.cents))
     ordered.push(Line.for_redelivery(ordered.size + 1, same[0].product, units, cents))
   }
@@ -85,13 +84,13 @@ pub fn Plan.lines(self) -> List<Line> {
   ordered
 }
 
-spec fn replaces(line: Line, all: [Missing]) -> Bool {
-  lost = all.filter(missing => missing.product.id == line.product_id)
+spec fn replaces(line: Line, all: [Owed]) -> Bool {
+  lost = all.filter(owed => owed.product.id == line.product_id)
   first = lost.first() else return false
-  line.quantity == lost.sum(missing => missing.loss.units)
+  line.quantity == lost.sum(owed => owed.loss.units)
     and line.amount == line.quantity * if first.product.is_weighed { 1 } else { first.product.size }
     and line.measure == first.product.measure
-    and worth(line, line.amount) == lost.sum(missing => missing.loss.cents)
+    and worth(line, line.amount) == lost.sum(owed => owed.loss.cents)
     and line.billable_amount == line.amount
     and line.substitution == :refuse
     and line.backup_product_id is none
