@@ -91,7 +91,7 @@ pub spec fn newly_listed(all: [Packed], faults: [Fault]) -> Int {
 
 pub spec fn is_owed_of(loss: Loss, packed: Packed) -> Bool {
   is_part_of(loss, packed)
-    and loss.units_before + loss.units <= packed.pick.quantity - packed.pick.excess
+    and loss.units_before + loss.units <= packed.pick.quantity - packed.pick.free_weight
 }
 
 // Each unit that was left in `all` is now either `found` faulty or still `left`.

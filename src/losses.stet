@@ -1,7 +1,7 @@
 // Goods that were packed and charged for, but didn't reach the customer, or were faulty.
 //
 // A *unit* is a package, or a gram of something that's weighed. A pick's units are made good in
-// order, so a loss is a range of them, and the next loss begins where it ended. Its excess weight
+// order, so a loss is a range of them, and the next loss begins where it ended. Its free weight
 // comes last and is worth nothing, so a complaint doesn't count it.
 import sql { Row }
 import ./bags { Bag, Reason, Step }
@@ -159,7 +159,7 @@ fn value_of_first(pick: Pick, units: Int) -> Cents {
 }
 
 spec fn worth_of_first(pick: Pick, units: Int) -> Int {
-  billed = pick.quantity - pick.excess
+  billed = pick.quantity - pick.free_weight
   if billed == 0 { 0 } else { pick.charge_cents * min(units, billed) / billed }
 }
 
@@ -351,7 +351,7 @@ pub fn standing_at(all: [Packed], step: Step) -> Int {
 }
 
 pub spec fn units_left(packed: Packed) -> Int {
-  max(packed.pick.quantity - packed.pick.excess - packed.made_good, 0)
+  max(packed.pick.quantity - packed.pick.free_weight - packed.made_good, 0)
 }
 
 pub spec fn total_left(all: [Packed]) -> Int { all.sum(packed => units_left(packed)) }

@@ -39,7 +39,7 @@ fn draw_delivery(edit rng: random.Rng) -> Delivery {
 
   for number in 0..=rng.below(5) {
     quantity = 1 + rng.below(6)
-    excess = if rng.below(4) == 0 { rng.below(quantity + 1) } else { 0 }
+    free_weight = if rng.below(4) == 0 { rng.below(quantity + 1) } else { 0 }
     delivery.picks.push(Pick {
       line: 1,
       number,
@@ -47,8 +47,8 @@ fn draw_delivery(edit rng: random.Rng) -> Delivery {
       product: loose(1, 1000),
       quantity,
       amount: quantity,
-      charge_cents: if excess == quantity { 0 } else { rng.below(1000) },
-      excess,
+      charge_cents: if free_weight == quantity { 0 } else { rng.below(1000) },
+      free_weight,
     })
   }
 
@@ -86,7 +86,7 @@ fn Model.new(delivery: Delivery) -> Model {
     bag = delivery.bags[pick.bag - 1]
     made_good: Reason? = if bag.delivered is none { :missing } else { none }
     for index in 0..pick.quantity {
-      is_charged = index < pick.quantity - pick.excess
+      is_charged = index < pick.quantity - pick.free_weight
       model.units.push(Unit { pick: pick.number, index, bag, is_charged, made_good })
     }
   }

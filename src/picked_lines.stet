@@ -93,7 +93,8 @@ pub spec fn has_other_substitute(each: PickedLine) -> Bool {
 fn PickedLine.has_same_picks(self, picks: [Pick]) -> Bool {
   claim result == are_same(@picks, picks)
 
-  @picks.map(pick => Pick { ..pick, excess: 0 }) == picks.map(pick => Pick { ..pick, excess: 0 })
+  @picks.map(pick => Pick { ..pick, free_weight: 0 })
+    == picks.map(pick => Pick { ..pick, free_weight: 0 })
 }
 
 // Returns whether the line changed.

@@ -40,8 +40,8 @@ test "picks that differ only in their free weight are the same picks" {
   picks = pricing.price(line, Exclusions {}, [plums])
   approved = PickedLine { line, picks, answer: :approved }
   var current = copy approved
-  expect picks[0].excess == 100
-  expect not current.replace_picks([Pick { ..picks[0], excess: 0 }])
+  expect picks[0].free_weight == 100
+  expect not current.replace_picks([Pick { ..picks[0], free_weight: 0 }])
   expect current == approved
 }
 

@@ -21,13 +21,14 @@ pub data Pick {
   quantity: Quantity,
   amount: Positive,
   charge_cents: Cents,
-  excess: Int = 0,  // grams beyond what the line is charged for
-} where 0 <= excess <= quantity and (excess < quantity or charge_cents == 0)
+  free_weight: Int = 0,  // grams beyond what the line is charged for
+} where 0 <= free_weight <= quantity and (free_weight < quantity or charge_cents == 0)
 
-pub Pick is Row
+// The column has an older name.
+pub Pick is Row { free_weight as "excess" }
 
 // The part of its quantity that the charge is for.
-pub fn Pick.billed(self) -> Int { @quantity - @excess }
+pub fn Pick.billed(self) -> Int { @quantity - @free_weight }
 
 pub type Refusal = substitutes_refused | excluded | other_measure | more_than_ordered
 
@@ -101,19 +102,19 @@ pub fn price(line: Line, exclusions: Exclusions, offers: [Offer]) -> List<Pick> 
     charged(result) == worth(line, min(picked(result), line.billable_amount))
   }
 
-  // Its weight beyond that limit is set apart as excess, and nothing else is.
+  // Its weight beyond that limit is free, and nothing else is.
   claim if succeeds and are_weighed_as_ordered(line, offers) {
-    result.sum(pick => pick.excess) == max(picked(result) - line.billable_amount, 0)
+    result.sum(pick => pick.free_weight) == max(picked(result) - line.billable_amount, 0)
   }
 
   // Only weighed goods have any, and only if the line is overshot.
   claim if succeeds {
     every pick in result {
-      pick.excess == 0 or (pick.product.is_weighed and picked(result) > line.amount)
+      pick.free_weight == 0 or (pick.product.is_weighed and picked(result) > line.amount)
     }
   }
 
-  // A complaint can refund any weight that isn't excess, so all of that has to have been paid for.
+  // A complaint can refund any weight that isn't free, so all of that has to have been paid for.
   claim if succeeds {
     every pick in result { is_paid_for(line, pick) }
   }
@@ -193,7 +194,7 @@ fn ordered_first(line: Line, offers: [Offer]) -> List<Offer> {
 fn pick_for(line: Line, number: Int, offer: Offer, from: Int, to: Int) -> Pick {
   require 0 <= from <= to, to - from <= offer.amount()
   claim is_paid_for(line, result)
-  claim offer.product.id == line.product_id or has_fair_excess(result, offer, to - from)
+  claim offer.product.id == line.product_id or has_fair_free_weight(result, offer, to - from)
 
   charge_cents = charge_for(line, offer, line.value_between(from, to))
   Pick {
@@ -204,7 +205,7 @@ fn pick_for(line: Line, number: Int, offer: Offer, from: Int, to: Int) -> Pick {
     quantity: offer.quantity,
     amount: offer.amount(),
     charge_cents,
-    excess: excess_of(line, offer, to - from, charge_cents),
+    free_weight: free_weight_of(line, offer, to - from, charge_cents),
   }
 }
 
@@ -214,7 +215,7 @@ fn charge_for(line: Line, offer: Offer, fair_cents: Cents) -> Cents {
 }
 
 // The free weight of an offer that `covers` this much of the line.
-fn excess_of(line: Line, offer: Offer, covers: Int, charge_cents: Cents) -> Int {
+fn free_weight_of(line: Line, offer: Offer, covers: Int, charge_cents: Cents) -> Int {
   product = offer.product
   if not product.is_weighed { return 0 }
   if not is_substitute(line, product) { return offer.quantity - covers }
@@ -232,10 +233,10 @@ pub spec fn is_overpriced(line: Line, pick: Pick) -> Bool {
   (pick.charge_cents - 1) * line.rate_amount >= line.rate_cents * pick.amount
 }
 
-// But for a fraction of a cent, the charge would buy all of the weight that isn't excess, at the
+// But for a fraction of a cent, the charge would buy all of the weight that isn't free, at the
 // ordered price or at the shelf's.
 spec fn is_paid_for(line: Line, pick: Pick) -> Bool {
-  grams = pick.quantity - pick.excess
+  grams = pick.quantity - pick.free_weight
   not pick.product.is_weighed
     or line.rate_cents * grams < (pick.charge_cents + 1) * line.rate_amount
     or pick.product.price_cents * grams < (pick.charge_cents + 1) * pick.product.size
@@ -251,7 +252,7 @@ spec fn is_pick_at(line: Line, picks: [Pick], index: Int, offer: Offer) -> Bool 
     and pick.amount == offered_amount(offer)
     and (offer.product.id == line.product_id
       or (pick.charge_cents == substitute_price(line, offer, picked(picks[..index]))
-        and has_fair_excess(
+        and has_fair_free_weight(
           pick,
           offer,
           min(pick.amount, max(line.amount - picked(picks[..index]), 0)),
@@ -260,12 +261,12 @@ spec fn is_pick_at(line: Line, picks: [Pick], index: Int, offer: Offer) -> Bool 
 
 // A weighed substitute that's charged less than its shelf price is charged for the grams that it
 // `covers`, or those that its charge would buy if that's more. No other has free weight.
-spec fn has_fair_excess(pick: Pick, offer: Offer, covers: Int) -> Bool {
+spec fn has_fair_free_weight(pick: Pick, offer: Offer, covers: Int) -> Bool {
   if not offer.product.is_weighed or pick.charge_cents == shelf_price(offer) {
-    return pick.excess == 0
+    return pick.free_weight == 0
   }
 
-  grams = pick.quantity - pick.excess
+  grams = pick.quantity - pick.free_weight
   grams >= covers and not buys(pick, grams + 1) and (grams == covers or buys(pick, grams))
 }
 

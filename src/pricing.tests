@@ -68,7 +68,7 @@ test "weighed goods and packages stand in for each other" {
 }
 
 fn free_weight(line: Line, offers: [Offer]) -> List<Int> {
-  price(line, Exclusions {}, offers).map(pick => pick.excess)
+  price(line, Exclusions {}, offers).map(pick => pick.free_weight)
 }
 
 test "a substitute only has free weight if it's weighed, and charged less than its shelf price" {

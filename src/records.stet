@@ -102,7 +102,7 @@ pub fn save_answer(edit tx: Tx, opened: Opened, picked: PickedLine) {
     """)
 }
 
-data PickRow is Row {
+data PickRow {
   order_id: Int,
   line: Int,
   number: Int,
@@ -111,8 +111,10 @@ data PickRow is Row {
   quantity: Int,
   amount: Int,
   charge_cents: Int,
-  excess: Int,
+  free_weight: Int,
 }
+
+PickRow is Row { free_weight as "excess" }
 
 pub fn save_picks(edit tx: Tx, opened: Opened, picked: PickedLine) {
   // An answer was to the picks that these replace.
@@ -131,7 +133,7 @@ pub fn save_picks(edit tx: Tx, opened: Opened, picked: PickedLine) {
       quantity: pick.quantity,
       amount: pick.amount,
       charge_cents: pick.charge_cents,
-      excess: pick.excess,
+      free_weight: pick.free_weight,
     }),
   )
 }
