@@ -33,9 +33,12 @@ pub data Loss {
   units: Positive,
   cents: Cents,
   step: Step,
-  is_certain: Bool,  // It's false if these units may have been in a bag with another history.
+  // Whether the step's party is named. They aren't if these units may have been in a bag with
+  // another history, are beyond the limit on blame, or were taken for a fault in another bag. Nor
+  // is a rider, for a bag that an agent closed the order without.
+  is_certain: Bool,
   reason: Reason = :missing,
-  position: Int = 0,  // among its complaint's losses, in the order that they were taken
+  position: Int = 0,  // among its complaint's losses as they were taken, from 1, or else 0
 }
 
 pub Loss is Row

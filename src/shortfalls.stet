@@ -67,7 +67,12 @@ pub fn of_order(all: [PickedLine], lost: [MadeGood], is_redelivery: Bool) -> Lis
   found
 }
 
-// Losses are read pick by pick, and an order with no faults shows them that way.
+// Losses are read pick by pick. That's how every order showed them before there were faults, so one
+// with none still does. With faults they're shown as they were taken, which explains the blame,
+// since a complaint's faulty units change what's left to be missing.
+//
+// `position` is 0 for losses that were found at settling, or recorded before it was added. This
+// relies on that, and on a stable sort, to leave those by pick.
 fn in_shown_order(lost: [MadeGood], has_faults: Bool) -> List<MadeGood> {
   claim is_permutation(result, lost)
 
