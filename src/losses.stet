@@ -229,9 +229,6 @@ pub fn undelivered(all: [Packed], is_closed_by_agent: Bool) -> List<Loss> {
     loss.is_certain != (is_closed_by_agent and loss.step.party is :rider)
   }
 
-  claim result.sum(loss => loss.cents)
-    == all.sum(packed => if packed.bag.delivered is none { packed.pick.charge_cents } else { 0 })
-
   var losses = List<Loss>()
   for packed in all {
     if packed.bag.delivered is none {

@@ -14,7 +14,7 @@ fn is_excluded(line: Line, pick: Pick, screen: Screen) -> Bool {
 
 // Exclusions are tested again, since they or the catalog may have changed since the pick.
 fn reason_to_hold(picked: PickedLine, screen: Screen) -> HoldReason? {
-  claim if result is none { is_safe(picked, screen.exclusions) and is_fair(picked) }
+  claim if result is none { is_fair(picked) }
   claim (result is none)
     == (is_safe(picked, screen.exclusions) and picked.approval() is :not_needed | :approved)
 

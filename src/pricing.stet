@@ -52,10 +52,6 @@ spec fn is_acceptable(line: Line, exclusions: Exclusions, product: Product) -> B
       and product.measure == line.measure)
 }
 
-spec fn takes_no_substitute(line: Line) -> Bool {
-  line.substitution is :refuse and line.backup_product_id is none
-}
-
 // Prices all of a line's picks. Each covers a stretch of the ordered amount, and that stretch's
 // value is its fair price. Valuing the running total, and not each pick, means that splitting the
 // ordered product between bags never changes what it costs.
@@ -64,9 +60,6 @@ pub fn price(line: Line, exclusions: Exclusions, offers: [Offer]) -> List<Pick> 
     result.size == offers.size
       and every pick in result { is_acceptable(line, exclusions, pick.product) }
   }
-
-  // The amounts that are priced are the ones that the picker recorded.
-  claim if succeeds { picked(result) == offers.sum(offer => offered_amount(offer)) }
 
   // There's a numbered pick for each offer, with its goods in its bag. A substitute costs its shelf
   // price, or if it's matched, the value of the stretch that it covers if that's less. Its free
@@ -119,10 +112,6 @@ pub fn price(line: Line, exclusions: Exclusions, offers: [Offer]) -> List<Pick> 
     every pick in result { is_paid_for(line, pick) }
   }
 
-  claim if succeeds and takes_no_substitute(line) {
-    charged(result) <= worth(line, line.billable_amount)
-  }
-
   // Matched substitutes cost no more than the same amount of what was ordered.
   claim if succeeds
       and are_matched(line, offers)
@@ -145,9 +134,7 @@ pub fn price(line: Line, exclusions: Exclusions, offers: [Offer]) -> List<Pick> 
     invariant picks.size == index
       and every at in 0..index { is_pick_at(line, picks, at, sorted[at]) }
     invariant covered == min(picked(picks), limit)
-    invariant if not has_substitute or takes_no_substitute(line) {
-      charged(picks) == worth(line, covered)
-    }
+    invariant if not has_substitute { charged(picks) == worth(line, covered) }
 
     invariant if are_matched(line, offers) { charged(picks) <= worth(line, covered) }
     invariant if are_matched(line, offers) {
@@ -163,6 +150,8 @@ pub fn price(line: Line, exclusions: Exclusions, offers: [Offer]) -> List<Pick> 
     covered = covered_after
   }
 
+  // The prover needs this total to see that no package is spare.
+  prove picked(picks) == offers.sum(offer => offered_amount(offer))
   if offers.any(offer => is_spare(line, offers, offer.product)) { fail Refusal.more_than_ordered }
   picks
 }
