@@ -11,13 +11,7 @@ import ./losses { Named, Packed, left_at, standing_at, total_faulty }
 // faulty units are taken. `listed` has to include its faults.
 pub fn count_named(before: [Packed], left: [Packed], listed: MostListed, good: Size) -> Named {
   claim every step: Step {
-    result.at(step) == max(
-      min(
-        left_at(left, step),
-        load_at(before, step) - bags_at(before, step).sum(bag => listed.in_bag(bag)),
-      ) - good,
-      0,
-    )
+    result.at(step) == must_have_lost(step, before, left, listed, good)
   }
 
   Named {
@@ -28,13 +22,7 @@ pub fn count_named(before: [Packed], left: [Packed], listed: MostListed, good: S
 }
 
 fn named_at(step: Step, before: [Packed], left: [Packed], listed: MostListed, good: Size) -> Size {
-  claim result == max(
-    min(
-      left_at(left, step),
-      load_at(before, step) - bags_at(before, step).sum(bag => listed.in_bag(bag)),
-    ) - good,
-    0,
-  )
+  claim result == must_have_lost(step, before, left, listed, good)
 
   theirs = before.filter(packed => packed.bag.step_of_loss() == step)
   held = theirs.sum(packed => Int(packed.pick.quantity))
@@ -74,6 +62,17 @@ pub fn MostListed.add(edit self, faults: [Fault]) {
 }
 
 // ## The claims' terms
+
+pub spec fn must_have_lost(
+  step: Step,
+  before: [Packed],
+  left: [Packed],
+  listed: MostListed,
+  good: Int,
+) -> Int {
+  faults = bags_at(before, step).sum(bag => listed.in_bag(bag))
+  max(min(left_at(left, step), load_at(before, step) - faults) - good, 0)
+}
 
 // What a step's bags held, less what has already been found missing.
 pub spec fn load_at(all: [Packed], step: Step) -> Int {
